@@ -1,0 +1,16 @@
+# Notes
+
+## Open questions about the spec
+- **What is a typo, and how many are forgiven?** The spec doesn't say. A typo is a wrong, missing or extra letter, or two neighbors swapped. By default one is forgiven for every three letters typed, up to two. The caller can change both numbers.
+- **What breaks a tie in typos and weight?** The entry that was stored first wins, as in a stable sort of a full scan.
+- **Can a value really be of any type?** Showing a value once means comparing values, so its type needs `==`. A type without it can be wrapped in a record that says when two are equal.
+- **Can one phrase have several values?** Yes, since two towns can both be called Springfield.
+
+## Rules that must always hold
+1. I get exactly the completions that a full scan would give me: fewer typos first, then heavier ones. Skipping a branch never costs me one.
+2. If I type a letter and delete it, I see the same suggestions as before.
+3. I never see a value twice, however many phrases it's stored under.
+4. The marked part of a completion is the part that I typed, and it never cuts a character in two.
+5. What I store is found, with the weight that I last gave it, until I remove it. After that it's never suggested, even in a session that's already open.
+
+## Other rules
