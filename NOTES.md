@@ -14,3 +14,5 @@
 5. What I store is found, with the weight that I last gave it, until I remove it. After that it's never suggested, even in a session that's already open.
 
 ## Other rules
+- Case and accents are ignored, and are never typos. Spaces, digits and punctuation are letters like any other.
+- Letters are counted after that folding, so ß is two, and a Korean syllable is two or three.

@@ -1,0 +1,29 @@
+test "case and accents are dropped, however they're spelled" {
+  expect letters_of(each("CAFE", "Café", "cafe\u{301}")) == "cafe".char_list()
+  expect letters_of("Straße 5") == "strasse 5".char_list()
+  expect letters_of("が") == letters_of("か\u{3099}")
+  expect letters_of("й") == letters_of("и\u{306}") and letters_of("й") != letters_of("и")
+}
+
+test "a half-typed Korean syllable starts the whole one" {
+  expect letters_of("하") == letters_of("한")[..2]
+}
+
+test "the shortcut for ASCII gives the same letters as the long way" {
+  text = "{Char(u8(each(0..128)))}"
+  expect letters_of(text) == folded(text)
+}
+
+test "a cut keeps each character whole" {
+  expect cut_after_letters("Oslo", 0) == ("", "Oslo")
+  expect cut_after_letters("Oslo", 4) == ("Oslo", "")
+  expect cut_after_letters("Cafe\u{301}s", 4) == ("Cafe\u{301}", "s")
+  expect cut_after_letters("Straße", each(5, 6)) == ("Straß", "e")
+  expect cut_after_letters("🇳🇴 Norway", 1) == ("🇳🇴", " Norway")
+}
+
+test "the parts of a cut have the text's letters between them" (text: Text, count: u8) {
+  (head, tail) = cut_after_letters(text, count)
+  expect letters_of(head) + letters_of(tail) == letters_of(text)
+  expect letters_of(head).size >= count or tail.is_empty()
+}
