@@ -16,3 +16,6 @@
 ## Other rules
 - Case and accents are ignored, and are never typos. Spaces, digits and punctuation are letters like any other.
 - Letters are counted after that folding, so ß is two, and a Korean syllable is two or three.
+- An entry is named by its exact phrase and its value, so "Polish" and "polish" are two entries, though they match alike.
+- A new weight keeps an entry's place in a tie. Removing it and storing it again makes it the newest.
+- A weight is any Int, even zero or negative, and a phrase may be empty.

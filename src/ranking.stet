@@ -1,0 +1,9 @@
+// The order of completions.
+
+// An entry's place among those with as many typos. Entries get rising serial numbers as they're
+// stored, so no two have the same standing.
+pub data Standing { weight: Int, serial: Int }
+
+pub fn Standing.beats(self, other: Standing) -> Bool {
+  @weight > other.weight or (@weight == other.weight and @serial < other.serial)
+}

@@ -1,0 +1,145 @@
+// A prefix tree that remembers the best standing under each branch.
+//
+// An entry's key is the letters of its phrase. A run of letters with no fork in it is one branch,
+// so there are at most two branches for each entry, and the recursion is only as deep as the number
+// of forks along one key.
+import ./ranking { Standing }
+
+pub data Entry<V: Owned> { phrase: Text, value: V, standing: Standing }
+
+// `entries` are those whose keys end here. Both lists have the best first, so a search can stop at
+// the first item that isn't good enough.
+pub type Node<V: Owned> {
+  pub readonly entries: List<Entry<V>> = [],
+  pub readonly branches: List<Branch<V>> = [],
+}
+
+// A branch's letters are `first` and then `rest`. No two branches of a node have the same `first`,
+// which is kept apart so that choosing among them needn't follow a pointer for each.
+pub type Branch<V: Owned> {
+  pub readonly first: Char,
+  pub readonly rest: List<Char>,
+  pub readonly best: Standing,
+  pub readonly node: Node<V>,
+}
+
+pub fn Node.new() -> Node<V> { Node {} }
+
+// Returns the standing of the entry with this key, phrase and value.
+pub fn Node.find<V: Owned + Equal>(self, key: [Char], phrase: Str, value: V) -> Standing? {
+  [first, ..] = key else return @entries[try @entry_index(phrase, value)].standing
+  branch = @branches[try @branch_index(first)]
+  branch.node.find(try branch.key_below(key), phrase, value)
+}
+
+// Adds an entry. The caller has removed any other with its phrase and value.
+pub fn Node.add(edit self, key: [Char], take entry: Entry<V>) {
+  [first, ..] = key else {
+    @entries.insert(@entries.partition_point(other => other.standing.beats(entry.standing)), entry)
+    return
+  }
+
+  standing = entry.standing
+  at = @branch_index(first) else {
+    @branches.push(Branch {
+      first,
+      rest: key[1..],
+      best: standing,
+      node: Node { entries: [entry] },
+    })
+
+    move_into_order(edit @branches, @branches.size - 1)
+    return
+  }
+
+  edit branch = @branches[at]
+  shared = shared_size(branch.rest, key[1..])
+  if shared < branch.rest.size { branch.split(shared) }
+  branch.node.add(key[1 + shared..], entry)
+  if standing.beats(branch.best) {
+    branch.best = standing
+    move_into_order(edit @branches, at)
+  }
+}
+
+// Removes the entry with this key, phrase and value, and returns its standing.
+pub fn Node.remove<V: Owned + Equal>(edit self, key: [Char], phrase: Str, value: V) -> Standing? {
+  [first, ..] = key else return @entries.remove(try @entry_index(phrase, value)).standing
+  at = try @branch_index(first)
+  edit branch = @branches[at]
+  removed = try branch.node.remove(try branch.key_below(key), phrase, value)
+  if branch.node.best() is some(best) {
+    branch.best = best
+    branch.join_only_child()
+    move_into_order(edit @branches, at)
+  } else {
+    _ = @branches.remove(at)
+  }
+
+  removed
+}
+
+fn Node.entry_index<V: Owned + Equal>(self, phrase: Str, value: V) -> Int? {
+  @entries.find_where(entry => entry.value == value and entry.phrase == phrase)
+}
+
+fn Node.branch_index(self, first: Char) -> Int? {
+  @branches.find_where(branch => branch.first == first)
+}
+
+// Returns the best standing at or below this node, or none if it's empty.
+fn Node.best(self) -> Standing? {
+  here = @entries.first()?.standing else return @branches.first()?.best
+  if @branches.first() is some(branch) and branch.best.beats(here) { branch.best } else { here }
+}
+
+// Returns what's left of a key that starts with `first`, or none if the key leaves this branch.
+fn Branch.key_below(self, key: [Char]) -> [Char]? {
+  from key
+
+  if shared_size(@rest, key[1..]) == @rest.size { key[1 + @rest.size..] } else { none }
+}
+
+// Makes a node where a key leaves this branch or ends inside it, after `kept` letters of `rest`.
+fn Branch.split(edit self, kept: Size) {
+  lower = Branch {
+    first: @rest[kept],
+    rest: @rest[kept + 1..],
+    best: @best,
+    node: replace(edit @node, Node {}),
+  }
+
+  @rest.truncate(kept)
+  @node.branches.push(lower)
+}
+
+// Undoes a split that's no longer needed.
+fn Branch.join_only_child(edit self) {
+  if @node.entries.is_empty() and @node.branches.size == 1 {
+    Branch { first, rest, node, .. } = @node.branches.remove(0)
+    @rest.push(first)
+    @rest.append(rest)
+    @node = node
+  }
+}
+
+// Puts one branch where it belongs, in a list that's otherwise in order.
+fn move_into_order<V: Owned>(edit branches: List<Branch<V>>, changed: Size) {
+  var at = changed
+  while at > 0 and branches[at].best.beats(branches[at - 1].best) {
+    branches.swap(at, at - 1)
+    at -= 1
+  }
+
+  while at + 1 < branches.size and branches[at + 1].best.beats(branches[at].best) {
+    branches.swap(at, at + 1)
+    at += 1
+  }
+}
+
+// Returns how many letters two keys start with in common.
+fn shared_size(a: [Char], b: [Char]) -> Size {
+  var size = 0
+  while size < a.size and size < b.size and a[size] == b[size] { size += 1 }
+  size
+}
