@@ -1,0 +1,62 @@
+import /tests/plain_typos { typos_by_prefix }
+
+fn matched_part(typed: Str, key: Str, allowed: Size) -> Str? {
+  from key
+
+  key[..try longest_match(typed.char_list(), key.char_list(), allowed)]
+}
+
+test "a wrong, missing, extra or swapped letter is one typo" {
+  typed = each("plamet", "plnet", "plannet", "plnaet", "lpanet", "lanet")
+  expect matched_part(typed, "planetarium", 0) is none
+  expect matched_part(typed, "planetarium", 1) == "planet"
+}
+
+test "the longest prefix that matches is chosen" {
+  expect matched_part("helo", "hello there", 1) == "hello"
+  expect matched_part("", "hello", 0) == ""
+}
+
+// Returns every word of up to `size` letters from a, b and c.
+fn all_words(size: Int) -> List<Text> {
+  if size == 0 { return [""] }
+  [""] + all_words(size - 1).flat_map(word => ["a{word}", "b{word}", "c{word}"])
+}
+
+test "every short pair of words agrees with the whole table" {
+  keys = all_words(4).map(word => word.char_list())
+  typed = keys[each(0..keys.size)]
+  for key in keys {
+    typos = typos_by_prefix(typed, key)
+    for allowed in 0..=3 {
+      expect longest_match(typed, key, allowed) == typos.find_last_where(n => n <= allowed)
+    }
+  }
+}
+
+type Letter = Char where it is 'a'..='c'
+type Allowed = Int where 0 <= it <= 4
+type Step = push(Letter) | back_to(u8)
+
+test "going back leaves no trace of another path" (
+  letters: List<Letter>,
+  allowed: Allowed,
+  steps: List<Step>,
+) {
+  typed: List<Char> = letters.map(letter => letter)
+  var matcher = Matcher.new(typed, allowed), path = List<Char>()
+  for step in steps {
+    match step {
+      :push(letter) => {
+        _ = matcher.push(letter)
+        path.push(letter)
+      }
+      :back_to(depth) => {
+        matcher.back_to(depth)
+        path.truncate(depth)
+      }
+    }
+
+    expect matcher.is_match() == (typos_by_prefix(typed, path)[path.size] <= allowed)
+  }
+}
