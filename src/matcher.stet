@@ -6,7 +6,12 @@
 // therefore costs the same however much was typed.
 
 // `rows` can be longer than the path needs, since the rest are kept to be used again.
-pub type Matcher { typed: [Char], allowed: Size, path: List<Char>, rows: List<List<Int>> }
+pub type Matcher {
+  typed: [Char],
+  pub readonly allowed: Size,
+  path: List<Char>,
+  rows: List<List<Int>>,
+}
 
 pub fn Matcher.new(typed: [Char], allowed: Size) -> Matcher {
   // A slot to the left of column 0 is never read.

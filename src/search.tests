@@ -1,0 +1,51 @@
+import ./ranking { Standing }
+import ./tree { Entry }
+
+type Weights = equal | rising | falling | scattered
+
+// Holds the 10,000 keys from "0000" to "9999", each with its own number as its value.
+fn numbers(weights: Weights) -> Node<Int> {
+  var root = Node<Int>.new()
+  for serial in 0..10_000 {
+    weight = match weights {
+      :equal => 1
+      :rising => serial
+      :falling => -serial
+      :scattered => serial * 7919 % 10_007
+    }
+
+    phrase = serial.zero_pad(4)
+    root.add(phrase.char_list(), Entry {
+      phrase,
+      value: serial,
+      standing: Standing { weight, serial },
+    })
+  }
+
+  root
+}
+
+fn found(search: Search<Int>) -> List<(Int, Int)> {
+  search.shortlist.picks.map(pick => (pick.entry.value, pick.typos))
+}
+
+test "each pass adds the heaviest matches with one more typo" {
+  root = numbers(:rising)
+  expect found(Search.run(root, "12".char_list(), 2, 2)) == [(1299, 0), (1298, 0)]
+  expect found(Search.run(root, "1234".char_list(), 0, 3)) == [(1234, 0)]
+  expect found(Search.run(root, "1234".char_list(), 2, 3)) == [(1234, 0), (9234, 1), (8234, 1)]
+  expect found(Search.run(root, "x2x4".char_list(), 2, 1)) == [(9294, 2)]
+}
+
+test "branches that are too light are skipped, however the weights lie" {
+  root = numbers(each(Weights.all))
+  for typed in ["", "5", "55"] {
+    expect Search.run(root, typed.char_list(), 2, 5).branches_tried <= 50
+  }
+}
+
+test "branches with too many typos are skipped" {
+  root = numbers(:scattered)
+  search = Search.run(root, "xxxx".char_list(), 1, 5)
+  expect found(search) == [] and search.branches_tried == 10 + (10 + 100)
+}
