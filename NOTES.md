@@ -19,3 +19,6 @@
 - An entry is named by its exact phrase and its value, so "Polish" and "polish" are two entries, though they match alike.
 - A new weight keeps an entry's place in a tie. Removing it and storing it again makes it the newest.
 - A weight is any Int, even zero or negative, and a phrase may be empty.
+- Only the start of a phrase is matched. To have "york" find "New York", store the value under both.
+- Where several starts of a phrase have equally few typos, the longest is marked.
+- Two swapped letters are one typo only if nothing else is changed between or within them.

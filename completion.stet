@@ -2,9 +2,29 @@
 
 pub module
 
-import ./src/letters { letters_of }
+import ./src/letters { cut_after_letters, letters_of }
+import ./src/matcher { longest_match }
 import ./src/ranking { Standing }
+import ./src/search { Search }
+import ./src/shortlist { Pick }
 import ./src/tree { Entry, Node }
+
+// `limit` is the most completions to return. One typo is forgiven for every `letters_per_typo`
+// letters typed, up to `max_typos`, since a typo in the first letter or two would match anything.
+pub data Options { limit: Size = 5, max_typos: Size = 2, letters_per_typo: LetterCount = 3 }
+
+pub type LetterCount = Size where it >= 1
+
+// `phrase` is as it was stored, and is `typed` followed by `rest`. `typed` is the part to
+// highlight: the start of the phrase that stands for what was typed, give or take `typos`.
+pub data Completion<V: Owned> {
+  phrase: Text,
+  typed: Text,
+  rest: Text,
+  typos: Size,
+  weight: Int,
+  value: V,
+}
 
 // A set of entries, each of which is a phrase and a value, with a weight. A value can be stored
 // under several phrases, and a phrase can have several values. `size` counts the entries.
@@ -36,4 +56,30 @@ pub fn Vocabulary.remove(edit self, phrase: Str, value: V) -> Bool {
 // Returns the weight that a value has under a phrase, or none if it isn't stored there.
 pub fn Vocabulary.weight(self, phrase: Str, value: V) -> Int? {
   @root.find(letters_of(phrase), phrase, value)?.weight
+}
+
+// Returns the best completions of `typed`: those with fewer typos first, then heavier ones, then
+// those that were stored first. A value appears once, under its best phrase.
+pub fn Vocabulary.complete<V: Owned + Equal + Copy>(
+  self,
+  typed: Str,
+  options: Options = Options {},
+) -> List<Completion<V>> {
+  letters = letters_of(typed)
+  search = Search.run(@root, letters, options.typos_forgiven(letters.size), options.limit)
+  search.shortlist.picks.map(pick => marked(pick, letters))
+}
+
+fn Options.typos_forgiven(self, letter_count: Size) -> Size {
+  min(@max_typos, letter_count / @letters_per_typo)
+}
+
+// Where several prefixes have equally few typos, the longest is marked, so "helo" marks all of
+// "hello" and not just "hel".
+fn marked<V: Owned + Copy>(pick: Pick<V>, letters: [Char]) -> Completion<V> {
+  Entry { phrase, value, standing } = pick.entry
+  matched = longest_match(letters, letters_of(phrase), pick.typos)
+    else panic("the search only picks phrases that match")
+  (typed, rest) = cut_after_letters(phrase, matched)
+  Completion { phrase, typed, rest, typos: pick.typos, weight: standing.weight, value }
 }

@@ -21,3 +21,75 @@ test "an entry is named by its exact phrase and its value" {
   expect not words.remove("polish", 2)
   expect words.size == 3
 }
+
+// Stores each phrase as its own value.
+fn vocabulary_of(entries: [(Str, Int)]) -> Vocabulary<Text> {
+  var words = Vocabulary<Text>.new()
+  for (phrase, weight) in entries { words.put(phrase, phrase, weight) }
+  words
+}
+
+fn shown<V: Owned>(completions: [Completion<V>]) -> List<Text> {
+  completions.map(completion => "[{completion.typed}]{completion.rest}")
+}
+
+test "fewer typos come first, then heavier phrases, then older ones" {
+  words = vocabulary_of([("cart", 1), ("cash", 99), ("card", 1), ("carbon", 5), ("dog", 999)])
+  expect shown(words.complete("car")) == ["[car]bon", "[car]t", "[car]d", "[cas]h"]
+  expect words.complete("car").map(completion => completion.typos) == [0, 0, 0, 1]
+}
+
+test "nothing typed gives the heaviest phrases, up to the limit" {
+  words = vocabulary_of([("a", Int.min_value()), ("b", Int.max_value()), ("", 0)])
+  expect shown(words.complete("")) == ["[]b", "[]", "[]a"]
+  expect shown(words.complete("", Options { limit: 1 })) == ["[]b"]
+  expect words.complete("", Options { limit: 0 }) == []
+  expect vocabulary_of([]).complete(each("", "abc")) == []
+}
+
+test "more typos are forgiven as more is typed" {
+  words = vocabulary_of([("necessary", 1)])
+  expect shown(words.complete("m")) == [] and shown(words.complete("me")) == []
+  expect shown(words.complete("mec")) == ["[nec]essary"]
+  expect shown(words.complete("meces")) == ["[neces]sary"] and shown(words.complete("meses")) == []
+  expect shown(words.complete("mesess")) == ["[necess]ary"]
+  expect shown(words.complete("mesessery")) == []
+
+  expect shown(words.complete("mesessery", Options { max_typos: 3 })) == ["[necessary]"]
+  expect shown(words.complete("mec", Options { max_typos: 0 })) == []
+  expect shown(words.complete("me", Options { letters_per_typo: 2 })) == ["[ne]cessary"]
+}
+
+test "a value appears once, under its best phrase, and leaves room for others" {
+  var cities = Vocabulary<Int>.new()
+  cities.put("New York", 1, weight: 80)
+  cities.put("New York City", 1, weight: 90)
+  cities.put("Nev York", 1, weight: 100)
+  cities.put("Newark", 2, weight: 3)
+  expect shown(cities.complete("new", Options { limit: 2 })) == ["[New] York City", "[New]ark"]
+}
+
+test "the mark is on the phrase as it was stored" {
+  words = vocabulary_of([("São Paulo", 1), ("Straße", 1), ("Cafe\u{301} Noir", 1), ("한국", 1)])
+  expect shown(words.complete("SAO p")) == ["[São P]aulo"]
+  expect shown(words.complete("strass")) == ["[Straß]e"]
+  expect shown(words.complete("café")) == ["[Cafe\u{301}] Noir"]
+  expect shown(words.complete("하")) == ["[한]국"]
+}
+
+// A value that can't be copied or compared is shared, inside a record that says what's the same.
+unique type Player { id: Int }
+type PlayerValue { player: Frozen<Player> }
+
+PlayerValue is Equal {
+  fn equals(self, other: PlayerValue) -> Bool { @player.id == other.player.id }
+}
+
+test "a value can be of any type" {
+  var players = Vocabulary<PlayerValue>.new()
+  for name in ["Robert", "Rob"] {
+    players.put(name, PlayerValue { player: Frozen.of(Player { id: 7 }) }, weight: 1)
+  }
+
+  expect players.complete("ro").map(completion => completion.value.player.id) == [7]
+}
