@@ -22,3 +22,4 @@
 - Only the start of a phrase is matched. To have "york" find "New York", store the value under both.
 - Where several starts of a phrase have equally few typos, the longest is marked.
 - Two swapped letters are one typo only if nothing else is changed between or within them.
+- A backspace deletes one Unicode code point, and does nothing in an empty box.

@@ -83,3 +83,27 @@ fn marked<V: Owned + Copy>(pick: Pick<V>, letters: [Char]) -> Completion<V> {
   (typed, rest) = cut_after_letters(phrase, matched)
   Completion { phrase, typed, rest, typos: pick.typos, weight: standing.weight, value }
 }
+
+// One search box. It remembers nothing about a vocabulary, which can therefore change between any
+// two keystrokes, and any number of sessions can share one.
+pub type Session { pub readonly typed: Text, pub readonly options: Options }
+
+pub fn Session.new(options: Options = Options {}) -> Session { Session { typed: "", options } }
+
+// Types one character at the end.
+pub fn Session.press(edit self, key: Char) { @typed.push_char(key) }
+
+// Deletes the last character, if there is one. That undoes exactly one `press`, so an accent that
+// was typed after its letter is deleted without it.
+pub fn Session.backspace(edit self) { _ = @typed.pop() }
+
+// Replaces all that was typed, for a paste, an edit in the middle or a box that was cleared.
+pub fn Session.set_typed(edit self, typed: Str) { @typed = typed }
+
+// Returns the best completions of what has been typed, from the vocabulary as it is now.
+pub fn Session.suggestions<V: Owned + Equal + Copy>(
+  self,
+  vocabulary: Vocabulary<V>,
+) -> List<Completion<V>> {
+  vocabulary.complete(@typed, @options)
+}

@@ -93,3 +93,42 @@ test "a value can be of any type" {
 
   expect players.complete("ro").map(completion => completion.value.player.id) == [7]
 }
+
+test "a session follows keystrokes and backspaces" {
+  words = vocabulary_of([("tea", 3), ("team", 2), ("toast", 1)])
+  var session = Session.new(Options { limit: 2 })
+  session.backspace()
+  expect shown(session.suggestions(words)) == ["[]tea", "[]team"]
+
+  for key in "to".chars { session.press(key) }
+  expect shown(session.suggestions(words)) == ["[to]ast"]
+
+  session.backspace()
+  expect session.typed == "t" and shown(session.suggestions(words)) == ["[t]ea", "[t]eam"]
+
+  session.set_typed("taost")
+  expect shown(session.suggestions(words)) == ["[toast]"]
+}
+
+test "typing any character and deleting it restores the suggestions" (key: Char) {
+  words = vocabulary_of([("café", 3), ("cage", 2), ("cat", 1)])
+  var session = Session.new()
+  session.set_typed(each("", "ca", "cafe", "cafe\u{301}"))
+  before = session.suggestions(words)
+  session.press(each(key, '\u{301}', 'ß', '😀'))
+  session.backspace()
+  expect session.suggestions(words) == before
+}
+
+test "open sessions see each change to the vocabulary" {
+  var words = vocabulary_of([("tea", 3), ("team", 2)]), ann = Session.new(), bo = Session.new()
+  ann.set_typed("te")
+  bo.set_typed("tea")
+  chosen = bo.suggestions(words)[1]
+  words.put(chosen.phrase, chosen.value, chosen.weight + 5)
+  expect shown(ann.suggestions(words)) == ["[te]am", "[te]a"]
+
+  expect words.remove("team", "team")
+  bo.backspace()
+  expect shown(ann.suggestions(words)) == ["[te]a"] and shown(bo.suggestions(words)) == ["[te]a"]
+}
