@@ -25,20 +25,28 @@ pub fn Matcher.depth(self) -> Size { @path.size }
 // Whether the path is what was typed, give or take the allowed typos.
 pub fn Matcher.is_match(self) -> Bool { @cell(@path.size, @typed.size) <= @allowed }
 
-// Adds a letter to the path. Returns false if neither this path nor any longer one is a match.
-pub fn Matcher.push(edit self, letter: Char) -> Bool {
+// Whether the path could still grow into a match if this letter came next. That takes a typo to
+// spare, or else the very letter that was typed next.
+pub fn Matcher.can_take(self, letter: Char) -> Bool {
+  depth = @path.size
+  row = @rows[depth]
+  for column in max(depth - @allowed, 0)..min(depth + @allowed, @typed.size) + 1 {
+    is_typed_next = column < @typed.size and @typed[column] == letter
+    if row[column - depth + @allowed] + Int(not is_typed_next) <= @allowed { return true }
+  }
+
+  false
+}
+
+// Adds a letter to the path.
+pub fn Matcher.push(edit self, letter: Char) {
   @path.push(letter)
   depth = @path.size
   if depth == @rows.size { @rows.push(List.filled(2 * @allowed + 1, 0)) }
 
-  var is_alive = false
   for column in max(depth - @allowed, 0)..min(depth + @allowed, @typed.size) + 1 {
-    typos = @work_out(depth, column)
-    @rows[depth][column - depth + @allowed] = typos
-    if typos <= @allowed { is_alive = true }
+    @rows[depth][column - depth + @allowed] = @work_out(depth, column)
   }
-
-  is_alive
 }
 
 // Shortens the path to `depth` letters.
@@ -73,7 +81,8 @@ pub fn longest_match(typed: [Char], key: [Char], allowed: Size) -> Size? {
   var matcher = Matcher.new(typed, allowed)
   var longest: Size? = if matcher.is_match() { 0 } else { none }
   for letter in key {
-    if not matcher.push(letter) { break }
+    if not matcher.can_take(letter) { break }
+    matcher.push(letter)
     if matcher.is_match() { longest = matcher.depth() }
   }
 

@@ -48,7 +48,7 @@ test "going back leaves no trace of another path" (
   for step in steps {
     match step {
       :push(letter) => {
-        _ = matcher.push(letter)
+        matcher.push(letter)
         path.push(letter)
       }
       :back_to(depth) => {

@@ -68,10 +68,12 @@ fn Search.offer_all(edit self, node: Node<V>, typos: Size) {
 
 // Adds a branch's letters to the matcher's path, and stops as soon as the outcome is known.
 fn follow<V: Owned>(edit matcher: Matcher, branch: Branch<V>) -> Outlook {
-  if not matcher.push(branch.first) { return :none_match }
+  if not matcher.can_take(branch.first) { return :none_match }
+  matcher.push(branch.first)
   for letter in branch.rest {
     if matcher.is_match() { return :all_match }
-    if not matcher.push(letter) { return :none_match }
+    if not matcher.can_take(letter) { return :none_match }
+    matcher.push(letter)
   }
 
   if matcher.is_match() { :all_match } else { :some_may_match }
