@@ -6,7 +6,14 @@ pub data Pick<V: Owned> { entry: read Entry<V>, typos: Size }
 
 pub fn Pick.rank(self) -> Rank { Rank { typos: @typos, standing: @entry.standing } }
 
-pub type Shortlist<V: Owned + Equal> { limit: Size, pub readonly picks: List<Pick<V>> }
+pub type Shortlist<V: Owned + Equal> { pub readonly limit: Size, pub readonly picks: List<Pick<V>> }
+  claim @picks.size <= @limit
+  claim every later in 0..@picks.size {
+    every earlier in 0..later {
+      @picks[earlier].entry.value != @picks[later].entry.value
+        and not @picks[later].rank().beats(@picks[earlier].rank())
+    }
+  }
 
 pub fn Shortlist.new(limit: Size) -> Shortlist<V> { Shortlist { limit, picks: [] } }
 
@@ -23,6 +30,9 @@ pub fn Shortlist.has_room_for(self, rank: Rank) -> Bool {
 pub fn Shortlist.offer(edit self, pick: Pick<V>) {
   from pick
 
+  claim @covers(pick.entry, pick.typos) and @improves_on(old self)
+  claim every kept in @picks { identical(kept, pick) or (old self).holds(kept) }
+
   rank = pick.rank()
   if not @has_room_for(rank) { return }
 
@@ -34,4 +44,31 @@ pub fn Shortlist.offer(edit self, pick: Pick<V>) {
   }
 
   @picks.insert(@picks.find_where(other => rank.beats(other.rank())) else @picks.size, pick)
+}
+
+// Whether an entry with this many typos needs no place in the list. Either its value is there
+// already with a rank that's as good, or the list is full of picks that are.
+pub spec fn Shortlist.covers(self, entry: Entry<V>, typos: Int) -> Bool {
+  (any pick in @picks {
+    pick.entry.value == entry.value and pick.is_as_good_as(entry, typos)
+  }) or (@picks.size == @limit and every pick in @picks { pick.is_as_good_as(entry, typos) })
+}
+
+pub spec fn Pick.is_as_good_as(self, entry: Entry<V>, typos: Int) -> Bool {
+  @typos < typos or (@typos == typos and not entry.standing.beats(@entry.standing))
+}
+
+pub spec fn Shortlist.holds(self, wanted: Pick<V>) -> Bool {
+  any pick in @picks { identical(pick, wanted) }
+}
+
+// What was covered stays covered, and never gets in.
+pub spec fn Shortlist.improves_on(self, earlier: Shortlist<V>) -> Bool {
+  @limit == earlier.limit
+    and (every entry: Entry<V>, typos: Size {
+      if earlier.covers(entry, typos) { @covers(entry, typos) }
+    })
+    and every pick in @picks {
+      earlier.holds(pick) or not earlier.covers(pick.entry, pick.typos)
+    }
 }
