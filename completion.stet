@@ -91,7 +91,11 @@ pub type Session { pub readonly typed: Text, pub readonly options: Options }
 pub fn Session.new(options: Options = Options {}) -> Session { Session { typed: "", options } }
 
 // Types one character at the end.
-pub fn Session.press(edit self, key: Char) { @typed.push_char(key) }
+pub fn Session.press(edit self, key: Char) {
+  claim @typed == old @typed + "{key}" and @options == old @options
+
+  @typed.push_char(key)
+}
 
 // Deletes the last character, if there is one. That undoes exactly one `press`, so an accent that
 // was typed after its letter is deleted without it.
