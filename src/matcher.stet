@@ -4,16 +4,20 @@
 // for each prefix of what was typed. Prefixes whose sizes differ by more than the allowed number of
 // typos can't match, so a row keeps only the columns within that distance of its diagonal. A letter
 // therefore costs the same however much was typed.
+import ./typos { dead_end_is_final, distance, is_dead_end, recurrence }
 
 // `rows` can be longer than the path needs, since the rest are kept to be used again.
 pub type Matcher {
-  typed: [Char],
+  pub readonly typed: [Char],
   pub readonly allowed: Size,
-  path: List<Char>,
+  pub readonly path: List<Char>,
   rows: List<List<Int>>,
 }
 
 pub fn Matcher.new(typed: [Char], allowed: Size) -> Matcher {
+  claim result.is_valid() and result.path.size == 0
+  claim result.typed == typed and result.allowed == allowed
+
   // A slot to the left of column 0 is never read.
   top = List.filled_by(2 * allowed + 1, slot => slot - allowed)
   Matcher { typed, allowed, path: [], rows: [top] }
@@ -23,14 +27,32 @@ pub fn Matcher.new(typed: [Char], allowed: Size) -> Matcher {
 pub fn Matcher.depth(self) -> Size { @path.size }
 
 // Whether the path is what was typed, give or take the allowed typos.
-pub fn Matcher.is_match(self) -> Bool { @cell(@path.size, @typed.size) <= @allowed }
+pub fn Matcher.is_match(self) -> Bool {
+  proved require @is_valid()
+  claim result == (distance(@typed, @path) <= @allowed)
+
+  prove @is_right(@path.size, @typed.size)
+  @cell(@path.size, @typed.size) <= @allowed
+}
 
 // Whether the path could still grow into a match if this letter came next. That takes a typo to
 // spare, or else the very letter that was typed next.
 pub fn Matcher.can_take(self, letter: Char) -> Bool {
+  proved require @is_valid()
+  claim result or is_dead_end(@typed, @path, letter, @allowed)
+
+  prove every column in 0..=@typed.size { @is_right(@path.size, column) }
+  prove @path[..@path.size] == @path
   depth = @path.size
   row = @rows[depth]
   for column in max(depth - @allowed, 0)..min(depth + @allowed, @typed.size) + 1 {
+    invariant every done in 0..min(column, @typed.size + 1) {
+      distance(@typed[..done], @path) > @allowed
+        or (distance(@typed[..done], @path) == @allowed
+          and (done == @typed.size or @typed[done] != letter))
+    }
+
+    prove @is_right(depth, column)
     is_typed_next = column < @typed.size and @typed[column] == letter
     if row[column - depth + @allowed] + Int(not is_typed_next) <= @allowed { return true }
   }
@@ -40,17 +62,37 @@ pub fn Matcher.can_take(self, letter: Char) -> Bool {
 
 // Adds a letter to the path.
 pub fn Matcher.push(edit self, letter: Char) {
+  proved require @is_valid()
+  claim @is_valid() and @path == old @path + [letter]
+  claim @typed == old @typed and @allowed == old @allowed
+
   @path.push(letter)
   depth = @path.size
   if depth == @rows.size { @rows.push(List.filled(2 * @allowed + 1, 0)) }
 
+  prove every above in 0..depth { @path[..above] == (old @path)[..above] }
+  prove every above in 0..depth {
+    every column in 0..=@typed.size {
+      (old self).is_right(above, column) and @is_right(above, column)
+    }
+  }
+
   for column in max(depth - @allowed, 0)..min(depth + @allowed, @typed.size) + 1 {
+    invariant @has_shape() and @is_right_until(depth, column)
+
     @rows[depth][column - depth + @allowed] = @work_out(depth, column)
   }
 }
 
 // Shortens the path to `depth` letters.
-pub fn Matcher.back_to(edit self, depth: Size) { @path.truncate(depth) }
+pub fn Matcher.back_to(edit self, depth: Size) {
+  proved require @is_valid()
+  claim @is_valid() and @path == (old @path)[..min(depth, old @path.size)]
+  claim @typed == old @typed and @allowed == old @allowed
+
+  @path.truncate(depth)
+  prove every above in 0..=@path.size { @path[..above] == (old @path)[..above] }
+}
 
 // Returns the typos between the first `depth` letters of the path and the first `column` that were
 // typed. If there are too many, it returns some number above `allowed`.
@@ -61,7 +103,16 @@ fn Matcher.cell(self, depth: Int, column: Int) -> Int {
 
 // Works out a cell from those above it and to its left.
 fn Matcher.work_out(self, depth: Int, column: Int) -> Int {
+  proved require 1 <= depth <= @path.size and 0 <= column <= @typed.size
+  proved require @has_shape() and @is_right_until(depth, column)
+  claim min(result, @allowed + 1) == min(distance(@typed[..column], @path[..depth]), @allowed + 1)
+
+  proof recurrence(@typed, @path, column, depth)
   if column == 0 { return depth }
+  prove @is_right(depth - 1, column - 1)
+    and @is_right(depth - 1, column)
+    and @is_right(depth, column - 1)
+  prove if depth > 1 and column > 1 { @is_right(depth - 2, column - 2) }
 
   wanted = @path[depth - 1]
   given = @typed[column - 1]
@@ -78,13 +129,62 @@ fn Matcher.work_out(self, depth: Int, column: Int) -> Int {
 
 // Returns the size of the longest prefix of `key` that's a match, or none if no prefix is.
 pub fn longest_match(typed: [Char], key: [Char], allowed: Size) -> Size? {
+  claim if result is some(size) { size <= key.size and distance(typed, key[..size]) <= allowed }
+  claim every size in 0..=key.size {
+    if distance(typed, key[..size]) <= allowed { result is some(found) and size <= found }
+  }
+
   var matcher = Matcher.new(typed, allowed)
   var longest: Size? = if matcher.is_match() { 0 } else { none }
-  for letter in key {
-    if not matcher.can_take(letter) { break }
+  for depth, letter in key {
+    invariant matcher.is_valid() and matcher.path == key[..depth]
+    invariant matcher.typed == typed and matcher.allowed == allowed
+    invariant if longest is some(size) { size <= depth and distance(typed, key[..size]) <= allowed }
+    invariant every size in 0..=depth {
+      if distance(typed, key[..size]) <= allowed { longest is some(found) and size <= found }
+    }
+
+    if not matcher.can_take(letter) {
+      proof dead_end_is_final(typed, key, depth, allowed)
+      break
+    }
+
     matcher.push(letter)
     if matcher.is_match() { longest = matcher.depth() }
   }
 
   longest
+}
+
+// Whether the table is right for the path. This isn't a claim on the type, since `push` calls
+// other methods while its row is half done.
+pub spec fn Matcher.is_valid(self) -> Bool {
+  @has_shape() and @is_right_until(@path.size, @typed.size + 1)
+}
+
+spec fn Matcher.has_shape(self) -> Bool {
+  @rows.size > @path.size and every row in @rows { row.size == 2 * @allowed + 1 }
+}
+
+// Whether the rows above `depth` are right, and so are that row's cells to the left of `end`.
+spec fn Matcher.is_right_until(self, depth: Int, end: Int) -> Bool {
+  require @has_shape(), depth <= @path.size
+
+  every row in 0..=depth {
+    every column in 0..=@typed.size {
+      if row < depth or column < end { @is_right(row, column) }
+    }
+  }
+}
+
+spec fn Matcher.is_right(self, depth: Int, column: Int) -> Bool {
+  require @has_shape(), 0 <= depth <= @path.size, 0 <= column <= @typed.size
+
+  slot = column - depth + @allowed
+  typos = distance(@typed[..column], @path[..depth])
+  if 0 <= slot <= 2 * @allowed {
+    min(@rows[depth][slot], @allowed + 1) == min(typos, @allowed + 1)
+  } else {
+    true
+  }
 }

@@ -35,9 +35,14 @@ pub fn Search.run(root: Node<V>, typed: [Char], max_typos: Size, limit: Size) ->
 fn Search.offer_matches(edit self, node: Node<V>, edit matcher: Matcher) {
   from node
 
+  proved require matcher.is_valid()
+  claim matcher.is_valid()
+
   typos = matcher.allowed
   depth = matcher.depth()
   for branch in node.branches {
+    invariant matcher.is_valid()
+
     if not @shortlist.has_room_for(Rank { typos, standing: branch.best }) { break }
     @branches_tried += 1
     match follow(edit matcher, branch) {
@@ -68,9 +73,14 @@ fn Search.offer_all(edit self, node: Node<V>, typos: Size) {
 
 // Adds a branch's letters to the matcher's path, and stops as soon as the outcome is known.
 fn follow<V: Owned>(edit matcher: Matcher, branch: Branch<V>) -> Outlook {
+  proved require matcher.is_valid()
+  claim matcher.is_valid()
+
   if not matcher.can_take(branch.first) { return :none_match }
   matcher.push(branch.first)
   for letter in branch.rest {
+    invariant matcher.is_valid()
+
     if matcher.is_match() { return :all_match }
     if not matcher.can_take(letter) { return :none_match }
     matcher.push(letter)

@@ -1,0 +1,96 @@
+// What a typo is. Claims are written in these terms, and none of this is compiled.
+
+// The typos between what was typed and a word. Each is a wrong, missing or extra letter, or two
+// neighbors that are swapped. This is known as the optimal string alignment distance.
+pub spec fn distance(typed: [Char], word: [Char]) -> Int {
+  decreases typed.size + word.size
+  claim result >= typed.size - word.size and result >= word.size - typed.size
+
+  t = typed.size
+  w = word.size
+  if t == 0 or w == 0 { return t + w }
+
+  paired = distance(typed[..t - 1], word[..w - 1]) + if typed[t - 1] == word[w - 1] { 0 } else { 1 }
+  missing = distance(typed, word[..w - 1]) + 1
+  extra = distance(typed[..t - 1], word) + 1
+  fewest = min(paired, min(missing, extra))
+  if t > 1 and w > 1 and typed[t - 1] == word[w - 2] and typed[t - 2] == word[w - 1] {
+    return min(fewest, distance(typed[..t - 2], word[..w - 2]) + 1)
+  }
+
+  fewest
+}
+
+// The typos between what was typed and the prefix of a key that's closest to it.
+pub spec fn fewest_typos(typed: [Char], key: [Char]) -> Int {
+  claim result >= 0
+  claim every size in 0..=key.size { result <= distance(typed, key[..size]) }
+  claim any size in 0..=key.size { result == distance(typed, key[..size]) }
+
+  if key.size == 0 { return distance(typed, key) }
+  min(distance(typed, key), fewest_typos(typed, key[..key.size - 1]))
+}
+
+// Whether a path has no typo to spare, and `letter` would cost it one.
+pub spec fn is_dead_end(typed: [Char], path: [Char], letter: Char, allowed: Int) -> Bool {
+  every column in 0..=typed.size {
+    distance(typed[..column], path) > allowed
+      or (distance(typed[..column], path) == allowed
+        and (column == typed.size or typed[column] != letter))
+  }
+}
+
+// No key that goes through a dead end has a match there or later. This is why a branch can be
+// skipped for its typos.
+pub proof fn dead_end_is_final(typed: [Char], key: [Char], depth: Int, allowed: Int) {
+  require 0 <= depth < key.size, is_dead_end(typed, key[..depth], key[depth], allowed)
+  decreases key.size - depth
+  claim every size in depth + 1..=key.size { distance(typed, key[..size]) > allowed }
+
+  prove every column in 0..=typed.size {
+    distance(typed[..column], key[..depth + 1]) > allowed
+  } by {
+    next_cell_is_too_far(typed, key, depth, allowed, column)
+  }
+
+  prove typed[..typed.size] == typed
+
+  if depth + 1 < key.size { dead_end_is_final(typed, key, depth + 1, allowed) }
+}
+
+proof fn next_cell_is_too_far(typed: [Char], key: [Char], depth: Int, allowed: Int, column: Int) {
+  require 0 <= depth < key.size, is_dead_end(typed, key[..depth], key[depth], allowed)
+  require 0 <= column <= typed.size
+  decreases column
+  claim distance(typed[..column], key[..depth + 1]) > allowed
+
+  recurrence(typed, key, column, depth + 1)
+  recurrence(typed, key, column, depth)
+  if column > 0 { next_cell_is_too_far(typed, key, depth, allowed, column - 1) }
+  if column > 1 { recurrence(typed, key, column - 2, depth) }
+}
+
+// The definition of `distance`, for the cells of a table.
+pub proof fn recurrence(typed: [Char], key: [Char], column: Int, depth: Int) {
+  require 0 <= column <= typed.size, 0 <= depth <= key.size
+  claim if column == 0 or depth == 0 {
+    distance(typed[..column], key[..depth]) == column + depth
+  } else {
+    paired = distance(typed[..column - 1], key[..depth - 1])
+      + if typed[column - 1] == key[depth - 1] { 0 } else { 1 }
+    missing = distance(typed[..column], key[..depth - 1]) + 1
+    extra = distance(typed[..column - 1], key[..depth]) + 1
+    fewest = min(paired, min(missing, extra))
+    distance(typed[..column], key[..depth])
+      == if column > 1
+          and depth > 1
+          and typed[column - 1] == key[depth - 2]
+          and typed[column - 2] == key[depth - 1] {
+            min(fewest, distance(typed[..column - 2], key[..depth - 2]) + 1)
+          } else {
+            fewest
+          }
+  }
+
+  unfold distance(typed[..column], key[..depth])
+}
