@@ -13,6 +13,13 @@ pub type Node<V: Owned> {
   pub readonly entries: List<Entry<V>> = [],
   pub readonly branches: List<Branch<V>> = [],
 }
+  claim every later in 0..@entries.size {
+    every earlier in 0..later {
+      not @entries[later].standing.beats(@entries[earlier].standing)
+    }
+  }
+
+  claim is_in_order(@branches)
 
 // A branch's letters are `first` and then `rest`. No two branches of a node have the same `first`,
 // which is kept apart so that choosing among them needn't follow a pointer for each.
@@ -22,6 +29,7 @@ pub type Branch<V: Owned> {
   pub readonly best: Standing,
   pub readonly node: Node<V>,
 }
+  claim if @node.best() is some(below) { not below.beats(@best) }
 
 pub fn Node.new() -> Node<V> { Node {} }
 
@@ -34,6 +42,14 @@ pub fn Node.find<V: Owned + Equal>(self, key: [Char], phrase: Str, value: V) -> 
 
 // Adds an entry. The caller has removed any other with its phrase and value.
 pub fn Node.add(edit self, key: [Char], take entry: Entry<V>) {
+  claim @best() == some(
+    if (old self).best() is some(best) and best.beats(entry.standing) {
+      best
+    } else {
+      entry.standing
+    }
+  )
+
   [first, ..] = key else {
     @entries.insert(@entries.partition_point(other => other.standing.beats(entry.standing)), entry)
     return
@@ -64,6 +80,9 @@ pub fn Node.add(edit self, key: [Char], take entry: Entry<V>) {
 
 // Removes the entry with this key, phrase and value, and returns its standing.
 pub fn Node.remove<V: Owned + Equal>(edit self, key: [Char], phrase: Str, value: V) -> Standing? {
+  claim terminates
+  claim if result is none { identical(self, old self) }
+
   [first, ..] = key else return @entries.remove(try @entry_index(phrase, value)).standing
   at = try @branch_index(first)
   edit branch = @branches[at]
@@ -125,13 +144,25 @@ fn Branch.join_only_child(edit self) {
 
 // Puts one branch where it belongs, in a list that's otherwise in order.
 fn move_into_order<V: Owned>(edit branches: List<Branch<V>>, changed: Size) {
+  proved require changed < branches.size and is_in_order_but(branches, changed)
+  claim is_in_order(branches) and is_permutation(branches, old branches)
+
   var at = changed
   while at > 0 and branches[at].best.beats(branches[at - 1].best) {
+    invariant at < branches.size
+      and is_in_order_but(branches, at)
+      and is_permutation(branches, old branches)
+
     branches.swap(at, at - 1)
     at -= 1
   }
 
   while at + 1 < branches.size and branches[at + 1].best.beats(branches[at].best) {
+    invariant at < branches.size
+      and is_in_order_but(branches, at)
+      and is_permutation(branches, old branches)
+    invariant at == 0 or not branches[at].best.beats(branches[at - 1].best)
+
     branches.swap(at, at + 1)
     at += 1
   }
@@ -142,4 +173,18 @@ fn shared_size(a: [Char], b: [Char]) -> Size {
   var size = 0
   while size < a.size and size < b.size and a[size] == b[size] { size += 1 }
   size
+}
+
+spec fn is_in_order<V: Owned>(branches: [Branch<V>]) -> Bool {
+  every later in 0..branches.size {
+    every earlier in 0..later { not branches[later].best.beats(branches[earlier].best) }
+  }
+}
+
+spec fn is_in_order_but<V: Owned>(branches: [Branch<V>], odd: Int) -> Bool {
+  every later in 0..branches.size {
+    every earlier in 0..later {
+      odd == earlier or odd == later or not branches[later].best.beats(branches[earlier].best)
+    }
+  }
 }
