@@ -29,13 +29,22 @@ pub data Completion<V: Owned> {
 // A set of entries, each of which is a phrase and a value, with a weight. A value can be stored
 // under several phrases, and a phrase can have several values. `size` counts the entries.
 pub type Vocabulary<V: Owned + Equal> { root: Node<V>, next_serial: Int, pub readonly size: Size }
+  claim @root.path.size == 0
 
 pub fn Vocabulary.new() -> Vocabulary<V> {
+  claim every phrase: Text, value: V { result.weight(phrase, value) is none }
+
   Vocabulary { root: Node.new(), next_serial: 0, size: 0 }
 }
 
 // Stores a value under a phrase. If it's already under that exact phrase, it gets the new weight.
 pub fn Vocabulary.put(edit self, phrase: Str, take value: V, weight: Int) {
+  claim @weight(phrase, value) == some(weight)
+  claim every other_phrase: Text, other_value: V {
+    (other_phrase == phrase and other_value == value)
+      or @weight(other_phrase, other_value) == (old self).weight(other_phrase, other_value)
+  }
+
   key = letters_of(phrase)
   serial = @root.remove(key, phrase, value)?.serial else {
     @size += 1
@@ -48,6 +57,13 @@ pub fn Vocabulary.put(edit self, phrase: Str, take value: V, weight: Int) {
 
 // Removes a value from one phrase, and returns whether it was there.
 pub fn Vocabulary.remove(edit self, phrase: Str, value: V) -> Bool {
+  claim result == ((old self).weight(phrase, value) is not none)
+  claim @weight(phrase, value) is none
+  claim every other_phrase: Text, other_value: V {
+    (other_phrase == phrase and other_value == value)
+      or @weight(other_phrase, other_value) == (old self).weight(other_phrase, other_value)
+  }
+
   if @root.remove(letters_of(phrase), phrase, value) is none { return false }
   @size -= 1
   true

@@ -72,7 +72,7 @@ fn Search.offer_all(edit self, node: Node<V>, typos: Size) {
 }
 
 // Adds a branch's letters to the matcher's path, and stops as soon as the outcome is known.
-fn follow<V: Owned>(edit matcher: Matcher, branch: Branch<V>) -> Outlook {
+fn follow<V: Owned + Equal>(edit matcher: Matcher, branch: Branch<V>) -> Outlook {
   proved require matcher.is_valid()
   claim matcher.is_valid()
 

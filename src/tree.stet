@@ -3,38 +3,55 @@
 // An entry's key is the letters of its phrase. A run of letters with no fork in it is one branch,
 // so there are at most two branches for each entry, and the recursion is only as deep as the number
 // of forks along one key.
+import ./letters { letters_of }
 import ./ranking { Standing }
 
 pub data Entry<V: Owned> { phrase: Text, value: V, standing: Standing }
 
 // `entries` are those whose keys end here. Both lists have the best first, so a search can stop at
 // the first item that isn't good enough.
-pub type Node<V: Owned> {
+pub type Node<V: Owned + Equal> {
+  pub readonly path: ProofOnly<List<Char>>,
   pub readonly entries: List<Entry<V>> = [],
   pub readonly branches: List<Branch<V>> = [],
 }
   claim every later in 0..@entries.size {
     every earlier in 0..later {
       not @entries[later].standing.beats(@entries[earlier].standing)
+        and not @entries[later].is_for(@entries[earlier].phrase, @entries[earlier].value)
     }
   }
 
   claim is_in_order(@branches)
+  claim every entry in @entries { key_of(entry.phrase) == @path }
+  claim every branch in @branches { branch.node.path == @path + [branch.first] + branch.rest }
+  claim every later in 0..@branches.size {
+    every earlier in 0..later { @branches[earlier].first != @branches[later].first }
+  }
 
 // A branch's letters are `first` and then `rest`. No two branches of a node have the same `first`,
 // which is kept apart so that choosing among them needn't follow a pointer for each.
-pub type Branch<V: Owned> {
+pub type Branch<V: Owned + Equal> {
   pub readonly first: Char,
   pub readonly rest: List<Char>,
   pub readonly best: Standing,
   pub readonly node: Node<V>,
 }
   claim if @node.best() is some(below) { not below.beats(@best) }
+  claim @node.path.size > @rest.size and @node.path[@node.path.size - @rest.size..] == @rest
 
-pub fn Node.new() -> Node<V> { Node {} }
+pub fn Node.new() -> Node<V> {
+  claim result.path.size == 0 and every entry: Entry<V> { not result.holds(entry) }
+
+  Node { path: proof_only([]) }
+}
 
 // Returns the standing of the entry with this key, phrase and value.
-pub fn Node.find<V: Owned + Equal>(self, key: [Char], phrase: Str, value: V) -> Standing? {
+pub fn Node.find(self, key: [Char], phrase: Str, value: V) -> Standing? {
+  proved require key_of(phrase) == @path + key
+  claim @looks_up(phrase, value, result)
+
+  proof @leads_to(key)
   [first, ..] = key else return @entries[try @entry_index(phrase, value)].standing
   branch = @branches[try @branch_index(first)]
   branch.node.find(try branch.key_below(key), phrase, value)
@@ -42,6 +59,13 @@ pub fn Node.find<V: Owned + Equal>(self, key: [Char], phrase: Str, value: V) -> 
 
 // Adds an entry. The caller has removed any other with its phrase and value.
 pub fn Node.add(edit self, key: [Char], take entry: Entry<V>) {
+  proved require key_of(entry.phrase) == @path + key
+  proved require @looks_up(entry.phrase, entry.value, none)
+  claim @path == old @path
+  claim every other: Entry<V> {
+    @holds(other) == ((old self).holds(other) or identical(other, old entry))
+  }
+
   claim @best() == some(
     if (old self).best() is some(best) and best.beats(entry.standing) {
       best
@@ -61,7 +85,7 @@ pub fn Node.add(edit self, key: [Char], take entry: Entry<V>) {
       first,
       rest: key[1..],
       best: standing,
-      node: Node { entries: [entry] },
+      node: Node { path: proof_only(@path + key), entries: [entry] },
     })
 
     move_into_order(edit @branches, @branches.size - 1)
@@ -79,10 +103,18 @@ pub fn Node.add(edit self, key: [Char], take entry: Entry<V>) {
 }
 
 // Removes the entry with this key, phrase and value, and returns its standing.
-pub fn Node.remove<V: Owned + Equal>(edit self, key: [Char], phrase: Str, value: V) -> Standing? {
+pub fn Node.remove(edit self, key: [Char], phrase: Str, value: V) -> Standing? {
+  proved require key_of(phrase) == @path + key
   claim terminates
+  claim (old self).looks_up(phrase, value, result)
+  claim every entry: Entry<V> {
+    @holds(entry) == ((old self).holds(entry) and not entry.is_for(phrase, value))
+  }
+
+  claim @path == old @path
   claim if result is none { identical(self, old self) }
 
+  proof @leads_to(key)
   [first, ..] = key else return @entries.remove(try @entry_index(phrase, value)).standing
   at = try @branch_index(first)
   edit branch = @branches[at]
@@ -98,7 +130,7 @@ pub fn Node.remove<V: Owned + Equal>(edit self, key: [Char], phrase: Str, value:
   removed
 }
 
-fn Node.entry_index<V: Owned + Equal>(self, phrase: Str, value: V) -> Int? {
+fn Node.entry_index(self, phrase: Str, value: V) -> Int? {
   @entries.find_where(entry => entry.value == value and entry.phrase == phrase)
 }
 
@@ -121,11 +153,18 @@ fn Branch.key_below(self, key: [Char]) -> [Char]? {
 
 // Makes a node where a key leaves this branch or ends inside it, after `kept` letters of `rest`.
 fn Branch.split(edit self, kept: Size) {
+  proved require kept < @rest.size
+  claim @first == old @first and @rest == (old @rest)[..kept] and @best == old @best
+  claim old @node.path == @node.path + (old @rest)[kept..]
+  claim every entry: Entry<V> { @node.holds(entry) == (old @node).holds(entry) }
+
   lower = Branch {
     first: @rest[kept],
     rest: @rest[kept + 1..],
     best: @best,
-    node: replace(edit @node, Node {}),
+    node: replace(edit @node, Node {
+      path: proof_only(@node.path[..@node.path.size - @rest.size + kept]),
+    }),
   }
 
   @rest.truncate(kept)
@@ -134,6 +173,8 @@ fn Branch.split(edit self, kept: Size) {
 
 // Undoes a split that's no longer needed.
 fn Branch.join_only_child(edit self) {
+  claim every entry: Entry<V> { @node.holds(entry) == (old @node).holds(entry) }
+
   if @node.entries.is_empty() and @node.branches.size == 1 {
     Branch { first, rest, node, .. } = @node.branches.remove(0)
     @rest.push(first)
@@ -143,7 +184,7 @@ fn Branch.join_only_child(edit self) {
 }
 
 // Puts one branch where it belongs, in a list that's otherwise in order.
-fn move_into_order<V: Owned>(edit branches: List<Branch<V>>, changed: Size) {
+fn move_into_order<V: Owned + Equal>(edit branches: List<Branch<V>>, changed: Size) {
   proved require changed < branches.size and is_in_order_but(branches, changed)
   claim is_in_order(branches) and is_permutation(branches, old branches)
 
@@ -175,13 +216,68 @@ fn shared_size(a: [Char], b: [Char]) -> Size {
   size
 }
 
-spec fn is_in_order<V: Owned>(branches: [Branch<V>]) -> Bool {
+pub spec fn key_of(phrase: Str) -> [Char] {
+  opaque
+
+  letters_of(phrase)
+}
+
+pub spec fn Entry.is_for<V: Owned + Equal>(self, phrase: Str, value: V) -> Bool {
+  @phrase == phrase and @value == value
+}
+
+// Whether `standing` is that of the entry with this phrase and value, or is none as there isn't
+// one.
+pub spec fn Node.looks_up(self, phrase: Str, value: V, standing: Standing?) -> Bool {
+  (every entry: Entry<V> {
+    if @holds(entry) and entry.is_for(phrase, value) { standing == some(entry.standing) }
+  }) and (standing is none or any entry: Entry<V> { @holds(entry) and entry.is_for(phrase, value) })
+}
+
+// Whether an entry is at or below this node.
+pub spec fn Node.holds(self, entry: Entry<V>) -> Bool {
+  (any here in @entries { identical(here, entry) })
+    or any branch in @branches { branch.node.holds(entry) }
+}
+
+// An entry is found along its own key, and doesn't beat the best that's remembered above it. This
+// is why a branch can be skipped for its weight.
+pub proof fn Branch.bounds(self, entry: Entry<V>) {
+  require @node.holds(entry)
+  claim @node.path.is_prefix_of(key_of(entry.phrase)) and not entry.standing.beats(@best)
+
+  prove every branch in @node.branches {
+    if branch.node.holds(entry) {
+      @node.path.is_prefix_of(key_of(entry.phrase)) and not entry.standing.beats(@best)
+    }
+  } by {
+    branch.bounds(entry)
+  }
+}
+
+// A key can only be in one place: at this node if it's used up, or else in the branch that it
+// spells.
+proof fn Node.leads_to(self, key: [Char]) {
+  claim every branch in @branches {
+    every entry: Entry<V> {
+      if branch.node.holds(entry) and key_of(entry.phrase) == @path + key {
+        key.size > branch.rest.size
+          and key[0] == branch.first
+          and key[1..1 + branch.rest.size] == branch.rest
+      }
+    }
+  } by {
+    branch.bounds(entry)
+  }
+}
+
+spec fn is_in_order<V: Owned + Equal>(branches: [Branch<V>]) -> Bool {
   every later in 0..branches.size {
     every earlier in 0..later { not branches[later].best.beats(branches[earlier].best) }
   }
 }
 
-spec fn is_in_order_but<V: Owned>(branches: [Branch<V>], odd: Int) -> Bool {
+spec fn is_in_order_but<V: Owned + Equal>(branches: [Branch<V>], odd: Int) -> Bool {
   every later in 0..branches.size {
     every earlier in 0..later {
       odd == earlier or odd == later or not branches[later].best.beats(branches[earlier].best)
