@@ -6,7 +6,8 @@
 import ./matcher { Matcher }
 import ./ranking { Rank }
 import ./shortlist { Pick, Shortlist }
-import ./tree { Branch, Node }
+import ./tree { Branch, Entry, Node, key_of }
+import ./typos { dead_end_is_final, distance, fewest_typos, is_dead_end }
 
 // `branches_tried` measures the work, so that a test can tell if branches stop being skipped.
 pub type Search<V: Owned + Equal> { pub readonly shortlist: Shortlist<V>, branches_tried: Int = 0 }
@@ -17,10 +18,19 @@ type Outlook = all_match | some_may_match | none_match
 pub fn Search.run(root: Node<V>, typed: [Char], max_typos: Size, limit: Size) -> Search<V> {
   from root
 
+  proved require root.path.size == 0
+  claim result.shortlist.limit == limit and is_best_of(result.shortlist, root, typed, max_typos + 1)
+
   var search = Search<V> { shortlist: Shortlist.new(limit) }
-  for typos in 0..=max_typos {
+  for typos in 0..max_typos + 1 {
+    invariant search.shortlist.limit == limit and is_best_of(search.shortlist, root, typed, typos)
+
     if search.shortlist.is_full() { break }
     var matcher = Matcher.new(typed, typos)
+    prove every entry: Entry<V> {
+      entry_typos(typed, entry) <= distance(typed, key_of(entry.phrase)[..0])
+    }
+
     if matcher.is_match() {
       search.offer_all(root, typos)
     } else {
@@ -35,15 +45,45 @@ pub fn Search.run(root: Node<V>, typed: [Char], max_typos: Size, limit: Size) ->
 fn Search.offer_matches(edit self, node: Node<V>, edit matcher: Matcher) {
   from node
 
-  proved require matcher.is_valid()
-  claim matcher.is_valid()
+  proved require matcher.is_valid() and matcher.path == node.path
+  proved require fewest_typos(matcher.typed, matcher.path) > matcher.allowed
+  claim matcher.is_valid() and matcher.path == node.path
+  claim matcher.typed == old matcher.typed and matcher.allowed == old matcher.allowed
+  claim only_gained(@shortlist, old @shortlist, node, matcher.allowed)
+  claim every pick in @shortlist.picks {
+    (old @shortlist).holds(pick) or entry_typos(matcher.typed, pick.entry) <= matcher.allowed
+  }
 
+  claim every entry: Entry<V> {
+    if node.holds(entry) and entry_typos(matcher.typed, entry) <= matcher.allowed {
+      @shortlist.covers(entry, matcher.allowed)
+    }
+  }
+
+  prove every entry in node.entries { entry_typos(matcher.typed, entry) > matcher.allowed }
   typos = matcher.allowed
   depth = matcher.depth()
-  for branch in node.branches {
-    invariant matcher.is_valid()
+  for at, branch in node.branches {
+    invariant matcher.is_valid() and matcher.path == node.path
+    invariant matcher.typed == old matcher.typed and matcher.allowed == typos
+    invariant only_gained(@shortlist, old @shortlist, node, typos)
+    invariant every pick in @shortlist.picks {
+      (old @shortlist).holds(pick) or entry_typos(matcher.typed, pick.entry) <= typos
+    }
 
-    if not @shortlist.has_room_for(Rank { typos, standing: branch.best }) { break }
+    invariant every done in 0..at {
+      every entry: Entry<V> {
+        if node.branches[done].node.holds(entry) and entry_typos(matcher.typed, entry) <= typos {
+          @shortlist.covers(entry, typos)
+        }
+      }
+    }
+
+    if not @shortlist.has_room_for(Rank { typos, standing: branch.best }) {
+      proof the_rest_are_too_light(@shortlist, node, at, typos)
+      break
+    }
+
     @branches_tried += 1
     match follow(edit matcher, branch) {
       :all_match => @offer_all(branch.node, typos)
@@ -59,13 +99,33 @@ fn Search.offer_matches(edit self, node: Node<V>, edit matcher: Matcher) {
 fn Search.offer_all(edit self, node: Node<V>, typos: Size) {
   from node
 
-  for entry in node.entries {
+  claim only_gained(@shortlist, old @shortlist, node, typos)
+  claim every entry: Entry<V> {
+    if node.holds(entry) { @shortlist.covers(entry, typos) }
+  }
+
+  for at, entry in node.entries {
+    invariant only_gained(@shortlist, old @shortlist, node, typos)
+    invariant every done in 0..at { @shortlist.covers(node.entries[done], typos) }
+
     if not @shortlist.has_room_for(Rank { typos, standing: entry.standing }) { break }
     @shortlist.offer(Pick { entry, typos })
   }
 
-  for branch in node.branches {
-    if not @shortlist.has_room_for(Rank { typos, standing: branch.best }) { break }
+  for at, branch in node.branches {
+    invariant only_gained(@shortlist, old @shortlist, node, typos)
+    invariant every entry in node.entries { @shortlist.covers(entry, typos) }
+    invariant every done in 0..at {
+      every entry: Entry<V> {
+        if node.branches[done].node.holds(entry) { @shortlist.covers(entry, typos) }
+      }
+    }
+
+    if not @shortlist.has_room_for(Rank { typos, standing: branch.best }) {
+      proof the_rest_are_too_light(@shortlist, node, at, typos)
+      break
+    }
+
     @branches_tried += 1
     @offer_all(branch.node, typos)
   }
@@ -73,18 +133,123 @@ fn Search.offer_all(edit self, node: Node<V>, typos: Size) {
 
 // Adds a branch's letters to the matcher's path, and stops as soon as the outcome is known.
 fn follow<V: Owned + Equal>(edit matcher: Matcher, branch: Branch<V>) -> Outlook {
-  proved require matcher.is_valid()
-  claim matcher.is_valid()
+  spec typed = old matcher.typed
+  spec allowed = old matcher.allowed
 
+  proved require matcher.is_valid() and fewest_typos(typed, matcher.path) > allowed
+  proved require branch.node.path == matcher.path + [branch.first] + branch.rest
+  claim matcher.is_valid() and (old matcher.path).is_prefix_of(matcher.path)
+  claim matcher.typed == typed and matcher.allowed == allowed
+  claim match result {
+    :all_match => every entry: Entry<V> {
+      if branch.node.holds(entry) { entry_typos(typed, entry) <= allowed }
+    }
+    :none_match => every entry: Entry<V> {
+      if branch.node.holds(entry) { entry_typos(typed, entry) > allowed }
+    }
+    :some_may_match =>
+      matcher.path == branch.node.path and fewest_typos(typed, matcher.path) > allowed
+  }
+
+  proof outlook_at(branch, typed, matcher.path, allowed)
   if not matcher.can_take(branch.first) { return :none_match }
   matcher.push(branch.first)
-  for letter in branch.rest {
-    invariant matcher.is_valid()
+  for at, letter in branch.rest {
+    invariant matcher.is_valid() and matcher.typed == typed and matcher.allowed == allowed
+    invariant matcher.path == old matcher.path + [branch.first] + branch.rest[..at]
+    invariant fewest_typos(typed, matcher.path[..matcher.path.size - 1]) > allowed
 
+    proof outlook_at(branch, typed, matcher.path, allowed)
     if matcher.is_match() { return :all_match }
     if not matcher.can_take(letter) { return :none_match }
     matcher.push(letter)
   }
 
+  proof outlook_at(branch, typed, matcher.path, allowed)
   if matcher.is_match() { :all_match } else { :some_may_match }
+}
+
+// The typos that a full scan would count for an entry.
+pub spec fn entry_typos<V: Owned>(typed: [Char], entry: Entry<V>) -> Int {
+  fewest_typos(typed, key_of(entry.phrase))
+}
+
+// Whether a shortlist is what a full scan gives, of the entries with fewer than `too_many` typos:
+// each pick is such an entry with its true count, and no such entry deserves a place that it lacks.
+pub spec fn is_best_of<V: Owned + Equal>(
+  shortlist: Shortlist<V>,
+  root: Node<V>,
+  typed: [Char],
+  too_many: Int,
+) -> Bool {
+  (every pick in shortlist.picks {
+    root.holds(pick.entry)
+      and pick.typos == entry_typos(typed, pick.entry)
+      and pick.typos < too_many
+  })
+    and every entry: Entry<V> {
+      if root.holds(entry) and entry_typos(typed, entry) < too_many {
+        shortlist.covers(entry, entry_typos(typed, entry))
+      }
+    }
+}
+
+// Whether a shortlist has only improved, by entries of this node with this many typos.
+spec fn only_gained<V: Owned + Equal>(
+  now: Shortlist<V>,
+  before: Shortlist<V>,
+  node: Node<V>,
+  typos: Int,
+) -> Bool {
+  now.improves_on(before) and every pick in now.picks {
+    before.holds(pick) or (pick.typos == typos and node.holds(pick.entry))
+  }
+}
+
+// Once a branch's best has no room, nor has anything in it or in the branches after it.
+proof fn the_rest_are_too_light<V: Owned + Equal>(
+  shortlist: Shortlist<V>,
+  node: Node<V>,
+  at: Size,
+  typos: Size,
+) {
+  require at < node.branches.size
+  require not shortlist.has_room_for(Rank { typos, standing: node.branches[at].best })
+  claim every later in at..node.branches.size {
+    every entry: Entry<V> {
+      if node.branches[later].node.holds(entry) { shortlist.covers(entry, typos) }
+    }
+  } by {
+    node.branches[later].bounds(entry)
+  }
+}
+
+// What a path that stops inside a branch, or at its end, says about all the entries in it.
+proof fn outlook_at<V: Owned + Equal>(
+  branch: Branch<V>,
+  typed: [Char],
+  path: [Char],
+  allowed: Int,
+) {
+  require path.is_prefix_of(branch.node.path)
+  claim every entry: Entry<V> {
+    if branch.node.holds(entry) { entry_typos(typed, entry) <= distance(typed, path) }
+  } by {
+    branch.bounds(entry)
+    prove key_of(entry.phrase)[..path.size] == path
+  }
+
+  claim every entry: Entry<V> {
+    if branch.node.holds(entry)
+        and path.size < branch.node.path.size
+        and fewest_typos(typed, path) > allowed
+        and is_dead_end(typed, path, branch.node.path[path.size], allowed) {
+      entry_typos(typed, entry) > allowed
+    }
+  } by {
+    branch.bounds(entry)
+    prove key_of(entry.phrase)[..path.size] == path
+    dead_end_is_final(typed, key_of(entry.phrase), path.size, allowed)
+    prove every size in 0..=path.size { key_of(entry.phrase)[..size] == path[..size] }
+  }
 }
