@@ -7,7 +7,8 @@ import ./src/matcher { longest_match }
 import ./src/ranking { Standing }
 import ./src/search { Search }
 import ./src/shortlist { Pick }
-import ./src/tree { Entry, Node }
+import ./src/tree { Entry, Node, key_of }
+import ./src/typos { fewest_typos }
 
 // `limit` is the most completions to return. One typo is forgiven for every `letters_per_typo`
 // letters typed, up to `max_typos`, since a typo in the first letter or two would match anything.
@@ -81,6 +82,35 @@ pub fn Vocabulary.complete<V: Owned + Equal + Copy>(
   typed: Str,
   options: Options = Options {},
 ) -> List<Completion<V>> {
+  spec forgiven = min(options.max_typos, key_of(typed).size / options.letters_per_typo)
+
+  // Each completion is a stored entry, with its true count of typos and its whole phrase.
+  claim result.size <= options.limit
+  claim every found in result {
+    @weight(found.phrase, found.value) == some(found.weight)
+      and found.typos == typos_between(typed, found.phrase)
+      and found.typos <= forgiven
+      and found.typed + found.rest == found.phrase
+  }
+
+  // They're in order, with no value twice.
+  claim every later in 0..result.size {
+    every earlier in 0..later {
+      result[earlier].value != result[later].value
+        and result[earlier].is_as_good_as(result[later].typos, result[later].weight)
+    }
+  }
+
+  // A match is only left out for one with its value that's as good, or for a full list of others.
+  claim every phrase: Text, value: V {
+    typos = typos_between(typed, phrase)
+    if @weight(phrase, value) is some(weight) and typos <= forgiven {
+      (any found in result { found.value == value and found.is_as_good_as(typos, weight) })
+        or (result.size == options.limit
+          and every found in result { found.is_as_good_as(typos, weight) })
+    }
+  }
+
   letters = letters_of(typed)
   search = Search.run(@root, letters, options.typos_forgiven(letters.size), options.limit)
   search.shortlist.picks.map(pick => marked(pick, letters))
@@ -126,4 +156,16 @@ pub fn Session.suggestions<V: Owned + Equal + Copy>(
   vocabulary: Vocabulary<V>,
 ) -> List<Completion<V>> {
   vocabulary.complete(@typed, @options)
+}
+
+// The claims above are written in terms of these definitions, which are never compiled.
+
+// The typos between what was typed and the start of a phrase.
+pub spec fn typos_between(typed: Str, phrase: Str) -> Int {
+  fewest_typos(key_of(typed), key_of(phrase))
+}
+
+// Whether a completion can come before one with these typos and this weight.
+pub spec fn Completion.is_as_good_as(self, typos: Int, weight: Int) -> Bool {
+  @typos < typos or (@typos == typos and @weight >= weight)
 }
