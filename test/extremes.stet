@@ -1,0 +1,53 @@
+// Gives the optimized package the inputs that are too large for an ordinary test.
+import completion { Options, Vocabulary }
+
+fn check(what: Str, run: fn() -> Bool) {
+  start = Clock.monotonic()
+  if not run() { panic("wrong answer") }
+  Console.print("{what}: {(Clock.monotonic() - start).ms()} ms")
+}
+
+fn handles_a_long_phrase() -> Bool {
+  var words = Vocabulary<Int>.new()
+  phrase = "ab".repeat(500_000)
+  words.put(phrase, 1, weight: 1)
+  [found] = words.complete("x{phrase}x") else return false
+  found.typos == 2 and found.typed == phrase
+}
+
+// Each phrase is a prefix of the next, which makes the deepest tree for its size.
+fn handles_a_deep_tree() -> Bool {
+  var words = Vocabulary<Int>.new()
+  for size in 1..=5000 { words.put("a".repeat(size), size, weight: size) }
+  deepest = "a".repeat(5000)
+  words.complete("")[0].value == 5000
+    and words.complete("{deepest}b").map(found => found.typos) == [1, 2]
+    and words.remove(deepest, 5000)
+}
+
+fn handles_many_values_under_one_phrase() -> Bool {
+  var words = Vocabulary<Int>.new()
+  for id in 0..20_000 { words.put("John Smith", id, weight: id) }
+  words.complete("jhon")[0].value == 19_999
+}
+
+fn handles_one_value_under_many_phrases() -> Bool {
+  var words = Vocabulary<Int>.new()
+  for id in 0..200_000 { words.put("alias {id}", 7, weight: id) }
+  words.complete("alias 1").map(found => found.phrase) == ["alias 199999"]
+}
+
+fn handles_the_largest_options() -> Bool {
+  var words = Vocabulary<Int>.new()
+  for id in 0..20_000 { words.put("{id}", id, weight: id) }
+  options = Options { limit: 1 << 56, max_typos: 1 << 56, letters_per_typo: 1 }
+  words.complete("12345", options).size == 20_000
+}
+
+fn main() {
+  check("a phrase of a million letters", handles_a_long_phrase)
+  check("5,000 nested phrases", handles_a_deep_tree)
+  check("20,000 values under one phrase", handles_many_values_under_one_phrase)
+  check("one value under 200,000 phrases", handles_one_value_under_many_phrases)
+  check("no limit on typos or results", handles_the_largest_options)
+}
