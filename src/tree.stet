@@ -61,6 +61,8 @@ pub fn Node.find(self, key: [Char], phrase: Str, value: V) -> Standing? {
 pub fn Node.add(edit self, key: [Char], take entry: Entry<V>) {
   proved require key_of(entry.phrase) == @path + key
   proved require @looks_up(entry.phrase, entry.value, none)
+  decreases key.size
+  claim terminates
   claim @path == old @path
   claim every other: Entry<V> {
     @holds(other) == ((old self).holds(other) or identical(other, old entry))
@@ -95,6 +97,8 @@ pub fn Node.add(edit self, key: [Char], take entry: Entry<V>) {
   edit branch = @branches[at]
   shared = shared_size(branch.rest, key[1..])
   if shared < branch.rest.size { branch.split(shared) }
+
+  // allow(deep-input): each level is a fork, so n levels take n phrases and n * n / 2 letters.
   branch.node.add(key[1 + shared..], entry)
   if standing.beats(branch.best) {
     branch.best = standing
