@@ -4,7 +4,7 @@
 // for each prefix of what was typed. Prefixes whose sizes differ by more than the allowed number of
 // typos can't match, so a row keeps only the columns within that distance of its diagonal. A letter
 // therefore costs the same however much was typed.
-import ./typos { dead_end_is_final, distance, is_dead_end, recurrence }
+import ./typos { dead_end_is_final, distance, is_dead_end }
 
 // `rows` can be longer than the path needs, since the rest are kept to be used again.
 pub type Matcher {
@@ -31,7 +31,6 @@ pub fn Matcher.is_match(self) -> Bool {
   proved require @is_valid()
   claim result == (distance(@typed, @path) <= @allowed)
 
-  prove @is_right(@path.size, @typed.size)
   @cell(@path.size, @typed.size) <= @allowed
 }
 
@@ -41,18 +40,9 @@ pub fn Matcher.can_take(self, letter: Char) -> Bool {
   proved require @is_valid()
   claim result or is_dead_end(@typed, @path, letter, @allowed)
 
-  prove every column in 0..=@typed.size { @is_right(@path.size, column) }
-  prove @path[..@path.size] == @path
   depth = @path.size
   row = @rows[depth]
   for column in max(depth - @allowed, 0)..min(depth + @allowed, @typed.size) + 1 {
-    invariant every done in 0..min(column, @typed.size + 1) {
-      distance(@typed[..done], @path) > @allowed
-        or (distance(@typed[..done], @path) == @allowed
-          and (done == @typed.size or @typed[done] != letter))
-    }
-
-    prove @is_right(depth, column)
     is_typed_next = column < @typed.size and @typed[column] == letter
     if row[column - depth + @allowed] + Int(not is_typed_next) <= @allowed { return true }
   }
@@ -70,14 +60,8 @@ pub fn Matcher.push(edit self, letter: Char) {
   depth = @path.size
   if depth == @rows.size { @rows.push(List.filled(2 * @allowed + 1, 0)) }
 
-  prove every above in 0..depth { @path[..above] == (old @path)[..above] }
-  prove every above in 0..depth {
-    every column in 0..=@typed.size {
-      (old self).is_right(above, column) and @is_right(above, column)
-    }
-  }
-
   for column in max(depth - @allowed, 0)..min(depth + @allowed, @typed.size) + 1 {
+    // The row may hold another path's numbers, but each is replaced before it's read.
     invariant @has_shape() and @is_right_until(depth, column)
 
     @rows[depth][column - depth + @allowed] = @work_out(depth, column)
@@ -91,7 +75,6 @@ pub fn Matcher.back_to(edit self, depth: Size) {
   claim @typed == old @typed and @allowed == old @allowed
 
   @path.truncate(depth)
-  prove every above in 0..=@path.size { @path[..above] == (old @path)[..above] }
 }
 
 // Returns the typos between the first `depth` letters of the path and the first `column` that were
@@ -107,12 +90,7 @@ fn Matcher.work_out(self, depth: Int, column: Int) -> Int {
   proved require @has_shape() and @is_right_until(depth, column)
   claim min(result, @allowed + 1) == min(distance(@typed[..column], @path[..depth]), @allowed + 1)
 
-  proof recurrence(@typed, @path, column, depth)
   if column == 0 { return depth }
-  prove @is_right(depth - 1, column - 1)
-    and @is_right(depth - 1, column)
-    and @is_right(depth, column - 1)
-  prove if depth > 1 and column > 1 { @is_right(depth - 2, column - 2) }
 
   wanted = @path[depth - 1]
   given = @typed[column - 1]
@@ -138,11 +116,7 @@ pub fn longest_match(typed: [Char], key: [Char], allowed: Size) -> Size? {
   var longest: Size? = if matcher.is_match() { 0 } else { none }
   for depth, letter in key {
     invariant matcher.is_valid() and matcher.path == key[..depth]
-    invariant matcher.typed == typed and matcher.allowed == allowed
     invariant if longest is some(size) { size <= depth and distance(typed, key[..size]) <= allowed }
-    invariant every size in 0..=depth {
-      if distance(typed, key[..size]) <= allowed { longest is some(found) and size <= found }
-    }
 
     if not matcher.can_take(letter) {
       proof dead_end_is_final(typed, key, depth, allowed)

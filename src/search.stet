@@ -64,13 +64,6 @@ fn Search.offer_matches(edit self, node: Node<V>, edit matcher: Matcher) {
   typos = matcher.allowed
   depth = matcher.depth()
   for at, branch in node.branches {
-    invariant matcher.is_valid() and matcher.path == node.path
-    invariant matcher.typed == old matcher.typed and matcher.allowed == typos
-    invariant only_gained(@shortlist, old @shortlist, node, typos)
-    invariant every pick in @shortlist.picks {
-      (old @shortlist).holds(pick) or entry_typos(matcher.typed, pick.entry) <= typos
-    }
-
     invariant every done in 0..at {
       every entry: Entry<V> {
         if node.branches[done].node.holds(entry) and entry_typos(matcher.typed, entry) <= typos {
@@ -105,7 +98,6 @@ fn Search.offer_all(edit self, node: Node<V>, typos: Size) {
   }
 
   for at, entry in node.entries {
-    invariant only_gained(@shortlist, old @shortlist, node, typos)
     invariant every done in 0..at { @shortlist.covers(node.entries[done], typos) }
 
     if not @shortlist.has_room_for(Rank { typos, standing: entry.standing }) { break }
@@ -113,7 +105,6 @@ fn Search.offer_all(edit self, node: Node<V>, typos: Size) {
   }
 
   for at, branch in node.branches {
-    invariant only_gained(@shortlist, old @shortlist, node, typos)
     invariant every entry in node.entries { @shortlist.covers(entry, typos) }
     invariant every done in 0..at {
       every entry: Entry<V> {
@@ -155,7 +146,6 @@ fn follow<V: Owned + Equal>(edit matcher: Matcher, branch: Branch<V>) -> Outlook
   if not matcher.can_take(branch.first) { return :none_match }
   matcher.push(branch.first)
   for at, letter in branch.rest {
-    invariant matcher.is_valid() and matcher.typed == typed and matcher.allowed == allowed
     invariant matcher.path == old matcher.path + [branch.first] + branch.rest[..at]
     invariant fewest_typos(typed, matcher.path[..matcher.path.size - 1]) > allowed
 
@@ -248,8 +238,6 @@ proof fn outlook_at<V: Owned + Equal>(
     }
   } by {
     branch.bounds(entry)
-    prove key_of(entry.phrase)[..path.size] == path
     dead_end_is_final(typed, key_of(entry.phrase), path.size, allowed)
-    prove every size in 0..=path.size { key_of(entry.phrase)[..size] == path[..size] }
   }
 }

@@ -47,50 +47,7 @@ pub proof fn dead_end_is_final(typed: [Char], key: [Char], depth: Int, allowed: 
   decreases key.size - depth
   claim every size in depth + 1..=key.size { distance(typed, key[..size]) > allowed }
 
-  prove every column in 0..=typed.size {
-    distance(typed[..column], key[..depth + 1]) > allowed
-  } by {
-    next_cell_is_too_far(typed, key, depth, allowed, column)
-  }
-
-  prove typed[..typed.size] == typed
+  prove every column in 0..=typed.size { distance(typed[..column], key[..depth + 1]) > allowed }
 
   if depth + 1 < key.size { dead_end_is_final(typed, key, depth + 1, allowed) }
-}
-
-proof fn next_cell_is_too_far(typed: [Char], key: [Char], depth: Int, allowed: Int, column: Int) {
-  require 0 <= depth < key.size, is_dead_end(typed, key[..depth], key[depth], allowed)
-  require 0 <= column <= typed.size
-  decreases column
-  claim distance(typed[..column], key[..depth + 1]) > allowed
-
-  recurrence(typed, key, column, depth + 1)
-  recurrence(typed, key, column, depth)
-  if column > 0 { next_cell_is_too_far(typed, key, depth, allowed, column - 1) }
-  if column > 1 { recurrence(typed, key, column - 2, depth) }
-}
-
-// The definition of `distance`, for the cells of a table.
-pub proof fn recurrence(typed: [Char], key: [Char], column: Int, depth: Int) {
-  require 0 <= column <= typed.size, 0 <= depth <= key.size
-  claim if column == 0 or depth == 0 {
-    distance(typed[..column], key[..depth]) == column + depth
-  } else {
-    paired = distance(typed[..column - 1], key[..depth - 1])
-      + if typed[column - 1] == key[depth - 1] { 0 } else { 1 }
-    missing = distance(typed[..column], key[..depth - 1]) + 1
-    extra = distance(typed[..column - 1], key[..depth]) + 1
-    fewest = min(paired, min(missing, extra))
-    distance(typed[..column], key[..depth])
-      == if column > 1
-          and depth > 1
-          and typed[column - 1] == key[depth - 2]
-          and typed[column - 2] == key[depth - 1] {
-            min(fewest, distance(typed[..column - 2], key[..depth - 2]) + 1)
-          } else {
-            fewest
-          }
-  }
-
-  unfold distance(typed[..column], key[..depth])
 }
