@@ -3,13 +3,15 @@
 // An entry's key is the letters of its phrase. A run of letters with no fork in it is one branch,
 // so there are at most two branches for each entry, and the recursion is only as deep as the number
 // of forks along one key.
+part tree_lemmas
+
 import ./letters { letters_of }
 import ./ranking { Standing }
 
 pub data Entry<V: Owned> { phrase: Text, value: V, standing: Standing }
 
-// `entries` are those whose keys end here. Both lists have the best first, so a search can stop at
-// the first item that isn't good enough.
+// `path` is the letters that lead here, and `entries` are those with that key. Both lists have the
+// best first, so a search can stop at the first item that isn't good enough.
 pub type Node<V: Owned + Equal> {
   pub readonly path: ProofOnly<List<Char>>,
   pub readonly entries: List<Entry<V>> = [],
@@ -220,6 +222,9 @@ fn shared_size(a: [Char], b: [Char]) -> Size {
   size
 }
 
+// The claims above are written in terms of these definitions, which are never compiled.
+
+// Proofs only need to know that a phrase always has the same key.
 pub spec fn key_of(phrase: Str) -> [Char] {
   opaque
 
@@ -244,43 +249,13 @@ pub spec fn Node.holds(self, entry: Entry<V>) -> Bool {
     or any branch in @branches { branch.node.holds(entry) }
 }
 
-// An entry is found along its own key, and doesn't beat the best that's remembered above it. This
-// is why a branch can be skipped for its weight.
-pub proof fn Branch.bounds(self, entry: Entry<V>) {
-  require @node.holds(entry)
-  claim @node.path.is_prefix_of(key_of(entry.phrase)) and not entry.standing.beats(@best)
-
-  prove every branch in @node.branches {
-    if branch.node.holds(entry) {
-      @node.path.is_prefix_of(key_of(entry.phrase)) and not entry.standing.beats(@best)
-    }
-  } by {
-    branch.bounds(entry)
-  }
-}
-
-// A key can only be in one place: at this node if it's used up, or else in the branch that it
-// spells.
-proof fn Node.leads_to(self, key: [Char]) {
-  claim every branch in @branches {
-    every entry: Entry<V> {
-      if branch.node.holds(entry) and key_of(entry.phrase) == @path + key {
-        key.size > branch.rest.size
-          and key[0] == branch.first
-          and key[1..1 + branch.rest.size] == branch.rest
-      }
-    }
-  } by {
-    branch.bounds(entry)
-  }
-}
-
 spec fn is_in_order<V: Owned + Equal>(branches: [Branch<V>]) -> Bool {
   every later in 0..branches.size {
     every earlier in 0..later { not branches[later].best.beats(branches[earlier].best) }
   }
 }
 
+// Whether the branches are in order, leaving out the one at `odd`.
 spec fn is_in_order_but<V: Owned + Equal>(branches: [Branch<V>], odd: Int) -> Bool {
   every later in 0..branches.size {
     every earlier in 0..later {
