@@ -155,6 +155,8 @@ pub fn Session.suggestions<V: Owned + Equal + Copy>(
   self,
   vocabulary: Vocabulary<V>,
 ) -> List<Completion<V>> {
+  claim result == vocabulary.complete(@typed, @options)
+
   vocabulary.complete(@typed, @options)
 }
 

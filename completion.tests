@@ -1,3 +1,5 @@
+import unicode
+
 test "an entry keeps its latest weight until it's removed" {
   var words = Vocabulary<Int>.new()
   words.put("cart", 1, weight: 10)
@@ -75,6 +77,17 @@ test "the mark is on the phrase as it was stored" {
   expect shown(words.complete("strass")) == ["[Straß]e"]
   expect shown(words.complete("café")) == ["[Cafe\u{301}] Noir"]
   expect shown(words.complete("하")) == ["[한]국"]
+}
+
+test "any phrase is found from each of its starts, which is marked" (phrase: Text, others: [Text]) {
+  var words = Vocabulary<Int>.new(), typed = ""
+  for other in others { words.put(other, 0, weight: 1) }
+  words.put(phrase, 1, weight: 2)
+  for grapheme in unicode.graphemes(phrase) {
+    typed.add(grapheme)
+    best = words.complete(typed)[0]
+    expect best.value == 1 and best.typos == 0 and letters_of(best.typed) == letters_of(typed)
+  }
 }
 
 // A value that can't be copied or compared is shared, inside a record that says what's the same.
