@@ -79,7 +79,13 @@ test "the mark is on the phrase as it was stored" {
   expect shown(words.complete("하")) == ["[한]국"]
 }
 
-test "any phrase is found from each of its starts, which is marked" (phrase: Text, others: [Text]) {
+// Each start is completed in turn, so a long phrase would take quadratic time.
+type ShortText = Text where it.size <= 64
+
+test "any phrase is found from each of its starts, which is marked" (
+  phrase: ShortText,
+  others: [ShortText],
+) {
   var words = Vocabulary<Int>.new(), typed = ""
   for other in others { words.put(other, 0, weight: 1) }
   words.put(phrase, 1, weight: 2)
