@@ -30,7 +30,7 @@ pub data Completion<V: Owned> {
 // A set of entries, each of which is a phrase and a value, with a weight. A value can be stored
 // under several phrases, and a phrase can have several values. `size` counts the entries.
 pub type Vocabulary<V: Owned + Equal> { root: Node<V>, next_serial: Int, pub readonly size: Size }
-  claim @root.path.size == 0
+  claim @root.path.size == 0 and @root.is_valid()
 
 pub fn Vocabulary.new() -> Vocabulary<V> {
   claim every phrase: Text, value: V { result.weight(phrase, value) is none }

@@ -28,8 +28,7 @@ pub fn Matcher.depth(self) -> Size { @path.size }
 
 // Whether the path is what was typed, give or take the allowed typos.
 pub fn Matcher.is_match(self) -> Bool {
-  proved require @is_valid()
-  claim result == (distance(@typed, @path) <= @allowed)
+  claim if @is_valid() { result == (distance(@typed, @path) <= @allowed) }
 
   @cell(@path.size, @typed.size) <= @allowed
 }
@@ -37,8 +36,7 @@ pub fn Matcher.is_match(self) -> Bool {
 // Whether the path could still grow into a match if this letter came next. That takes a typo to
 // spare, or else the very letter that was typed next.
 pub fn Matcher.can_take(self, letter: Char) -> Bool {
-  proved require @is_valid()
-  claim result or is_dead_end(@typed, @path, letter, @allowed)
+  claim if @is_valid() and not result { is_dead_end(@typed, @path, letter, @allowed) }
 
   depth = @path.size
   row = @rows[depth]
@@ -52,8 +50,8 @@ pub fn Matcher.can_take(self, letter: Char) -> Bool {
 
 // Adds a letter to the path.
 pub fn Matcher.push(edit self, letter: Char) {
-  proved require @is_valid()
-  claim @is_valid() and @path == old @path + [letter]
+  claim if (old self).is_valid() { @is_valid() }
+  claim @path == old @path + [letter]
   claim @typed == old @typed and @allowed == old @allowed
 
   @path.push(letter)
@@ -62,7 +60,7 @@ pub fn Matcher.push(edit self, letter: Char) {
 
   for column in max(depth - @allowed, 0)..min(depth + @allowed, @typed.size) + 1 {
     // The row may hold another path's numbers, but each is replaced before it's read.
-    invariant @has_shape() and @is_right_until(depth, column)
+    invariant if (old self).is_valid() { @has_shape() and @is_right_until(depth, column) }
 
     @rows[depth][column - depth + @allowed] = @work_out(depth, column)
   }
@@ -70,8 +68,8 @@ pub fn Matcher.push(edit self, letter: Char) {
 
 // Shortens the path to `depth` letters.
 pub fn Matcher.back_to(edit self, depth: Size) {
-  proved require @is_valid()
-  claim @is_valid() and @path == (old @path)[..min(depth, old @path.size)]
+  claim if (old self).is_valid() { @is_valid() }
+  claim @path == (old @path)[..min(depth, old @path.size)]
   claim @typed == old @typed and @allowed == old @allowed
 
   @path.truncate(depth)
@@ -86,9 +84,10 @@ fn Matcher.cell(self, depth: Int, column: Int) -> Int {
 
 // Works out a cell from those above it and to its left.
 fn Matcher.work_out(self, depth: Int, column: Int) -> Int {
-  proved require 1 <= depth <= @path.size and 0 <= column <= @typed.size
-  proved require @has_shape() and @is_right_until(depth, column)
-  claim min(result, @allowed + 1) == min(distance(@typed[..column], @path[..depth]), @allowed + 1)
+  require 1 <= depth <= @path.size and 0 <= column <= @typed.size
+  claim if @has_shape() and @is_right_until(depth, column) {
+    min(result, @allowed + 1) == min(distance(@typed[..column], @path[..depth]), @allowed + 1)
+  }
 
   if column == 0 { return depth }
 

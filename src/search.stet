@@ -20,12 +20,15 @@ type Outlook = all_match | some_may_match | none_match
 pub fn Search.run(root: Node<V>, typed: [Char], max_typos: Size, limit: Size) -> Search<V> {
   from root
 
-  proved require root.path.size == 0
-  claim result.shortlist.limit == limit and is_best_of(result.shortlist, root, typed, max_typos + 1)
+  spec is_root = root.is_valid() and root.path.size == 0
+
+  claim result.shortlist.limit == limit
+  claim if is_root { is_best_of(result.shortlist, root, typed, max_typos + 1) }
 
   var search = Search<V> { shortlist: Shortlist.new(limit) }
   for typos in 0..max_typos + 1 {
-    invariant search.shortlist.limit == limit and is_best_of(search.shortlist, root, typed, typos)
+    invariant search.shortlist.limit == limit
+    invariant if is_root { is_best_of(search.shortlist, root, typed, typos) }
 
     if search.shortlist.is_full() { break }
     var matcher = Matcher.new(typed, typos)
@@ -47,28 +50,37 @@ pub fn Search.run(root: Node<V>, typed: [Char], max_typos: Size, limit: Size) ->
 fn Search.offer_matches(edit self, node: Node<V>, edit matcher: Matcher) {
   from node
 
-  proved require matcher.is_valid() and matcher.path == node.path
-  proved require fewest_typos(matcher.typed, matcher.path) > matcher.allowed
-  claim matcher.is_valid() and matcher.path == node.path
-  claim matcher.typed == old matcher.typed and matcher.allowed == old matcher.allowed
+  spec typed = old matcher.typed
+  spec is_ready = is_at(old matcher, node)
+
+  claim matcher.typed == typed and matcher.allowed == old matcher.allowed
+  claim if is_ready { is_at(matcher, node) }
   claim only_gained(@shortlist, old @shortlist, node, matcher.allowed)
   claim every pick in @shortlist.picks {
-    (old @shortlist).holds(pick) or entry_typos(matcher.typed, pick.entry) <= matcher.allowed
+    if is_ready and not (old @shortlist).holds(pick) {
+      entry_typos(typed, pick.entry) <= matcher.allowed
+    }
   }
 
   claim every entry: Entry<V> {
-    if node.holds(entry) and entry_typos(matcher.typed, entry) <= matcher.allowed {
+    if is_ready and node.holds(entry) and entry_typos(typed, entry) <= matcher.allowed {
       @shortlist.covers(entry, matcher.allowed)
     }
   }
 
-  prove every entry in node.entries { entry_typos(matcher.typed, entry) > matcher.allowed }
+  prove every entry in node.entries {
+    if is_ready { entry_typos(typed, entry) > matcher.allowed }
+  }
+
   typos = matcher.allowed
   depth = matcher.depth()
   for at, branch in node.branches {
+    invariant if is_ready { is_at(matcher, node) }
     invariant every done in 0..at {
       every entry: Entry<V> {
-        if node.branches[done].node.holds(entry) and entry_typos(matcher.typed, entry) <= typos {
+        if is_ready
+            and node.branches[done].node.holds(entry)
+            and entry_typos(typed, entry) <= typos {
           @shortlist.covers(entry, typos)
         }
       }
@@ -80,6 +92,7 @@ fn Search.offer_matches(edit self, node: Node<V>, edit matcher: Matcher) {
     }
 
     @branches_tried += 1
+    prove if is_ready { branch.node.is_valid() }
     match follow(edit matcher, branch) {
       :all_match => @offer_all(branch.node, typos)
       :some_may_match => @offer_matches(branch.node, edit matcher)
@@ -96,7 +109,7 @@ fn Search.offer_all(edit self, node: Node<V>, typos: Size) {
 
   claim only_gained(@shortlist, old @shortlist, node, typos)
   claim every entry: Entry<V> {
-    if node.holds(entry) { @shortlist.covers(entry, typos) }
+    if node.is_valid() and node.holds(entry) { @shortlist.covers(entry, typos) }
   }
 
   for at, entry in node.entries {
@@ -110,7 +123,9 @@ fn Search.offer_all(edit self, node: Node<V>, typos: Size) {
     invariant every entry in node.entries { @shortlist.covers(entry, typos) }
     invariant every done in 0..at {
       every entry: Entry<V> {
-        if node.branches[done].node.holds(entry) { @shortlist.covers(entry, typos) }
+        if node.is_valid() and node.branches[done].node.holds(entry) {
+          @shortlist.covers(entry, typos)
+        }
       }
     }
 
@@ -128,36 +143,43 @@ fn Search.offer_all(edit self, node: Node<V>, typos: Size) {
 fn follow<V: Owned + Equal>(edit matcher: Matcher, branch: Branch<V>) -> Outlook {
   spec typed = old matcher.typed
   spec allowed = old matcher.allowed
+  spec is_ready = (old matcher).is_valid()
+    and branch.node.is_valid()
+    and branch.node.path == old matcher.path + [branch.first] + branch.rest
+    and fewest_typos(typed, old matcher.path) > allowed
 
-  proved require matcher.is_valid() and fewest_typos(typed, matcher.path) > allowed
-  proved require branch.node.path == matcher.path + [branch.first] + branch.rest
-  claim matcher.is_valid() and (old matcher.path).is_prefix_of(matcher.path)
+  claim if is_ready {
+    matcher.is_valid() and (old matcher.path).is_prefix_of(matcher.path)
+  }
+
   claim matcher.typed == typed and matcher.allowed == allowed
-  claim match result {
+  claim not is_ready or match result {
     :all_match => every entry: Entry<V> {
       if branch.node.holds(entry) { entry_typos(typed, entry) <= allowed }
     }
     :none_match => every entry: Entry<V> {
       if branch.node.holds(entry) { entry_typos(typed, entry) > allowed }
     }
-    :some_may_match =>
-      matcher.path == branch.node.path and fewest_typos(typed, matcher.path) > allowed
+    :some_may_match => is_at(matcher, branch.node)
   }
 
-  proof outlook_at(branch, typed, matcher.path, allowed)
+  proof if is_ready { outlook_at(branch, typed, matcher.path, allowed) }
   if not matcher.can_take(branch.first) { return :none_match }
   matcher.push(branch.first)
   for at, letter in branch.rest {
+    invariant if is_ready { matcher.is_valid() }
     invariant matcher.path == old matcher.path + [branch.first] + branch.rest[..at]
-    invariant fewest_typos(typed, matcher.path[..matcher.path.size - 1]) > allowed
+    invariant if is_ready {
+      fewest_typos(typed, matcher.path[..matcher.path.size - 1]) > allowed
+    }
 
-    proof outlook_at(branch, typed, matcher.path, allowed)
+    proof if is_ready { outlook_at(branch, typed, matcher.path, allowed) }
     if matcher.is_match() { return :all_match }
     if not matcher.can_take(letter) { return :none_match }
     matcher.push(letter)
   }
 
-  proof outlook_at(branch, typed, matcher.path, allowed)
+  proof if is_ready { outlook_at(branch, typed, matcher.path, allowed) }
   if matcher.is_match() { :all_match } else { :some_may_match }
 }
 
@@ -184,6 +206,14 @@ pub spec fn is_best_of<V: Owned + Equal>(
         shortlist.covers(entry, entry_typos(typed, entry))
       }
     }
+}
+
+// Whether a matcher holds the path to a node, and no start of that path is a match.
+spec fn is_at<V: Owned + Equal>(matcher: Matcher, node: Node<V>) -> Bool {
+  matcher.is_valid()
+    and node.is_valid()
+    and matcher.path == node.path
+    and fewest_typos(matcher.typed, matcher.path) > matcher.allowed
 }
 
 // Whether a shortlist has only improved, by entries of this node with this many typos.

@@ -12,7 +12,9 @@ proof fn the_rest_are_too_light<V: Owned + Equal>(
   require not shortlist.has_room_for(Rank { typos, standing: node.branches[at].best })
   claim every later in at..node.branches.size {
     every entry: Entry<V> {
-      if node.branches[later].node.holds(entry) { shortlist.covers(entry, typos) }
+      if node.is_valid() and node.branches[later].node.holds(entry) {
+        shortlist.covers(entry, typos)
+      }
     }
   } by {
     node.branches[later].bounds(entry)
@@ -26,7 +28,7 @@ proof fn outlook_at<V: Owned + Equal>(
   path: [Char],
   allowed: Int,
 ) {
-  require path.is_prefix_of(branch.node.path)
+  require branch.node.is_valid(), path.is_prefix_of(branch.node.path)
   claim every entry: Entry<V> {
     if branch.node.holds(entry) { entry_typos(typed, entry) <= distance(typed, path) }
   } by {

@@ -20,12 +20,10 @@ pub type Node<V: Owned + Equal> {
   claim every later in 0..@entries.size {
     every earlier in 0..later {
       not @entries[later].standing.beats(@entries[earlier].standing)
-        and not @entries[later].is_for(@entries[earlier].phrase, @entries[earlier].value)
     }
   }
 
   claim is_in_order(@branches)
-  claim every entry in @entries { key_of(entry.phrase) == @path }
   claim every branch in @branches { branch.node.path == @path + [branch.first] + branch.rest }
   claim every later in 0..@branches.size {
     every earlier in 0..later { @branches[earlier].first != @branches[later].first }
@@ -43,28 +41,33 @@ pub type Branch<V: Owned + Equal> {
   claim @node.path.size > @rest.size and @node.path[@node.path.size - @rest.size..] == @rest
 
 pub fn Node.new() -> Node<V> {
-  claim result.path.size == 0 and every entry: Entry<V> { not result.holds(entry) }
+  claim result.path.size == 0 and result.is_valid()
+  claim every entry: Entry<V> { not result.holds(entry) }
 
   Node { path: proof_only([]) }
 }
 
 // Returns the standing of the entry with this key, phrase and value.
 pub fn Node.find(self, key: [Char], phrase: Str, value: V) -> Standing? {
-  proved require key_of(phrase) == @path + key
-  claim @looks_up(phrase, value, result)
+  claim if @can_seek(phrase, key) { @looks_up(phrase, value, result) }
 
   proof @leads_to(key)
   [first, ..] = key else return @entries[try @entry_index(phrase, value)].standing
   branch = @branches[try @branch_index(first)]
-  branch.node.find(try branch.key_below(key), phrase, value)
+  below = try branch.key_below(key)
+  prove if @can_seek(phrase, key) { branch.node.can_seek(phrase, below) }
+  branch.node.find(below, phrase, value)
 }
 
 // Adds an entry. The caller has removed any other with its phrase and value.
 pub fn Node.add(edit self, key: [Char], take entry: Entry<V>) {
-  proved require key_of(entry.phrase) == @path + key
-  proved require @looks_up(entry.phrase, entry.value, none)
   decreases key.size
   claim terminates
+  claim if (old self).can_seek(entry.phrase, key)
+      and (old self).looks_up(entry.phrase, entry.value, none) {
+    @is_valid()
+  }
+
   claim @path == old @path
   claim every other: Entry<V> {
     @holds(other) == ((old self).holds(other) or identical(other, old entry))
@@ -110,11 +113,13 @@ pub fn Node.add(edit self, key: [Char], take entry: Entry<V>) {
 
 // Removes the entry with this key, phrase and value, and returns its standing.
 pub fn Node.remove(edit self, key: [Char], phrase: Str, value: V) -> Standing? {
-  proved require key_of(phrase) == @path + key
   claim terminates
-  claim (old self).looks_up(phrase, value, result)
-  claim every entry: Entry<V> {
-    @holds(entry) == ((old self).holds(entry) and not entry.is_for(phrase, value))
+  claim if (old self).is_valid() { @is_valid() }
+  claim if (old self).can_seek(phrase, key) { (old self).looks_up(phrase, value, result) }
+  claim if (old self).can_seek(phrase, key) {
+    every entry: Entry<V> {
+      @holds(entry) == ((old self).holds(entry) and not entry.is_for(phrase, value))
+    }
   }
 
   claim @path == old @path
@@ -124,7 +129,9 @@ pub fn Node.remove(edit self, key: [Char], phrase: Str, value: V) -> Standing? {
   [first, ..] = key else return @entries.remove(try @entry_index(phrase, value)).standing
   at = try @branch_index(first)
   edit branch = @branches[at]
-  removed = try branch.node.remove(try branch.key_below(key), phrase, value)
+  below = try branch.key_below(key)
+  prove if (old self).can_seek(phrase, key) { branch.node.can_seek(phrase, below) }
+  removed = try branch.node.remove(below, phrase, value)
   if branch.node.best() is some(best) {
     branch.best = best
     branch.join_only_child()
@@ -154,15 +161,18 @@ fn Node.best(self) -> Standing? {
 fn Branch.key_below(self, key: [Char]) -> [Char]? {
   from key
 
+  claim if result is some(below) { key == [key[0]] + @rest + below }
+
   if shared_size(@rest, key[1..]) == @rest.size { key[1 + @rest.size..] } else { none }
 }
 
 // Makes a node where a key leaves this branch or ends inside it, after `kept` letters of `rest`.
 fn Branch.split(edit self, kept: Size) {
-  proved require kept < @rest.size
+  require kept < @rest.size
   claim @first == old @first and @rest == (old @rest)[..kept] and @best == old @best
   claim old @node.path == @node.path + (old @rest)[kept..]
   claim every entry: Entry<V> { @node.holds(entry) == (old @node).holds(entry) }
+  claim if (old @node).is_valid() { @node.is_valid() }
 
   lower = Branch {
     first: @rest[kept],
@@ -180,6 +190,7 @@ fn Branch.split(edit self, kept: Size) {
 // Undoes a split that's no longer needed.
 fn Branch.join_only_child(edit self) {
   claim every entry: Entry<V> { @node.holds(entry) == (old @node).holds(entry) }
+  claim if (old @node).is_valid() { @node.is_valid() }
 
   if @node.entries.is_empty() and @node.branches.size == 1 {
     Branch { first, rest, node, .. } = @node.branches.remove(0)
@@ -191,23 +202,24 @@ fn Branch.join_only_child(edit self) {
 
 // Puts one branch where it belongs, in a list that's otherwise in order.
 fn move_into_order<V: Owned + Equal>(edit branches: List<Branch<V>>, changed: Size) {
-  proved require changed < branches.size and is_in_order_but(branches, changed)
-  claim is_in_order(branches) and is_permutation(branches, old branches)
+  spec was_in_order = is_in_order_but(old branches, changed)
+
+  require changed < branches.size
+  claim is_permutation(branches, old branches)
+  claim if was_in_order { is_in_order(branches) }
 
   var at = changed
   while at > 0 and branches[at].best.beats(branches[at - 1].best) {
-    invariant at < branches.size
-      and is_in_order_but(branches, at)
-      and is_permutation(branches, old branches)
+    invariant at < branches.size and is_permutation(branches, old branches)
+    invariant if was_in_order { is_in_order_but(branches, at) }
 
     branches.swap(at, at - 1)
     at -= 1
   }
 
   while at + 1 < branches.size and branches[at + 1].best.beats(branches[at].best) {
-    invariant at < branches.size
-      and is_in_order_but(branches, at)
-      and is_permutation(branches, old branches)
+    invariant at < branches.size and is_permutation(branches, old branches)
+    invariant if was_in_order { is_in_order_but(branches, at) }
     invariant at == 0 or not branches[at].best.beats(branches[at - 1].best)
 
     branches.swap(at, at + 1)
@@ -241,6 +253,22 @@ pub spec fn Node.looks_up(self, phrase: Str, value: V, standing: Standing?) -> B
   (every entry: Entry<V> {
     if @holds(entry) and entry.is_for(phrase, value) { standing == some(entry.standing) }
   }) and (standing is none or any entry: Entry<V> { @holds(entry) and entry.is_for(phrase, value) })
+}
+
+// Whether each entry at or below this node is where its key leads, and is there only once.
+pub spec fn Node.is_valid(self) -> Bool {
+  (every entry in @entries { key_of(entry.phrase) == @path })
+    and (every later in 0..@entries.size {
+      every earlier in 0..later {
+        not @entries[later].is_for(@entries[earlier].phrase, @entries[earlier].value)
+      }
+    })
+    and every branch in @branches { branch.node.is_valid() }
+}
+
+// Whether following `key` from this node leads to the only place where a phrase can be.
+pub spec fn Node.can_seek(self, phrase: Str, key: [Char]) -> Bool {
+  @is_valid() and key_of(phrase) == @path + key
 }
 
 // Whether an entry is at or below this node.

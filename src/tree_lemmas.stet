@@ -4,7 +4,7 @@ part of tree
 // An entry is found along its own key, and doesn't beat the best that's remembered above it. This
 // is why a branch can be skipped for its weight.
 pub proof fn Branch.bounds(self, entry: Entry<V>) {
-  require @node.holds(entry)
+  require @node.is_valid(), @node.holds(entry)
   claim @node.path.is_prefix_of(key_of(entry.phrase)) and not entry.standing.beats(@best)
 
   prove every branch in @node.branches {
@@ -21,7 +21,7 @@ pub proof fn Branch.bounds(self, entry: Entry<V>) {
 proof fn Node.leads_to(self, key: [Char]) {
   claim every branch in @branches {
     every entry: Entry<V> {
-      if branch.node.holds(entry) and key_of(entry.phrase) == @path + key {
+      if @is_valid() and branch.node.holds(entry) and key_of(entry.phrase) == @path + key {
         key.size > branch.rest.size
           and key[0] == branch.first
           and key[1..1 + branch.rest.size] == branch.rest
