@@ -23,4 +23,4 @@
 - Where several starts of a phrase have equally few typos, the longest is marked.
 - Two swapped letters are one typo only if nothing else is changed between or within them.
 - A backspace deletes one Unicode code point, and does nothing in an empty box.
-- A value that doesn't equal itself, such as a NaN, counts as a new value each time, so it can be suggested twice and can't be removed.
+- A value that doesn't equal itself, such as a NaN, counts as a new value each time it's stored. Each such entry is suggested at most once, and can't be looked up or removed.

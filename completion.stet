@@ -40,7 +40,7 @@ pub fn Vocabulary.new() -> Vocabulary<V> {
 
 // Stores a value under a phrase. If it's already under that exact phrase, it gets the new weight.
 pub fn Vocabulary.put(edit self, phrase: Str, take value: V, weight: Int) {
-  claim @weight(phrase, value) == some(weight)
+  claim if equals_itself(value) { @weight(phrase, value) == some(weight) }
   claim every other_phrase: Text, other_value: V {
     (other_phrase == phrase and other_value == value)
       or @weight(other_phrase, other_value) == (old self).weight(other_phrase, other_value)
@@ -87,7 +87,7 @@ pub fn Vocabulary.complete<V: Owned + Equal + Copy>(
   // Each completion is a stored entry, with its true count of typos and its whole phrase.
   claim result.size <= options.limit
   claim every found in result {
-    @weight(found.phrase, found.value) == some(found.weight)
+    (not equals_itself(found.value) or @weight(found.phrase, found.value) == some(found.weight))
       and found.typos == typos_between(typed, found.phrase)
       and found.typos <= forgiven
       and found.typed + found.rest == found.phrase
@@ -155,7 +155,7 @@ pub fn Session.suggestions<V: Owned + Equal + Copy>(
   self,
   vocabulary: Vocabulary<V>,
 ) -> List<Completion<V>> {
-  claim result == vocabulary.complete(@typed, @options)
+  claim identical(result, vocabulary.complete(@typed, @options))
 
   vocabulary.complete(@typed, @options)
 }
@@ -171,3 +171,6 @@ pub spec fn typos_between(typed: Str, phrase: Str) -> Int {
 pub spec fn Completion.is_as_good_as(self, typos: Int, weight: Int) -> Bool {
   @typos < typos or (@typos == typos and @weight >= weight)
 }
+
+// This is false for a value with a NaN in it, which can be stored but never looked up.
+pub spec fn equals_itself<V: Owned + Equal>(value: V) -> Bool { value == value }

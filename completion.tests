@@ -151,3 +151,10 @@ test "open sessions see each change to the vocabulary" {
   bo.backspace()
   expect shown(ann.suggestions(words)) == ["[te]a"] and shown(bo.suggestions(words)) == ["[te]a"]
 }
+
+test "an entry whose value doesn't equal itself still appears once" {
+  var readings = Vocabulary<F64>.new()
+  readings.put("pressure", 0.0 / 0.0, weight: 2)
+  readings.put("pressure", 0.0 / 0.0, weight: 1)
+  expect readings.complete("pressure").map(found => (found.typos, found.weight)) == [(0, 2), (0, 1)]
+}

@@ -1,5 +1,5 @@
 // Laws about several calls. This file is only here for its proofs, and users can't import it.
-import ./completion { Session, Vocabulary }
+import ./completion { Completion, Session, Vocabulary }
 
 // Typing any character and deleting it restores the same suggestions.
 pub fn type_and_delete(edit session: Session, key: Char, words: Vocabulary<Int>) {
@@ -8,4 +8,15 @@ pub fn type_and_delete(edit session: Session, key: Char, words: Vocabulary<Int>)
 
   session.press(key)
   session.backspace()
+}
+
+pub data Place { name: Text, latitude: F64 }
+
+// A generic function is only proved for the types that it's given. This gives them all a type with
+// a float in it, whose `==` is the least well behaved.
+pub fn use_with_floats(place: Place, phrase: Str) -> List<Completion<Place>> {
+  var places = Vocabulary<Place>.new()
+  places.put(phrase, place, weight: 1)
+  _ = places.remove("", place)
+  Session.new().suggestions(places)
 }

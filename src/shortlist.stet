@@ -36,7 +36,7 @@ pub fn Shortlist.offer(edit self, pick: Pick<V>) {
   rank = pick.rank()
   if not @has_room_for(rank) { return }
 
-  if @picks.find_where(other => other.entry.value == pick.entry.value) is some(same) {
+  if @picks.find_where(other => is_repeat(other.entry, pick.entry)) is some(same) {
     if not rank.beats(@picks[same].rank()) { return }
     _ = @picks.remove(same)
   } else if @is_full() {
@@ -46,11 +46,17 @@ pub fn Shortlist.offer(edit self, pick: Pick<V>) {
   @picks.insert(@picks.find_where(other => rank.beats(other.rank())) else @picks.size, pick)
 }
 
+// Whether two entries have the same value. One with a NaN in it doesn't even equal itself, so it's
+// known by its standing, or each pass of a search would add it again.
+fn is_repeat<V: Owned + Equal>(a: Entry<V>, b: Entry<V>) -> Bool {
+  a.value == b.value or (a.standing == b.standing and a.value != a.value and b.value != b.value)
+}
+
 // Whether an entry with this many typos needs no place in the list. Either its value is there
 // already with a rank that's as good, or the list is full of picks that are.
 pub spec fn Shortlist.covers(self, entry: Entry<V>, typos: Int) -> Bool {
   (any pick in @picks {
-    pick.entry.value == entry.value and pick.is_as_good_as(entry, typos)
+    is_repeat(pick.entry, entry) and pick.is_as_good_as(entry, typos)
   }) or (@picks.size == @limit and every pick in @picks { pick.is_as_good_as(entry, typos) })
 }
 
