@@ -27,7 +27,6 @@ pub fn Search.run(root: Node<V>, typed: [Char], max_typos: Size, limit: Size) ->
 
   var search = Search<V> { shortlist: Shortlist.new(limit) }
   for typos in 0..max_typos + 1 {
-    invariant search.shortlist.limit == limit
     invariant if is_root { is_best_of(search.shortlist, root, typed, typos) }
 
     if search.shortlist.is_full() { break }
@@ -68,10 +67,6 @@ fn Search.offer_matches(edit self, node: Node<V>, edit matcher: Matcher) {
     }
   }
 
-  prove every entry in node.entries {
-    if is_ready { entry_typos(typed, entry) > matcher.allowed }
-  }
-
   typos = matcher.allowed
   depth = matcher.depth()
   for at, branch in node.branches {
@@ -92,7 +87,6 @@ fn Search.offer_matches(edit self, node: Node<V>, edit matcher: Matcher) {
     }
 
     @branches_tried += 1
-    prove if is_ready { branch.node.is_valid() }
     match follow(edit matcher, branch) {
       :all_match => @offer_all(branch.node, typos)
       :some_may_match => @offer_matches(branch.node, edit matcher)

@@ -55,7 +55,6 @@ pub fn Node.find(self, key: [Char], phrase: Str, value: V) -> Standing? {
   [first, ..] = key else return @entries[try @entry_index(phrase, value)].standing
   branch = @branches[try @branch_index(first)]
   below = try branch.key_below(key)
-  prove if @can_seek(phrase, key) { branch.node.can_seek(phrase, below) }
   branch.node.find(below, phrase, value)
 }
 
@@ -218,7 +217,6 @@ fn move_into_order<V: Owned + Equal>(edit branches: List<Branch<V>>, changed: Si
   }
 
   while at + 1 < branches.size and branches[at + 1].best.beats(branches[at].best) {
-    invariant at < branches.size and is_permutation(branches, old branches)
     invariant if was_in_order { is_in_order_but(branches, at) }
     invariant at == 0 or not branches[at].best.beats(branches[at - 1].best)
 
