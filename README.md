@@ -52,7 +52,7 @@ A completion has `phrase`, which is `typed` followed by `rest`, and `typos`, `we
 Values are compared with `==`, and copied into completions. For a type that can't be, or a large one, store a record that holds a `Frozen` of it and has its own `equals`, as completion.tests does. A value that holds a NaN equals nothing, so it can't be updated or removed.
 
 ## Speed
-Each branch of the prefix tree remembers the best weight under it, so the search skips those that are too light or too far from what was typed. With a million made-up phrases (bench/main.stet), a keystroke typically takes 0.1 to 0.25 ms, and 99% take about 2 ms or less. Storing them takes 1.2 s and about 300 MB.
+Each branch of the prefix tree remembers the best weight under it, so the search skips those that are too light or too far from what was typed. With a million made-up phrases (bench/main.stet), a keystroke typically takes 0.1 to 0.3 ms, and 99% take under 5 ms. Storing them takes about 1.3 s and about 300 MB.
 
 Some uses cost more:
 - `put` and `remove` look through all the values of that phrase, and a search may look through all the matching phrases of one value.
@@ -67,6 +67,6 @@ Some uses cost more:
 - `put` and `remove` change the one entry that they name, and no other.
 - A completion's `typed` and `rest` make up its whole phrase.
 
-The proofs cover calls that return. They're checked for values of Int and, apart from the rule about deleting, for a record with a float in it. Nothing is proved about the weight of a value that holds a NaN. Indexes and sums that aren't proved safe are checked at run time.
+The proofs cover calls that return. They're checked for values of Int and, apart from the rule about a backspace, for a record with a float in it. Nothing is proved about the weight of a value that holds a NaN. Indexes and sums that aren't proved safe are checked at run time.
 
 These are only tested: how case and accents are folded, where the mark ends, that a tie goes to the older entry, `size`, and that branches really are skipped. The tests also compare whole results with an independent full scan, as a vocabulary grows and shrinks.
