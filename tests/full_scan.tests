@@ -1,40 +1,51 @@
 // Compares the package with a list that's scanned in full, which shares none of its code.
 import completion { Completion, Options, Vocabulary }
 import random
+import ./plain_letters { plain_cut, plain_letters }
 import ./plain_typos { typos_by_prefix }
 
-data Row { phrase: Text, value: Int, weight: Int }
+data Row { phrase: Text, letters: List<Char>, value: Int, weight: Int }
 
-// Rows are in the order that they were first stored. Phrases are ASCII.
+// `end` is the number of letters in the longest start of the phrase that has this few typos.
+data Score { row: read Row, typos: Size, end: Size }
+
+// Rows are in the order that they were first stored.
 type Model { rows: List<Row> = [] }
 
 fn Model.find(self, phrase: Str, value: Int) -> Int? {
-  @rows.find_where(row => row.phrase == phrase and row.value == value)
+  @rows.find_where(row => row.value == value and row.phrase == phrase)
 }
 
 fn Model.complete(self, typed: Str, options: Options) -> List<Completion<Int>> {
-  var found = @rows.map(row => scored(row, typed)), seen = Set<Int>()
-  found.retain(completion => completion.typos <= options.max_typos)
-  found.retain(completion => completion.typos * options.letters_per_typo <= typed.size)
-  found.sort_by(completion => (completion.typos, -completion.weight))
-  found.retain(completion => seen.add(completion.value))
-  found.truncate(options.limit)
-  found
+  letters = plain_letters(typed)
+  var found = @rows.map(row => scored(row, letters)), seen = Set<Int>()
+  found.retain(score => score.typos <= options.max_typos)
+  found.retain(score => score.typos * options.letters_per_typo <= letters.size)
+  found.sort_by(score => (score.typos, -score.row.weight))
+  found.retain(score => seen.add(score.row.value))
+  found.first_items(options.limit).map(score => marked(score))
 }
 
-fn scored(row: Row, typed: Str) -> Completion<Int> {
-  Row { phrase, value, weight } = row
-  counts = typos_by_prefix(typed.lower_ascii().char_list(), phrase.lower_ascii().char_list())
+fn scored(row: Row, typed: [Char]) -> Score {
+  from row
+
+  counts = typos_by_prefix(typed, row.letters)
   var end = 0
   for size, count in counts {
     if count <= counts[end] { end = size }
   }
 
+  Score { row, typos: counts[end], end }
+}
+
+fn marked(score: Score) -> Completion<Int> {
+  Row { phrase, value, weight, .. } = score.row
+  cut = plain_cut(phrase, score.end)
   Completion {
     phrase,
-    typed: phrase[..end],
-    rest: phrase[end..],
-    typos: counts[end],
+    typed: phrase[..cut],
+    rest: phrase[cut..],
+    typos: score.typos,
     weight,
     value,
   }
@@ -47,7 +58,7 @@ fn Pair.put(edit self, phrase: Str, value: Int, weight: Int) {
   @vocabulary.put(phrase, value, weight)
   match @model.find(phrase, value) {
     some(at) => @model.rows[at].weight = weight
-    none => @model.rows.push(Row { phrase, value, weight })
+    none => @model.rows.push(Row { phrase, letters: plain_letters(phrase), value, weight })
   }
 
   expect @vocabulary.size == @model.rows.size and @vocabulary.weight(phrase, value) == weight
@@ -115,5 +126,64 @@ test "so does a vocabulary that grows to hundreds of entries and shrinks again" 
       max_typos: rng.below(4),
       letters_per_typo: 1 + rng.below(3),
     })
+  }
+}
+
+// Each of these is spelled with a few characters, which are chosen to be awkward in their own way.
+const alphabets: List<Text> = [
+  "abc",
+  "abcdefghijkl",
+  "aAéß\u{301}\r\n",
+  "a\0_[~\u{7f}",
+  "aжЖй中한😀",
+]
+
+fn random_text(edit rng: random.Rng, alphabet: [Char], size: Int) -> Text {
+  Text.from_chars(List.filled_by(size, _ => alphabet[rng.below(alphabet.size)]))
+}
+
+// The early words are the common ones, so many phrases start alike, and some are the same.
+fn random_phrase(edit rng: random.Rng, words: [Text]) -> Text {
+  List.filled_by(1 + rng.below(3), _ => words[rng.below(1 + rng.below(words.size))]).join(" ")
+}
+
+// Returns a start of a phrase, with up to three typos.
+fn mistyped(edit rng: random.Rng, phrase: Str, alphabet: [Char]) -> Text {
+  var keys = phrase.char_list()
+  keys.truncate(max(rng.below(keys.size + 1), rng.below(keys.size + 4)))
+  for _ in 0..min(rng.below(4), keys.size) {
+    at = rng.below(keys.size)
+    key = alphabet[rng.below(alphabet.size)]
+    match rng.below(4) {
+      0 => keys.insert(at, key)
+      1 => _ = keys.remove(at)
+      2 if at > 0 => keys.swap(at, at - 1)
+      else => keys[at] = key
+    }
+  }
+
+  Text.from_chars(keys)
+}
+
+test "so do long phrases that share their words, in any alphabet" {
+  alphabet = alphabets[each(0..alphabets.size)].char_list()
+  var rng = random.new(u64(each(0..8))), pair = Pair {}
+  words = List.filled_by(1 + rng.below(60), _ => random_text(edit rng, alphabet, rng.below(12)))
+  for round in 0..40 {
+    for _ in 0..30 {
+      if round < 25 {
+        pair.put(random_phrase(edit rng, words), rng.below(400), rng.below(9))
+      }
+
+      row = rng.choice(pair.model.rows) else continue
+      if round >= 25 or rng.below(4) == 0 {
+        pair.remove(row.phrase, row.value)
+      } else {
+        pair.put(row.phrase, row.value, rng.below(9))
+      }
+    }
+
+    typed = mistyped(edit rng, random_phrase(edit rng, words), alphabet)
+    pair.compare(typed, Options { limit: 1 + rng.below(30), max_typos: 2 + rng.below(5) / 4 })
   }
 }
