@@ -2,13 +2,32 @@
 import text_search
 import unicode
 
+// The characters below this one, which cover the Latin alphabets, never join their neighbors into
+// a grapheme, apart from a CR and its LF.
+const latin_end = 0x300
+const latin_end_lead_byte = 0xcc
+
+// The one letter that each of those folds to, or none if it needs the long way.
+const latin_letters: List<Char?> = List.filled_by(latin_end, code => only_letter(code))
+
 // Returns the letters of a text, in lower case and without accents. Spaces, digits and punctuation
 // count as letters too.
 pub fn letters_of(text: Str) -> List<Char> {
-  if text.bytes.is_ascii() { return text.lower_ascii().char_list() }
+  if text.bytes.is_ascii() { return text.bytes.map(byte => Char(byte.lower_ascii())) }
 
-  var letters = List<Char>()
-  for grapheme in unicode.graphemes(text) { letters.append(folded(grapheme)) }
+  var letters = List<Char>(), at = 0
+  letters.reserve(text.size)
+  while at < text.size {
+    if latin_letter_at(text, at) is some((letter, size)) {
+      letters.push(letter)
+      at += size
+    } else {
+      grapheme = grapheme_at(text, at)
+      letters.append(folded(grapheme))
+      at += grapheme.size
+    }
+  }
+
   letters
 }
 
@@ -17,14 +36,51 @@ pub fn letters_of(text: Str) -> List<Char> {
 pub fn cut_after_letters(text: Str, count: Int) -> (Str, Str) {
   claim result.0 + result.1 == text
 
-  var size = 0, passed = 0
-  for grapheme in unicode.graphemes(text) {
-    if passed >= count { break }
-    passed += letters_of(grapheme).size
-    size += grapheme.size
+  var at = 0, passed = 0
+  if 0 < count <= text.size
+      and text.bytes.first_items(count + 1).is_ascii()
+      and text[count - 1] != '\r' {
+    (at, passed) = (count, count)
   }
 
-  (text[..size], text[size..])
+  while passed < count and at < text.size {
+    if latin_letter_at(text, at) is some((_, size)) {
+      passed += 1
+      at += size
+    } else {
+      grapheme = grapheme_at(text, at)
+      passed += folded(grapheme).size
+      at += grapheme.size
+    }
+  }
+
+  (text[..at], text[at..])
+}
+
+// Returns the letter of the grapheme that starts at `at`, and its size in bytes, if the table has
+// it.
+inline fn latin_letter_at(text: Str, at: Int) -> (Char, Size)? {
+  lead = text[at]
+  if lead >= latin_end_lead_byte { return none }
+
+  (code, size) = if lead < 0x80 {
+    (Int(lead), 1)
+  } else {
+    ((Int(lead & 0x1f) << 6) | Int(text[at + 1] & 0x3f), 2)
+  }
+
+  if text.get(at + size) is some(next) and next >= latin_end_lead_byte { return none }
+  (try latin_letters[code], size)
+}
+
+fn grapheme_at(text: Str, at: Int) -> Str {
+  unicode.graphemes(text[at..]).first() else panic("there's text left")
+}
+
+fn only_letter(code: Int) -> Char? {
+  character = try Char.of(u32(code))
+  [letter] = folded("{character}") else return none
+  if character == '\r' { none } else { letter }
 }
 
 // Decomposing first makes both spellings of an accented letter agree. It also splits a Korean

@@ -1,3 +1,5 @@
+import /tests/plain_letters { plain_cut, plain_letters }
+
 test "case and accents are dropped, however they're spelled" {
   expect letters_of(each("CAFE", "Café", "cafe\u{301}")) == "cafe".char_list()
   expect letters_of("Straße 5") == "strasse 5".char_list()
@@ -27,3 +29,22 @@ test "the parts of a cut have the text's letters between them" (text: Text, coun
   expect letters_of(head) + letters_of(tail) == letters_of(text)
   expect letters_of(head).size >= count or tail.is_empty()
 }
+
+fn agrees_with_the_long_way(text: Str) -> Bool {
+  letters = plain_letters(text)
+  letters_of(text) == letters and every count in 0..letters.size + 2 {
+    cut_after_letters(text, count).0.size == plain_cut(text, count)
+  }
+}
+
+test "the table of Latin letters agrees with the long way, whatever is beside them" {
+  neighbor = each("", "a", "é", "\r", "\n", "\u{301}", "\u{200d}", "\u{600}", "中")
+  for code in 0..latin_end + 2 {
+    character = Char.of(u32(code)) else panic("these are all characters")
+    expect agrees_with_the_long_way("{neighbor}{character}{neighbor}")
+  }
+}
+
+type ShortText = Text where it.size <= 64
+
+test "so does any text" (text: ShortText) { expect agrees_with_the_long_way(text) }
