@@ -1,0 +1,63 @@
+// A key is the letters of a phrase, packed so that most phrases are their own key.
+import ./letters { letters_of }
+
+// A code point, or `end_of_key`.
+pub type Letter = u32
+
+// A key is read as if it went on for ever with this letter, which can't be typed.
+pub const end_of_key: Letter = 0x11_0000
+
+// A letter takes one byte if they're all ASCII. Otherwise the key is wide, and each takes four.
+pub data PackedKey { bytes: [u8], is_wide: Bool }
+
+pub fn PackedKey.size(self) -> Size {
+  if @is_wide { @bytes.size / 4 } else { @bytes.size }
+}
+
+pub inline fn PackedKey.at(self, depth: Int) -> Letter {
+  if depth >= @size() { return end_of_key }
+  if @is_wide { @bytes.load_le32(4 * depth) } else { @bytes[depth] }
+}
+
+pub fn PackedKey.letters(self) -> List<Char> {
+  List.filled_by(@size(), depth => Char.of(@at(depth)) else panic("a key is made of characters"))
+}
+
+// Calls `use` with the key of a phrase.
+pub inline fn with_key<R: Owned>(phrase: Str, use: fn(PackedKey) -> R) -> R {
+  var bytes = List<u8>(), is_wide = false
+  is_own = is_own_key(phrase)
+  if not is_own { (bytes, is_wide) = packed(phrase) }
+  use(PackedKey { bytes: if is_own { phrase.bytes } else { bytes[..] }, is_wide })
+}
+
+// Whether a phrase is ASCII with no capitals. It's tested eight bytes at a time.
+pub fn is_own_key(phrase: Str) -> Bool {
+  bytes = phrase.bytes
+  if bytes.size < 8 { return odd_bytes(bytes.load_le64_padded()) == 0 }
+
+  var odd = odd_bytes(bytes.load_le64(bytes.size - 8))
+  for at in 0..bytes.size - 8 by 8 { odd |= odd_bytes(bytes.load_le64(at)) }
+  odd == 0
+}
+
+// Returns 0 unless one of eight bytes is a capital or isn't ASCII. The sums carry into the top bit
+// of an ASCII byte if it's at least A, and if it's past Z.
+fn odd_bytes(word: u64) -> u64 {
+  capitals = (word +% 0x3f3f_3f3f_3f3f_3f3f) & ~(word +% 0x2525_2525_2525_2525)
+  (word | capitals) & 0x8080_8080_8080_8080
+}
+
+// Returns the bytes of a phrase's key, and whether it's wide.
+fn packed(phrase: Str) -> (List<u8>, Bool) {
+  if phrase.bytes.is_ascii() { return (phrase.bytes.lower_ascii(), false) }
+
+  letters = letters_of(phrase)
+  if letters.all(letter => Int(letter) < 0x80) {
+    return (letters.map(letter => u8(Int(letter))), false)
+  }
+
+  var bytes = List<u8>()
+  bytes.put_le32s(letters, letter => u32(Int(letter)))
+  (bytes, true)
+}

@@ -1,0 +1,26 @@
+import ./keys { with_key }
+import ./letters { letters_of }
+
+fn Phrases.add_text(edit self, phrase: Str) -> Int {
+  with_key(phrase, key => @add(phrase.bytes, key))
+}
+
+test "each phrase and its key are found by a rising serial number" (texts: List<Text>) {
+  all = texts + ["", "", "\u{301}", "Жук".repeat(50), "long".repeat(50)]
+  var phrases = Phrases.new()
+  serials = all.map(text => phrases.add_text(text))
+  for at, serial in serials {
+    expect at == 0 or serials[at - 1] < serial
+    expect phrases.phrase(serial) == all[at].bytes
+    expect phrases.key(serial).letters() == letters_of(all[at])
+  }
+}
+
+test "it knows when most of its bytes are unused" {
+  var phrases = Phrases.new()
+  serials = ["one", "two", "six"].map(text => phrases.add_text(text))
+  phrases.forget(serials[0])
+  expect not phrases.is_mostly_unused()
+  phrases.forget(serials[2])
+  expect phrases.is_mostly_unused()
+}
