@@ -1,4 +1,4 @@
-import /tests/plain_typos { typos_by_prefix }
+import /tests/plain_typos { all_words, typos_by_prefix }
 
 fn matched_part(typed: Str, key: Str, allowed: Size) -> Str? {
   from key
@@ -15,12 +15,6 @@ test "a wrong, missing, extra or swapped letter is one typo" {
 test "the longest prefix that matches is chosen" {
   expect matched_part("helo", "hello there", 1) == "hello"
   expect matched_part("", "hello", 0) == ""
-}
-
-// Returns every word of up to `size` letters from a, b and c.
-fn all_words(size: Int) -> List<Text> {
-  if size == 0 { return [""] }
-  [""] + all_words(size - 1).flat_map(word => ["a{word}", "b{word}", "c{word}"])
 }
 
 test "every short pair of words agrees with the whole table" {

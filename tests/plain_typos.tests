@@ -17,3 +17,9 @@ pub fn typos_by_prefix(typed: [Char], key: [Char]) -> List<Int> {
 
   grid[typed.size]
 }
+
+// Returns every word of up to `size` letters from a, b and c.
+pub fn all_words(size: Int) -> List<Text> {
+  if size == 0 { return [""] }
+  [""] + all_words(size - 1).flat_map(word => ["a{word}", "b{word}", "c{word}"])
+}

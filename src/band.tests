@@ -1,0 +1,27 @@
+import /tests/plain_typos { all_words, typos_by_prefix }
+import ./keys { with_key }
+
+fn expect_the_whole_table(typed: Str, phrase: Str) {
+  pattern = Pattern.new(typed.char_list())
+  counts = typos_by_prefix(typed.char_list(), phrase.char_list())
+  with_key(phrase, key => {
+    for typos in 0..=max_band_typos {
+      longest = counts.find_last_where(count => count <= typos)
+      expect pattern.longest_match(key, typos) == longest
+      expect pattern.matches_from(key, 0, Band.start(typos)) == (longest is not none)
+    }
+  })
+}
+
+test "every short pair of words agrees with the whole table" {
+  words = all_words(5)
+  typed = words[each(0..words.size)]
+  for phrase in words { expect_the_whole_table(typed, phrase) }
+}
+
+type FewLetters = Char where it is 'a' | 'b' | 'ж'
+
+test "so do longer ones" (start: List<FewLetters>, a: List<FewLetters>, b: List<FewLetters>) {
+  typed = Text.from_chars((start + a + start).map(letter => letter))
+  expect_the_whole_table(typed, Text.from_chars((start + b + start).map(letter => letter)))
+}
