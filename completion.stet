@@ -2,12 +2,15 @@
 
 pub module
 
+import ./src/band { Pattern, max_band_typos }
+import ./src/buckets { Entry }
+import ./src/keys { Folded }
 import ./src/letters { cut_after_letters, letters_of }
 import ./src/matcher { longest_match }
-import ./src/ranking { Standing }
+import ./src/phrases { Phrases }
 import ./src/search { Search }
 import ./src/shortlist { Pick }
-import ./src/tree { Entry, Node, key_of }
+import ./src/tree { Tree }
 import ./src/typos { fewest_typos }
 
 // `limit` is the most completions to return. One typo is forgiven for every `letters_per_typo`
@@ -29,50 +32,43 @@ pub data Completion<V: Owned> {
 
 // A set of entries, each of which is a phrase and a value, with a weight. A value can be stored
 // under several phrases, and a phrase can have several values. `size` counts the entries.
-pub type Vocabulary<V: Owned + Equal> { root: Node<V>, next_serial: Int, pub readonly size: Size }
-  claim @root.path.size == 0 and @root.is_valid()
+pub type Vocabulary<V: Owned + Equal> { tree: Tree<V>, pub readonly size: Size }
+  tested claim @tree.is_valid(@size)
 
 pub fn Vocabulary.new() -> Vocabulary<V> {
-  claim every phrase: Text, value: V { result.weight(phrase, value) is none }
+  tested claim every phrase: Text, value: V { result.weight(phrase, value) is none }
 
-  Vocabulary { root: Node.new(), next_serial: 0, size: 0 }
+  Vocabulary { tree: Tree.new(), size: 0 }
 }
 
 // Stores a value under a phrase. If it's already under that exact phrase, it gets the new weight.
 pub fn Vocabulary.put(edit self, phrase: Str, take value: V, weight: Int) {
-  claim if equals_itself(value) { @weight(phrase, value) == some(weight) }
-  claim every other_phrase: Text, other_value: V {
+  tested claim if equals_itself(value) { @weight(phrase, value) == some(weight) }
+  tested claim every other_phrase: Text, other_value: V {
     (other_phrase == phrase and other_value == value)
       or @weight(other_phrase, other_value) == (old self).weight(other_phrase, other_value)
   }
 
-  key = letters_of(phrase)
-  serial = @root.remove(key, phrase, value)?.serial else {
-    @size += 1
-    @next_serial += 1
-    @next_serial - 1
-  }
-
-  @root.add(key, Entry { phrase, value, standing: Standing { weight, serial } })
+  if @tree.put(phrase.bytes, Folded(phrase).key(), value, weight) { @size += 1 }
 }
 
 // Removes a value from one phrase, and returns whether it was there.
 pub fn Vocabulary.remove(edit self, phrase: Str, value: V) -> Bool {
-  claim result == ((old self).weight(phrase, value) is not none)
-  claim @weight(phrase, value) is none
-  claim every other_phrase: Text, other_value: V {
+  tested claim result == ((old self).weight(phrase, value) is not none)
+  tested claim @weight(phrase, value) is none
+  tested claim every other_phrase: Text, other_value: V {
     (other_phrase == phrase and other_value == value)
       or @weight(other_phrase, other_value) == (old self).weight(other_phrase, other_value)
   }
 
-  if @root.remove(letters_of(phrase), phrase, value) is none { return false }
+  if not @tree.remove(phrase.bytes, Folded(phrase).key(), value) { return false }
   @size -= 1
   true
 }
 
 // Returns the weight that a value has under a phrase, or none if it isn't stored there.
 pub fn Vocabulary.weight(self, phrase: Str, value: V) -> Int? {
-  @root.find(letters_of(phrase), phrase, value)?.weight
+  @tree.weight(phrase.bytes, Folded(phrase).key(), value)
 }
 
 // Returns the best completions of `typed`: those with fewer typos first, then heavier ones, then
@@ -85,8 +81,8 @@ pub fn Vocabulary.complete<V: Owned + Equal + Copy>(
   spec forgiven = min(options.max_typos, key_of(typed).size / options.letters_per_typo)
 
   // Each completion is a stored entry, with its true count of typos and its whole phrase.
-  claim result.size <= options.limit
-  claim every found in result {
+  tested claim result.size <= options.limit
+  tested claim every found in result {
     (not equals_itself(found.value) or @weight(found.phrase, found.value) == some(found.weight))
       and found.typos == typos_between(typed, found.phrase)
       and found.typos <= forgiven
@@ -94,7 +90,7 @@ pub fn Vocabulary.complete<V: Owned + Equal + Copy>(
   }
 
   // They're in order, with no value twice.
-  claim every later in 0..result.size {
+  tested claim every later in 0..result.size {
     every earlier in 0..later {
       result[earlier].value != result[later].value
         and result[earlier].is_as_good_as(result[later].typos, result[later].weight)
@@ -102,7 +98,7 @@ pub fn Vocabulary.complete<V: Owned + Equal + Copy>(
   }
 
   // A match is only left out for one with its value that's as good, or for a full list of others.
-  claim every phrase: Text, value: V {
+  tested claim every phrase: Text, value: V {
     typos = typos_between(typed, phrase)
     if @weight(phrase, value) is some(weight) and typos <= forgiven {
       (any found in result { found.value == value and found.is_as_good_as(typos, weight) })
@@ -112,8 +108,9 @@ pub fn Vocabulary.complete<V: Owned + Equal + Copy>(
   }
 
   letters = letters_of(typed)
-  search = Search.run(@root, letters, options.typos_forgiven(letters.size), options.limit)
-  search.shortlist.picks.map(pick => marked(pick, letters))
+  search = Search.run(@tree, letters, options.typos_forgiven(letters.size), options.limit)
+  pattern = Pattern.new(letters)
+  search.shortlist.picks.map(pick => marked(pick, @tree.phrases, letters, pattern))
 }
 
 fn Options.typos_forgiven(self, letter_count: Size) -> Size {
@@ -122,11 +119,24 @@ fn Options.typos_forgiven(self, letter_count: Size) -> Size {
 
 // Where several prefixes have equally few typos, the longest is marked, so "helo" marks all of
 // "hello" and not just "hel".
-fn marked<V: Owned + Copy>(pick: Pick<V>, letters: [Char]) -> Completion<V> {
-  Entry { phrase, value, standing } = pick.entry
-  matched = longest_match(letters, letters_of(phrase), pick.typos)
-    else panic("the search only picks phrases that match")
-  (typed, rest) = cut_after_letters(phrase, matched)
+fn marked<V: Owned + Copy>(
+  pick: Pick<V>,
+  phrases: Phrases,
+  letters: [Char],
+  pattern: Pattern,
+) -> Completion<V> {
+  Entry { standing, value } = pick.entry
+  key = phrases.key(standing.serial)
+  matched = if pick.typos == 0 {
+    some(letters.size)
+  } else if pick.typos <= max_band_typos {
+    pattern.longest_match(key, pick.typos)
+  } else {
+    longest_match(letters, key.letters(), pick.typos)
+  }
+
+  phrase = phrases.phrase(standing.serial).utf8() else panic("a phrase was text when it was stored")
+  (typed, rest) = cut_after_letters(phrase, matched else panic("the search only picks matches"))
   Completion { phrase, typed, rest, typos: pick.typos, weight: standing.weight, value }
 }
 
@@ -165,6 +175,13 @@ pub fn Session.suggestions<V: Owned + Equal + Copy>(
 // The typos between what was typed and the start of a phrase.
 pub spec fn typos_between(typed: Str, phrase: Str) -> Int {
   fewest_typos(key_of(typed), key_of(phrase))
+}
+
+// Proofs only need to know that a phrase always has the same key.
+spec fn key_of(phrase: Str) -> [Char] {
+  opaque
+
+  letters_of(phrase)
 }
 
 // Whether a completion can come before one with these typos and this weight.

@@ -1,16 +1,15 @@
 import /tests/plain_typos { all_words, typos_by_prefix }
-import ./keys { with_key }
+import ./keys { Folded }
 
 fn expect_the_whole_table(typed: Str, phrase: Str) {
   pattern = Pattern.new(typed.char_list())
   counts = typos_by_prefix(typed.char_list(), phrase.char_list())
-  with_key(phrase, key => {
-    for typos in 0..=max_band_typos {
-      longest = counts.find_last_where(count => count <= typos)
-      expect pattern.longest_match(key, typos) == longest
-      expect pattern.matches_from(key, 0, Band.start(typos)) == (longest is not none)
-    }
-  })
+  folded = Folded(phrase)
+  for typos in 0..=max_band_typos {
+    longest = counts.find_last_where(count => count <= typos)
+    expect pattern.longest_match(folded.key(), typos) == longest
+    expect pattern.matches_from(folded.key(), 0, Band.start(typos)) == (longest is not none)
+  }
 }
 
 test "every short pair of words agrees with the whole table" {

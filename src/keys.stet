@@ -7,6 +7,15 @@ pub type Letter = u32
 // A key is read as if it went on for ever with this letter, which can't be typed.
 pub const end_of_key: Letter = 0x11_0000
 
+pub const end_mark: u8 = 0xff
+
+// A mark is a byte that stands for a letter. An ASCII letter is its own, and the others share
+// theirs.
+pub fn mark_of(letter: Letter) -> u8 {
+  if letter < 0x80 { return u8(letter) }
+  if letter == end_of_key { end_mark } else { u8(0x80 + letter % 127) }
+}
+
 // A letter takes one byte if they're all ASCII. Otherwise the key is wide, and each takes four.
 pub data PackedKey { bytes: [u8], is_wide: Bool }
 
@@ -19,16 +28,38 @@ pub inline fn PackedKey.at(self, depth: Int) -> Letter {
   if @is_wide { @bytes.load_le32(4 * depth) } else { @bytes[depth] }
 }
 
+// Returns the marks of the eight letters from `depth` on, with the first in the lowest byte.
+pub inline fn PackedKey.marks_at(self, depth: Int) -> u64 {
+  size = @bytes.size
+  if @is_wide or size < 8 or depth >= size { return @marks_one_by_one(depth) }
+
+  // Near the end, this loads the last eight bytes, and shifts end marks in behind them.
+  start = min(depth, size - 8)
+  ~(~@bytes.load_le64(start) >> (8 * (depth - start)))
+}
+
+fn PackedKey.marks_one_by_one(self, depth: Int) -> u64 {
+  var marks = u64.max_value()
+  for at in reverse depth..min(depth + 8, @size()) { marks = (marks <<% 8) | u64(mark_of(@at(at))) }
+  marks
+}
+
 pub fn PackedKey.letters(self) -> List<Char> {
   List.filled_by(@size(), depth => Char.of(@at(depth)) else panic("a key is made of characters"))
 }
 
-// Calls `use` with the key of a phrase.
-pub inline fn with_key<R: Owned>(phrase: Str, use: fn(PackedKey) -> R) -> R {
-  var bytes = List<u8>(), is_wide = false
-  is_own = is_own_key(phrase)
-  if not is_own { (bytes, is_wide) = packed(phrase) }
-  use(PackedKey { bytes: if is_own { phrase.bytes } else { bytes[..] }, is_wide })
+// Holds the bytes of a phrase's key, unless they're the phrase's own.
+pub type Folded { phrase: Str, bytes: List<u8>? = none, is_wide: Bool = false }
+
+pub inline fn Folded.new(phrase: Str) -> Folded {
+  if is_own_key(phrase) { return Folded { phrase } }
+  (bytes, is_wide) = packed(phrase)
+  Folded { phrase, bytes, is_wide }
+}
+
+pub inline fn Folded.key(self) -> PackedKey {
+  bytes = if @bytes is some(folded) { folded[..] } else { @phrase.bytes }
+  PackedKey { bytes, is_wide: @is_wide }
 }
 
 // Whether a phrase is ASCII with no capitals. It's tested eight bytes at a time.

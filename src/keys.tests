@@ -1,12 +1,12 @@
 test "a key has the letters of its phrase, and then ends" (phrase: Text) {
-  with_key(phrase, key => {
-    expect key.letters() == letters_of(phrase) and key.at(key.size()) == end_of_key
-  })
+  folded = Folded(phrase)
+  key = folded.key()
+  expect key.letters() == letters_of(phrase) and key.at(key.size()) == end_of_key
 }
 
 test "only a key that isn't ASCII is wide" {
-  expect not with_key(each("", "oslo", "São Paulo", "Straße"), key => key.is_wide)
-  expect with_key("Москва", key => key.is_wide)
+  expect not Folded(each("", "oslo", "São Paulo", "Straße")).key().is_wide
+  expect Folded("Москва").key().is_wide
 }
 
 test "a phrase is its own key unless it has a capital or isn't ASCII, wherever that is" {
@@ -16,5 +16,14 @@ test "a phrase is its own key unless it has a capital or isn't ASCII, wherever t
     character = Char(u8(code))
     phrase = "{"z".repeat(before)}{character}{"@".repeat(after)}"
     expect is_own_key(phrase) == (code < 128 and character is not 'A'..='Z')
+  }
+}
+
+test "eight marks at a time are those of each letter" (phrase: Text) {
+  folded = Folded(each(phrase[..], "short", "just 8 b", "more than eight"))
+  key = folded.key()
+  for depth in 0..key.size() + 2 {
+    marks = List.filled_by(8, ahead => mark_of(key.at(depth + ahead)))
+    expect key.marks_at(depth).le_bytes() == marks
   }
 }

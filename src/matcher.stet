@@ -48,6 +48,10 @@ pub fn Matcher.can_take(self, letter: Char) -> Bool {
   false
 }
 
+// Returns how many more typos are allowed after the path and the first `column` letters that were
+// typed. It's negative if there are too many already.
+pub fn Matcher.typos_to_spare(self, column: Int) -> Int { @allowed - @cell(@path.size, column) }
+
 // Adds a letter to the path.
 pub fn Matcher.push(edit self, letter: Char) {
   claim if (old self).is_valid() { @is_valid() }

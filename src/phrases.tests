@@ -1,9 +1,7 @@
-import ./keys { with_key }
+import ./keys { Folded }
 import ./letters { letters_of }
 
-fn Phrases.add_text(edit self, phrase: Str) -> Int {
-  with_key(phrase, key => @add(phrase.bytes, key))
-}
+fn Phrases.add_text(edit self, phrase: Str) -> Int { @add(phrase.bytes, Folded(phrase).key()) }
 
 test "each phrase and its key are found by a rising serial number" (texts: List<Text>) {
   all = texts + ["", "", "\u{301}", "Жук".repeat(50), "long".repeat(50)]

@@ -4,8 +4,15 @@
 // stored, so no two have the same standing.
 pub data Standing { weight: Int, serial: Int }
 
+// Every entry beats this, so it's the best of none.
+pub const no_standing = Standing { weight: Int.min_value(), serial: Int.max_value() }
+
 pub fn Standing.beats(self, other: Standing) -> Bool {
-  @weight > other.weight or (@weight == other.weight and @serial < other.serial)
+  (@weight > other.weight) | ((@weight == other.weight) & (@serial < other.serial))
+}
+
+pub fn Standing.or_better(self, other: Standing) -> Standing {
+  if other.beats(self) { other } else { self }
 }
 
 // A completion's place among all the others.

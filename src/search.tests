@@ -1,11 +1,10 @@
-import ./ranking { Standing }
-import ./tree { Entry }
+import ./keys { Folded }
 
 type Weights = equal | rising | falling | scattered
 
 // Holds the 10,000 keys from "0000" to "9999", each with its own number as its value.
-fn numbers(weights: Weights) -> Node<Int> {
-  var root = Node<Int>.new()
+fn numbers(weights: Weights) -> Tree<Int> {
+  var tree = Tree<Int>.new()
   for serial in 0..10_000 {
     weight = match weights {
       :equal => 1
@@ -15,14 +14,10 @@ fn numbers(weights: Weights) -> Node<Int> {
     }
 
     phrase = serial.zero_pad(4)
-    root.add(phrase.char_list(), Entry {
-      phrase,
-      value: serial,
-      standing: Standing { weight, serial },
-    })
+    _ = tree.put(phrase.bytes, Folded(phrase).key(), serial, weight)
   }
 
-  root
+  tree
 }
 
 fn found(search: Search<Int>) -> List<(Int, Int)> {
@@ -30,22 +25,22 @@ fn found(search: Search<Int>) -> List<(Int, Int)> {
 }
 
 test "each pass adds the heaviest matches with one more typo" {
-  root = numbers(:rising)
-  expect found(Search.run(root, "12".char_list(), 2, 2)) == [(1299, 0), (1298, 0)]
-  expect found(Search.run(root, "1234".char_list(), 0, 3)) == [(1234, 0)]
-  expect found(Search.run(root, "1234".char_list(), 2, 3)) == [(1234, 0), (9234, 1), (8234, 1)]
-  expect found(Search.run(root, "x2x4".char_list(), 2, 1)) == [(9294, 2)]
+  tree = numbers(:rising)
+  expect found(Search.run(tree, "12".char_list(), 2, 2)) == [(1299, 0), (1298, 0)]
+  expect found(Search.run(tree, "1234".char_list(), 0, 3)) == [(1234, 0)]
+  expect found(Search.run(tree, "1234".char_list(), 2, 3)) == [(1234, 0), (9234, 1), (8234, 1)]
+  expect found(Search.run(tree, "x2x4".char_list(), 2, 1)) == [(9294, 2)]
 }
 
 test "branches that are too light are skipped, however the weights lie" {
-  root = numbers(each(Weights.all))
+  tree = numbers(each(Weights.all))
   for typed in ["", "5", "55"] {
-    expect Search.run(root, typed.char_list(), 2, 5).branches_tried <= 50
+    expect Search.run(tree, typed.char_list(), 2, 5).nodes_tried <= 50
   }
 }
 
 test "branches with too many typos are skipped" {
-  root = numbers(:scattered)
-  search = Search.run(root, "xxxx".char_list(), 1, 5)
-  expect found(search) == [] and search.branches_tried == 10 + (10 + 100)
+  tree = numbers(:scattered)
+  search = Search.run(tree, "xxxx".char_list(), 1, 5)
+  expect found(search) == [] and search.nodes_tried == 1 + (1 + 10)
 }

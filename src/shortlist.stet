@@ -1,6 +1,6 @@
 // Keeps the best few entries that it's offered, with no value twice.
+import ./buckets { Entry }
 import ./ranking { Rank }
-import ./tree { Entry }
 
 pub data Pick<V: Owned> { entry: read Entry<V>, typos: Size }
 

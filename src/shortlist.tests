@@ -5,7 +5,6 @@ data Offer { value: Few, typos: Few, weight: Few }
 
 test "it ends with the best offer for each of the best values" (offers: List<Offer>, limit: Few) {
   entries = List.filled_by(offers.size, serial => Entry<Int> {
-    phrase: "",
     value: offers[serial].value,
     standing: Standing { weight: offers[serial].weight, serial },
   })

@@ -1,291 +1,268 @@
-// A prefix tree that remembers the best standing under each branch.
+// A prefix tree that remembers the best standing under each node.
 //
-// An entry's key is the letters of its phrase. A run of letters with no fork in it is one branch,
-// so there are at most two branches for each entry, and the recursion is only as deep as the number
-// of forks along one key.
-part tree_lemmas
+// An entry's home is the deepest node whose path starts its key, and it's kept in that node's
+// bucket. A node only gets a child when its bucket is full, so there are far fewer nodes than
+// entries.
+part tree_rules
 
-import ./letters { letters_of }
-import ./ranking { Standing }
+import ./buckets { BucketId, Buckets, Entry, Lanes, lane_count, marked_letters, no_bucket }
+import ./keys { Folded, Letter, PackedKey, end_of_key, mark_of }
+import ./nodes { LetterSet, max_label_size, Node, NodeId, Nodes, letter_set, root, shared_marks }
+import ./phrases { Phrases }
+import ./ranking { Standing, no_standing }
 
-pub data Entry<V: Owned> { phrase: Text, value: V, standing: Standing }
-
-// `path` is the letters that lead here, and `entries` are those with that key. Both lists have the
-// best first, so a search can stop at the first item that isn't good enough.
-pub type Node<V: Owned + Equal> {
-  pub readonly path: ProofOnly<List<Char>>,
-  pub readonly entries: List<Entry<V>> = [],
-  pub readonly branches: List<Branch<V>> = [],
-}
-  claim every later in 0..@entries.size {
-    every earlier in 0..later {
-      not @entries[later].standing.beats(@entries[earlier].standing)
-    }
-  }
-
-  claim is_in_order(@branches)
-  claim every branch in @branches { branch.node.path == @path + [branch.first] + branch.rest }
-  claim every later in 0..@branches.size {
-    every earlier in 0..later { @branches[earlier].first != @branches[later].first }
-  }
-
-// A branch's letters are `first` and then `rest`. No two branches of a node have the same `first`,
-// which is kept apart so that choosing among them needn't follow a pointer for each.
-pub type Branch<V: Owned + Equal> {
-  pub readonly first: Char,
-  pub readonly rest: List<Char>,
-  pub readonly best: Standing,
-  pub readonly node: Node<V>,
-}
-  claim if @node.best() is some(below) { not below.beats(@best) }
-  claim @node.path.size > @rest.size and @node.path[@node.path.size - @rest.size..] == @rest
-
-pub fn Node.new() -> Node<V> {
-  claim result.path.size == 0 and result.is_valid()
-  claim every entry: Entry<V> { not result.holds(entry) }
-
-  Node { path: proof_only([]) }
+pub type Tree<V: Owned + Equal> {
+  pub readonly nodes: Nodes,
+  pub readonly buckets: Buckets<V>,
+  pub readonly phrases: Phrases,
 }
 
-// Returns the standing of the entry with this key, phrase and value.
-pub fn Node.find(self, key: [Char], phrase: Str, value: V) -> Standing? {
-  claim if @can_seek(phrase, key) { @looks_up(phrase, value, result) }
+// A node, and the number of letters in its path.
+data Home { id: NodeId, depth: Int }
 
-  proof @leads_to(key)
-  [first, ..] = key else return @entries[try @entry_index(phrase, value)].standing
-  branch = @branches[try @branch_index(first)]
-  below = try branch.key_below(key)
-  branch.node.find(below, phrase, value)
+pub fn Tree.new() -> Tree<V> {
+  Tree { nodes: Nodes.new(), buckets: Buckets.new(), phrases: Phrases.new() }
 }
 
-// Adds an entry. The caller has removed any other with its phrase and value.
-pub fn Node.add(edit self, key: [Char], take entry: Entry<V>) {
-  decreases key.size
-  claim terminates
-  claim if (old self).can_seek(entry.phrase, key)
-      and (old self).looks_up(entry.phrase, entry.value, none) {
-    @is_valid()
+// Returns the weight of the entry with this phrase and value.
+pub simd fn Tree.weight(self, phrase: [u8], key: PackedKey, value: V) -> Int? {
+  home = @home(key)
+  at = try @find(home, phrase, key, value)
+  @buckets.all[@nodes.all[home.id].bucket].entries[at].standing.weight
+}
+
+// Adds an entry or changes its weight, and returns whether it's new.
+pub simd fn Tree.put(edit self, phrase: [u8], key: PackedKey, take value: V, weight: Int) -> Bool {
+  home = @home(key)
+  if @find(home, phrase, key, value) is some(at) {
+    @set_weight(home, key, at, weight)
+    return false
   }
 
-  claim @path == old @path
-  claim every other: Entry<V> {
-    @holds(other) == ((old self).holds(other) or identical(other, old entry))
+  @add(home, key, Entry { standing: Standing { weight, serial: @phrases.add(phrase, key) }, value })
+  true
+}
+
+// Removes the entry with this phrase and value, and returns whether it was there.
+pub simd fn Tree.remove(edit self, phrase: [u8], key: PackedKey, value: V) -> Bool {
+  home = @home(key)
+  at = @find(home, phrase, key, value) else return false
+  node = @nodes.all[home.id]
+  standing = @buckets.all[node.bucket].entries[at].standing
+  if node.is_pile() {
+    _ = @buckets.remove_from_pile(node.bucket, at)
+  } else {
+    _ = @buckets.remove(node.bucket, at)
+    @refresh_bucket(home.id)
   }
 
-  claim @best() == some(
-    if (old self).best() is some(best) and best.beats(entry.standing) {
-      best
-    } else {
-      entry.standing
-    }
-  )
+  if standing == node.best { @refresh_bests(key) }
+  @phrases.forget(standing.serial)
+  if @phrases.is_mostly_unused() { @rebuild() }
+  true
+}
 
-  [first, ..] = key else {
-    @entries.insert(@entries.partition_point(other => other.standing.beats(entry.standing)), entry)
-    return
+inline fn Tree.home(self, key: PackedKey) -> Home {
+  var id = root, depth = 0
+  while @nodes.next(id, key, depth) is some(child) {
+    id = child
+    depth += @nodes.all[child].label_size
+  }
+
+  Home { id, depth }
+}
+
+// Returns the place of an entry in its home's bucket.
+inline fn Tree.find(self, home: Home, phrase: [u8], key: PackedKey, value: V) -> Int? {
+  node = @nodes.all[home.id]
+  entries = @buckets.all[node.bucket].entries
+  if node.is_pile() {
+    return entries.find_where(entry => @is_for(entry, phrase, value))
+  }
+
+  var lanes = @buckets.lanes_like(node.bucket, lane_marks(key, home.depth))
+  while lanes != 0 {
+    if @is_for(entries[lanes.trailing_zeros()], phrase, value) { return lanes.trailing_zeros() }
+    lanes &= lanes - 1
+  }
+
+  none
+}
+
+inline fn Tree.is_for(self, entry: Entry<V>, phrase: [u8], value: V) -> Bool {
+  entry.value == value and @phrases.phrase(entry.standing.serial) == phrase
+}
+
+// Returns what a key has in its lane: the marks of the letters at `depth`, and a hash of its end.
+inline fn lane_marks(key: PackedKey, depth: Int) -> u64 {
+  ending = key.marks_at(max(key.size() - 8, 0)) +% u64(key.size())
+  letters = (u64(1) << (8 * marked_letters)) - 1
+  (key.marks_at(depth) & letters) | ((ending *% 0x9e37_79b9_7f4a_7c15) & ~letters)
+}
+
+inline fn Tree.add(edit self, first_home: Home, key: PackedKey, take entry: Entry<V>) {
+  var home = first_home
+  while @is_full(home.id) {
+    @move_down(home)
+    home = @home(key)
   }
 
   standing = entry.standing
-  at = @branch_index(first) else {
-    @branches.push(Branch {
-      first,
-      rest: key[1..],
-      best: standing,
-      node: Node { path: proof_only(@path + key), entries: [entry] },
-    })
-
-    move_into_order(edit @branches, @branches.size - 1)
-    return
-  }
-
-  edit branch = @branches[at]
-  shared = shared_size(branch.rest, key[1..])
-  if shared < branch.rest.size { branch.split(shared) }
-
-  // allow(deep-input): each level is a fork, so n levels take n phrases and n * n / 2 letters.
-  branch.node.add(key[1 + shared..], entry)
-  if standing.beats(branch.best) {
-    branch.best = standing
-    move_into_order(edit @branches, at)
-  }
+  @store(home.id, entry, lane_marks(key, home.depth))
+  if standing.beats(@nodes.all[home.id].best) { @raise_bests(key, standing) }
 }
 
-// Removes the entry with this key, phrase and value, and returns its standing.
-pub fn Node.remove(edit self, key: [Char], phrase: Str, value: V) -> Standing? {
-  claim terminates
-  claim if (old self).is_valid() { @is_valid() }
-  claim if (old self).can_seek(phrase, key) { (old self).looks_up(phrase, value, result) }
-  claim if (old self).can_seek(phrase, key) {
-    every entry: Entry<V> {
-      @holds(entry) == ((old self).holds(entry) and not entry.is_for(phrase, value))
-    }
-  }
+inline fn Tree.is_full(self, id: NodeId) -> Bool {
+  node = @nodes.all[id]
+  @buckets.all[node.bucket].entries.size == lane_count and not node.is_pile()
+}
 
-  claim @path == old @path
-  claim if result is none { identical(self, old self) }
+// Puts an entry in a bucket that has room, and leaves the nodes' bests to the caller.
+inline fn Tree.store(edit self, id: NodeId, take entry: Entry<V>, marks: u64) {
+  edit node = @nodes.all[id]
+  if node.bucket == no_bucket { node.bucket = @buckets.open() }
+  if node.is_pile() { return @buckets.add_to_pile(node.bucket, entry) }
 
-  proof @leads_to(key)
-  [first, ..] = key else return @entries.remove(try @entry_index(phrase, value)).standing
-  at = try @branch_index(first)
-  edit branch = @branches[at]
-  below = try branch.key_below(key)
-  prove if (old self).can_seek(phrase, key) { branch.node.can_seek(phrase, below) }
-  removed = try branch.node.remove(below, phrase, value)
-  if branch.node.best() is some(best) {
-    branch.best = best
-    branch.join_only_child()
-    move_into_order(edit @branches, at)
+  node.bucket_letters |= letter_set(u8.wrap(marks))
+  @buckets.add(node.bucket, entry, marks)
+}
+
+inline fn Tree.set_weight(edit self, home: Home, key: PackedKey, at: Int, weight: Int) {
+  node = @nodes.all[home.id]
+  before = @buckets.all[node.bucket].entries[at].standing
+  after = Standing { ..before, weight }
+  if node.is_pile() {
+    Entry { value, .. } = @buckets.remove_from_pile(node.bucket, at)
+    @buckets.add_to_pile(node.bucket, Entry { standing: after, value })
   } else {
-    _ = @branches.remove(at)
+    @buckets.set_weight(node.bucket, at, weight)
   }
 
-  removed
-}
-
-fn Node.entry_index(self, phrase: Str, value: V) -> Int? {
-  @entries.find_where(entry => entry.value == value and entry.phrase == phrase)
-}
-
-fn Node.branch_index(self, first: Char) -> Int? {
-  @branches.find_where(branch => branch.first == first)
-}
-
-// Returns the best standing at or below this node, or none if it's empty.
-fn Node.best(self) -> Standing? {
-  here = @entries.first()?.standing else return @branches.first()?.best
-  if @branches.first() is some(branch) and branch.best.beats(here) { branch.best } else { here }
-}
-
-// Returns what's left of a key that starts with `first`, or none if the key leaves this branch.
-fn Branch.key_below(self, key: [Char]) -> [Char]? {
-  from key
-
-  claim if result is some(below) { key == [key[0]] + @rest + below }
-
-  if shared_size(@rest, key[1..]) == @rest.size { key[1 + @rest.size..] } else { none }
-}
-
-// Makes a node where a key leaves this branch or ends inside it, after `kept` letters of `rest`.
-fn Branch.split(edit self, kept: Size) {
-  require kept < @rest.size
-  claim @first == old @first and @rest == (old @rest)[..kept] and @best == old @best
-  claim old @node.path == @node.path + (old @rest)[kept..]
-  claim every entry: Entry<V> { @node.holds(entry) == (old @node).holds(entry) }
-  claim if (old @node).is_valid() { @node.is_valid() }
-
-  lower = Branch {
-    first: @rest[kept],
-    rest: @rest[kept + 1..],
-    best: @best,
-    node: replace(edit @node, Node {
-      path: proof_only(@node.path[..@node.path.size - @rest.size + kept]),
-    }),
-  }
-
-  @rest.truncate(kept)
-  @node.branches.push(lower)
-}
-
-// Undoes a split that's no longer needed.
-fn Branch.join_only_child(edit self) {
-  claim every entry: Entry<V> { @node.holds(entry) == (old @node).holds(entry) }
-  claim if (old @node).is_valid() { @node.is_valid() }
-
-  if @node.entries.is_empty() and @node.branches.size == 1 {
-    Branch { first, rest, node, .. } = @node.branches.remove(0)
-    @rest.push(first)
-    @rest.append(rest)
-    @node = node
+  if after.beats(node.best) {
+    @raise_bests(key, after)
+  } else if before == node.best {
+    @refresh_bests(key)
   }
 }
 
-// Puts one branch where it belongs, in a list that's otherwise in order.
-fn move_into_order<V: Owned + Equal>(edit branches: List<Branch<V>>, changed: Size) {
-  spec was_in_order = is_in_order_but(old branches, changed)
+// Makes room in a full bucket, by moving the entries with its commonest next letter to a child.
+simd fn Tree.move_down(edit self, home: Home) {
+  bucket = @nodes.all[home.id].bucket
+  (letter, lanes) = @commonest_letter(home)
+  label = @key_in_lane(home.id, lanes.trailing_zeros()).marks_at(home.depth)
 
-  require changed < branches.size
-  claim is_permutation(branches, old branches)
-  claim if was_in_order { is_in_order(branches) }
-
-  var at = changed
-  while at > 0 and branches[at].best.beats(branches[at - 1].best) {
-    invariant at < branches.size and is_permutation(branches, old branches)
-    invariant if was_in_order { is_in_order_but(branches, at) }
-
-    branches.swap(at, at - 1)
-    at -= 1
+  // After its first letter, a label stops at one that isn't ASCII, or at the end of a key.
+  var size = shared_marks(label & 0x8080_8080_8080_8000, 0), left = lanes
+  while left != 0 {
+    size = min(
+      size,
+      shared_marks(label, @key_in_lane(home.id, left.trailing_zeros()).marks_at(home.depth)),
+    )
+    left &= left - 1
   }
 
-  while at + 1 < branches.size and branches[at + 1].best.beats(branches[at].best) {
-    invariant if was_in_order { is_in_order_but(branches, at) }
-    invariant at == 0 or not branches[at].best.beats(branches[at - 1].best)
-
-    branches.swap(at, at + 1)
-    at += 1
+  // If there's a child for that letter already, these keys part from its label before the end.
+  var id = root
+  if @nodes.child(home.id, letter) is some(child) {
+    id = child
+    @nodes.split(id, min(size, shared_marks(label, @nodes.all[id].label)))
+  } else {
+    id = @nodes.add_child(home.id, Node { label, letter, label_size: u8(size) })
   }
-}
 
-// Returns how many letters two keys start with in common.
-fn shared_size(a: [Char], b: [Char]) -> Size {
-  var size = 0
-  while size < a.size and size < b.size and a[size] == b[size] { size += 1 }
-  size
-}
-
-// The claims above are written in terms of these definitions, which are never compiled.
-
-// Proofs only need to know that a phrase always has the same key.
-pub spec fn key_of(phrase: Str) -> [Char] {
-  opaque
-
-  letters_of(phrase)
-}
-
-pub spec fn Entry.is_for<V: Owned + Equal>(self, phrase: Str, value: V) -> Bool {
-  @phrase == phrase and @value == value
-}
-
-// Whether `standing` is that of the entry with this phrase and value, or is none as there isn't
-// one.
-pub spec fn Node.looks_up(self, phrase: Str, value: V, standing: Standing?) -> Bool {
-  (every entry: Entry<V> {
-    if @holds(entry) and entry.is_for(phrase, value) { standing == some(entry.standing) }
-  }) and (standing is none or any entry: Entry<V> { @holds(entry) and entry.is_for(phrase, value) })
-}
-
-// Whether each entry at or below this node is where its key leads, and is there only once.
-pub spec fn Node.is_valid(self) -> Bool {
-  (every entry in @entries { key_of(entry.phrase) == @path })
-    and (every later in 0..@entries.size {
-      every earlier in 0..later {
-        not @entries[later].is_for(@entries[earlier].phrase, @entries[earlier].value)
-      }
-    })
-    and every branch in @branches { branch.node.is_valid() }
-}
-
-// Whether following `key` from this node leads to the only place where a phrase can be.
-pub spec fn Node.can_seek(self, phrase: Str, key: [Char]) -> Bool {
-  @is_valid() and key_of(phrase) == @path + key
-}
-
-// Whether an entry is at or below this node.
-pub spec fn Node.holds(self, entry: Entry<V>) -> Bool {
-  (any here in @entries { identical(here, entry) })
-    or any branch in @branches { branch.node.holds(entry) }
-}
-
-spec fn is_in_order<V: Owned + Equal>(branches: [Branch<V>]) -> Bool {
-  every later in 0..branches.size {
-    every earlier in 0..later { not branches[later].best.beats(branches[earlier].best) }
+  depth = home.depth + @nodes.all[id].label_size
+  for lane in reverse 0..lane_count {
+    if (lanes >> lane) & 1 == 0 { continue }
+    entry = @buckets.remove(bucket, lane)
+    @nodes.all[id].best = @nodes.all[id].best.or_better(entry.standing)
+    marks = lane_marks(@phrases.key(entry.standing.serial), depth)
+    @store(id, entry, marks)
   }
+
+  @refresh_bucket(home.id)
 }
 
-// Whether the branches are in order, leaving out the one at `odd`.
-spec fn is_in_order_but<V: Owned + Equal>(branches: [Branch<V>], odd: Int) -> Bool {
-  every later in 0..branches.size {
-    every earlier in 0..later {
-      odd == earlier or odd == later or not branches[later].best.beats(branches[earlier].best)
+// Returns a letter that many keys of a full bucket have next, and their lanes.
+inline fn Tree.commonest_letter(self, home: Home) -> (Letter, Lanes) {
+  bucket = @nodes.all[home.id].bucket
+  var lanes: Lanes = 0
+  for mark in @buckets.marks[bucket][0] {
+    alike = @buckets.lanes_with(bucket, 0, mark)
+    if alike.count_ones() > lanes.count_ones() { lanes = alike }
+  }
+
+  var left = lanes
+  while left != 0 {
+    @phrases.prefetch(@buckets.all[bucket].entries[left.trailing_zeros()].standing.serial)
+    left &= left - 1
+  }
+
+  // Letters that aren't ASCII can differ though their marks are the same.
+  letter = @key_in_lane(home.id, lanes.trailing_zeros()).at(home.depth)
+  if 0x80 <= letter < end_of_key {
+    for lane in 0..lane_count {
+      if @key_in_lane(home.id, lane).at(home.depth) != letter { lanes &= ~(u32(1) << lane) }
     }
+  }
+
+  (letter, lanes)
+}
+
+inline fn Tree.key_in_lane(self, id: NodeId, lane: Int) -> PackedKey {
+  @phrases.key(@buckets.all[@nodes.all[id].bucket].entries[lane].standing.serial)
+}
+
+// Brings what's remembered about a node's bucket up to date, after entries have left it.
+fn Tree.refresh_bucket(edit self, id: NodeId) {
+  edit node = @nodes.all[id]
+  size = @buckets.all[node.bucket].entries.size
+  node.bucket_letters = 0
+  for mark in @buckets.marks[node.bucket][0][..size] { node.bucket_letters |= letter_set(mark) }
+  @buckets.refresh_best(node.bucket)
+  if size == 0 { _ = @buckets.close(replace(edit node.bucket, no_bucket)) }
+}
+
+// Tells the nodes along a key that there's an entry with this standing at its home.
+simd fn Tree.raise_bests(edit self, key: PackedKey, standing: Standing) {
+  var id = root, depth = 0
+  loop {
+    edit node = @nodes.all[id]
+    node.best = node.best.or_better(standing)
+    depth += node.label_size
+    id = @nodes.next(id, key, depth) else return
+  }
+}
+
+// Works out the bests along a key again, from its home up, until one stays the same.
+simd fn Tree.refresh_bests(edit self, key: PackedKey) {
+  var path: List<NodeId> = [root], depth = 0
+  while @nodes.next(path[path.size - 1], key, depth) is some(child) {
+    path.push(child)
+    depth += @nodes.all[child].label_size
+  }
+
+  for id in reverse path {
+    node = @nodes.all[id]
+    var best = @buckets.all[node.bucket].best
+    for child in @nodes.all[node.first_child..node.children_end()] {
+      best = best.or_better(child.best)
+    }
+
+    if best == node.best { return }
+    @nodes.all[id].best = best
+  }
+}
+
+// Stores the entries again, oldest first. That's how the room of removed ones is given back, and
+// the nodes that they left empty.
+fn Tree.rebuild(edit self) {
+  var before = replace(edit self, Tree.new()), entries = List<Entry<V>>()
+  for id in 0..before.buckets.all.size { entries.append(before.buckets.close(u32(id))) }
+  entries.sort_by_int(entry => entry.standing.serial)
+  for entry in take entries {
+    Entry { standing, value } = take entry
+    key = before.phrases.key(standing.serial)
+    serial = @phrases.add(before.phrases.phrase(standing.serial), key)
+    @add(@home(key), key, Entry { standing: Standing { ..standing, serial }, value })
   }
 }

@@ -1,46 +1,58 @@
-type Letter = a | b | c  // With only three, keys often share a prefix.
-type Step = add(List<Letter>, i8) | remove(u8)
+import random
 
-// Checks the shape of every node, and returns the standings at or below this one.
-fn checked_standings(node: Node<Int>) -> List<Standing> {
-  var standings = node.entries.map(entry => entry.standing)
-  expect is_best_first(standings) and is_best_first(node.branches.map(branch => branch.best))
-  expect Set.of(node.branches.map(branch => branch.first)).size == node.branches.size
-
-  for branch in node.branches {
-    below = checked_standings(branch.node)
-    expect below.min_by(standing => (-standing.weight, standing.serial)) == branch.best
-    expect branch.node.entries.size > 0 or branch.node.branches.size > 1
-    standings.extend(below)
-  }
-
-  standings
+fn Tree.put_text(edit self, phrase: Str, take value: V, weight: Int) -> ignorable Bool {
+  @put(phrase.bytes, Folded(phrase).key(), value, weight)
 }
 
-fn is_best_first(standings: [Standing]) -> Bool {
-  standings == standings.sorted_by(standing => (-standing.weight, standing.serial))
+fn Tree.remove_text(edit self, phrase: Str, value: V) -> Bool {
+  @remove(phrase.bytes, Folded(phrase).key(), value)
 }
 
-test "each branch knows its exact best, and none is wasted" (steps: List<Step>) {
-  var root = Node<Int>.new(), stored = List<Entry<Int>>()
-  for serial, step in steps {
-    match step {
-      :add(letters, weight) => {
-        phrase = letters.map(letter => letter.name).join("")
-        entry = Entry { phrase, value: serial, standing: Standing { weight, serial } }
-        root.add(phrase.char_list(), entry)
-        stored.push(entry)
-      }
-      :remove(pick) => if not stored.is_empty() {
-        entry = stored.remove(Int(pick) % stored.size)
-        expect root.remove(entry.phrase.char_list(), entry.phrase, entry.value) == entry.standing
-      }
+// The marks of а and ү are the same. The long piece needs a run of several nodes.
+const pieces: List<Text> = ["a", "b", "A", "_", "а", "ү", "a long run of letters"]
+
+fn some_phrase(edit rng: random.Rng, piece_count: Int) -> Text {
+  List.filled_by(rng.below(5), _ => pieces[pieces.size - 1 - rng.below(piece_count)]).join("")
+}
+
+test "each node knows its exact best, as a tree grows and shrinks" {
+  piece_count = each(1..=pieces.size)
+  var rng = random.new(u64(each(0..2))), tree = Tree<Int>.new(), stored = Map<(Text, Int), Int>()
+  for step in 0..1500 {
+    name = (some_phrase(edit rng, piece_count), rng.below(80))
+    (phrase, value) = if stored.is_empty() or (step < 900 and rng.below(4) > 0) {
+      name
+    } else {
+      stored.keys()[rng.below(stored.size)]
     }
 
-    expect checked_standings(root).size == stored.size
-  }
+    if step >= 900 or rng.below(10) == 0 {
+      expect tree.remove_text(phrase, value) == (stored.swap_remove((phrase, value)) is not none)
+    } else {
+      weight = rng.below(30)
+      expect tree.put_text(phrase, value, weight) == not stored.has((phrase, value))
+      stored[(phrase, value)] = weight
+    }
 
-  for entry in stored {
-    expect root.find(entry.phrase.char_list(), entry.phrase, entry.value) == entry.standing
+    if step % 25 != 0 { continue }
+    expect tree.is_valid(stored.size)
+    for name_stored, weight in stored {
+      (text, id) = name_stored
+      expect tree.weight(text.bytes, Folded(text).key(), id) == weight
+    }
   }
+}
+
+test "letters that share a mark get children of their own" {
+  expect mark_of(u32(Int('а'))) == mark_of(u32(Int('ү')))
+  var tree = Tree<Int>.new()
+  for value in 0..200 { tree.put_text(["а", "ү"][value % 2], value, weight: 1) }
+  expect tree.is_valid(200) and tree.nodes.all[root].child_count == 2
+}
+
+test "a tree that's emptied gives its room back" {
+  var tree = Tree<Int>.new()
+  for value in 0..500 { tree.put_text("{value}", value, weight: value) }
+  for value in 0..500 { expect tree.remove_text("{value}", value) }
+  expect tree.nodes.all.size == 1 and tree.buckets.all.size == 1 and tree.is_valid(0)
 }

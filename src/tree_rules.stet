@@ -1,0 +1,79 @@
+// What has to be true of a tree between calls. Only claims and tests use this.
+part of tree
+
+// A node, and the letters that lead to it.
+data Reached { id: NodeId, path: List<Letter> }
+
+// Whether each node remembers exactly what's under it, and each of `size` entries is at its home.
+pub fn Tree.is_valid(self, size: Int) -> Bool {
+  if not @has_a_start() { return false }
+
+  var waiting: List<Reached> = [Reached { id: root, path: [] }], seen = Set<NodeId>()
+  var open = Set<BucketId>(), serials = Set<Int>()
+  while waiting.pop() is some(Reached { id, path }) {
+    node = @nodes.all[id]
+    if not seen.add(id) or not @is_valid_node(node) { return false }
+    if node.bucket != no_bucket and not open.add(node.bucket) { return false }
+
+    for at, entry in @buckets.all[node.bucket].entries {
+      if not serials.add(entry.standing.serial) or not @is_at_home(id, path, at) { return false }
+    }
+
+    for child in node.first_child..node.children_end() {
+      label = List.filled_by(@nodes.all[child].label_size, at => @nodes.all[child].label_letter(at))
+      waiting.push(Reached { id: child, path: path + label })
+    }
+  }
+
+  serials.size == size and @buckets.has_open(open) and @nodes.has_blocks_for(seen)
+}
+
+fn Tree.has_a_start(self) -> Bool {
+  @nodes.all.first() is some(top)
+    and top.label_size == 0
+    and top.letter == 0
+    and @buckets.all.size == @buckets.marks.size > 0
+}
+
+fn Tree.is_valid_node(self, node: Node) -> Bool {
+  children =
+    @nodes.all.slice(node.first_child, Int(node.first_child) + node.child_count) else return false
+  bucket = @buckets.all.get(node.bucket) else return false
+
+  var best = no_standing, child_letters: LetterSet = 0, bucket_letters: LetterSet = 0
+  for lane, entry in bucket.entries {
+    best = best.or_better(entry.standing)
+    if node.is_pile() { continue }
+    if lane >= lane_count { return false }
+    bucket_letters |= letter_set(@buckets.marks[node.bucket][0][lane])
+  }
+
+  if best != bucket.best or bucket.entries.is_empty() != (node.bucket == no_bucket) { return false }
+
+  for child in children {
+    if not 1 <= child.label_size <= max_label_size { return false }
+    best = best.or_better(child.best)
+    child_letters |= letter_set(mark_of(child.letter))
+  }
+
+  order = children.map(child => (letter_set(mark_of(child.letter)), child.letter))
+  (best, child_letters, bucket_letters) == (node.best, node.child_letters, node.bucket_letters)
+    and order.is_sorted()
+    and Set.of(order).size == order.size
+}
+
+// Whether an entry's key starts with its node's path, and looking it up leads to its very place.
+fn Tree.is_at_home(self, id: NodeId, path: [Letter], at: Int) -> Bool {
+  node = @nodes.all[id]
+  entries = @buckets.all[node.bucket].entries
+  Entry { standing, value } = entries[at]
+  phrase = @phrases.phrase(standing.serial)
+  key = @phrases.key(standing.serial)
+  home = Home { id, depth: path.size }
+
+  key == Folded(phrase.utf8() else return false).key()
+    and path == List.filled_by(path.size, depth => key.at(depth))
+    and @home(key) == home
+    and (value != value or @find(home, phrase, key, value) == at)
+    and (not node.is_pile() or at == 0 or entries[at - 1].standing.beats(standing))
+}

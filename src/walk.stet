@@ -1,0 +1,89 @@
+// A pass that forgives any number of typos. It goes depth first, with a Matcher for its path.
+part of search
+
+// What's known about the keys that start with the matcher's path.
+type Outlook = all_match | some_may_match | none_match
+
+// A node, and the number of letters in its parent's path.
+data Stop { id: NodeId, depth: Size }
+
+fn Search.walk(edit self, typed: [Char]) {
+  var matcher = Matcher.new(typed, @typos), stops: List<Stop> = [Stop { id: root, depth: 0 }]
+  while stops.pop() is some(stop) {
+    node = @tree.nodes.all[stop.id]
+    if node.is_pile() or not node.best.beats(@bar) { continue }
+
+    @nodes_tried += 1
+    matcher.back_to(stop.depth)
+    match follow(edit matcher, node.label_size, at => node.label_letter(at)) {
+      :all_match => {
+        @add_lead(stop.id)
+        @follow_leads()
+      }
+      :some_may_match => {
+        wanted = wanted_letters(matcher)
+        for id in node.first_child..node.children_end() {
+          if letter_set(u8.wrap(@tree.nodes.all[id].label)) & wanted == 0 { continue }
+          stops.push(Stop { id, depth: matcher.depth() })
+        }
+
+        if node.bucket_letters & wanted != 0 { @walk_bucket(node, edit matcher, wanted) }
+      }
+      :none_match => {}
+    }
+  }
+}
+
+// Returns a set with at least the letters that the matcher can take next.
+fn wanted_letters(matcher: Matcher) -> LetterSet {
+  var wanted: LetterSet = 0
+  for column in max(matcher.depth() - matcher.allowed, 0)..=min(
+    matcher.depth() + matcher.allowed,
+    matcher.typed.size - 1,
+  ) {
+    spare = matcher.typos_to_spare(column)
+    if spare > 0 { return u64.max_value() }
+    if spare == 0 {
+      wanted |= letter_set(mark_of(u32(Int(matcher.typed[column]))))
+    }
+  }
+
+  wanted
+}
+
+// Offers the matches in the bucket of the node that the matcher is at.
+fn Search.walk_bucket(edit self, node: Node, edit matcher: Matcher, wanted: LetterSet) {
+  from constants
+
+  depth = matcher.depth()
+  rows = @tree.buckets.marks[node.bucket]
+  for lane, entry in @tree.buckets.all[node.bucket].entries {
+    if letter_set(rows[0][lane]) & wanted == 0 { continue }
+
+    // The marks are the key's own letters as long as they're ASCII, and usually settle it.
+    var known = 0
+    while known < marked_letters and rows[known][lane] < 0x80 { known += 1 }
+    matcher.back_to(depth)
+    var outlook = follow(edit matcher, known, at => rows[at][lane])
+    if outlook is :none_match or not entry.standing.beats(@bar) { continue }
+
+    if outlook is :some_may_match {
+      key = @tree.phrases.key(entry.standing.serial)
+      outlook = follow(edit matcher, key.size() - depth - known, at => key.at(depth + known + at))
+    }
+
+    if outlook is :all_match { @offer(entry) }
+  }
+}
+
+// Adds up to `count` letters to the matcher's path, and stops as soon as the outcome is known.
+inline fn follow(edit matcher: Matcher, count: Int, letter_at: fn(Int) -> u32) -> Outlook {
+  for at in 0..count {
+    if matcher.is_match() { return :all_match }
+    letter = Char.of(letter_at(at)) else panic("a key is made of characters")
+    if not matcher.can_take(letter) { return :none_match }
+    matcher.push(letter)
+  }
+
+  if matcher.is_match() { :all_match } else { :some_may_match }
+}
