@@ -108,8 +108,8 @@ pub fn Vocabulary.complete<V: Owned + Equal + Copy>(
   }
 
   letters = letters_of(typed)
-  search = Search.run(@tree, letters, options.typos_forgiven(letters.size), options.limit)
   pattern = Pattern.new(letters)
+  search = Search.run(@tree, letters, pattern, options.typos_forgiven(letters.size), options.limit)
   search.shortlist.picks.map(pick => marked(pick, @tree.phrases, letters, pattern))
 }
 

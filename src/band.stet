@@ -2,7 +2,9 @@
 //
 // After `depth` letters of a key, a match has used within two of that many typed letters. A set of
 // those five counts is a byte, whose bit j stands for `depth + j - 2`.
-import ./keys { Letter, PackedKey, end_of_key }
+import ./buckets { Lanes, Marks, lane_count, marked_letters }
+import ./keys { Letter, PackedKey, end_of_key, mark_of }
+import ./nodes { LetterSet, letter_set }
 
 // A search that forgives more typos than this uses a Matcher instead.
 pub const max_band_typos = 2
@@ -35,18 +37,71 @@ inline fn with_a_typo(before: u8, after: u8) -> u8 { before | (before >> 1) | (a
 pub fn Band.is_alive(self) -> Bool { @zero != 0 }
 
 // What was typed, with padding on each side so that any band's letters can be read at once.
-pub type Pattern { padded: List<Letter>, pub readonly size: Size }
+// `marks` and `sets` have the same letters in other forms.
+pub type Pattern {
+  padded: List<Letter>,
+  marks: List<u8>,
+  sets: List<LetterSet>,
+  pub readonly size: Size,
+}
 
 const padding: Letter = end_of_key + 1
 
 pub fn Pattern.new(typed: [Char]) -> Pattern {
   var padded = List.filled(typed.size + 12, padding)
   for at, letter in typed { padded[at + 2] = u32(Int(letter)) }
-  Pattern { padded, size: typed.size }
+  marks = padded.map(letter => mark_of(letter))
+  Pattern { padded, marks, sets: marks.map(mark => letter_set(mark)), size: typed.size }
 }
 
-// Returns the letters that come next for each of the five counts at a depth.
-pub inline fn Pattern.window(self, depth: Int) -> [Letter] { @padded[depth..depth + 5] }
+// Returns a set with at least the letters that would keep a band alive.
+pub inline fn Pattern.wanted_letters(self, band: Band, depth: Int) -> LetterSet {
+  counts = band.zero | (band.swap_zero >> 1)
+  sets = @sets[depth..depth + 5]
+  var wanted: LetterSet = if band.one != 0 { u64.max_value() } else { 0 }
+  for j in 0..5 { wanted |= sets[j] & (0 -% u64((counts >> j) & 1)) }
+  wanted
+}
+
+// Moves a band through a bucket's marks, in all lanes at once, and returns those where it lives.
+// Past the end of what was typed, any mark is right, so that a match stays alive.
+pub inline fn Pattern.lanes_that_may_match(self, rows: Marks, band: Band, depth: Int) -> Lanes {
+  var two = [band.two; lane_count], one = [band.one; lane_count], zero = [band.zero; lane_count]
+  var swap_one = [band.swap_one; lane_count], swap_zero = [band.swap_zero; lane_count]
+  var lanes: Lanes = 0
+  for row in 0..min(marked_letters, @size + 2 - depth) {
+    typed = @marks[depth + row..depth + row + 5]
+    past_the_end = u8.wrap(0b11111 << min(@size + 2 - depth - row, 8))
+    lanes = 0
+    for lane in 0..lane_count {
+      mark = rows[row][lane]
+      same = past_the_end
+        | (if mark == typed[0] { u8(1) } else { 0 })
+        | (if mark == typed[1] { u8(2) } else { 0 })
+        | (if mark == typed[2] { u8(4) } else { 0 })
+        | (if mark == typed[3] { u8(8) } else { 0 })
+        | (if mark == typed[4] { u8(16) } else { 0 })
+      next = Band {
+        two: two[lane],
+        one: one[lane],
+        zero: zero[lane],
+        swap_one: swap_one[lane],
+        swap_zero: swap_zero[lane],
+      }.after(same)
+
+      (two[lane], one[lane], zero[lane]) = (next.two, next.one, next.zero)
+      (swap_one[lane], swap_zero[lane]) = (next.swap_one, next.swap_zero)
+    }
+
+    for lane in 0..lane_count {
+      lanes |= if zero[lane] != 0 { u32(1) << lane } else { 0 }
+    }
+
+    if lanes == 0 { break }
+  }
+
+  lanes
+}
 
 // Returns the counts at a depth after which `letter` was typed next.
 pub inline fn Pattern.same(self, depth: Int, letter: Letter) -> u8 {

@@ -1,5 +1,5 @@
 import /tests/plain_typos { all_words, typos_by_prefix }
-import ./keys { Folded }
+import ./keys { Folded, end_mark }
 
 fn expect_the_whole_table(typed: Str, phrase: Str) {
   pattern = Pattern.new(typed.char_list())
@@ -23,4 +23,24 @@ type FewLetters = Char where it is 'a' | 'b' | 'ж'
 test "so do longer ones" (start: List<FewLetters>, a: List<FewLetters>, b: List<FewLetters>) {
   typed = Text.from_chars((start + a + start).map(letter => letter))
   expect_the_whole_table(typed, Text.from_chars((start + b + start).map(letter => letter)))
+}
+
+test "the lanes that may match are exactly those that do, if the marks have whole keys" {
+  words = all_words(4)
+  typed = words[each(0..words.size)]
+  pattern = Pattern.new(typed.char_list())
+  for keys in words.chunks(lane_count) {
+    var rows: Marks = [[end_mark; lane_count]; marked_letters + 1]
+    for lane, key in keys {
+      for row, mark in key.bytes { rows[row][lane] = mark }
+    }
+
+    for typos in 0..=max_band_typos {
+      lanes = pattern.lanes_that_may_match(rows, Band.start(typos), 0)
+      for lane, key in keys {
+        is_match = typos_by_prefix(typed.char_list(), key.char_list()).any(count => count <= typos)
+        expect ((lanes >> lane) & 1 == 1) == is_match
+      }
+    }
+  }
 }

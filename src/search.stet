@@ -3,12 +3,13 @@
 // There's one pass for each number of typos, starting with none, until the shortlist is full. A
 // pass offers every match as if it had that many typos. One that really has fewer was offered by an
 // earlier pass, with a better rank, so the shortlist turns it away.
-part walk
+part sweep, walk
 
+import ./band { Band, BandTypos, Pattern, max_band_typos }
 import ./buckets { Entry, marked_letters }
 import ./keys { mark_of }
 import ./matcher { Matcher }
-import ./nodes { LetterSet, Node, NodeId, letter_set, root }
+import ./nodes { LetterSet, Node, NodeId, letter_set, rare_letters, root }
 import ./ranking { Standing, no_standing }
 import ./shortlist { Pick, Shortlist }
 import ./tree { Tree }
@@ -31,14 +32,20 @@ data Lead { best: Standing, id: NodeId, is_whole: Bool }
 
 fn is_better(a: Lead, b: Lead) -> Bool { a.best.beats(b.best) }
 
-pub fn Search.run(tree: Tree<V>, typed: [Char], max_typos: Size, limit: Size) -> Search<V> {
+pub fn Search.run(
+  tree: Tree<V>,
+  typed: [Char],
+  pattern: Pattern,
+  max_typos: Size,
+  limit: Size,
+) -> Search<V> {
   from tree
 
   var search = Search<V> { tree, shortlist: Shortlist.new(limit) }
   for typos in 0..max_typos + 1 {
     if search.shortlist.is_full() { break }
     search.typos = typos
-    search.walk(typed)
+    if typos <= max_band_typos { search.sweep(pattern, typos) } else { search.walk(typed) }
   }
 
   search

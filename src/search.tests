@@ -20,27 +20,32 @@ fn numbers(weights: Weights) -> Tree<Int> {
   tree
 }
 
+fn searched(tree: Tree<Int>, typed: Str, max_typos: Size, limit: Size) -> Search<Int> {
+  from tree
+
+  letters = typed.char_list()
+  Search.run(tree, letters, Pattern.new(letters), max_typos, limit)
+}
+
 fn found(search: Search<Int>) -> List<(Int, Int)> {
   search.shortlist.picks.map(pick => (pick.entry.value, pick.typos))
 }
 
 test "each pass adds the heaviest matches with one more typo" {
   tree = numbers(:rising)
-  expect found(Search.run(tree, "12".char_list(), 2, 2)) == [(1299, 0), (1298, 0)]
-  expect found(Search.run(tree, "1234".char_list(), 0, 3)) == [(1234, 0)]
-  expect found(Search.run(tree, "1234".char_list(), 2, 3)) == [(1234, 0), (9234, 1), (8234, 1)]
-  expect found(Search.run(tree, "x2x4".char_list(), 2, 1)) == [(9294, 2)]
+  expect found(searched(tree, "12", 2, 2)) == [(1299, 0), (1298, 0)]
+  expect found(searched(tree, "1234", 0, 3)) == [(1234, 0)]
+  expect found(searched(tree, "1234", 2, 3)) == [(1234, 0), (9234, 1), (8234, 1)]
+  expect found(searched(tree, "x2x4", 2, 1)) == [(9294, 2)]
 }
 
 test "branches that are too light are skipped, however the weights lie" {
   tree = numbers(each(Weights.all))
-  for typed in ["", "5", "55"] {
-    expect Search.run(tree, typed.char_list(), 2, 5).nodes_tried <= 50
-  }
+  for typed in ["", "5", "55"] { expect searched(tree, typed, 2, 5).nodes_tried <= 50 }
 }
 
 test "branches with too many typos are skipped" {
   tree = numbers(:scattered)
-  search = Search.run(tree, "xxxx".char_list(), 1, 5)
+  search = searched(tree, "xxxx", 1, 5)
   expect found(search) == [] and search.nodes_tried == 1 + (1 + 10)
 }
