@@ -30,8 +30,9 @@ fn some_rows(edit rng: random.Rng, language: Language, count: Int) -> List<Row> 
     rows.push(Row { phrase, value, weight: some_weight(edit rng) })
   }
 
+  // The copy has its texts in order in memory, as they'd be if they were read from a file.
   rng.shuffle(edit rows)
-  rows
+  rows.map(row => Row { ..row, phrase: copy row.phrase })
 }
 
 fn some_change(edit rng: random.Rng, language: Language, rows: [Row]) -> Change {

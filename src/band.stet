@@ -54,13 +54,24 @@ pub fn Pattern.new(typed: [Char]) -> Pattern {
   Pattern { padded, marks, sets: marks.map(mark => letter_set(mark)), size: typed.size }
 }
 
+// Returns the marks of what was typed, apart from the first `count` letters.
+pub fn Pattern.marks_after(self, count: Int) -> [u8] { @marks[min(count, @size) + 2..@size + 2] }
+
+// Returns the letters that were typed next, after any of these counts at a depth.
+pub inline fn Pattern.letters_after(self, counts: u8, depth: Int) -> LetterSet {
+  sets = @sets[depth..depth + 5]
+  var letters: LetterSet = 0
+  for j in 0..5 { letters |= sets[j] & (0 -% u64((counts >> j) & 1)) }
+  letters
+}
+
 // Returns a set with at least the letters that would keep a band alive.
 pub inline fn Pattern.wanted_letters(self, band: Band, depth: Int) -> LetterSet {
-  counts = band.zero | (band.swap_zero >> 1)
-  sets = @sets[depth..depth + 5]
-  var wanted: LetterSet = if band.one != 0 { u64.max_value() } else { 0 }
-  for j in 0..5 { wanted |= sets[j] & (0 -% u64((counts >> j) & 1)) }
-  wanted
+  if band.one != 0 {
+    u64.max_value()
+  } else {
+    @letters_after(band.zero | (band.swap_zero >> 1), depth)
+  }
 }
 
 // Moves a band through a bucket's marks, in all lanes at once, and returns those where it lives.

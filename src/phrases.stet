@@ -34,6 +34,16 @@ pub fn Phrases.phrase(self, serial: Int) -> [u8] { @record(serial).phrase }
 
 pub fn Phrases.key(self, serial: Int) -> PackedKey { @record(serial).key }
 
+// Visits the key of every record, even one that's unused.
+pub inline fn Phrases.each_key(self, visit: fn(PackedKey)) {
+  var serial = 0
+  while serial < @bytes.size {
+    record = @record(serial)
+    visit(record.key)
+    serial += record.size
+  }
+}
+
 // Starts loading a record that will be read soon. Most are shorter than 32 bytes.
 pub fn Phrases.prefetch(self, serial: Int) {
   @bytes.prefetch(serial)

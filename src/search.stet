@@ -7,6 +7,8 @@ part sweep, walk
 
 import ./band { Band, BandTypos, Pattern, max_band_typos }
 import ./buckets { Entry, marked_letters }
+import ./guide { Guide, Hopes, all_hopes, narrowed }
+import ./hints { head_size }
 import ./keys { mark_of }
 import ./matcher { Matcher }
 import ./nodes { LetterSet, Node, NodeId, letter_set, rare_letters, root }

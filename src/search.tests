@@ -1,3 +1,5 @@
+import /tests/plain_typos { typos_by_prefix }
+import ./buckets { lane_count }
 import ./keys { Folded }
 
 type Weights = equal | rising | falling | scattered
@@ -48,4 +50,55 @@ test "branches with too many typos are skipped" {
   tree = numbers(:scattered)
   search = searched(tree, "xxxx", 1, 5)
   expect found(search) == [] and search.nodes_tried == 1 + (1 + 10)
+}
+
+// Returns every text that's one typo away, where a wrong or extra letter is x.
+fn slips(text: Str) -> List<Text> {
+  var all = List<Text>()
+  for at in 0..text.size {
+    (before, after) = (text[..at], text[at + 1..])
+    all.extend(["{before}x{after}", "{before}{after}", "{before}x{text[at..]}"])
+    if after != "" {
+      all.push("{before}{after[..1]}{text[at..at + 1]}{after[1..]}")
+    }
+  }
+
+  all
+}
+
+// Each start of the phrase has a crowd of its own, so that each of its letters is a node.
+fn tree_along(phrase: Str) -> Tree<Int> {
+  var tree = Tree<Int>.new()
+  for size in reverse 1..=phrase.size {
+    for value in 1..=lane_count {
+      crowd = phrase[..size] + "#"
+      _ = tree.put(crowd.bytes, Folded(crowd).key(), value, weight: 0)
+    }
+  }
+
+  _ = tree.put(phrase.bytes, Folded(phrase).key(), 0, weight: 1)
+  tree
+}
+
+test "the hints hide no match, wherever its typos are" {
+  phrase = "abcdefghijklmnop"
+  tree = tree_along(phrase)
+  for once in slips(phrase[..each(7, 9, 12, 16)]) {
+    for typed in slips(once) + [once] {
+      counts = typos_by_prefix(typed.char_list(), phrase.char_list())
+      typos = counts.min() else panic("there's always the empty prefix")
+      if typos <= 2 { expect found(searched(tree, typed, 2, 1000)).has((0, typos)) }
+    }
+  }
+}
+
+test "the hints spare a search from trying every head" {
+  var tree = Tree<Int>.new()
+  for serial in 0..10_000 {
+    phrase = "{serial.zero_pad(4)}{(serial * 7919 % 10_007).zero_pad(5)} street"
+    _ = tree.put(phrase.bytes, Folded(phrase).key(), serial, weight: 1)
+  }
+
+  search = searched(tree, "xx0107919 street", 2, 5)
+  expect found(search) == [(1, 2)] and search.nodes_tried <= 40
 }

@@ -5,7 +5,7 @@
 part of search
 
 // A node to visit, or one whose bucket is to be scanned. `band` is for the first `depth` letters.
-data Visit { id: u32, band: Band, depth: Int }
+data Visit { id: u32, band: Band, depth: Int, hopes: Hopes = all_hopes }
 
 // An entry whose marks might match, so that its key has to be read.
 data Suspect<V: Owned> { entry: read Entry<V>, band: Band, depth: Int }
@@ -14,6 +14,7 @@ simd fn Search.sweep(edit self, pattern: Pattern, typos: BandTypos) {
   from constants
 
   nodes = @tree.nodes.all[..]
+  guide = Guide.new(@tree.hints, pattern, typos)
   var visits = List<Visit>(), scans = List<Visit>(), done = 0
   visits.reserve(64)
   visits.push(Visit { id: root, band: Band.start(typos), depth: 0 })
@@ -21,9 +22,14 @@ simd fn Search.sweep(edit self, pattern: Pattern, typos: BandTypos) {
     visit = visits[done]
     done += 1
     node = nodes[visit.id]
-    var band = visit.band, depth = visit.depth
+    var band = visit.band, depth = visit.depth, hopes = visit.hopes
     for at in 0..Int(node.label_size) {
       band = band.after(pattern.same(depth, node.label_letter(at)))
+      if depth < head_size {
+        hopes = guide.hopes_after(hopes, depth, u8.wrap(node.label >> (8 * at)))
+        band = narrowed(band, depth + 1, hopes)
+      }
+
       depth += 1
       if not band.is_alive() or pattern.is_match(band, depth) { break }
     }
@@ -34,7 +40,12 @@ simd fn Search.sweep(edit self, pattern: Pattern, typos: BandTypos) {
       continue
     }
 
-    wanted = pattern.wanted_letters(band, depth)
+    wanted = if depth < head_size {
+      guide.wanted_letters(pattern, band, depth, hopes)
+    } else {
+      pattern.wanted_letters(band, depth)
+    }
+
     if node.bucket_letters & wanted != 0 {
       @tree.buckets.prefetch_marks(node.bucket)
       scans.push(Visit { id: node.bucket, band, depth })
@@ -44,13 +55,13 @@ simd fn Search.sweep(edit self, pattern: Pattern, typos: BandTypos) {
     while letters != 0 {
       id = node.child_place(letters & (0 -% letters))
       nodes.prefetch(id)
-      visits.push(Visit { id, band, depth })
+      visits.push(Visit { id, band, depth, hopes })
       letters &= letters - 1
     }
 
     if node.child_letters & wanted & rare_letters != 0 {
       for id in node.child_place(rare_letters)..node.children_end() {
-        visits.push(Visit { id, band, depth })
+        visits.push(Visit { id, band, depth, hopes })
       }
     }
   }

@@ -6,6 +6,7 @@
 part tree_rules
 
 import ./buckets { BucketId, Buckets, Entry, Lanes, lane_count, marked_letters, no_bucket }
+import ./hints { Hints }
 import ./keys { Folded, Letter, PackedKey, end_of_key, mark_of }
 import ./nodes { LetterSet, max_label_size, Node, NodeId, Nodes, letter_set, root, shared_marks }
 import ./phrases { Phrases }
@@ -15,13 +16,14 @@ pub type Tree<V: Owned + Equal> {
   pub readonly nodes: Nodes,
   pub readonly buckets: Buckets<V>,
   pub readonly phrases: Phrases,
+  pub readonly hints: Hints,
 }
 
 // A node, and the number of letters in its path.
 data Home { id: NodeId, depth: Int }
 
 pub fn Tree.new() -> Tree<V> {
-  Tree { nodes: Nodes.new(), buckets: Buckets.new(), phrases: Phrases.new() }
+  Tree { nodes: Nodes.new(), buckets: Buckets.new(), phrases: Phrases.new(), hints: Hints.new(0) }
 }
 
 // Returns the weight of the entry with this phrase and value.
@@ -107,9 +109,16 @@ inline fn Tree.add(edit self, first_home: Home, key: PackedKey, take entry: Entr
     home = @home(key)
   }
 
+  if @hints.is_full() { @grow_hints() } else { @hints.add(key) }
   standing = entry.standing
   @store(home.id, entry, lane_marks(key, home.depth))
   if standing.beats(@nodes.all[home.id].best) { @raise_bests(key, standing) }
+}
+
+simd fn Tree.grow_hints(edit self) {
+  var hints = Hints.new(@hints.added)
+  @phrases.each_key(key => hints.add(key))
+  @hints = hints
 }
 
 inline fn Tree.is_full(self, id: NodeId) -> Bool {

@@ -74,6 +74,7 @@ fn Tree.is_at_home(self, id: NodeId, path: [Letter], at: Int) -> Bool {
   key == Folded(phrase.utf8() else return false).key()
     and path == List.filled_by(path.size, depth => key.at(depth))
     and @home(key) == home
+    and @hints.has(key)
     and (value != value or @find(home, phrase, key, value) == at)
     and (not node.is_pile() or at == 0 or entries[at - 1].standing.beats(standing))
 }

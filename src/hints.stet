@@ -1,0 +1,84 @@
+// Remembers how keys start, given some of the letters that come later.
+//
+// A search can't tell from a key's first few letters, its head, whether it's worth spending the
+// last typo there, and the top of the tree has so many branches that most of its work would go on
+// that. But such a match has the rest of its letters exactly as they were typed. So a stretch of
+// those is looked up here, and the search only tries the heads that were ever stored with it.
+//
+// A hint may have too many letters, since slots are shared and nothing is removed, but never too
+// few.
+import ./keys { PackedKey, mark_of }
+import ./nodes { LetterSet, rare_letters }
+
+pub const head_size = 4
+
+// A stretch follows the head. The long one says more, but it needs more to have been typed.
+const short_stretch = 4
+const long_stretch = 8
+
+// The letters that may be in a head. Each place has 16 bits, which are chosen by the low bits of a
+// letter's mark.
+pub type Hint = u64
+
+pub fn allows(hint: Hint, place: Int, mark: u8) -> Bool {
+  (hint >> (16 * place + Int(mark & 15))) & 1 == 1
+}
+
+// Returns a set with at least the letters that a hint allows at a place.
+pub fn allowed_letters(hint: Hint, place: Int) -> LetterSet {
+  bits = (hint >> (16 * place)) & 0xffff
+  (bits * 0x0001_0001_0001_0001) | if bits == 0 { 0 } else { rare_letters }
+}
+
+// `added` counts the keys, of which there are at most `keys_per_slot` for each slot.
+pub type Hints { slots: List<Hint>, pub readonly added: Size = 0 }
+
+const keys_per_slot = 1
+
+// Returns a table with room for at least so many keys.
+pub fn Hints.new(key_count: Size) -> Hints {
+  Hints { slots: List.filled(1 << (key_count / keys_per_slot).bit_width(), 0) }
+}
+
+pub fn Hints.is_full(self) -> Bool { @added >= keys_per_slot * @slots.size }
+
+pub inline fn Hints.add(edit self, key: PackedKey) {
+  @added += 1
+  if key.size() < head_size + short_stretch { return }
+
+  head = key.marks_at(0)
+  var hint: Hint = 0
+  for place in 0..head_size {
+    hint |= u64(1) << (16 * place + Int((head >> (8 * place)) & 15))
+  }
+
+  stretch = key.marks_at(head_size)
+  @slots[@slot_of(stretch, short_stretch)] |= hint
+  if key.size() >= head_size + long_stretch { @slots[@slot_of(stretch, long_stretch)] |= hint }
+}
+
+// Returns a hint about the keys that have these marks right after their heads.
+pub inline fn Hints.before(self, marks: [u8]) -> Hint {
+  if marks.size < short_stretch { return u64.max_value() }
+  stretch = marks.first_items(8).load_le64_padded()
+  short = @slots[@slot_of(stretch, short_stretch)]
+  if marks.size < long_stretch { short } else { short & @slots[@slot_of(stretch, long_stretch)] }
+}
+
+// Whether a key's head is allowed, however much of its stretch is looked up. This is for claims.
+pub fn Hints.has(self, key: PackedKey) -> Bool {
+  marks = List.filled_by(key.size(), depth => mark_of(key.at(depth)))
+  for end in head_size..=min(marks.size, head_size + long_stretch) {
+    hint = @before(marks[head_size..end])
+    for place in 0..head_size {
+      if not allows(hint, place, marks[place]) { return false }
+    }
+  }
+
+  true
+}
+
+inline fn Hints.slot_of(self, marks: u64, size: Int) -> Int {
+  stretch = marks & (u64.max_value() >> (64 - 8 * size))
+  Int((stretch *% 0x9e37_79b9_7f4a_7c15).mul_high(u64(@slots.size)))
+}
