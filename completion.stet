@@ -2,11 +2,12 @@
 
 pub module
 
-import ./src/band { Pattern, max_band_typos }
+import ./src/band { max_band_typos }
 import ./src/buckets { Entry }
 import ./src/keys { Folded }
 import ./src/letters { cut_after_letters, letters_of }
 import ./src/matcher { longest_match }
+import ./src/pattern { Pattern }
 import ./src/phrases { Phrases }
 import ./src/search { Search }
 import ./src/shortlist { Pick }

@@ -52,11 +52,6 @@ pub fn Buckets.close(edit self, id: BucketId) -> List<Entry<V>> {
   @all[id].entries.take()
 }
 
-pub inline fn Buckets.prefetch_marks(self, id: BucketId) {
-  @marks[id][0].prefetch(0)
-  @marks[id][2].prefetch(0)
-}
-
 // Returns the lanes that have entries.
 pub fn Buckets.used_lanes(self, id: BucketId) -> Lanes { u32((1 << @all[id].entries.size) - 1) }
 

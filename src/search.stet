@@ -3,17 +3,17 @@
 // There's one pass for each number of typos, starting with none, until the shortlist is full. A
 // pass offers every match as if it had that many typos. One that really has fewer was offered by an
 // earlier pass, with a better rank, so the shortlist turns it away.
-part sweep, walk
+part walk
 
-import ./band { Band, BandTypos, Pattern, max_band_typos }
+import ./band { BandTypos, max_band_typos }
 import ./buckets { Entry, marked_letters }
-import ./guide { Guide, Hopes, all_hopes, narrowed }
-import ./hints { head_size }
 import ./keys { mark_of }
 import ./matcher { Matcher }
-import ./nodes { LetterSet, Node, NodeId, letter_set, rare_letters, root }
+import ./nodes { LetterSet, Node, NodeId, letter_set, root }
+import ./pattern { Pattern }
 import ./ranking { Standing, no_standing }
 import ./shortlist { Pick, Shortlist }
+import ./sweep { Findings, sweep }
 import ./tree { Tree }
 
 // - `typos` is the number that this pass forgives, and `bar` is what its matches have to beat.
@@ -51,6 +51,28 @@ pub fn Search.run(
   }
 
   search
+}
+
+simd fn Search.sweep(edit self, pattern: Pattern, typos: BandTypos) {
+  from constants
+
+  tree = @tree
+  Findings { matches, suspects, nodes_tried } = sweep(tree, pattern, typos)
+  @nodes_tried += nodes_tried
+  for id in matches { @add_lead(id) }
+  @follow_leads()
+
+  for suspect in suspects {
+    if suspect.entry.standing.beats(@bar) { tree.phrases.prefetch(suspect.entry.standing.serial) }
+  }
+
+  for suspect in suspects {
+    standing = suspect.entry.standing
+    if standing.beats(@bar)
+        and pattern.matches_from(tree.phrases.key(standing.serial), suspect.depth, suspect.band) {
+      @offer(suspect.entry)
+    }
+  }
 }
 
 // Notes that everything at and below a node matches.

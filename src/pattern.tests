@@ -1,4 +1,5 @@
 import /tests/plain_typos { all_words, typos_by_prefix }
+import ./band { max_band_typos }
 import ./keys { Folded, end_mark }
 
 fn expect_the_whole_table(typed: Str, phrase: Str) {
@@ -36,7 +37,7 @@ test "the lanes that may match are exactly those that do, if the marks have whol
     }
 
     for typos in 0..=max_band_typos {
-      lanes = pattern.lanes_that_may_match(rows, Band.start(typos), 0)
+      lanes = pattern.lanes_that_may_match(rows, Band.start(typos), 0, typos)
       for lane, key in keys {
         is_match = typos_by_prefix(typed.char_list(), key.char_list()).any(count => count <= typos)
         expect ((lanes >> lane) & 1 == 1) == is_match
