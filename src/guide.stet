@@ -4,7 +4,7 @@
 import ./band { Band, BandTypos, Counts }
 import ./hints { Hint, Hints, allowed_letters, head_size }
 import ./nodes { LetterSet }
-import ./pattern { Pattern }
+import ./pattern { Pattern, Window }
 
 // There's a hint for each count of typed letters that the head could have used. `unions` has one
 // for each set of the first four counts, and `allowing` has the counts whose hints have each bit.
@@ -46,7 +46,7 @@ pub inline fn narrowed(band: Band, depth: Int, hopes: Counts) -> Band {
 // Returns a set with at least the letters that would keep a narrowed band alive, in the head.
 pub inline fn Guide.wanted_letters(
   self,
-  pattern: Pattern,
+  window: Window,
   band: Band,
   depth: Int,
   hopes: Counts,
@@ -55,7 +55,7 @@ pub inline fn Guide.wanted_letters(
   after_last_typo = (one | (one >> 1)) & hopes
   swapped = (one & swap_hopes(depth + 1, hopes)) <<% 1
   allowed_letters(@unions[after_last_typo & 15], depth)
-    | pattern.letters_after(band.next_counts() | swapped, depth)
+    | window.letters_after(band.next_counts() | swapped)
     | if band.can_spare(2) { u64.max_value() } else { 0 }
 }
 

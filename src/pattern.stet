@@ -4,16 +4,24 @@ import ./buckets { Lanes, Marks, lane_count, marked_letters }
 import ./keys { Letter, PackedKey, end_of_key, mark_of }
 import ./nodes { LetterSet, letter_set }
 
-// Item `depth + j` of each list is for the letter that's typed after count j of a band at `depth`.
-// - `unions` has the set for each choice among that letter and the two after it.
-// - `mark_counts` says where the low bits of a mark were typed, from that letter on.
-pub type Pattern {
-  letters: List<Letter>,
-  marks: List<u8>,
-  unions: List<[LetterSet; 8]>,
-  mark_counts: List<[Counts; 32]>,
-  pub readonly size: Size,
+// What a band is compared with at one depth.
+// - `letters[j]` is the letter that was typed after count j, and the last three are only filling.
+// - `low_sets` and `high_sets` have those letters, for each choice of the three low counts and of
+//   the two high ones.
+// - `by_mark` has the counts after which a mark with these low bits was typed. Past the end, any
+//   mark is right, so that a lane that has matched stays alive.
+// - `whole` is the count of all that was typed, if a band at this depth has it.
+pub type Window {
+  letters: [Letter; 8],
+  low_sets: [LetterSet; 8],
+  high_sets: [LetterSet; 4],
+  by_mark: [Counts; 32],
+  whole: u32,
 }
+
+// `marks` has two of padding before what was typed. There's a window for each depth that a band or
+// a scan can reach.
+pub type Pattern { marks: List<u8>, pub readonly windows: List<Window>, pub readonly size: Size }
 
 // This stands before and after what was typed, and isn't in any key.
 const padding: Letter = end_of_key + 1
@@ -26,53 +34,60 @@ pub simd fn Pattern.new(typed: [Char]) -> Pattern {
     marks[at + 2] = mark_of(letters[at + 2])
   }
 
-  unions = List.filled_by(size + 6, at => {
-    (a, b, c) = (letter_set(marks[at]), letter_set(marks[at + 1]), letter_set(marks[at + 2]))
-    [0, a, b, a | b, c, a | c, b | c, a | b | c]
-  })
-
-  // Past the end of what was typed, any mark is right, so that a lane that has matched stays alive.
-  var mark_counts = List.filled_by(size + 2 + marked_letters, depth => {
-    [u8.wrap(Int(all_counts) << (size + 2 - depth).clamp(0, 8)); 32]
+  var windows = List.filled_by(size + 2 + marked_letters, depth => {
+    next = letters[depth..depth + 8]
+    sets = marks[depth..depth + 5]
+    (a, b, c) = (letter_set(sets[0]), letter_set(sets[1]), letter_set(sets[2]))
+    (d, e) = (letter_set(sets[3]), letter_set(sets[4]))
+    end = (size + 2 - depth).clamp(0, 8)
+    Window {
+      letters: [next[0], next[1], next[2], next[3], next[4], next[5], next[6], next[7]],
+      low_sets: [0, a, b, a | b, c, a | c, b | c, a | b | c],
+      high_sets: [0, d, e, d | e],
+      by_mark: [u8.wrap(Int(all_counts) << end); 32],
+      whole: (u32(1) << end) & all_counts,
+    }
   })
 
   for at in 2..size + 2 {
-    for j in 0..=min(at, 4) { mark_counts[at - j][marks[at] & 31] |= u8(1) << j }
+    for j in 0..=min(at, 4) { windows[at - j].by_mark[marks[at] & 31] |= u8(1) << j }
   }
 
-  Pattern { letters, marks, unions, mark_counts, size }
+  Pattern { marks, windows, size }
 }
 
 // Returns the marks of what was typed, apart from the first `count` letters.
 pub fn Pattern.marks_after(self, count: Int) -> [u8] { @marks[min(count, @size) + 2..@size + 2] }
 
-// Returns the letters that were typed next, after any of these counts at a depth.
-pub inline fn Pattern.letters_after(self, counts: Counts, depth: Int) -> LetterSet {
-  @unions[depth][counts & 7] | @unions[depth + 3][(counts >> 3) & 3]
+// Returns the letters that were typed next, after any of these counts.
+pub inline fn Window.letters_after(self, counts: Counts) -> LetterSet {
+  @low_sets[counts & 7] | @high_sets[(counts >> 3) & 3]
 }
 
-// Returns the counts at a depth after which `letter` was typed next.
-pub inline fn Pattern.same(self, depth: Int, letter: Letter) -> Counts {
-  letters = @letters[depth..depth + 8]
+// Returns a set with at least the letters that would keep a band alive.
+pub inline fn Window.wanted_letters(self, band: Band) -> LetterSet {
+  @letters_after(band.next_counts()) | if band.can_spare(1) { u64.max_value() } else { 0 }
+}
+
+// Returns the counts after which `letter` was typed next.
+pub inline fn Window.same(self, letter: Letter) -> Counts {
   var same: u32 = 0
   for j in 0..8 {
-    same |= if letters[j] == letter { u32(1) << j } else { 0 }
+    same |= if @letters[j] == letter { u32(1) << j } else { 0 }
   }
 
   u8.wrap(same) & all_counts
 }
 
-// Whether a band at this depth has used all that was typed.
-pub inline fn Pattern.is_match(self, band: Band, depth: Int) -> Bool {
-  (u32(band.counts(0)) >> min(@size + 2 - depth, 8)) & 1 == 1
-}
+// Whether a band has used all that was typed.
+pub inline fn Window.is_match(self, band: Band) -> Bool { band.reach & @whole != 0 }
 
 // Whether a key starts with a match, given the band after `start` of its letters.
 pub inline fn Pattern.matches_from(self, key: PackedKey, start: Int, start_band: Band) -> Bool {
   var band = start_band, depth = start
-  while not @is_match(band, depth) {
+  while not @windows[depth].is_match(band) {
     if not band.is_alive() or depth >= key.size() { return false }
-    band = band.after(@same(depth, key.at(depth)))
+    band = band.after(@windows[depth].same(key.at(depth)))
     depth += 1
   }
 
@@ -82,13 +97,13 @@ pub inline fn Pattern.matches_from(self, key: PackedKey, start: Int, start_band:
 // Returns the size of the longest prefix of `key` that's a match, or none if no prefix is.
 pub simd fn Pattern.longest_match(self, key: PackedKey, typos: BandTypos) -> Size? {
   var depth = 0
-  while key.at(depth) == @letters[depth + 2] { depth += 1 }
+  while key.at(depth) == @windows[depth].letters[2] { depth += 1 }
 
   var band = Band.start(typos), longest: Size? = none
   loop {
-    if @is_match(band, depth) { longest = depth }
+    if @windows[depth].is_match(band) { longest = depth }
     if depth >= min(key.size(), @size + typos) { return longest }
-    band = band.after(@same(depth, key.at(depth)))
+    band = band.after(@windows[depth].same(key.at(depth)))
     depth += 1
   }
 }
@@ -106,11 +121,11 @@ pub inline fn Pattern.lanes_that_may_match(
   var zero = [band.counts(0); lane_count], swap_zero = [band.swap_counts(0); lane_count]
   var one = [band.counts(1); lane_count], swap_one = [band.swap_counts(1); lane_count]
   var two = [band.counts(2); lane_count], lanes: Lanes = 0
-  tables = @mark_counts[depth..depth + marked_letters]
+  windows = @windows[depth..depth + marked_letters]
   for row in 0..marked_letters {
-    table_row = tables[row]
+    by_mark = windows[row].by_mark
     for lane in 0..lane_count {
-      same = table_row[rows[row][lane] & 31]
+      same = by_mark[rows[row][lane] & 31]
       two_before = if spare >= 2 { two[lane] } else { 0 }
       one_before = if spare >= 1 { one[lane] } else { 0 }
       swapped = if spare >= 2 { swap_one[lane] & (same <<% 1) } else { 0 }

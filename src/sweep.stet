@@ -7,12 +7,12 @@ import ./band { Band, BandTypos, Counts, all_counts }
 import ./buckets { BucketId, Buckets, Entry, Lanes }
 import ./guide { Guide, narrowed }
 import ./hints { head_size }
-import ./nodes { Node, NodeId, rare_letters, root }
-import ./pattern { Pattern }
+import ./nodes { LetterSet, Node, NodeId, rare_letters, root }
+import ./pattern { Pattern, Window }
 import ./tree { Tree }
 
 // A node to visit. `band` and `hopes` are for the `depth` letters of its parent's path.
-data Visit { depth: Int, band: Band, id: NodeId, hopes: u32 }
+data Visit { depth: Size, band: Band, id: NodeId, hopes: u32 }
 
 // A bucket to scan. `band` is for the `depth` letters of its node's path.
 data Scan { depth: Int, band: Band, id: BucketId, lanes: Lanes = 0 }
@@ -23,6 +23,15 @@ pub data Suspect<V: Owned> { entry: read Entry<V>, band: Band, depth: Int }
 // Everything under the nodes in `matches` is a match. Any other match is among the suspects.
 pub data Findings<V: Owned> { matches: List<NodeId>, suspects: List<Suspect<V>>, nodes_tried: Int }
 
+// What a sweep has found to look at. The visits that start in a key's head are apart from the
+// others, which are spared the work of asking the guide.
+type Agenda {
+  heads: List<Visit>,
+  tails: List<Visit>,
+  scans: List<Scan>,
+  matches: List<NodeId> = [],
+}
+
 pub simd fn sweep<V: Owned + Equal>(
   tree: Tree<V>,
   pattern: Pattern,
@@ -30,78 +39,122 @@ pub simd fn sweep<V: Owned + Equal>(
 ) -> Findings<V> {
   from tree
 
+  nodes = tree.nodes.all[..]
   guide = Guide.new(tree.hints, pattern, typos)
-  var matches = List<NodeId>(), scans = List<Scan>()
-  scans.reserve(256)
-  nodes_tried = visit_nodes(tree.nodes.all, pattern, guide, typos, edit matches, edit scans)
-  Findings { matches, suspects: suspects_in(tree.buckets, pattern, edit scans), nodes_tried }
+  var agenda = Agenda { heads: roomy_list(), tails: roomy_list(), scans: roomy_list() }
+  start = Visit { depth: 0, band: Band.start(typos), id: root, hopes: all_counts }
+  agenda.look_below(nodes, start, pattern.windows[0], guide, in_head: true)
+  agenda.visit_heads(nodes, pattern.windows, guide)
+  agenda.visit_tails(nodes, pattern.windows, guide)
+
+  suspects = suspects_in(tree.buckets, pattern, edit agenda.scans)
+  nodes_tried = 1 + agenda.heads.size + agenda.tails.size
+  Findings { matches: agenda.matches.take(), suspects, nodes_tried }
 }
 
-// Finds the nodes that match and the buckets that might, and returns how many nodes it tried.
-simd fn visit_nodes(
-  nodes: [Node],
-  pattern: Pattern,
-  guide: Guide,
-  typos: BandTypos,
-  edit matches: List<NodeId>,
-  edit scans: List<Scan>,
-) -> Int {
+// Returns an empty list that most sweeps won't outgrow.
+fn roomy_list<T: Owned>() -> List<T> {
+  var items = List<T>()
+  items.reserve(256)
+  items
+}
+
+simd fn Agenda.visit_heads(edit self, nodes: [Node], windows: [Window], guide: Guide) {
   hint.no_inline()
-  var visits = List<Visit>(), done = 0
-  visits.reserve(512)
-  visits.push(Visit { depth: 0, band: Band.start(typos), id: root, hopes: all_counts })
-  while done < visits.size {
-    visit = visits[done]
+  var done = 0
+  while done < @heads.size {
+    at = past_label(@heads[done], nodes, windows, guide, in_head: true)
+    @look_below(nodes, at, windows[at.depth], guide, in_head: at.depth < head_size)
     done += 1
-    node = nodes[visit.id]
-    var band = visit.band
-    var depth = visit.depth
-    var hopes = u8.wrap(visit.hopes)
-    var letter = node.letter
-    var label = node.label
-    end = depth + node.label_size
-    while (depth < end) & band.is_alive() & (not pattern.is_match(band, depth)) {
-      band = band.after(pattern.same(depth, letter))
-      if depth < head_size {
-        hopes = guide.hopes_after(hopes, depth, u8.wrap(label))
-        band = narrowed(band, depth + 1, hopes)
-      }
+  }
+}
 
-      depth += 1
-      label >>= 8
-      letter = u8.wrap(label)
+simd fn Agenda.visit_tails(edit self, nodes: [Node], windows: [Window], guide: Guide) {
+  hint.no_inline()
+  var done = 0
+  while done < @tails.size {
+    at = past_label(@tails[done], nodes, windows, guide, in_head: false)
+    @look_below(nodes, at, windows[at.depth], guide, in_head: false)
+    done += 1
+  }
+}
+
+// Moves a visit's band through its node's label, and stops early if it dies or matches.
+inline fn past_label(
+  visit: Visit,
+  nodes: [Node],
+  windows: [Window],
+  guide: Guide,
+  in_head: Bool,
+) -> Visit {
+  node = nodes[visit.id]
+  var band = visit.band, depth = visit.depth, hopes = u8.wrap(visit.hopes)
+  var letter = node.letter, label = node.label, left = node.label_size
+  loop {
+    band = band.after(windows[depth].same(letter))
+    if in_head and depth < head_size {
+      hopes = guide.hopes_after(hopes, depth, u8.wrap(label))
+      band = narrowed(band, depth + 1, hopes)
     }
 
-    if pattern.is_match(band, depth) {
-      matches.push(visit.id)
-      continue
+    depth += 1
+    if left == 1 or not band.is_alive() or windows[depth].is_match(band) {
+      return Visit { depth, band, id: visit.id, hopes }
     }
 
-    wanted = if depth < head_size {
-      guide.wanted_letters(pattern, band, depth, hopes)
-    } else {
-      pattern.letters_after(band.next_counts(), depth)
-        | if band.can_spare(1) { u64.max_value() } else { 0 }
-    }
+    left -= 1
+    label >>= 8
+    letter = u8.wrap(label)
+  }
+}
 
-    if node.bucket_letters & wanted != 0 { scans.push(Scan { depth, band, id: node.bucket }) }
+// Notes that a node matches, or else which of its children might, and whether its own entries
+// might.
+inline fn Agenda.look_below(
+  edit self,
+  nodes: [Node],
+  at: Visit,
+  window: Window,
+  guide: Guide,
+  in_head: Bool,
+) {
+  if window.is_match(at.band) {
+    @matches.push(at.id)
+  } else if in_head {
+    wanted = guide.wanted_letters(window, at.band, at.depth, u8.wrap(at.hopes))
+    plan(nodes, at, wanted, edit @heads, edit @scans)
+  } else {
+    plan(nodes, at, window.wanted_letters(at.band), edit @tails, edit @scans)
+  }
+}
 
-    var letters = node.child_letters & wanted & ~rare_letters
-    while letters != 0 {
-      id = node.child_place(letters & (0 -% letters))
-      nodes.prefetch(id)
-      visits.push(Visit { depth, band, id, hopes })
-      letters &= letters - 1
-    }
+inline fn plan(
+  nodes: [Node],
+  at: Visit,
+  wanted: LetterSet,
+  edit visits: List<Visit>,
+  edit scans: List<Scan>,
+) {
+  node = nodes[at.id]
+  if node.bucket_letters & wanted != 0 {
+    scans.push(Scan { depth: at.depth, band: at.band, id: node.bucket })
+  }
 
-    if node.child_letters & wanted & rare_letters != 0 {
-      for id in node.child_place(rare_letters)..node.children_end() {
-        visits.push(Visit { depth, band, id, hopes })
-      }
+  var letters = node.child_letters & wanted
+  if letters == 0 { return }
+  if letters & rare_letters != 0 {
+    // The loop below takes the first of these.
+    for id in node.child_place(rare_letters) + 1..node.children_end() {
+      visits.push(Visit { ..at, id })
     }
   }
 
-  done
+  while letters != 0 {
+    id = node.child_place(letters & (0 -% letters))
+    nodes.prefetch(id)
+    visits.push(Visit { ..at, id })
+    letters &= letters - 1
+  }
 }
 
 // How many scans ahead a bucket's marks are asked for.
