@@ -21,6 +21,9 @@ pub type Lanes = u32
 pub type BucketId = u32
 pub const no_bucket: BucketId = 0
 
+// Bucket 1 has the new entries that haven't gone to their homes yet.
+pub const waiting: BucketId = 1
+
 pub type Bucket<V: Owned> {
   pub readonly best: Standing = no_standing,
   pub readonly entries: List<Entry<V>> = [],
@@ -35,7 +38,9 @@ pub type Buckets<V: Owned> {
 
 const blank_marks: Marks = [[0; lane_count]; marked_letters + 1]
 
-pub fn Buckets.new() -> Buckets<V> { Buckets { all: [Bucket {}], marks: [blank_marks] } }
+pub fn Buckets.new() -> Buckets<V> {
+  Buckets { all: [Bucket {}, Bucket {}], marks: [blank_marks, blank_marks] }
+}
 
 // Returns the id of an empty bucket.
 pub fn Buckets.open(edit self) -> BucketId {
@@ -86,6 +91,12 @@ pub fn Buckets.remove(edit self, id: BucketId, lane: Int) -> Entry<V> {
   last = @all[id].entries.size - 1
   for edit row in @marks[id] { row[lane] = row[last] }
   @all[id].entries.swap_remove(lane)
+}
+
+// Removes an entry from the waiting bucket and leaves its marks wrong, so the others have to
+// follow.
+pub inline fn Buckets.leave_waiting(edit self, lane: Int) -> Entry<V> {
+  @all[waiting].entries.swap_remove(lane)
 }
 
 pub fn Buckets.set_weight(edit self, id: BucketId, lane: Int, weight: Int) {

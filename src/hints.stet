@@ -30,17 +30,17 @@ pub fn allowed_letters(hint: Hint, place: Int) -> LetterSet {
   (bits * 0x0001_0001_0001_0001) | if bits == 0 { 0 } else { rare_letters }
 }
 
-// `added` counts the keys, of which there are at most `keys_per_slot` for each slot.
+// `added` counts the keys.
 pub type Hints { slots: List<Hint>, pub readonly added: Size = 0 }
 
 const keys_per_slot = 1
 
-// Returns a table with room for at least so many keys.
+// Returns a table with room for at least so many keys. It takes more, but its hints then say less.
 pub fn Hints.new(key_count: Size) -> Hints {
-  Hints { slots: List.filled(1 << (key_count / keys_per_slot).bit_width(), 0) }
+  Hints { slots: List.filled(max(key_count.ceil_div(keys_per_slot), 1), 0) }
 }
 
-pub fn Hints.is_full(self) -> Bool { @added >= keys_per_slot * @slots.size }
+pub fn Hints.room(self) -> Size { keys_per_slot * @slots.size }
 
 pub inline fn Hints.add(edit self, key: PackedKey) {
   @added += 1
@@ -55,6 +55,13 @@ pub inline fn Hints.add(edit self, key: PackedKey) {
   stretch = key.marks_at(head_size)
   @slots[@slot_of(stretch, short_stretch)] |= hint
   if key.size() >= head_size + long_stretch { @slots[@slot_of(stretch, long_stretch)] |= hint }
+}
+
+// Starts loading the slots of a key that will be added soon.
+pub inline fn Hints.prefetch(self, key: PackedKey) {
+  stretch = key.marks_at(head_size)
+  @slots.prefetch(@slot_of(stretch, short_stretch))
+  @slots.prefetch(@slot_of(stretch, long_stretch))
 }
 
 // Returns a hint about the keys that have these marks right after their heads.

@@ -44,6 +44,19 @@ fn PackedKey.marks_one_by_one(self, depth: Int) -> u64 {
   marks
 }
 
+// Returns a hash of the first, middle and last eight bytes, which for most keys is all of them.
+pub inline fn PackedKey.hash(self) -> u64 {
+  size = @bytes.size
+  if size < 8 { return mixed(@bytes.load_le64_padded(), u64(size)) }
+  ends = mixed(@bytes.load_le64(0), @bytes.load_le64(size - 8))
+  mixed(ends +% u64(size), @bytes.load_le64(size / 2 - 4))
+}
+
+inline fn mixed(a: u64, b: u64) -> u64 {
+  (left, right) = (a ^ 0x9e37_79b9_7f4a_7c15, b ^ 0xc2b2_ae3d_27d4_eb4f)
+  (left *% right) ^ left.mul_high(right)
+}
+
 pub fn PackedKey.letters(self) -> List<Char> {
   List.filled_by(@size(), depth => Char.of(@at(depth)) else panic("a key is made of characters"))
 }

@@ -44,6 +44,11 @@ pub data Node {
 // Whether this node is for the keys that end at its parent. Its bucket is then a pile.
 pub fn Node.is_pile(self) -> Bool { @letter == end_of_key }
 
+// Whether these marks start with those of the label.
+pub inline fn Node.has_label(self, marks: u64) -> Bool {
+  shared_marks(marks, @label) >= @label_size
+}
+
 pub fn Node.label_letter(self, at: Int) -> Letter {
   if at == 0 { @letter } else { u32(u8.wrap(@label >> (8 * at))) }
 }
@@ -66,16 +71,33 @@ pub fn Nodes.new() -> Nodes { Nodes { all: [Node {}] } }
 // Returns the child that a key goes on to, if it has the whole of that child's label at `depth`.
 pub inline fn Nodes.next(self, parent: NodeId, key: PackedKey, depth: Int) -> NodeId? {
   marks = key.marks_at(depth)
+  id = try @child_toward(parent, key, depth, marks)
+  if @all[id].has_label(marks) { id } else { none }
+}
+
+// Returns the child whose label starts with a key's letter at `depth`, given its marks from there.
+pub inline fn Nodes.child_toward(
+  self,
+  parent: NodeId,
+  key: PackedKey,
+  depth: Int,
+  marks: u64,
+) -> NodeId? {
   letter = letter_set(u8.wrap(marks))
   node = @all[parent]
   if node.child_letters & letter == 0 { return none }
-  id = if letter == rare_letters {
-    try @child(parent, key.at(depth))
-  } else {
-    node.child_place(letter)
-  }
+  if letter == rare_letters { @child(parent, key.at(depth)) } else { node.child_place(letter) }
+}
 
-  if shared_marks(marks, @all[id].label) >= @all[id].label_size { id } else { none }
+// Tells the nodes along a key that there's an entry with this standing at its home.
+pub simd fn Nodes.raise_bests(edit self, key: PackedKey, standing: Standing) {
+  var id = root, depth = 0
+  loop {
+    edit node = @all[id]
+    node.best = node.best.or_better(standing)
+    depth += node.label_size
+    id = @next(id, key, depth) else return
+  }
 }
 
 // Returns the child whose label starts with a letter.

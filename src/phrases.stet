@@ -32,7 +32,7 @@ pub fn Phrases.add(edit self, phrase: [u8], key: PackedKey) -> Int {
 
 pub fn Phrases.phrase(self, serial: Int) -> [u8] { @record(serial).phrase }
 
-pub fn Phrases.key(self, serial: Int) -> PackedKey { @record(serial).key }
+pub inline fn Phrases.key(self, serial: Int) -> PackedKey { @record(serial).key }
 
 // Visits the key of every record, even one that's unused.
 pub inline fn Phrases.each_key(self, visit: fn(PackedKey)) {

@@ -6,10 +6,10 @@
 part walk
 
 import ./band { BandTypos, max_band_typos }
-import ./buckets { Entry, marked_letters }
+import ./buckets { BucketId, Entry, marked_letters, waiting }
 import ./keys { mark_of }
 import ./matcher { Matcher }
-import ./nodes { LetterSet, Node, NodeId, letter_set, root }
+import ./nodes { LetterSet, NodeId, letter_set, root }
 import ./pattern { Pattern }
 import ./ranking { Standing, no_standing }
 import ./shortlist { Pick, Shortlist }

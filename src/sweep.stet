@@ -4,7 +4,7 @@
 // for long before it's read, so that the waits for memory overlap.
 import hint
 import ./band { Band, BandTypos, Counts, all_counts }
-import ./buckets { BucketId, Buckets, Entry, Lanes }
+import ./buckets { BucketId, Buckets, Entry, Lanes, waiting }
 import ./guide { Guide, narrowed }
 import ./hints { head_size }
 import ./nodes { LetterSet, Node, NodeId, rare_letters, root }
@@ -46,6 +46,10 @@ pub simd fn sweep<V: Owned + Equal>(
   agenda.look_below(nodes, start, pattern.windows[0], guide, in_head: true)
   agenda.visit_heads(nodes, pattern.windows, guide)
   agenda.visit_tails(nodes, pattern.windows, guide)
+
+  if not tree.buckets.all[waiting].entries.is_empty() {
+    agenda.scans.push(Scan { depth: 0, band: start.band, id: waiting })
+  }
 
   suspects = suspects_in(tree.buckets, pattern, edit agenda.scans)
   nodes_tried = 1 + agenda.heads.size + agenda.tails.size

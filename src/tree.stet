@@ -3,31 +3,44 @@
 // An entry's home is the deepest node whose path starts its key, and it's kept in that node's
 // bucket. A node only gets a child when its bucket is full, so there are far fewer nodes than
 // entries.
-part tree_rules
+part arrivals, tree_rules
 
-import ./buckets { BucketId, Buckets, Entry, Lanes, lane_count, marked_letters, no_bucket }
+import hint
+import ./buckets { BucketId, Buckets, Entry, Lanes, lane_count, marked_letters, no_bucket, waiting }
 import ./hints { Hints }
 import ./keys { Folded, Letter, PackedKey, end_of_key, mark_of }
 import ./nodes { LetterSet, max_label_size, Node, NodeId, Nodes, letter_set, root, shared_marks }
 import ./phrases { Phrases }
 import ./ranking { Standing, no_standing }
+import ./seen { Seen }
 
 pub type Tree<V: Owned + Equal> {
   pub readonly nodes: Nodes,
   pub readonly buckets: Buckets<V>,
   pub readonly phrases: Phrases,
   pub readonly hints: Hints,
+  seen: Seen,
 }
 
 // A node, and the number of letters in its path.
 data Home { id: NodeId, depth: Int }
 
 pub fn Tree.new() -> Tree<V> {
-  Tree { nodes: Nodes.new(), buckets: Buckets.new(), phrases: Phrases.new(), hints: Hints.new(0) }
+  Tree {
+    nodes: Nodes.new(),
+    buckets: Buckets.new(),
+    phrases: Phrases.new(),
+    hints: Hints.new(lane_count),
+    seen: Seen.new(lane_count),
+  }
 }
 
 // Returns the weight of the entry with this phrase and value.
 pub simd fn Tree.weight(self, phrase: [u8], key: PackedKey, value: V) -> Int? {
+  if @find_lane(waiting, 0, phrase, key, value) is some(lane) {
+    return @buckets.all[waiting].entries[lane].standing.weight
+  }
+
   home = @home(key)
   at = try @find(home, phrase, key, value)
   @buckets.all[@nodes.all[home.id].bucket].entries[at].standing.weight
@@ -35,18 +48,14 @@ pub simd fn Tree.weight(self, phrase: [u8], key: PackedKey, value: V) -> Int? {
 
 // Adds an entry or changes its weight, and returns whether it's new.
 pub simd fn Tree.put(edit self, phrase: [u8], key: PackedKey, take value: V, weight: Int) -> Bool {
-  home = @home(key)
-  if @find(home, phrase, key, value) is some(at) {
-    @set_weight(home, key, at, weight)
-    return false
-  }
-
-  @add(home, key, Entry { standing: Standing { weight, serial: @phrases.add(phrase, key) }, value })
+  if @seen.may_have(key) and @set_weight(phrase, key, value, weight) { return false }
+  @arrive(key, Entry { standing: Standing { weight, serial: @phrases.add(phrase, key) }, value })
   true
 }
 
 // Removes the entry with this phrase and value, and returns whether it was there.
 pub simd fn Tree.remove(edit self, phrase: [u8], key: PackedKey, value: V) -> Bool {
+  if @find_lane(waiting, 0, phrase, key, value) is not none { @settle() }
   home = @home(key)
   at = @find(home, phrase, key, value) else return false
   node = @nodes.all[home.id]
@@ -77,12 +86,23 @@ inline fn Tree.home(self, key: PackedKey) -> Home {
 // Returns the place of an entry in its home's bucket.
 inline fn Tree.find(self, home: Home, phrase: [u8], key: PackedKey, value: V) -> Int? {
   node = @nodes.all[home.id]
-  entries = @buckets.all[node.bucket].entries
-  if node.is_pile() {
-    return entries.find_where(entry => @is_for(entry, phrase, value))
+  if not node.is_pile() {
+    return @find_lane(node.bucket, home.depth, phrase, key, value)
   }
 
-  var lanes = @buckets.lanes_like(node.bucket, lane_marks(key, home.depth))
+  @buckets.all[node.bucket].entries.find_where(entry => @is_for(entry, phrase, value))
+}
+
+inline fn Tree.find_lane(
+  self,
+  id: BucketId,
+  depth: Int,
+  phrase: [u8],
+  key: PackedKey,
+  value: V,
+) -> Int? {
+  entries = @buckets.all[id].entries
+  var lanes = @buckets.lanes_like(id, lane_marks(key, depth))
   while lanes != 0 {
     if @is_for(entries[lanes.trailing_zeros()], phrase, value) { return lanes.trailing_zeros() }
     lanes &= lanes - 1
@@ -95,30 +115,10 @@ inline fn Tree.is_for(self, entry: Entry<V>, phrase: [u8], value: V) -> Bool {
   entry.value == value and @phrases.phrase(entry.standing.serial) == phrase
 }
 
-// Returns what a key has in its lane: the marks of the letters at `depth`, and a hash of its end.
+// Returns what a key has in its lane: the marks of the letters at `depth`, and a hash.
 inline fn lane_marks(key: PackedKey, depth: Int) -> u64 {
-  ending = key.marks_at(max(key.size() - 8, 0)) +% u64(key.size())
   letters = (u64(1) << (8 * marked_letters)) - 1
-  (key.marks_at(depth) & letters) | ((ending *% 0x9e37_79b9_7f4a_7c15) & ~letters)
-}
-
-inline fn Tree.add(edit self, first_home: Home, key: PackedKey, take entry: Entry<V>) {
-  var home = first_home
-  while @is_full(home.id) {
-    @move_down(home)
-    home = @home(key)
-  }
-
-  if @hints.is_full() { @grow_hints() } else { @hints.add(key) }
-  standing = entry.standing
-  @store(home.id, entry, lane_marks(key, home.depth))
-  if standing.beats(@nodes.all[home.id].best) { @raise_bests(key, standing) }
-}
-
-simd fn Tree.grow_hints(edit self) {
-  var hints = Hints.new(@hints.added)
-  @phrases.each_key(key => hints.add(key))
-  @hints = hints
+  (key.marks_at(depth) & letters) | (key.hash() & ~letters)
 }
 
 inline fn Tree.is_full(self, id: NodeId) -> Bool {
@@ -136,26 +136,38 @@ inline fn Tree.store(edit self, id: NodeId, take entry: Entry<V>, marks: u64) {
   @buckets.add(node.bucket, entry, marks)
 }
 
-inline fn Tree.set_weight(edit self, home: Home, key: PackedKey, at: Int, weight: Int) {
+// Changes the weight of the entry with this phrase and value, and returns whether there is one.
+simd fn Tree.set_weight(edit self, phrase: [u8], key: PackedKey, value: V, weight: Int) -> Bool {
+  if @find_lane(waiting, 0, phrase, key, value) is some(lane) {
+    @buckets.set_weight(waiting, lane, weight)
+    return true
+  }
+
+  home = @home(key)
+  at = @find(home, phrase, key, value) else return false
   node = @nodes.all[home.id]
   before = @buckets.all[node.bucket].entries[at].standing
   after = Standing { ..before, weight }
   if node.is_pile() {
-    Entry { value, .. } = @buckets.remove_from_pile(node.bucket, at)
-    @buckets.add_to_pile(node.bucket, Entry { standing: after, value })
+    var entry = @buckets.remove_from_pile(node.bucket, at)
+    entry.standing = after
+    @buckets.add_to_pile(node.bucket, entry)
   } else {
     @buckets.set_weight(node.bucket, at, weight)
   }
 
   if after.beats(node.best) {
-    @raise_bests(key, after)
+    @nodes.raise_bests(key, after)
   } else if before == node.best {
     @refresh_bests(key)
   }
+
+  true
 }
 
 // Makes room in a full bucket, by moving the entries with its commonest next letter to a child.
 simd fn Tree.move_down(edit self, home: Home) {
+  hint.no_inline()
   bucket = @nodes.all[home.id].bucket
   (letter, lanes) = @commonest_letter(home)
   label = @key_in_lane(home.id, lanes.trailing_zeros()).marks_at(home.depth)
@@ -231,17 +243,6 @@ fn Tree.refresh_bucket(edit self, id: NodeId) {
   if size == 0 { _ = @buckets.close(replace(edit node.bucket, no_bucket)) }
 }
 
-// Tells the nodes along a key that there's an entry with this standing at its home.
-simd fn Tree.raise_bests(edit self, key: PackedKey, standing: Standing) {
-  var id = root, depth = 0
-  loop {
-    edit node = @nodes.all[id]
-    node.best = node.best.or_better(standing)
-    depth += node.label_size
-    id = @nodes.next(id, key, depth) else return
-  }
-}
-
 // Works out the bests along a key again, from its home up, until one stays the same.
 simd fn Tree.refresh_bests(edit self, key: PackedKey) {
   var path: List<NodeId> = [root], depth = 0
@@ -272,6 +273,6 @@ fn Tree.rebuild(edit self) {
     Entry { standing, value } = take entry
     key = before.phrases.key(standing.serial)
     serial = @phrases.add(before.phrases.phrase(standing.serial), key)
-    @add(@home(key), key, Entry { standing: Standing { ..standing, serial }, value })
+    @arrive(key, Entry { standing: Standing { ..standing, serial }, value })
   }
 }

@@ -54,5 +54,17 @@ test "a tree that's emptied gives its room back" {
   var tree = Tree<Int>.new()
   for value in 0..500 { tree.put_text("{value}", value, weight: value) }
   for value in 0..500 { expect tree.remove_text("{value}", value) }
-  expect tree.nodes.all.size == 1 and tree.buckets.all.size == 1 and tree.is_valid(0)
+  expect tree.nodes.all.size == 1 and tree.buckets.all.size == 2 and tree.is_valid(0)
+}
+
+test "an entry can be changed, found and removed whether or not it's still waiting" {
+  count = each(1, lane_count - 1, lane_count, lane_count + 1)
+  var tree = Tree<Int>.new()
+  for value in 0..count { tree.put_text("{value}", value, weight: 1) }
+  expect tree.buckets.all[waiting].entries.size == count % lane_count
+
+  last = count - 1
+  expect not tree.put_text("{last}", last, weight: 2) and tree.is_valid(count)
+  expect tree.weight("{last}", Folded("{last}").key(), last) == 2
+  expect tree.remove_text("{last}", last) and tree.is_valid(count - 1)
 }

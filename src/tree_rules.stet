@@ -8,9 +8,9 @@ data Reached { id: NodeId, path: List<Letter> }
 pub fn Tree.is_valid(self, size: Int) -> Bool {
   if not @has_a_start() { return false }
 
-  var waiting: List<Reached> = [Reached { id: root, path: [] }], seen = Set<NodeId>()
-  var open = Set<BucketId>(), serials = Set<Int>()
-  while waiting.pop() is some(Reached { id, path }) {
+  var to_check: List<Reached> = [Reached { id: root, path: [] }], seen = Set<NodeId>()
+  var open = Set.of([waiting]), serials = Set<Int>()
+  while to_check.pop() is some(Reached { id, path }) {
     node = @nodes.all[id]
     if not seen.add(id) or not @is_valid_node(node) { return false }
     if node.bucket != no_bucket and not open.add(node.bucket) { return false }
@@ -21,8 +21,12 @@ pub fn Tree.is_valid(self, size: Int) -> Bool {
 
     for child in node.first_child..node.children_end() {
       label = List.filled_by(@nodes.all[child].label_size, at => @nodes.all[child].label_letter(at))
-      waiting.push(Reached { id: child, path: path + label })
+      to_check.push(Reached { id: child, path: path + label })
     }
+  }
+
+  for lane, entry in @buckets.all[waiting].entries {
+    if not serials.add(entry.standing.serial) or not @is_waiting_in(lane) { return false }
   }
 
   serials.size == size and @buckets.has_open(open) and @nodes.has_blocks_for(seen)
@@ -32,7 +36,8 @@ fn Tree.has_a_start(self) -> Bool {
   @nodes.all.first() is some(top)
     and top.label_size == 0
     and top.letter == 0
-    and @buckets.all.size == @buckets.marks.size > 0
+    and @buckets.all.size == @buckets.marks.size > waiting
+    and @buckets.all[waiting].entries.size < lane_count
 }
 
 fn Tree.is_valid_node(self, node: Node) -> Bool {
@@ -75,6 +80,19 @@ fn Tree.is_at_home(self, id: NodeId, path: [Letter], at: Int) -> Bool {
     and path == List.filled_by(path.size, depth => key.at(depth))
     and @home(key) == home
     and @hints.has(key)
+    and @seen.may_have(key)
     and (value != value or @find(home, phrase, key, value) == at)
     and (not node.is_pile() or at == 0 or entries[at - 1].standing.beats(standing))
+}
+
+// Whether looking up a waiting entry finds its lane, and nothing at its home.
+fn Tree.is_waiting_in(self, lane: Int) -> Bool {
+  Entry { standing, value } = @buckets.all[waiting].entries[lane]
+  phrase = @phrases.phrase(standing.serial)
+  key = @phrases.key(standing.serial)
+
+  key == Folded(phrase.utf8() else return false).key()
+    and @seen.may_have(key)
+    and (value != value or @find_lane(waiting, 0, phrase, key, value) == lane)
+    and @find(@home(key), phrase, key, value) is none
 }

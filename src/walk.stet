@@ -9,6 +9,7 @@ data Stop { id: NodeId, depth: Size }
 
 fn Search.walk(edit self, typed: [Char]) {
   var matcher = Matcher.new(typed, @typos), stops: List<Stop> = [Stop { id: root, depth: 0 }]
+  @walk_bucket(waiting, edit matcher, u64.max_value())
   while stops.pop() is some(stop) {
     node = @tree.nodes.all[stop.id]
     if node.is_pile() or not node.best.beats(@bar) { continue }
@@ -27,7 +28,7 @@ fn Search.walk(edit self, typed: [Char]) {
           stops.push(Stop { id, depth: matcher.depth() })
         }
 
-        if node.bucket_letters & wanted != 0 { @walk_bucket(node, edit matcher, wanted) }
+        if node.bucket_letters & wanted != 0 { @walk_bucket(node.bucket, edit matcher, wanted) }
       }
       :none_match => {}
     }
@@ -51,13 +52,13 @@ fn wanted_letters(matcher: Matcher) -> LetterSet {
   wanted
 }
 
-// Offers the matches in the bucket of the node that the matcher is at.
-fn Search.walk_bucket(edit self, node: Node, edit matcher: Matcher, wanted: LetterSet) {
+// Offers the matches in a bucket whose marks start where the matcher is.
+fn Search.walk_bucket(edit self, id: BucketId, edit matcher: Matcher, wanted: LetterSet) {
   from constants
 
   depth = matcher.depth()
-  rows = @tree.buckets.marks[node.bucket]
-  for lane, entry in @tree.buckets.all[node.bucket].entries {
+  rows = @tree.buckets.marks[id]
+  for lane, entry in @tree.buckets.all[id].entries {
     if letter_set(rows[0][lane]) & wanted == 0 { continue }
 
     // The marks are the key's own letters as long as they're ASCII, and usually settle it.
