@@ -21,8 +21,8 @@ pub fn Band.start(typos: BandTypos) -> Band {
 }
 
 // Moves on by one letter of the key. `same` is the counts after which that letter was typed next.
-pub inline fn Band.after(self, same: Counts) -> Band {
-  sames = u32(same) * 0x01_01_01
+pub inline fn Band.after(self, same: u32) -> Band {
+  sames = (same & all_counts) * 0x01_01_01
   right = (@reach & sames) | (@swaps & (sames << 1))
   wrong_or_missing = (@reach | (@reach >> 1)) >> 8
   reach = right | wrong_or_missing
@@ -39,4 +39,4 @@ pub fn Band.counts(self, spare: BandTypos) -> Counts { u8.wrap(@reach >> (8 * sp
 pub fn Band.swap_counts(self, spare: BandTypos) -> Counts { u8.wrap(@swaps >> (8 * spare)) }
 
 // The counts whose next typed letter would keep the band alive at no further cost.
-pub fn Band.next_counts(self) -> Counts { u8.wrap(@reach | (@swaps >> 1) | (@swaps >> 9)) }
+pub fn Band.next_counts(self) -> u32 { (@reach | (@swaps >> 1) | (@swaps >> 9)) & all_counts }

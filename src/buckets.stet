@@ -2,20 +2,16 @@
 //
 // Each entry has a lane in a small table of marks, which has a row for each of the next few letters
 // of its key. One vector instruction can therefore compare a letter with all of the entries.
+import ./lanes { Lanes, first_lanes, lane_count, lanes_where }
 import ./ranking { Standing, no_standing }
 
 // The phrase and key are in `Phrases`, under the standing's serial number.
 pub data Entry<V: Owned> { standing: Standing, value: V }
 
-pub const lane_count = 32
-
 // How many letters of each key have marks. The row after those has a hash of the whole key.
 pub const marked_letters = 7
 
 pub type Marks = [[u8; lane_count]; marked_letters + 1]
-
-// A set of lanes, with a bit for each.
-pub type Lanes = u32
 
 // Bucket 0 is always empty, and is shared by the nodes that have no entries of their own.
 pub type BucketId = u32
@@ -58,17 +54,12 @@ pub fn Buckets.close(edit self, id: BucketId) -> List<Entry<V>> {
 }
 
 // Returns the lanes that have entries.
-pub fn Buckets.used_lanes(self, id: BucketId) -> Lanes { u32((1 << @all[id].entries.size) - 1) }
+pub fn Buckets.used_lanes(self, id: BucketId) -> Lanes { first_lanes(@all[id].entries.size) }
 
 // Returns the lanes with a mark in a row. Those that aren't used may be among them.
 pub inline fn Buckets.lanes_with(self, id: BucketId, row: Int, mark: u8) -> Lanes {
   marks = @marks[id][row]
-  var lanes: Lanes = 0
-  for lane in 0..lane_count {
-    lanes |= if marks[lane] == mark { u32(1) << lane } else { 0 }
-  }
-
-  lanes
+  lanes_where(lane => marks[lane] == mark)
 }
 
 // Returns the lanes that have all of these marks, one in each byte.

@@ -8,7 +8,6 @@
 // A hint may have too many letters, since slots are shared and nothing is removed, but never too
 // few.
 import ./keys { PackedKey, mark_of }
-import ./nodes { LetterSet, rare_letters }
 
 pub const head_size = 4
 
@@ -20,15 +19,10 @@ const long_stretch = 8
 // letter's mark.
 pub type Hint = u64
 
-pub fn allows(hint: Hint, place: Int, mark: u8) -> Bool {
-  (hint >> (16 * place + Int(mark & 15))) & 1 == 1
-}
+pub inline fn allowed_at(hint: Hint, place: Int) -> u32 { u32((hint >> (16 * place)) & 0xffff) }
 
-// Returns a set with at least the letters that a hint allows at a place.
-pub fn allowed_letters(hint: Hint, place: Int) -> LetterSet {
-  bits = (hint >> (16 * place)) & 0xffff
-  (bits * 0x0001_0001_0001_0001) | if bits == 0 { 0 } else { rare_letters }
-}
+// Whether a place's bits allow a mark.
+pub inline fn allows(allowed: u32, mark: u32) -> Bool { allowed & (u32(1) << Int(mark & 15)) != 0 }
 
 // `added` counts the keys.
 pub type Hints { slots: List<Hint>, pub readonly added: Size = 0 }
@@ -78,7 +72,7 @@ pub fn Hints.has(self, key: PackedKey) -> Bool {
   for end in head_size..=min(marks.size, head_size + long_stretch) {
     hint = @before(marks[head_size..end])
     for place in 0..head_size {
-      if not allows(hint, place, marks[place]) { return false }
+      if not allows(allowed_at(hint, place), marks[place]) { return false }
     }
   }
 

@@ -15,5 +15,6 @@ test "a stretch rules out the heads that it wasn't stored with" {
 
   firsts = each(("", "aeio"), (" st", "aeio"), (" str", "aei"), (" stretch", "ae"), (" sun", ""))
   (stretch, allowed) = firsts
-  expect "aeio".bytes.filter(mark => allows(hints.before(stretch.bytes), 0, mark)) == allowed.bytes
+  hint = hints.before(stretch.bytes)
+  expect "aeio".bytes.filter(mark => allows(allowed_at(hint, 0), mark)) == allowed.bytes
 }

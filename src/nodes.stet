@@ -21,6 +21,12 @@ const letter_sets: List<LetterSet> = List.filled_by(256, mark => u64(1) << bit_o
 // Returns the set with just the letter that has this mark.
 pub fn letter_set(mark: u8) -> LetterSet { letter_sets[mark] }
 
+// Returns a set with at least the letters whose marks' low four bits are in a set of those.
+pub inline fn letters_ending_in(endings: u64) -> LetterSet {
+  twice = endings | (endings <<% 16)
+  twice | (twice <<% 32) | if endings == 0 { 0 } else { rare_letters }
+}
+
 pub const max_label_size = 8
 
 // - `best` is the best standing at or below the node.
@@ -59,6 +65,18 @@ pub inline fn Node.child_place(self, letter: LetterSet) -> NodeId {
 }
 
 pub fn Node.children_end(self) -> NodeId { @first_child + @child_count }
+
+// Visits the children that start with these letters, all of which are in `child_letters`.
+pub inline fn Node.each_child(self, letters: LetterSet, visit: fn(NodeId)) {
+  var left = letters & ~rare_letters
+  while left != 0 {
+    visit(@child_place(left & (0 -% left)))
+    left &= left - 1
+  }
+
+  if letters & rare_letters == 0 { return }
+  for id in @child_place(rare_letters)..@children_end() { visit(id) }
+}
 
 // Returns how many marks two words start with in common.
 pub inline fn shared_marks(a: u64, b: u64) -> Int { (a ^ b).trailing_zeros() / 8 }

@@ -1,7 +1,8 @@
 // What was typed, in the forms that a Band is compared with.
 import ./band { Band, BandTypos, Counts, all_counts }
-import ./buckets { Lanes, Marks, lane_count, marked_letters }
+import ./buckets { Marks, marked_letters }
 import ./keys { Letter, PackedKey, end_of_key, mark_of }
+import ./lanes { Lanes, lane_count, lanes_where }
 import ./nodes { LetterSet, letter_set }
 
 // What a band is compared with at one depth.
@@ -12,11 +13,11 @@ import ./nodes { LetterSet, letter_set }
 //   mark is right, so that a lane that has matched stays alive.
 // - `whole` is the count of all that was typed, if a band at this depth has it.
 pub type Window {
-  letters: [Letter; 8],
+  pub readonly letters: [Letter; 8],
   low_sets: [LetterSet; 8],
   high_sets: [LetterSet; 4],
   by_mark: [Counts; 32],
-  whole: u32,
+  pub readonly whole: u32,
 }
 
 // `marks` has two of padding before what was typed. There's a window for each depth that a band or
@@ -59,8 +60,11 @@ pub simd fn Pattern.new(typed: [Char]) -> Pattern {
 // Returns the marks of what was typed, apart from the first `count` letters.
 pub fn Pattern.marks_after(self, count: Int) -> [u8] { @marks[min(count, @size) + 2..@size + 2] }
 
+// Returns the marks that were typed after each of the counts at a depth.
+pub inline fn Pattern.marks_around(self, depth: Int) -> [u8] { @marks[depth..depth + 5] }
+
 // Returns the letters that were typed next, after any of these counts.
-pub inline fn Window.letters_after(self, counts: Counts) -> LetterSet {
+pub inline fn Window.letters_after(self, counts: u32) -> LetterSet {
   @low_sets[counts & 7] | @high_sets[(counts >> 3) & 3]
 }
 
@@ -70,13 +74,13 @@ pub inline fn Window.wanted_letters(self, band: Band) -> LetterSet {
 }
 
 // Returns the counts after which `letter` was typed next.
-pub inline fn Window.same(self, letter: Letter) -> Counts {
+pub inline fn Window.same(self, letter: Letter) -> u32 {
   var same: u32 = 0
   for j in 0..8 {
     same |= if @letters[j] == letter { u32(1) << j } else { 0 }
   }
 
-  u8.wrap(same) & all_counts
+  same & all_counts
 }
 
 // Whether a band has used all that was typed.
@@ -139,11 +143,7 @@ pub inline fn Pattern.lanes_that_may_match(
 
     // With no typo to spare, the first four rows nearly always settle it.
     if row == marked_letters - 1 or (spare == 0 and row == 3) {
-      lanes = 0
-      for lane in 0..lane_count {
-        lanes |= if zero[lane] != 0 { u32(1) << lane } else { 0 }
-      }
-
+      lanes = lanes_where(lane => zero[lane] != 0)
       if lanes == 0 { break }
     }
   }

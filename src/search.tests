@@ -1,6 +1,6 @@
 import /tests/plain_typos { typos_by_prefix }
-import ./buckets { lane_count }
 import ./keys { Folded }
+import ./lanes { lane_count }
 
 type Weights = equal | rising | falling | scattered
 

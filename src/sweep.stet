@@ -2,17 +2,21 @@
 //
 // It goes breadth first, and leaves buckets and then keys until afterward. Each of those is asked
 // for long before it's read, so that the waits for memory overlap.
+part heads
+
 import hint
 import ./band { Band, BandTypos, Counts, all_counts }
-import ./buckets { BucketId, Buckets, Entry, Lanes, waiting }
-import ./guide { Guide, narrowed }
+import ./batch { Batch }
+import ./buckets { BucketId, Buckets, Entry, waiting }
+import ./guide { Guides, guides_for }
 import ./hints { head_size }
+import ./lanes { Lanes, each_lane, first_lanes, lane_count, lanes_where }
 import ./nodes { LetterSet, Node, NodeId, rare_letters, root }
 import ./pattern { Pattern, Window }
 import ./tree { Tree }
 
-// A node to visit. `band` and `hopes` are for the `depth` letters of its parent's path.
-data Visit { depth: Size, band: Band, id: NodeId, hopes: u32 }
+// A node to visit. `band` is for `depth` letters: its parent's path, and `passed` of its label.
+data Visit { depth: Size, band: Band, id: NodeId, passed: u8 = 0 }
 
 // A bucket to scan. `band` is for the `depth` letters of its node's path.
 data Scan { depth: Int, band: Band, id: BucketId, lanes: Lanes = 0 }
@@ -23,13 +27,12 @@ pub data Suspect<V: Owned> { entry: read Entry<V>, band: Band, depth: Int }
 // Everything under the nodes in `matches` is a match. Any other match is among the suspects.
 pub data Findings<V: Owned> { matches: List<NodeId>, suspects: List<Suspect<V>>, nodes_tried: Int }
 
-// What a sweep has found to look at. The visits that start in a key's head are apart from the
-// others, which are spared the work of asking the guide.
+// What a sweep has found to look at.
 type Agenda {
-  heads: List<Visit>,
-  tails: List<Visit>,
+  visits: List<Visit>,
   scans: List<Scan>,
   matches: List<NodeId> = [],
+  nodes_tried: Int = 1,
 }
 
 pub simd fn sweep<V: Owned + Equal>(
@@ -40,20 +43,19 @@ pub simd fn sweep<V: Owned + Equal>(
   from tree
 
   nodes = tree.nodes.all[..]
-  guide = Guide.new(tree.hints, pattern, typos)
-  var agenda = Agenda { heads: roomy_list(), tails: roomy_list(), scans: roomy_list() }
-  start = Visit { depth: 0, band: Band.start(typos), id: root, hopes: all_counts }
-  agenda.look_below(nodes, start, pattern.windows[0], guide, in_head: true)
-  agenda.visit_heads(nodes, pattern.windows, guide)
-  agenda.visit_tails(nodes, pattern.windows, guide)
-
-  if not tree.buckets.all[waiting].entries.is_empty() {
-    agenda.scans.push(Scan { depth: 0, band: start.band, id: waiting })
+  band = Band.start(typos)
+  var agenda = Agenda { visits: roomy_list(), scans: roomy_list() }
+  if typos == 0 or pattern.size <= typos {
+    agenda.look_below(nodes, Visit { depth: 0, band, id: root }, pattern.windows[0])
+  } else {
+    guides = guides_for(tree.hints, pattern, typos)
+    agenda.visit_heads(Heads { nodes, windows: pattern.windows, guides }, band)
   }
 
+  agenda.visit_tails(nodes, pattern.windows)
+  agenda.scans.push(Scan { depth: 0, band, id: waiting })
   suspects = suspects_in(tree.buckets, pattern, edit agenda.scans)
-  nodes_tried = 1 + agenda.heads.size + agenda.tails.size
-  Findings { matches: agenda.matches.take(), suspects, nodes_tried }
+  Findings { matches: agenda.matches.take(), suspects, nodes_tried: agenda.nodes_tried }
 }
 
 // Returns an empty list that most sweeps won't outgrow.
@@ -63,102 +65,51 @@ fn roomy_list<T: Owned>() -> List<T> {
   items
 }
 
-simd fn Agenda.visit_heads(edit self, nodes: [Node], windows: [Window], guide: Guide) {
+simd fn Agenda.visit_tails(edit self, nodes: [Node], windows: [Window]) {
   hint.no_inline()
   var done = 0
-  while done < @heads.size {
-    at = past_label(@heads[done], nodes, windows, guide, in_head: true)
-    @look_below(nodes, at, windows[at.depth], guide, in_head: at.depth < head_size)
+  while done < @visits.size {
+    at = past_label(@visits[done], nodes, windows)
+    @look_below(nodes, at, windows[at.depth])
     done += 1
   }
-}
 
-simd fn Agenda.visit_tails(edit self, nodes: [Node], windows: [Window], guide: Guide) {
-  hint.no_inline()
-  var done = 0
-  while done < @tails.size {
-    at = past_label(@tails[done], nodes, windows, guide, in_head: false)
-    @look_below(nodes, at, windows[at.depth], guide, in_head: false)
-    done += 1
-  }
+  @nodes_tried += done
 }
 
 // Moves a visit's band through its node's label, and stops early if it dies or matches.
-inline fn past_label(
-  visit: Visit,
-  nodes: [Node],
-  windows: [Window],
-  guide: Guide,
-  in_head: Bool,
-) -> Visit {
+inline fn past_label(visit: Visit, nodes: [Node], windows: [Window]) -> Visit {
   node = nodes[visit.id]
-  var band = visit.band, depth = visit.depth, hopes = u8.wrap(visit.hopes)
-  var letter = node.letter, label = node.label, left = node.label_size
+  var band = visit.band, depth = visit.depth, passed = visit.passed
   loop {
-    band = band.after(windows[depth].same(letter))
-    if in_head and depth < head_size {
-      hopes = guide.hopes_after(hopes, depth, u8.wrap(label))
-      band = narrowed(band, depth + 1, hopes)
-    }
-
+    band = band.after(windows[depth].same(node.label_letter(passed)))
     depth += 1
-    if left == 1 or not band.is_alive() or windows[depth].is_match(band) {
-      return Visit { depth, band, id: visit.id, hopes }
+    passed += 1
+    if passed == node.label_size or not band.is_alive() or windows[depth].is_match(band) {
+      return Visit { depth, band, id: visit.id, passed }
     }
-
-    left -= 1
-    label >>= 8
-    letter = u8.wrap(label)
   }
 }
 
 // Notes that a node matches, or else which of its children might, and whether its own entries
 // might.
-inline fn Agenda.look_below(
-  edit self,
-  nodes: [Node],
-  at: Visit,
-  window: Window,
-  guide: Guide,
-  in_head: Bool,
-) {
-  if window.is_match(at.band) {
-    @matches.push(at.id)
-  } else if in_head {
-    wanted = guide.wanted_letters(window, at.band, at.depth, u8.wrap(at.hopes))
-    plan(nodes, at, wanted, edit @heads, edit @scans)
-  } else {
-    plan(nodes, at, window.wanted_letters(at.band), edit @tails, edit @scans)
+inline fn Agenda.look_below(edit self, nodes: [Node], at: Visit, window: Window) {
+  if window.is_match(at.band) { return @matches.push(at.id) }
+
+  node = nodes[at.id]
+  wanted = window.wanted_letters(at.band)
+  if node.bucket_letters & wanted != 0 {
+    @scans.push(Scan { depth: at.depth, band: at.band, id: node.bucket })
   }
+
+  @plan_visits(nodes, at, node.child_letters & wanted)
 }
 
-inline fn plan(
-  nodes: [Node],
-  at: Visit,
-  wanted: LetterSet,
-  edit visits: List<Visit>,
-  edit scans: List<Scan>,
-) {
-  node = nodes[at.id]
-  if node.bucket_letters & wanted != 0 {
-    scans.push(Scan { depth: at.depth, band: at.band, id: node.bucket })
-  }
-
-  var letters = node.child_letters & wanted
-  if letters == 0 { return }
-  if letters & rare_letters != 0 {
-    // The loop below takes the first of these.
-    for id in node.child_place(rare_letters) + 1..node.children_end() {
-      visits.push(Visit { ..at, id })
-    }
-  }
-
-  while letters != 0 {
-    id = node.child_place(letters & (0 -% letters))
+inline fn Agenda.plan_visits(edit self, nodes: [Node], parent: Visit, letters: LetterSet) {
+  nodes[parent.id].each_child(letters, id => {
     nodes.prefetch(id)
-    visits.push(Visit { ..at, id })
-    letters &= letters - 1
-  }
+    @visits.push(Visit { depth: parent.depth, band: parent.band, id })
+  })
 }
 
 // How many scans ahead a bucket's marks are asked for.
@@ -195,17 +146,10 @@ simd fn suspects_in<V: Owned>(
   var suspects = List<Suspect<V>>()
   for scan in scans[..kept] {
     entries = buckets.all[scan.id].entries[..]
-    var lanes = scan.lanes & buckets.used_lanes(scan.id)
-    while lanes != 0 {
-      entries.prefetch(lanes.trailing_zeros())
-      suspects.push(Suspect {
-        entry: entries[lanes.trailing_zeros()],
-        band: scan.band,
-        depth: scan.depth,
-      })
-
-      lanes &= lanes - 1
-    }
+    each_lane(scan.lanes & buckets.used_lanes(scan.id), lane => {
+      entries.prefetch(lane)
+      suspects.push(Suspect { entry: entries[lane], band: scan.band, depth: scan.depth })
+    })
   }
 
   suspects

@@ -6,9 +6,10 @@
 part arrivals, tree_rules
 
 import hint
-import ./buckets { BucketId, Buckets, Entry, Lanes, lane_count, marked_letters, no_bucket, waiting }
+import ./buckets { BucketId, Buckets, Entry, marked_letters, no_bucket, waiting }
 import ./hints { Hints }
 import ./keys { Folded, Letter, PackedKey, end_of_key, mark_of }
+import ./lanes { Lanes, lane_count }
 import ./nodes { LetterSet, max_label_size, Node, NodeId, Nodes, letter_set, root, shared_marks }
 import ./phrases { Phrases }
 import ./ranking { Standing, no_standing }
