@@ -25,6 +25,11 @@ pub type Bucket<V: Owned> {
   pub readonly entries: List<Entry<V>> = [],
 }
 
+// Starts loading the entries, or the first few of a pile.
+pub inline fn Bucket.prefetch(self) {
+  for lane in 0..min(@entries.size, lane_count) by 2 { @entries.prefetch(lane) }
+}
+
 // Both lists are indexed by BucketId. The marks are apart so that a search reads nothing else.
 pub type Buckets<V: Owned> {
   pub readonly all: List<Bucket<V>>,

@@ -17,10 +17,7 @@ fn Search.walk(edit self, typed: [Char]) {
     @nodes_tried += 1
     matcher.back_to(stop.depth)
     match follow(edit matcher, node.label_size, at => node.label_letter(at)) {
-      :all_match => {
-        @add_lead(stop.id)
-        @follow_leads()
-      }
+      :all_match => @follow_leads([stop.id])
       :some_may_match => {
         wanted = wanted_letters(matcher)
         for id in node.first_child..node.children_end() {
