@@ -74,11 +74,20 @@ pub inline fn Buckets.lanes_like(self, id: BucketId, marks: u64) -> Lanes {
   lanes
 }
 
+// A bucket gets room for this many entries at a time. Doubling would leave more of it unused.
+const growth = 8
+
+// Makes room for entries that are about to be added.
+pub fn Buckets.reserve(edit self, id: BucketId, count: Size) {
+  @all[id].entries.reserve_exact(count.round_up(growth))
+}
+
 pub inline fn Buckets.add(edit self, id: BucketId, take entry: Entry<V>, marks: u64) {
   edit bucket = @all[id]
   edit rows = @marks[id]
   for row in 0..=marked_letters { rows[row][bucket.entries.size] = u8.wrap(marks >> (8 * row)) }
   bucket.best = bucket.best.or_better(entry.standing)
+  if bucket.entries.size % growth == 0 { bucket.entries.reserve_exact(growth) }
   bucket.entries.push(entry)
 }
 

@@ -27,7 +27,7 @@ pub inline fn allows(allowed: u32, mark: u32) -> Bool { allowed & (u32(1) << Int
 // `added` counts the keys.
 pub type Hints { slots: List<Hint>, pub readonly added: Size = 0 }
 
-const keys_per_slot = 1
+const keys_per_slot = 2
 
 // Returns a table with room for at least so many keys. It takes more, but its hints then say less.
 pub fn Hints.new(key_count: Size) -> Hints {

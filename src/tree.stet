@@ -192,6 +192,8 @@ simd fn Tree.move_down(edit self, home: Home) {
     id = @nodes.add_child(home.id, Node { label, letter, label_size: u8(size) })
   }
 
+  @nodes.all[id].bucket = @buckets.open()
+  @buckets.reserve(@nodes.all[id].bucket, lanes.count_ones())
   depth = home.depth + @nodes.all[id].label_size
   for lane in reverse 0..lane_count {
     if (lanes >> lane) & 1 == 0 { continue }
