@@ -8,6 +8,7 @@ part leads, walk
 import ./band { BandTypos, max_band_typos }
 import ./buckets { BucketId, Entry, marked_letters, waiting }
 import ./keys { mark_of }
+import ./lanes { Lanes, lane_count, lanes_where }
 import ./matcher { Matcher }
 import ./nodes { LetterSet, NodeId, letter_set, root }
 import ./pattern { Pattern }

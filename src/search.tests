@@ -1,4 +1,4 @@
-import /tests/plain_typos { typos_by_prefix }
+import /tests/plain_typos { all_words, typos_by_prefix }
 import ./keys { Folded }
 import ./lanes { lane_count }
 
@@ -88,6 +88,22 @@ test "the hints hide no match, wherever its typos are" {
       counts = typos_by_prefix(typed.char_list(), phrase.char_list())
       typos = counts.min() else panic("there's always the empty prefix")
       if typos <= 2 { expect found(searched(tree, typed, 2, 1000)).has((0, typos)) }
+    }
+  }
+}
+
+test "no lane that matches with three typos is ruled out" {
+  keys = all_words(3).map(word => "{word}defg{word}")
+  var tree = Tree<Int>.new()
+  for value, key in keys { _ = tree.put(key.bytes, Folded(key).key(), value, weight: 1) }
+  for twice in slips(slips("abdefgab")[each(0..31)]) {
+    for typed in [twice, "x{twice}", twice[1..]] {
+      wanted = List.filled_by(keys.size, value => {
+        counts = typos_by_prefix(typed.char_list(), keys[value].char_list())
+        (value, counts.min() else panic("there's always the empty prefix"))
+      })
+
+      expect found(searched(tree, typed, 3, 1000)).sorted() == wanted.filter(pair => pair.1 <= 3)
     }
   }
 }

@@ -9,7 +9,7 @@ data Stop { id: NodeId, depth: Size }
 
 fn Search.walk(edit self, typed: [Char]) {
   var matcher = Matcher.new(typed, @typos), stops: List<Stop> = [Stop { id: root, depth: 0 }]
-  @walk_bucket(waiting, edit matcher, u64.max_value())
+  @walk_bucket(waiting, edit matcher)
   while stops.pop() is some(stop) {
     node = @tree.nodes.all[stop.id]
     if node.is_pile() or not node.best.beats(@bar) { continue }
@@ -25,38 +25,71 @@ fn Search.walk(edit self, typed: [Char]) {
           stops.push(Stop { id, depth: matcher.depth() })
         }
 
-        if node.bucket_letters & wanted != 0 { @walk_bucket(node.bucket, edit matcher, wanted) }
+        if node.bucket_letters & wanted != 0 { @walk_bucket(node.bucket, edit matcher) }
       }
       :none_match => {}
     }
   }
 }
 
+// Visits each count of typed letters that the path could have used, with its typos to spare.
+inline fn each_live_column(matcher: Matcher, visit: fn(Int, Int)) {
+  (depth, allowed) = (matcher.depth(), matcher.allowed)
+  for column in max(depth - allowed, 0)..=min(depth + allowed, matcher.typed.size) {
+    spare = matcher.typos_to_spare(column)
+    if spare >= 0 { visit(column, spare) }
+  }
+}
+
 // Returns a set with at least the letters that the matcher can take next.
 fn wanted_letters(matcher: Matcher) -> LetterSet {
   var wanted: LetterSet = 0
-  for column in max(matcher.depth() - matcher.allowed, 0)..=min(
-    matcher.depth() + matcher.allowed,
-    matcher.typed.size - 1,
-  ) {
-    spare = matcher.typos_to_spare(column)
-    if spare > 0 { return u64.max_value() }
-    if spare == 0 {
-      wanted |= letter_set(mark_of(u32(Int(matcher.typed[column]))))
-    }
-  }
+  each_live_column(matcher, (column, spare) => {
+    if spare > 0 { wanted = u64.max_value() }
+    if matcher.typed.get(column) is some(next) { wanted |= letter_set(mark_of(u32(Int(next)))) }
+  })
 
   wanted
 }
 
+// Rules out the lanes with too many letters that weren't typed near their place, since each of
+// those is a typo.
+simd fn Search.likely_lanes(self, id: BucketId, matcher: Matcher) -> Lanes {
+  typed = matcher.typed
+  var most_spare = 0, first = typed.size, last = 0
+  each_live_column(matcher, (column, spare) => {
+    most_spare = max(most_spare, spare)
+    (first, last) = (min(first, column - spare), max(last, column + spare))
+  })
+
+  // Later rows may be past the end of a match.
+  var strays = [u8(0); lane_count]
+  for row in 0..min(marked_letters, typed.size - last) {
+    var near: Lanes = 0
+    for letter in typed[max(first + row, 0)..last + row + 1] {
+      near |= @tree.buckets.lanes_with(id, row, mark_of(u32(Int(letter))))
+    }
+
+    for lane in 0..lane_count {
+      strays[lane] += if (near >> lane) & 1 == 0 { 1 } else { 0 }
+    }
+  }
+
+  forgiven = u8(min(most_spare, marked_letters))
+  @tree.buckets.used_lanes(id) & lanes_where(lane => strays[lane] <= forgiven)
+}
+
 // Offers the matches in a bucket whose marks start where the matcher is.
-fn Search.walk_bucket(edit self, id: BucketId, edit matcher: Matcher, wanted: LetterSet) {
+fn Search.walk_bucket(edit self, id: BucketId, edit matcher: Matcher) {
   from constants
 
   depth = matcher.depth()
   rows = @tree.buckets.marks[id]
-  for lane, entry in @tree.buckets.all[id].entries {
-    if letter_set(rows[0][lane]) & wanted == 0 { continue }
+  var lanes = @likely_lanes(id, matcher)
+  while lanes != 0 {
+    lane = lanes.trailing_zeros()
+    lanes &= lanes - 1
+    entry = @tree.buckets.all[id].entries[lane]
 
     // The marks are the key's own letters as long as they're ASCII, and usually settle it.
     var known = 0
