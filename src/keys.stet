@@ -12,8 +12,11 @@ pub const end_mark: u8 = 0xff
 // A mark is a byte that stands for a letter. An ASCII letter is its own, and the others share
 // theirs.
 pub fn mark_of(letter: Letter) -> u8 {
-  if letter < 0x80 { return u8(letter) }
-  if letter == end_of_key { end_mark } else { u8(0x80 + letter % 127) }
+  if letter == end_of_key { end_mark } else { mark_of_character(letter) }
+}
+
+inline fn mark_of_character(code: u32) -> u8 {
+  u8(min(code, min(0x80 | (code & 0x7f), end_mark - 1)))
 }
 
 // A letter takes one byte if they're all ASCII. Otherwise the key is wide, and each takes four.
@@ -31,17 +34,28 @@ pub inline fn PackedKey.at(self, depth: Int) -> Letter {
 // Returns the marks of the eight letters from `depth` on, with the first in the lowest byte.
 pub inline fn PackedKey.marks_at(self, depth: Int) -> u64 {
   size = @bytes.size
-  if @is_wide or size < 8 or depth >= size { return @marks_one_by_one(depth) }
+  if @is_wide or size < 8 or depth >= size { return @unusual_marks_at(depth) }
 
   // Near the end, this loads the last eight bytes, and shifts end marks in behind them.
   start = min(depth, size - 8)
   ~(~@bytes.load_le64(start) >> (8 * (depth - start)))
 }
 
-fn PackedKey.marks_one_by_one(self, depth: Int) -> u64 {
-  var marks = u64.max_value()
-  for at in reverse depth..min(depth + 8, @size()) { marks = (marks <<% 8) | u64(mark_of(@at(at))) }
-  marks
+// The same for a key that's wide or short.
+simd fn PackedKey.unusual_marks_at(self, depth: Int) -> u64 {
+  size = @size()
+  if depth >= size { return u64.max_value() }
+  if size < 8 {
+    var marks = u64.max_value()
+    for at in reverse depth..size { marks = (marks <<% 8) | u64(mark_of(@at(at))) }
+    return marks
+  }
+
+  start = min(depth, size - 8)
+  letters = @bytes[4 * start..][..32]
+  var marks = [u8(0); 8]
+  for at in 0..8 { marks[at] = mark_of_character(letters.load_le32(4 * at)) }
+  ~(~marks.load_le64(0) >> (8 * (depth - start)))
 }
 
 // Returns a hash of the first, middle and last eight bytes, which for most keys is all of them.

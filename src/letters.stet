@@ -2,13 +2,14 @@
 import text_search
 import unicode
 
-// The characters below this one, which cover the Latin alphabets, never join their neighbors into
-// a grapheme, apart from a CR and its LF.
-const latin_end = 0x300
-const latin_end_lead_byte = 0xcc
+// Whether a byte starts a character that never joins another of these into a grapheme, apart from a
+// CR and its LF. They cover the Latin alphabets, Greek and most of Cyrillic.
+inline fn stands_alone(lead: u8) -> Bool { lead < 0xcc or 0xce <= lead <= 0xd1 }
+
+const table_size = 0x480
 
 // The one letter that each of those folds to, or none if it needs the long way.
-const latin_letters: List<Char?> = List.filled_by(latin_end, code => only_letter(code))
+const table_letters: List<Char?> = List.filled_by(table_size, code => only_letter(code))
 
 // Returns the letters of a text, in lower case and without accents. Spaces, digits and punctuation
 // count as letters too.
@@ -18,7 +19,7 @@ pub fn letters_of(text: Str) -> List<Char> {
   var letters = List<Char>(), at = 0
   letters.reserve(text.size)
   while at < text.size {
-    if latin_letter_at(text, at) is some((letter, size)) {
+    if table_letter_at(text, at) is some((letter, size)) {
       letters.push(letter)
       at += size
     } else {
@@ -44,7 +45,7 @@ pub fn cut_after_letters(text: Str, count: Int) -> (Str, Str) {
   }
 
   while passed < count and at < text.size {
-    if latin_letter_at(text, at) is some((_, size)) {
+    if table_letter_at(text, at) is some((_, size)) {
       passed += 1
       at += size
     } else {
@@ -59,9 +60,9 @@ pub fn cut_after_letters(text: Str, count: Int) -> (Str, Str) {
 
 // Returns the letter of the grapheme that starts at `at`, and its size in bytes, if the table has
 // it.
-inline fn latin_letter_at(text: Str, at: Int) -> (Char, Size)? {
+inline fn table_letter_at(text: Str, at: Int) -> (Char, Size)? {
   lead = text[at]
-  if lead >= latin_end_lead_byte { return none }
+  if not stands_alone(lead) { return none }
 
   (code, size) = if lead < 0x80 {
     (Int(lead), 1)
@@ -69,8 +70,8 @@ inline fn latin_letter_at(text: Str, at: Int) -> (Char, Size)? {
     ((Int(lead & 0x1f) << 6) | Int(text[at + 1] & 0x3f), 2)
   }
 
-  if text.get(at + size) is some(next) and next >= latin_end_lead_byte { return none }
-  (try latin_letters[code], size)
+  if text.get(at + size) is some(next) and not stands_alone(next) { return none }
+  (try table_letters[code], size)
 }
 
 fn grapheme_at(text: Str, at: Int) -> Str {

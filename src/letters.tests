@@ -37,9 +37,9 @@ fn agrees_with_the_long_way(text: Str) -> Bool {
   }
 }
 
-test "the table of Latin letters agrees with the long way, whatever is beside them" {
-  neighbor = each("", "a", "é", "\r", "\n", "\u{301}", "\u{200d}", "\u{600}", "中")
-  for code in 0..latin_end + 2 {
+test "the table of letters agrees with the long way, whatever is beside them" {
+  neighbor = each("", "a", "é", "Σ", "ж", "\r", "\n", "\u{301}", "\u{200d}", "\u{600}", "中")
+  for code in 0..table_size + 2 {
     character = Char.of(u32(code)) else panic("these are all characters")
     expect agrees_with_the_long_way("{neighbor}{character}{neighbor}")
   }

@@ -8,8 +8,8 @@ fn Tree.remove_text(edit self, phrase: Str, value: V) -> Bool {
   @remove(phrase.bytes, Folded(phrase).key(), value)
 }
 
-// The marks of а and ү are the same. The long piece needs a run of several nodes.
-const pieces: List<Text> = ["a", "b", "A", "_", "а", "ү", "a long run of letters"]
+// The marks of б and ұ are the same. The long piece needs a run of several nodes.
+const pieces: List<Text> = ["a", "b", "A", "_", "б", "ұ", "a long run of letters"]
 
 fn some_phrase(edit rng: random.Rng, piece_count: Int) -> Text {
   List.filled_by(rng.below(5), _ => pieces[pieces.size - 1 - rng.below(piece_count)]).join("")
@@ -44,9 +44,9 @@ test "each node knows its exact best, as a tree grows and shrinks" {
 }
 
 test "letters that share a mark get children of their own" {
-  expect mark_of(u32(Int('а'))) == mark_of(u32(Int('ү')))
+  expect mark_of(u32(Int('б'))) == mark_of(u32(Int('ұ')))
   var tree = Tree<Int>.new()
-  for value in 0..200 { tree.put_text(["а", "ү"][value % 2], value, weight: 1) }
+  for value in 0..200 { tree.put_text(["б", "ұ"][value % 2], value, weight: 1) }
   expect tree.is_valid(200) and tree.nodes.all[root].child_count == 2
 }
 
