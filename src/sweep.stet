@@ -45,7 +45,7 @@ pub simd fn sweep<V: Owned + Equal>(
   nodes = tree.nodes.all[..]
   band = Band.start(typos)
   var agenda = Agenda { visits: roomy_list(), scans: roomy_list() }
-  if typos == 0 or pattern.size <= typos {
+  if typos == 0 or nodes.size == 1 or pattern.windows[0].is_match(band) {
     agenda.look_below(nodes, Visit { depth: 0, band, id: root }, pattern.windows[0])
   } else {
     guides = guides_for(tree.hints, pattern, typos)
