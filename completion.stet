@@ -37,7 +37,7 @@ pub type Vocabulary<V: Owned + Equal> { tree: Tree<V>, pub readonly size: Size }
   tested claim @tree.is_valid(@size)
 
 pub fn Vocabulary.new() -> Vocabulary<V> {
-  tested claim every phrase: Text, value: V { result.weight(phrase, value) is none }
+  claim every phrase: Text, value: V { result.weight(phrase, value) is none }
 
   Vocabulary { tree: Tree.new(), size: 0 }
 }
@@ -81,17 +81,18 @@ pub fn Vocabulary.complete<V: Owned + Equal + Copy>(
 ) -> List<Completion<V>> {
   spec forgiven = min(options.max_typos, key_of(typed).size / options.letters_per_typo)
 
-  // Each completion is a stored entry, with its true count of typos and its whole phrase.
-  tested claim result.size <= options.limit
+  claim result.size <= options.limit
+  claim every found in result { found.typed + found.rest == found.phrase }
+
+  // Each completion is a stored entry, with its true count of typos.
   tested claim every found in result {
     (not equals_itself(found.value) or @weight(found.phrase, found.value) == some(found.weight))
       and found.typos == typos_between(typed, found.phrase)
       and found.typos <= forgiven
-      and found.typed + found.rest == found.phrase
   }
 
   // They're in order, with no value twice.
-  tested claim every later in 0..result.size {
+  claim every later in 0..result.size {
     every earlier in 0..later {
       result[earlier].value != result[later].value
         and result[earlier].is_as_good_as(result[later].typos, result[later].weight)

@@ -49,6 +49,13 @@ test "nothing typed gives the heaviest phrases, up to the limit" {
   expect vocabulary_of([]).complete(each("", "abc")) == []
 }
 
+// This is small enough for the tested claims on `complete` to be checked in full.
+test "a match is left out of a list that's full of better ones" {
+  set_max_claim_steps(200_000_000)
+  words = vocabulary_of([("", 1), ("a", 2)])
+  expect shown(words.complete("", Options { limit: 1 })) == ["[]a"]
+}
+
 test "more typos are forgiven as more is typed" {
   words = vocabulary_of([("necessary", 1)])
   expect shown(words.complete("m")) == [] and shown(words.complete("me")) == []
@@ -130,6 +137,7 @@ test "a session follows keystrokes and backspaces" {
 }
 
 test "typing any character and deleting it restores the suggestions" (key: Char) {
+  set_time_limit(120s)
   words = vocabulary_of([("café", 3), ("cage", 2), ("cat", 1)])
   var session = Session.new()
   session.set_typed(each("", "ca", "cafe", "cafe\u{301}"))

@@ -37,6 +37,8 @@ pub fn Search.run(
 ) -> Search<V> {
   from tree
 
+  claim result.shortlist.limit == limit
+
   var search = Search<V> { tree, shortlist: Shortlist.new(limit) }
   for typos in 0..max_typos + 1 {
     if search.shortlist.is_full() { break }
