@@ -9,7 +9,6 @@ data Heads { nodes: [Node], windows: [Window], guides: read Guides }
 
 // Visits the nodes in the keys' heads, and leaves the ones below those on the agenda.
 simd fn Agenda.visit_heads(edit self, heads: Heads, start: Band) {
-  hint.no_inline()
   nodes = heads.nodes
   var forks = roomy_list<Fork>(), batch = Batch.new(), done = 0
   forks.push(Fork { letters: nodes[root].child_letters, id: root, band: start, hopes: all_counts })
@@ -49,7 +48,6 @@ simd fn Agenda.visit_batch(
 ) {
   require place < head_size, size <= lane_count
 
-  hint.no_inline()
   Heads { nodes, windows, guides } = heads
   depth = place + 1
   @nodes_tried += size

@@ -4,7 +4,6 @@
 // for long before it's read, so that the waits for memory overlap.
 part heads
 
-import hint
 import ./band { Band, BandTypos, Counts, all_counts }
 import ./batch { Batch }
 import ./buckets { BucketId, Buckets, Entry, waiting }
@@ -66,7 +65,6 @@ fn roomy_list<T: Owned>() -> List<T> {
 }
 
 simd fn Agenda.visit_tails(edit self, nodes: [Node], windows: [Window]) {
-  hint.no_inline()
   var done = 0
   while done < @visits.size {
     at = past_label(@visits[done], nodes, windows)
@@ -122,7 +120,6 @@ simd fn suspects_in<V: Owned>(
 ) -> List<Suspect<V>> {
   from buckets
 
-  hint.no_inline()
   for scan in scans.first_items(lookahead) { buckets.marks.prefetch(scan.id) }
   var kept = 0
   for at in 0..scans.size {

@@ -5,7 +5,6 @@
 // entries.
 part arrivals, tree_rules
 
-import hint
 import ./buckets { BucketId, Buckets, Entry, marked_letters, no_bucket, waiting }
 import ./hints { Hints }
 import ./keys { Folded, Letter, PackedKey, end_of_key, mark_of }
@@ -168,7 +167,6 @@ simd fn Tree.set_weight(edit self, phrase: [u8], key: PackedKey, value: V, weigh
 
 // Makes room in a full bucket, by moving the entries with its commonest next letter to a child.
 simd fn Tree.move_down(edit self, home: Home) {
-  hint.no_inline()
   bucket = @nodes.all[home.id].bucket
   (letter, lanes) = @commonest_letter(home)
   label = @key_in_lane(home.id, lanes.trailing_zeros()).marks_at(home.depth)
