@@ -21,7 +21,9 @@ fn Search.follow_leads(edit self, leads: [NodeId]) {
     }
 
     if not podium.bar.beats(@bar) { return }
-    count *= 4
+
+    // The fewer values those entries had, the more it will take.
+    count *= 4 * @shortlist.limit / @shortlist.picks.size
   }
 }
 
