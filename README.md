@@ -52,21 +52,36 @@ A completion has `phrase`, which is `typed` followed by `rest`, and `typos`, `we
 Values are compared with `==`, and copied into completions. For a type that can't be, or a large one, store a record that holds a `Frozen` of it and has its own `equals`, as completion.tests does. A value that holds a NaN equals nothing, so it can't be updated or removed.
 
 ## Speed
-Each branch of the prefix tree remembers the best weight under it, so the search skips those that are too light or too far from what was typed. With a million made-up phrases (bench/main.stet), a keystroke typically takes 0.1 to 0.3 ms, and 99% take under 5 ms. Storing them takes about 1.3 s and about 300 MB.
+Each node of the prefix tree remembers the best weight under it, so the search skips branches that are too light or too far from what was typed. A node holds up to 32 entries, which vector instructions compare all at once.
+
+bench/main.stet times a busy search box, with a million made-up phrases. On one core of a shared server:
+
+| Job | In all | Each |
+|-|-|-|
+| Storing the phrases | 0.5 s | 0.5 µs |
+| 66,000 keystrokes, with ten suggestions after each | 0.7 to 0.9 s | 13 µs on average |
+| 200,000 changes | 0.2 s | 1 µs |
+
+A program that holds those phrases, with Ints as values, peaks at about 92 MB. bench/unusual.stet times other loads.
 
 Some uses cost more:
 - `put` and `remove` look through all the values of that phrase, and a search may look through all the matching phrases of one value.
-- The time grows with the square of `limit`, so 20,000 results take about a second.
-- Calls recurse once for each fork along a phrase. A native program is tested with 5,000 phrases that each extend the last, but a browser's stack holds only hundreds of levels.
+- The time grows with the square of `limit`, so 20,000 results take over half a second.
+- A search that has to forgive three or more typos is several times slower.
+- An occasional change takes time in proportion to the whole vocabulary. `put` remakes two tables each time the vocabulary doubles. `remove` stores everything again once over half of the stored text is of removed entries, and that's when their memory is given back.
 
 ## What's proved
-- Every completion is a stored entry with its current weight and its true number of typos, which is within what the options forgive.
-- Completions are in order of typos and then weight, within the limit, and no value appears twice.
-- Skipping loses nothing. A match is only left out if its value is listed with a rank that's as good, or the list is full of ones that are.
-- Typing a character and deleting it restores the same suggestions.
-- `put` and `remove` change the one entry that they name, and no other.
+- Completions are within the limit, no value appears twice, and they're in order of the typos and then the weights that they report.
 - A completion's `typed` and `rest` make up its whole phrase.
+- A session suggests what `complete` gives for its text, and typing a character and deleting it restores the same suggestions.
+- Nothing can be looked up in a new vocabulary.
 
-The proofs cover calls that return. They're checked for values of Int and, apart from the rule about a backspace, for a record with a float in it. Nothing is proved about the weight of a value that holds a NaN. Indexes and sums that aren't proved safe are checked at run time.
+The proofs cover calls that return. They're checked for values of Int and, apart from the rule about a backspace, for a record with a float in it. Indexes and sums that aren't proved safe are checked at run time.
 
-These are only tested: how case and accents are folded, where the mark ends, that a tie goes to the older entry, `size`, and that branches really are skipped. The tests also compare whole results with an independent full scan, as a vocabulary grows and shrinks.
+They don't say that the right entries are found. These are only tested:
+- Every completion is a stored entry with its current weight and its true number of typos, which is within what the options forgive.
+- Skipping loses nothing. A match is only left out if its value is listed with a rank that's as good, or the list is full of ones that are.
+- `put` and `remove` change the one entry that they name, and no other.
+- How case and accents are folded, where the mark ends, that a tie goes to the older entry, `size`, and that branches really are skipped.
+
+The first three are `tested` claims in completion.stet, which are too slow to check on most calls. So they rest mainly on the tests that compare whole results with an independent full scan, as a vocabulary grows and shrinks.
