@@ -21,7 +21,7 @@ fn Model.complete(self, typed: Str, options: Options) -> List<Completion<Int>> {
   var found = @rows.map(row => scored(row, letters)), seen = Set<Int>()
   found.retain(score => score.typos <= options.max_typos)
   found.retain(score => score.typos * options.letters_per_typo <= letters.size)
-  found.sort_by(score => (score.typos, -score.row.weight))
+  found.sort_by(score => (score.typos, -i128(score.row.weight)))
   found.retain(score => seen.add(score.row.value))
   found.first_items(options.limit).map(score => marked(score))
 }
@@ -185,5 +185,65 @@ test "so do long phrases that share their words, in any alphabet" {
 
     typed = mistyped(edit rng, random_phrase(edit rng, words), alphabet)
     pair.compare(typed, Options { limit: 1 + rng.below(30), max_typos: 2 + rng.below(5) / 4 })
+  }
+}
+
+// The least Int is also the weight of `no_standing`, which stands for an empty branch.
+const extreme_weights: List<Int> = [
+  Int.min_value(),
+  Int.min_value() + 1,
+  Int.max_value(),
+  Int.max_value() - 1,
+  -1,
+  0,
+  1 << 32,
+]
+
+test "so do the least and the greatest weights, even if every entry has the least" {
+  weights = extreme_weights[..each(1, 2, 3, extreme_weights.size)]
+  var rng = random.new(u64(weights.size)), pair = Pair {}
+  for round in 0..80 {
+    for _ in 0..8 {
+      weight = weights[rng.below(weights.size)]
+      if round < 50 { pair.put(random_word(edit rng), rng.below(60), weight) }
+
+      row = rng.choice(pair.model.rows) else continue
+      if round >= 50 or rng.below(5) == 0 {
+        pair.remove(row.phrase, row.value)
+      } else {
+        pair.put(row.phrase, row.value, weight)
+      }
+    }
+
+    options = Options { limit: 1 + rng.below(70), max_typos: rng.below(4), letters_per_typo: 1 }
+    pair.compare(random_word(edit rng), options)
+  }
+}
+
+fn any_weight(edit rng: random.Rng) -> Int {
+  if rng.below(4) == 0 { return extreme_weights[rng.below(extreme_weights.size)] }
+  (rng.below(1 << 32) - (1 << 31)) * (1 << 32) + rng.below(1 << 32)
+}
+
+// It takes this many for a depth to have several batches of nodes, and for hints to rule much out.
+test "so do ten thousand entries with any weights, and what's left once most are removed" {
+  set_time_limit(120s)
+  alphabet = "abcdefgh1_жé".char_list()
+  var rng = random.new(1), pair = Pair {}
+  words = List.filled_by(2000, _ => random_text(edit rng, alphabet, 2 + rng.below(8)))
+  for _ in 0..10_000 {
+    pair.put(random_phrase(edit rng, words), rng.below(5000), any_weight(edit rng))
+  }
+
+  for round in 0..60 {
+    for _ in 0..if round < 40 { 0 } else { 400 } {
+      row = rng.choice(pair.model.rows) else continue
+      pair.remove(row.phrase, row.value)
+    }
+
+    wanted = rng.choice(pair.model.rows) else continue
+    typed = mistyped(edit rng, wanted.phrase, alphabet)
+    pair.put(wanted.phrase, wanted.value, any_weight(edit rng))
+    pair.compare(typed, Options { limit: 1 + rng.below(100), max_typos: 2 + rng.below(5) / 4 })
   }
 }
