@@ -5,7 +5,7 @@ pub module
 import ./src/band { max_band_typos }
 import ./src/buckets { Entry }
 import ./src/keys { Folded }
-import ./src/letters { cut_after_letters, letters_of }
+import ./src/letters { cut_after_letters, key_of, letters_of }
 import ./src/matcher { longest_match }
 import ./src/pattern { Pattern }
 import ./src/phrases { Phrases }
@@ -177,13 +177,6 @@ pub fn Session.suggestions<V: Owned + Equal + Copy>(
 // The typos between what was typed and the start of a phrase.
 pub spec fn typos_between(typed: Str, phrase: Str) -> Int {
   fewest_typos(key_of(typed), key_of(phrase))
-}
-
-// Proofs only need to know that a phrase always has the same key.
-spec fn key_of(phrase: Str) -> [Char] {
-  opaque
-
-  letters_of(phrase)
 }
 
 // Whether a completion can come before one with these typos and this weight.

@@ -1,5 +1,5 @@
 // A key is the letters of a phrase, packed so that most phrases are their own key.
-import ./letters { letters_of }
+import ./letters { key_of, letters_of }
 
 // A code point, or `end_of_key`.
 pub type Letter = u32
@@ -27,27 +27,40 @@ pub fn PackedKey.size(self) -> Size {
 }
 
 pub inline fn PackedKey.at(self, depth: Int) -> Letter {
+  claim result == @letter(depth)
+
   if depth >= @size() { return end_of_key }
   if @is_wide { @bytes.load_le32(4 * depth) } else { @bytes[depth] }
 }
 
 // Returns the marks of the eight letters from `depth` on, with the first in the lowest byte.
 pub inline fn PackedKey.marks_at(self, depth: Int) -> u64 {
+  claim if @is_valid() and depth >= 0 { @has_marks(depth, result) }
+
   size = @bytes.size
   if @is_wide or size < 8 or depth >= size { return @unusual_marks_at(depth) }
 
-  // Near the end, this loads the last eight bytes, and shifts end marks in behind them.
+  // Near the end, this loads the last eight bytes.
   start = min(depth, size - 8)
-  ~(~@bytes.load_le64(start) >> (8 * (depth - start)))
+  without_marks(word_at(@bytes, start), depth - start)
 }
 
 // The same for a key that's wide or short.
 simd fn PackedKey.unusual_marks_at(self, depth: Int) -> u64 {
+  claim if @is_valid() and depth >= 0 and (@is_wide or @bytes.size < 8 or depth >= @bytes.size) {
+    @has_marks(depth, result)
+  }
+
   size = @size()
   if depth >= size { return u64.max_value() }
   if size < 8 {
     var marks = u64.max_value()
-    for at in reverse depth..size { marks = (marks <<% 8) | u64(mark_of(@at(at))) }
+    for at in reverse depth..size {
+      invariant depth < 0 or @has_marks(at, marks)
+
+      marks = with_first_byte(marks, mark_of(@at(at)))
+    }
+
     return marks
   }
 
@@ -55,7 +68,40 @@ simd fn PackedKey.unusual_marks_at(self, depth: Int) -> u64 {
   letters = @bytes[4 * start..][..32]
   var marks = [u8(0); 8]
   for at in 0..8 { marks[at] = mark_of_character(letters.load_le32(4 * at)) }
-  ~(~marks.load_le64(0) >> (8 * (depth - start)))
+  prove every at in 0..8 { marks[at] == mark_of_character(letters.load_le32(4 * at)) }
+  prove if @is_wide {
+    every at in 0..8 { letters.load_le32(4 * at) == @letter(start + at) }
+  }
+
+  prove if @is_wide and @is_valid() {
+    every at in 0..8 { marks[at] == @mark(start + at) }
+  }
+
+  without_marks(word_at(marks, 0), depth - start)
+}
+
+inline fn word_at(bytes: [u8], start: Int) -> u64 {
+  require 0 <= start <= bytes.size - 8
+  claim every at in 0..8 { byte_of(result, at) == bytes[start + at] }
+
+  bytes.load_le64(start)
+}
+
+// Drops a word's first marks, and shifts end marks in behind the rest.
+inline fn without_marks(marks: u64, count: Int) -> u64 {
+  claim every at in 0..8 {
+    byte_of(result, at) == if at + count < 8 { byte_of(marks, at + count) } else { end_mark }
+  }
+
+  ~(~marks >> (8 * count))
+}
+
+inline fn with_first_byte(word: u64, first: u8) -> u64 {
+  claim every at in 0..8 {
+    byte_of(result, at) == if at == 0 { first } else { byte_of(word, at - 1) }
+  }
+
+  (word <<% 8) | u64(first)
 }
 
 // Returns a hash of the first, middle and last eight bytes, which for most keys is all of them.
@@ -79,6 +125,8 @@ pub fn PackedKey.letters(self) -> List<Char> {
 pub type Folded { phrase: Str, bytes: List<u8>? = none, is_wide: Bool = false }
 
 pub inline fn Folded.new(phrase: Str) -> Folded {
+  claim result.key().spells(key_of(phrase))
+
   if is_own_key(phrase) { return Folded { phrase } }
   (bytes, is_wide) = packed(phrase)
   Folded { phrase, bytes, is_wide }
@@ -91,23 +139,53 @@ pub inline fn Folded.key(self) -> PackedKey {
 
 // Whether a phrase is ASCII with no capitals. It's tested eight bytes at a time.
 pub fn is_own_key(phrase: Str) -> Bool {
-  bytes = phrase.bytes
-  if bytes.size < 8 { return odd_bytes(bytes.load_le64_padded()) == 0 }
+  claim if result {
+    every byte in phrase.bytes { is_plain(byte) }
+  }
 
-  var odd = odd_bytes(bytes.load_le64(bytes.size - 8))
-  for at in 0..bytes.size - 8 by 8 { odd |= odd_bytes(bytes.load_le64(at)) }
+  bytes = phrase.bytes
+  if bytes.size < 8 {
+    word = bytes.load_le64_padded()
+    prove every at in 0..bytes.size { bytes[at] == byte_of(word, at) }
+    return odd_bytes(word) == 0
+  }
+
+  var odd = odd_bytes_at(bytes, bytes.size - 8), at = 0
+  while at < bytes.size - 8 {
+    invariant odd != 0
+      or every done in 0..bytes.size { at <= done < bytes.size - 8 or is_plain(bytes[done]) }
+
+    odd |= odd_bytes_at(bytes, at)
+    at += 8
+  }
+
   odd == 0
+}
+
+inline fn odd_bytes_at(bytes: [u8], start: Int) -> u64 {
+  require 0 <= start <= bytes.size - 8
+  claim result != 0 or every at in start..start + 8 { is_plain(bytes[at]) }
+
+  word = word_at(bytes, start)
+  prove every at in start..start + 8 { bytes[at] == byte_of(word, at - start) }
+  odd_bytes(word)
 }
 
 // Returns 0 unless one of eight bytes is a capital or isn't ASCII. The sums carry into the top bit
 // of an ASCII byte if it's at least A, and if it's past Z.
 fn odd_bytes(word: u64) -> u64 {
+  claim if result == 0 {
+    every at in 0..8 { is_plain(byte_of(word, at)) }
+  }
+
   capitals = (word +% 0x3f3f_3f3f_3f3f_3f3f) & ~(word +% 0x2525_2525_2525_2525)
   (word | capitals) & 0x8080_8080_8080_8080
 }
 
 // Returns the bytes of a phrase's key, and whether it's wide.
 fn packed(phrase: Str) -> (List<u8>, Bool) {
+  claim PackedKey { bytes: result.0, is_wide: result.1 }.spells(key_of(phrase))
+
   if phrase.bytes.is_ascii() { return (phrase.bytes.lower_ascii(), false) }
 
   letters = letters_of(phrase)
@@ -118,4 +196,55 @@ fn packed(phrase: Str) -> (List<u8>, Bool) {
   var bytes = List<u8>()
   bytes.put_le32s(letters, letter => u32(Int(letter)))
   (bytes, true)
+}
+
+// The rest is only for claims.
+
+pub spec fn PackedKey.letter(self, depth: Int) -> Letter {
+  opaque
+
+  if not 0 <= depth < @size() { return end_of_key }
+  if @is_wide { @bytes.load_le32(4 * depth) } else { @bytes[depth] }
+}
+
+pub spec fn PackedKey.mark(self, depth: Int) -> u8 { mark_of(@letter(depth)) }
+
+// Whether a word has the marks of the eight letters from `depth` on.
+pub spec fn PackedKey.has_marks(self, depth: Int, marks: u64) -> Bool {
+  every at in 0..8 { byte_of(marks, at) == @mark(depth + at) }
+}
+
+pub spec fn byte_of(word: u64, at: Int) -> u8 {
+  opaque
+
+  if 0 <= at < 8 { u8.wrap(word >> (8 * at)) } else { 0 }
+}
+
+pub spec fn PackedKey.is_valid(self) -> Bool {
+  opaque
+
+  every depth in 0..@size() {
+    @letter(depth) < if @is_wide { end_of_key } else { 0x80 }
+  }
+}
+
+pub spec fn PackedKey.spells(self, letters: [Char]) -> Bool {
+  @is_valid()
+    and @size() == letters.size
+    and every depth in 0..letters.size { @letter(depth) == Int(letters[depth]) }
+}
+
+spec fn is_plain(byte: u8) -> Bool { byte < 0x80 and byte is not 'A'..='Z' }
+
+// Whether this is the key of a phrase, which only has one.
+pub spec fn PackedKey.is_for(self, phrase: [u8]) -> Bool {
+  opaque
+
+  claim if result { @is_valid() }
+
+  phrase.utf8() is some(text) and @spells(key_of(text)) and self == Folded(text).key()
+}
+
+pub proof fn one_key(phrase: [u8], a: PackedKey, b: PackedKey) {
+  claim if a.is_for(phrase) and b.is_for(phrase) { a == b }
 }

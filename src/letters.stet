@@ -14,6 +14,11 @@ const table_letters: List<Char?> = List.filled_by(table_size, code => only_lette
 // Returns the letters of a text, in lower case and without accents. Spaces, digits and punctuation
 // count as letters too.
 pub fn letters_of(text: Str) -> List<Char> {
+  claim if text.bytes.is_ascii() {
+    result.size == text.size
+      and every at in 0..text.size { Int(result[at]) == text.bytes[at].lower_ascii() }
+  }
+
   if text.bytes.is_ascii() { return text.bytes.map(byte => Char(byte.lower_ascii())) }
 
   var letters = List<Char>(), at = 0
@@ -87,3 +92,14 @@ fn only_letter(code: Int) -> Char? {
 // Decomposing first makes both spellings of an accented letter agree. It also splits a Korean
 // syllable into its letters, so that one that's half typed is a prefix of the whole.
 fn folded(grapheme: Str) -> List<Char> { text_search.fold(unicode.nfd(grapheme)).char_list() }
+
+// A text's letters, for claims. ASCII is spelled out, since keys are made of it without a call.
+pub spec fn key_of(text: Str) -> [Char] {
+  opaque
+
+  if text.bytes.is_ascii() {
+    text.bytes.map(byte => Char(byte.lower_ascii()))
+  } else {
+    letters_of(text)
+  }
+}

@@ -8,7 +8,21 @@ import leb128
 import ./keys { PackedKey }
 
 // `unused` counts the bytes in the records of entries that were removed.
-pub type Phrases { bytes: List<u8> = [], unused: Size = 0 }
+pub type Phrases {
+  bytes: List<u8> = [],
+  unused: Size = 0,
+  records: ProofOnly<SpecMap<Int, Record>> = proof_only(SpecMap<Int, Record>()),
+}
+  claim every serial, record in @records { is_written(@bytes, serial, record) }
+  // The records fill the list, and don't overlap.
+  claim @bytes.size == 0 or @records.has(0)
+  claim every serial, record in @records {
+    0 <= serial < serial + record.size <= @bytes.size
+      and (serial + record.size == @bytes.size or @records.has(serial + record.size))
+  }
+  claim every serial, record in @records {
+    every other, _ in @records { other <= serial or serial + record.size <= other }
+  }
 
 data Record { phrase: [u8], key: PackedKey, size: Int }
 
@@ -16,23 +30,52 @@ pub fn Phrases.new() -> Phrases { Phrases {} }
 
 // Returns the new record's serial number.
 pub fn Phrases.add(edit self, phrase: [u8], key: PackedKey) -> Int {
-  serial = @bytes.size
-  if not key.is_wide and key.bytes == phrase {
-    leb128.put(edit @bytes, u64(2 * phrase.size))
-    @bytes.extend(phrase)
-  } else {
-    leb128.put(edit @bytes, u64(2 * phrase.size + 1))
-    leb128.put(edit @bytes, u64(2 * key.bytes.size + Int(key.is_wide)))
-    @bytes.extend(phrase)
-    @bytes.extend(key.bytes)
+  claim @has(result) and @phrase_at(result) == phrase and @key_at(result) == key
+  claim every serial: Int {
+    if (old self).has(serial) {
+      serial < result
+        and @has(serial)
+        and @phrase_at(serial) == (old self).phrase_at(serial)
+        and @key_at(serial) == (old self).key_at(serial)
+    }
   }
 
+  serial = @bytes.size
+  write(edit @bytes, phrase, key)
+  prove every other, record in @records { is_written(@bytes, other, record) } by {
+    stays_written(old @bytes, @bytes, other, record)
+  }
+
+  @records =
+    proof_only(@records.with_entry(serial, Record { phrase, key, size: @bytes.size - serial }))
   serial
 }
 
-pub fn Phrases.phrase(self, serial: Int) -> [u8] { @record(serial).phrase }
+inline fn write(edit bytes: List<u8>, phrase: [u8], key: PackedKey) {
+  claim bytes.size > old bytes.size and bytes == old bytes + encoded(phrase, key)
 
-pub inline fn Phrases.key(self, serial: Int) -> PackedKey { @record(serial).key }
+  if not key.is_wide and key.bytes == phrase {
+    leb128.put(edit bytes, u64(2 * phrase.size))
+    bytes.extend(phrase)
+  } else {
+    leb128.put(edit bytes, u64(2 * phrase.size + 1))
+    leb128.put(edit bytes, u64(2 * key.bytes.size + Int(key.is_wide)))
+    bytes.extend(phrase)
+    bytes.extend(key.bytes)
+  }
+}
+
+pub fn Phrases.phrase(self, serial: Int) -> [u8] {
+  claim if @has(serial) { result == @phrase_at(serial) }
+
+  @record(serial).phrase
+}
+
+pub inline fn Phrases.key(self, serial: Int) -> PackedKey {
+  claim if @has(serial) { result == @key_at(serial) }
+
+  @record(serial).key
+}
 
 // Visits the key of every record, even one that's unused.
 pub inline fn Phrases.each_key(self, visit: fn(PackedKey)) {
@@ -51,11 +94,17 @@ pub fn Phrases.prefetch(self, serial: Int) {
 }
 
 // Notes that a record is no longer needed.
-pub fn Phrases.forget(edit self, serial: Int) { @unused += @record(serial).size }
+pub fn Phrases.forget(edit self, serial: Int) {
+  claim @has_records_of(old self)
+
+  @unused += @record(serial).size
+}
 
 pub fn Phrases.is_mostly_unused(self) -> Bool { @unused > @bytes.size - @unused }
 
 inline fn Phrases.record(self, serial: Int) -> Record {
+  claim if @records.get(serial) is some(record) { result == record }
+
   var at = serial
   header = @number(edit at)
   key_header = if header % 2 == 1 { @number(edit at) } else { 0 }
@@ -67,6 +116,12 @@ inline fn Phrases.record(self, serial: Int) -> Record {
 }
 
 inline fn Phrases.number(self, edit at: Int) -> Size {
+  claim every number: u64 {
+    if has_number(@bytes, old at, number) {
+      result == number and at == old at + leb128.encoding(number).size
+    }
+  }
+
   first = @bytes[at]
   if first >= 0x80 {
     return Int(leb128.read(@bytes, edit at) else panic("a record is whole"))
@@ -74,4 +129,52 @@ inline fn Phrases.number(self, edit at: Int) -> Size {
 
   at += 1
   first
+}
+
+// The rest is only for claims.
+
+pub spec fn Phrases.has(self, serial: Int) -> Bool {
+  claim if result { 0 <= serial < Int.max_value() }
+
+  @records.has(serial)
+}
+
+pub spec fn Phrases.phrase_at(self, serial: Int) -> [u8] {
+  if @records.get(serial) is some(record) { record.phrase } else { [] }
+}
+
+pub spec fn Phrases.key_at(self, serial: Int) -> PackedKey {
+  if @records.get(serial) is some(record) {
+    record.key
+  } else {
+    PackedKey { bytes: [], is_wide: false }
+  }
+}
+
+pub spec fn Phrases.has_records_of(self, other: Phrases) -> Bool {
+  identical(@records, other.records)
+}
+
+spec fn encoded(phrase: [u8], key: PackedKey) -> [u8] {
+  if not key.is_wide and key.bytes == phrase { return leb128.encoding(2 * phrase.size) + phrase }
+  leb128.encoding(2 * phrase.size + 1)
+    + leb128.encoding(2 * key.bytes.size + Int(key.is_wide))
+    + phrase
+    + key.bytes
+}
+
+spec fn has_number(bytes: [u8], at: Int, number: Int) -> Bool {
+  number >= 0 and appears_at(bytes, leb128.encoding(number), at)
+}
+
+spec fn is_written(bytes: [u8], serial: Int, record: Record) -> Bool {
+  opaque
+
+  record.size == encoded(record.phrase, record.key).size
+    and appears_at(bytes, encoded(record.phrase, record.key), serial)
+}
+
+proof fn stays_written(bytes: [u8], longer: [u8], serial: Int, record: Record) {
+  require bytes.is_prefix_of(longer), is_written(bytes, serial, record)
+  claim is_written(longer, serial, record)
 }

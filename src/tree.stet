@@ -128,12 +128,15 @@ inline fn Tree.is_full(self, id: NodeId) -> Bool {
 
 // Puts an entry in a bucket that has room, and leaves the nodes' bests to the caller.
 inline fn Tree.store(edit self, id: NodeId, take entry: Entry<V>, marks: u64) {
-  edit node = @nodes.all[id]
-  if node.bucket == no_bucket { node.bucket = @buckets.open() }
-  if node.is_pile() { return @buckets.add_to_pile(node.bucket, entry) }
+  Node { bucket, bucket_letters, letter, .. } = @nodes.all[id]
+  opened = if bucket == no_bucket { @buckets.open() } else { bucket }
+  if letter == end_of_key {
+    @nodes.set_bucket(id, opened, bucket_letters)
+    return @buckets.add_to_pile(opened, entry)
+  }
 
-  node.bucket_letters |= letter_set(u8.wrap(marks))
-  @buckets.add(node.bucket, entry, marks)
+  @nodes.set_bucket(id, opened, bucket_letters | letter_set(u8.wrap(marks)))
+  @buckets.add(opened, entry, marks)
 }
 
 // Changes the weight of the entry with this phrase and value, and returns whether there is one.
@@ -187,16 +190,16 @@ simd fn Tree.move_down(edit self, home: Home) {
     id = child
     @nodes.split(id, min(size, shared_marks(label, @nodes.all[id].label)))
   } else {
-    id = @nodes.add_child(home.id, Node { label, letter, label_size: u8(size) })
+    id = @nodes.add_child(home.id, label, letter, u8(size))
   }
 
-  @nodes.all[id].bucket = @buckets.open()
+  @nodes.set_bucket(id, @buckets.open(), 0)
   @buckets.reserve(@nodes.all[id].bucket, lanes.count_ones())
   depth = home.depth + @nodes.all[id].label_size
   for lane in reverse 0..lane_count {
     if (lanes >> lane) & 1 == 0 { continue }
     entry = @buckets.remove(bucket, lane)
-    @nodes.all[id].best = @nodes.all[id].best.or_better(entry.standing)
+    @nodes.set_best(id, @nodes.all[id].best.or_better(entry.standing))
     marks = lane_marks(@phrases.key(entry.standing.serial), depth)
     @store(id, entry, marks)
   }
@@ -236,12 +239,13 @@ inline fn Tree.key_in_lane(self, id: NodeId, lane: Int) -> PackedKey {
 
 // Brings what's remembered about a node's bucket up to date, after entries have left it.
 fn Tree.refresh_bucket(edit self, id: NodeId) {
-  edit node = @nodes.all[id]
-  size = @buckets.all[node.bucket].entries.size
-  node.bucket_letters = 0
-  for mark in @buckets.marks[node.bucket][0][..size] { node.bucket_letters |= letter_set(mark) }
-  @buckets.refresh_best(node.bucket)
-  if size == 0 { _ = @buckets.close(replace(edit node.bucket, no_bucket)) }
+  bucket = @nodes.all[id].bucket
+  size = @buckets.all[bucket].entries.size
+  var letters: LetterSet = 0
+  for mark in @buckets.marks[bucket][0][..size] { letters |= letter_set(mark) }
+  @buckets.refresh_best(bucket)
+  if size == 0 { _ = @buckets.close(bucket) }
+  @nodes.set_bucket(id, if size == 0 { no_bucket } else { bucket }, letters)
 }
 
 // Works out the bests along a key again, from its home up, until one stays the same.
@@ -260,7 +264,7 @@ simd fn Tree.refresh_bests(edit self, key: PackedKey) {
     }
 
     if best == node.best { return }
-    @nodes.all[id].best = best
+    @nodes.set_best(id, best)
   }
 }
 

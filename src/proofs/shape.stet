@@ -1,0 +1,261 @@
+// The tree as proofs see it, without its layout in memory. None of this is compiled.
+//
+// A node's id changes when it's moved, so here it has a name, which doesn't. Names count up from
+// the root's, which is 0.
+import ../keys { Letter, PackedKey }
+
+// Both lists are indexed by name. A node's path is the letters that lead to it from the root.
+pub spec data Shape { paths: List<List<Letter>>, parents: List<Int> }
+
+pub spec fn Shape.size(self) -> Int { @paths.size }
+
+pub spec fn Shape.path(self, name: Int) -> [Letter] {
+  if 0 <= name < @paths.size { @paths[name] } else { [] }
+}
+
+pub spec fn Shape.parent(self, name: Int) -> Int {
+  if 0 <= name < @parents.size { @parents[name] } else { 0 }
+}
+
+pub spec fn Shape.depth(self, name: Int) -> Int { @path(name).size }
+
+pub spec fn Shape.letter(self, name: Int, depth: Int) -> Letter {
+  if 0 <= depth < @depth(name) { @path(name)[depth] } else { 0 }
+}
+
+pub spec fn Shape.first_letter(self, name: Int) -> Letter { @letter(name, @depth(@parent(name))) }
+
+pub spec fn Shape.is_child(self, name: Int, parent: Int) -> Bool {
+  0 < name < @size() and @parent(name) == parent
+}
+
+pub spec fn starts(path: [Letter], key: PackedKey) -> Bool {
+  opaque
+
+  every depth in 0..path.size { path[depth] == key.letter(depth) }
+}
+
+pub spec fn extends(longer: [Letter], path: [Letter]) -> Bool {
+  opaque
+
+  claim if result { path.size < longer.size }
+
+  path.size < longer.size and every depth in 0..path.size { path[depth] == longer[depth] }
+}
+
+// Whether a key starts with a node's path.
+pub spec fn Shape.leads_to(self, name: Int, key: PackedKey) -> Bool {
+  0 <= name < @size() and starts(@path(name), key)
+}
+
+// Each path goes on from its parent's, and no two of those go on with the same letter.
+pub spec fn Shape.is_valid(self) -> Bool {
+  opaque
+
+  claim if result { 0 < @size() == @parents.size and @depth(0) == 0 }
+
+  0 < @size() == @parents.size
+    and @depth(0) == 0
+    and (every name in 1..@size() {
+      0 <= @parent(name) < @size() and extends(@path(name), @path(@parent(name)))
+    })
+    and every a in 1..@size() {
+      every b in 1..@size() {
+        a == b or @parent(a) != @parent(b) or @first_letter(a) != @first_letter(b)
+      }
+    }
+}
+
+// Whether a node is the deepest that leads to a key.
+pub spec fn Shape.is_home(self, name: Int, key: PackedKey) -> Bool {
+  opaque
+
+  claim if result { @leads_to(name, key) }
+
+  @leads_to(name, key)
+    and every child in 1..@size() { @parent(child) != name or not @leads_to(child, key) }
+}
+
+pub spec fn Shape.with_leaf(self, parent: Int, path: [Letter]) -> Shape {
+  Shape { paths: @paths + [path], parents: @parents + [parent] }
+}
+
+// Puts a new node above one, at this depth on its path.
+pub spec fn Shape.with_fork(self, name: Int, depth: Int) -> Shape {
+  if not (0 <= name < @parents.size and 0 <= depth <= @depth(name)) { return self }
+  Shape {
+    paths: @paths + [@path(name)[..depth]],
+    parents: @parents.with_item_at(name, @size()) + [@parent(name)],
+  }
+}
+
+// Whether this is an earlier shape with one more child of `parent`, which may be above an old one.
+pub spec fn Shape.grew_from(self, earlier: Shape, parent: Int) -> Bool {
+  added = earlier.size()
+  @size() == added + 1
+    and 0 <= parent < added
+    and @parent(added) == parent
+    and (every name in 0..added { @path(name) == earlier.path(name) })
+    and every name in 1..added {
+      @parent(name) == earlier.parent(name)
+        or (@parent(name) == added and earlier.parent(name) == parent)
+    }
+}
+
+pub proof fn leaf_is_valid(shape: Shape, parent: Int, path: [Letter]) {
+  require shape.is_valid(), 0 <= parent < shape.size(), extends(path, shape.path(parent))
+  require every name in 1..shape.size() {
+    shape.parent(name) != parent or shape.first_letter(name) != path[shape.depth(parent)]
+  }
+
+  claim shape.with_leaf(parent, path).is_valid()
+  claim shape.with_leaf(parent, path).grew_from(shape, parent)
+
+  grown = shape.with_leaf(parent, path)
+  unfold shape.is_valid()
+  prove every name in 0..shape.size() {
+    grown.path(name) == shape.path(name) and grown.parent(name) == shape.parent(name)
+  }
+
+  prove every name in 1..shape.size() { grown.first_letter(name) == shape.first_letter(name) }
+  prove grown.first_letter(shape.size()) == path[shape.depth(parent)]
+  unfold grown.is_valid()
+}
+
+pub proof fn fork_is_valid(shape: Shape, name: Int, depth: Int) {
+  require shape.is_valid(),
+    0 < name < shape.size(),
+    shape.depth(shape.parent(name)) < depth < shape.depth(name)
+  claim shape.with_fork(name, depth).is_valid()
+  claim shape.with_fork(name, depth).grew_from(shape, shape.parent(name))
+
+  grown = shape.with_fork(name, depth)
+  unfold shape.is_valid()
+  prove every other in 0..shape.size() {
+    grown.path(other) == shape.path(other)
+      and (other == name or grown.parent(other) == shape.parent(other))
+  }
+
+  prove grown.parent(name) == shape.size() and grown.parent(shape.size()) == shape.parent(name)
+  prove every other in 1..shape.size() {
+    other == name or grown.first_letter(other) == shape.first_letter(other)
+  }
+
+  prove grown.first_letter(shape.size()) == shape.first_letter(name)
+  prove extends(shape.path(name), grown.path(shape.size()))
+  prove extends(grown.path(shape.size()), shape.path(shape.parent(name))) by {
+    unfold extends(shape.path(name), shape.path(shape.parent(name)))
+  }
+
+  unfold grown.is_valid()
+}
+
+pub proof fn parent_leads(shape: Shape, name: Int, key: PackedKey) {
+  require shape.is_valid(), shape.leads_to(name, key), name != 0
+  claim shape.leads_to(shape.parent(name), key)
+    and shape.depth(shape.parent(name)) < shape.depth(name)
+  claim shape.first_letter(name) == key.letter(shape.depth(shape.parent(name)))
+
+  unfold shape.is_valid()
+  unfold extends(shape.path(name), shape.path(shape.parent(name)))
+  unfold starts(shape.path(name), key)
+}
+
+// No node on the way to a key is deeper than another one's parent, without being as deep as that
+// one.
+pub proof fn one_way(shape: Shape, a: Int, b: Int, key: PackedKey) {
+  require shape.is_valid(), shape.leads_to(a, key), shape.leads_to(b, key)
+  decreases shape.depth(a) + shape.depth(b)
+  claim if shape.depth(a) <= shape.depth(b) {
+    a == b or (b != 0 and shape.depth(a) <= shape.depth(shape.parent(b)))
+  }
+
+  claim if shape.depth(a) == shape.depth(b) { a == b }
+
+  if a != 0 { parent_leads(shape, a, key) }
+  if b != 0 { parent_leads(shape, b, key) }
+  if a != 0 and b != 0 {
+    one_way(shape, shape.parent(a), b, key)
+    one_way(shape, shape.parent(b), a, key)
+    one_way(shape, shape.parent(a), shape.parent(b), key)
+    prove if shape.parent(a) == shape.parent(b) { a == b } by { unfold shape.is_valid() }
+  }
+}
+
+// Returns the child of `name` that's on the way to a deeper node.
+pub spec fn Shape.toward(self, name: Int, deeper: Int, key: PackedKey) -> Int {
+  opaque
+
+  require @is_valid(), @leads_to(name, key), @leads_to(deeper, key), @depth(name) < @depth(deeper)
+  decreases @depth(deeper)
+  claim @is_child(result, name) and @leads_to(result, key) and @depth(result) <= @depth(deeper)
+
+  proof parent_leads(self, deeper, key)
+  proof one_way(self, name, deeper, key)
+  proof one_way(self, name, @parent(deeper), key)
+
+  if @parent(deeper) == name { deeper } else { @toward(name, @parent(deeper), key) }
+}
+
+pub proof fn home_is_deepest(shape: Shape, home: Int, name: Int, key: PackedKey) {
+  require shape.is_valid()
+  claim if shape.is_home(home, key) and shape.leads_to(name, key) {
+    name == home or shape.depth(name) < shape.depth(home)
+  }
+
+  if shape.is_home(home, key) and shape.leads_to(name, key) {
+    one_way(shape, home, name, key)
+    unfold shape.is_home(home, key)
+    if shape.depth(home) < shape.depth(name) {
+      prove shape.is_child(shape.toward(home, name, key), home)
+    }
+  }
+}
+
+pub proof fn one_home(shape: Shape, a: Int, b: Int, key: PackedKey) {
+  require shape.is_valid()
+  claim if shape.is_home(a, key) and shape.is_home(b, key) { a == b }
+
+  home_is_deepest(shape, a, b, key)
+  home_is_deepest(shape, b, a, key)
+}
+
+// A new node only becomes the home of keys that it leads to, and whose home was its parent.
+pub proof fn home_after_growth(
+  shape: Shape,
+  earlier: Shape,
+  parent: Int,
+  home: Int,
+  key: PackedKey,
+) {
+  require earlier.is_valid(), shape.grew_from(earlier, parent), earlier.is_home(home, key)
+  claim shape.leads_to(home, key)
+  claim if home == parent and shape.leads_to(earlier.size(), key) {
+    shape.is_home(earlier.size(), key)
+  } else {
+    shape.is_home(home, key)
+  }
+
+  unfold earlier.is_valid()
+  unfold earlier.is_home(home, key)
+  unfold shape.is_home(home, key)
+  unfold shape.is_home(earlier.size(), key)
+}
+
+// Says where each other node on the way to a key is, compared with this one.
+pub proof fn whole_way(shape: Shape, name: Int, key: PackedKey) {
+  require shape.is_valid(), shape.leads_to(name, key)
+  claim every other in 0..shape.size() {
+    if shape.leads_to(other, key) and other != name {
+      if shape.depth(other) > shape.depth(name) {
+        not shape.is_home(name, key)
+      } else {
+        name != 0 and shape.depth(other) <= shape.depth(shape.parent(name)) < shape.depth(name)
+      }
+    }
+  } by {
+    one_way(shape, other, name, key)
+    home_is_deepest(shape, name, other, key)
+    if name != 0 { parent_leads(shape, name, key) }
+  }
+}
