@@ -107,10 +107,13 @@ simd fn Tree.grow_tables(edit self) {
   room = 2 * @hints.room()
   (@hints, @seen) = (Hints.new(0), Seen.new(0))  // So that the old and new aren't both in memory.
   var hints = Hints.new(room), seen = Seen.new(room)
-  @phrases.each_key(key => {
+  var serial = 0
+  while serial < @phrases.end() {
+    (key, next) = @phrases.key_and_next(serial)
     hints.add(key)
     seen.add(key)
-  })
+    serial = next
+  }
 
   (@hints, @seen) = (hints, seen)
 }

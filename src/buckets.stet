@@ -2,7 +2,10 @@
 //
 // Each entry has a lane in a small table of marks, which has a row for each of the next few letters
 // of its key. One vector instruction can therefore compare a letter with all of the entries.
-import ./lanes { Lanes, first_lanes, lane_count, lanes_where }
+part proofs/ledger
+
+import ./keys { byte_of }
+import ./lanes { Lanes, first_lanes, has_lane, in_both, lane_count, lanes_where }
 import ./ranking { Standing, no_standing }
 
 // The phrase and key are in `Phrases`, under the standing's serial number.
@@ -31,47 +34,131 @@ pub inline fn Bucket.prefetch(self) {
 }
 
 // Both lists are indexed by BucketId. The marks are apart so that a search reads nothing else.
+// The other fields are for proofs, and proofs/ledger.stet says what they mean.
 pub type Buckets<V: Owned> {
   pub readonly all: List<Bucket<V>>,
   pub readonly marks: List<Marks>,
   free: List<BucketId> = [],
+  pub readonly owners: ProofOnly<SpecMap<Int, Owner>> =
+    proof_only(SpecMap<Int, Owner>().with_entry(waiting, Owner { name: 0, is_pile: false })),
+  pub readonly spots: ProofOnly<SpecMap<Int, Spot<V>>>,
+  pub readonly is_settling: ProofOnly<Bool> = proof_only(false),
 }
 
 const blank_marks: Marks = [[0; lane_count]; marked_letters + 1]
 
 pub fn Buckets.new() -> Buckets<V> {
-  Buckets { all: [Bucket {}, Bucket {}], marks: [blank_marks, blank_marks] }
+  claim result.is_valid() and not result.is_settling and result.count(waiting) == 0
+  claim every serial: Int { not result.spots.has(serial) }
+  claim every id: Int { result.owners.has(id) == (id == waiting) }
+
+  Buckets {
+    all: [Bucket {}, Bucket {}],
+    marks: [blank_marks, blank_marks],
+    spots: proof_only(SpecMap<Int, Spot<V>>()),
+  }
 }
 
 // Returns the id of an empty bucket.
-pub fn Buckets.open(edit self) -> BucketId {
-  if @free.pop() is some(id) { return id }
-  @all.push(Bucket {})
-  @marks.push(blank_marks)
-  u32(@all.size - 1)
+pub fn Buckets.open(edit self, owner: ProofOnly<Owner>) -> BucketId {
+  claim identical(@spots, old @spots) and @is_settling == old @is_settling
+  claim identical(@owners, (old @owners).with_entry(result, owner))
+  claim if (old self).is_valid() {
+    @is_valid()
+      and result > waiting
+      and not (old @owners).has(result)
+      and @count(result) == 0
+      and @keeps_others(old self, result)
+  }
+
+  id = @free.pop() else {
+    @all.push(Bucket {})
+    @marks.push(blank_marks)
+    u32(@all.size - 1)
+  }
+
+  @owners = proof_only(@owners.with_entry(id, owner))
+  proof if (old self).is_valid() {
+    unfold (old self).is_valid()
+    contents(old self, id)
+    prove every other: Int { @is_right(other) } by { stays_right(self, old self, other) }
+    unfold @is_valid()
+  }
+
+  id
 }
 
-// Gives up a bucket, and returns its entries.
-pub fn Buckets.close(edit self, id: BucketId) -> List<Entry<V>> {
+// Gives up an empty bucket.
+pub fn Buckets.close(edit self, id: BucketId) {
+  claim identical(@spots, old @spots) and @is_settling == old @is_settling
+  claim identical(@owners, (old @owners).without(id)) and @keeps_others(old self, id)
+  claim if (old self).is_open(id) and id != waiting and (old self).count(id) == 0 { @is_valid() }
+
   @free.push(id)
-  @all[id].best = no_standing
-  @all[id].entries.take()
+  @all[id] = Bucket {}
+  @owners = proof_only(@owners.without(id))
+  proof if (old self).is_valid() and (old self).count(id) == 0 {
+    unfold (old self).is_valid()
+    prove every other: Int { @is_right(other) } by { stays_right(self, old self, other) }
+    unfold @is_valid()
+  }
+}
+
+// Returns all the entries, in no order.
+pub fn Buckets.into_entries(take self) -> List<Entry<V>> {
+  claim if @is_valid() { @is_listed(result, @all.size) }
+
+  spec whole = self
+  var all = take @all, entries = List<Entry<V>>()
+  for id in 0..all.size {
+    invariant all.size == whole.all.size
+      and every later in id..all.size { identical(all[later], whole.all[later]) }
+    invariant if whole.is_valid() { whole.is_listed(entries, id) }
+
+    proof if whole.is_valid() { one_more_is_listed(whole, entries, id) }
+    entries.append(all[id].entries.take())
+  }
+
+  entries
 }
 
 // Returns the lanes that have entries.
-pub fn Buckets.used_lanes(self, id: BucketId) -> Lanes { first_lanes(@all[id].entries.size) }
+pub fn Buckets.used_lanes(self, id: BucketId) -> Lanes {
+  claim every lane in 0..lane_count { has_lane(result, lane) == (lane < @count(id)) }
+
+  first_lanes(@all[id].entries.size)
+}
 
 // Returns the lanes with a mark in a row. Those that aren't used may be among them.
 pub inline fn Buckets.lanes_with(self, id: BucketId, row: Int, mark: u8) -> Lanes {
+  claim every lane in 0..lane_count { has_lane(result, lane) == (@mark(id, row, lane) == mark) }
+
   marks = @marks[id][row]
   lanes_where(lane => marks[lane] == mark)
 }
 
 // Returns the lanes that have all of these marks, one in each byte.
 pub inline fn Buckets.lanes_like(self, id: BucketId, marks: u64) -> Lanes {
+  claim every lane in 0..lane_count {
+    if lane < @count(id) and @has_marks(id, lane, marks) { has_lane(result, lane) }
+  }
+
   var lanes = @used_lanes(id)
-  for row in 0..=marked_letters { lanes &= @lanes_with(id, row, u8.wrap(marks >> (8 * row))) }
+  for row in 0..marked_letters + 1 {
+    invariant every lane in 0..lane_count {
+      if lane < @count(id) and @has_marks(id, lane, marks) { has_lane(lanes, lane) }
+    }
+
+    lanes = in_both(lanes, @lanes_with(id, row, mark_in(marks, row)))
+  }
+
   lanes
+}
+
+inline fn mark_in(marks: u64, row: Int) -> u8 {
+  claim result == byte_of(marks, row)
+
+  u8.wrap(marks >> (8 * row))
 }
 
 // A bucket gets room for this many entries at a time. Doubling would leave more of it unused.
@@ -79,61 +166,172 @@ const growth = 8
 
 // Makes room for entries that are about to be added.
 pub fn Buckets.reserve(edit self, id: BucketId, count: Size) {
+  claim identical(self, old self)
+
   @all[id].entries.reserve_exact(count.round_up(growth))
 }
 
 pub inline fn Buckets.add(edit self, id: BucketId, take entry: Entry<V>, marks: u64) {
+  claim @has_added(old self, Spot { entry, bucket: id, marks })
+  claim if (old self).has_lanes(id) and not (old @spots).has(entry.standing.serial) { @is_valid() }
+
+  spec spot = Spot { entry, bucket: id, marks }
   edit bucket = @all[id]
-  edit rows = @marks[id]
-  for row in 0..=marked_letters { rows[row][bucket.entries.size] = u8.wrap(marks >> (8 * row)) }
+  write_marks(edit @marks[id], bucket.entries.size, marks)
   bucket.best = bucket.best.or_better(entry.standing)
   if bucket.entries.size % growth == 0 { bucket.entries.reserve_exact(growth) }
   bucket.entries.push(entry)
+  @spots = proof_only(@spots.with_entry(spot.serial(), spot))
+  proof if (old self).has_lanes(id) and not (old @spots).has(spot.serial()) {
+    contents(old self, id)
+    pushed_is_accounted((old self).entries(id), old @spots, spot)
+    one_changed(self, old self, id)
+  }
+}
+
+inline fn write_marks(edit rows: Marks, lane: Int, marks: u64) {
+  claim 0 <= lane < lane_count
+  claim every row in 0..=marked_letters {
+    every at in 0..lane_count {
+      rows[row][at] == if at == lane { byte_of(marks, row) } else { (old rows)[row][at] }
+    }
+  }
+
+  for row in 0..marked_letters + 1 { rows[row][lane] = mark_in(marks, row) }
+}
+
+inline fn copy_marks(edit rows: Marks, source: Int, lane: Int) {
+  require 0 <= source < lane_count
+  claim every row in 0..=marked_letters {
+    every at in 0..lane_count {
+      rows[row][at] == (old rows)[row][if at == lane { source } else { at }]
+    }
+  }
+
+  for edit row in rows { row[lane] = row[source] }
 }
 
 // Moves the last entry into the lane. The caller then has to call `refresh_best`.
 pub fn Buckets.remove(edit self, id: BucketId, lane: Int) -> Entry<V> {
-  last = @all[id].entries.size - 1
-  for edit row in @marks[id] { row[lane] = row[last] }
-  @all[id].entries.swap_remove(lane)
+  claim @has_removed(old self, id, lane, result) and @fills_gap(old self, id, lane)
+  claim @is_settling == old @is_settling
+  claim if (old self).has_lanes(id) and id != waiting { @is_valid() }
+
+  copy_marks(edit @marks[id], @all[id].entries.size - 1, lane)
+  entry = @all[id].entries.swap_remove(lane)
+  @spots = proof_only(@spots.without(entry.standing.serial))
+  proof if (old self).has_lanes(id) and id != waiting {
+    contents(old self, id)
+    rest_is_accounted(@entries(id), (old self).entries(id), old @spots, id, lane)
+    one_changed(self, old self, id)
+  }
+
+  entry
 }
 
 // Removes an entry from the waiting bucket and leaves its marks wrong, so the others have to
 // follow.
 pub inline fn Buckets.leave_waiting(edit self, lane: Int) -> Entry<V> {
-  @all[waiting].entries.swap_remove(lane)
+  claim @has_removed(old self, waiting, lane, result) and @fills_gap(old self, waiting, lane)
+  claim if (old self).is_valid() { @is_valid() }
+
+  entry = @all[waiting].entries.swap_remove(lane)
+  @spots = proof_only(@spots.without(entry.standing.serial))
+  @is_settling = proof_only(@count(waiting) > 0)
+  proof if (old self).is_valid() {
+    contents(old self, waiting)
+    rest_is_accounted(@entries(waiting), (old self).entries(waiting), old @spots, waiting, lane)
+    one_changed(self, old self, waiting)
+  }
+
+  entry
 }
 
 pub fn Buckets.set_weight(edit self, id: BucketId, lane: Int, weight: Int) {
+  claim if (old self).has_lanes(id) {
+    @has_new_weight(old self, (old self).serial(id, lane), weight)
+  }
+
   edit bucket = @all[id]
   was_best = bucket.entries[lane].standing == bucket.best
   bucket.entries[lane].standing.weight = weight
   bucket.best = bucket.best.or_better(bucket.entries[lane].standing)
+  @spots = proof_only(reweighed(@spots, @serial(id, lane), weight))
+  proof if (old self).has_lanes(id) {
+    contents(old self, id)
+    prove every at in 0..@count(id) { @serial(id, at) == (old self).serial(id, at) }
+    one_changed(self, old self, id)
+  }
+
   if was_best { @refresh_best(id) }
 }
 
 pub fn Buckets.refresh_best(edit self, id: BucketId) {
+  claim identical(@spots, old @spots)
+    and identical(@owners, old @owners)
+    and @is_settling == old @is_settling
+  claim @keeps_others(old self, -1)
+  claim if (old self).is_valid() { @is_valid() }
+
+  @all[id].best = best_of(@all[id].entries)
+  proof if (old self).is_valid() {
+    contents(old self, id)
+    one_changed(self, old self, id)
+  }
+}
+
+inline fn best_of<V: Owned>(entries: [Entry<V>]) -> Standing {
+  claim every entry in entries { not entry.standing.beats(result) }
+
   var best = no_standing
-  for entry in @all[id].entries { best = best.or_better(entry.standing) }
-  @all[id].best = best
+  for entry in entries { best = best.or_better(entry.standing) }
+  best
 }
 
 // A pile is a bucket whose entries all have the same key, so that nothing could ever divide them.
 // It can be of any size, has no marks, and keeps the best first.
 pub fn Buckets.add_to_pile(edit self, id: BucketId, take entry: Entry<V>) {
+  claim @has_added(old self, Spot { entry, bucket: id, marks: 0 })
+  claim if (old self).has_pile(id) and not (old @spots).has(entry.standing.serial) { @is_valid() }
+
+  spec spot = Spot { entry, bucket: id, marks: 0 }
   edit pile = @all[id]
   pile.best = pile.best.or_better(entry.standing)
-  pile.entries.insert(
-    pile.entries.partition_point(other => other.standing.beats(entry.standing)),
-    entry,
-  )
+  at = pile.entries.partition_point(other => other.standing.beats(entry.standing))
+  pile.entries.insert(at, entry)
+  @spots = proof_only(@spots.with_entry(spot.serial(), spot))
+  proof if (old self).has_pile(id) and not (old @spots).has(spot.serial()) {
+    contents(old self, id)
+    inserted_is_accounted(@entries(id), (old self).entries(id), old @spots, spot, at)
+    inserted_is_in_order(@entries(id), (old self).entries(id), spot.entry, at)
+    one_changed(self, old self, id)
+  }
 }
 
 pub fn Buckets.remove_from_pile(edit self, id: BucketId, at: Int) -> Entry<V> {
+  claim @has_removed(old self, id, at, result) and @is_settling == old @is_settling
+  claim if (old self).has_pile(id) { @is_valid() }
+
   edit pile = @all[id]
   entry = pile.entries.remove(at)
   pile.best = pile.entries.first()?.standing else no_standing
+  @spots = proof_only(@spots.without(entry.standing.serial))
+  proof if (old self).has_pile(id) {
+    contents(old self, id)
+    others_are_accounted(@entries(id), (old self).entries(id), old @spots, id, at)
+    one_changed(self, old self, id)
+  }
+
   entry
+}
+
+pub fn Buckets.set_weight_in_pile(edit self, id: BucketId, at: Int, weight: Int) {
+  claim if (old self).has_pile(id) { @has_new_weight(old self, (old self).serial(id, at), weight) }
+
+  proof if @is_valid() { contents(self, id) }
+  var entry = @remove_from_pile(id, at)
+  entry.standing.weight = weight
+  @add_to_pile(id, entry)
 }
 
 // Whether the buckets that aren't `open` are empty, and all but bucket 0 are free to be used again.

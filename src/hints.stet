@@ -7,13 +7,17 @@
 //
 // A hint may have too many letters, since slots are shared and nothing is removed, but never too
 // few.
-import ./keys { PackedKey, mark_of }
+part proofs/stretches
+
+import ./keys { PackedKey, byte_of, mark_of }
 
 pub const head_size = 4
 
 // A stretch follows the head. The long one says more, but it needs more to have been typed.
 const short_stretch = 4
 const long_stretch = 8
+
+type StretchSize = Int where it == short_stretch or it == long_stretch
 
 // The letters that may be in a head. Each place has 16 bits, which are chosen by the low bits of a
 // letter's mark.
@@ -37,33 +41,91 @@ pub fn Hints.new(key_count: Size) -> Hints {
 pub fn Hints.room(self) -> Size { keys_per_slot * @slots.size }
 
 pub inline fn Hints.add(edit self, key: PackedKey) {
+  claim if key.is_valid() { @covers(key) }
+  claim every other: PackedKey {
+    if (old self).covers(other) { @covers(other) }
+  }
+
   @added += 1
   if key.size() < head_size + short_stretch { return }
 
-  head = key.marks_at(0)
+  (hint, stretch) = (hint_for(key), key.marks_at(head_size))
+  note(edit @slots, stretch, short_stretch, hint)
+  if key.size() >= head_size + long_stretch { note(edit @slots, stretch, long_stretch, hint) }
+}
+
+inline fn hint_for(key: PackedKey) -> Hint {
+  claim if key.is_valid() { allows_head(result, key) }
+
+  hint_for_marks(key.marks_at(0))
+}
+
+inline fn hint_for_marks(head: u64) -> Hint {
+  claim every place in 0..head_size { allows_at(result, place, byte_of(head, place)) }
+
   var hint: Hint = 0
   for place in 0..head_size {
     hint |= u64(1) << (16 * place + Int((head >> (8 * place)) & 15))
   }
 
-  stretch = key.marks_at(head_size)
-  @slots[@slot_of(stretch, short_stretch)] |= hint
-  if key.size() >= head_size + long_stretch { @slots[@slot_of(stretch, long_stretch)] |= hint }
+  hint
+}
+
+inline fn note(edit slots: List<Hint>, stretch: u64, size: StretchSize, hint: Hint) {
+  claim every key: PackedKey {
+    if has_stretch(key, stretch, size) and allows_head(hint, key) { is_noted(slots, key, size) }
+  } by {
+    noted_once(slots, key, stretch, size)
+  }
+
+  claim every key: PackedKey, other: StretchSize {
+    if is_noted(old slots, key, other) { is_noted(slots, key, other) }
+  } by {
+    unfold is_noted(old slots, key, other)
+    unfold is_noted(slots, key, other)
+  }
+
+  at = slot_of(stretch, size, slots.size)
+  prove at == slot(stretch, size, slots.size)
+  slots[at] |= hint
+  proof combining((old slots)[at], hint)
 }
 
 // Starts loading the slots of a key that will be added soon.
 pub inline fn Hints.prefetch(self, key: PackedKey) {
   stretch = key.marks_at(head_size)
-  @slots.prefetch(@slot_of(stretch, short_stretch))
-  @slots.prefetch(@slot_of(stretch, long_stretch))
+  @slots.prefetch(slot_of(stretch, short_stretch, @slots.size))
+  @slots.prefetch(slot_of(stretch, long_stretch, @slots.size))
 }
 
 // Returns a hint about the keys that have these marks right after their heads.
 pub inline fn Hints.before(self, marks: [u8]) -> Hint {
+  claim every key: PackedKey {
+    if @covers(key) and follows_head(key, marks) { allows_head(result, key) }
+  }
+
+  proof combining(0, 0)
   if marks.size < short_stretch { return u64.max_value() }
   stretch = marks.first_items(8).load_le64_padded()
-  short = @slots[@slot_of(stretch, short_stretch)]
-  if marks.size < long_stretch { short } else { short & @slots[@slot_of(stretch, long_stretch)] }
+  prove every at in 0..min(marks.size, 8) { byte_of(stretch, at) == marks[at] }
+  short = look_up(@slots, stretch, short_stretch)
+  if marks.size < long_stretch { return short }
+
+  long = look_up(@slots, stretch, long_stretch)
+  proof combining(short, long)
+  short & long
+}
+
+inline fn look_up(slots: [Hint], stretch: u64, size: StretchSize) -> Hint {
+  claim every key: PackedKey {
+    if is_noted(slots, key, size) and has_stretch(key, stretch, size) { allows_head(result, key) }
+  } by {
+    unfold is_noted(slots, key, size)
+  }
+
+  at = slot_of(stretch, size, slots.size)
+  prove at == slot(stretch, size, slots.size)
+  slots[at]
 }
 
 // Whether a key's head is allowed, however much of its stretch is looked up. This is for claims.
@@ -79,7 +141,10 @@ pub fn Hints.has(self, key: PackedKey) -> Bool {
   true
 }
 
-inline fn Hints.slot_of(self, marks: u64, size: Int) -> Int {
-  stretch = marks & (u64.max_value() >> (64 - 8 * size))
-  Int((stretch *% 0x9e37_79b9_7f4a_7c15).mul_high(u64(@slots.size)))
+inline fn slot_of(marks: u64, size: StretchSize, slot_count: Size) -> Int {
+  Int((first_marks(marks, size) *% 0x9e37_79b9_7f4a_7c15).mul_high(u64(slot_count)))
+}
+
+inline fn first_marks(marks: u64, size: StretchSize) -> u64 {
+  marks & (u64.max_value() >> (64 - 8 * size))
 }

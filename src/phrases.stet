@@ -77,14 +77,27 @@ pub inline fn Phrases.key(self, serial: Int) -> PackedKey {
   @record(serial).key
 }
 
-// Visits the key of every record, even one that's unused.
-pub inline fn Phrases.each_key(self, visit: fn(PackedKey)) {
-  var serial = 0
-  while serial < @bytes.size {
-    record = @record(serial)
-    visit(record.key)
-    serial += record.size
+// Returns a record's key, and where the next record starts, even if that's unused.
+pub inline fn Phrases.key_and_next(self, serial: Int) -> (PackedKey, Int) {
+  claim result.1 > serial
+  claim if @has(serial) {
+    result.0 == @key_at(serial)
+      and (result.1 == @end() or @has(result.1))
+      and every other: Int { not (@has(other) and serial < other < result.1) }
   }
+
+  record = @record(serial)
+  (record.key, serial + record.size)
+}
+
+// The records' serial numbers start at 0, and are all below this.
+pub fn Phrases.end(self) -> Size {
+  claim result == 0 or @has(0)
+  claim every serial: Int {
+    if @has(serial) { serial < result }
+  }
+
+  @bytes.size
 }
 
 // Starts loading a record that will be read soon. Most are shorter than 32 bytes.

@@ -12,20 +12,48 @@ pub fn Seen.new(key_count: Size) -> Seen {
 }
 
 pub inline fn Seen.add(edit self, key: PackedKey) {
-  (at, bits) = @bits_for(key)
-  @words[at] |= bits
+  claim @has(key)
+  claim every other: PackedKey {
+    if (old self).has(other) { @has(other) }
+  } by {
+    unfold @has(other)
+    unfold (old self).has(other)
+  }
+
+  (at, bits) = bits_for(key, @words.size)
+  @words[at] = with_bits(@words[at], bits)
 }
 
 // This is true of every key that was added, and of a few others.
 pub inline fn Seen.may_have(self, key: PackedKey) -> Bool {
-  (at, bits) = @bits_for(key)
-  @words[at] & bits == bits
+  claim result == @has(key)
+
+  (at, bits) = bits_for(key, @words.size)
+  has_bits(@words[at], bits)
 }
 
 // Returns a key's word, and its four bits in that.
-inline fn Seen.bits_for(self, key: PackedKey) -> (Int, u64) {
+inline fn bits_for(key: PackedKey, word_count: Size) -> (Int, u64) {
   hash = key.hash()
   var bits: u64 = 0
   for part in 0..4 { bits |= u64(1) << Int((hash >> (6 * part)) & 63) }
-  (Int(hash.mul_high(u64(@words.size))), bits)
+  (Int(hash.mul_high(u64(word_count))), bits)
+}
+
+inline fn has_bits(word: u64, bits: u64) -> Bool { word & bits == bits }
+
+inline fn with_bits(word: u64, bits: u64) -> u64 {
+  claim has_bits(result, bits)
+  claim every others: u64 {
+    if has_bits(word, others) { has_bits(result, others) }
+  }
+
+  word | bits
+}
+
+pub spec fn Seen.has(self, key: PackedKey) -> Bool {
+  opaque
+
+  (at, bits) = bits_for(key, @words.size)
+  0 <= at < @words.size and has_bits(@words[at], bits)
 }

@@ -5,7 +5,7 @@
 // entries.
 part arrivals, tree_rules
 
-import ./buckets { BucketId, Buckets, Entry, marked_letters, no_bucket, waiting }
+import ./buckets { BucketId, Buckets, Entry, Owner, marked_letters, no_bucket, waiting }
 import ./hints { Hints }
 import ./keys { Folded, Letter, PackedKey, end_of_key, mark_of }
 import ./lanes { Lanes, lane_count }
@@ -129,7 +129,7 @@ inline fn Tree.is_full(self, id: NodeId) -> Bool {
 // Puts an entry in a bucket that has room, and leaves the nodes' bests to the caller.
 inline fn Tree.store(edit self, id: NodeId, take entry: Entry<V>, marks: u64) {
   Node { bucket, bucket_letters, letter, .. } = @nodes.all[id]
-  opened = if bucket == no_bucket { @buckets.open() } else { bucket }
+  opened = if bucket == no_bucket { @buckets.open(proof_only(@owner(id))) } else { bucket }
   if letter == end_of_key {
     @nodes.set_bucket(id, opened, bucket_letters)
     return @buckets.add_to_pile(opened, entry)
@@ -193,7 +193,7 @@ simd fn Tree.move_down(edit self, home: Home) {
     id = @nodes.add_child(home.id, label, letter, u8(size))
   }
 
-  @nodes.set_bucket(id, @buckets.open(), 0)
+  @nodes.set_bucket(id, @buckets.open(proof_only(@owner(id))), 0)
   @buckets.reserve(@nodes.all[id].bucket, lanes.count_ones())
   depth = home.depth + @nodes.all[id].label_size
   for lane in reverse 0..lane_count {
@@ -244,7 +244,7 @@ fn Tree.refresh_bucket(edit self, id: NodeId) {
   var letters: LetterSet = 0
   for mark in @buckets.marks[bucket][0][..size] { letters |= letter_set(mark) }
   @buckets.refresh_best(bucket)
-  if size == 0 { _ = @buckets.close(bucket) }
+  if size == 0 { @buckets.close(bucket) }
   @nodes.set_bucket(id, if size == 0 { no_bucket } else { bucket }, letters)
 }
 
@@ -271,13 +271,17 @@ simd fn Tree.refresh_bests(edit self, key: PackedKey) {
 // Stores the entries again, oldest first. That's how the room of removed ones is given back, and
 // the nodes that they left empty.
 fn Tree.rebuild(edit self) {
-  var before = replace(edit self, Tree.new()), entries = List<Entry<V>>()
-  for id in 0..before.buckets.all.size { entries.append(before.buckets.close(u32(id))) }
+  Tree { buckets, phrases, .. } = replace(edit self, Tree.new())
+  var entries = buckets.into_entries()
   entries.sort_by_int(entry => entry.standing.serial)
   for entry in take entries {
     Entry { standing, value } = take entry
-    key = before.phrases.key(standing.serial)
-    serial = @phrases.add(before.phrases.phrase(standing.serial), key)
+    key = phrases.key(standing.serial)
+    serial = @phrases.add(phrases.phrase(standing.serial), key)
     @arrive(key, Entry { standing: Standing { ..standing, serial }, value })
   }
+}
+
+spec fn Tree.owner(self, id: NodeId) -> Owner {
+  Owner { name: @nodes.name_of(id), is_pile: @nodes.load(@nodes.name_of(id)).is_pile }
 }

@@ -1,0 +1,371 @@
+// What proofs know of the buckets. None of this is compiled.
+//
+// - `owners` has each open bucket's node.
+// - `spots` says where each entry is, by its serial number.
+// - `is_settling` is true while entries are leaving the waiting bucket, whose marks are then wrong.
+part of buckets
+
+pub data Owner { name: Int, is_pile: Bool }
+
+pub data Spot<V: Owned> { entry: Entry<V>, bucket: BucketId, marks: u64 }
+
+pub spec fn Spot.serial(self) -> Int { @entry.standing.serial }
+
+pub spec fn Entry.with_weight(self, weight: Int) -> Entry<V> {
+  Entry { standing: Standing { ..@standing, weight }, value: @value }
+}
+
+pub spec fn Buckets.entries(self, id: Int) -> [Entry<V>] {
+  if 0 <= id < @all.size { @all[id].entries } else { [] }
+}
+
+pub spec fn Buckets.count(self, id: Int) -> Int { @entries(id).size }
+
+pub spec fn Buckets.serial(self, id: Int, lane: Int) -> Int {
+  if 0 <= lane < @count(id) { @entries(id)[lane].standing.serial } else { -1 }
+}
+
+pub spec fn Buckets.mark(self, id: Int, row: Int, lane: Int) -> u8 {
+  if 0 <= id < @marks.size and 0 <= row <= marked_letters and 0 <= lane < lane_count {
+    @marks[id][row][lane]
+  } else {
+    0
+  }
+}
+
+pub spec fn Buckets.has_marks(self, id: Int, lane: Int, marks: u64) -> Bool {
+  every row in 0..=marked_letters { @mark(id, row, lane) == byte_of(marks, row) }
+}
+
+pub spec fn Buckets.is_pile(self, id: Int) -> Bool {
+  @owners.get(id) is some(owner) and owner.is_pile
+}
+
+pub spec fn Buckets.is_open(self, id: Int) -> Bool { @is_valid() and @owners.has(id) }
+
+pub spec fn Buckets.has_lanes(self, id: Int) -> Bool { @is_open(id) and not @is_pile(id) }
+
+pub spec fn Buckets.has_pile(self, id: Int) -> Bool { @is_valid() and @is_pile(id) }
+
+// Whether these are the entries that `spots` has in a bucket, each of them once.
+pub spec fn is_accounted<V: Owned>(
+  entries: [Entry<V>],
+  spots: SpecMap<Int, Spot<V>>,
+  id: Int,
+) -> Bool {
+  (every entry in entries {
+    spots.get(entry.standing.serial) is some(spot)
+      and spot.bucket == id
+      and identical(spot.entry, entry)
+  })
+    and has_no_repeats(entries)
+    and every serial: Int {
+      if spots.get(serial) is some(spot) and spot.bucket == id {
+        any entry in entries { entry.standing.serial == serial }
+      }
+    }
+}
+
+pub spec fn has_no_repeats<V: Owned>(entries: [Entry<V>]) -> Bool {
+  every later in 0..entries.size {
+    every at in 0..later {
+      entries[at].standing.serial != entries[later].standing.serial
+    }
+  }
+}
+
+pub spec fn is_best_first<V: Owned>(entries: [Entry<V>]) -> Bool {
+  every later in 0..entries.size {
+    every at in 0..later { not entries[later].standing.beats(entries[at].standing) }
+  }
+}
+
+pub spec fn Buckets.is_in_order(self, id: Int) -> Bool {
+  entries = @entries(id)
+  is_accounted(entries, @spots, id)
+    and (entries.size == 0 or @owners.has(id))
+    and (every entry in entries { not entry.standing.beats(@all[id].best) })
+    and if @is_pile(id) {
+      is_best_first(entries) and every entry in entries {
+        @spots.get(entry.standing.serial) is some(spot) and spot.marks == 0
+      }
+    } else {
+      entries.size <= lane_count
+        and ((id == waiting and @is_settling) or every lane in 0..entries.size {
+          @spots.get(entries[lane].standing.serial) is some(spot)
+            and @has_marks(id, lane, spot.marks)
+        })
+    }
+}
+
+spec fn Buckets.is_right(self, id: Int) -> Bool {
+  opaque
+
+  @is_in_order(id)
+}
+
+pub spec fn Buckets.is_valid(self) -> Bool {
+  opaque
+
+  claim if result { @has_basics() }
+
+  @has_basics()
+    and (every id in @free { waiting < id < @all.size and not @owners.has(id) })
+    and (every later in 0..@free.size {
+      every at in 0..later { @free[at] != @free[later] }
+    })
+    and every id: Int { @is_right(id) }
+}
+
+pub spec fn Buckets.has_basics(self) -> Bool {
+  waiting < @all.size == @marks.size
+    and @owners.get(waiting) == Owner { name: 0, is_pile: false }
+    and (not @is_settling or @count(waiting) > 0)
+    and (every id: Int {
+      if @owners.has(id) { no_bucket < id < @all.size }
+    })
+}
+
+pub proof fn contents<V: Owned>(buckets: Buckets<V>, id: Int) {
+  require buckets.is_valid(), Int.min_value() <= id <= Int.max_value()
+  claim buckets.is_in_order(id)
+
+  unfold buckets.is_valid()
+  prove buckets.is_right(id)
+  unfold buckets.is_right(id)
+}
+
+pub proof fn spots_are_open<V: Owned>(buckets: Buckets<V>) {
+  require buckets.is_valid()
+  claim every serial: Int {
+    if buckets.spots.get(serial) is some(spot) {
+      spot.serial() == serial and buckets.owners.has(spot.bucket) and buckets.count(spot.bucket) > 0
+    }
+  } by {
+    contents(buckets, buckets.spots[serial].bucket)
+  }
+}
+
+// Whether each bucket but one has the entries that it had.
+pub spec fn Buckets.keeps_others(self, earlier: Buckets<V>, id: Int) -> Bool {
+  every other: Int {
+    other == id or identical(@entries(other), earlier.entries(other))
+  }
+}
+
+pub spec fn Buckets.has_added(self, earlier: Buckets<V>, spot: Spot<V>) -> Bool {
+  identical(@spots, earlier.spots.with_entry(spot.serial(), spot))
+    and identical(@owners, earlier.owners)
+    and @is_settling == earlier.is_settling
+    and @keeps_others(earlier, spot.bucket)
+    and @count(spot.bucket) == earlier.count(spot.bucket) + 1
+}
+
+pub spec fn Buckets.has_removed(
+  self,
+  earlier: Buckets<V>,
+  id: Int,
+  lane: Int,
+  entry: Entry<V>,
+) -> Bool {
+  0 <= lane < earlier.count(id)
+    and identical(entry, earlier.entries(id)[lane])
+    and identical(@spots, earlier.spots.without(entry.standing.serial))
+    and identical(@owners, earlier.owners)
+    and @keeps_others(earlier, id)
+    and @count(id) == earlier.count(id) - 1
+}
+
+// Whether the last entry has moved to a lane, and no other has moved.
+pub spec fn Buckets.fills_gap(self, earlier: Buckets<V>, id: Int, lane: Int) -> Bool {
+  every at in 0..@count(id) {
+    @serial(id, at) == earlier.serial(id, if at == lane { @count(id) } else { at })
+  }
+}
+
+pub spec fn reweighed<V: Owned>(
+  spots: SpecMap<Int, Spot<V>>,
+  serial: Int,
+  weight: Int,
+) -> SpecMap<Int, Spot<V>> {
+  spot = spots.get(serial) else return spots
+  spots.with_entry(serial, Spot { ..spot, entry: spot.entry.with_weight(weight) })
+}
+
+pub spec fn Buckets.has_new_weight(self, earlier: Buckets<V>, serial: Int, weight: Int) -> Bool {
+  @is_valid()
+    and identical(@owners, earlier.owners)
+    and @is_settling == earlier.is_settling
+    and @count(waiting) == earlier.count(waiting)
+    and earlier.spots.has(serial)
+    and every other: Int {
+      identical(@spots.get(other), reweighed(earlier.spots, serial, weight).get(other))
+    }
+}
+
+proof fn stays_right<V: Owned>(buckets: Buckets<V>, earlier: Buckets<V>, id: Int) {
+  require earlier.is_right(id), identical(buckets.entries(id), earlier.entries(id))
+  require buckets.count(id) == 0
+    or (identical(buckets.all.get(id), earlier.all.get(id))
+      and identical(buckets.marks.get(id), earlier.marks.get(id))
+      and buckets.owners.get(id) == earlier.owners.get(id))
+  require id != waiting or buckets.is_settling == earlier.is_settling
+  require every serial: Int {
+    identical(buckets.spots.get(serial), earlier.spots.get(serial))
+      or not (buckets.is_in(serial, id) or earlier.is_in(serial, id))
+  }
+
+  claim buckets.is_right(id)
+
+  unfold earlier.is_right(id)
+  unfold buckets.is_right(id)
+}
+
+pub spec fn Buckets.is_in(self, serial: Int, id: Int) -> Bool {
+  @spots.get(serial) is some(spot) and spot.bucket == id
+}
+
+proof fn one_changed<V: Owned>(buckets: Buckets<V>, earlier: Buckets<V>, id: BucketId) {
+  require earlier.is_valid(), buckets.is_in_order(id)
+  require buckets.all.size == earlier.all.size, buckets.marks.size == earlier.marks.size
+  require identical(buckets.owners, earlier.owners), identical(buckets.free, earlier.free)
+  require every other in 0..buckets.all.size {
+    other == id
+      or (identical(buckets.all[other], earlier.all[other])
+        and identical(buckets.marks[other], earlier.marks[other]))
+  }
+
+  require if id == waiting {
+    not buckets.is_settling or buckets.count(id) > 0
+  } else {
+    buckets.is_settling == earlier.is_settling
+  }
+
+  require every serial: Int {
+    identical(buckets.spots.get(serial), earlier.spots.get(serial))
+      or ((buckets.is_in(serial, id) or not buckets.spots.has(serial))
+        and (earlier.is_in(serial, id) or not earlier.spots.has(serial)))
+  }
+
+  claim buckets.is_valid()
+
+  unfold earlier.is_valid()
+  prove buckets.is_right(id) by { unfold buckets.is_right(id) }
+  prove every other: Int {
+    if other != id { buckets.is_right(other) }
+  } by {
+    stays_right(buckets, earlier, other)
+  }
+
+  unfold buckets.is_valid()
+}
+
+proof fn pushed_is_accounted<V: Owned>(
+  was: [Entry<V>],
+  spots: SpecMap<Int, Spot<V>>,
+  spot: Spot<V>,
+) {
+  require is_accounted(was, spots, spot.bucket), not spots.has(spot.serial())
+  claim is_accounted(was + [spot.entry], spots.with_entry(spot.serial(), spot), spot.bucket)
+
+  inserted_is_accounted(was + [spot.entry], was, spots, spot, was.size)
+}
+
+spec fn is_inserted<V: Owned>(
+  entries: [Entry<V>],
+  was: [Entry<V>],
+  entry: Entry<V>,
+  at: Int,
+) -> Bool {
+  0 <= at <= was.size
+    and entries.size == was.size + 1
+    and identical(entries[at], entry)
+    and (every other in 0..entries.size {
+      other == at or identical(entries[other], was[if other < at { other } else { other - 1 }])
+    })
+}
+
+proof fn inserted_is_accounted<V: Owned>(
+  entries: [Entry<V>],
+  was: [Entry<V>],
+  spots: SpecMap<Int, Spot<V>>,
+  spot: Spot<V>,
+  at: Int,
+) {
+  require is_accounted(was, spots, spot.bucket),
+    not spots.has(spot.serial()),
+    is_inserted(entries, was, spot.entry, at)
+  claim is_accounted(entries, spots.with_entry(spot.serial(), spot), spot.bucket)
+
+  prove every other in 0..was.size {
+    identical(was[other], entries[if other < at { other } else { other + 1 }])
+  }
+}
+
+proof fn inserted_is_in_order<V: Owned>(
+  entries: [Entry<V>],
+  was: [Entry<V>],
+  entry: Entry<V>,
+  at: Int,
+) {
+  require is_best_first(was), is_inserted(entries, was, entry, at)
+  require at == 0 or was[at - 1].standing.beats(entry.standing),
+    at == was.size or not was[at].standing.beats(entry.standing)
+  claim is_best_first(entries)
+}
+
+proof fn others_are_accounted<V: Owned>(
+  entries: [Entry<V>],
+  was: [Entry<V>],
+  spots: SpecMap<Int, Spot<V>>,
+  id: BucketId,
+  at: Int,
+) {
+  require is_accounted(was, spots, id), 0 <= at < was.size, is_inserted(was, entries, was[at], at)
+  claim is_accounted(entries, spots.without(was[at].standing.serial), id)
+
+  prove every other in 0..entries.size {
+    identical(entries[other], was[if other < at { other } else { other + 1 }])
+  }
+}
+
+proof fn rest_is_accounted<V: Owned>(
+  entries: [Entry<V>],
+  was: [Entry<V>],
+  spots: SpecMap<Int, Spot<V>>,
+  id: BucketId,
+  lane: Int,
+) {
+  require is_accounted(was, spots, id), 0 <= lane < was.size, entries.size == was.size - 1
+  require every at in 0..entries.size {
+    identical(entries[at], was[if at == lane { entries.size } else { at }])
+  }
+
+  claim is_accounted(entries, spots.without(was[lane].standing.serial), id)
+
+  prove every at in 0..was.size {
+    at == lane or identical(was[at], entries[if at == entries.size { lane } else { at }])
+  }
+}
+
+// Whether these are the entries of the buckets before `end`, each of them once.
+pub spec fn Buckets.is_listed(self, entries: [Entry<V>], end: Int) -> Bool {
+  (every entry in entries {
+    @spots.get(entry.standing.serial) is some(spot)
+      and spot.bucket < end
+      and identical(spot.entry, entry)
+  })
+    and has_no_repeats(entries)
+    and every serial: Int {
+      if @spots.get(serial) is some(spot) and spot.bucket < end {
+        any entry in entries { entry.standing.serial == serial }
+      }
+    }
+}
+
+proof fn one_more_is_listed<V: Owned>(buckets: Buckets<V>, entries: [Entry<V>], id: Size) {
+  require buckets.is_valid(), buckets.is_listed(entries, id)
+  claim buckets.is_listed(entries + buckets.entries(id), id + 1)
+
+  contents(buckets, id)
+}
