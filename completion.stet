@@ -4,11 +4,14 @@ pub module
 
 import ./src/band { max_band_typos }
 import ./src/buckets { Entry }
-import ./src/keys { Folded }
+import ./src/keys { Folded, folded_is_for }
 import ./src/letters { cut_after_letters, key_of, letters_of }
 import ./src/matcher { longest_match }
 import ./src/pattern { Pattern }
 import ./src/phrases { Phrases }
+import ./src/proofs/catalog {
+  rows_with, rows_without, weight_after_put, weight_after_remove, weight_in,
+}
 import ./src/search { Search }
 import ./src/shortlist { Pick }
 import ./src/tree { Tree }
@@ -34,9 +37,11 @@ pub data Completion<V: Owned> {
 // A set of entries, each of which is a phrase and a value, with a weight. A value can be stored
 // under several phrases, and a phrase can have several values. `size` counts the entries.
 pub type Vocabulary<V: Owned + Equal> { tree: Tree<V>, pub readonly size: Size }
-  tested claim @tree.is_valid(@size)
+  claim @tree.is_valid() and @size == @tree.catalog.rows.size
+  tested claim @tree.is_exact(@size)
 
 pub fn Vocabulary.new() -> Vocabulary<V> {
+  claim result.rows().size == 0
   claim every phrase: Text, value: V { result.weight(phrase, value) is none }
 
   Vocabulary { tree: Tree.new(), size: 0 }
@@ -44,10 +49,24 @@ pub fn Vocabulary.new() -> Vocabulary<V> {
 
 // Stores a value under a phrase. If it's already under that exact phrase, it gets the new weight.
 pub fn Vocabulary.put(edit self, phrase: Str, take value: V, weight: Int) {
-  tested claim if equals_itself(value) { @weight(phrase, value) == some(weight) }
-  tested claim every other_phrase: Text, other_value: V {
+  claim terminates
+  claim identical(@rows(), rows_with((old self).rows(), phrase.bytes, value, weight))
+  claim if equals_itself(value) and @weight(phrase, value) returns now { now == some(weight) }
+  claim every other_phrase: Text, other_value: V {
+    if @weight(other_phrase, other_value) returns now
+        and (old self).weight(other_phrase, other_value) returns before {
+      now == before or (other_phrase == phrase and other_value == value)
+    }
+  }
+
+  proof folded_is_for(phrase)
+  proof weight_after_put(@rows(), phrase.bytes, value, weight, phrase.bytes, value)
+  prove every other_phrase: Text, other_value: V {
     (other_phrase == phrase and other_value == value)
-      or @weight(other_phrase, other_value) == (old self).weight(other_phrase, other_value)
+      or weight_in(rows_with(@rows(), phrase.bytes, value, weight), other_phrase.bytes, other_value)
+        == weight_in(@rows(), other_phrase.bytes, other_value)
+  } by {
+    weight_after_put(@rows(), phrase.bytes, value, weight, other_phrase.bytes, other_value)
   }
 
   if @tree.put(phrase.bytes, Folded(phrase).key(), value, weight) { @size += 1 }
@@ -55,11 +74,25 @@ pub fn Vocabulary.put(edit self, phrase: Str, take value: V, weight: Int) {
 
 // Removes a value from one phrase, and returns whether it was there.
 pub fn Vocabulary.remove(edit self, phrase: Str, value: V) -> Bool {
-  tested claim result == ((old self).weight(phrase, value) is not none)
-  tested claim @weight(phrase, value) is none
-  tested claim every other_phrase: Text, other_value: V {
+  claim terminates
+  claim identical(@rows(), rows_without((old self).rows(), phrase.bytes, value))
+  claim if (old self).weight(phrase, value) returns before { result == (before is not none) }
+  claim if @weight(phrase, value) returns now { now is none }
+  claim every other_phrase: Text, other_value: V {
+    if @weight(other_phrase, other_value) returns now
+        and (old self).weight(other_phrase, other_value) returns before {
+      now == before or (other_phrase == phrase and other_value == value)
+    }
+  }
+
+  proof folded_is_for(phrase)
+  proof weight_after_remove(@rows(), phrase.bytes, value, phrase.bytes, value)
+  prove every other_phrase: Text, other_value: V {
     (other_phrase == phrase and other_value == value)
-      or @weight(other_phrase, other_value) == (old self).weight(other_phrase, other_value)
+      or weight_in(rows_without(@rows(), phrase.bytes, value), other_phrase.bytes, other_value)
+        == weight_in(@rows(), other_phrase.bytes, other_value)
+  } by {
+    weight_after_remove(@rows(), phrase.bytes, value, other_phrase.bytes, other_value)
   }
 
   if not @tree.remove(phrase.bytes, Folded(phrase).key(), value) { return false }
@@ -69,6 +102,9 @@ pub fn Vocabulary.remove(edit self, phrase: Str, value: V) -> Bool {
 
 // Returns the weight that a value has under a phrase, or none if it isn't stored there.
 pub fn Vocabulary.weight(self, phrase: Str, value: V) -> Int? {
+  claim result == weight_in(@rows(), phrase.bytes, value)
+
+  proof folded_is_for(phrase)
   @tree.weight(phrase.bytes, Folded(phrase).key(), value)
 }
 
@@ -173,6 +209,12 @@ pub fn Session.suggestions<V: Owned + Equal + Copy>(
 }
 
 // The claims above are written in terms of these definitions, which are never compiled.
+
+// An entry: its `phrase`, `value` and `weight`.
+pub type Row<V: Owned + Equal> = catalog.Row<V>
+
+// The entries, as a plain list in the order that they were stored.
+pub spec fn Vocabulary.rows(self) -> [Row<V>] { @tree.catalog.rows }
 
 // The typos between what was typed and the start of a phrase.
 pub spec fn typos_between(typed: Str, phrase: Str) -> Int {

@@ -4,78 +4,292 @@
 // chains is asked for at once. Until then, lookups and searches check the waiting bucket too.
 part of tree
 
+// Stores an entry that's new.
+inline fn Tree.arrive(edit self, phrase: [u8], key: PackedKey, take value: V, weight: Int) {
+  claim if (old self).can_add(phrase, key, value) {
+    @is_valid() and identical(@catalog.rows, (old @catalog).rows + [Row { phrase, value, weight }])
+  }
+
+  @add_waiting(phrase, key, value, weight)
+  if @buckets.all[waiting].entries.size == lane_count { @settle() }
+}
+
 // The waiting entries' marks are those that they'd have at the root.
-inline fn Tree.arrive(edit self, key: PackedKey, take entry: Entry<V>) {
+inline fn Tree.add_waiting(edit self, phrase: [u8], key: PackedKey, take value: V, weight: Int) {
+  claim if (old self).can_add(phrase, key, value) {
+    @is_valid() and identical(@catalog.rows, (old @catalog).rows + [Row { phrase, value, weight }])
+  }
+
+  spec (was, is_sound) = (@filing(), @can_add(phrase, key, value))
+  serial = @phrases.add(phrase, key)
+  entry = Entry { standing: Standing { weight, serial }, value }
+  proof if is_sound {
+    adding_is_valid(@catalog, was.phrases, @phrases, phrase, entry)
+  }
+
+  @catalog = proof_only(@catalog.with_entry(phrase, entry))
   @seen.add(key)
   @hints.prefetch(key)
-  @buckets.add(waiting, entry, lane_marks(key, 0))
-  if @buckets.all[waiting].entries.size == lane_count { @settle() }
+  marks = lane_marks(key, 0)
+  spec spot = Spot { entry, bucket: waiting, marks }
+  proof if is_sound { is_somewhere(was, serial) }
+  @buckets.add(waiting, entry, marks)
+  proof if is_sound { arriving(@filing(), was, spot) }
 }
 
 // Moves the waiting entries to their homes.
 simd fn Tree.settle(edit self) {
-  count = @buckets.all[waiting].entries.size
-  keys = @buckets.all[waiting].entries.map(entry => @phrases.key(entry.standing.serial))
-  for key in keys { @hints.add(key) }
-  homes = homes_of(@nodes, keys)
-  @prefetch_buckets(homes[..count])
-  marks = List.filled_by(count, lane => lane_marks(keys[lane], homes[lane].depth))
+  claim identical(@catalog, old @catalog)
+  claim if (old self).is_valid() {
+    @is_valid() and every serial: Int { not @buckets.is_in(serial, waiting) }
+  }
 
-  // Making room in a bucket can move nodes, so the entries that need that come last.
-  for lane in reverse 0..count {
-    if not @is_full(homes[lane].id) {
-      @move_in(homes[lane].id, @buckets.leave_waiting(lane), marks[lane])
+  spec is_sound = @is_valid()
+  count = @buckets.all[waiting].entries.size
+  keys = waiting_keys(@buckets, @phrases)
+  proof if is_sound {
+    prove every lane in 0..count {
+      keys[lane] == @filing().key_in(waiting, lane) and keys[lane].is_valid()
+    } by {
+      in_lane(@filing(), waiting, lane)
     }
   }
 
-  for lane in reverse 0..@buckets.all[waiting].entries.size {
-    entry = @buckets.leave_waiting(lane)
-    home = @home_with_room(entry.standing.serial)
-    last_marks = lane_marks(@phrases.key(entry.standing.serial), home.depth)
-    @move_in(home.id, entry, last_marks)
+  add_hints(edit @hints, keys)
+  proof if is_sound {
+    prove every serial: Int {
+      if @catalog.entries.has(serial) { @hints.covers(@phrases.key_at(serial)) }
+    } by {
+      prove not @buckets.is_in(serial, waiting)
+        or keys[lane_of(@buckets, serial)] == @phrases.key_at(serial)
+    }
   }
 
-  @buckets.refresh_best(waiting)
+  homes = homes_of(@nodes, keys)
+  @prefetch_buckets(homes[..count])
+  marks = marks_at_homes(keys, homes)
+
+  // Making room in a bucket can move nodes, so the entries that need that come last.
+  @settle_where_roomy(homes, marks)
+  @settle_the_rest()
+  proof if is_sound { spots_are_open(@buckets) }
   if @hints.added > @hints.room() { @grow_tables() }
+}
+
+inline fn waiting_keys<V: Owned>(buckets: Buckets<V>, phrases: Phrases) -> List<PackedKey> {
+  from phrases
+
+  claim result.size == buckets.count(waiting)
+  claim every lane in 0..result.size {
+    if phrases.has(buckets.serial(waiting, lane)) {
+      result[lane] == phrases.key_at(buckets.serial(waiting, lane))
+    }
+  }
+
+  buckets.all[waiting].entries.map(entry => phrases.key(entry.standing.serial))
+}
+
+inline fn add_hints(edit hints: Hints, keys: [PackedKey]) {
+  claim every key in keys {
+    if key.is_valid() { hints.covers(key) }
+  }
+
+  claim every key: PackedKey {
+    if (old hints).covers(key) { hints.covers(key) }
+  }
+
+  for at, key in keys {
+    invariant every done in 0..at {
+      if keys[done].is_valid() { hints.covers(keys[done]) }
+    }
+
+    invariant every other: PackedKey {
+      if (old hints).covers(other) { hints.covers(other) }
+    }
+
+    hints.add(key)
+  }
+}
+
+inline fn marks_at_homes(keys: [PackedKey], homes: [Home]) -> List<u64> {
+  require keys.size <= homes.size
+  claim result.size == keys.size
+  claim every lane in 0..keys.size {
+    if keys[lane].is_valid() and homes[lane].depth >= 0 {
+      is_lane_for(result[lane], keys[lane], homes[lane].depth)
+    }
+  }
+
+  List.filled_by(keys.size, lane => lane_marks(keys[lane], homes[lane].depth))
+}
+
+inline fn Tree.settle_where_roomy(edit self, homes: [Home], marks: [u64]) {
+  require marks.size <= homes.size
+  spec was = (old self).filing()
+  spec is_sound = was.is_valid() and was.are_homes(homes, marks)
+
+  claim @is_rearranged(old self)
+  claim if is_sound { @filing().is_valid() }
+
+  for lane in reverse 0..marks.size {
+    invariant @is_rearranged(old self)
+    invariant if is_sound { @filing().is_valid() and @nodes.has_layout_of(was.nodes) }
+    invariant if is_sound {
+      lane <= @buckets.count(waiting) and every at in 0..lane {
+        @buckets.serial(waiting, at) == was.buckets.serial(waiting, at)
+      }
+    }
+
+    prove if is_sound {
+      homes[lane].is_for(was.nodes, was.key_in(waiting, lane))
+        and @nodes.name_of(homes[lane].id) == was.nodes.name_of(homes[lane].id)
+    }
+
+    if not @is_full(homes[lane].id) { @move_in(lane, homes[lane], marks[lane]) }
+  }
+}
+
+inline fn Tree.settle_the_rest(edit self) {
+  spec is_sound = (old self).filing().is_valid()
+
+  claim @is_rearranged(old self)
+  claim if is_sound { @filing().is_valid() and @buckets.count(waiting) == 0 }
+
+  for lane in reverse 0..@buckets.all[waiting].entries.size {
+    invariant @is_rearranged(old self)
+    invariant if is_sound { @filing().is_valid() and @buckets.count(waiting) == lane }
+
+    proof if is_sound { in_lane(@filing(), waiting, lane) }
+    serial = @buckets.all[waiting].entries[lane].standing.serial
+    home = @home_with_room(serial)
+    @move_in(lane, home, lane_marks(@phrases.key(serial), home.depth))
+  }
+
+  spec settled = @filing()
+  @buckets.refresh_best(waiting)
+  proof if is_sound {
+    unfold settled.is_kept(nobody)
+    unfold @filing().is_kept(nobody)
+  }
 }
 
 // Takes all the waiting keys down the tree together, a node at a time.
 inline fn homes_of(nodes: Nodes, keys: [PackedKey]) -> [Home; lane_count] {
-  var homes = [Home { id: root, depth: 0 }; lane_count], steps = [Step {}; lane_count], count = 0
-  for lane, key in keys {
-    marks = key.marks_at(0)
-    steps[count] = Step {
-      lane,
-      marks,
-      child: nodes.child_toward(root, key, 0, marks) else continue,
-    }
-
-    count += 1
+  require keys.size <= lane_count
+  claim every lane in 0..keys.size {
+    if nodes.is_valid() and keys[lane].is_valid() { result[lane].is_for(nodes, keys[lane]) }
   }
 
-  while count > 0 {
-    going = count
-    count = 0
-    for at in 0..going {
-      Step { lane, marks, child } = steps[at]
-      node = nodes.all[child]
-      if not node.has_label(marks) { continue }
-
-      depth = homes[lane].depth + node.label_size
-      homes[lane] = Home { id: child, depth }
-      next_marks = keys[lane].marks_at(depth)
-      next = nodes.child_toward(child, keys[lane], depth, next_marks) else continue
-      nodes.all.prefetch(next)
-      steps[count] = Step { lane, marks: next_marks, child: next }
-      count += 1
+  var steps = [Step {}; lane_count], going: Lanes = 0
+  for lane, key in keys {
+    invariant every at in 0..lane_count {
+      if at < lane {
+        steps[at].is_for(nodes, keys[at], has_lane(going, at)) and steps[at].home.depth == 0
+      } else {
+        not has_lane(going, at)
+      }
     }
+
+    proof root_is_on_way(nodes, key)
+    going = with_lane_if(going, lane, steps[lane].aim(nodes, key, Home { id: root, depth: 0 }))
+  }
+
+  spec var rounds = 0
+  while going != 0 {
+    invariant every at in 0..lane_count {
+      if has_lane(going, at) { steps[at].home.depth >= rounds }
+    }
+
+    invariant every at in 0..lane_count {
+      if at < keys.size { steps[at].is_for(nodes, keys[at], has_lane(going, at)) }
+    }
+
+    decreases Int.max_value() - rounds
+
+    prove has_lane(going, first_lane(going))
+    var left = going
+    while left != 0 {
+      invariant every at in 0..lane_count {
+        if at < keys.size { steps[at].is_for(nodes, keys[at], has_lane(going, at)) }
+      }
+
+      invariant every at in 0..lane_count { has_lane(going, at) or not has_lane(left, at) }
+      invariant every at in 0..lane_count {
+        if has_lane(going, at) { steps[at].home.depth >= rounds + Int(not has_lane(left, at)) }
+      }
+
+      decreases left
+
+      lane = first_lane(left)
+      left = without_first(left)
+      if not steps[lane].go_on(nodes, keys[lane]) { going = without_lane(going, lane) }
+    }
+
+    spec rounds += 1
+  }
+
+  var homes = [Home { id: root, depth: 0 }; lane_count]
+  for lane in 0..lane_count { homes[lane] = steps[lane].home }
+  prove every lane in 0..keys.size {
+    steps[lane].is_for(nodes, keys[lane], false) and homes[lane] == steps[lane].home
   }
 
   homes
 }
 
-// A waiting key's next marks, and the child that it goes to if they're the child's label.
-data Step { lane: Int = 0, marks: u64 = 0, child: NodeId = root }
+// How far a waiting key has got, its next marks, and the child that it goes to if they're its
+// label.
+data Step { home: Home = Home { id: root, depth: 0 }, marks: u64 = 0, child: NodeId = root }
+
+// Sets out from a node, and returns whether there's a child to try.
+inline fn Step.aim(edit self, nodes: Nodes, key: PackedKey, home: Home) -> Bool {
+  claim @home == home
+  claim @is_for(nodes, key, result)
+      or (nodes.is_valid()
+        and key.is_valid()
+        and not nodes.is_on_way(home.id, key, home.depth)) by {
+    unfold @is_for(nodes, key, result)
+  }
+
+  (@home, @marks) = (home, key.marks_at(home.depth))
+  proof if nodes.is_on_way(home.id, key, home.depth) {
+    children_that_lead(nodes, home.id, key, @marks)
+  }
+
+  @child = nodes.child_toward(home.id, key, home.depth, @marks) else return false
+  nodes.all.prefetch(@child)
+  true
+}
+
+// Moves to the child if the key has its label, and returns whether there's another to try.
+inline fn Step.go_on(edit self, nodes: Nodes, key: PackedKey) -> Bool {
+  claim if (old self).is_for(nodes, key, true) { @is_for(nodes, key, result) }
+  claim if result { @home.depth > old @home.depth }
+
+  node = nodes.all[@child]
+  proof unfold @is_for(nodes, key, true)
+  proof unfold @is_for(nodes, key, false)
+  proof if nodes.is_valid() and key.is_valid() and @is_for(nodes, key, true) {
+    children_that_lead(nodes, @home.id, key, @marks)
+    prove node.has_label(@marks) or nodes.shape.is_home(nodes.name_of(@home.id), key) by {
+      unfold nodes.shape.is_valid()
+      unfold nodes.shape.is_home(nodes.name_of(@home.id), key)
+    }
+  }
+
+  node.has_label(@marks)
+    and @aim(nodes, key, Home { id: @child, depth: @home.depth + node.label_size })
+}
+
+spec fn Step.is_for(self, nodes: Nodes, key: PackedKey, is_going: Bool) -> Bool {
+  opaque
+
+  if not (nodes.is_valid() and key.is_valid()) { return true }
+  if not is_going { return @home.is_for(nodes, key) }
+  nodes.is_on_way(@home.id, key, @home.depth)
+    and key.has_marks(@home.depth, @marks)
+    and nodes.is_child_for(@home.id, key.letter(@home.depth), @child)
+}
 
 inline fn Tree.prefetch_buckets(self, homes: [Home]) {
   for home in homes { @buckets.all.prefetch(@nodes.all[home.id].bucket) }
@@ -86,29 +300,89 @@ inline fn Tree.prefetch_buckets(self, homes: [Home]) {
   }
 }
 
-inline fn Tree.move_in(edit self, id: NodeId, take entry: Entry<V>, marks: u64) {
-  standing = entry.standing
-  @store(id, entry, marks)
-  if standing.beats(@nodes.all[id].best) {
-    @nodes.raise_bests(@phrases.key(standing.serial), standing)
+inline fn Tree.move_in(edit self, lane: Int, home: Home, marks: u64) {
+  spec was = (old self).filing()
+  spec key = was.key_in(waiting, lane)
+  spec is_sound =
+    was.is_valid() and home.is_for(was.nodes, key) and is_lane_for(marks, key, home.depth)
+
+  claim @is_rearranged(old self)
+  claim if is_sound { @filing().is_valid() and @nodes.has_layout_of(was.nodes) }
+  claim if is_sound {
+    @buckets.count(waiting) == was.buckets.count(waiting) - 1
+      and @buckets.fills_gap(was.buckets, waiting, lane)
   }
+
+  entry = @buckets.leave_waiting(lane)
+  standing = entry.standing
+  proof if is_sound { taking_out(@filing(), was, waiting, lane, entry) }
+  @store(home.id, entry, marks)
+  prove if is_sound {
+    @nodes.has(home.id) and @nodes.name_of(home.id) == was.nodes.name_of(home.id)
+  }
+
+  prove if is_sound {
+    @filing().is_at_home() and @filing().is_bounded(standing.serial)
+  }
+
+  if standing.beats(@nodes.all[home.id].best) { @raise_bests(standing) }
 }
 
 inline fn Tree.home_with_room(edit self, serial: Int) -> Home {
+  spec key = (old @phrases).key_at(serial)
+  spec is_sound = (old self).filing().is_valid() and (old @phrases).has(serial) and key.is_valid()
+
+  claim @is_rearranged(old self)
+  claim if is_sound {
+    @filing().is_valid()
+      and @filing().has_waiting_of((old self).filing())
+      and result.is_for(@nodes, key)
+  }
+
+  var passed = -1
   loop {
+    invariant @is_rearranged(old self)
+    invariant if is_sound {
+      @filing().is_valid() and @filing().has_waiting_of((old self).filing())
+    }
+
+    decreases Int.max_value() - passed
+
     home = @home(@phrases.key(serial))
     if not @is_full(home.id) { return home }
+    if home.depth <= passed { panic("room was made in this bucket already") }
+
+    passed = home.depth
+    proof if is_sound { bucket_of(@filing(), @nodes.name_of(home.id)) }
     @move_down(home)
   }
 }
 
 // Makes the hints and the filter again, with twice the room.
 simd fn Tree.grow_tables(edit self) {
+  claim identical(self, Tree { ..old self, hints: @hints, seen: @seen })
+  claim every serial: Int {
+    if @phrases.has(serial) and @phrases.key_at(serial).is_valid() {
+      @seen.has(@phrases.key_at(serial)) and @hints.covers(@phrases.key_at(serial))
+    }
+  }
+
+  claim if @filing().is_kept(nobody) { @is_known() } by { unfold @filing().is_kept(nobody) }
+
   room = 2 * @hints.room()
   (@hints, @seen) = (Hints.new(0), Seen.new(0))  // So that the old and new aren't both in memory.
   var hints = Hints.new(room), seen = Seen.new(room)
   var serial = 0
   while serial < @phrases.end() {
+    invariant serial == @phrases.end() or @phrases.has(serial)
+    invariant every done: Int {
+      if @phrases.has(done) and done < serial and @phrases.key_at(done).is_valid() {
+        seen.has(@phrases.key_at(done)) and hints.covers(@phrases.key_at(done))
+      }
+    }
+
+    decreases @phrases.end() - serial
+
     (key, next) = @phrases.key_and_next(serial)
     hints.add(key)
     seen.add(key)

@@ -248,3 +248,17 @@ pub spec fn PackedKey.is_for(self, phrase: [u8]) -> Bool {
 pub proof fn one_key(phrase: [u8], a: PackedKey, b: PackedKey) {
   claim if a.is_for(phrase) and b.is_for(phrase) { a == b }
 }
+
+// Only the places past a key's end have `end_of_key`.
+pub proof fn ends_once(key: PackedKey, depth: Int) {
+  require key.is_valid(), depth >= 0
+  claim if depth < key.size() {
+    key.letter(depth) < end_of_key
+  } else {
+    key.letter(depth) == end_of_key
+  }
+}
+
+pub proof fn folded_is_for(phrase: Str) {
+  claim if Folded.new(phrase) returns folded { folded.key().is_for(phrase.bytes) }
+}

@@ -67,7 +67,7 @@ pub spec fn has_lane(lanes: Lanes, lane: Int) -> Bool {
 }
 
 pub inline fn first_lane(lanes: Lanes) -> Int {
-  claim lanes == 0 or has_lane(lanes, result)
+  claim if lanes == 0 { result == lane_count } else { has_lane(lanes, result) }
 
   lanes.trailing_zeros()
 }
@@ -79,4 +79,10 @@ pub inline fn without_first(lanes: Lanes) -> Lanes {
   }
 
   lanes & (lanes - 1)
+}
+
+pub inline fn is_in(lanes: Lanes, lane: Int) -> Bool {
+  claim result == has_lane(lanes, lane)
+
+  (lanes >> lane) & 1 != 0
 }

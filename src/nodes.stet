@@ -4,7 +4,7 @@ part proofs/children, proofs/layout
 import ./buckets { BucketId, no_bucket }
 import ./keys { Letter, PackedKey, byte_of, end_of_key, mark_of }
 import ./proofs/shape {
-  Shape, extends, fork_is_valid, leaf_is_valid, parent_leads, starts, whole_way,
+  Shape, extends, fork_is_valid, leaf_is_valid, parent_leads, parents_exist, starts, whole_way,
 }
 import ./ranking { Standing, no_standing }
 
@@ -28,6 +28,17 @@ pub fn letter_set(mark: u8) -> LetterSet {
   claim result == u64(1) << bit_of(mark)
 
   letter_sets[mark]
+}
+
+// Returns a set with the letter that has this mark too.
+pub inline fn with_mark(letters: LetterSet, mark: u8) -> LetterSet {
+  claim every letter: Letter {
+    if has_letter(letters, letter) or mark_of(letter) == mark { has_letter(result, letter) }
+  } by {
+    set_of_letter(letter)
+  }
+
+  letters | letter_set(mark)
 }
 
 // Returns a set with at least the letters whose marks' low four bits are in a set of those.
@@ -115,7 +126,10 @@ pub type Nodes {
 }
 
 pub fn Nodes.new() -> Nodes {
-  claim result.is_valid() and result.shape.size() == 1 and result.load(0) == Node {}.load()
+  claim result.is_valid()
+    and result.is_heap()
+    and result.shape.size() == 1
+    and result.load(0) == Node {}.load()
 
   Nodes { all: [Node {}] }
 }
@@ -134,18 +148,7 @@ pub inline fn Nodes.next(self, parent: NodeId, key: PackedKey, depth: Int) -> No
   }
 
   marks = key.marks_at(depth)
-  proof if @is_on_way(parent, key, depth) {
-    prove every child in 1..@shape.size() {
-      if @shape.parent(child) == @name_of(parent) {
-        @shape.leads_to(child, key)
-            == (@shape.first_letter(child) == key.letter(depth) and @node(child).has_label(marks))
-          and @shape.depth(child) == depth + @node(child).label_size
-      }
-    } by {
-      label_leads(self, child, key, marks)
-    }
-  }
-
+  proof if @is_on_way(parent, key, depth) { children_that_lead(self, parent, key, marks) }
   id = try @child_toward(parent, key, depth, marks)
   if @all[id].has_label(marks) { id } else { none }
 }
@@ -178,6 +181,17 @@ pub inline fn Nodes.child_toward(
 // Tells the nodes along a key that there's an entry with this standing at its home.
 pub simd fn Nodes.raise_bests(edit self, key: PackedKey, standing: Standing) {
   spec is_sound = (old self).is_valid() and key.is_valid()
+
+  claim if is_sound and (old self).is_heap() { @is_heap() } by {
+    unfold (old self).is_heap()
+    unfold @is_heap()
+    parents_exist(old @shape)
+    prove every name in 1..@shape.size() {
+      if @shape.leads_to(name, key) { @shape.leads_to(@shape.parent(name), key) }
+    } by {
+      parent_leads(@shape, name, key)
+    }
+  }
 
   claim if is_sound {
     @has_layout_of(old self) and every name in 0..@shape.size() {
@@ -257,6 +271,12 @@ pub fn Nodes.add_child(
   spec is_sound = (old self).has(parent)
     and (old self).is_child_for(parent, letter, none)
     and is_well_formed(label, letter, label_size)
+
+  claim if is_sound and (old self).is_heap() { @is_heap() } by {
+    unfold (old self).is_heap()
+    unfold @is_heap()
+    parents_exist(old @shape)
+  }
 
   claim if is_sound {
     @has_new_node(old self, parent, result, Node { label, letter, label_size })
@@ -359,6 +379,15 @@ inline fn Nodes.block_with_room(edit self, parent: NodeId) -> NodeId {
 pub fn Nodes.split(edit self, id: NodeId, kept: Int) {
   spec name = (old self).name_of(id)
   spec was = (old self).node(name)
+
+  claim if (old self).has(id) and name > 0 and 0 < kept < was.label_size and (old self).is_heap() {
+    @is_heap()
+  } by {
+    unfold (old self).is_heap()
+    unfold @is_heap()
+    parents_exist(old @shape)
+    prove @has(id)
+  }
 
   claim every parent: NodeId {
     if (old self).has(id)
@@ -654,4 +683,11 @@ pub spec fn Nodes.has_new_node(
 
 pub spec fn Node.has_text_of(self, other: Node) -> Bool {
   @label == other.label and @letter == other.letter and @label_size == other.label_size
+}
+
+// Whether no node's best is better than its parent's.
+pub spec fn Nodes.is_heap(self) -> Bool {
+  opaque
+
+  every name in 1..@shape.size() { not @load(name).best.beats(@load(@shape.parent(name)).best) }
 }

@@ -30,15 +30,7 @@ pub fn Phrases.new() -> Phrases { Phrases {} }
 
 // Returns the new record's serial number.
 pub fn Phrases.add(edit self, phrase: [u8], key: PackedKey) -> Int {
-  claim @has(result) and @phrase_at(result) == phrase and @key_at(result) == key
-  claim every serial: Int {
-    if (old self).has(serial) {
-      serial < result
-        and @has(serial)
-        and @phrase_at(serial) == (old self).phrase_at(serial)
-        and @key_at(serial) == (old self).key_at(serial)
-    }
-  }
+  claim @has_added(old self, result) and @phrase_at(result) == phrase and @key_at(result) == key
 
   serial = @bytes.size
   write(edit @bytes, phrase, key)
@@ -161,6 +153,18 @@ pub spec fn Phrases.key_at(self, serial: Int) -> PackedKey {
     record.key
   } else {
     PackedKey { bytes: [], is_wide: false }
+  }
+}
+
+// Whether there's a new record, after all the earlier ones, and those are as they were.
+pub spec fn Phrases.has_added(self, earlier: Phrases, added: Int) -> Bool {
+  @has(added) and every serial: Int {
+    if earlier.has(serial) {
+      serial < added
+        and @has(serial)
+        and @phrase_at(serial) == earlier.phrase_at(serial)
+        and @key_at(serial) == earlier.key_at(serial)
+    }
   }
 }
 

@@ -3,14 +3,28 @@
 // An entry's home is the deepest node whose path starts its key, and it's kept in that node's
 // bucket. A node only gets a child when its bucket is full, so there are far fewer nodes than
 // entries.
-part arrivals, tree_rules
+part arrivals, crowding, proofs/filing, tree_rules
 
-import ./buckets { BucketId, Buckets, Entry, Owner, marked_letters, no_bucket, waiting }
+import ./buckets {
+  BucketId, Buckets, Entry, Owner, Spot, contents, marked_letters, no_bucket, spots_are_open,
+  waiting,
+}
 import ./hints { Hints }
-import ./keys { Folded, Letter, PackedKey, end_of_key, mark_of }
-import ./lanes { Lanes, lane_count }
-import ./nodes { LetterSet, max_label_size, Node, NodeId, Nodes, letter_set, root, shared_marks }
+import ./keys { Folded, Letter, PackedKey, byte_of, end_of_key, ends_once, mark_of }
+import ./lanes {
+  Lanes, first_lane, has_lane, is_in, lane_count, with_lane_if, without_first, without_lane,
+}
+import ./nodes {
+  LetterSet, Load, Node, NodeId, Nodes, children_that_lead, has_letter, is_well_formed, label_fits,
+  label_leads, label_of, letter_set, max_label_size, root, root_is_on_way, same_children,
+  shared_marks, with_mark,
+}
 import ./phrases { Phrases }
+import ./proofs/catalog {
+  Catalog, Row, adding_is_valid, are_distinct, find_row, next_row, only_serial, removing_is_valid,
+  reweighing_is_valid, rows_with, rows_without, sorted_are_listed, weight_in,
+}
+import ./proofs/shape { home_after_growth, one_home, parents_exist }
 import ./ranking { Standing, no_standing }
 import ./seen { Seen }
 
@@ -20,62 +34,120 @@ pub type Tree<V: Owned + Equal> {
   pub readonly phrases: Phrases,
   pub readonly hints: Hints,
   seen: Seen,
+  pub readonly catalog: ProofOnly<Catalog<V>>,
 }
 
 // A node, and the number of letters in its path.
 data Home { id: NodeId, depth: Int }
 
+// Where an entry is. `id` is the bucket's node, unless the entry is waiting.
+data Place { id: NodeId, bucket: BucketId, at: Int }
+
 pub fn Tree.new() -> Tree<V> {
+  claim result.is_valid() and result.catalog.rows.size == 0
+
   Tree {
     nodes: Nodes.new(),
     buckets: Buckets.new(),
     phrases: Phrases.new(),
     hints: Hints.new(lane_count),
     seen: Seen.new(lane_count),
+    catalog: proof_only(Catalog<V>.empty()),
   }
 }
 
 // Returns the weight of the entry with this phrase and value.
 pub simd fn Tree.weight(self, phrase: [u8], key: PackedKey, value: V) -> Int? {
-  if @find_lane(waiting, 0, phrase, key, value) is some(lane) {
-    return @buckets.all[waiting].entries[lane].standing.weight
+  claim if @is_valid() and key.is_for(phrase) { result == weight_in(@catalog.rows, phrase, value) }
+
+  proof if @is_valid() and key.is_for(phrase) {
+    only_serial(@catalog, @phrases, phrase, key, value)
   }
 
-  home = @home(key)
-  at = try @find(home, phrase, key, value)
-  @buckets.all[@nodes.all[home.id].bucket].entries[at].standing.weight
+  Place { bucket, at, .. } = try @locate(phrase, key, value)
+  proof if @is_valid() and key.is_for(phrase) { in_lane(@filing(), bucket, at) }
+  @buckets.all[bucket].entries[at].standing.weight
 }
 
 // Adds an entry or changes its weight, and returns whether it's new.
 pub simd fn Tree.put(edit self, phrase: [u8], key: PackedKey, take value: V, weight: Int) -> Bool {
+  claim if (old self).is_valid() and key.is_for(phrase) {
+    @is_valid()
+      and identical(@catalog.rows, rows_with((old @catalog).rows, phrase, value, weight))
+      and result == (find_row((old @catalog).rows, phrase, value) is none)
+  }
+
+  proof if @is_valid() and key.is_for(phrase) {
+    only_serial(@catalog, @phrases, phrase, key, value)
+  }
+
   if @seen.may_have(key) and @set_weight(phrase, key, value, weight) { return false }
-  @arrive(key, Entry { standing: Standing { weight, serial: @phrases.add(phrase, key) }, value })
+  @arrive(phrase, key, value, weight)
   true
 }
 
 // Removes the entry with this phrase and value, and returns whether it was there.
 pub simd fn Tree.remove(edit self, phrase: [u8], key: PackedKey, value: V) -> Bool {
-  if @find_lane(waiting, 0, phrase, key, value) is not none { @settle() }
-  home = @home(key)
-  at = @find(home, phrase, key, value) else return false
-  node = @nodes.all[home.id]
-  standing = @buckets.all[node.bucket].entries[at].standing
-  if node.is_pile() {
-    _ = @buckets.remove_from_pile(node.bucket, at)
-  } else {
-    _ = @buckets.remove(node.bucket, at)
-    @refresh_bucket(home.id)
+  spec is_sound = (old self).is_valid() and key.is_for(phrase)
+
+  claim if is_sound {
+    @is_valid()
+      and identical(@catalog.rows, rows_without((old @catalog).rows, phrase, value))
+      and result == (find_row((old @catalog).rows, phrase, value) is not none)
   }
 
+  proof if is_sound { only_serial(@catalog, @phrases, phrase, key, value) }
+  if @find_lane(waiting, 0, phrase, key, value) is not none { @settle() }
+  place = @locate_at_home(phrase, key, value) else return false
+  node = @nodes.all[place.id]
+  standing = @take_out(place, phrase, value)
+  if not node.is_pile() { @refresh_bucket(place.id) }
+  prove if is_sound { @is_valid() }
   if standing == node.best { @refresh_bests(key) }
-  @phrases.forget(standing.serial)
   if @phrases.is_mostly_unused() { @rebuild() }
   true
 }
 
+// Drops the entry with this phrase and value from its place, and returns its standing.
+inline fn Tree.take_out(edit self, place: Place, _phrase: [u8], _value: V) -> Standing {
+  spec is_sound = (old self).is_valid()
+    and (old self).is_place(place, (old @catalog).serial_for(_phrase, _value))
+    and place.bucket != waiting
+
+  claim identical(@nodes, old @nodes)
+  claim if is_sound {
+    @is_valid() and identical(@catalog.rows, rows_without((old @catalog).rows, _phrase, _value))
+  }
+
+  Place { id, bucket, at } = place
+  proof if is_sound { bucket_of(@filing(), @nodes.name_of(id)) }
+  entry = if @nodes.all[id].is_pile() {
+    @buckets.remove_from_pile(bucket, at)
+  } else {
+    @buckets.remove(bucket, at)
+  }
+
+  spec lent = @filing()
+  proof if is_sound { taking_out(lent, (old self).filing(), bucket, at, entry) }
+  @phrases.forget(entry.standing.serial)
+  @catalog = proof_only(@catalog.without(_phrase, _value))
+  proof if is_sound {
+    removing_is_valid(old @catalog, old @phrases, @phrases, _phrase, _value)
+    forgetting(@filing(), lent, entry.standing.serial)
+  }
+
+  entry.standing
+}
+
 inline fn Tree.home(self, key: PackedKey) -> Home {
+  claim if @nodes.is_valid() and key.is_valid() { result.is_for(@nodes, key) }
+
   var id = root, depth = 0
+  proof root_is_on_way(@nodes, key)
   while @nodes.next(id, key, depth) is some(child) {
+    invariant if @nodes.is_valid() and key.is_valid() { @nodes.is_on_way(id, key, depth) }
+    decreases Int.max_value() - depth
+
     id = child
     depth += @nodes.all[child].label_size
   }
@@ -83,14 +155,69 @@ inline fn Tree.home(self, key: PackedKey) -> Home {
   Home { id, depth }
 }
 
+// Returns the place of the entry with this phrase and value.
+inline fn Tree.locate(self, phrase: [u8], key: PackedKey, value: V) -> Place? {
+  spec wanted = @catalog.serial_for(phrase, value)
+
+  claim if @is_valid() and key.is_for(phrase) {
+    if result is some(place) { @is_place(place, wanted) } else { wanted == nobody }
+  }
+
+  if @find_lane(waiting, 0, phrase, key, value) is some(at) {
+    return Place { id: root, bucket: waiting, at }
+  }
+
+  @locate_at_home(phrase, key, value)
+}
+
+inline fn Tree.locate_at_home(self, phrase: [u8], key: PackedKey, value: V) -> Place? {
+  spec wanted = @catalog.serial_for(phrase, value)
+
+  claim if @is_valid() and key.is_for(phrase) {
+    if result is some(place) {
+      @is_place(place, wanted) and place.bucket != waiting
+    } else {
+      wanted == nobody or @buckets.is_in(wanted, waiting)
+    }
+  }
+
+  home = @home(key)
+  proof if @is_valid() and key.is_for(phrase) {
+    only_serial(@catalog, @phrases, phrase, key, value)
+    is_somewhere(@filing(), wanted)
+    bucket_of(@filing(), @nodes.name_of(home.id))
+    one_home(@nodes.shape, @nodes.name_of(home.id), @filing().holder(wanted), key)
+  }
+
+  Place { id: home.id, bucket: @nodes.all[home.id].bucket, at: try @find(home, phrase, key, value) }
+}
+
 // Returns the place of an entry in its home's bucket.
 inline fn Tree.find(self, home: Home, phrase: [u8], key: PackedKey, value: V) -> Int? {
+  spec is_sound = @is_valid() and key.is_for(phrase) and home.is_for(@nodes, key)
+
+  claim if is_sound {
+    @is_lane_of(@catalog.serial_for(phrase, value), @nodes.all[home.id].bucket, result)
+  }
+
   node = @nodes.all[home.id]
+  proof if is_sound { bucket_of(@filing(), @nodes.name_of(home.id)) }
   if not node.is_pile() {
     return @find_lane(node.bucket, home.depth, phrase, key, value)
   }
 
-  @buckets.all[node.bucket].entries.find_where(entry => @is_for(entry, phrase, value))
+  proof if is_sound { wanted_lane(self, node.bucket, phrase, key, value) }
+  for at in 0..@buckets.all[node.bucket].entries.size {
+    invariant if is_sound {
+      every done in 0..at {
+        @buckets.serial(node.bucket, done) != @catalog.serial_for(phrase, value)
+      }
+    }
+
+    if @is_for(node.bucket, at, phrase, proof_only(key), value) { return at }
+  }
+
+  none
 }
 
 inline fn Tree.find_lane(
@@ -101,24 +228,70 @@ inline fn Tree.find_lane(
   key: PackedKey,
   value: V,
 ) -> Int? {
-  entries = @buckets.all[id].entries
+  spec is_sound = @is_valid()
+    and key.is_for(phrase)
+    and not @buckets.is_pile(id)
+    and (id == no_bucket or depth == @filing().depth_of(id))
+  spec wanted = @catalog.serial_for(phrase, value)
+
+  claim if is_sound { @is_lane_of(wanted, id, result) }
+
+  proof if is_sound {
+    wanted_lane(self, id, phrase, key, value)
+    if @buckets.is_in(wanted, id) { marks_of_lane(@filing(), id, lane_of(@buckets, wanted)) }
+  }
+
   var lanes = @buckets.lanes_like(id, lane_marks(key, depth))
   while lanes != 0 {
-    if @is_for(entries[lanes.trailing_zeros()], phrase, value) { return lanes.trailing_zeros() }
-    lanes &= lanes - 1
+    invariant if is_sound and @buckets.is_in(wanted, id) {
+      has_lane(lanes, lane_of(@buckets, wanted))
+    }
+
+    decreases lanes
+
+    if @is_for(id, first_lane(lanes), phrase, proof_only(key), value) { return first_lane(lanes) }
+    lanes = without_first(lanes)
   }
 
   none
 }
 
-inline fn Tree.is_for(self, entry: Entry<V>, phrase: [u8], value: V) -> Bool {
+inline fn Tree.is_for(
+  self,
+  id: BucketId,
+  at: Int,
+  phrase: [u8],
+  key: ProofOnly<PackedKey>,
+  value: V,
+) -> Bool {
+  spec wanted = @catalog.serial_for(phrase, value)
+
+  claim if @is_valid() and key.is_for(phrase) {
+    if result { @is_lane_of(wanted, id, at) } else { @buckets.serial(id, at) != wanted }
+  }
+
+  entry = @buckets.all[id].entries[at]
+  proof if @is_valid() and key.is_for(phrase) {
+    only_serial(@catalog, @phrases, phrase, key, value)
+    in_lane(@filing(), id, at)
+  }
+
   entry.value == value and @phrases.phrase(entry.standing.serial) == phrase
 }
 
 // Returns what a key has in its lane: the marks of the letters at `depth`, and a hash.
 inline fn lane_marks(key: PackedKey, depth: Int) -> u64 {
+  claim if key.is_valid() and depth >= 0 { is_lane_for(result, key, depth) }
+
+  with_hash(key.marks_at(depth), key.hash())
+}
+
+inline fn with_hash(marks: u64, hash: u64) -> u64 {
+  claim every row in 0..marked_letters { byte_of(result, row) == byte_of(marks, row) }
+  claim byte_of(result, marked_letters) == byte_of(hash, marked_letters)
+
   letters = (u64(1) << (8 * marked_letters)) - 1
-  (key.marks_at(depth) & letters) | (key.hash() & ~letters)
+  (marks & letters) | (hash & ~letters)
 }
 
 inline fn Tree.is_full(self, id: NodeId) -> Bool {
@@ -128,39 +301,155 @@ inline fn Tree.is_full(self, id: NodeId) -> Bool {
 
 // Puts an entry in a bucket that has room, and leaves the nodes' bests to the caller.
 inline fn Tree.store(edit self, id: NodeId, take entry: Entry<V>, marks: u64) {
-  Node { bucket, bucket_letters, letter, .. } = @nodes.all[id]
-  opened = if bucket == no_bucket { @buckets.open(proof_only(@owner(id))) } else { bucket }
-  if letter == end_of_key {
-    @nodes.set_bucket(id, opened, bucket_letters)
-    return @buckets.add_to_pile(opened, entry)
+  spec was = (old self).filing()
+  spec name = was.nodes.name_of(id)
+  spec serial = (old entry).standing.serial
+  spec depth = was.nodes.shape.depth(name)
+  spec is_sound = was.is_lent(old entry)
+    and was.nodes.is_on_way(id, was.key(serial), depth)
+    and is_lane_for(marks, was.key(serial), depth)
+
+  claim @is_rearranged(old self)
+  claim if is_sound {
+    @filing().is_kept(nobody) and @filing().holder(serial) == name
   }
 
-  @nodes.set_bucket(id, opened, bucket_letters | letter_set(u8.wrap(marks)))
-  @buckets.add(opened, entry, marks)
+  claim if is_sound {
+    @filing().is_like(was, serial) and @filing().only_touched(was, name)
+  }
+
+  spec (moving, key, can_store) = (serial, was.key(serial), is_sound)
+  if @nodes.all[id].bucket == no_bucket { @open_bucket(id, proof_only(moving)) }
+  spec opened = @filing()
+  prove if can_store {
+    opened.is_kept(moving)
+      and opened.is_like(was, nobody)
+      and opened.only_touched(was, name)
+      and opened.nodes.has(id)
+      and opened.nodes.name_of(id) == name
+      and opened.nodes.load(name).bucket != no_bucket
+  }
+
+  @add_to_bucket(id, entry, marks)
+}
+
+inline fn Tree.open_bucket(edit self, id: NodeId, moving: ProofOnly<Int>) {
+  spec was = (old self).filing()
+  spec name = was.nodes.name_of(id)
+  spec is_sound =
+    was.is_kept(moving) and was.nodes.has(id) and was.nodes.load(name).bucket == no_bucket
+
+  claim @is_rearranged(old self)
+  claim if is_sound {
+    @filing().is_kept(moving) and @nodes.load(name).bucket != no_bucket
+  }
+
+  claim if is_sound {
+    @filing().is_like(was, nobody)
+      and @filing().only_touched(was, name)
+      and @filing().holder(nobody) == nobody
+  }
+
+  @nodes.set_bucket(id, @buckets.open(proof_only(@owner(id))), 0)
+  proof if is_sound {
+    same_bests(@nodes, old @nodes)
+    unfold was.is_kept(moving)
+    prove every serial: Int {
+      @filing().holder(serial) == was.holder(serial) and was.holder(serial) != name
+    }
+
+    unfold @filing().is_kept(moving)
+  }
+}
+
+inline fn Tree.add_to_bucket(edit self, id: NodeId, take entry: Entry<V>, marks: u64) {
+  spec was = (old self).filing()
+  spec name = was.nodes.name_of(id)
+  spec serial = (old entry).standing.serial
+  spec depth = was.nodes.shape.depth(name)
+  spec is_sound = was.is_lent(old entry)
+    and was.nodes.is_on_way(id, was.key(serial), depth)
+    and is_lane_for(marks, was.key(serial), depth)
+    and was.nodes.load(name).bucket != no_bucket
+
+  claim @is_rearranged(old self)
+  claim if is_sound {
+    @filing().is_kept(nobody) and @filing().holder(serial) == name
+  }
+
+  claim if is_sound {
+    @filing().is_like(was, serial) and @filing().only_touched(was, name)
+  }
+
+  spec (moving, key, can_store) = (serial, was.key(serial), is_sound)
+  proof if can_store {
+    unfold was.is_kept(moving)
+    prove byte_of(marks, 0) == u8.wrap(marks)
+    prove u8.wrap(marks) == key.mark(depth) by { unfold is_lane_for(marks, key, depth) }
+  }
+
+  node = @nodes.all[id]
+  if node.is_pile() {
+    @buckets.add_to_pile(node.bucket, entry)
+  } else {
+    @nodes.set_bucket(id, node.bucket, with_mark(node.bucket_letters, u8.wrap(marks)))
+    @buckets.add(node.bucket, entry, marks)
+  }
+
+  proof if can_store {
+    same_bests(@nodes, old @nodes)
+    prove every other: Int {
+      @filing().holder(other) == if other == moving { name } else { was.holder(other) }
+    }
+
+    prove @filing().is_filed(moving)
+    unfold @filing().is_kept(nobody)
+  }
 }
 
 // Changes the weight of the entry with this phrase and value, and returns whether there is one.
 simd fn Tree.set_weight(edit self, phrase: [u8], key: PackedKey, value: V, weight: Int) -> Bool {
-  if @find_lane(waiting, 0, phrase, key, value) is some(lane) {
-    @buckets.set_weight(waiting, lane, weight)
-    return true
+  spec is_sound = (old self).is_valid() and key.is_for(phrase)
+
+  claim result or identical(self, old self)
+  claim if is_sound {
+    @is_valid() and result == (find_row((old @catalog).rows, phrase, value) is not none)
   }
 
-  home = @home(key)
-  at = @find(home, phrase, key, value) else return false
-  node = @nodes.all[home.id]
-  before = @buckets.all[node.bucket].entries[at].standing
-  after = Standing { ..before, weight }
-  if node.is_pile() {
-    var entry = @buckets.remove_from_pile(node.bucket, at)
-    entry.standing = after
-    @buckets.add_to_pile(node.bucket, entry)
-  } else {
-    @buckets.set_weight(node.bucket, at, weight)
+  claim if is_sound and result {
+    identical(@catalog.rows, rows_with((old @catalog).rows, phrase, value, weight))
   }
+
+  proof if is_sound { only_serial(@catalog, @phrases, phrase, key, value) }
+  Place { id, bucket, at } = @locate(phrase, key, value) else return false
+  node = @nodes.all[id]
+  before = @buckets.all[bucket].entries[at].standing
+  after = Standing { ..before, weight }
+  proof if is_sound {
+    in_lane(@filing(), bucket, at)
+    if bucket != waiting { bucket_of(@filing(), @nodes.name_of(id)) }
+    reweighing_is_valid(@catalog, @phrases, phrase, value, weight)
+  }
+
+  if bucket != waiting and node.is_pile() {
+    @buckets.set_weight_in_pile(bucket, at, weight)
+  } else {
+    @buckets.set_weight(bucket, at, weight)
+  }
+
+  @catalog = proof_only(@catalog.with_weight(phrase, value, weight))
+  proof if is_sound {
+    reweighing(@filing(), (old self).filing(), after.serial, weight)
+    prove @is_known()
+    prove @filing().holder(after.serial)
+      == if bucket == waiting { nobody } else { @nodes.name_of(id) }
+    prove @filing().is_bounded(nobody) or (bucket != waiting and after.beats(node.best))
+  }
+
+  if bucket == waiting { return true }
 
   if after.beats(node.best) {
-    @nodes.raise_bests(key, after)
+    @raise_bests(after)
   } else if before == node.best {
     @refresh_bests(key)
   }
@@ -168,120 +457,215 @@ simd fn Tree.set_weight(edit self, phrase: [u8], key: PackedKey, value: V, weigh
   true
 }
 
-// Makes room in a full bucket, by moving the entries with its commonest next letter to a child.
-simd fn Tree.move_down(edit self, home: Home) {
-  bucket = @nodes.all[home.id].bucket
-  (letter, lanes) = @commonest_letter(home)
-  label = @key_in_lane(home.id, lanes.trailing_zeros()).marks_at(home.depth)
+inline fn Tree.raise_bests(edit self, standing: Standing) {
+  spec was = (old self).filing()
+  spec is_sound = was.is_kept(nobody)
+    and was.is_at_home()
+    and was.is_bounded(standing.serial)
+    and was.nodes.is_heap()
+    and was.entries.get(standing.serial)?.standing == standing
 
-  // After its first letter, a label stops at one that isn't ASCII, or at the end of a key.
-  var size = shared_marks(label & 0x8080_8080_8080_8000, 0), left = lanes
-  while left != 0 {
-    size = min(
-      size,
-      shared_marks(label, @key_in_lane(home.id, left.trailing_zeros()).marks_at(home.depth)),
-    )
-    left &= left - 1
-  }
+  claim identical(self, Tree { ..old self, nodes: @nodes })
+  claim if is_sound { @filing().is_valid() and @nodes.has_layout_of(old @nodes) }
 
-  // If there's a child for that letter already, these keys part from its label before the end.
-  var id = root
-  if @nodes.child(home.id, letter) is some(child) {
-    id = child
-    @nodes.split(id, min(size, shared_marks(label, @nodes.all[id].label)))
-  } else {
-    id = @nodes.add_child(home.id, label, letter, u8(size))
-  }
-
-  @nodes.set_bucket(id, @buckets.open(proof_only(@owner(id))), 0)
-  @buckets.reserve(@nodes.all[id].bucket, lanes.count_ones())
-  depth = home.depth + @nodes.all[id].label_size
-  for lane in reverse 0..lane_count {
-    if (lanes >> lane) & 1 == 0 { continue }
-    entry = @buckets.remove(bucket, lane)
-    @nodes.set_best(id, @nodes.all[id].best.or_better(entry.standing))
-    marks = lane_marks(@phrases.key(entry.standing.serial), depth)
-    @store(id, entry, marks)
-  }
-
-  @refresh_bucket(home.id)
-}
-
-// Returns a letter that many keys of a full bucket have next, and their lanes.
-inline fn Tree.commonest_letter(self, home: Home) -> (Letter, Lanes) {
-  bucket = @nodes.all[home.id].bucket
-  var lanes: Lanes = 0
-  for mark in @buckets.marks[bucket][0] {
-    alike = @buckets.lanes_with(bucket, 0, mark)
-    if alike.count_ones() > lanes.count_ones() { lanes = alike }
-  }
-
-  var left = lanes
-  while left != 0 {
-    @phrases.prefetch(@buckets.all[bucket].entries[left.trailing_zeros()].standing.serial)
-    left &= left - 1
-  }
-
-  // Letters that aren't ASCII can differ though their marks are the same.
-  letter = @key_in_lane(home.id, lanes.trailing_zeros()).at(home.depth)
-  if 0x80 <= letter < end_of_key {
-    for lane in 0..lane_count {
-      if @key_in_lane(home.id, lane).at(home.depth) != letter { lanes &= ~(u32(1) << lane) }
-    }
-  }
-
-  (letter, lanes)
-}
-
-inline fn Tree.key_in_lane(self, id: NodeId, lane: Int) -> PackedKey {
-  @phrases.key(@buckets.all[@nodes.all[id].bucket].entries[lane].standing.serial)
+  proof if is_sound { is_somewhere(was, standing.serial) }
+  @nodes.raise_bests(@phrases.key(standing.serial), standing)
+  proof if is_sound { only_bests_changed(@filing(), was, nobody) }
 }
 
 // Brings what's remembered about a node's bucket up to date, after entries have left it.
 fn Tree.refresh_bucket(edit self, id: NodeId) {
+  spec was = (old self).filing()
+  spec is_sound = was.is_valid() and was.has_lanes(id)
+
+  claim @is_rearranged(old self) and identical(@buckets.spots, was.buckets.spots)
+  claim if is_sound { @filing().is_valid() and @filing().has_waiting_of(was) }
+
   bucket = @nodes.all[id].bucket
-  size = @buckets.all[bucket].entries.size
-  var letters: LetterSet = 0
-  for mark in @buckets.marks[bucket][0][..size] { letters |= letter_set(mark) }
+  is_empty = @buckets.all[bucket].entries.is_empty()
+  letters = @next_letters(bucket)
+  proof if is_sound { bucket_of(was, was.nodes.name_of(id)) }
   @buckets.refresh_best(bucket)
-  if size == 0 { @buckets.close(bucket) }
-  @nodes.set_bucket(id, if size == 0 { no_bucket } else { bucket }, letters)
+  if is_empty { @buckets.close(bucket) }
+  @nodes.set_bucket(id, if is_empty { no_bucket } else { bucket }, letters)
+  proof if is_sound {
+    same_bests(@nodes, was.nodes)
+    spots_are_open(was.buckets)
+    unfold was.is_kept(nobody)
+    prove every serial: Int { @filing().holder(serial) == was.holder(serial) }
+    unfold @filing().is_kept(nobody)
+  }
+}
+
+inline fn Tree.next_letters(self, id: BucketId) -> LetterSet {
+  claim every serial: Int {
+    if @filing().is_kept(nobody)
+        and id != waiting
+        and not @buckets.is_pile(id)
+        and @buckets.is_in(serial, id) {
+      has_letter(result, @phrases.key_at(serial).letter(@filing().depth_of(id)))
+    }
+  } by {
+    marks_of_lane(@filing(), id, lane_of(@buckets, serial))
+    prove @buckets.mark(id, 0, lane_of(@buckets, serial))
+      == @phrases.key_at(serial).mark(@filing().depth_of(id))
+  }
+
+  var letters: LetterSet = 0
+  for lane in 0..@buckets.all[id].entries.size {
+    invariant every done in 0..lane {
+      every letter: Letter {
+        has_letter(letters, letter) or mark_of(letter) != @buckets.mark(id, 0, done)
+      }
+    }
+
+    letters = with_mark(letters, @buckets.marks[id][0][lane])
+  }
+
+  letters
 }
 
 // Works out the bests along a key again, from its home up, until one stays the same.
 simd fn Tree.refresh_bests(edit self, key: PackedKey) {
-  var path: List<NodeId> = [root], depth = 0
-  while @nodes.next(path[path.size - 1], key, depth) is some(child) {
-    path.push(child)
-    depth += @nodes.all[child].label_size
+  spec is_sound = (old self).filing().is_valid() and key.is_valid()
+
+  claim identical(self, Tree { ..old self, nodes: @nodes })
+  claim if is_sound { @filing().is_valid() }
+
+  path = way_to(@nodes, key)
+  for id in reverse path {
+    invariant identical(self, Tree { ..old self, nodes: @nodes })
+    invariant if is_sound { @filing().is_valid() and @nodes.has_layout_of(old @nodes) }
+
+    prove if is_sound { (old @nodes).has(id) and @nodes.has(id) }
+    if not @lower_best(id) { return }
+  }
+}
+
+// Returns the nodes from the root to a key's home.
+inline fn way_to(nodes: Nodes, key: PackedKey) -> List<NodeId> {
+  claim if nodes.is_valid() and key.is_valid() {
+    every id in result { nodes.has(id) }
   }
 
-  for id in reverse path {
-    node = @nodes.all[id]
-    var best = @buckets.all[node.bucket].best
-    for child in @nodes.all[node.first_child..node.children_end()] {
-      best = best.or_better(child.best)
+  var path: List<NodeId> = [root], last = root, depth = 0
+  proof root_is_on_way(nodes, key)
+  while nodes.next(last, key, depth) is some(child) {
+    invariant if nodes.is_valid() and key.is_valid() {
+      nodes.is_on_way(last, key, depth) and every id in path { nodes.has(id) }
     }
 
-    if best == node.best { return }
-    @nodes.set_best(id, best)
+    decreases Int.max_value() - depth
+
+    path.push(child)
+    last = child
+    depth += nodes.all[child].label_size
   }
+
+  path
+}
+
+// Works out a node's best from its bucket and its children, and returns whether it fell.
+inline fn Tree.lower_best(edit self, id: NodeId) -> Bool {
+  spec was = (old self).filing()
+  spec is_sound = was.is_valid() and was.nodes.has(id)
+
+  claim identical(self, Tree { ..old self, nodes: @nodes })
+  claim if is_sound { @filing().is_valid() and @nodes.has_layout_of(old @nodes) }
+
+  node = @nodes.all[id]
+  best = best_of_children(@nodes, id).or_better(@buckets.all[node.bucket].best)
+  if not node.best.beats(best) { return false }
+
+  @nodes.set_best(id, best)
+  proof if is_sound {
+    only_bests_changed(@filing(), was, nobody)
+    new_best(@nodes, was.nodes, was.nodes.name_of(id))
+    bucket_of(was, was.nodes.name_of(id))
+    prove every serial: Int {
+      if was.buckets.is_in(serial, node.bucket) and was.entries.get(serial) is some(entry) {
+        not entry.standing.beats(best)
+      }
+    } by {
+      in_lane(was, node.bucket, lane_of(was.buckets, serial))
+      contents(was.buckets, node.bucket)
+    }
+  }
+
+  true
+}
+
+inline fn best_of_children(nodes: Nodes, id: NodeId) -> Standing {
+  claim if nodes.has(id) {
+    every child in 1..nodes.shape.size() {
+      nodes.shape.parent(child) != nodes.name_of(id) or not nodes.load(child).best.beats(result)
+    }
+  }
+
+  node = nodes.all[id]
+  var best = no_standing
+  for child in node.first_child..node.children_end() {
+    invariant every done in node.first_child..child {
+      done < nodes.all.size and not nodes.all[done].best.beats(best)
+    }
+
+    best = best.or_better(nodes.all[child].best)
+  }
+
+  proof if nodes.has(id) { same_children(nodes, id) }
+  best
 }
 
 // Stores the entries again, oldest first. That's how the room of removed ones is given back, and
 // the nodes that they left empty.
 fn Tree.rebuild(edit self) {
+  spec was = old self
+  spec rows = was.catalog.rows
+
+  claim if was.is_valid() { @is_valid() and identical(@catalog.rows, rows) }
+
   Tree { buckets, phrases, .. } = replace(edit self, Tree.new())
-  var entries = buckets.into_entries()
-  entries.sort_by_int(entry => entry.standing.serial)
-  for entry in take entries {
+  entries = oldest_first(buckets)
+  spec listed = entries
+  proof if was.is_valid() {
+    prove was.catalog.is_listed(listed) by {
+      unfold was.filing().is_kept(nobody)
+      sorted_are_listed(was.catalog, phrases, listed)
+    }
+  }
+
+  for at, entry in take entries {
+    invariant if was.is_valid() { @is_valid() and identical(@catalog.rows, rows[..at]) }
+
+    proof if was.is_valid() { next_row(was.catalog, phrases, at) }
     Entry { standing, value } = take entry
-    key = phrases.key(standing.serial)
-    serial = @phrases.add(phrases.phrase(standing.serial), key)
-    @arrive(key, Entry { standing: Standing { ..standing, serial }, value })
+    @arrive(phrases.phrase(standing.serial), phrases.key(standing.serial), value, standing.weight)
   }
 }
 
-spec fn Tree.owner(self, id: NodeId) -> Owner {
-  Owner { name: @nodes.name_of(id), is_pile: @nodes.load(@nodes.name_of(id)).is_pile }
+fn oldest_first<V: Owned>(take buckets: Buckets<V>) -> List<Entry<V>> {
+  claim if buckets.is_valid() {
+    every later in 0..result.size {
+      every at in 0..later { result[at].standing.serial < result[later].standing.serial }
+    }
+  }
+
+  claim if buckets.is_valid() {
+    every entry in result {
+      identical(buckets.spots.get(entry.standing.serial)?.entry, some(entry))
+    }
+  }
+
+  claim if buckets.is_valid() {
+    every serial: Int {
+      if buckets.spots.has(serial) {
+        any entry in result { entry.standing.serial == serial }
+      }
+    }
+  }
+
+  proof if buckets.is_valid() { spots_are_open(buckets) }
+  var entries = buckets.into_entries()
+  entries.sort_by_int(entry => entry.standing.serial)
+  entries
 }

@@ -35,7 +35,7 @@ test "each node knows its exact best, as a tree grows and shrinks" {
     }
 
     if step % 25 != 0 { continue }
-    expect tree.is_valid(stored.size)
+    expect tree.is_exact(stored.size)
     for name_stored, weight in stored {
       (text, id) = name_stored
       expect tree.weight(text.bytes, Folded(text).key(), id) == weight
@@ -47,14 +47,14 @@ test "letters that share a mark get children of their own" {
   expect mark_of(u32(Int('б'))) == mark_of(u32(Int('ұ')))
   var tree = Tree<Int>.new()
   for value in 0..200 { tree.put_text(["б", "ұ"][value % 2], value, weight: 1) }
-  expect tree.is_valid(200) and tree.nodes.all[root].child_count == 2
+  expect tree.is_exact(200) and tree.nodes.all[root].child_count == 2
 }
 
 test "a tree that's emptied gives its room back" {
   var tree = Tree<Int>.new()
   for value in 0..500 { tree.put_text("{value}", value, weight: value) }
   for value in 0..500 { expect tree.remove_text("{value}", value) }
-  expect tree.nodes.all.size == 1 and tree.buckets.all.size == 2 and tree.is_valid(0)
+  expect tree.nodes.all.size == 1 and tree.buckets.all.size == 2 and tree.is_exact(0)
 }
 
 test "an entry can be changed, found and removed whether or not it's still waiting" {
@@ -64,7 +64,7 @@ test "an entry can be changed, found and removed whether or not it's still waiti
   expect tree.buckets.all[waiting].entries.size == count % lane_count
 
   last = count - 1
-  expect not tree.put_text("{last}", last, weight: 2) and tree.is_valid(count)
+  expect not tree.put_text("{last}", last, weight: 2) and tree.is_exact(count)
   expect tree.weight("{last}", Folded("{last}").key(), last) == 2
-  expect tree.remove_text("{last}", last) and tree.is_valid(count - 1)
+  expect tree.remove_text("{last}", last) and tree.is_exact(count - 1)
 }

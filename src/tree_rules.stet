@@ -5,7 +5,7 @@ part of tree
 data Reached { id: NodeId, path: List<Letter> }
 
 // Whether each node remembers exactly what's under it, and each of `size` entries is at its home.
-pub fn Tree.is_valid(self, size: Int) -> Bool {
+pub fn Tree.is_exact(self, size: Int) -> Bool {
   if not @has_a_start() { return false }
 
   var to_check: List<Reached> = [Reached { id: root, path: [] }], seen = Set<NodeId>()

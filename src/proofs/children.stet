@@ -232,6 +232,31 @@ pub proof fn label_of(nodes: Nodes, name: Int) {
   unfold is_label(node.label, node.letter, node.label_size, nodes.shape.path(name), start)
 }
 
+pub proof fn label_fits(nodes: Nodes, name: Int, key: PackedKey) {
+  parent = nodes.shape.parent(name)
+  depth = nodes.shape.depth(parent)
+  node = nodes.node(name)
+
+  require nodes.is_valid(), 0 < name < nodes.shape.size(), nodes.shape.leads_to(parent, key)
+
+  claim nodes.shape.leads_to(name, key)
+    == (node.letter == key.letter(depth)
+      and every at in 0..node.label_size { byte_of(node.label, at) == key.mark(depth + at) })
+
+  path = nodes.shape.path(name)
+  label_of(nodes, name)
+  prove extends(path, nodes.shape.path(parent)) by { unfold nodes.shape.is_valid() }
+  prove every at in 0..depth { path[at] == key.letter(at) } by {
+    unfold extends(path, nodes.shape.path(parent))
+    unfold starts(nodes.shape.path(parent), key)
+  }
+
+  unfold starts(path, key)
+  prove every at in depth + 1..path.size {
+    (path[at] == key.letter(at)) == (key.mark(at) == byte_of(node.label, at - depth))
+  }
+}
+
 pub proof fn label_leads(nodes: Nodes, name: Int, key: PackedKey, marks: u64) {
   parent = nodes.shape.parent(name)
   depth = nodes.shape.depth(parent)
@@ -245,22 +270,8 @@ pub proof fn label_leads(nodes: Nodes, name: Int, key: PackedKey, marks: u64) {
     == (nodes.shape.first_letter(name) == key.letter(depth) and nodes.node(name).has_label(marks))
   claim nodes.shape.depth(name) == depth + nodes.node(name).label_size
 
-  node = nodes.node(name)
-  path = nodes.shape.path(name)
   label_of(nodes, name)
-  prove extends(path, nodes.shape.path(parent)) by { unfold nodes.shape.is_valid() }
-  prove every at in 0..depth { path[at] == key.letter(at) } by {
-    unfold extends(path, nodes.shape.path(parent))
-    unfold starts(nodes.shape.path(parent), key)
-  }
-
-  unfold starts(path, key)
-  prove every at in depth + 1..path.size {
-    (path[at] == key.letter(at)) == (byte_of(marks, at - depth) == byte_of(node.label, at - depth))
-  }
-
-  shared = shared_marks(marks, node.label)
-  prove shared >= node.label_size or path[depth + shared] != key.letter(depth + shared)
+  label_fits(nodes, name, key)
 }
 
 proof fn child_at_place(nodes: Nodes, parent: NodeId, letter: Letter, id: NodeId) {
@@ -326,5 +337,22 @@ proof fn child_by_bit(nodes: Nodes, parent: NodeId, letter: Letter) {
 pub proof fn root_is_on_way(nodes: Nodes, key: PackedKey) {
   claim if nodes.is_valid() and key.is_valid() {
     nodes.is_on_way(root, key, 0) and nodes.name_of(root) == 0
+  }
+}
+
+pub proof fn children_that_lead(nodes: Nodes, parent: NodeId, key: PackedKey, marks: u64) {
+  depth = nodes.shape.depth(nodes.name_of(parent))
+
+  require nodes.is_on_way(parent, key, depth), key.has_marks(depth, marks)
+
+  claim every child in 1..nodes.shape.size() {
+    if nodes.shape.parent(child) == nodes.name_of(parent) {
+      nodes.shape.leads_to(child, key)
+          == (nodes.shape.first_letter(child) == key.letter(depth)
+            and nodes.node(child).has_label(marks))
+        and nodes.shape.depth(child) == depth + nodes.node(child).label_size
+    }
+  } by {
+    label_leads(nodes, child, key, marks)
   }
 }

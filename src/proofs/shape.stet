@@ -259,3 +259,12 @@ pub proof fn whole_way(shape: Shape, name: Int, key: PackedKey) {
     if name != 0 { parent_leads(shape, name, key) }
   }
 }
+
+pub proof fn parents_exist(shape: Shape) {
+  require shape.is_valid()
+  claim every name in 1..shape.size() {
+    0 <= shape.parent(name) < shape.size() and shape.parent(name) != name
+  }
+
+  unfold shape.is_valid()
+}

@@ -1,0 +1,325 @@
+// Makes room in a full bucket, by moving the entries with its commonest next letter to a child.
+part of tree
+
+simd fn Tree.move_down(edit self, home: Home) {
+  spec was = (old self).filing()
+  spec is_sound = was.is_crowded(home)
+
+  claim @is_rearranged(old self)
+  claim if is_sound { @filing().is_valid() and @filing().has_waiting_of(was) }
+
+  (letter, lanes) = @commonest_letter(home)
+  id = @branch_out(home, letter, lanes)
+  spec (parent, child) = (@nodes.name_of(home.id), @nodes.name_of(id))
+  @open_bucket(id, proof_only(nobody))
+  @buckets.reserve(@nodes.all[id].bucket, lanes.count_ones())
+  prove if is_sound {
+    @filing().can_move(home.id, id)
+      and @nodes.name_of(id) == child
+      and @nodes.name_of(home.id) == parent
+  }
+
+  @move_lanes(home, id, lanes)
+  @refresh_bucket(home.id)
+}
+
+// Returns a letter that many keys of a full bucket have next, and their lanes.
+inline fn Tree.commonest_letter(self, home: Home) -> (Letter, Lanes) {
+  spec is_sound = @filing().is_crowded(home)
+
+  claim if is_sound { @filing().are_lanes_with(home, result.0, result.1) }
+
+  bucket = @nodes.all[home.id].bucket
+  alike = commonest_mark(@buckets, bucket)
+  var left = alike
+  while left != 0 {
+    decreases left
+
+    @phrases.prefetch(@buckets.all[bucket].entries[first_lane(left)].standing.serial)
+    left = without_first(left)
+  }
+
+  proof if is_sound {
+    bucket_of(@filing(), @nodes.name_of(home.id))
+    prove every lane in 0..lane_count {
+      @buckets.mark(bucket, 0, lane) == @filing().key_in(bucket, lane).mark(home.depth)
+    } by {
+      marks_of_lane(@filing(), bucket, lane)
+    }
+  }
+
+  letter = @key_in_lane(bucket, first_lane(alike)).at(home.depth)
+  if letter < 0x80 or letter == end_of_key { return (letter, alike) }
+
+  // Letters that aren't ASCII can differ though their marks are the same.
+  var lanes = alike
+  for lane in 0..lane_count {
+    invariant if is_sound {
+      every other in 0..lane_count {
+        has_lane(lanes, other)
+          == (has_lane(alike, other)
+            and (other >= lane or @filing().key_in(bucket, other).letter(home.depth) == letter))
+      }
+    }
+
+    if @key_in_lane(bucket, lane).at(home.depth) != letter { lanes = without_lane(lanes, lane) }
+  }
+
+  (letter, lanes)
+}
+
+// Returns the lanes that have the commonest mark in the first row.
+inline fn commonest_mark<V: Owned>(buckets: Buckets<V>, id: BucketId) -> Lanes {
+  claim result == 0 or every lane in 0..lane_count {
+    has_lane(result, lane) == (buckets.mark(id, 0, lane) == buckets.mark(id, 0, first_lane(result)))
+  }
+
+  var lanes: Lanes = 0
+  for mark in buckets.marks[id][0] {
+    invariant lanes == 0 or every lane in 0..lane_count {
+      has_lane(lanes, lane) == (buckets.mark(id, 0, lane) == buckets.mark(id, 0, first_lane(lanes)))
+    }
+
+    alike = buckets.lanes_with(id, 0, mark)
+    if alike.count_ones() > lanes.count_ones() { lanes = alike }
+  }
+
+  lanes
+}
+
+// Returns the marks of a key in these lanes, and how many of them can be a label for them all.
+inline fn Tree.common_label(
+  self,
+  home: Home,
+  letter: ProofOnly<Letter>,
+  lanes: Lanes,
+) -> (u64, Int) {
+  spec is_sound = @filing().is_crowded(home) and @filing().are_lanes_with(home, letter, lanes)
+  spec id = @filing().bucket_at(home.id)
+
+  claim if is_sound {
+    is_well_formed(result.0, letter, result.1)
+      and @filing().key_in(id, first_lane(lanes)).has_marks(home.depth, result.0)
+      and every lane in 0..lane_count {
+        if has_lane(lanes, lane) {
+          fits(@filing().key_in(id, lane), home.depth, result.0, result.1)
+        }
+      }
+  }
+
+  bucket = @nodes.all[home.id].bucket
+  first = @key_in_lane(bucket, first_lane(lanes))
+  label = first.marks_at(home.depth)
+  var size = longest_label(label), left = lanes
+  proof if is_sound {
+    ends_once(first, home.depth)
+    ends_once(first, home.depth + 1)
+    prove byte_of(label, 1) == first.mark(home.depth + 1)
+  }
+
+  while left != 0 {
+    invariant if is_sound { is_well_formed(label, letter, size) }
+    invariant if is_sound {
+      every lane in 0..lane_count {
+        if has_lane(lanes, lane) {
+          has_lane(left, lane) or fits(@filing().key_in(id, lane), home.depth, label, size)
+        } else {
+          not has_lane(left, lane)
+        }
+      }
+    }
+
+    decreases left
+
+    size =
+      min(size, shared_marks(label, @key_in_lane(bucket, first_lane(left)).marks_at(home.depth)))
+    left = without_first(left)
+  }
+
+  (label, size)
+}
+
+// After its first letter, a label stops at one that isn't ASCII, or at the end of a key.
+inline fn longest_label(marks: u64) -> Int {
+  claim 0 < result <= max_label_size
+    and every at in 1..max_label_size { at >= result or byte_of(marks, at) < 0x80 }
+
+  shared_marks(marks & 0x8080_8080_8080_8000, 0)
+}
+
+// Gives a node a new child, which leads to the keys in these lanes.
+inline fn Tree.branch_out(edit self, home: Home, letter: Letter, lanes: Lanes) -> NodeId {
+  spec was = (old self).filing()
+  spec is_sound = was.is_crowded(home) and was.are_lanes_with(home, letter, lanes)
+  spec bucket = was.bucket_at(home.id)
+
+  claim identical(self, Tree { ..old self, nodes: @nodes })
+  claim if is_sound {
+    @filing().can_move(home.id, result)
+      and @filing().are_late(home, result, lanes)
+      and @nodes.all[result].bucket == no_bucket
+  }
+
+  (label, size) = @common_label(home, proof_only(letter), lanes)
+  proof if is_sound { keys_at_home(was, was.nodes.name_of(home.id)) }
+  id = add_branch(
+    edit @nodes,
+    home,
+    Node { label, letter, label_size: u8(size) },
+    proof_only(was.key_in(bucket, first_lane(lanes))),
+  )
+  proof if is_sound { growing(@filing(), was, home.id, id) }
+  id
+}
+
+// Adds a child with as much of the wanted label as it can have. `key` is one that has that label.
+inline fn add_branch(
+  edit nodes: Nodes,
+  home: Home,
+  wanted: Node,
+  key: ProofOnly<PackedKey>,
+) -> NodeId {
+  spec is_sound = home.is_for(old nodes, key)
+    and (old nodes).is_heap()
+    and key.letter(home.depth) == wanted.letter
+    and key.has_marks(home.depth, wanted.label)
+    and is_well_formed(wanted.label, wanted.letter, wanted.label_size)
+
+  claim if is_sound {
+    nodes.has(result)
+      and nodes.has_new_node(old nodes, home.id, result, nodes.all[result])
+      and nodes.is_heap()
+      and nodes.all[result].bucket == no_bucket
+  }
+
+  claim if is_sound {
+    every other: PackedKey {
+      if (old nodes).shape.leads_to((old nodes).name_of(home.id), other)
+          and other.is_valid()
+          and (other.letter(home.depth) != wanted.letter
+            or fits(other, home.depth, wanted.label, wanted.label_size)) {
+        nodes.shape.leads_to(nodes.name_of(result), other)
+          == (other.letter(home.depth) == wanted.letter)
+      }
+    }
+  }
+
+  Node { label, letter, label_size, .. } = wanted
+  var id = root
+
+  // If there's a child for that letter already, these keys part from its label before the end.
+  if nodes.child(home.id, letter) is some(child) {
+    proof if is_sound {
+      label_leads(nodes, nodes.name_of(child), key, label)
+      label_of(nodes, nodes.name_of(child))
+      unfold nodes.shape.is_home(nodes.name_of(home.id), key)
+    }
+
+    id = child
+    nodes.split(id, min(Int(label_size), shared_marks(label, nodes.all[id].label)))
+  } else {
+    id = nodes.add_child(home.id, label, letter, label_size)
+  }
+
+  proof if is_sound {
+    prove nodes.has(id) and nodes.has_new_node(old nodes, home.id, id, nodes.all[id])
+    new_label_leads(nodes, id, wanted)
+  }
+
+  id
+}
+
+// Moves the entries in these lanes down to a new child.
+inline fn Tree.move_lanes(edit self, home: Home, id: NodeId, lanes: Lanes) {
+  spec was = (old self).filing()
+  spec is_sound = was.can_move(home.id, id) and was.are_late(home, id, lanes)
+  spec bucket = was.bucket_at(home.id)
+
+  claim @is_rearranged(old self)
+  claim if is_sound {
+    @filing().is_valid() and @filing().has_waiting_of(was) and @filing().has_lanes(home.id)
+  }
+
+  depth = home.depth + @nodes.all[id].label_size
+  proof if is_sound { label_of(@nodes, @nodes.name_of(id)) }
+  for lane in reverse 0..lane_count {
+    invariant @is_rearranged(old self)
+    invariant if is_sound { @filing().can_move(home.id, id) }
+    invariant if is_sound {
+      @nodes.has_layout_of(was.nodes)
+        and @filing().bucket_at(home.id) == bucket
+        and @filing().has_waiting_of(was)
+    }
+
+    invariant if is_sound {
+      lane <= @buckets.count(bucket) and every at in 0..@buckets.count(bucket) {
+        was.nodes.shape.leads_to(was.nodes.name_of(id), was.key(@buckets.serial(bucket, at)))
+          == (at < lane and has_lane(lanes, at))
+      }
+    }
+
+    proof if is_sound { in_lane(@filing(), bucket, lane) }
+    if is_in(lanes, lane) { @move_lane(home.id, lane, Home { id, depth }) }
+  }
+
+  proof if is_sound { none_are_late(@filing(), home.id, id) }
+}
+
+inline fn Tree.move_lane(edit self, parent: NodeId, lane: Int, child: Home) {
+  spec was = (old self).filing()
+  spec bucket = was.bucket_at(parent)
+  spec is_sound = was.can_move(parent, child.id)
+    and was.nodes.is_on_way(child.id, was.key_in(bucket, lane), child.depth)
+
+  claim @is_rearranged(old self)
+  claim if is_sound { @filing().can_move(parent, child.id) }
+  claim if is_sound {
+    @nodes.has_layout_of(was.nodes)
+      and @filing().bucket_at(parent) == bucket
+      and @filing().has_waiting_of(was)
+  }
+
+  claim if is_sound {
+    @buckets.count(bucket) == was.buckets.count(bucket) - 1
+      and @buckets.fills_gap(was.buckets, bucket, lane)
+  }
+
+  entry = @buckets.remove(@nodes.all[parent].bucket, lane)
+  spec (lent, serial) = (@filing(), entry.standing.serial)
+  spec (above, below) = (was.nodes.name_of(parent), was.nodes.name_of(child.id))
+  proof if is_sound {
+    bucket_of(was, above)
+    taking_out(lent, was, bucket, lane, entry)
+    prove was.holder(serial) == above by { in_lane(was, bucket, lane) }
+  }
+
+  @nodes.set_best(child.id, @nodes.all[child.id].best.or_better(entry.standing))
+  proof if is_sound {
+    only_bests_changed(@filing(), lent, serial)
+    new_best(@nodes, was.nodes, below)
+    prove @nodes.name_of(child.id) == below
+  }
+
+  marks = lane_marks(@phrases.key(entry.standing.serial), child.depth)
+  @store(child.id, entry, marks)
+  proof if is_sound {
+    prove @nodes.name_of(child.id) == below and @nodes.name_of(parent) == above
+    prove every other: Int {
+      @filing().holder(other) == if other == serial { below } else { was.holder(other) }
+    }
+
+    prove @nodes.load(above) == was.nodes.load(above)
+      and identical(@buckets.entries(bucket), lent.buckets.entries(bucket))
+  }
+}
+
+inline fn Tree.key_in_lane(self, id: BucketId, lane: Int) -> PackedKey {
+  claim 0 <= lane < @buckets.count(id)
+  claim if @filing().is_kept(nobody) {
+    result == @filing().key_in(id, lane) and result.is_valid()
+  } by {
+    in_lane(@filing(), id, lane)
+  }
+
+  @phrases.key(@buckets.all[id].entries[lane].standing.serial)
+}

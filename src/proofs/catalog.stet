@@ -1,0 +1,345 @@
+// What a tree holds, as the plain list that a full scan would read. None of this is compiled.
+import ../buckets { Entry, has_no_repeats }
+import ../keys { PackedKey, one_key }
+import ../phrases { Phrases }
+
+pub spec data Row<V: Owned + Equal> { phrase: List<u8>, value: V, weight: Int }
+
+pub spec fn Row.is_for(self, phrase: [u8], value: V) -> Bool {
+  @value == value and @phrase == phrase
+}
+
+// `rows` and their `serials` are in the order that they were stored. `entries` has the same ones as
+// the buckets hold them, by serial number.
+pub spec data Catalog<V: Owned + Equal> {
+  rows: List<Row<V>>,
+  serials: List<Int>,
+  entries: SpecMap<Int, Entry<V>>,
+}
+
+pub spec fn Catalog.empty() -> Catalog<V> {
+  Catalog { rows: [], serials: [], entries: SpecMap<Int, Entry<V>>() }
+}
+
+pub spec fn find_row<V: Owned + Equal>(rows: [Row<V>], phrase: [u8], value: V) -> Int? {
+  opaque
+
+  claim if result is some(at) { 0 <= at < rows.size and rows[at].is_for(phrase, value) }
+  claim every at in 0..rows.size {
+    if rows[at].is_for(phrase, value) { result is some(first) and first <= at }
+  }
+
+  rows.find_where(row => row.is_for(phrase, value))
+}
+
+pub spec fn weight_in<V: Owned + Equal>(rows: [Row<V>], phrase: [u8], value: V) -> Int? {
+  if find_row(rows, phrase, value) is some(at) { rows[at].weight } else { none }
+}
+
+pub spec fn are_distinct<V: Owned + Equal>(rows: [Row<V>]) -> Bool {
+  opaque
+
+  every a in 0..rows.size {
+    every b in 0..rows.size { a == b or not rows[a].is_for(rows[b].phrase, rows[b].value) }
+  }
+}
+
+// The rows after a put. A new weight keeps a row's place, and a new row goes last.
+pub spec fn rows_with<V: Owned + Equal>(
+  rows: [Row<V>],
+  phrase: [u8],
+  value: V,
+  weight: Int,
+) -> [Row<V>] {
+  at = find_row(rows, phrase, value) else return rows + [Row { phrase, value, weight }]
+  rows.with_item_at(at, Row { ..rows[at], weight })
+}
+
+pub spec fn rows_without<V: Owned + Equal>(rows: [Row<V>], phrase: [u8], value: V) -> [Row<V>] {
+  if find_row(rows, phrase, value) is some(at) { rows.without(at) } else { rows }
+}
+
+pub proof fn only_row<V: Owned + Equal>(rows: [Row<V>], phrase: [u8], value: V) {
+  require are_distinct(rows)
+  claim every at in 0..rows.size {
+    if rows[at].is_for(phrase, value) { find_row(rows, phrase, value) == at }
+  }
+
+  unfold are_distinct(rows)
+}
+
+pub proof fn weight_after_put<V: Owned + Equal>(
+  rows: [Row<V>],
+  phrase: [u8],
+  value: V,
+  weight: Int,
+  other_phrase: [u8],
+  other_value: V,
+) {
+  claim weight_in(rows_with(rows, phrase, value, weight), other_phrase, other_value)
+    == if other_phrase == phrase and other_value == value {
+      some(weight)
+    } else {
+      weight_in(rows, other_phrase, other_value)
+    }
+
+  after = rows_with(rows, phrase, value, weight)
+  prove every at in 0..rows.size {
+    after[at].is_for(other_phrase, other_value) == rows[at].is_for(other_phrase, other_value)
+  }
+
+  prove after.size == rows.size or identical(after[rows.size], Row { phrase, value, weight })
+}
+
+pub proof fn weight_after_remove<V: Owned + Equal>(
+  rows: [Row<V>],
+  phrase: [u8],
+  value: V,
+  other_phrase: [u8],
+  other_value: V,
+) {
+  require are_distinct(rows)
+  claim weight_in(rows_without(rows, phrase, value), other_phrase, other_value)
+    == if other_phrase == phrase and other_value == value {
+      none
+    } else {
+      weight_in(rows, other_phrase, other_value)
+    }
+
+  only_row(rows, other_phrase, other_value)
+  if find_row(rows, phrase, value) is some(gone) {
+    after = rows.without(gone)
+    prove every at in 0..after.size {
+      identical(after[at], rows[if at < gone { at } else { at + 1 }])
+    }
+
+    prove every at in 0..rows.size {
+      at == gone or identical(rows[at], after[if at < gone { at } else { at - 1 }])
+    }
+  }
+}
+
+pub spec fn Catalog.has_row(self, phrases: Phrases, at: Int) -> Bool {
+  if not (0 <= at < @rows.size and at < @serials.size) { return false }
+  (row, serial) = (@rows[at], @serials[at])
+  @entries.get(serial) is some(entry)
+    and entry.standing.serial == serial
+    and entry.standing.weight == row.weight
+    and identical(entry.value, row.value)
+    and phrases.has(serial)
+    and phrases.phrase_at(serial) == row.phrase
+    and phrases.key_at(serial).is_for(row.phrase)
+}
+
+pub spec fn Catalog.is_valid(self, phrases: Phrases) -> Bool {
+  opaque
+
+  claim if result { are_distinct(@rows) and @rows.size == @serials.size }
+
+  @rows.size == @serials.size
+    and are_distinct(@rows)
+    and (every at in 0..@rows.size { @has_row(phrases, at) })
+    and (every later in 0..@serials.size {
+      every at in 0..later { @serials[at] < @serials[later] }
+    })
+    and every serial: Int {
+      if @entries.has(serial) {
+        any at in 0..@serials.size { @serials[at] == serial }
+      }
+    }
+}
+
+// Whether the entry with this serial number has this phrase and value.
+pub spec fn Catalog.is_named(self, phrases: Phrases, serial: Int, phrase: [u8], value: V) -> Bool {
+  @entries.get(serial) is some(entry)
+    and entry.value == value
+    and phrases.phrase_at(serial) == phrase
+}
+
+pub spec fn Catalog.serial_for(self, phrase: [u8], value: V) -> Int {
+  if find_row(@rows, phrase, value) is some(at) and at < @serials.size { @serials[at] } else { -1 }
+}
+
+pub proof fn only_serial<V: Owned + Equal>(
+  catalog: Catalog<V>,
+  phrases: Phrases,
+  phrase: [u8],
+  key: PackedKey,
+  value: V,
+) {
+  require catalog.is_valid(phrases), key.is_for(phrase)
+
+  wanted = catalog.serial_for(phrase, value)
+  claim every serial: Int {
+    if catalog.is_named(phrases, serial, phrase, value) { serial == wanted }
+  }
+
+  claim (wanted == -1) == (find_row(catalog.rows, phrase, value) is none)
+  claim wanted == -1
+    or (catalog.is_named(phrases, wanted, phrase, value)
+      and phrases.key_at(wanted) == key
+      and weight_in(catalog.rows, phrase, value) == catalog.entries[wanted].standing.weight)
+
+  unfold catalog.is_valid(phrases)
+  only_row(catalog.rows, phrase, value)
+  one_key(phrase, key, phrases.key_at(wanted))
+}
+
+pub spec fn Catalog.with_entry(self, phrase: [u8], entry: Entry<V>) -> Catalog<V> {
+  Catalog {
+    rows: @rows + [Row { phrase, value: entry.value, weight: entry.standing.weight }],
+    serials: @serials + [entry.standing.serial],
+    entries: @entries.with_entry(entry.standing.serial, entry),
+  }
+}
+
+pub spec fn Catalog.with_weight(self, phrase: [u8], value: V, weight: Int) -> Catalog<V> {
+  serial = @serial_for(phrase, value)
+  entry = @entries.get(serial) else return self
+  Catalog {
+    ..self,
+    rows: rows_with(@rows, phrase, value, weight),
+    entries: @entries.with_entry(serial, entry.with_weight(weight)),
+  }
+}
+
+pub spec fn Catalog.without(self, phrase: [u8], value: V) -> Catalog<V> {
+  at = find_row(@rows, phrase, value) else return self
+  if at >= @serials.size { return self }
+  Catalog {
+    rows: @rows.without(at),
+    serials: @serials.without(at),
+    entries: @entries.without(@serials[at]),
+  }
+}
+
+pub proof fn adding_is_valid<V: Owned + Equal>(
+  catalog: Catalog<V>,
+  earlier: Phrases,
+  phrases: Phrases,
+  phrase: [u8],
+  entry: Entry<V>,
+) {
+  serial = entry.standing.serial
+
+  require catalog.is_valid(earlier), find_row(catalog.rows, phrase, entry.value) is none
+  require phrases.has_added(earlier, serial),
+    phrases.phrase_at(serial) == phrase,
+    phrases.key_at(serial).is_for(phrase)
+
+  claim catalog.with_entry(phrase, entry).is_valid(phrases)
+
+  after = catalog.with_entry(phrase, entry)
+  unfold catalog.is_valid(earlier)
+  prove are_distinct(after.rows) by {
+    unfold are_distinct(after.rows)
+    unfold are_distinct(catalog.rows)
+  }
+
+  prove every at in 0..catalog.serials.size { catalog.serials[at] == after.serials[at] < serial }
+  prove after.serials[catalog.serials.size] == serial
+  unfold after.is_valid(phrases)
+}
+
+pub proof fn reweighing_is_valid<V: Owned + Equal>(
+  catalog: Catalog<V>,
+  phrases: Phrases,
+  phrase: [u8],
+  value: V,
+  weight: Int,
+) {
+  require catalog.is_valid(phrases), find_row(catalog.rows, phrase, value) is not none
+  claim catalog.with_weight(phrase, value, weight).is_valid(phrases)
+
+  after = catalog.with_weight(phrase, value, weight)
+  unfold catalog.is_valid(phrases)
+  prove are_distinct(after.rows) by {
+    unfold are_distinct(after.rows)
+    unfold are_distinct(catalog.rows)
+  }
+
+  unfold after.is_valid(phrases)
+}
+
+pub proof fn removing_is_valid<V: Owned + Equal>(
+  catalog: Catalog<V>,
+  earlier: Phrases,
+  phrases: Phrases,
+  phrase: [u8],
+  value: V,
+) {
+  require catalog.is_valid(earlier), phrases.has_records_of(earlier)
+  claim catalog.without(phrase, value).is_valid(phrases)
+
+  after = catalog.without(phrase, value)
+  unfold catalog.is_valid(earlier)
+  if find_row(catalog.rows, phrase, value) is some(gone) {
+    prove every at in 0..after.rows.size {
+      identical(after.rows[at], catalog.rows[if at < gone { at } else { at + 1 }])
+    }
+
+    prove every at in 0..after.rows.size {
+      after.serials[at] == catalog.serials[if at < gone { at } else { at + 1 }]
+    }
+
+    prove every at in 0..catalog.rows.size {
+      at == gone or catalog.serials[at] == after.serials[if at < gone { at } else { at - 1 }]
+    }
+
+    prove are_distinct(after.rows) by {
+      unfold are_distinct(after.rows)
+      unfold are_distinct(catalog.rows)
+    }
+  }
+
+  unfold after.is_valid(phrases)
+}
+
+// Whether these are all the entries, oldest first.
+pub spec fn Catalog.is_listed(self, entries: [Entry<V>]) -> Bool {
+  entries.size == @serials.size
+    and every at in 0..entries.size { identical(@entries.get(@serials[at]), some(entries[at])) }
+}
+
+pub proof fn sorted_are_listed<V: Owned + Equal>(
+  catalog: Catalog<V>,
+  phrases: Phrases,
+  entries: [Entry<V>],
+) {
+  require catalog.is_valid(phrases)
+  require every later in 0..entries.size {
+    every at in 0..later { entries[at].standing.serial < entries[later].standing.serial }
+  }
+
+  require every entry in entries {
+    identical(catalog.entries.get(entry.standing.serial), some(entry))
+  }
+
+  require every serial: Int {
+    if catalog.entries.has(serial) {
+      any entry in entries { entry.standing.serial == serial }
+    }
+  }
+
+  claim catalog.is_listed(entries)
+
+  unfold catalog.is_valid(phrases)
+  serials = entries.map(entry => entry.standing.serial)
+  prove every at in 0..entries.size { serials[at] == entries[at].standing.serial }
+  prove every serial in serials { catalog.serials.has(serial) }
+  prove every serial in catalog.serials { serials.has(serial) }
+  same_members_sorted(serials, catalog.serials, (a, b) => a < b)
+}
+
+pub proof fn next_row<V: Owned + Equal>(catalog: Catalog<V>, phrases: Phrases, at: Int) {
+  rows = catalog.rows
+
+  require catalog.is_valid(phrases), 0 <= at < rows.size
+
+  claim catalog.has_row(phrases, at)
+    and find_row(rows[..at], rows[at].phrase, rows[at].value) is none
+  claim identical(rows[..at] + [rows[at]], rows[..at + 1])
+
+  unfold catalog.is_valid(phrases)
+  unfold are_distinct(rows)
+}
