@@ -4,8 +4,8 @@ pub module
 
 import ./src/band { max_band_typos }
 import ./src/buckets { Entry }
-import ./src/keys { Folded, folded_is_for }
-import ./src/letters { cut_after_letters, key_of, letters_of }
+import ./src/keys { Folded, PackedKey, folded_is_for, spelling_of }
+import ./src/letters { cut_after_letters, end_of_letters, key_of, letters_of }
 import ./src/matcher { longest_match }
 import ./src/pattern { Pattern }
 import ./src/phrases { Phrases }
@@ -15,7 +15,7 @@ import ./src/proofs/catalog {
 import ./src/search { Search }
 import ./src/shortlist { Pick }
 import ./src/tree { Tree }
-import ./src/typos { fewest_typos }
+import ./src/typos { fewest_typos, is_longest_match }
 
 // `limit` is the most completions to return. One typo is forgiven for every `letters_per_typo`
 // letters typed, up to `max_typos`, since a typo in the first letter or two would match anything.
@@ -163,19 +163,43 @@ fn marked<V: Owned + Copy>(
   letters: [Char],
   pattern: Pattern,
 ) -> Completion<V> {
-  Entry { standing, value } = pick.entry
-  key = phrases.key(standing.serial)
-  matched = if pick.typos == 0 {
-    some(letters.size)
-  } else if pick.typos <= max_band_typos {
-    pattern.longest_match(key, pick.typos)
-  } else {
-    longest_match(letters, key.letters(), pick.typos)
+  spec serial = pick.entry.standing.serial
+  spec is_sound = phrases.has(serial)
+    and phrases.key_at(serial).is_for(phrases.phrase_at(serial))
+    and pattern.is_valid()
+    and pattern.typed == letters
+
+  claim result.typed + result.rest == result.phrase
+  claim result.typos == pick.typos
+    and result.weight == pick.entry.standing.weight
+    and identical(result.value, pick.entry.value)
+  claim if is_sound {
+    result.phrase.bytes == phrases.phrase_at(serial) and result.is_marked_for(letters)
   }
 
+  Entry { standing, value } = pick.entry
+  key = phrases.key(standing.serial)
   phrase = phrases.phrase(standing.serial).utf8() else panic("a phrase was text when it was stored")
-  (typed, rest) = cut_after_letters(phrase, matched else panic("the search only picks matches"))
+  size = match_size(key, letters, pattern, pick.typos) else panic("the search only picks matches")
+  proof if is_sound {
+    spelling_of(phrase, key)
+    prove is_longest_match(letters, key_of(phrase), pick.typos, size)
+  }
+
+  (typed, rest) = cut_after_letters(phrase, size)
   Completion { phrase, typed, rest, typos: pick.typos, weight: standing.weight, value }
+}
+
+inline fn match_size(key: PackedKey, letters: [Char], pattern: Pattern, typos: Size) -> Size? {
+  claim if key.is_valid()
+      and pattern.is_valid()
+      and pattern.typed == letters
+      and result is some(size) {
+    is_longest_match(letters, key.spelling(), typos, size)
+  }
+
+  if typos <= max_band_typos { return pattern.longest_match(key, typos) }
+  longest_match(letters, key.letters(), typos)
 }
 
 // One search box. It remembers nothing about a vocabulary, which can therefore change between any
@@ -224,6 +248,19 @@ pub spec fn typos_between(typed: Str, phrase: Str) -> Int {
 // Whether a completion can come before one with these typos and this weight.
 pub spec fn Completion.is_as_good_as(self, typos: Int, weight: Int) -> Bool {
   @typos < typos or (@typos == typos and @weight >= weight)
+}
+
+// Whether the mark is the longest start of the phrase that's within `typos` of the typed letters,
+// and the rest of any character that this would divide.
+pub spec fn Completion.is_marked_for(self, letters: [Char]) -> Bool {
+  opaque
+
+  claim if result { fewest_typos(letters, key_of(@phrase)) <= @typos }
+
+  any size in 0..=key_of(@phrase).size {
+    is_longest_match(letters, key_of(@phrase), @typos, size)
+      and @typed.size == end_of_letters(@phrase, 0, size)
+  }
 }
 
 // This is false for a value with a NaN in it, which can be stored but never looked up.

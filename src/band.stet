@@ -17,11 +17,32 @@ pub data Band { reach: u32, swaps: u32 = 0 }
 
 // The band before any letter, or after letters that were all typed correctly.
 pub fn Band.start(typos: BandTypos) -> Band {
+  claim result.is_narrow()
+  claim every spare in 0..3 {
+    every j in 0..5 {
+      result.reaches(spare, j) == (2 <= j <= 2 + typos - spare) and not result.is_swapping(spare, j)
+    }
+  }
+
   Band { reach: 0b00000100_00001100_00011100 >> (8 * (max_band_typos - typos)) }
 }
 
 // Moves on by one letter of the key. `same` is the counts after which that letter was typed next.
 pub inline fn Band.after(self, same: u32) -> Band {
+  claim if @is_narrow() { result.is_narrow() }
+  claim every spare in 0..3 {
+    every j in 0..5 {
+      result.is_swapping(spare, j) == (@reaches(spare + 1, j) and has_count(same, j + 1))
+    }
+  }
+
+  claim every spare in 0..3 {
+    every j in 0..5 {
+      is_led = @leads_to(same, spare, j) or result.reaches(spare + 1, j - 1)
+      if @is_narrow() { result.reaches(spare, j) == is_led }
+    }
+  }
+
   sames = (same & all_counts) * 0x01_01_01
   right = (@reach & sames) | (@swaps & (sames << 1))
   wrong_or_missing = (@reach | (@reach >> 1)) >> 8
@@ -40,3 +61,56 @@ pub fn Band.swap_counts(self, spare: BandTypos) -> Counts { u8.wrap(@swaps >> (8
 
 // The counts whose next typed letter would keep the band alive at no further cost.
 pub fn Band.next_counts(self) -> u32 { (@reach | (@swaps >> 1) | (@swaps >> 9)) & all_counts }
+
+pub inline fn with_count_if(counts: u32, j: Int, is_added: Bool) -> u32 {
+  claim every other in 0..5 {
+    has_count(result, other) == (has_count(counts, other) or (is_added and other == j))
+  }
+
+  claim every other in 0..5 {
+    has_count(u8.wrap(result), other) == has_count(result, other)
+  }
+
+  counts | if is_added { u32(1) << j } else { 0 }
+}
+
+// The rest is only for claims.
+
+pub spec fn has_count(counts: u32, j: Int) -> Bool {
+  opaque
+
+  claim if result { 0 <= j < 5 and counts != 0 }
+
+  0 <= j < 5 and has_bit32(counts, j)
+}
+
+pub spec fn Band.reaches(self, spare: Int, j: Int) -> Bool {
+  opaque
+
+  claim if result { 0 <= spare < 3 and 0 <= j < 5 and @is_alive() }
+
+  0 <= spare < 3 and 0 <= j < 5 and has_bit32(@reach, 8 * spare + j)
+}
+
+pub spec fn Band.is_swapping(self, spare: Int, j: Int) -> Bool {
+  opaque
+
+  claim if result { 0 <= spare < 2 and 0 <= j < 4 }
+
+  0 <= spare < 2 and 0 <= j < 4 and has_bit32(@swaps, 8 * spare + j)
+}
+
+// Whether it has only the counts that two typos could reach.
+pub spec fn Band.is_narrow(self) -> Bool {
+  opaque
+
+  @reach & ~u32(0b00000100_00001110_00011111) == 0 and @swaps & ~u32(0b00000100_00001110) == 0
+}
+
+// Whether the next letter reaches a count by being right, ending a swap, or being wrong or missing.
+pub spec fn Band.leads_to(self, same: u32, spare: Int, j: Int) -> Bool {
+  (@reaches(spare, j) and has_count(same, j))
+    or (@is_swapping(spare, j) and has_count(same, j - 1))
+    or @reaches(spare + 1, j)
+    or @reaches(spare + 1, j + 1)
+}

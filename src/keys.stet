@@ -118,6 +118,8 @@ inline fn mixed(a: u64, b: u64) -> u64 {
 }
 
 pub fn PackedKey.letters(self) -> List<Char> {
+  claim if @is_valid() { result == @spelling() }
+
   List.filled_by(@size(), depth => Char.of(@at(depth)) else panic("a key is made of characters"))
 }
 
@@ -224,7 +226,8 @@ pub spec fn PackedKey.is_valid(self) -> Bool {
   opaque
 
   every depth in 0..@size() {
-    @letter(depth) < if @is_wide { end_of_key } else { 0x80 }
+    Char.of(@letter(depth)) is not none
+      and @letter(depth) < if @is_wide { end_of_key } else { 0x80 }
   }
 }
 
@@ -232,6 +235,16 @@ pub spec fn PackedKey.spells(self, letters: [Char]) -> Bool {
   @is_valid()
     and @size() == letters.size
     and every depth in 0..letters.size { @letter(depth) == Int(letters[depth]) }
+}
+
+pub spec fn PackedKey.spelling(self) -> [Char] {
+  opaque
+
+  claim result.size == @size() and (@spells(result) or not @is_valid())
+
+  proof unfold @is_valid()
+
+  range_list(0, @size()).map(depth => Char.of(@letter(depth)) else ' ')
 }
 
 spec fn is_plain(byte: u8) -> Bool { byte < 0x80 and byte is not 'A'..='Z' }
@@ -261,4 +274,11 @@ pub proof fn ends_once(key: PackedKey, depth: Int) {
 
 pub proof fn folded_is_for(phrase: Str) {
   claim if Folded.new(phrase) returns folded { folded.key().is_for(phrase.bytes) }
+}
+
+pub proof fn spelling_of(phrase: Str, key: PackedKey) {
+  require key.is_for(phrase.bytes)
+  claim key.spelling() == key_of(phrase)
+
+  unfold key.is_for(phrase.bytes)
 }

@@ -41,26 +41,38 @@ pub fn letters_of(text: Str) -> List<Char> {
 // one that the cut would divide goes in the first part.
 pub fn cut_after_letters(text: Str, count: Int) -> (Str, Str) {
   claim result.0 + result.1 == text
+  claim result.0.size == end_of_letters(text, 0, count)
 
   var at = 0, passed = 0
-  if 0 < count <= text.size
-      and text.bytes.first_items(count + 1).is_ascii()
-      and text[count - 1] != '\r' {
+  if 0 < count <= text.size and is_plain_ascii(text.bytes.first_items(count + 1)) {
+    proof plain_letters_are_bytes(text, 0, count)
     (at, passed) = (count, count)
   }
 
-  while passed < count and at < text.size {
-    if table_letter_at(text, at) is some((_, size)) {
-      passed += 1
-      at += size
-    } else {
-      grapheme = grapheme_at(text, at)
-      passed += folded(grapheme).size
-      at += grapheme.size
-    }
+  while passed < count and character_at(text, at) is some((letter_count, size)) {
+    invariant at >= 0 and end_of_letters(text, at, count - passed) == end_of_letters(text, 0, count)
+
+    passed += letter_count
+    at += size
   }
 
   (text[..at], text[at..])
+}
+
+// Whether each byte is a character of its own. A CR may not be, since an LF would join it.
+pub inline fn is_plain_ascii(bytes: [u8]) -> Bool { bytes.is_ascii() and not bytes.has('\r') }
+
+// Returns the number of letters in the grapheme that starts at `at`, and its size in bytes.
+inline fn character_at(text: Str, at: Int) -> (Size, Size)? {
+  claim if result is some((_, size)) { 0 <= at < text.size and size > 0 }
+
+  if at >= text.size { return none }
+  if text[at] < 0x80 and text[at] != '\r' and (text.get(at + 1) else 0) < 0x80 { return (1, 1) }
+  if table_letter_at(text, at) is some((_, size)) { return (1, size) }
+
+  grapheme = grapheme_at(text, at)
+  if grapheme.is_empty() { panic("a grapheme is never empty") }
+  (folded(grapheme).size, grapheme.size)
 }
 
 // Returns the letter of the grapheme that starts at `at`, and its size in bytes, if the table has
@@ -101,5 +113,29 @@ pub spec fn key_of(text: Str) -> [Char] {
     text.bytes.map(byte => Char(byte.lower_ascii()))
   } else {
     letters_of(text)
+  }
+}
+
+// Where the fewest whole graphemes from `at` on that have `count` letters end.
+pub spec fn end_of_letters(text: Str, at: Int, count: Int) -> Int {
+  decreases max(text.size - at, 0)
+
+  if count <= 0 or not 0 <= at < text.size { return at }
+  (letter_count, size) = character_at(text, at) else return at
+  end_of_letters(text, at + size, count - letter_count)
+}
+
+pub proof fn plain_letters_are_bytes(text: Str, at: Int, count: Int) {
+  require 0 <= at <= at + count <= text.size
+  require every byte in at..min(at + count + 1, text.size) {
+    text.bytes[byte] < 0x80 and text.bytes[byte] != '\r'
+  }
+
+  decreases count
+  claim end_of_letters(text, at, count) == at + count
+
+  if count > 0 {
+    prove character_at(text, at) == (1, 1) by { unfold character_at }
+    plain_letters_are_bytes(text, at + 1, count - 1)
   }
 }

@@ -1,9 +1,11 @@
 // What was typed, in the forms that a Band is compared with.
-import ./band { Band, BandTypos, Counts, all_counts }
+import ./band { Band, BandTypos, Counts, all_counts, has_count, with_count_if }
 import ./buckets { Marks, marked_letters }
 import ./keys { Letter, PackedKey, end_of_key, mark_of }
 import ./lanes { Lanes, lane_count, lanes_where }
 import ./nodes { LetterSet, letter_set }
+import ./proofs/table { are_counts_before, end_of_row, first_row, is_row, next_row, no_typos }
+import ./typos { distance, is_longest_match }
 
 // What a band is compared with at one depth.
 // - `letters[j]` is the letter that was typed after count j, and the last three are only filling.
@@ -17,44 +19,123 @@ pub type Window {
   low_sets: [LetterSet; 8],
   high_sets: [LetterSet; 4],
   by_mark: [Counts; 32],
-  pub readonly whole: u32,
+  pub readonly whole: CountSet,
 }
+
+pub type CountSet = u32 where it <= all_counts
 
 // `marks` has two of padding before what was typed. There's a window for each depth that a band or
 // a scan can reach.
-pub type Pattern { marks: List<u8>, pub readonly windows: List<Window>, pub readonly size: Size }
+pub type Pattern {
+  marks: List<u8>,
+  pub readonly windows: List<Window>,
+  pub readonly size: Size,
+  pub readonly typed: ProofOnly<List<Char>>,
+}
 
 // This stands before and after what was typed, and isn't in any key.
 const padding: Letter = end_of_key + 1
 
 pub simd fn Pattern.new(typed: [Char]) -> Pattern {
+  claim result.is_valid() and result.typed == typed
+
   size = typed.size
-  var letters = List.filled(size + 16, padding), marks = List.filled(size + 16, mark_of(padding))
+  (letters, marks) = padded(typed)
+  var windows = List.filled_by(size + 2 + marked_letters, depth => {
+    Window.new(letters[depth..depth + 8], marks[depth..depth + 5], size + 2 - depth)
+  })
+
+  prove every depth in 0..windows.size {
+    windows[depth].has_letters(typed, depth) and windows[depth].has_marks(typed, depth, 0)
+  }
+
+  for depth in 0..size + 2 {
+    invariant windows.size == size + 2 + marked_letters
+    invariant every at in 0..windows.size {
+      windows[at].has_letters(typed, at)
+        and windows[at].has_marks(typed, at, if at < depth { 5 } else { 0 })
+    }
+
+    windows[depth].add_marks(marks[depth..depth + 5], proof_only(typed), depth)
+  }
+
+  Pattern { marks, windows, size, typed: proof_only(typed) }
+}
+
+// Returns the letters and marks of what was typed, with padding around them.
+inline fn padded(typed: [Char]) -> (List<Letter>, List<u8>) {
+  claim result.0.size == result.1.size == typed.size + 16
+  claim every at in 0..result.0.size { result.0[at] == letter_after(typed, at - 2) }
+  claim every at in 0..result.1.size { result.1[at] == mark_of(letter_after(typed, at - 2)) }
+
+  size = typed.size + 16
+  var letters = List.filled(size, padding), marks = List.filled(size, mark_of(padding))
   for at, letter in typed {
+    invariant every done in 0..size {
+      letters[done] == if done < at + 2 { letter_after(typed, done - 2) } else { padding }
+    }
+
+    invariant every done in 0..size { marks[done] == mark_of(letters[done]) }
+
     letters[at + 2] = u32(Int(letter))
     marks[at + 2] = mark_of(letters[at + 2])
   }
 
-  var windows = List.filled_by(size + 2 + marked_letters, depth => {
-    next = letters[depth..depth + 8]
-    sets = marks[depth..depth + 5]
-    (a, b, c) = (letter_set(sets[0]), letter_set(sets[1]), letter_set(sets[2]))
-    (d, e) = (letter_set(sets[3]), letter_set(sets[4]))
-    end = (size + 2 - depth).clamp(0, 8)
-    Window {
-      letters: [next[0], next[1], next[2], next[3], next[4], next[5], next[6], next[7]],
-      low_sets: [0, a, b, a | b, c, a | c, b | c, a | b | c],
-      high_sets: [0, d, e, d | e],
-      by_mark: [u8.wrap(Int(all_counts) << end); 32],
-      whole: (u32(1) << end) & all_counts,
-    }
-  })
+  (letters, marks)
+}
 
-  for at in 2..size + 2 {
-    for j in 0..=min(at, 4) { windows[at - j].by_mark[marks[at] & 31] |= u8(1) << j }
+// Returns a window whose `by_mark` has only the counts from `end` on, which are past what was
+// typed.
+inline fn Window.new(next: [Letter], marks: [u8], end: Int) -> Window {
+  require next.size == 8, marks.size == 5
+  claim every j in 0..5 { result.letters[j] == next[j] }
+  claim if every j in 0..5 { marks[j] == mark_of(next[j]) } { result.has_sets() }
+  claim every j in 0..5 { has_count(result.whole, j) == (j == end) }
+  claim every j in 0..5 {
+    every low in 0..32 { j < end or has_count(result.by_mark[low], j) }
   }
 
-  Pattern { marks, windows, size }
+  (a, b, c) = (letter_set(marks[0]), letter_set(marks[1]), letter_set(marks[2]))
+  (d, e) = (letter_set(marks[3]), letter_set(marks[4]))
+  (whole, past) = counts_from(end.clamp(-1, 8))
+  Window {
+    letters: [next[0], next[1], next[2], next[3], next[4], next[5], next[6], next[7]],
+    low_sets: [0, a, b, a | b, c, a | c, b | c, a | b | c],
+    high_sets: [0, d, e, d | e],
+    by_mark: [past; 32],
+    whole,
+  }
+}
+
+// Returns the set of just one count, and the set of those from there on.
+inline fn counts_from(first: Int) -> (CountSet, Counts) {
+  require -1 <= first <= 8
+  claim every j in 0..5 { has_count(result.0, j) == (j == first) }
+  claim every j in 0..5 { has_count(result.1, j) == (j >= first) }
+
+  (((u32(1) << (first + 1)) >> 1) & all_counts, u8.wrap(u32(all_counts) << max(first, 0)))
+}
+
+inline fn Window.add_marks(edit self, marks: [u8], typed: ProofOnly<List<Char>>, depth: Size) {
+  require marks.size == 5
+  spec is_sound = (old self).has_marks(typed, depth, 0)
+    and every j in 0..5 { marks[j] == mark_of(letter_after(typed, depth + j - 2)) }
+
+  claim if (old self).has_letters(typed, depth) { @has_letters(typed, depth) }
+  claim if is_sound { @has_marks(typed, depth, 5) }
+
+  for j in max(2 - depth, 0)..5 {
+    invariant if is_sound { @has_marks(typed, depth, j) }
+
+    low = low_bits(marks[j])
+    @by_mark[low] = u8.wrap(with_count_if(@by_mark[low], j, true))
+  }
+}
+
+inline fn low_bits(mark: u8) -> u8 {
+  claim result < 32
+
+  mark & 31
 }
 
 // Returns the marks of what was typed, apart from the first `count` letters.
@@ -75,6 +156,8 @@ pub inline fn Window.wanted_letters(self, band: Band) -> LetterSet {
 
 // Returns the counts after which `letter` was typed next.
 pub inline fn Window.same(self, letter: Letter) -> u32 {
+  claim every j in 0..5 { has_count(result, j) == (@letters[j] == letter) }
+
   var same: u32 = 0
   for j in 0..8 {
     same |= if @letters[j] == letter { u32(1) << j } else { 0 }
@@ -84,7 +167,11 @@ pub inline fn Window.same(self, letter: Letter) -> u32 {
 }
 
 // Whether a band has used all that was typed.
-pub inline fn Window.is_match(self, band: Band) -> Bool { band.reach & @whole != 0 }
+pub inline fn Window.is_match(self, band: Band) -> Bool {
+  claim result == any j in 0..5 { band.reaches(0, j) and has_count(@whole, j) }
+
+  band.reach & @whole != 0
+}
 
 // Whether a key starts with a match, given the band after `start` of its letters.
 pub inline fn Pattern.matches_from(self, key: PackedKey, start: Int, start_band: Band) -> Bool {
@@ -100,16 +187,80 @@ pub inline fn Pattern.matches_from(self, key: PackedKey, start: Int, start_band:
 
 // Returns the size of the longest prefix of `key` that's a match, or none if no prefix is.
 pub simd fn Pattern.longest_match(self, key: PackedKey, typos: BandTypos) -> Size? {
-  var depth = 0
-  while key.at(depth) == @windows[depth].letters[2] { depth += 1 }
+  spec word = key.spelling()
+  spec is_sound = @is_valid() and key.is_valid()
 
-  var band = Band.start(typos), longest: Size? = none
+  claim if is_sound and result is some(size) { is_longest_match(@typed, word, typos, size) }
+
+  if typos == 0 {
+    return if @starts(key) { @size } else { none }
+  }
+
+  var band = Band.start(typos), longest: Size? = none, depth = 0
+  proof first_row(@typed, word, typos)
   loop {
-    if @windows[depth].is_match(band) { longest = depth }
+    invariant if is_sound {
+      0 <= depth <= word.size and is_row(band, @typed, word, typos, depth)
+    }
+
+    invariant if is_sound and longest is some(size) {
+      size < depth and distance(@typed, word[..size]) <= typos
+    }
+
+    invariant if is_sound {
+      every size in 0..depth {
+        distance(@typed, word[..size]) > typos or (longest is some(found) and size <= found)
+      }
+    }
+
+    proof if is_sound { end_of_row(band, @typed, word, typos, depth) }
+    if @is_match(band, depth) { longest = depth }
     if depth >= min(key.size(), @size + typos) { return longest }
-    band = band.after(@windows[depth].same(key.at(depth)))
+    same = @same(key.at(depth), depth)
+    proof if is_sound { next_row(band, same, @typed, word, typos, depth) }
+    band = band.after(same)
     depth += 1
   }
+}
+
+// Whether a key starts with exactly what was typed.
+inline fn Pattern.starts(self, key: PackedKey) -> Bool {
+  claim if result and @is_valid() and key.is_valid() {
+    is_longest_match(@typed, key.spelling(), 0, @size)
+  }
+
+  if key.size() < @size { return false }
+  for depth in 0..@size {
+    invariant if @is_valid() and key.is_valid() {
+      every at in 0..depth { @typed[at] == key.spelling()[at] }
+    }
+
+    proof if @is_valid() { window_at(self, depth) }
+    if key.at(depth) != @windows[depth].letters[2] { return false }
+  }
+
+  proof if @is_valid() and key.is_valid() { no_typos(@typed, key.spelling()[..@size]) }
+  true
+}
+
+// Whether a band at this depth has used all that was typed.
+pub inline fn Pattern.is_match(self, band: Band, depth: Int) -> Bool {
+  claim if @is_valid() { result == band.reaches(0, @size + 2 - depth) } by {
+    window_at(self, depth)
+  }
+
+  @windows[depth].is_match(band)
+}
+
+// Returns the counts at this depth after which `letter` was typed next.
+pub inline fn Pattern.same(self, letter: Letter, depth: Int) -> u32 {
+  claim if @is_valid() and letter <= end_of_key {
+    are_counts_before(result, @typed, depth, letter)
+  } by {
+    window_at(self, depth)
+  }
+
+  @windows[depth].same(letter)
 }
 
 // Moves a band through a bucket's marks, in all lanes at once, and returns those where it lives.
@@ -154,4 +305,65 @@ pub inline fn Pattern.lanes_that_may_match(
 // The counts that a wrong, a missing or an extra letter leads to.
 inline fn with_a_typo(before: Counts, after: Counts) -> Counts {
   before | (before >> 1) | (after <<% 1)
+}
+
+// The rest is only for claims.
+
+pub spec fn letter_after(typed: [Char], count: Int) -> Letter {
+  if 0 <= count < typed.size { u32(Int(typed[count])) } else { padding }
+}
+
+pub spec fn Pattern.is_valid(self) -> Bool {
+  opaque
+
+  claim if result {
+    @size == @typed.size and @windows.size == @size + 2 + marked_letters
+  }
+
+  @size == @typed.size
+    and @windows.size == @size + 2 + marked_letters
+    and (every at in 0..@marks.size { @marks[at] == mark_of(letter_after(@typed, at - 2)) })
+    and every depth in 0..@windows.size {
+      @windows[depth].has_letters(@typed, depth) and @windows[depth].has_marks(@typed, depth, 5)
+    }
+}
+
+pub spec fn Window.has_letters(self, typed: [Char], depth: Int) -> Bool {
+  @has_sets()
+    and (every j in 0..5 { @letters[j] == letter_after(typed, depth + j - 2) })
+    and every j in 0..5 { has_count(@whole, j) == (depth + j - 2 == typed.size) }
+}
+
+pub spec fn Window.has_sets(self) -> Bool { are_sets(@letters, @low_sets, @high_sets) }
+
+spec fn are_sets(letters: [Letter; 8], low: [LetterSet; 8], high: [LetterSet; 4]) -> Bool {
+  opaque
+
+  (a, b, c) = (
+    letter_set(mark_of(letters[0])),
+    letter_set(mark_of(letters[1])),
+    letter_set(mark_of(letters[2])),
+  )
+  (d, e) = (letter_set(mark_of(letters[3])), letter_set(mark_of(letters[4])))
+  low == [0, a, b, a | b, c, a | c, b | c, a | b | c] and high == [0, d, e, d | e]
+}
+
+// Whether `by_mark` has the counts that are past the end, and the first `done` of the others.
+pub spec fn Window.has_marks(self, typed: [Char], depth: Int, done: Int) -> Bool {
+  every j in 0..5 {
+    every low in 0..32 {
+      count = depth + j - 2
+      if count >= typed.size
+          or (j < done and count >= 0 and low == low_bits(mark_of(letter_after(typed, count)))) {
+        has_count(@by_mark[low], j)
+      }
+    }
+  }
+}
+
+pub proof fn window_at(pattern: Pattern, depth: Int) {
+  require pattern.is_valid(), 0 <= depth < pattern.windows.size
+  claim pattern.windows[depth].has_letters(pattern.typed, depth)
+
+  unfold pattern.is_valid()
 }

@@ -31,6 +31,19 @@ pub spec fn fewest_typos(typed: [Char], key: [Char]) -> Int {
   min(distance(typed, key), fewest_typos(typed, key[..key.size - 1]))
 }
 
+// Whether this is the size of the longest start of a key that has no more typos than are allowed.
+pub spec fn is_longest_match(typed: [Char], key: [Char], allowed: Int, size: Int) -> Bool {
+  opaque
+
+  claim if result {
+    0 <= size <= key.size and fewest_typos(typed, key) <= allowed
+  }
+
+  0 <= size <= key.size
+    and distance(typed, key[..size]) <= allowed
+    and every longer in size + 1..=key.size { distance(typed, key[..longer]) > allowed }
+}
+
 // Whether a path has no typo to spare, and `letter` would cost it one.
 pub spec fn is_dead_end(typed: [Char], path: [Char], letter: Char, allowed: Int) -> Bool {
   every column in 0..=typed.size {
