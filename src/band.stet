@@ -53,14 +53,34 @@ pub inline fn Band.after(self, same: u32) -> Band {
 
 pub fn Band.is_alive(self) -> Bool { @reach != 0 }
 
-pub fn Band.can_spare(self, typos: BandTypos) -> Bool { @reach >> (8 * typos) != 0 }
+pub fn Band.can_spare(self, typos: BandTypos) -> Bool {
+  claim every spare in 0..3 {
+    every j in 0..5 {
+      if spare >= typos and @reaches(spare, j) { result }
+    }
+  }
+
+  @reach >> (8 * typos) != 0
+}
 
 pub fn Band.counts(self, spare: BandTypos) -> Counts { u8.wrap(@reach >> (8 * spare)) }
 
 pub fn Band.swap_counts(self, spare: BandTypos) -> Counts { u8.wrap(@swaps >> (8 * spare)) }
 
 // The counts whose next typed letter would keep the band alive at no further cost.
-pub fn Band.next_counts(self) -> u32 { (@reach | (@swaps >> 1) | (@swaps >> 9)) & all_counts }
+pub fn Band.next_counts(self) -> u32 {
+  claim every j in 0..5 {
+    if @reaches(0, j) or @is_swapping(0, j + 1) or @is_swapping(1, j + 1) { has_count(result, j) }
+  }
+
+  (@reach | (@swaps >> 1) | (@swaps >> 9)) & all_counts
+}
+
+pub inline fn is_among(counts: u32, j: Int) -> Bool {
+  claim if has_count(counts, j) { result }
+
+  counts & (u32(1) << j) != 0
+}
 
 pub inline fn with_count_if(counts: u32, j: Int, is_added: Bool) -> u32 {
   claim every other in 0..5 {
@@ -100,11 +120,13 @@ pub spec fn Band.is_swapping(self, spare: Int, j: Int) -> Bool {
   0 <= spare < 2 and 0 <= j < 4 and has_bit32(@swaps, 8 * spare + j)
 }
 
-// Whether it has only the counts that two typos could reach.
+// Whether it has only the counts that two typos could reach, and each with fewer to spare too.
 pub spec fn Band.is_narrow(self) -> Bool {
   opaque
 
-  @reach & ~u32(0b00000100_00001110_00011111) == 0 and @swaps & ~u32(0b00000100_00001110) == 0
+  @reach & ~u32(0b00000100_00001110_00011111) == 0
+    and @swaps & ~u32(0b00000100_00001110) == 0
+    and ((@reach >> 8) | (@swaps & 0xff00)) & ~@reach == 0
 }
 
 // Whether the next letter reaches a count by being right, ending a swap, or being wrong or missing.
@@ -113,4 +135,16 @@ pub spec fn Band.leads_to(self, same: u32, spare: Int, j: Int) -> Bool {
     or (@is_swapping(spare, j) and has_count(same, j - 1))
     or @reaches(spare + 1, j)
     or @reaches(spare + 1, j + 1)
+}
+
+pub spec fn Band.has(self, spare: Int, j: Int, is_swapping: Bool) -> Bool {
+  claim if result { @reaches(0, j) }
+
+  @is_narrow() and @reaches(spare, j) and (not is_swapping or @is_swapping(spare, j))
+}
+
+pub proof fn counts_combine(a: u32, b: u32) {
+  claim every j in 0..5 { has_count(a & b, j) == (has_count(a, j) and has_count(b, j)) }
+  claim every j in 0..5 { has_count(a | b, j) == (has_count(a, j) or has_count(b, j)) }
+  claim every j in 0..5 { has_count(all_counts, j) }
 }

@@ -100,6 +100,7 @@ pub inline fn Hints.prefetch(self, key: PackedKey) {
 
 // Returns a hint about the keys that have these marks right after their heads.
 pub inline fn Hints.before(self, marks: [u8]) -> Hint {
+  claim if marks.is_empty() { result == u64.max_value() }
   claim every key: PackedKey {
     if @covers(key) and follows_head(key, marks) { allows_head(result, key) }
   }

@@ -30,6 +30,22 @@ pub fn letter_set(mark: u8) -> LetterSet {
   letter_sets[mark]
 }
 
+pub inline fn either(a: LetterSet, b: LetterSet) -> LetterSet {
+  claim every letter: Letter {
+    has_letter(result, letter) == (has_letter(a, letter) or has_letter(b, letter))
+  }
+
+  a | b
+}
+
+pub inline fn both(a: LetterSet, b: LetterSet) -> LetterSet {
+  claim every letter: Letter {
+    has_letter(result, letter) == (has_letter(a, letter) and has_letter(b, letter))
+  }
+
+  a & b
+}
+
 // Returns a set with the letter that has this mark too.
 pub inline fn with_mark(letters: LetterSet, mark: u8) -> LetterSet {
   claim every letter: Letter {

@@ -1,10 +1,15 @@
 // What was typed, in the forms that a Band is compared with.
+part proofs/scans
+
 import ./band { Band, BandTypos, Counts, all_counts, has_count, with_count_if }
 import ./buckets { Marks, marked_letters }
 import ./keys { Letter, PackedKey, end_of_key, mark_of }
-import ./lanes { Lanes, lane_count, lanes_where }
-import ./nodes { LetterSet, letter_set }
-import ./proofs/table { are_counts_before, end_of_row, first_row, is_row, next_row, no_typos }
+import ./lanes { Lanes, has_lane, lane_count, lanes_where }
+import ./nodes { LetterSet, either, has_letter, letter_set, set_of_letter }
+import ./proofs/table {
+  are_counts_before, end_of_row, first_row, is_row, is_typed, next_row, no_typos,
+}
+import ./proofs/trail { Trail, in_next_band, stage_of, with_extras }
 import ./typos { distance, is_longest_match }
 
 // What a band is compared with at one depth.
@@ -139,19 +144,54 @@ inline fn low_bits(mark: u8) -> u8 {
 }
 
 // Returns the marks of what was typed, apart from the first `count` letters.
-pub fn Pattern.marks_after(self, count: Int) -> [u8] { @marks[min(count, @size) + 2..@size + 2] }
+pub fn Pattern.marks_after(self, count: Int) -> [u8] {
+  claim if @is_valid() and count >= 0 {
+    result.size == max(@size - count, 0)
+      and every at in 0..result.size { result[at] == mark_of(letter_after(@typed, count + at)) }
+  } by {
+    unfold @is_valid()
+  }
+
+  @marks[min(count, @size) + 2..@size + 2]
+}
 
 // Returns the marks that were typed after each of the counts at a depth.
-pub inline fn Pattern.marks_around(self, depth: Int) -> [u8] { @marks[depth..depth + 5] }
+pub inline fn Pattern.marks_around(self, depth: Int) -> [u8] {
+  claim result.size == 5
+  claim if @is_valid() {
+    every j in 0..5 { result[j] == mark_of(letter_after(@typed, depth + j - 2)) }
+  } by {
+    unfold @is_valid()
+  }
+
+  @marks[depth..depth + 5]
+}
 
 // Returns the letters that were typed next, after any of these counts.
 pub inline fn Window.letters_after(self, counts: u32) -> LetterSet {
+  claim if @has_sets() {
+    every j in 0..5 {
+      if has_count(counts, j) { has_letter(result, @letters[j]) }
+    }
+  } by {
+    sets_have_letters(self, counts)
+  }
+
   @low_sets[counts & 7] | @high_sets[(counts >> 3) & 3]
 }
 
 // Returns a set with at least the letters that would keep a band alive.
 pub inline fn Window.wanted_letters(self, band: Band) -> LetterSet {
-  @letters_after(band.next_counts()) | if band.can_spare(1) { u64.max_value() } else { 0 }
+  claim every trail: Trail, depth: Int {
+    if trail.is_in(band, depth) and depth < trail.size() and @has_letters(trail.typed, depth) {
+      has_letter(result, trail.key.letter(depth))
+    }
+  } by {
+    stage_of(trail, depth)
+    stage_of(trail, depth + 1)
+  }
+
+  either(@letters_after(band.next_counts()), if band.can_spare(1) { u64.max_value() } else { 0 })
 }
 
 // Returns the counts after which `letter` was typed next.
@@ -175,14 +215,41 @@ pub inline fn Window.is_match(self, band: Band) -> Bool {
 
 // Whether a key starts with a match, given the band after `start` of its letters.
 pub inline fn Pattern.matches_from(self, key: PackedKey, start: Int, start_band: Band) -> Bool {
+  claim every trail: Trail {
+    if @is_for(trail) and trail.key == key and trail.is_in(start_band, start) { result }
+  }
+
   var band = start_band, depth = start
-  while not @windows[depth].is_match(band) {
+  while not @is_match(band, depth) {
+    invariant every trail: Trail {
+      if @is_for(trail) and trail.key == key and trail.is_in(start_band, start) {
+        trail.is_in(band, depth)
+      }
+    }
+
     if not band.is_alive() or depth >= key.size() { return false }
-    band = band.after(@windows[depth].same(key.at(depth)))
+    band = @after(band, depth, key.at(depth))
     depth += 1
   }
 
   true
+}
+
+// Moves a band at this depth on by one letter of a key.
+pub inline fn Pattern.after(self, band: Band, depth: Int, letter: Letter) -> Band {
+  claim every trail: Trail {
+    if @is_for(trail)
+        and trail.is_in(band, depth)
+        and depth < trail.size()
+        and letter == trail.key.letter(depth) {
+      trail.is_in(result, depth + 1)
+    }
+  } by {
+    stage_of(trail, depth)
+    in_next_band(trail, band, depth, @same(letter, depth))
+  }
+
+  band.after(@same(letter, depth))
 }
 
 // Returns the size of the longest prefix of `key` that's a match, or none if no prefix is.
@@ -273,33 +340,142 @@ pub inline fn Pattern.lanes_that_may_match(
   depth: Int,
   spare: BandTypos,
 ) -> Lanes {
-  var zero = [band.counts(0); lane_count], swap_zero = [band.swap_counts(0); lane_count]
-  var one = [band.counts(1); lane_count], swap_one = [band.swap_counts(1); lane_count]
-  var two = [band.counts(2); lane_count], lanes: Lanes = 0
+  spec is_sound = @is_valid() and band.is_narrow() and spares_at_most(band, spare)
+
+  claim depth + marked_letters <= @windows.size
+  claim every lane in 0..lane_count {
+    if is_sound
+        and @lives(rows, band, depth, lane, 4)
+        and @lives(rows, band, depth, lane, marked_letters) {
+      has_lane(result, lane)
+    }
+  }
+
+  var bands = LaneBands.new(band), lanes: Lanes = 0
   windows = @windows[depth..depth + marked_letters]
   for row in 0..marked_letters {
-    by_mark = windows[row].by_mark
-    for lane in 0..lane_count {
-      same = by_mark[rows[row][lane] & 31]
-      two_before = if spare >= 2 { two[lane] } else { 0 }
-      one_before = if spare >= 1 { one[lane] } else { 0 }
-      swapped = if spare >= 2 { swap_one[lane] & (same <<% 1) } else { 0 }
-      two[lane] = two_before & same
-      one[lane] = (one_before & same) | swapped | with_a_typo(two_before, two[lane])
-      zero[lane] =
-        (zero[lane] & same) | (swap_zero[lane] & (same <<% 1)) | with_a_typo(one_before, one[lane])
-      swap_one[lane] = two_before & (same >> 1)
-      swap_zero[lane] = one_before & (same >> 1)
+    invariant every lane in 0..lane_count {
+      if is_sound {
+        bands.at(lane).is_for(@band_in(rows, band, depth, lane, row), spare)
+      }
+    }
+
+    invariant every lane in 0..lane_count {
+      if is_sound and row == marked_letters and @lives(rows, band, depth, lane, row) {
+        has_lane(lanes, lane)
+      }
+    }
+
+    bands.advance(windows[row].by_mark, rows[row], spare)
+    prove every lane in 0..lane_count {
+      if is_sound {
+        bands.at(lane).is_for(@band_in(rows, band, depth, lane, row + 1), spare)
+      }
+    } by {
+      unfold @band_in(rows, band, depth, lane, row + 1)
     }
 
     // With no typo to spare, the first four rows nearly always settle it.
     if row == marked_letters - 1 or (spare == 0 and row == 3) {
-      lanes = lanes_where(lane => zero[lane] != 0)
+      lanes = lanes_where(lane => bands.zero[lane] != 0)
       if lanes == 0 { break }
     }
   }
 
   lanes
+}
+
+// The bytes of a band's `reach` and `swaps`.
+data BandBytes { zero: Counts, one: Counts, two: Counts, swap_zero: Counts, swap_one: Counts }
+
+inline fn BandBytes.new(band: Band) -> BandBytes {
+  BandBytes {
+    zero: band.counts(0),
+    one: band.counts(1),
+    two: band.counts(2),
+    swap_zero: band.swap_counts(0),
+    swap_one: band.swap_counts(1),
+  }
+}
+
+inline fn BandBytes.after(self, same: Counts, spare: BandTypos) -> BandBytes {
+  two_before = if spare >= 2 { @two } else { 0 }
+  one_before = if spare >= 1 { @one } else { 0 }
+  swapped = if spare >= 2 { @swap_one & (same <<% 1) } else { 0 }
+  two = two_before & same
+  one = (one_before & same) | swapped | with_a_typo(two_before, two)
+  zero = (@zero & same) | (@swap_zero & (same <<% 1)) | with_a_typo(one_before, one)
+  BandBytes {
+    zero,
+    one,
+    two,
+    swap_zero: one_before & (same >> 1),
+    swap_one: two_before & (same >> 1),
+  }
+}
+
+// The same, with a band in each lane.
+type CountRow = [Counts; lane_count]
+
+data LaneBands {
+  zero: CountRow,
+  one: CountRow,
+  two: CountRow,
+  swap_zero: CountRow,
+  swap_one: CountRow,
+}
+
+inline fn LaneBands.new(band: Band) -> LaneBands {
+  claim every lane in 0..lane_count { result.at(lane) == BandBytes.new(band) }
+
+  BandBytes { zero, one, two, swap_zero, swap_one } = BandBytes.new(band)
+  LaneBands {
+    zero: [zero; lane_count],
+    one: [one; lane_count],
+    two: [two; lane_count],
+    swap_zero: [swap_zero; lane_count],
+    swap_one: [swap_one; lane_count],
+  }
+}
+
+inline fn LaneBands.at(self, lane: Int) -> BandBytes {
+  require 0 <= lane < lane_count
+
+  BandBytes {
+    zero: @zero[lane],
+    one: @one[lane],
+    two: @two[lane],
+    swap_zero: @swap_zero[lane],
+    swap_one: @swap_one[lane],
+  }
+}
+
+inline fn LaneBands.advance(
+  edit self,
+  by_mark: [Counts; 32],
+  marks: [u8; lane_count],
+  spare: BandTypos,
+) {
+  claim every lane in 0..lane_count {
+    @at(lane) == stepped((old self).at(lane), by_mark[low_bits(marks[lane])], spare)
+  }
+
+  for lane in 0..lane_count {
+    invariant every at in 0..lane_count {
+      @at(at)
+        == if at < lane {
+          stepped((old self).at(at), by_mark[low_bits(marks[at])], spare)
+        } else {
+          (old self).at(at)
+        }
+    }
+
+    same = by_mark[low_bits(marks[lane])]
+    next = @at(lane).after(same, spare)
+    prove next == stepped(@at(lane), same, spare) by { unfold stepped(@at(lane), same, spare) }
+    (@zero[lane], @one[lane], @two[lane]) = (next.zero, next.one, next.two)
+    (@swap_zero[lane], @swap_one[lane]) = (next.swap_zero, next.swap_one)
+  }
 }
 
 // The counts that a wrong, a missing or an extra letter leads to.
@@ -366,4 +542,8 @@ pub proof fn window_at(pattern: Pattern, depth: Int) {
   claim pattern.windows[depth].has_letters(pattern.typed, depth)
 
   unfold pattern.is_valid()
+}
+
+pub spec fn Pattern.is_for(self, trail: Trail) -> Bool {
+  @is_valid() and identical(@typed, trail.typed)
 }

@@ -356,3 +356,15 @@ pub proof fn children_that_lead(nodes: Nodes, parent: NodeId, key: PackedKey, ma
     label_leads(nodes, child, key, marks)
   }
 }
+
+proof fn ending_has_bit(endings: u32, mark: u8) {
+  require endings & (u32(1) << Int(mark & 15)) != 0
+  claim has_bit(letters_ending_in(endings), bit_of(mark)) by bits
+}
+
+pub proof fn ending_is_listed(endings: u32, letter: Letter) {
+  require endings & (u32(1) << Int(mark_of(letter) & 15)) != 0
+  claim has_letter(letters_ending_in(endings), letter)
+
+  ending_has_bit(endings, mark_of(letter))
+}
