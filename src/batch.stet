@@ -21,8 +21,8 @@ pub type Batch {
   reach: Row = [0; lane_count],
   swaps: Row = [0; lane_count],
   pub readonly hopes: Row = [0; lane_count],
-  letters: Row = [0; lane_count],
-  marks: Row = [0; lane_count],
+  pub readonly letters: Row = [0; lane_count],
+  pub readonly marks: Row = [0; lane_count],
   pub readonly child_letters: [LetterSet; lane_count] = [0; lane_count],
   pub readonly bucket_letters: [LetterSet; lane_count] = [0; lane_count],
   pub readonly long: Lanes = 0,

@@ -50,14 +50,6 @@ pub inline fn without_lane(lanes: Lanes, lane: Int) -> Lanes {
   lanes & ~(u32(1) << lane)
 }
 
-pub inline fn each_lane(lanes: Lanes, visit: fn(Int)) {
-  var left = lanes
-  while left != 0 {
-    visit(left.trailing_zeros())
-    left &= left - 1
-  }
-}
-
 pub spec fn has_lane(lanes: Lanes, lane: Int) -> Bool {
   opaque
 
@@ -85,4 +77,12 @@ pub inline fn is_in(lanes: Lanes, lane: Int) -> Bool {
   claim result == has_lane(lanes, lane)
 
   (lanes >> lane) & 1 != 0
+}
+
+pub inline fn in_first_only(a: Lanes, b: Lanes) -> Lanes {
+  claim every lane in 0..lane_count {
+    has_lane(result, lane) == (has_lane(a, lane) and not has_lane(b, lane))
+  }
+
+  a & ~b
 }

@@ -111,16 +111,63 @@ pub inline fn Node.child_place(self, letter: LetterSet) -> NodeId {
 
 pub fn Node.children_end(self) -> NodeId { @first_child + @child_count }
 
-// Visits the children that start with these letters, all of which are in `child_letters`.
-pub inline fn Node.each_child(self, letters: LetterSet, visit: fn(NodeId)) {
-  var left = letters & ~rare_letters
-  while left != 0 {
-    visit(@child_place(left & (0 -% left)))
-    left &= left - 1
+// Returns the children that start with these letters, all of which are in `child_letters`.
+pub inline fn Node.children(self, letters: LetterSet) -> Children {
+  claim every id: Int, letter: Letter {
+    if has_letter(letters, letter) and @has_place(id, letter) { result.has(id) }
+  } by {
+    unfold @has_place(id, letter)
+    unfold result.has(id)
+    prove if letter_bit(letter) < 63 {
+      has_bit(letters & ~rare_letters, letter_bit(letter))
+    } else {
+      letters & rare_letters != 0
+    }
   }
 
-  if letters & rare_letters == 0 { return }
-  for id in @child_place(rare_letters)..@children_end() { visit(id) }
+  end = @children_end()
+  rare = if letters & rare_letters == 0 { end } else { @child_place(rare_letters) }
+  prove letters & rare_letters == 0 or rare == @first_child + rank(@child_letters, 63)
+  Children { first: @first_child, all: @child_letters, left: letters & ~rare_letters, rare, end }
+}
+
+// Some of a node's children: those with the letters in `left`, and then those from `rare` to `end`.
+pub type Children { first: NodeId, all: LetterSet, left: LetterSet, rare: NodeId, end: NodeId }
+
+pub inline fn Children.next(edit self) -> NodeId? {
+  claim every id: Int {
+    if (old self).has(id) { result is some(child) and (child == id or @has(id)) }
+  } by {
+    unfold (old self).has(id)
+    unfold @has(id)
+  }
+
+  if @left != 0 {
+    spec bit = @left.trailing_zeros()
+    letter = take_lowest(edit @left)
+    before = (@all & (letter - 1)).count_ones()
+    prove before == rank(@all, bit)
+    return @first + u32(before)
+  }
+
+  if @rare >= @end { return none }
+  @rare += 1
+  @rare - 1
+}
+
+// Removes a set's first letter, and returns the set of just that.
+inline fn take_lowest(edit letters: LetterSet) -> LetterSet {
+  require letters != 0
+  spec first = (old letters).trailing_zeros()
+
+  claim first < 64 and result == u64(1) << first
+  claim every bit in 0..64 {
+    has_bit(letters, bit) == (has_bit(old letters, bit) and bit != first)
+  }
+
+  lowest = letters & (0 -% letters)
+  letters &= letters - 1
+  lowest
 }
 
 // Returns how many marks two words start with in common.

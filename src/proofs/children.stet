@@ -10,6 +10,8 @@ pub spec fn letter_bit(letter: Letter) -> Int {
 }
 
 pub spec fn has_letter(letters: LetterSet, letter: Letter) -> Bool {
+  claim if result { letters != 0 }
+
   has_bit(letters, letter_bit(letter))
 }
 
@@ -367,4 +369,49 @@ pub proof fn ending_is_listed(endings: u32, letter: Letter) {
   claim has_letter(letters_ending_in(endings), letter)
 
   ending_has_bit(endings, mark_of(letter))
+}
+
+pub proof fn root_has_no_label(nodes: Nodes) {
+  require nodes.is_valid()
+  claim nodes.node(0).label_size == 0 and nodes.node(0).letter == 0
+
+  unfold nodes.is_valid()
+  unfold is_labeled(nodes.all, nodes.ids, nodes.shape)
+}
+
+// Whether a child is where one with this first letter would be.
+pub spec fn Node.has_place(self, id: Int, letter: Letter) -> Bool {
+  opaque
+
+  place = @first_child + rank(@child_letters, letter_bit(letter))
+  if letter_bit(letter) < 63 { id == place } else { place <= id and @has_child(id) }
+}
+
+pub proof fn child_has_place(nodes: Nodes, parent: NodeId, id: Int) {
+  name = nodes.name_of(id)
+
+  require nodes.has(parent), nodes.has(id), nodes.shape.is_child(name, nodes.name_of(parent))
+
+  node = nodes.all[parent]
+  letter = nodes.shape.first_letter(name)
+  claim node.has_place(id, letter) and node.has_child(id)
+
+  children_of(nodes, parent)
+  same_children(nodes, parent)
+  label_of(nodes, name)
+  prove node.firsts[id - node.first_child] == letter
+  if letter_bit(letter) < 63 {
+    usual_place(node.child_letters, node.firsts, letter)
+  } else {
+    unfold is_indexed(node.child_letters, node.firsts)
+  }
+
+  unfold node.has_place(id, letter)
+}
+
+// Whether a child is still to come.
+pub spec fn Children.has(self, id: Int) -> Bool {
+  opaque
+
+  @rare <= id < @end or any bit in 0..64 { has_bit(@left, bit) and id == @first + rank(@all, bit) }
 }
