@@ -42,6 +42,14 @@ pub inline fn in_both(a: Lanes, b: Lanes) -> Lanes {
   a & b
 }
 
+pub inline fn in_either(a: Lanes, b: Lanes) -> Lanes {
+  claim every lane in 0..lane_count {
+    has_lane(result, lane) == (has_lane(a, lane) or has_lane(b, lane))
+  }
+
+  a | b
+}
+
 pub inline fn without_lane(lanes: Lanes, lane: Int) -> Lanes {
   claim every other in 0..lane_count {
     has_lane(result, other) == (has_lane(lanes, other) and other != lane)

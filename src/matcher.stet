@@ -50,7 +50,13 @@ pub fn Matcher.can_take(self, letter: Char) -> Bool {
 
 // Returns how many more typos are allowed after the path and the first `column` letters that were
 // typed. It's negative if there are too many already.
-pub fn Matcher.typos_to_spare(self, column: Int) -> Int { @allowed - @cell(@path.size, column) }
+pub fn Matcher.typos_to_spare(self, column: Int) -> Int {
+  claim every spare: Int {
+    if @is_valid() and @spares(column, spare) { result >= spare }
+  }
+
+  @allowed - @cell(@path.size, column)
+}
 
 // Adds a letter to the path.
 pub fn Matcher.push(edit self, letter: Char) {
@@ -136,6 +142,8 @@ pub fn longest_match(typed: [Char], key: [Char], allowed: Size) -> Size? {
 // Whether the table is right for the path. This isn't a claim on the type, since `push` calls
 // other methods while its row is half done.
 pub spec fn Matcher.is_valid(self) -> Bool {
+  opaque
+
   @has_shape() and @is_right_until(@path.size, @typed.size + 1)
 }
 
@@ -164,4 +172,18 @@ spec fn Matcher.is_right(self, depth: Int, column: Int) -> Bool {
   } else {
     true
   }
+}
+
+// Whether so many typos are left after the path and the first `column` letters that were typed.
+pub spec fn Matcher.spares(self, column: Int, spare: Int) -> Bool {
+  opaque
+
+  claim if result {
+    0 <= spare <= @allowed
+      and max(@path.size - @allowed, 0) <= column <= min(@path.size + @allowed, @typed.size)
+  }
+
+  0 <= column <= @typed.size
+    and spare >= 0
+    and distance(@typed[..column], @path) + spare <= @allowed
 }

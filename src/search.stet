@@ -3,20 +3,32 @@
 // There's one pass for each number of typos, starting with none, until the shortlist is full. A
 // pass offers every match as if it had that many typos. One that really has fewer was offered by an
 // earlier pass, with a better rank, so the shortlist turns it away.
-part leads, walk
+part leads, proofs/progress, walk
 
 import ./band { BandTypos, max_band_typos }
-import ./buckets { BucketId, Entry, marked_letters, waiting }
-import ./keys { mark_of }
-import ./lanes { Lanes, lane_count, lanes_where }
+import ./buckets {
+  BucketId, Buckets, Entry, Marks, contents, marked_letters, spots_are_open, waiting,
+}
+import ./keys { PackedKey, mark_of }
+import ./lanes {
+  Lanes, first_lane, has_lane, in_both, in_either, is_in, lane_count, lanes_where, without_first,
+}
 import ./matcher { Matcher }
-import ./nodes { LetterSet, NodeId, letter_set, root }
+import ./nodes {
+  LetterSet, Node, NodeId, Nodes, both, child_has_place, has_letter, letter_set, root,
+  root_has_no_label, root_is_on_way, set_of_letter, with_mark,
+}
 import ./pattern { Pattern }
 import ./podium { Podium }
+import ./proofs/quests { Quest, is_match, is_stored, is_under, next_label, next_letter, quest_for }
+import ./proofs/shape { home_is_deepest, one_way, parent_leads }
+import ./proofs/table { cell, is_typed }
+import ./proofs/trail { Trail, stage_of }
 import ./ranking { Standing, no_standing }
 import ./shortlist { Pick, Shortlist }
-import ./sweep { Findings, sweep }
-import ./tree { Tree }
+import ./sweep { Findings, Suspect, is_suspected, sweep }
+import ./tree { Tree, bucket_of, in_lane, is_somewhere, lane_of }
+import ./typos { dead_end_is_final, is_dead_end }
 
 // - `typos` is the number that this pass forgives, and `bar` is what its matches have to beat.
 // - `nodes_tried` measures the work, so that a test can tell if branches stop being skipped.
@@ -37,13 +49,35 @@ pub fn Search.run(
 ) -> Search<V> {
   from tree
 
+  spec is_sound = tree.is_valid() and pattern.is_valid() and pattern.typed == typed
+
   claim result.shortlist.limit == limit
+  claim if is_sound { has_stored_picks(result.shortlist, tree, max_typos) }
+  claim if is_sound { covers_matches(result.shortlist, tree, typed, max_typos) }
 
   var search = Search<V> { tree, shortlist: Shortlist.new(limit) }
   for typos in 0..max_typos + 1 {
-    if search.shortlist.is_full() { break }
+    invariant search.shortlist.limit == limit and identical(search.tree, tree)
+    invariant if is_sound {
+      search.is_valid() and has_stored_picks(search.shortlist, tree, typos - 1)
+    }
+
+    invariant if is_sound { covers_matches(search.shortlist, tree, typed, typos - 1) }
+
+    if search.shortlist.is_full() {
+      proof if is_sound {
+        full_list_covers(search.shortlist, tree, typed, typos - 1, max_typos)
+      }
+
+      break
+    }
+
+    proof unfold search.is_valid()
     search.typos = typos
+    spec before = search
+    prove if is_sound { search.is_valid() } by { unfold search.is_valid() }
     if typos <= max_band_typos { search.sweep(pattern, typos) } else { search.walk(typed) }
+    proof if is_sound { one_more_pass(search, before, typed) }
   }
 
   search
@@ -52,28 +86,79 @@ pub fn Search.run(
 simd fn Search.sweep(edit self, pattern: Pattern, typos: BandTypos) {
   from constants
 
+  spec is_sound = (old self).is_valid() and pattern.is_valid()
+
+  claim @has_task_of(old self)
+  claim if is_sound {
+    @follows(old self) and every serial: Int {
+      if is_match(@tree, serial, pattern.typed, typos) { @covers(serial) }
+    }
+  }
+
   tree = @tree
   Findings { matches, suspects, nodes_tried } = sweep(tree, pattern, typos)
-  @nodes_tried += nodes_tried
+  @count_nodes(nodes_tried)
   if not matches.is_empty() { @follow_leads(matches) }
 
   for suspect in suspects {
     if suspect.entry.standing.beats(@bar) { tree.phrases.prefetch(suspect.entry.standing.serial) }
   }
 
-  for suspect in suspects {
+  spec led = self
+  for at, suspect in suspects {
+    invariant @has_task_of(old self)
+    invariant if is_sound { @follows(led) }
+    invariant if is_sound {
+      every done in 0..at {
+        serial = suspects[done].entry.standing.serial
+        @covers(serial)
+          or not suspects[done].is_for(serial, quest_for(tree, serial, pattern.typed, typos))
+      }
+    }
+
     standing = suspect.entry.standing
+    proof if is_sound { below_the_bar(self, suspect.entry) }
     if standing.beats(@bar)
         and pattern.matches_from(tree.phrases.key(standing.serial), suspect.depth, suspect.band) {
       @offer(suspect.entry)
     }
   }
+
+  prove every serial: Int {
+    if is_sound and is_suspected(suspects, serial, quest_for(tree, serial, pattern.typed, typos)) {
+      @covers(serial)
+    }
+  } by {
+    unfold is_suspected(suspects, serial, quest_for(tree, serial, pattern.typed, typos))
+  }
+}
+
+inline fn Search.count_nodes(edit self, count: Int) {
+  claim @has_task_of(old self) and @bar == old @bar
+  claim if (old self).is_valid() { @follows(old self) }
+
+  @nodes_tried += count
 }
 
 fn Search.offer(edit self, entry: Entry<V>) {
   from entry
 
+  spec is_sound = (old self).is_valid() and is_stored((old @tree).buckets, entry)
+
+  claim @has_task_of(old self)
+  claim if is_sound { @follows(old self) and @covers(entry.standing.serial) }
+
   @tree.phrases.prefetch(entry.standing.serial)
   @shortlist.offer(Pick { entry, typos: @typos })
   if @shortlist.is_full() and @shortlist.picks.last() is some(worst) { @bar = worst.entry.standing }
+  proof if is_sound {
+    below_the_bar(old self, entry)
+    prove @is_valid() by {
+      unfold (old self).is_valid()
+      unfold @is_valid()
+    }
+
+    still_covered(@shortlist, old @shortlist, @tree)
+    unfold is_covered(@shortlist, @tree, entry.standing.serial, @typos)
+  }
 }

@@ -10,7 +10,7 @@ pub type Shortlist<V: Owned + Equal> { pub readonly limit: Size, pub readonly pi
   claim @picks.size <= @limit
   claim every later in 0..@picks.size {
     every earlier in 0..later {
-      @picks[earlier].entry.value != @picks[later].entry.value
+      not is_repeat(@picks[earlier].entry, @picks[later].entry)
         and not @picks[later].rank().beats(@picks[earlier].rank())
     }
   }
@@ -31,6 +31,7 @@ pub fn Shortlist.offer(edit self, pick: Pick<V>) {
   from pick
 
   claim @covers(pick.entry, pick.typos) and @improves_on(old self)
+  claim @is_full() or not (old self).is_full()
   claim every kept in @picks { identical(kept, pick) or (old self).holds(kept) }
 
   rank = pick.rank()
@@ -48,7 +49,7 @@ pub fn Shortlist.offer(edit self, pick: Pick<V>) {
 
 // Whether two entries have the same value. One with a NaN in it doesn't even equal itself, so it's
 // known by its standing, or each pass of a search would add it again.
-fn is_repeat<V: Owned + Equal>(a: Entry<V>, b: Entry<V>) -> Bool {
+pub fn is_repeat<V: Owned + Equal>(a: Entry<V>, b: Entry<V>) -> Bool {
   a.value == b.value or (a.standing == b.standing and a.value != a.value and b.value != b.value)
 }
 

@@ -45,6 +45,19 @@ pub spec fn Quest.is_marked_in<V: Owned>(self, buckets: Buckets<V>) -> Bool {
       }))
 }
 
+pub spec fn Quest.serial<V: Owned>(self, buckets: Buckets<V>) -> Int {
+  buckets.serial(@bucket, @lane)
+}
+
+// Whether it's about an entry of this tree.
+pub spec fn Quest.is_in<V: Owned + Equal>(self, tree: Tree<V>) -> Bool {
+  serial = @serial(tree.buckets)
+  identical(@nodes, tree.nodes)
+    and @is_marked_in(tree.buckets)
+    and @home == tree.filing().holder(serial)
+    and @trail.key == tree.phrases.key_at(serial)
+}
+
 pub spec fn Quest.is_under(self, id: Int) -> Bool {
   @nodes.has(id) and @nodes.shape.leads_to(@nodes.name_of(id), @trail.key)
 }
