@@ -2,6 +2,8 @@
 
 pub module
 
+part src/proofs/answers
+
 import ./src/band { max_band_typos }
 import ./src/buckets { Entry }
 import ./src/keys { Folded, PackedKey, folded_is_for, spelling_of }
@@ -10,10 +12,11 @@ import ./src/matcher { longest_match }
 import ./src/pattern { Pattern }
 import ./src/phrases { Phrases }
 import ./src/proofs/catalog {
-  rows_with, rows_without, weight_after_put, weight_after_remove, weight_in,
+  find_row, only_row, rows_with, rows_without, weight_after_put, weight_after_remove, weight_in,
 }
-import ./src/search { Search }
-import ./src/shortlist { Pick }
+import ./src/proofs/quests { is_match }
+import ./src/search { Search, covers_matches, has_stored_picks, in_catalog, is_covered }
+import ./src/shortlist { Pick, Shortlist, is_repeat }
 import ./src/tree { Tree }
 import ./src/typos { fewest_typos, is_longest_match }
 
@@ -118,16 +121,26 @@ pub fn Vocabulary.complete<V: Owned + Equal + Copy>(
   spec forgiven = min(options.max_typos, key_of(typed).size / options.letters_per_typo)
 
   claim result.size <= options.limit
-  claim every found in result { found.typed + found.rest == found.phrase }
-
-  // Each completion is a stored entry, with its true count of typos.
-  tested claim every found in result {
-    (not equals_itself(found.value) or @weight(found.phrase, found.value) == some(found.weight))
-      and found.typos == typos_between(typed, found.phrase)
-      and found.typos <= forgiven
+  claim every found in result {
+    found.typed + found.rest == found.phrase and found.is_marked_for(key_of(typed))
   }
 
-  // They're in order, with no value twice.
+  // Each completion is a stored entry, with its current weight and its true count of typos.
+  claim every found in result {
+    any row in @rows() { found.shows(row) }
+  }
+
+  claim every found in result {
+    if equals_itself(found.value) and @weight(found.phrase, found.value) returns now {
+      now == some(found.weight)
+    }
+  }
+
+  claim every found in result {
+    found.typos == typos_between(typed, found.phrase) and found.typos <= forgiven
+  }
+
+  // They're in order, with no value twice, and a tie goes to the older entry.
   claim every later in 0..result.size {
     every earlier in 0..later {
       result[earlier].value != result[later].value
@@ -135,20 +148,65 @@ pub fn Vocabulary.complete<V: Owned + Equal + Copy>(
     }
   }
 
-  // A match is only left out for one with its value that's as good, or for a full list of others.
-  tested claim every phrase: Text, value: V {
+  claim every later in 0..result.size {
+    every earlier in 0..later {
+      if @place_of(result[later]) is some(place) {
+        @is_ahead(result[earlier], result[later].typos, place)
+      }
+    }
+  }
+
+  // A match is only left out for one with its value that's ahead, or for a full list of others.
+  claim every phrase: Text, place: Size {
+    typos = typos_between(typed, phrase)
+    if @rows().get(place) is some(row) and row.phrase == phrase.bytes and typos <= forgiven {
+      @is_served(place, typos, result, options.limit)
+    }
+  }
+
+  // The same, of whatever `weight` finds.
+  claim every phrase: Text, value: V {
     typos = typos_between(typed, phrase)
     if @weight(phrase, value) is some(weight) and typos <= forgiven {
       (any found in result { found.value == value and found.is_as_good_as(typos, weight) })
         or (result.size == options.limit
           and every found in result { found.is_as_good_as(typos, weight) })
     }
+  } by {
+    if find_row(@rows(), phrase.bytes, value) is some(place) {
+      prove @is_served(place, typos_between(typed, phrase), result, options.limit)
+      unfold @is_served(place, typos_between(typed, phrase), result, options.limit)
+    }
   }
 
   letters = letters_of(typed)
+  prove letters == key_of(typed)
   pattern = Pattern.new(letters)
   search = Search.run(@tree, letters, pattern, options.typos_forgiven(letters.size), options.limit)
-  search.shortlist.picks.map(pick => marked(pick, @tree.phrases, letters, pattern))
+  completions = all_marked(search.shortlist.picks, @tree.phrases, letters, pattern)
+  proof {
+    reports_are_true(self, completions, search.shortlist, key_of(typed), forgiven)
+    serials_rise(self)
+    none_is_missed(self, completions, search.shortlist, key_of(typed), forgiven)
+  }
+
+  completions
+}
+
+fn all_marked<V: Owned + Copy>(
+  picks: [Pick<V>],
+  phrases: Phrases,
+  letters: [Char],
+  pattern: Pattern,
+) -> List<Completion<V>> {
+  claim result.size == picks.size
+  claim every at in 0..picks.size {
+    if pattern.is_valid() and pattern.typed == letters {
+      result[at].reports(picks[at], phrases, letters)
+    }
+  }
+
+  picks.map(pick => marked(pick, phrases, letters, pattern))
 }
 
 fn Options.typos_forgiven(self, letter_count: Size) -> Size {
@@ -163,25 +221,17 @@ fn marked<V: Owned + Copy>(
   letters: [Char],
   pattern: Pattern,
 ) -> Completion<V> {
-  spec serial = pick.entry.standing.serial
-  spec is_sound = phrases.has(serial)
-    and phrases.key_at(serial).is_for(phrases.phrase_at(serial))
-    and pattern.is_valid()
-    and pattern.typed == letters
-
-  claim result.typed + result.rest == result.phrase
-  claim result.typos == pick.typos
-    and result.weight == pick.entry.standing.weight
-    and identical(result.value, pick.entry.value)
-  claim if is_sound {
-    result.phrase.bytes == phrases.phrase_at(serial) and result.is_marked_for(letters)
+  claim if pattern.is_valid() and pattern.typed == letters {
+    result.reports(pick, phrases, letters)
   }
 
   Entry { standing, value } = pick.entry
   key = phrases.key(standing.serial)
   phrase = phrases.phrase(standing.serial).utf8() else panic("a phrase was text when it was stored")
   size = match_size(key, letters, pattern, pick.typos) else panic("the search only picks matches")
-  proof if is_sound {
+  proof if has_phrase(phrases, standing.serial)
+      and pattern.is_valid()
+      and pattern.typed == letters {
     spelling_of(phrase, key)
     prove is_longest_match(letters, key_of(phrase), pick.typos, size)
   }
@@ -248,6 +298,40 @@ pub spec fn typos_between(typed: Str, phrase: Str) -> Int {
 // Whether a completion can come before one with these typos and this weight.
 pub spec fn Completion.is_as_good_as(self, typos: Int, weight: Int) -> Bool {
   @typos < typos or (@typos == typos and @weight >= weight)
+}
+
+pub spec fn Completion.shows<V: Owned + Equal>(self, row: Row<V>) -> Bool {
+  @phrase.bytes == row.phrase and identical(@value, row.value) and @weight == row.weight
+}
+
+// Where a completion's entry is among the rows. It's none only for a value that isn't equal to
+// itself.
+pub spec fn Vocabulary.place_of(self, found: Completion<V>) -> Int? {
+  find_row(@rows(), found.phrase.bytes, found.value)
+}
+
+// Whether a completion is the row at `place` or goes before it, given the typos that the row has.
+pub spec fn Vocabulary.is_ahead(self, found: Completion<V>, typos: Int, place: Int) -> Bool {
+  row = @rows().get(place) else return false
+  is_tie = found.typos == typos and found.weight == row.weight
+  found.is_as_good_as(typos, row.weight)
+    and not (is_tie and @place_of(found) is some(own) and own > place)
+}
+
+// Whether a list needn't have the row at `place` as well, given the typos that the row has.
+pub spec fn Vocabulary.is_served(
+  self,
+  place: Int,
+  typos: Int,
+  list: [Completion<V>],
+  limit: Int,
+) -> Bool {
+  opaque
+
+  row = @rows().get(place) else return false
+  (any found in list {
+    (found.value == row.value or found.shows(row)) and @is_ahead(found, typos, place)
+  }) or (list.size == limit and every found in list { @is_ahead(found, typos, place) })
 }
 
 // Whether the mark is the longest start of the phrase that's within `typos` of the typed letters,
