@@ -342,6 +342,10 @@ inline fn Tree.home_with_room(edit self, serial: Int) -> Home {
   var passed = -1
   loop {
     invariant @is_rearranged(old self)
+    invariant every next: Home {
+      if is_sound and next.is_for(@nodes, key) and @filing().is_full(next) { next.depth > passed }
+    }
+
     invariant if is_sound {
       @filing().is_valid() and @filing().has_waiting_of((old self).filing())
     }
@@ -350,10 +354,13 @@ inline fn Tree.home_with_room(edit self, serial: Int) -> Home {
 
     home = @home(@phrases.key(serial))
     if not @is_full(home.id) { return home }
-    if home.depth <= passed { panic("room was made in this bucket already") }
 
-    passed = home.depth
     proof if is_sound { bucket_of(@filing(), @nodes.name_of(home.id)) }
+
+    // A valid tree never gets to the panic, which is there so that the loop ends on any tree.
+    prove not is_sound or home.depth > passed
+    if home.depth <= passed { panic("room was made in this bucket already") }
+    passed = home.depth
     @move_down(home)
   }
 }

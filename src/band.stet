@@ -27,6 +27,18 @@ pub fn Band.start(typos: BandTypos) -> Band {
   Band { reach: 0b00000100_00001100_00011100 >> (8 * (max_band_typos - typos)) }
 }
 
+// The same after two or more such letters, with the counts that would leave some of them out.
+pub fn Band.midway(typos: BandTypos) -> Band {
+  claim result.is_narrow()
+  claim every spare in 0..3 {
+    every j in 0..5 {
+      result.reaches(spare, j) == (max(j - 2, 2 - j) + spare <= typos)
+    }
+  }
+
+  Band { reach: 0b00000100_00001110_00011111 >> (8 * (max_band_typos - typos)) }
+}
+
 // Moves on by one letter of the key. `same` is the counts after which that letter was typed next.
 pub inline fn Band.after(self, same: u32) -> Band {
   claim if @is_narrow() { result.is_narrow() }
@@ -85,10 +97,6 @@ pub inline fn is_among(counts: u32, j: Int) -> Bool {
 pub inline fn with_count_if(counts: u32, j: Int, is_added: Bool) -> u32 {
   claim every other in 0..5 {
     has_count(result, other) == (has_count(counts, other) or (is_added and other == j))
-  }
-
-  claim every other in 0..5 {
-    has_count(u8.wrap(result), other) == has_count(result, other)
   }
 
   counts | if is_added { u32(1) << j } else { 0 }

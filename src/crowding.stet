@@ -5,6 +5,24 @@ simd fn Tree.move_down(edit self, home: Home) {
   spec was = (old self).filing()
   spec is_sound = was.is_crowded(home)
 
+  // If a key's home is full afterward too, then that's a deeper one.
+  claim every key: PackedKey, next: Home {
+    if is_sound
+        and home.is_for(was.nodes, key)
+        and next.is_for(@nodes, key)
+        and @filing().is_full(next) {
+      next.depth > home.depth
+    }
+  } by {
+    deeper_home(
+      @nodes.shape,
+      was.nodes.shape,
+      was.nodes.name_of(home.id),
+      @nodes.name_of(next.id),
+      key,
+    )
+  }
+
   claim @is_rearranged(old self)
   claim if is_sound { @filing().is_valid() and @filing().has_waiting_of(was) }
 
@@ -21,6 +39,12 @@ simd fn Tree.move_down(edit self, home: Home) {
 
   @move_lanes(home, id, lanes)
   @refresh_bucket(home.id)
+  prove if is_sound {
+    @nodes.shape.grew_from(was.nodes.shape, parent)
+      and parent == was.nodes.name_of(home.id)
+      and (@nodes.load(parent).bucket == no_bucket
+        or @buckets.count(@nodes.load(parent).bucket) < lane_count)
+  }
 }
 
 // Returns a letter that many keys of a full bucket have next, and their lanes.
@@ -153,6 +177,11 @@ inline fn Tree.branch_out(edit self, home: Home, letter: Letter, lanes: Lanes) -
   spec is_sound = was.is_crowded(home) and was.are_lanes_with(home, letter, lanes)
   spec bucket = was.bucket_at(home.id)
 
+  claim if is_sound {
+    @nodes.name_of(home.id) == was.nodes.name_of(home.id)
+      and @nodes.shape.grew_from(was.nodes.shape, was.nodes.name_of(home.id))
+  }
+
   claim identical(self, Tree { ..old self, nodes: @nodes })
   claim if is_sound {
     @filing().can_move(home.id, result)
@@ -235,6 +264,12 @@ inline fn Tree.move_lanes(edit self, home: Home, id: NodeId, lanes: Lanes) {
   spec is_sound = was.can_move(home.id, id) and was.are_late(home, id, lanes)
   spec bucket = was.bucket_at(home.id)
 
+  claim if is_sound {
+    @nodes.has_layout_of(was.nodes)
+      and @filing().bucket_at(home.id) == bucket
+      and (@buckets.count(bucket) < lane_count or not has_lane(lanes, first_lane(lanes)))
+  }
+
   claim @is_rearranged(old self)
   claim if is_sound {
     @filing().is_valid() and @filing().has_waiting_of(was) and @filing().has_lanes(home.id)
@@ -244,6 +279,11 @@ inline fn Tree.move_lanes(edit self, home: Home, id: NodeId, lanes: Lanes) {
   proof if is_sound { label_of(@nodes, @nodes.name_of(id)) }
   for lane in reverse 0..lane_count {
     invariant @is_rearranged(old self)
+    invariant if is_sound {
+      @buckets.count(bucket) + Int(lane <= first_lane(lanes) and has_lane(lanes, first_lane(lanes)))
+        <= lane_count
+    }
+
     invariant if is_sound { @filing().can_move(home.id, id) }
     invariant if is_sound {
       @nodes.has_layout_of(was.nodes)

@@ -188,7 +188,7 @@ inline fn open_node<V: Owned + Equal>(
 // Returns the entries in those nodes' buckets that may be on the podium.
 fn best_entries<V: Owned + Equal>(
   tree: Tree<V>,
-  ids: [NodeId],
+  take ids: List<NodeId>,
   edit podium: Podium,
 ) -> List<read Entry<V>> {
   from tree
@@ -201,10 +201,24 @@ fn best_entries<V: Owned + Equal>(
     }
   }
 
-  for id in ids {
-    bucket = tree.buckets.all[tree.nodes.all[id].bucket]
-    if podium.allows(bucket.best) { bucket.prefetch() }
+  (nodes, buckets) = (tree.nodes.all[..], tree.buckets.all[..])
+  prove every serial: Int, id: NodeId {
+    if is_wanted(tree, serial, podium) and is_held(tree, serial, id) {
+      nodes[id].bucket < buckets.size and podium.allows(buckets[nodes[id].bucket].best)
+    }
+  } by {
+    in_bucket(tree, nodes[id].bucket)
   }
+
+  spec opened = ids
+  ids.retain(id => podium.allows(buckets[nodes[id].bucket].best))
+  prove every serial: Int {
+    if is_wanted(tree, serial, podium) and is_held_in(tree, serial, opened) {
+      is_held_in(tree, serial, ids)
+    }
+  }
+
+  for id in ids { buckets[nodes[id].bucket].prefetch() }
 
   var entries = List<read Entry<V>>()
   entries.reserve(32)

@@ -3,11 +3,12 @@ part proofs/scans
 
 import ./band { Band, BandTypos, Counts, all_counts, has_count, with_count_if }
 import ./buckets { Marks, marked_letters }
-import ./keys { Letter, PackedKey, end_of_key, mark_of }
+import ./keys { Letter, PackedKey, end_of_key, ends_once, mark_of }
 import ./lanes { Lanes, has_lane, lane_count, lanes_where }
 import ./nodes { LetterSet, either, has_letter, letter_set, set_of_letter }
 import ./proofs/table {
-  are_counts_before, end_of_row, first_row, is_row, is_typed, next_row, no_typos,
+  are_counts_before, end_of_row, first_row, is_row, is_typed, next_row, no_typos, row_midway,
+  start_alike,
 }
 import ./proofs/trail { Trail, in_next_band, stage_of, with_extras }
 import ./typos { distance, is_longest_match }
@@ -259,24 +260,36 @@ pub simd fn Pattern.longest_match(self, key: PackedKey, typos: BandTypos) -> Siz
 
   claim if is_sound and result is some(size) { is_longest_match(@typed, word, typos, size) }
 
+  shared = @shared_size(key)
   if typos == 0 {
-    return if @starts(key) { @size } else { none }
+    if shared < @size { return none }
+    proof if is_sound { no_typos(@typed, word) }
+    return @size
   }
 
   var band = Band.start(typos), longest: Size? = none, depth = 0
   proof first_row(@typed, word, typos)
+  if shared > 2 {
+    last = @same(key.at(shared - 1), shared - 1)
+    proof if is_sound { row_midway(last, @typed, word, typos, shared - 1) }
+    (band, depth) = (Band.midway(typos).after(last), shared)
+  }
+
   loop {
+    invariant shared <= 2 or shared <= depth
     invariant if is_sound {
       0 <= depth <= word.size and is_row(band, @typed, word, typos, depth)
     }
 
     invariant if is_sound and longest is some(size) {
-      size < depth and distance(@typed, word[..size]) <= typos
+      (shared <= 2 or shared <= size) and size < depth and distance(@typed, word[..size]) <= typos
     }
 
     invariant if is_sound {
       every size in 0..depth {
-        distance(@typed, word[..size]) > typos or (longest is some(found) and size <= found)
+        (shared > 2 and size < shared)
+          or distance(@typed, word[..size]) > typos
+          or (longest is some(found) and size <= found)
       }
     }
 
@@ -290,24 +303,25 @@ pub simd fn Pattern.longest_match(self, key: PackedKey, typos: BandTypos) -> Siz
   }
 }
 
-// Whether a key starts with exactly what was typed.
-inline fn Pattern.starts(self, key: PackedKey) -> Bool {
-  claim if result and @is_valid() and key.is_valid() {
-    is_longest_match(@typed, key.spelling(), 0, @size)
-  }
+// Returns how many letters a key starts with that were typed correctly.
+inline fn Pattern.shared_size(self, key: PackedKey) -> Size {
+  spec is_sound = @is_valid() and key.is_valid()
 
-  if key.size() < @size { return false }
-  for depth in 0..@size {
-    invariant if @is_valid() and key.is_valid() {
-      every at in 0..depth { @typed[at] == key.spelling()[at] }
+  claim if is_sound { start_alike(@typed, key.spelling(), result) }
+
+  var size: Size = 0
+  while key.at(size) == @windows[size].letters[2] {
+    invariant if is_sound { start_alike(@typed, key.spelling(), size) }
+
+    proof if is_sound {
+      window_at(self, size)
+      ends_once(key, size)
     }
 
-    proof if @is_valid() { window_at(self, depth) }
-    if key.at(depth) != @windows[depth].letters[2] { return false }
+    size += 1
   }
 
-  proof if @is_valid() and key.is_valid() { no_typos(@typed, key.spelling()[..@size]) }
-  true
+  size
 }
 
 // Whether a band at this depth has used all that was typed.

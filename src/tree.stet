@@ -24,7 +24,7 @@ import ./proofs/catalog {
   Catalog, Row, adding_is_valid, are_distinct, find_row, next_row, only_serial, removing_is_valid,
   reweighing_is_valid, rows_with, rows_without, sorted_are_listed, weight_in,
 }
-import ./proofs/shape { home_after_growth, one_home, parents_exist }
+import ./proofs/shape { deeper_home, home_after_growth, one_home, parents_exist }
 import ./ranking { Standing, no_standing }
 import ./seen { Seen }
 
@@ -477,6 +477,12 @@ inline fn Tree.raise_bests(edit self, standing: Standing) {
 fn Tree.refresh_bucket(edit self, id: NodeId) {
   spec was = (old self).filing()
   spec is_sound = was.is_valid() and was.has_lanes(id)
+
+  claim if is_sound {
+    @nodes.has_layout_of(was.nodes)
+      and (@filing().bucket_at(id) == no_bucket
+        or @buckets.count(@filing().bucket_at(id)) == was.buckets.count(was.bucket_at(id)))
+  }
 
   claim @is_rearranged(old self) and identical(@buckets.spots, was.buckets.spots)
   claim if is_sound { @filing().is_valid() and @filing().has_waiting_of(was) }

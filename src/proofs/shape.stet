@@ -268,3 +268,14 @@ pub proof fn parents_exist(shape: Shape) {
 
   unfold shape.is_valid()
 }
+
+pub proof fn deeper_home(shape: Shape, earlier: Shape, home: Int, next: Int, key: PackedKey) {
+  require shape.is_valid(),
+    earlier.is_valid(),
+    shape.grew_from(earlier, home),
+    earlier.is_home(home, key),
+    shape.is_home(next, key)
+  claim next == home or shape.depth(next) > earlier.depth(home)
+
+  home_is_deepest(shape, next, home, key)
+}

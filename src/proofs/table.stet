@@ -183,10 +183,60 @@ pub proof fn next_row(band: Band, same: u32, typed: [Char], word: [Char], typos:
   unfold is_row(band.after(same), typed, word, typos, depth + 1)
 }
 
-pub proof fn no_typos(typed: [Char], word: [Char]) {
-  require typed == word
-  decreases typed.size
-  claim distance(typed, word) == 0
+proof fn shared_cell(typed: [Char], word: [Char], count: Int, depth: Int) {
+  require 0 <= count <= typed.size, start_alike(typed, word, depth)
+  decreases count + depth
+  claim cell(typed, word, count, depth) == max(count - depth, depth - count)
 
-  if typed.size > 0 { no_typos(typed[..typed.size - 1], word[..word.size - 1]) }
+  next_cell(typed, word, count, depth)
+  if count > 0 { shared_cell(typed, word, count - 1, depth) }
+  if depth > 0 { shared_cell(typed, word, count, depth - 1) }
+  if count > 0 and depth > 0 { shared_cell(typed, word, count - 1, depth - 1) }
+}
+
+pub spec fn start_alike(typed: [Char], word: [Char], size: Int) -> Bool {
+  0 <= size <= min(typed.size, word.size) and every at in 0..size { typed[at] == word[at] }
+}
+
+pub proof fn no_typos(typed: [Char], word: [Char]) {
+  require start_alike(typed, word, typed.size)
+  claim distance(typed, word[..typed.size]) == 0
+
+  shared_cell(typed, word, typed.size, typed.size)
+  unfold cell(typed, word, typed.size, typed.size)
+}
+
+// The letters that were typed correctly can be skipped, apart from the last.
+pub proof fn row_midway(same: u32, typed: [Char], word: [Char], typos: Int, depth: Int) {
+  require 0 <= typos <= 2,
+    depth >= 2,
+    start_alike(typed, word, depth + 1),
+    are_counts_before(same, typed, depth, Int(word[depth]))
+
+  band = Band.midway(typos).after(same)
+  claim is_row(band, typed, word, typos, depth + 1)
+
+  prove every count in 0..=typed.size {
+    cell(typed, word, count, depth) == max(count - depth, depth - count)
+  } by {
+    shared_cell(typed, word, count, depth)
+  }
+
+  prove every count in 0..=typed.size {
+    cell(typed, word, count, depth + 1) == max(count - depth - 1, depth + 1 - count)
+  } by {
+    shared_cell(typed, word, count, depth + 1)
+  }
+
+  stays_midway(same, typos)
+  unfold is_row(band, typed, word, typos, depth + 1)
+}
+
+proof fn stays_midway(same: u32, typos: Int) {
+  require 0 <= typos <= 2, has_count(same, 2)
+  claim every spare in 0..3 {
+    every j in 0..5 {
+      Band.midway(typos).after(same).reaches(spare, j) == Band.midway(typos).reaches(spare, j)
+    }
+  }
 }
