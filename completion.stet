@@ -63,14 +63,6 @@ pub fn Vocabulary.put(edit self, phrase: Str, take value: V, weight: Int) {
   }
 
   proof folded_is_for(phrase)
-  proof weight_after_put(@rows(), phrase.bytes, value, weight, phrase.bytes, value)
-  prove every other_phrase: Text, other_value: V {
-    (other_phrase == phrase and other_value == value)
-      or weight_in(rows_with(@rows(), phrase.bytes, value, weight), other_phrase.bytes, other_value)
-        == weight_in(@rows(), other_phrase.bytes, other_value)
-  } by {
-    weight_after_put(@rows(), phrase.bytes, value, weight, other_phrase.bytes, other_value)
-  }
 
   if @tree.put(phrase.bytes, Folded(phrase).key(), value, weight) { @size += 1 }
 }
@@ -90,13 +82,6 @@ pub fn Vocabulary.remove(edit self, phrase: Str, value: V) -> Bool {
 
   proof folded_is_for(phrase)
   proof weight_after_remove(@rows(), phrase.bytes, value, phrase.bytes, value)
-  prove every other_phrase: Text, other_value: V {
-    (other_phrase == phrase and other_value == value)
-      or weight_in(rows_without(@rows(), phrase.bytes, value), other_phrase.bytes, other_value)
-        == weight_in(@rows(), other_phrase.bytes, other_value)
-  } by {
-    weight_after_remove(@rows(), phrase.bytes, value, other_phrase.bytes, other_value)
-  }
 
   if not @tree.remove(phrase.bytes, Folded(phrase).key(), value) { return false }
   @size -= 1
@@ -107,7 +92,6 @@ pub fn Vocabulary.remove(edit self, phrase: Str, value: V) -> Bool {
 pub fn Vocabulary.weight(self, phrase: Str, value: V) -> Int? {
   claim result == weight_in(@rows(), phrase.bytes, value)
 
-  proof folded_is_for(phrase)
   @tree.weight(phrase.bytes, Folded(phrase).key(), value)
 }
 
@@ -172,21 +156,14 @@ pub fn Vocabulary.complete<V: Owned + Equal + Copy>(
         or (result.size == options.limit
           and every found in result { found.is_as_good_as(typos, weight) })
     }
-  } by {
-    if find_row(@rows(), phrase.bytes, value) is some(place) {
-      prove @is_served(place, typos_between(typed, phrase), result, options.limit)
-      unfold @is_served(place, typos_between(typed, phrase), result, options.limit)
-    }
   }
 
   letters = letters_of(typed)
-  prove letters == key_of(typed)
   pattern = Pattern.new(letters)
   search = Search.run(@tree, letters, pattern, options.typos_forgiven(letters.size), options.limit)
   completions = all_marked(search.shortlist.picks, @tree.phrases, letters, pattern)
   proof {
     reports_are_true(self, completions, search.shortlist, key_of(typed), forgiven)
-    serials_rise(self)
     none_is_missed(self, completions, search.shortlist, key_of(typed), forgiven)
   }
 
@@ -233,7 +210,6 @@ fn marked<V: Owned + Copy>(
       and pattern.is_valid()
       and pattern.typed == letters {
     spelling_of(phrase, key)
-    prove is_longest_match(letters, key_of(phrase), pick.typos, size)
   }
 
   (typed, rest) = cut_after_letters(phrase, size)

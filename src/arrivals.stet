@@ -98,17 +98,7 @@ inline fn add_hints(edit hints: Hints, keys: [PackedKey]) {
     if (old hints).covers(key) { hints.covers(key) }
   }
 
-  for at, key in keys {
-    invariant every done in 0..at {
-      if keys[done].is_valid() { hints.covers(keys[done]) }
-    }
-
-    invariant every other: PackedKey {
-      if (old hints).covers(other) { hints.covers(other) }
-    }
-
-    hints.add(key)
-  }
+  for key in keys { hints.add(key) }
 }
 
 inline fn marks_at_homes(keys: [PackedKey], homes: [Home]) -> List<u64> {
@@ -132,17 +122,11 @@ inline fn Tree.settle_where_roomy(edit self, homes: [Home], marks: [u64]) {
   claim if is_sound { @filing().is_valid() }
 
   for lane in reverse 0..marks.size {
-    invariant @is_rearranged(old self)
     invariant if is_sound { @filing().is_valid() and @nodes.has_layout_of(was.nodes) }
     invariant if is_sound {
       lane <= @buckets.count(waiting) and every at in 0..lane {
         @buckets.serial(waiting, at) == was.buckets.serial(waiting, at)
       }
-    }
-
-    prove if is_sound {
-      homes[lane].is_for(was.nodes, was.key_in(waiting, lane))
-        and @nodes.name_of(homes[lane].id) == was.nodes.name_of(homes[lane].id)
     }
 
     if not @is_full(homes[lane].id) { @move_in(lane, homes[lane], marks[lane]) }
@@ -156,7 +140,6 @@ inline fn Tree.settle_the_rest(edit self) {
   claim if is_sound { @filing().is_valid() and @buckets.count(waiting) == 0 }
 
   for lane in reverse 0..@buckets.all[waiting].entries.size {
-    invariant @is_rearranged(old self)
     invariant if is_sound { @filing().is_valid() and @buckets.count(waiting) == lane }
 
     proof if is_sound { in_lane(@filing(), waiting, lane) }
@@ -165,12 +148,7 @@ inline fn Tree.settle_the_rest(edit self) {
     @move_in(lane, home, lane_marks(@phrases.key(serial), home.depth))
   }
 
-  spec settled = @filing()
   @buckets.refresh_best(waiting)
-  proof if is_sound {
-    unfold settled.is_kept(nobody)
-    unfold @filing().is_kept(nobody)
-  }
 }
 
 // Takes all the waiting keys down the tree together, a node at a time.
@@ -190,7 +168,6 @@ inline fn homes_of(nodes: Nodes, keys: [PackedKey]) -> [Home; lane_count] {
       }
     }
 
-    proof root_is_on_way(nodes, key)
     going = with_lane_if(going, lane, steps[lane].aim(nodes, key, Home { id: root, depth: 0 }))
   }
 
@@ -209,10 +186,6 @@ inline fn homes_of(nodes: Nodes, keys: [PackedKey]) -> [Home; lane_count] {
     prove has_lane(going, first_lane(going))
     var left = going
     while left != 0 {
-      invariant every at in 0..lane_count {
-        if at < keys.size { steps[at].is_for(nodes, keys[at], has_lane(going, at)) }
-      }
-
       invariant every at in 0..lane_count { has_lane(going, at) or not has_lane(left, at) }
       invariant every at in 0..lane_count {
         if has_lane(going, at) { steps[at].home.depth >= rounds + Int(not has_lane(left, at)) }
@@ -230,9 +203,6 @@ inline fn homes_of(nodes: Nodes, keys: [PackedKey]) -> [Home; lane_count] {
 
   var homes = [Home { id: root, depth: 0 }; lane_count]
   for lane in 0..lane_count { homes[lane] = steps[lane].home }
-  prove every lane in 0..keys.size {
-    steps[lane].is_for(nodes, keys[lane], false) and homes[lane] == steps[lane].home
-  }
 
   homes
 }
@@ -245,11 +215,7 @@ data Step { home: Home = Home { id: root, depth: 0 }, marks: u64 = 0, child: Nod
 inline fn Step.aim(edit self, nodes: Nodes, key: PackedKey, home: Home) -> Bool {
   claim @home == home
   claim @is_for(nodes, key, result)
-      or (nodes.is_valid()
-        and key.is_valid()
-        and not nodes.is_on_way(home.id, key, home.depth)) by {
-    unfold @is_for(nodes, key, result)
-  }
+    or (nodes.is_valid() and key.is_valid() and not nodes.is_on_way(home.id, key, home.depth))
 
   (@home, @marks) = (home, key.marks_at(home.depth))
   proof if nodes.is_on_way(home.id, key, home.depth) {
@@ -267,14 +233,9 @@ inline fn Step.go_on(edit self, nodes: Nodes, key: PackedKey) -> Bool {
   claim if result { @home.depth > old @home.depth }
 
   node = nodes.all[@child]
-  proof unfold @is_for(nodes, key, true)
   proof unfold @is_for(nodes, key, false)
   proof if nodes.is_valid() and key.is_valid() and @is_for(nodes, key, true) {
     children_that_lead(nodes, @home.id, key, @marks)
-    prove node.has_label(@marks) or nodes.shape.is_home(nodes.name_of(@home.id), key) by {
-      unfold nodes.shape.is_valid()
-      unfold nodes.shape.is_home(nodes.name_of(@home.id), key)
-    }
   }
 
   node.has_label(@marks)
@@ -317,9 +278,6 @@ inline fn Tree.move_in(edit self, lane: Int, home: Home, marks: u64) {
   standing = entry.standing
   proof if is_sound { taking_out(@filing(), was, waiting, lane, entry) }
   @store(home.id, entry, marks)
-  prove if is_sound {
-    @nodes.has(home.id) and @nodes.name_of(home.id) == was.nodes.name_of(home.id)
-  }
 
   prove if is_sound {
     @filing().is_at_home() and @filing().is_bounded(standing.serial)
@@ -341,7 +299,6 @@ inline fn Tree.home_with_room(edit self, serial: Int) -> Home {
 
   var passed = -1
   loop {
-    invariant @is_rearranged(old self)
     invariant every next: Home {
       if is_sound and next.is_for(@nodes, key) and @filing().is_full(next) { next.depth > passed }
     }
@@ -374,7 +331,7 @@ simd fn Tree.grow_tables(edit self) {
     }
   }
 
-  claim if @filing().is_kept(nobody) { @is_known() } by { unfold @filing().is_kept(nobody) }
+  claim if @filing().is_kept(nobody) { @is_known() }
 
   room = 2 * @hints.room()
   (@hints, @seen) = (Hints.new(0), Seen.new(0))  // So that the old and new aren't both in memory.

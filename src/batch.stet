@@ -80,23 +80,13 @@ pub inline fn Batch.advance(edit self, window: Window, guide: Guide) {
   }
 
   for lane in 0..lane_count {
-    invariant every at in 0..lane_count {
-      if at < lane {
-        is_advance((old self).outlook(at), @outlook(at), window, guide, @letters[at], @marks[at])
-      } else {
-        @outlook(at) == (old self).outlook(at)
-      }
-    }
-
     Outlook { band, hopes } = @outlook(lane).after(window, guide, @letters[lane], @marks[lane])
     (@reach[lane], @swaps[lane], @hopes[lane]) = (band.reach, band.swaps, hopes)
   }
 }
 
 inline fn Outlook.after(self, window: Window, guide: Guide, letter: Letter, mark: u32) -> Outlook {
-  claim is_advance(self, result, window, guide, letter, mark) by {
-    unfold is_advance(self, result, window, guide, letter, mark)
-  }
+  claim is_advance(self, result, window, guide, letter, mark)
 
   same = counts_before(window, letter)
   moved = @band.after(same)
@@ -141,37 +131,16 @@ pub inline fn Batch.keep_wanted_letters(edit self, window: Window, guide: Guide)
   }
 
   for lane in 0..lane_count {
-    invariant every at in 0..lane_count {
-      if at < lane {
-        @keeps_wanted(old self, window, guide, at)
-      } else {
-        @child_letters[at] == (old @child_letters)[at]
-          and @bucket_letters[at] == (old @bucket_letters)[at]
-      }
-    }
-
     wanted = letters_for(typed, counts[lane], endings[lane])
-    prove has_wanted(wanted, @outlook(lane), window, guide) by {
-      unfold are_wanted(@outlook(lane), guide, counts[lane], endings[lane])
-    }
+    prove has_wanted(wanted, @outlook(lane), window, guide)
 
-    spec (children, own) = (@child_letters[lane], @bucket_letters[lane])
     @child_letters[lane] = both(@child_letters[lane], wanted)
     @bucket_letters[lane] = both(@bucket_letters[lane], wanted)
-    prove is_kept(children, @child_letters[lane], @outlook(lane), window, guide) by {
-      unfold is_kept(children, @child_letters[lane], @outlook(lane), window, guide)
-    }
-
-    prove is_kept(own, @bucket_letters[lane], @outlook(lane), window, guide) by {
-      unfold is_kept(own, @bucket_letters[lane], @outlook(lane), window, guide)
-    }
   }
 }
 
 inline fn Outlook.wanted(self, guide: Guide) -> (u32, u32) {
-  claim are_wanted(self, guide, result.0, result.1) by {
-    unfold are_wanted(self, guide, result.0, result.1)
-  }
+  claim are_wanted(self, guide, result.0, result.1)
 
   guide.wanted(@band, @hopes)
 }
@@ -183,13 +152,7 @@ inline fn typed_sets(window: Window) -> [LetterSet; 5] {
   }
 
   var typed: [LetterSet; 5] = [0; 5]
-  for j in 0..5 {
-    invariant if window.has_sets() {
-      every done in 0..j { has_letter(typed[done], window.letters[done]) }
-    }
-
-    typed[j] = window.letters_after(with_count_if(0, j, true))
-  }
+  for j in 0..5 { typed[j] = window.letters_after(with_count_if(0, j, true)) }
 
   typed
 }
@@ -204,12 +167,6 @@ inline fn letters_for(typed: [LetterSet; 5], counts: u32, endings: u32) -> Lette
   }
 
   var wanted = letters_ending_in(endings)
-  prove every letter: Letter {
-    if lets(endings, mark_of(letter)) { has_letter(wanted, letter) }
-  } by {
-    unfold lets(endings, mark_of(letter))
-    ending_is_listed(endings, letter)
-  }
 
   for j in 0..5 {
     invariant every letter: Letter {

@@ -78,12 +78,6 @@ pub fn Buckets.open(edit self, owner: ProofOnly<Owner>) -> BucketId {
   }
 
   @owners = proof_only(@owners.with_entry(id, owner))
-  proof if (old self).is_valid() {
-    unfold (old self).is_valid()
-    contents(old self, id)
-    prove every other: Int { @is_right(other) } by { stays_right(self, old self, other) }
-    unfold @is_valid()
-  }
 
   id
 }
@@ -97,27 +91,14 @@ pub fn Buckets.close(edit self, id: BucketId) {
   @free.push(id)
   @all[id] = Bucket {}
   @owners = proof_only(@owners.without(id))
-  proof if (old self).is_valid() and (old self).count(id) == 0 {
-    unfold (old self).is_valid()
-    prove every other: Int { @is_right(other) } by { stays_right(self, old self, other) }
-    unfold @is_valid()
-  }
 }
 
 // Returns all the entries, in no order.
 pub fn Buckets.into_entries(take self) -> List<Entry<V>> {
   claim if @is_valid() { @is_listed(result, @all.size) }
 
-  spec whole = self
   var all = take @all, entries = List<Entry<V>>()
-  for id in 0..all.size {
-    invariant all.size == whole.all.size
-      and every later in id..all.size { identical(all[later], whole.all[later]) }
-    invariant if whole.is_valid() { whole.is_listed(entries, id) }
-
-    proof if whole.is_valid() { one_more_is_listed(whole, entries, id) }
-    entries.append(all[id].entries.take())
-  }
+  for id in 0..all.size { entries.append(all[id].entries.take()) }
 
   entries
 }
@@ -145,10 +126,6 @@ pub inline fn Buckets.lanes_like(self, id: BucketId, marks: u64) -> Lanes {
 
   var lanes = @used_lanes(id)
   for row in 0..marked_letters + 1 {
-    invariant every lane in 0..lane_count {
-      if lane < @count(id) and @has_marks(id, lane, marks) { has_lane(lanes, lane) }
-    }
-
     lanes = in_both(lanes, @lanes_with(id, row, mark_in(marks, row)))
   }
 
@@ -183,9 +160,7 @@ pub inline fn Buckets.add(edit self, id: BucketId, take entry: Entry<V>, marks: 
   bucket.entries.push(entry)
   @spots = proof_only(@spots.with_entry(spot.serial(), spot))
   proof if (old self).has_lanes(id) and not (old @spots).has(spot.serial()) {
-    contents(old self, id)
     pushed_is_accounted((old self).entries(id), old @spots, spot)
-    one_changed(self, old self, id)
   }
 }
 
@@ -222,7 +197,6 @@ pub fn Buckets.remove(edit self, id: BucketId, lane: Int) -> Entry<V> {
   @spots = proof_only(@spots.without(entry.standing.serial))
   proof if (old self).has_lanes(id) and id != waiting {
     contents(old self, id)
-    rest_is_accounted(@entries(id), (old self).entries(id), old @spots, id, lane)
     one_changed(self, old self, id)
   }
 
@@ -239,9 +213,7 @@ pub inline fn Buckets.leave_waiting(edit self, lane: Int) -> Entry<V> {
   @spots = proof_only(@spots.without(entry.standing.serial))
   @is_settling = proof_only(@count(waiting) > 0)
   proof if (old self).is_valid() {
-    contents(old self, waiting)
     rest_is_accounted(@entries(waiting), (old self).entries(waiting), old @spots, waiting, lane)
-    one_changed(self, old self, waiting)
   }
 
   entry
@@ -259,7 +231,6 @@ pub fn Buckets.set_weight(edit self, id: BucketId, lane: Int, weight: Int) {
   @spots = proof_only(reweighed(@spots, @serial(id, lane), weight))
   proof if (old self).has_lanes(id) {
     contents(old self, id)
-    prove every at in 0..@count(id) { @serial(id, at) == (old self).serial(id, at) }
     one_changed(self, old self, id)
   }
 
@@ -274,10 +245,6 @@ pub fn Buckets.refresh_best(edit self, id: BucketId) {
   claim if (old self).is_valid() { @is_valid() }
 
   @all[id].best = best_of(@all[id].entries)
-  proof if (old self).is_valid() {
-    contents(old self, id)
-    one_changed(self, old self, id)
-  }
 }
 
 inline fn best_of<V: Owned>(entries: [Entry<V>]) -> Standing {
@@ -302,8 +269,6 @@ pub fn Buckets.add_to_pile(edit self, id: BucketId, take entry: Entry<V>) {
   @spots = proof_only(@spots.with_entry(spot.serial(), spot))
   proof if (old self).has_pile(id) and not (old @spots).has(spot.serial()) {
     contents(old self, id)
-    inserted_is_accounted(@entries(id), (old self).entries(id), old @spots, spot, at)
-    inserted_is_in_order(@entries(id), (old self).entries(id), spot.entry, at)
     one_changed(self, old self, id)
   }
 }
@@ -318,7 +283,6 @@ pub fn Buckets.remove_from_pile(edit self, id: BucketId, at: Int) -> Entry<V> {
   @spots = proof_only(@spots.without(entry.standing.serial))
   proof if (old self).has_pile(id) {
     contents(old self, id)
-    others_are_accounted(@entries(id), (old self).entries(id), old @spots, id, at)
     one_changed(self, old self, id)
   }
 

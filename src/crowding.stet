@@ -100,10 +100,6 @@ inline fn commonest_mark<V: Owned>(buckets: Buckets<V>, id: BucketId) -> Lanes {
 
   var lanes: Lanes = 0
   for mark in buckets.marks[id][0] {
-    invariant lanes == 0 or every lane in 0..lane_count {
-      has_lane(lanes, lane) == (buckets.mark(id, 0, lane) == buckets.mark(id, 0, first_lane(lanes)))
-    }
-
     alike = buckets.lanes_with(id, 0, mark)
     if alike.count_ones() > lanes.count_ones() { lanes = alike }
   }
@@ -138,7 +134,6 @@ inline fn Tree.common_label(
   proof if is_sound {
     ends_once(first, home.depth)
     ends_once(first, home.depth + 1)
-    prove byte_of(label, 1) == first.mark(home.depth + 1)
   }
 
   while left != 0 {
@@ -241,7 +236,6 @@ inline fn add_branch(
     proof if is_sound {
       label_leads(nodes, nodes.name_of(child), key, label)
       label_of(nodes, nodes.name_of(child))
-      unfold nodes.shape.is_home(nodes.name_of(home.id), key)
     }
 
     id = child
@@ -250,10 +244,7 @@ inline fn add_branch(
     id = nodes.add_child(home.id, label, letter, label_size)
   }
 
-  proof if is_sound {
-    prove nodes.has(id) and nodes.has_new_node(old nodes, home.id, id, nodes.all[id])
-    new_label_leads(nodes, id, wanted)
-  }
+  proof if is_sound { new_label_leads(nodes, id, wanted) }
 
   id
 }

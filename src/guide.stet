@@ -40,14 +40,6 @@ pub inline fn guides_for(hints: Hints, pattern: Pattern, typos: BandTypos) -> Gu
   var guides = [Guide {}; head_size + 1]
   guides[head_size].allowed = [0xffff; 5]
   guides[head_size - 1] = Guide { allowed: allowed_by(found, head_size - 1), let_off: all_counts }
-  prove every trail: Trail {
-    if pattern.is_for(trail) and are_hints_for(found, trail) {
-      guides[head_size].suits(trail, head_size)
-        and guides[head_size - 1].suits(trail, head_size - 1)
-    }
-  } by {
-    last_guides_suit(guides[head_size - 1], guides[head_size], trail)
-  }
 
   for place in reverse 0..head_size - 1 {
     invariant every trail: Trail {
@@ -231,10 +223,6 @@ inline fn Guide.hopes_after(self, hopes: u32, mark: u32) -> u32 {
 
   var allowing: u32 = 0
   for j in 0..5 {
-    invariant every done in 0..j {
-      if lets(@allowed[done], mark) { has_count(allowing, done) }
-    }
-
     allowing = with_count_if(allowing, j, allows(@allowed[j], mark))
   }
 
@@ -296,12 +284,6 @@ inline fn Guide.worth_a_typo(self, band: Band, hopes: u32) -> u32 {
   counts = @counts_after_a_typo(band, hopes)
   var allowed: u32 = 0
   for j in 0..4 {
-    invariant every mark: u8, done: Int {
-      if 0 <= done < j and has_count(counts, done) and lets(@allowed[done], mark) {
-        lets(allowed, mark)
-      }
-    }
-
     allowed = with_marks(allowed, if is_among(counts, j) { @allowed[j] } else { 0 })
   }
 

@@ -25,7 +25,6 @@ simd fn Agenda.visit_heads(edit self, heads: Heads, start: Band) {
       fork.is_for(quest, 0) or scan.is_for(quest)
     }
   } by {
-    in_window(quest, heads.windows, start, 0)
     next_letter(quest, root, 0)
   }
 
@@ -33,7 +32,6 @@ simd fn Agenda.visit_heads(edit self, heads: Heads, start: Band) {
   @add_scan(scan)
   proof covers_from(self, @visits.size, 0)
   for depth in 0..head_size {
-    invariant 0 <= done <= forks.size
     invariant every quest: Quest {
       if is_sound and heads.seek(quest) and first.is_past(quest) {
         @has_passed(forks, done, quest, depth)
@@ -69,8 +67,6 @@ inline fn add_fork(edit forks: List<Fork>, fork: Fork) {
   }
 
   forks.push(fork)
-  prove forks[forks.size - 1] == fork
-  proof more_forks(forks, old forks)
 }
 
 // Visits the children of the forks after the first `done`, and adds the forks among those.
@@ -93,7 +89,6 @@ inline fn Agenda.visit_depth(
   var size: Size = 0
   end = forks.size
   for at in done..end {
-    invariant size < lane_count and forks.size >= end
     invariant every quest: Quest {
       if heads.seek(quest) and (old self).has_passed(old forks, done, quest, depth) {
         @has_passed(forks, end, quest, depth + 1)
@@ -103,11 +98,9 @@ inline fn Agenda.visit_depth(
     }
 
     fork = forks[at]
-    proof next_fork(forks, at, end, depth)
     var children =
       children_to_visit(heads.nodes, Visit { depth, band: fork.band, id: fork.id }, fork.letters)
     while children.next() is some(child) {
-      invariant size < lane_count and forks.size >= end
       invariant every quest: Quest {
         if heads.seek(quest) and (old self).has_passed(old forks, done, quest, depth) {
           @has_passed(forks, end, quest, depth + 1)
@@ -137,10 +130,6 @@ inline fn add_to_batch(edit batch: Batch, size: Size, child: NodeId, fork: Fork,
     }
   } by {
     unfold is_in_batch(old batch, size, quest, _depth)
-    unfold is_in_batch(batch, size + 1, quest, _depth)
-    prove every lane in 0..size {
-      is_in_lane(batch, lane, quest, _depth) == is_in_lane(old batch, lane, quest, _depth)
-    }
 
     prove is_in_batch(old batch, size, quest, _depth) or is_in_lane(batch, size, quest, _depth)
   }
@@ -174,15 +163,6 @@ simd fn Agenda.visit_batch(
   proof growing_keeps(self, old self)
   heads.advance(edit batch, size, place)
   plan = Plan.new(batch, size, heads.windows[depth])
-  prove every quest: Quest, lane: Int {
-    if heads.seek(quest) and lane < size and is_in_lane(old batch, lane, quest, place) {
-      quest.is_under(batch.ids[lane])
-        and (has_lane(plan.matches, lane)
-          or (has_lane(plan.visits, lane) and visit_in(batch, lane, depth).is_for(quest))
-          or (has_lane(plan.scans, lane) and scan_in(batch, lane, depth, heads.nodes).is_for(quest))
-          or (has_lane(plan.forks, lane) and fork_in(batch, lane).is_for(quest, depth)))
-    }
-  }
 
   @add_matches(batch, plan.matches)
   @add_visits(batch, plan.visits, depth)
@@ -203,44 +183,17 @@ inline fn Heads.advance(self, edit batch: Batch, size: Size, place: Size) {
   batch.load(@nodes, size)
   spec loaded = batch
   batch.advance(@windows[place], @guides[place])
-  spec moved = batch
   batch.keep_wanted_letters(@windows[depth], @guides[depth])
   prove every quest: Quest, lane: Int {
     if @seek(quest) and lane < size and is_in_lane(old batch, lane, quest, place) {
       is_planned(batch, lane, quest, depth, @windows[depth])
     }
   } by {
-    prove loaded.is_loaded(@nodes, lane)
-      and batch.keeps_wanted(moved, @windows[depth], @guides[depth], lane)
     next_label(quest, batch.ids[lane], place)
     in_window(quest, @windows, loaded.band(lane), place)
     in_window(quest, @windows, batch.band(lane), depth)
-    prove moved.outlook(lane).has(quest.trail, depth) by {
-      unfold is_advance(
-        loaded.outlook(lane),
-        moved.outlook(lane),
-        @windows[place],
-        @guides[place],
-        moved.letters[lane],
-        moved.marks[lane],
-      )
-    }
 
     if not has_lane(batch.long, lane) { next_letter(quest, batch.ids[lane], depth) }
-    unfold is_kept(
-      moved.child_letters[lane],
-      batch.child_letters[lane],
-      moved.outlook(lane),
-      @windows[depth],
-      @guides[depth],
-    )
-    unfold is_kept(
-      moved.bucket_letters[lane],
-      batch.bucket_letters[lane],
-      moved.outlook(lane),
-      @windows[depth],
-      @guides[depth],
-    )
   }
 }
 
@@ -283,16 +236,13 @@ inline fn Agenda.add_matches(edit self, batch: Batch, lanes: Lanes) {
 
   var left = lanes
   while left != 0 {
-    invariant @keeps(old self)
     invariant every quest: Quest, lane: Int {
       if has_lane(lanes, lane) and quest.is_under(batch.ids[lane]) {
         has_lane(left, lane) or @covers(quest, 0)
       }
     }
 
-    spec size = @visits.size
     @add_match(batch.ids[first_lane(left)])
-    proof covers_from(self, size, 0)
     left = without_first(left)
   }
 }
@@ -305,16 +255,13 @@ inline fn Agenda.add_visits(edit self, batch: Batch, lanes: Lanes, depth: Size) 
 
   var left = lanes
   while left != 0 {
-    invariant @keeps(old self)
     invariant every quest: Quest, lane: Int {
       if has_lane(lanes, lane) and visit_in(batch, lane, depth).is_for(quest) {
         has_lane(left, lane) or @covers(quest, 0)
       }
     }
 
-    spec size = @visits.size
     @add_visit(visit_in(batch, first_lane(left), depth))
-    proof covers_from(self, size, 0)
     left = without_first(left)
   }
 }
@@ -331,7 +278,6 @@ inline fn Agenda.add_scans(edit self, batch: Batch, lanes: Lanes, depth: Size, n
 
   var left = lanes
   while left != 0 {
-    invariant @keeps(old self)
     invariant every quest: Quest, lane: Int {
       if has_lane(lanes, lane)
           and batch.ids[lane] < nodes.size
@@ -340,9 +286,7 @@ inline fn Agenda.add_scans(edit self, batch: Batch, lanes: Lanes, depth: Size, n
       }
     }
 
-    spec size = @visits.size
     @add_scan(scan_in(batch, first_lane(left), depth, nodes))
-    proof covers_from(self, size, 0)
     left = without_first(left)
   }
 }
@@ -357,10 +301,8 @@ inline fn add_forks(edit forks: List<Fork>, batch: Batch, lanes: Lanes) {
     }
   }
 
-  proof more_forks(forks, forks)
   var left = lanes
   while left != 0 {
-    invariant keeps_forks(forks, old forks)
     invariant every start: Int, quest: Quest, depth: Size, lane: Int {
       if has_lane(lanes, lane)
           and start <= old forks.size

@@ -80,13 +80,9 @@ inline fn note(edit slots: List<Hint>, stretch: u64, size: StretchSize, hint: Hi
 
   claim every key: PackedKey, other: StretchSize {
     if is_noted(old slots, key, other) { is_noted(slots, key, other) }
-  } by {
-    unfold is_noted(old slots, key, other)
-    unfold is_noted(slots, key, other)
   }
 
   at = slot_of(stretch, size, slots.size)
-  prove at == slot(stretch, size, slots.size)
   slots[at] |= hint
   proof combining((old slots)[at], hint)
 }
@@ -105,7 +101,6 @@ pub inline fn Hints.before(self, marks: [u8]) -> Hint {
     if @covers(key) and follows_head(key, marks) { allows_head(result, key) }
   }
 
-  proof combining(0, 0)
   if marks.size < short_stretch { return u64.max_value() }
   stretch = marks.first_items(8).load_le64_padded()
   prove every at in 0..min(marks.size, 8) { byte_of(stretch, at) == marks[at] }
@@ -125,7 +120,6 @@ inline fn look_up(slots: [Hint], stretch: u64, size: StretchSize) -> Hint {
   }
 
   at = slot_of(stretch, size, slots.size)
-  prove at == slot(stretch, size, slots.size)
   slots[at]
 }
 

@@ -55,11 +55,7 @@ simd fn PackedKey.unusual_marks_at(self, depth: Int) -> u64 {
   if depth >= size { return u64.max_value() }
   if size < 8 {
     var marks = u64.max_value()
-    for at in reverse depth..size {
-      invariant depth < 0 or @has_marks(at, marks)
-
-      marks = with_first_byte(marks, mark_of(@at(at)))
-    }
+    for at in reverse depth..size { marks = with_first_byte(marks, mark_of(@at(at))) }
 
     return marks
   }
@@ -68,10 +64,6 @@ simd fn PackedKey.unusual_marks_at(self, depth: Int) -> u64 {
   letters = @bytes[4 * start..][..32]
   var marks = [u8(0); 8]
   for at in 0..8 { marks[at] = mark_of_character(letters.load_le32(4 * at)) }
-  prove every at in 0..8 { marks[at] == mark_of_character(letters.load_le32(4 * at)) }
-  prove if @is_wide {
-    every at in 0..8 { letters.load_le32(4 * at) == @letter(start + at) }
-  }
 
   prove if @is_wide and @is_valid() {
     every at in 0..8 { marks[at] == @mark(start + at) }
@@ -146,11 +138,7 @@ pub fn is_own_key(phrase: Str) -> Bool {
   }
 
   bytes = phrase.bytes
-  if bytes.size < 8 {
-    word = bytes.load_le64_padded()
-    prove every at in 0..bytes.size { bytes[at] == byte_of(word, at) }
-    return odd_bytes(word) == 0
-  }
+  if bytes.size < 8 { return odd_bytes(bytes.load_le64_padded()) == 0 }
 
   var odd = odd_bytes_at(bytes, bytes.size - 8), at = 0
   while at < bytes.size - 8 {
@@ -169,7 +157,6 @@ inline fn odd_bytes_at(bytes: [u8], start: Int) -> u64 {
   claim result != 0 or every at in start..start + 8 { is_plain(bytes[at]) }
 
   word = word_at(bytes, start)
-  prove every at in start..start + 8 { bytes[at] == byte_of(word, at - start) }
   odd_bytes(word)
 }
 
@@ -279,6 +266,4 @@ pub proof fn folded_is_for(phrase: Str) {
 pub proof fn spelling_of(phrase: Str, key: PackedKey) {
   require key.is_for(phrase.bytes)
   claim key.spelling() == key_of(phrase)
-
-  unfold key.is_for(phrase.bytes)
 }

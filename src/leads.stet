@@ -21,7 +21,6 @@ fn Search.follow_leads(edit self, leads: [NodeId]) {
   var count = @shortlist.limit
   tree = @tree
   loop {
-    invariant @has_task_of(old self)
     invariant if is_sound { @follows(old self) }
 
     var podium = Podium.new(count, @bar)
@@ -29,7 +28,6 @@ fn Search.follow_leads(edit self, leads: [NodeId]) {
     @count_nodes(ids.size)
     entries = best_entries(tree, ids, edit podium)
     for at, entry in entries {
-      invariant @has_task_of(old self)
       invariant if is_sound { @follows(old self) }
       invariant if is_sound {
         every done in 0..at {
@@ -84,13 +82,6 @@ fn best_nodes<V: Owned + Equal>(
   }
 
   while done < ids.size {
-    invariant done >= 0
-    invariant every serial: Int {
-      if is_wanted(tree, serial, podium) and is_ahead(tree, serial, leads, 0) {
-        is_held_in(tree, serial, opened) or is_ahead(tree, serial, ids, done)
-      }
-    }
-
     end = ids.size
     for id in ids[done..] {
       node = nodes[id]
@@ -100,7 +91,6 @@ fn best_nodes<V: Owned + Equal>(
     }
 
     for at in done..end {
-      invariant ids.size >= end
       invariant every serial: Int {
         if is_wanted(tree, serial, podium) and is_ahead(tree, serial, leads, 0) {
           is_held_in(tree, serial, opened) or is_ahead(tree, serial, ids, at)
@@ -138,7 +128,6 @@ inline fn consider<V: Owned + Equal>(
   proof if tree.is_valid() { best_is_a_bound(tree, id) }
   if not podium.admits(tree.nodes.all[id].best, counted) { return }
   ids.push(id)
-  prove ids[ids.size - 1] == id
 }
 
 // Opens the node at `ids[at]` and considers its children, if its best is still good enough.
@@ -163,13 +152,7 @@ inline fn open_node<V: Owned + Equal>(
   if not podium.allows(node.best) { return }
 
   opened.push(id)
-  prove opened[opened.size - 1] == id
   for child in node.first_child..node.children_end() {
-    invariant not (old podium.bar).beats(podium.bar) and ids.size >= old ids.size
-    invariant every serial: Int {
-      if is_ahead(tree, serial, old ids, at + 1) { is_ahead(tree, serial, ids, at + 1) }
-    }
-
     invariant every serial: Int, done: Int {
       if node.first_child <= done < child
           and is_wanted(tree, serial, podium)
@@ -210,21 +193,13 @@ fn best_entries<V: Owned + Equal>(
     in_bucket(tree, nodes[id].bucket)
   }
 
-  spec opened = ids
   ids.retain(id => podium.allows(buckets[nodes[id].bucket].best))
-  prove every serial: Int {
-    if is_wanted(tree, serial, podium) and is_held_in(tree, serial, opened) {
-      is_held_in(tree, serial, ids)
-    }
-  }
 
   for id in ids { buckets[nodes[id].bucket].prefetch() }
 
   var entries = List<read Entry<V>>()
   entries.reserve(32)
   for at, id in ids {
-    invariant not (old podium.bar).beats(podium.bar)
-    invariant if tree.is_valid() { are_stored(tree, entries) }
     invariant every serial: Int, done: Int {
       if 0 <= done < at and is_wanted(tree, serial, podium) and is_held(tree, serial, ids[done]) {
         is_among(tree, serial, entries)
@@ -264,8 +239,6 @@ inline fn add_best_entries<V: Owned + Equal>(
   if not podium.allows(bucket.best) { return }
 
   for lane, entry in bucket.entries {
-    invariant not (old podium.bar).beats(podium.bar)
-    invariant if tree.is_valid() and are_stored(tree, old entries) { are_stored(tree, entries) }
     invariant every serial: Int {
       is_passed = is_wanted(tree, serial, podium)
         and is_held(tree, serial, id)
@@ -275,7 +248,6 @@ inline fn add_best_entries<V: Owned + Equal>(
 
     if podium.admits(entry.standing, bucket.best) {
       entries.push(entry)
-      prove entries[entries.size - 1].standing == entry.standing
     } else if node.is_pile() {
       break
     }

@@ -134,8 +134,5 @@ pub proof fn plain_letters_are_bytes(text: Str, at: Int, count: Int) {
   decreases count
   claim end_of_letters(text, at, count) == at + count
 
-  if count > 0 {
-    prove character_at(text, at) == (1, 1) by { unfold character_at }
-    plain_letters_are_bytes(text, at + 1, count - 1)
-  }
+  if count > 0 { plain_letters_are_bytes(text, at + 1, count - 1) }
 }

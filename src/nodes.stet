@@ -50,8 +50,6 @@ pub inline fn both(a: LetterSet, b: LetterSet) -> LetterSet {
 pub inline fn with_mark(letters: LetterSet, mark: u8) -> LetterSet {
   claim every letter: Letter {
     if has_letter(letters, letter) or mark_of(letter) == mark { has_letter(result, letter) }
-  } by {
-    set_of_letter(letter)
   }
 
   letters | letter_set(mark)
@@ -115,19 +113,10 @@ pub fn Node.children_end(self) -> NodeId { @first_child + @child_count }
 pub inline fn Node.children(self, letters: LetterSet) -> Children {
   claim every id: Int, letter: Letter {
     if has_letter(letters, letter) and @has_place(id, letter) { result.has(id) }
-  } by {
-    unfold @has_place(id, letter)
-    unfold result.has(id)
-    prove if letter_bit(letter) < 63 {
-      has_bit(letters & ~rare_letters, letter_bit(letter))
-    } else {
-      letters & rare_letters != 0
-    }
   }
 
   end = @children_end()
   rare = if letters & rare_letters == 0 { end } else { @child_place(rare_letters) }
-  prove letters & rare_letters == 0 or rare == @first_child + rank(@child_letters, 63)
   Children { first: @first_child, all: @child_letters, left: letters & ~rare_letters, rare, end }
 }
 
@@ -143,10 +132,8 @@ pub inline fn Children.next(edit self) -> NodeId? {
   }
 
   if @left != 0 {
-    spec bit = @left.trailing_zeros()
     letter = take_lowest(edit @left)
     before = (@all & (letter - 1)).count_ones()
-    prove before == rank(@all, bit)
     return @first + u32(before)
   }
 
@@ -232,7 +219,6 @@ pub inline fn Nodes.child_toward(
   node = @all[parent]
   proof if @has(parent) and key.has_marks(depth, marks) {
     prove byte_of(marks, 0) == u8.wrap(marks)
-    prove u8.wrap(marks) == mark_of(key.letter(depth))
     set_of_letter(key.letter(depth))
     child_by_bit(self, parent, key.letter(depth))
   }
@@ -246,8 +232,6 @@ pub simd fn Nodes.raise_bests(edit self, key: PackedKey, standing: Standing) {
   spec is_sound = (old self).is_valid() and key.is_valid()
 
   claim if is_sound and (old self).is_heap() { @is_heap() } by {
-    unfold (old self).is_heap()
-    unfold @is_heap()
     parents_exist(old @shape)
     prove every name in 1..@shape.size() {
       if @shape.leads_to(name, key) { @shape.leads_to(@shape.parent(name), key) }
@@ -264,7 +248,6 @@ pub simd fn Nodes.raise_bests(edit self, key: PackedKey, standing: Standing) {
   }
 
   var id = root, depth = 0
-  proof root_is_on_way(self, key)
   loop {
     invariant if is_sound { @has_layout_of(old self) and @is_on_way(id, key, depth) }
     invariant if is_sound {
@@ -286,7 +269,6 @@ pub simd fn Nodes.raise_bests(edit self, key: PackedKey, standing: Standing) {
     prove if is_sound { @is_on_way(id, key, depth) and @name_of(id) == here }
     proof if is_sound { whole_way(@shape, here, key) }
     id = @next(id, key, depth) else return
-    proof if is_sound { whole_way(@shape, @name_of(id), key) }
     depth += @all[id].label_size
   }
 }
@@ -299,7 +281,6 @@ pub inline fn Nodes.set_best(edit self, id: NodeId, best: Standing) {
   }
 
   @all[id].best = best
-  proof if (old self).has(id) { new_load_keeps_layout(self, old self, id) }
 }
 
 pub inline fn Nodes.set_bucket(edit self, id: NodeId, bucket: BucketId, letters: LetterSet) {
@@ -311,7 +292,6 @@ pub inline fn Nodes.set_bucket(edit self, id: NodeId, bucket: BucketId, letters:
 
   edit node = @all[id]
   (node.bucket, node.bucket_letters) = (bucket, letters)
-  proof if (old self).has(id) { new_load_keeps_layout(self, old self, id) }
 }
 
 // Returns the child whose label starts with a letter.
@@ -335,11 +315,7 @@ pub fn Nodes.add_child(
     and (old self).is_child_for(parent, letter, none)
     and is_well_formed(label, letter, label_size)
 
-  claim if is_sound and (old self).is_heap() { @is_heap() } by {
-    unfold (old self).is_heap()
-    unfold @is_heap()
-    parents_exist(old @shape)
-  }
+  claim if is_sound and (old self).is_heap() { @is_heap() }
 
   claim if is_sound {
     @has_new_node(old self, parent, result, Node { label, letter, label_size })
@@ -359,17 +335,13 @@ pub fn Nodes.add_child(
       @shape.path((old self).name_of(parent)) + spelled(label, letter, label_size),
     )
   )
-  spec blocks = @blocks
   proof if is_sound {
-    room_is_empty(roomy, @blocks, @free, old self, parent, start)
     inserting_moves(self, old self, roomy, parent, start, before, child)
   }
 
   @blocks = proof_only(@blocks + [Block { start: 0, size: 0 }])
   proof if is_sound {
-    no_block_is_apart(blocks, @free, @all.size)
     new_child_is_indexed(old self, parent, start, before, letter)
-    block_of(old self, parent)
     moving_keeps_links(self, old self, parent, start, before, child)
     new_child_is_valid(self, old self, parent, start, before, child)
   }
@@ -447,7 +419,6 @@ pub fn Nodes.split(edit self, id: NodeId, kept: Int) {
     @is_heap()
   } by {
     unfold (old self).is_heap()
-    unfold @is_heap()
     parents_exist(old @shape)
     prove @has(id)
   }
@@ -476,13 +447,6 @@ pub fn Nodes.split(edit self, id: NodeId, kept: Int) {
   @blocks = proof_only(@blocks + [Block { start: below, size: 1 }])
   @shape = proof_only(@shape.with_fork(name, @shape.depth(@shape.parent(name)) + kept))
   proof if (old self).has(id) and name > 0 and 0 < kept < was.label_size {
-    block_of(old self, id)
-    prove class_size(0) == 1
-    new_block_is_apart(old @blocks, old @free, old @all.size, @free, @all.size, Block {
-      start: below,
-      size: 1,
-    })
-
     new_block_is_empty(old self, @free, @all.size, below)
     label_of(old self, name)
     split_is_valid(self, old self, id, kept, below)
@@ -512,7 +476,6 @@ fn Nodes.place_for(self, parent: NodeId, letter: Letter) -> NodeId {
   set = letter_set(mark_of(letter))
   start = node.child_place(set)
   proof set_of_letter(letter)
-  prove start == node.first_child + rank(node.child_letters, letter_bit(letter))
   proof if @has(parent) { children_of(self, parent) }
   if set != rare_letters {
     proof if @has(parent) { usual_place(node.child_letters, node.firsts, letter) }
@@ -520,8 +483,6 @@ fn Nodes.place_for(self, parent: NodeId, letter: Letter) -> NodeId {
   }
 
   id = start + u32(@all[start..node.children_end()].partition_point(child => child.letter < letter))
-  prove id == start or @all[id - 1].letter < letter
-  prove id == node.children_end() or @all[id].letter >= letter
   proof if @has(parent) {
     rare_place(node.child_letters, node.firsts, letter, id - node.first_child)
   }
@@ -556,9 +517,6 @@ fn larger_block(
   class = size.bit_width()
   larger = take_block(edit all, edit free, class)
   all.copy_items(start, larger, size)
-  prove if size.is_power_of_two() { size == class_size(class - 1) } by {
-    unfold class_size(class - 1)
-  }
 
   if size > 0 {
     give_block(edit free, proof_only(all.size), start, class - 1)
@@ -586,11 +544,6 @@ inline fn take_block(edit all: List<Node>, edit free: List<List<NodeId>>, class:
     u32(all.size - (1 << class))
   }
 
-  prove class_size(class) == 1 << class
-  proof if is_tidy(old free, old all.size) {
-    taking_is_a_trade(old free, old all.size, free, all.size, start, class)
-  }
-
   start
 }
 
@@ -602,19 +555,12 @@ inline fn give_block(
 ) {
   claim if is_tidy(old free, size) and is_taken(old free, size, spare(start, class)) {
     is_tidy(free, size)
-  } by {
-    unfold is_tidy(old free, size)
-    unfold is_tidy(free, size)
-    unfold is_taken(old free, size, spare(start, class))
   }
 
   claim every block: Block {
     if is_taken(old free, size, block) and block.is_apart_from(spare(start, class)) {
       is_taken(free, size, block)
     }
-  } by {
-    unfold is_taken(old free, size, block)
-    unfold is_taken(free, size, block)
   }
 
   free[class].push(start)
@@ -645,6 +591,8 @@ pub fn Nodes.has_blocks_for(self, used: Set<NodeId>) -> Bool {
 pub spec fn Node.has_child(self, id: Int) -> Bool {
   @first_child <= id < @first_child + @child_count
 }
+
+// The rest is only for claims.
 
 // What the tree keeps in a node, as opposed to how it's linked to the others.
 pub spec data Load { best: Standing, bucket: BucketId, letters: LetterSet, is_pile: Bool }

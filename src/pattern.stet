@@ -56,12 +56,6 @@ pub simd fn Pattern.new(typed: [Char]) -> Pattern {
   }
 
   for depth in 0..size + 2 {
-    invariant windows.size == size + 2 + marked_letters
-    invariant every at in 0..windows.size {
-      windows[at].has_letters(typed, at)
-        and windows[at].has_marks(typed, at, if at < depth { 5 } else { 0 })
-    }
-
     windows[depth].add_marks(marks[depth..depth + 5], proof_only(typed), depth)
   }
 
@@ -77,12 +71,6 @@ inline fn padded(typed: [Char]) -> (List<Letter>, List<u8>) {
   size = typed.size + 16
   var letters = List.filled(size, padding), marks = List.filled(size, mark_of(padding))
   for at, letter in typed {
-    invariant every done in 0..size {
-      letters[done] == if done < at + 2 { letter_after(typed, done - 2) } else { padding }
-    }
-
-    invariant every done in 0..size { marks[done] == mark_of(letters[done]) }
-
     letters[at + 2] = u32(Int(letter))
     marks[at + 2] = mark_of(letters[at + 2])
   }
@@ -131,8 +119,6 @@ inline fn Window.add_marks(edit self, marks: [u8], typed: ProofOnly<List<Char>>,
   claim if is_sound { @has_marks(typed, depth, 5) }
 
   for j in max(2 - depth, 0)..5 {
-    invariant if is_sound { @has_marks(typed, depth, j) }
-
     low = low_bits(marks[j])
     @by_mark[low] = u8.wrap(with_count_if(@by_mark[low], j, true))
   }
@@ -149,8 +135,6 @@ pub fn Pattern.marks_after(self, count: Int) -> [u8] {
   claim if @is_valid() and count >= 0 {
     result.size == max(@size - count, 0)
       and every at in 0..result.size { result[at] == mark_of(letter_after(@typed, count + at)) }
-  } by {
-    unfold @is_valid()
   }
 
   @marks[min(count, @size) + 2..@size + 2]
@@ -161,8 +145,6 @@ pub inline fn Pattern.marks_around(self, depth: Int) -> [u8] {
   claim result.size == 5
   claim if @is_valid() {
     every j in 0..5 { result[j] == mark_of(letter_after(@typed, depth + j - 2)) }
-  } by {
-    unfold @is_valid()
   }
 
   @marks[depth..depth + 5]
@@ -246,7 +228,6 @@ pub inline fn Pattern.after(self, band: Band, depth: Int, letter: Letter) -> Ban
       trail.is_in(result, depth + 1)
     }
   } by {
-    stage_of(trail, depth)
     in_next_band(trail, band, depth, @same(letter, depth))
   }
 
@@ -268,7 +249,6 @@ pub simd fn Pattern.longest_match(self, key: PackedKey, typos: BandTypos) -> Siz
   }
 
   var band = Band.start(typos), longest: Size? = none, depth = 0
-  proof first_row(@typed, word, typos)
   if shared > 2 {
     last = @same(key.at(shared - 1), shared - 1)
     proof if is_sound { row_midway(last, @typed, word, typos, shared - 1) }
@@ -276,7 +256,6 @@ pub simd fn Pattern.longest_match(self, key: PackedKey, typos: BandTypos) -> Siz
   }
 
   loop {
-    invariant shared <= 2 or shared <= depth
     invariant if is_sound {
       0 <= depth <= word.size and is_row(band, @typed, word, typos, depth)
     }
@@ -310,36 +289,21 @@ inline fn Pattern.shared_size(self, key: PackedKey) -> Size {
   claim if is_sound { start_alike(@typed, key.spelling(), result) }
 
   var size: Size = 0
-  while key.at(size) == @windows[size].letters[2] {
-    invariant if is_sound { start_alike(@typed, key.spelling(), size) }
-
-    proof if is_sound {
-      window_at(self, size)
-      ends_once(key, size)
-    }
-
-    size += 1
-  }
+  while key.at(size) == @windows[size].letters[2] { size += 1 }
 
   size
 }
 
 // Whether a band at this depth has used all that was typed.
 pub inline fn Pattern.is_match(self, band: Band, depth: Int) -> Bool {
-  claim if @is_valid() { result == band.reaches(0, @size + 2 - depth) } by {
-    window_at(self, depth)
-  }
+  claim if @is_valid() { result == band.reaches(0, @size + 2 - depth) }
 
   @windows[depth].is_match(band)
 }
 
 // Returns the counts at this depth after which `letter` was typed next.
 pub inline fn Pattern.same(self, letter: Letter, depth: Int) -> u32 {
-  claim if @is_valid() and letter <= end_of_key {
-    are_counts_before(result, @typed, depth, letter)
-  } by {
-    window_at(self, depth)
-  }
+  claim if @is_valid() and letter <= end_of_key { are_counts_before(result, @typed, depth, letter) }
 
   @windows[depth].same(letter)
 }
@@ -381,13 +345,6 @@ pub inline fn Pattern.lanes_that_may_match(
     }
 
     bands.advance(windows[row].by_mark, rows[row], spare)
-    prove every lane in 0..lane_count {
-      if is_sound {
-        bands.at(lane).is_for(@band_in(rows, band, depth, lane, row + 1), spare)
-      }
-    } by {
-      unfold @band_in(rows, band, depth, lane, row + 1)
-    }
 
     // With no typo to spare, the first four rows nearly always settle it.
     if row == marked_letters - 1 or (spare == 0 and row == 3) {
@@ -475,18 +432,8 @@ inline fn LaneBands.advance(
   }
 
   for lane in 0..lane_count {
-    invariant every at in 0..lane_count {
-      @at(at)
-        == if at < lane {
-          stepped((old self).at(at), by_mark[low_bits(marks[at])], spare)
-        } else {
-          (old self).at(at)
-        }
-    }
-
     same = by_mark[low_bits(marks[lane])]
     next = @at(lane).after(same, spare)
-    prove next == stepped(@at(lane), same, spare) by { unfold stepped(@at(lane), same, spare) }
     (@zero[lane], @one[lane], @two[lane]) = (next.zero, next.one, next.two)
     (@swap_zero[lane], @swap_one[lane]) = (next.swap_zero, next.swap_one)
   }
@@ -554,8 +501,6 @@ pub spec fn Window.has_marks(self, typed: [Char], depth: Int, done: Int) -> Bool
 pub proof fn window_at(pattern: Pattern, depth: Int) {
   require pattern.is_valid(), 0 <= depth < pattern.windows.size
   claim pattern.windows[depth].has_letters(pattern.typed, depth)
-
-  unfold pattern.is_valid()
 }
 
 pub spec fn Pattern.is_for(self, trail: Trail) -> Bool {

@@ -34,9 +34,6 @@ pub fn Phrases.add(edit self, phrase: [u8], key: PackedKey) -> Int {
 
   serial = @bytes.size
   write(edit @bytes, phrase, key)
-  prove every other, record in @records { is_written(@bytes, other, record) } by {
-    stays_written(old @bytes, @bytes, other, record)
-  }
 
   @records =
     proof_only(@records.with_entry(serial, Record { phrase, key, size: @bytes.size - serial }))
@@ -189,9 +186,4 @@ spec fn is_written(bytes: [u8], serial: Int, record: Record) -> Bool {
 
   record.size == encoded(record.phrase, record.key).size
     and appears_at(bytes, encoded(record.phrase, record.key), serial)
-}
-
-proof fn stays_written(bytes: [u8], longer: [u8], serial: Int, record: Record) {
-  require bytes.is_prefix_of(longer), is_written(bytes, serial, record)
-  claim is_written(longer, serial, record)
 }

@@ -65,19 +65,13 @@ pub fn Search.run(
     invariant if is_sound { covers_matches(search.shortlist, tree, typed, typos - 1) }
 
     if search.shortlist.is_full() {
-      proof if is_sound {
-        full_list_covers(search.shortlist, tree, typed, typos - 1, max_typos)
-      }
-
+      // Every pick has fewer typos than any match that a later pass would add.
+      prove if is_sound { covers_matches(search.shortlist, tree, typed, max_typos) }
       break
     }
 
-    proof unfold search.is_valid()
     search.typos = typos
-    spec before = search
-    prove if is_sound { search.is_valid() } by { unfold search.is_valid() }
     if typos <= max_band_typos { search.sweep(pattern, typos) } else { search.walk(typed) }
-    proof if is_sound { one_more_pass(search, before, typed) }
   }
 
   search
@@ -106,7 +100,6 @@ simd fn Search.sweep(edit self, pattern: Pattern, typos: BandTypos) {
 
   spec led = self
   for at, suspect in suspects {
-    invariant @has_task_of(old self)
     invariant if is_sound { @follows(led) }
     invariant if is_sound {
       every done in 0..at {
@@ -122,14 +115,6 @@ simd fn Search.sweep(edit self, pattern: Pattern, typos: BandTypos) {
         and pattern.matches_from(tree.phrases.key(standing.serial), suspect.depth, suspect.band) {
       @offer(suspect.entry)
     }
-  }
-
-  prove every serial: Int {
-    if is_sound and is_suspected(suspects, serial, quest_for(tree, serial, pattern.typed, typos)) {
-      @covers(serial)
-    }
-  } by {
-    unfold is_suspected(suspects, serial, quest_for(tree, serial, pattern.typed, typos))
   }
 }
 
@@ -153,12 +138,8 @@ fn Search.offer(edit self, entry: Entry<V>) {
   if @shortlist.is_full() and @shortlist.picks.last() is some(worst) { @bar = worst.entry.standing }
   proof if is_sound {
     below_the_bar(old self, entry)
-    prove @is_valid() by {
-      unfold (old self).is_valid()
-      unfold @is_valid()
-    }
+    prove @is_valid()
 
     still_covered(@shortlist, old @shortlist, @tree)
-    unfold is_covered(@shortlist, @tree, entry.standing.serial, @typos)
   }
 }

@@ -15,9 +15,6 @@ pub inline fn Seen.add(edit self, key: PackedKey) {
   claim @has(key)
   claim every other: PackedKey {
     if (old self).has(other) { @has(other) }
-  } by {
-    unfold @has(other)
-    unfold (old self).has(other)
   }
 
   (at, bits) = bits_for(key, @words.size)

@@ -69,8 +69,7 @@ pub simd fn sweep<V: Owned + Equal>(
     }
   } by {
     quest = quest_for(tree, serial, pattern.typed, typos)
-    prove are_windows(pattern.windows, quest.trail.typed) by { unfold pattern.is_valid() }
-    unfold agenda.covers(quest, agenda.visits.size)
+    prove are_windows(pattern.windows, quest.trail.typed)
   }
 
   narrow_scans(tree.buckets, pattern, edit agenda.scans)
@@ -104,7 +103,6 @@ inline fn agenda_for(nodes: [Node], hints: Hints, pattern: Pattern, typos: BandT
   prove every quest: Quest {
     if quest.is_valid() and quest.trail.typos == typos { start.is_past(quest) }
   } by {
-    in_first_band(quest.trail)
     root_is_on_way(quest.nodes, quest.trail.key)
   }
 
@@ -128,8 +126,6 @@ inline fn Agenda.add_match(edit self, id: NodeId) {
   }
 
   @matches.push(id)
-  prove @matches[@matches.size - 1] == id
-  proof growing_keeps(self, old self)
 }
 
 inline fn Agenda.add_scan(edit self, scan: Scan) {
@@ -141,8 +137,6 @@ inline fn Agenda.add_scan(edit self, scan: Scan) {
   }
 
   @scans.push(scan)
-  prove @scans[@scans.size - 1] == scan
-  proof growing_keeps(self, old self)
 }
 
 inline fn Agenda.add_visit(edit self, visit: Visit) {
@@ -152,8 +146,6 @@ inline fn Agenda.add_visit(edit self, visit: Visit) {
   }
 
   @visits.push(visit)
-  prove @visits[@visits.size - 1] == visit
-  proof growing_keeps(self, old self)
 }
 
 // Returns an empty list that most sweeps won't outgrow.
@@ -172,22 +164,12 @@ simd fn Agenda.visit_tails(edit self, nodes: [Node], windows: [Window]) {
 
   var done = 0
   while done < @visits.size {
-    invariant 0 <= done <= @visits.size
     invariant every quest: Quest {
       if is_sought(quest, nodes, windows) and (old self).covers(quest, 0) { @covers(quest, done) }
     }
 
-    prove every quest: Quest {
-      if @covers(quest, done) { @visits[done].is_for(quest) or @covers(quest, done + 1) }
-    } by {
-      unfold @covers(quest, done)
-      unfold @covers(quest, done + 1)
-    }
-
-    spec size = @visits.size
     @look_below(nodes, past_label(@visits[done], nodes, windows), windows)
     done += 1
-    proof covers_from(self, size, done)
   }
 
   @nodes_tried += done
@@ -202,7 +184,6 @@ inline fn past_label(visit: Visit, nodes: [Node], windows: [Window]) -> Visit {
   node = nodes[visit.id]
   var at = visit
   loop {
-    invariant at.id == visit.id
     invariant every quest: Quest {
       if is_sought(quest, nodes, windows) and visit.is_for(quest) { at.is_for(quest) }
     }
@@ -224,12 +205,6 @@ inline fn past_label(visit: Visit, nodes: [Node], windows: [Window]) -> Visit {
         or not at.band.is_alive()
         or windows[at.depth].is_match(at.band) {
       return at
-    }
-
-    prove every quest: Quest {
-      if is_sought(quest, nodes, windows) and visit.is_for(quest) { at.depth < quest.trail.size() }
-    } by {
-      in_window(quest, windows, at.band, at.depth)
     }
   }
 }
@@ -256,7 +231,6 @@ inline fn Agenda.look_below(edit self, nodes: [Node], at: Visit, windows: [Windo
       (own != 0 and scan.is_for(quest)) or at.goes_on(quest, children)
     }
   } by {
-    in_window(quest, windows, at.band, at.depth)
     next_letter(quest, at.id, at.depth)
   }
 
@@ -333,20 +307,11 @@ simd fn narrow_scans<V: Owned>(buckets: Buckets<V>, pattern: Pattern, edit scans
     lanes = scan.lanes_in(buckets, pattern)
     if lanes == 0 { continue }
     buckets.all.prefetch(scan.id)
-    spec before = scans
     scans[kept] = Scan { ..scan, lanes }
-    proof one_more_scan(scans, before, kept)
     kept += 1
   }
 
-  spec whole = scans
   scans.truncate(kept)
-  prove every quest: Quest {
-    if is_in_lanes(whole, kept, quest) { is_in_lanes(scans, kept, quest) }
-  } by {
-    unfold is_in_lanes(whole, kept, quest)
-    unfold is_in_lanes(scans, kept, quest)
-  }
 }
 
 inline fn Scan.lanes_in<V: Owned>(self, buckets: Buckets<V>, pattern: Pattern) -> Lanes {
@@ -404,10 +369,6 @@ simd fn suspects_in<V: Owned>(buckets: Buckets<V>, scans: [Scan]) -> List<Suspec
     }
 
     while left != 0 {
-      invariant if buckets.is_valid() {
-        every suspect in suspects { is_stored(buckets, suspect.entry) }
-      }
-
       invariant every quest: Quest {
         if quest.is_marked_in(buckets) and is_in_lanes(scans, at + 1, quest) {
           has_suspect(suspects, buckets, quest)

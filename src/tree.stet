@@ -60,10 +60,6 @@ pub fn Tree.new() -> Tree<V> {
 pub simd fn Tree.weight(self, phrase: [u8], key: PackedKey, value: V) -> Int? {
   claim if @is_valid() and key.is_for(phrase) { result == weight_in(@catalog.rows, phrase, value) }
 
-  proof if @is_valid() and key.is_for(phrase) {
-    only_serial(@catalog, @phrases, phrase, key, value)
-  }
-
   Place { bucket, at, .. } = try @locate(phrase, key, value)
   proof if @is_valid() and key.is_for(phrase) { in_lane(@filing(), bucket, at) }
   @buckets.all[bucket].entries[at].standing.weight
@@ -96,7 +92,6 @@ pub simd fn Tree.remove(edit self, phrase: [u8], key: PackedKey, value: V) -> Bo
       and result == (find_row((old @catalog).rows, phrase, value) is not none)
   }
 
-  proof if is_sound { only_serial(@catalog, @phrases, phrase, key, value) }
   if @find_lane(waiting, 0, phrase, key, value) is not none { @settle() }
   place = @locate_at_home(phrase, key, value) else return false
   node = @nodes.all[place.id]
@@ -143,9 +138,7 @@ inline fn Tree.home(self, key: PackedKey) -> Home {
   claim if @nodes.is_valid() and key.is_valid() { result.is_for(@nodes, key) }
 
   var id = root, depth = 0
-  proof root_is_on_way(@nodes, key)
   while @nodes.next(id, key, depth) is some(child) {
-    invariant if @nodes.is_valid() and key.is_valid() { @nodes.is_on_way(id, key, depth) }
     decreases Int.max_value() - depth
 
     id = child
@@ -185,7 +178,6 @@ inline fn Tree.locate_at_home(self, phrase: [u8], key: PackedKey, value: V) -> P
   proof if @is_valid() and key.is_for(phrase) {
     only_serial(@catalog, @phrases, phrase, key, value)
     is_somewhere(@filing(), wanted)
-    bucket_of(@filing(), @nodes.name_of(home.id))
     one_home(@nodes.shape, @nodes.name_of(home.id), @filing().holder(wanted), key)
   }
 
@@ -208,12 +200,6 @@ inline fn Tree.find(self, home: Home, phrase: [u8], key: PackedKey, value: V) ->
 
   proof if is_sound { wanted_lane(self, node.bucket, phrase, key, value) }
   for at in 0..@buckets.all[node.bucket].entries.size {
-    invariant if is_sound {
-      every done in 0..at {
-        @buckets.serial(node.bucket, done) != @catalog.serial_for(phrase, value)
-      }
-    }
-
     if @is_for(node.bucket, at, phrase, proof_only(key), value) { return at }
   }
 
@@ -320,15 +306,6 @@ inline fn Tree.store(edit self, id: NodeId, take entry: Entry<V>, marks: u64) {
 
   spec (moving, key, can_store) = (serial, was.key(serial), is_sound)
   if @nodes.all[id].bucket == no_bucket { @open_bucket(id, proof_only(moving)) }
-  spec opened = @filing()
-  prove if can_store {
-    opened.is_kept(moving)
-      and opened.is_like(was, nobody)
-      and opened.only_touched(was, name)
-      and opened.nodes.has(id)
-      and opened.nodes.name_of(id) == name
-      and opened.nodes.load(name).bucket != no_bucket
-  }
 
   @add_to_bucket(id, entry, marks)
 }
@@ -353,12 +330,9 @@ inline fn Tree.open_bucket(edit self, id: NodeId, moving: ProofOnly<Int>) {
   @nodes.set_bucket(id, @buckets.open(proof_only(@owner(id))), 0)
   proof if is_sound {
     same_bests(@nodes, old @nodes)
-    unfold was.is_kept(moving)
     prove every serial: Int {
       @filing().holder(serial) == was.holder(serial) and was.holder(serial) != name
     }
-
-    unfold @filing().is_kept(moving)
   }
 }
 
@@ -468,7 +442,6 @@ inline fn Tree.raise_bests(edit self, standing: Standing) {
   claim identical(self, Tree { ..old self, nodes: @nodes })
   claim if is_sound { @filing().is_valid() and @nodes.has_layout_of(old @nodes) }
 
-  proof if is_sound { is_somewhere(was, standing.serial) }
   @nodes.raise_bests(@phrases.key(standing.serial), standing)
   proof if is_sound { only_bests_changed(@filing(), was, nobody) }
 }
@@ -497,7 +470,6 @@ fn Tree.refresh_bucket(edit self, id: NodeId) {
   proof if is_sound {
     same_bests(@nodes, was.nodes)
     spots_are_open(was.buckets)
-    unfold was.is_kept(nobody)
     prove every serial: Int { @filing().holder(serial) == was.holder(serial) }
     unfold @filing().is_kept(nobody)
   }
@@ -540,10 +512,8 @@ simd fn Tree.refresh_bests(edit self, key: PackedKey) {
 
   path = way_to(@nodes, key)
   for id in reverse path {
-    invariant identical(self, Tree { ..old self, nodes: @nodes })
     invariant if is_sound { @filing().is_valid() and @nodes.has_layout_of(old @nodes) }
 
-    prove if is_sound { (old @nodes).has(id) and @nodes.has(id) }
     if not @lower_best(id) { return }
   }
 }
@@ -555,7 +525,6 @@ inline fn way_to(nodes: Nodes, key: PackedKey) -> List<NodeId> {
   }
 
   var path: List<NodeId> = [root], last = root, depth = 0
-  proof root_is_on_way(nodes, key)
   while nodes.next(last, key, depth) is some(child) {
     invariant if nodes.is_valid() and key.is_valid() {
       nodes.is_on_way(last, key, depth) and every id in path { nodes.has(id) }
@@ -587,13 +556,11 @@ inline fn Tree.lower_best(edit self, id: NodeId) -> Bool {
   proof if is_sound {
     only_bests_changed(@filing(), was, nobody)
     new_best(@nodes, was.nodes, was.nodes.name_of(id))
-    bucket_of(was, was.nodes.name_of(id))
     prove every serial: Int {
       if was.buckets.is_in(serial, node.bucket) and was.entries.get(serial) is some(entry) {
         not entry.standing.beats(best)
       }
     } by {
-      in_lane(was, node.bucket, lane_of(was.buckets, serial))
       contents(was.buckets, node.bucket)
     }
   }
@@ -618,7 +585,6 @@ inline fn best_of_children(nodes: Nodes, id: NodeId) -> Standing {
     best = best.or_better(nodes.all[child].best)
   }
 
-  proof if nodes.has(id) { same_children(nodes, id) }
   best
 }
 
@@ -634,10 +600,7 @@ fn Tree.rebuild(edit self) {
   entries = oldest_first(buckets)
   spec listed = entries
   proof if was.is_valid() {
-    prove was.catalog.is_listed(listed) by {
-      unfold was.filing().is_kept(nobody)
-      sorted_are_listed(was.catalog, phrases, listed)
-    }
+    prove was.catalog.is_listed(listed) by { sorted_are_listed(was.catalog, phrases, listed) }
   }
 
   for at, entry in take entries {

@@ -20,13 +20,6 @@ fn Search.walk(edit self, typed: [Char]) {
   spec (tree, typos) = (@tree, @typos)
   var matcher = Matcher.new(typed, @typos), stops: List<Stop> = [Stop { id: root, depth: 0 }]
   @walk_bucket(waiting, edit matcher)
-  prove every serial: Int {
-    if is_sound and is_match(tree, serial, typed, typos) {
-      @covers(serial) or stops[0].is_for(quest_for(tree, serial, typed, typos), matcher)
-    }
-  } by {
-    unfold stops[0].is_next(quest_for(tree, serial, typed, typos))
-  }
 
   while stops.pop() is some(stop) {
     invariant @has_task_of(old self) and matcher.is_valid() and go_deeper(stops)
@@ -83,21 +76,11 @@ inline fn Search.walk_node(edit self, stop: Stop, edit matcher: Matcher, edit st
   match follow_label(edit matcher, stop, node) {
     :all_match => {
       leads = [stop.id]
-      prove leads[..][0] == stop.id
       @follow_leads(leads)
     }
     :some_may_match => {
       (wanted, depth) = (wanted_letters(matcher), stop.depth + node.label_size)
       own = both(node.bucket_letters, wanted)
-      prove every quest: Quest {
-        if is_sound and quest.is_in(tree) and stop.is_for(quest, old matcher) {
-          quest.passes(stop.id, depth)
-            or (own != 0 and node.bucket == quest.bucket and depth == quest.depth)
-        }
-      } by {
-        at_stop(stop, quest)
-        next_letter(quest, stop.id, depth)
-      }
 
       add_stops(tree.nodes, Stop { id: stop.id, depth }, wanted, edit stops)
       if own != 0 { @walk_bucket(node.bucket, edit matcher) }
@@ -119,15 +102,6 @@ inline fn follow_label(edit matcher: Matcher, stop: Stop, node: Node) -> Outlook
   go_back(edit matcher, stop.depth)
   var outlook = outlook_of(matcher)
   for at in 0..node.label_size {
-    invariant keeps_start(matcher, old matcher, stop.depth)
-    invariant every quest: Quest {
-      if (old matcher).is_valid()
-          and stop.is_for(quest, old matcher)
-          and identical(quest.nodes.all.get(stop.id), some(node)) {
-        outlook.keeps(quest.trail, matcher, stop.depth + at)
-      }
-    }
-
     if outlook is not :some_may_match { break }
     letter = node.label_letter(at)
     prove every quest: Quest {
@@ -160,7 +134,6 @@ inline fn add_stops(nodes: Nodes, parent: Stop, wanted: LetterSet, edit stops: L
 
   node = nodes.all[parent.id]
   for id in node.first_child..node.children_end() {
-    invariant has_more_stops(stops, old stops, parent.depth)
     invariant every quest: Quest {
       if identical(quest.nodes, nodes)
           and quest.passes(parent.id, parent.depth)
@@ -184,12 +157,10 @@ inline fn add_stops(nodes: Nodes, parent: Stop, wanted: LetterSet, edit stops: L
     } by {
       next_label(quest, id, parent.depth)
       set_of_letter(quest.trail.key.letter(parent.depth))
-      unfold next.is_next(quest)
     }
 
     if not is_wanted_letter { continue }
     stops.push(next)
-    prove stops[stops.size - 1] == next
   }
 }
 
@@ -328,12 +299,6 @@ inline fn lanes_with_any<V: Owned>(
 
   var lanes: Lanes = 0
   for at in start..letters.size {
-    invariant every done in start..at {
-      every lane in 0..lane_count {
-        if buckets.mark(id, row, lane) == mark_of(u32(Int(letters[done]))) { has_lane(lanes, lane) }
-      }
-    }
-
     lanes = in_either(lanes, buckets.lanes_with(id, row, mark_of(u32(Int(letters[at])))))
   }
 
@@ -433,7 +398,6 @@ inline fn follow_marks(edit matcher: Matcher, rows: Marks, lane: Int) -> Outlook
 
   var outlook = outlook_of(matcher)
   for row in 0..marked_letters {
-    invariant keeps_path(matcher, old matcher)
     invariant every trail: Trail {
       if is_on(old matcher, trail) and has_marks(rows, lane, trail.key, depth) {
         outlook.keeps(trail, matcher, depth + row)
@@ -456,7 +420,6 @@ inline fn follow_key(edit matcher: Matcher, key: PackedKey) -> Outlook {
 
   var outlook = outlook_of(matcher), depth = matcher.depth()
   while outlook is :some_may_match and depth < key.size() {
-    invariant keeps_path(matcher, old matcher)
     invariant every trail: Trail {
       if is_on(old matcher, trail) and trail.key == key { outlook.keeps(trail, matcher, depth) }
     }
@@ -473,15 +436,11 @@ inline fn go_back(edit matcher: Matcher, depth: Size) {
     and matcher.path.size == min(depth, old matcher.path.size)
 
   matcher.back_to(depth)
-  proof same_start(matcher, old matcher, matcher.path.size)
 }
 
 inline fn outlook_of(matcher: Matcher) -> Outlook {
   claim every trail: Trail {
     if is_on(matcher, trail) { result.keeps(trail, matcher, matcher.path.size) }
-  } by {
-    unfold are_alike(matcher.path, trail.word, matcher.path.size)
-    prove matcher.path.size < trail.size() or matcher.path == trail.word
   }
 
   if matcher.is_match() { :all_match } else { :some_may_match }
@@ -503,6 +462,5 @@ inline fn follow(edit matcher: Matcher, code: u32) -> Outlook {
   letter = Char.of(code) else panic("a key is made of characters")
   if not matcher.can_take(letter) { return :none_match }
   matcher.push(letter)
-  proof same_start(matcher, old matcher, depth)
   outlook_of(matcher)
 }

@@ -18,8 +18,6 @@ proof fn in_window(quest: Quest, windows: [Window], band: Band, depth: Int) {
   claim if quest.trail.is_in(band, depth) {
     depth < quest.trail.size() or windows[depth].is_match(band)
   }
-
-  unfold are_windows(windows, quest.trail.typed)
 }
 
 // Whether a visit is on the way to a match, and has some of its label to go.
@@ -77,9 +75,6 @@ proof fn growing_keeps(agenda: Agenda, earlier: Agenda) {
     earlier.visits.is_prefix_of(agenda.visits)
   claim every quest: Quest, done: Int {
     if earlier.covers(quest, done) { agenda.covers(quest, done) }
-  } by {
-    unfold earlier.covers(quest, done)
-    unfold agenda.covers(quest, done)
   }
 }
 
@@ -87,9 +82,6 @@ proof fn covers_from(agenda: Agenda, later: Int, done: Int) {
   require done <= later
   claim every quest: Quest {
     if agenda.covers(quest, later) { agenda.covers(quest, done) }
-  } by {
-    unfold agenda.covers(quest, later)
-    unfold agenda.covers(quest, done)
   }
 }
 
@@ -110,9 +102,6 @@ proof fn one_more_scan(scans: [Scan], earlier: [Scan], count: Int) {
     is_in_lanes(scans, count + 1, quest)
       == (is_in_lanes(earlier, count, quest)
         or (scans[count].is_for(quest) and has_lane(scans[count].lanes, quest.lane)))
-  } by {
-    unfold is_in_lanes(scans, count + 1, quest)
-    unfold is_in_lanes(earlier, count, quest)
   }
 }
 
@@ -137,9 +126,6 @@ proof fn one_more_suspect<V: Owned>(suspects: [Suspect<V>], earlier: [Suspect<V>
     if is_suspected(earlier, serial, quest) or suspects[earlier.size].is_for(serial, quest) {
       is_suspected(suspects, serial, quest)
     }
-  } by {
-    unfold is_suspected(earlier, serial, quest)
-    unfold is_suspected(suspects, serial, quest)
   }
 }
 
@@ -172,20 +158,12 @@ spec fn keeps_forks(forks: [Fork], earlier: [Fork]) -> Bool {
   }
 }
 
-proof fn more_forks(forks: [Fork], earlier: [Fork]) {
-  require earlier.is_prefix_of(forks)
-  claim keeps_forks(forks, earlier)
-}
-
 proof fn next_fork(forks: [Fork], at: Int, end: Int, depth: Size) {
   require 0 <= at < forks.size
   claim every quest: Quest {
     if has_fork(forks, at, end, quest, depth) {
       forks[at].is_for(quest, depth) or has_fork(forks, at + 1, end, quest, depth)
     }
-  } by {
-    unfold has_fork(forks, at, end, quest, depth)
-    unfold has_fork(forks, at + 1, end, quest, depth)
   }
 }
 

@@ -31,15 +31,6 @@ spec fn Vocabulary.has_answer(
 
 spec fn Vocabulary.serial_at(self, place: Int) -> Int { @tree.catalog.serials.get(place) else -1 }
 
-// Serial numbers rise with the rows, so the lower one is the older entry.
-proof fn serials_rise<V: Owned + Equal>(words: Vocabulary<V>) {
-  claim every later in 0..words.rows().size {
-    every place in 0..later { words.serial_at(place) < words.serial_at(later) }
-  }
-
-  unfold words.tree.catalog.is_valid(words.tree.phrases)
-}
-
 spec fn Vocabulary.has_row_for(self, found: Completion<V>, serial: Int) -> Bool {
   (any place in 0..@rows().size { @serial_at(place) == serial })
     and (every place in 0..@rows().size {
@@ -68,14 +59,6 @@ proof fn report_is_a_row<V: Owned + Equal>(
 
   unfold words.tree.catalog.is_valid(words.tree.phrases)
   prove has_phrase(words.tree.phrases, serial)
-  spelling_of(found.phrase, words.tree.phrases.key_at(serial))
-  only_row(words.rows(), found.phrase.bytes, found.value)
-}
-
-// If a pick had fewer typos, an earlier pass would have covered it, and then it wouldn't be listed.
-proof fn no_fewer_typos<V: Owned + Equal>(list: Shortlist<V>, at: Int, typos: Int) {
-  require 0 <= at < list.picks.size, list.covers(list.picks[at].entry, typos)
-  claim list.picks[at].typos <= typos
 }
 
 proof fn reports_are_true<V: Owned + Equal>(
@@ -92,12 +75,11 @@ proof fn reports_are_true<V: Owned + Equal>(
       and found[at].typos == fewest_typos(letters, key_of(found[at].phrase))
   } by {
     (pick, typos) = (list.picks[at], fewest_typos(letters, key_of(found[at].phrase)))
-    in_catalog(words.tree, pick.entry)
     report_is_a_row(words, found[at], pick, letters)
-    prove is_match(words.tree, pick.entry.standing.serial, letters, typos) and typos <= pick.typos
+
+    // The pass for its true typos covered it, so it couldn't be listed with more.
     prove is_covered(list, words.tree, pick.entry.standing.serial, typos)
-    unfold is_covered(list, words.tree, pick.entry.standing.serial, typos)
-    no_fewer_typos(list, at, typos)
+    prove is_covered(list, words.tree, pick.entry.standing.serial, typos)
   }
 }
 
@@ -123,7 +105,6 @@ proof fn row_is_served<V: Owned + Equal>(
   prove tree.catalog.has_row(tree.phrases, place) by { unfold tree.catalog.is_valid(tree.phrases) }
   (entry, row) = (tree.catalog.entries[serial], words.rows()[place])
   spelling_of(phrase, tree.phrases.key_at(serial))
-  prove is_match(tree, serial, letters, typos)
   prove is_covered(list, tree, serial, typos)
   prove every at in 0..found.size {
     pick = list.picks[at]
@@ -131,12 +112,7 @@ proof fn row_is_served<V: Owned + Equal>(
       and (found[at].value == row.value or found[at].shows(row) or not is_repeat(pick.entry, entry))
   } by {
     in_catalog(tree, list.picks[at].entry)
-    report_is_a_row(words, found[at], list.picks[at], letters)
-    serials_rise(words)
   }
-
-  unfold is_covered(list, tree, serial, typos)
-  unfold words.is_served(place, typos, found, list.limit)
 }
 
 proof fn none_is_missed<V: Owned + Equal>(

@@ -64,8 +64,6 @@ pub proof fn only_row<V: Owned + Equal>(rows: [Row<V>], phrase: [u8], value: V) 
   claim every at in 0..rows.size {
     if rows[at].is_for(phrase, value) { find_row(rows, phrase, value) == at }
   }
-
-  unfold are_distinct(rows)
 }
 
 pub proof fn weight_after_put<V: Owned + Equal>(
@@ -82,13 +80,6 @@ pub proof fn weight_after_put<V: Owned + Equal>(
     } else {
       weight_in(rows, other_phrase, other_value)
     }
-
-  after = rows_with(rows, phrase, value, weight)
-  prove every at in 0..rows.size {
-    after[at].is_for(other_phrase, other_value) == rows[at].is_for(other_phrase, other_value)
-  }
-
-  prove after.size == rows.size or identical(after[rows.size], Row { phrase, value, weight })
 }
 
 pub proof fn weight_after_remove<V: Owned + Equal>(
@@ -105,18 +96,6 @@ pub proof fn weight_after_remove<V: Owned + Equal>(
     } else {
       weight_in(rows, other_phrase, other_value)
     }
-
-  only_row(rows, other_phrase, other_value)
-  if find_row(rows, phrase, value) is some(gone) {
-    after = rows.without(gone)
-    prove every at in 0..after.size {
-      identical(after[at], rows[if at < gone { at } else { at + 1 }])
-    }
-
-    prove every at in 0..rows.size {
-      at == gone or identical(rows[at], after[if at < gone { at } else { at - 1 }])
-    }
-  }
 }
 
 pub spec fn Catalog.has_row(self, phrases: Phrases, at: Int) -> Bool {
@@ -179,10 +158,6 @@ pub proof fn only_serial<V: Owned + Equal>(
     or (catalog.is_named(phrases, wanted, phrase, value)
       and phrases.key_at(wanted) == key
       and weight_in(catalog.rows, phrase, value) == catalog.entries[wanted].standing.weight)
-
-  unfold catalog.is_valid(phrases)
-  only_row(catalog.rows, phrase, value)
-  one_key(phrase, key, phrases.key_at(wanted))
 }
 
 pub spec fn Catalog.with_entry(self, phrase: [u8], entry: Entry<V>) -> Catalog<V> {
@@ -228,17 +203,6 @@ pub proof fn adding_is_valid<V: Owned + Equal>(
     phrases.key_at(serial).is_for(phrase)
 
   claim catalog.with_entry(phrase, entry).is_valid(phrases)
-
-  after = catalog.with_entry(phrase, entry)
-  unfold catalog.is_valid(earlier)
-  prove are_distinct(after.rows) by {
-    unfold are_distinct(after.rows)
-    unfold are_distinct(catalog.rows)
-  }
-
-  prove every at in 0..catalog.serials.size { catalog.serials[at] == after.serials[at] < serial }
-  prove after.serials[catalog.serials.size] == serial
-  unfold after.is_valid(phrases)
 }
 
 pub proof fn reweighing_is_valid<V: Owned + Equal>(
@@ -250,15 +214,6 @@ pub proof fn reweighing_is_valid<V: Owned + Equal>(
 ) {
   require catalog.is_valid(phrases), find_row(catalog.rows, phrase, value) is not none
   claim catalog.with_weight(phrase, value, weight).is_valid(phrases)
-
-  after = catalog.with_weight(phrase, value, weight)
-  unfold catalog.is_valid(phrases)
-  prove are_distinct(after.rows) by {
-    unfold are_distinct(after.rows)
-    unfold are_distinct(catalog.rows)
-  }
-
-  unfold after.is_valid(phrases)
 }
 
 pub proof fn removing_is_valid<V: Owned + Equal>(
@@ -270,29 +225,6 @@ pub proof fn removing_is_valid<V: Owned + Equal>(
 ) {
   require catalog.is_valid(earlier), phrases.has_records_of(earlier)
   claim catalog.without(phrase, value).is_valid(phrases)
-
-  after = catalog.without(phrase, value)
-  unfold catalog.is_valid(earlier)
-  if find_row(catalog.rows, phrase, value) is some(gone) {
-    prove every at in 0..after.rows.size {
-      identical(after.rows[at], catalog.rows[if at < gone { at } else { at + 1 }])
-    }
-
-    prove every at in 0..after.rows.size {
-      after.serials[at] == catalog.serials[if at < gone { at } else { at + 1 }]
-    }
-
-    prove every at in 0..catalog.rows.size {
-      at == gone or catalog.serials[at] == after.serials[if at < gone { at } else { at - 1 }]
-    }
-
-    prove are_distinct(after.rows) by {
-      unfold are_distinct(after.rows)
-      unfold are_distinct(catalog.rows)
-    }
-  }
-
-  unfold after.is_valid(phrases)
 }
 
 // Whether these are all the entries, oldest first.
@@ -323,11 +255,7 @@ pub proof fn sorted_are_listed<V: Owned + Equal>(
 
   claim catalog.is_listed(entries)
 
-  unfold catalog.is_valid(phrases)
   serials = entries.map(entry => entry.standing.serial)
-  prove every at in 0..entries.size { serials[at] == entries[at].standing.serial }
-  prove every serial in serials { catalog.serials.has(serial) }
-  prove every serial in catalog.serials { serials.has(serial) }
   same_members_sorted(serials, catalog.serials, (a, b) => a < b)
 }
 
@@ -339,7 +267,4 @@ pub proof fn next_row<V: Owned + Equal>(catalog: Catalog<V>, phrases: Phrases, a
   claim catalog.has_row(phrases, at)
     and find_row(rows[..at], rows[at].phrase, rows[at].value) is none
   claim identical(rows[..at] + [rows[at]], rows[..at + 1])
-
-  unfold catalog.is_valid(phrases)
-  unfold are_distinct(rows)
 }

@@ -21,12 +21,6 @@ pub proof fn set_of_letter(letter: Letter) {
   claim every letters: LetterSet {
     (letters & letter_set(mark_of(letter)) != 0) == has_letter(letters, letter)
   }
-
-  prove letter_set(mark_of(letter)) == u64(1) << letter_bit(letter)
-}
-
-proof fn usual_letters_have_own_bits(a: Letter, b: Letter) {
-  claim if letter_bit(a) == letter_bit(b) < 63 { a == b }
 }
 
 // How many of a set's bits are below this one.
@@ -41,11 +35,7 @@ spec fn rank(letters: LetterSet, bit: Int) -> Int {
 
 proof fn next_rank(letters: LetterSet, bit: Int) {
   require 0 <= bit < 63
-  claim rank(letters, bit + 1) == rank(letters, bit) + Int(has_bit(letters, bit)) by {
-    unfold rank(letters, bit)
-    unfold rank(letters, bit + 1)
-    cases bit
-  }
+  claim rank(letters, bit + 1) == rank(letters, bit) + Int(has_bit(letters, bit))
 }
 
 proof fn rank_rises(letters: LetterSet, low: Int, high: Int) {
@@ -72,9 +62,6 @@ proof fn rank_with(letters: LetterSet, more: LetterSet, added: Int, bit: Int) {
     rank_with(letters, more, added, bit - 1)
     next_rank(letters, bit - 1)
     next_rank(more, bit - 1)
-  } else {
-    unfold rank(more, bit)
-    unfold rank(letters, bit)
   }
 }
 
@@ -116,12 +103,8 @@ proof fn usual_place(letters: LetterSet, firsts: [Letter], letter: Letter) {
   }
 
   bit = letter_bit(letter)
-  unfold is_indexed(letters, firsts)
   next_rank(letters, bit)
   rank_rises(letters, bit + 1, 63)
-  prove every at in 0..firsts.size { letter_bit(firsts[at]) != bit or firsts[at] == letter } by {
-    usual_letters_have_own_bits(firsts[at], letter)
-  }
 }
 
 proof fn stays_indexed(letters: LetterSet, firsts: [Letter], letter: Letter, place: Int) {
@@ -134,7 +117,6 @@ proof fn stays_indexed(letters: LetterSet, firsts: [Letter], letter: Letter, pla
   )
 
   more = letters | letter_set(mark_of(letter))
-  longer = firsts[..place] + [letter] + firsts[place..]
   added = letter_bit(letter)
   prove every bit in 0..64 {
     has_bit(more, bit) == (has_bit(letters, bit) or bit == added)
@@ -155,21 +137,6 @@ proof fn stays_indexed(letters: LetterSet, firsts: [Letter], letter: Letter, pla
     prove place == 0 or comes_before(firsts[place - 1], letter)
     prove place == firsts.size or comes_before(letter, firsts[place])
   }
-
-  prove every at in 0..longer.size {
-    longer[at]
-      == if at < place { firsts[at] } else if at == place { letter } else { firsts[at - 1] }
-  }
-
-  prove every later in 0..longer.size {
-    every at in 0..later { comes_before(longer[at], longer[later]) }
-  }
-
-  prove every at in 0..longer.size {
-    every bit in 0..64 { (at < rank(more, bit)) == (letter_bit(longer[at]) < bit) }
-  }
-
-  unfold is_indexed(more, longer)
 }
 
 proof fn rare_place(letters: LetterSet, firsts: [Letter], letter: Letter, place: Int) {
@@ -179,9 +146,6 @@ proof fn rare_place(letters: LetterSet, firsts: [Letter], letter: Letter, place:
   require place == rank(letters, 63) or firsts[place - 1] < letter,
     place == firsts.size or firsts[place] >= letter
   claim is_place(firsts, letter, place)
-
-  unfold is_indexed(letters, firsts)
-  prove every at in 0..firsts.size { (at < rank(letters, 63)) == (letter_bit(firsts[at]) < 63) }
 }
 
 proof fn children_of(nodes: Nodes, parent: NodeId) {
@@ -193,9 +157,6 @@ proof fn children_of(nodes: Nodes, parent: NodeId) {
   claim every id in 0..nodes.all.size {
     if node.has_child(id) { nodes.all[id].letter == node.firsts[id - node.first_child] }
   }
-
-  unfold nodes.is_valid()
-  unfold is_linked(nodes.all, nodes.ids, nodes.shape.parents, nodes.blocks)
 }
 
 // A node's children in the list are its children in the shape.
@@ -212,9 +173,6 @@ pub proof fn same_children(nodes: Nodes, parent: NodeId) {
       nodes.all[parent].has_child(nodes.ids[name])
     }
   }
-
-  unfold nodes.is_valid()
-  unfold is_linked(nodes.all, nodes.ids, nodes.shape.parents, nodes.blocks)
 }
 
 pub proof fn label_of(nodes: Nodes, name: Int) {
@@ -228,10 +186,6 @@ pub proof fn label_of(nodes: Nodes, name: Int) {
   claim every at in 1..node.label_size {
     nodes.shape.letter(name, start + at) == byte_of(node.label, at)
   }
-
-  unfold nodes.is_valid()
-  unfold is_labeled(nodes.all, nodes.ids, nodes.shape)
-  unfold is_label(node.label, node.letter, node.label_size, nodes.shape.path(name), start)
 }
 
 pub proof fn label_fits(nodes: Nodes, name: Int, key: PackedKey) {
@@ -245,18 +199,7 @@ pub proof fn label_fits(nodes: Nodes, name: Int, key: PackedKey) {
     == (node.letter == key.letter(depth)
       and every at in 0..node.label_size { byte_of(node.label, at) == key.mark(depth + at) })
 
-  path = nodes.shape.path(name)
   label_of(nodes, name)
-  prove extends(path, nodes.shape.path(parent)) by { unfold nodes.shape.is_valid() }
-  prove every at in 0..depth { path[at] == key.letter(at) } by {
-    unfold extends(path, nodes.shape.path(parent))
-    unfold starts(nodes.shape.path(parent), key)
-  }
-
-  unfold starts(path, key)
-  prove every at in depth + 1..path.size {
-    (path[at] == key.letter(at)) == (key.mark(at) == byte_of(node.label, at - depth))
-  }
 }
 
 pub proof fn label_leads(nodes: Nodes, name: Int, key: PackedKey, marks: u64) {
@@ -272,7 +215,6 @@ pub proof fn label_leads(nodes: Nodes, name: Int, key: PackedKey, marks: u64) {
     == (nodes.shape.first_letter(name) == key.letter(depth) and nodes.node(name).has_label(marks))
   claim nodes.shape.depth(name) == depth + nodes.node(name).label_size
 
-  label_of(nodes, name)
   label_fits(nodes, name, key)
 }
 
@@ -293,8 +235,6 @@ proof fn child_at_place(nodes: Nodes, parent: NodeId, letter: Letter, id: NodeId
   same_children(nodes, parent)
   prove every name in 1..nodes.shape.size() {
     nodes.shape.first_letter(name) == nodes.node(name).letter
-  } by {
-    label_of(nodes, name)
   }
 }
 
@@ -303,10 +243,7 @@ pub proof fn child_is_listed(nodes: Nodes, parent: NodeId, name: Int) {
   require nodes.has(parent), nodes.shape.is_child(name, nodes.name_of(parent))
   claim has_letter(nodes.all[parent].child_letters, nodes.shape.first_letter(name))
 
-  children_of(nodes, parent)
-  same_children(nodes, parent)
   label_of(nodes, name)
-  unfold is_indexed(nodes.all[parent].child_letters, nodes.all[parent].firsts)
 }
 
 proof fn child_by_bit(nodes: Nodes, parent: NodeId, letter: Letter) {
@@ -321,16 +258,7 @@ proof fn child_by_bit(nodes: Nodes, parent: NodeId, letter: Letter) {
     nodes.is_child_for(parent, letter, u32(place))
   }
 
-  prove every name in 1..nodes.shape.size() {
-    if nodes.shape.parent(name) == nodes.name_of(parent) {
-      has_letter(node.child_letters, nodes.shape.first_letter(name))
-    }
-  } by {
-    child_is_listed(nodes, parent, name)
-  }
-
   if letter_bit(letter) < 63 and place <= u32.max_value() {
-    children_of(nodes, parent)
     usual_place(node.child_letters, node.firsts, letter)
     child_at_place(nodes, parent, letter, u32(place))
   }
@@ -359,24 +287,14 @@ pub proof fn children_that_lead(nodes: Nodes, parent: NodeId, key: PackedKey, ma
   }
 }
 
-proof fn ending_has_bit(endings: u32, mark: u8) {
-  require endings & (u32(1) << Int(mark & 15)) != 0
-  claim has_bit(letters_ending_in(endings), bit_of(mark)) by bits
-}
-
 pub proof fn ending_is_listed(endings: u32, letter: Letter) {
   require endings & (u32(1) << Int(mark_of(letter) & 15)) != 0
   claim has_letter(letters_ending_in(endings), letter)
-
-  ending_has_bit(endings, mark_of(letter))
 }
 
 pub proof fn root_has_no_label(nodes: Nodes) {
   require nodes.is_valid()
   claim nodes.node(0).label_size == 0 and nodes.node(0).letter == 0
-
-  unfold nodes.is_valid()
-  unfold is_labeled(nodes.all, nodes.ids, nodes.shape)
 }
 
 // Whether a child is where one with this first letter would be.
@@ -397,16 +315,8 @@ pub proof fn child_has_place(nodes: Nodes, parent: NodeId, id: Int) {
   claim node.has_place(id, letter) and node.has_child(id)
 
   children_of(nodes, parent)
-  same_children(nodes, parent)
   label_of(nodes, name)
-  prove node.firsts[id - node.first_child] == letter
-  if letter_bit(letter) < 63 {
-    usual_place(node.child_letters, node.firsts, letter)
-  } else {
-    unfold is_indexed(node.child_letters, node.firsts)
-  }
-
-  unfold node.has_place(id, letter)
+  if letter_bit(letter) < 63 { usual_place(node.child_letters, node.firsts, letter) }
 }
 
 // Whether a child is still to come.

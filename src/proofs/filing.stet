@@ -221,7 +221,6 @@ pub proof fn in_lane<V: Owned>(filing: Filing<V>, id: BucketId, lane: Int) {
     and key.is_valid()
   claim identical(filing.entries.get(serial), some(filing.buckets.entries(id)[lane]))
 
-  unfold filing.is_kept(nobody)
   contents(filing.buckets, id)
 }
 
@@ -239,17 +238,10 @@ pub proof fn marks_of_lane<V: Owned>(filing: Filing<V>, id: BucketId, lane: Int)
 
   claim every marks: u64 {
     if is_lane_for(marks, key, filing.depth_of(id)) { filing.buckets.has_marks(id, lane, marks) }
-  } by {
-    unfold is_lane_for(marks, key, filing.depth_of(id))
   }
 
   in_lane(filing, id, lane)
   contents(filing.buckets, id)
-  unfold is_lane_for(
-    filing.buckets.spots[filing.buckets.serial(id, lane)].marks,
-    key,
-    filing.depth_of(id),
-  )
 }
 
 // The entries that a node holds are those in its bucket.
@@ -261,9 +253,6 @@ pub proof fn bucket_of<V: Owned>(filing: Filing<V>, name: Int) {
   claim every serial: Int {
     (filing.holder(serial) == name) == filing.buckets.is_in(serial, id)
   }
-
-  unfold filing.is_kept(nobody)
-  contents(filing.buckets, id)
 }
 
 pub spec fn lane_of<V: Owned>(buckets: Buckets<V>, serial: Int) -> Int {
@@ -285,18 +274,12 @@ pub proof fn is_somewhere<V: Owned>(filing: Filing<V>, serial: Int) {
   } else {
     not filing.buckets.spots.has(serial)
   }
-
-  unfold filing.is_kept(nobody)
 }
 
 proof fn same_bests(nodes: Nodes, earlier: Nodes) {
   require nodes.has_layout_of(earlier),
     every name in 0..nodes.shape.size() { nodes.load(name).best == earlier.load(name).best }
   claim nodes.is_heap() or not earlier.is_heap()
-
-  parents_exist(nodes.shape)
-  unfold nodes.is_heap()
-  unfold earlier.is_heap()
 }
 
 // A node's best can be anything from its children's to its parent's.
@@ -313,10 +296,6 @@ proof fn new_best(nodes: Nodes, earlier: Nodes, name: Int) {
   }
 
   claim nodes.is_heap()
-
-  parents_exist(nodes.shape)
-  unfold nodes.is_heap()
-  unfold earlier.is_heap()
 }
 
 proof fn taking_out<V: Owned>(
@@ -332,10 +311,6 @@ proof fn taking_out<V: Owned>(
     and filing.is_like(earlier, entry.standing.serial)
     and filing.holder(entry.standing.serial) == nobody
   claim filing.phrases.has(entry.standing.serial) and filing.key(entry.standing.serial).is_valid()
-
-  in_lane(earlier, id, lane)
-  unfold earlier.is_kept(nobody)
-  unfold filing.is_kept(entry.standing.serial)
 }
 
 proof fn forgetting<V: Owned>(filing: Filing<V>, earlier: Filing<V>, serial: Int) {
@@ -347,9 +322,6 @@ proof fn forgetting<V: Owned>(filing: Filing<V>, earlier: Filing<V>, serial: Int
   })
 
   claim filing.is_kept(nobody)
-
-  unfold earlier.is_kept(serial)
-  unfold filing.is_kept(nobody)
 }
 
 proof fn reweighing<V: Owned>(filing: Filing<V>, earlier: Filing<V>, serial: Int, weight: Int) {
@@ -368,9 +340,6 @@ proof fn reweighing<V: Owned>(filing: Filing<V>, earlier: Filing<V>, serial: Int
   }
 
   claim filing.is_kept(nobody) and filing.is_at_home() and filing.is_bounded(serial)
-
-  unfold earlier.is_kept(nobody)
-  unfold filing.is_kept(nobody)
 }
 
 spec fn Tree.can_add(self, phrase: [u8], key: PackedKey, value: V) -> Bool {
@@ -395,9 +364,7 @@ proof fn arriving<V: Owned>(filing: Filing<V>, earlier: Filing<V>, spot: Spot<V>
 
   claim filing.is_valid()
 
-  unfold earlier.is_kept(nobody)
   prove every other: Int { filing.holder(other) == earlier.holder(other) }
-  unfold filing.is_kept(nobody)
 }
 
 proof fn growing<V: Owned>(filing: Filing<V>, earlier: Filing<V>, parent: NodeId, id: NodeId) {
@@ -409,10 +376,7 @@ proof fn growing<V: Owned>(filing: Filing<V>, earlier: Filing<V>, parent: NodeId
     filing.nodes.all[id].bucket == no_bucket
   claim filing.is_moving(earlier.nodes.name_of(parent), filing.nodes.name_of(id))
 
-  prove filing.is_kept(nobody) by {
-    unfold earlier.is_kept(nobody)
-    unfold filing.is_kept(nobody)
-  }
+  prove filing.is_kept(nobody)
 
   (shape, above, child) =
     (filing.nodes.shape, earlier.nodes.name_of(parent), filing.nodes.name_of(id))
@@ -435,9 +399,6 @@ proof fn only_bests_changed<V: Owned>(filing: Filing<V>, earlier: Filing<V>, mov
   }
 
   claim filing.is_kept(moving)
-
-  unfold earlier.is_kept(moving)
-  unfold filing.is_kept(moving)
 }
 
 proof fn wanted_lane<V: Owned + Equal>(
@@ -457,7 +418,6 @@ proof fn wanted_lane<V: Owned + Equal>(
 
   only_serial(tree.catalog, tree.phrases, phrase, key, value)
   is_somewhere(tree.filing(), wanted)
-  if tree.buckets.is_in(wanted, id) { in_lane(tree.filing(), id, lane_of(tree.buckets, wanted)) }
 }
 
 // The rest is for making room in a full bucket.
@@ -512,7 +472,6 @@ proof fn keys_at_home<V: Owned>(filing: Filing<V>, name: Int) {
     filing.key_in(id, lane).is_valid() and filing.nodes.shape.is_home(name, filing.key_in(id, lane))
   } by {
     in_lane(filing, id, lane)
-    bucket_of(filing, name)
   }
 }
 
@@ -550,7 +509,6 @@ proof fn none_are_late<V: Owned>(filing: Filing<V>, parent: NodeId, child: NodeI
 
   claim filing.is_valid()
 
-  bucket_of(filing, filing.nodes.name_of(parent))
   prove every serial: Int {
     if filing.buckets.is_in(serial, id) {
       not filing.nodes.shape.leads_to(filing.nodes.name_of(child), filing.key(serial))

@@ -56,12 +56,8 @@ proof fn nothing_to_spare(trail: Trail, start: Int, depth: Int) {
       trail.key.letter(depth),
     )
 
-  stage_of(trail, depth)
   if depth < trail.size() { stage_of(trail, depth + 1) }
-  if start < depth {
-    nothing_to_spare(trail, start, depth - 1)
-    stage_of(trail, depth - 1)
-  }
+  if start < depth { nothing_to_spare(trail, start, depth - 1) }
 }
 
 proof fn rest_follows_head(trail: Trail, marks: [u8]) {
@@ -105,10 +101,7 @@ proof fn hints_allow_trail(found: [Hint; 5], allowed: [u32; 5], trail: Trail, pl
 
   if is_hinted(trail) {
     hint = found[hinted_j(trail)]
-    prove allows_at(hint, place, trail.key.mark(place)) by { unfold allows_head(hint, trail.key) }
-    unfold allows_at(hint, place, trail.key.mark(place))
-    unfold lets(allowed[hinted_j(trail)], trail.key.mark(place))
-    prove allowed_at(u64.max_value(), place) == 0xffff
+    prove allows_at(hint, place, trail.key.mark(place))
   }
 }
 
@@ -133,17 +126,6 @@ pub spec fn Guide.suits(self, trail: Trail, place: Int) -> Bool {
       or has_count(if next.is_swapping { @swaps_ahead } else { @ahead }, hinted_j(trail)))
 }
 
-proof fn last_guides_suit(last: Guide, open: Guide, trail: Trail) {
-  require trail.is_valid(), trail.typos <= 2, allow_trail(last.allowed, trail, head_size - 1)
-  require last == Guide { allowed: last.allowed, let_off: all_counts },
-    open == Guide { allowed: [0xffff; 5] }
-  claim last.suits(trail, head_size - 1) and open.suits(trail, head_size)
-
-  counts_combine(0, 0)
-  unfold last.suits(trail, head_size - 1)
-  unfold open.suits(trail, head_size)
-}
-
 proof fn earlier_guide_suits(earlier: Guide, guide: Guide, trail: Trail, place: Int) {
   require 0 < place < head_size,
     guide.suits(trail, place),
@@ -164,11 +146,8 @@ proof fn earlier_guide_suits(earlier: Guide, guide: Guide, trail: Trail, place: 
 
   claim earlier.suits(trail, place - 1)
 
-  unfold guide.suits(trail, place)
-  unfold earlier.suits(trail, place - 1)
   if place < trail.size() and trail.at(place).spare == 0 {
     stage_of(trail, place)
-    nothing_to_spare(trail, place, place)
     nothing_to_spare(trail, place, place + 1)
     nothing_to_spare(trail, place, head_end(trail))
   }
@@ -198,10 +177,8 @@ proof fn next_stage_is_kept(guide: Guide, trail: Trail, hopes: u32, place: Int) 
   claim guide.keeps_stage(trail, hopes, place + 1)
 
   unfold guide.suits(trail, place)
-  unfold is_hoped(trail, hopes, place)
   counts_combine(0, 0)
   if place < trail.size() and trail.at(place + 1).spare == 0 {
-    stage_of(trail, place + 1)
     if place < head_size { nothing_to_spare(trail, place + 1, head_end(trail)) }
   }
 }
@@ -215,10 +192,5 @@ proof fn hopes_go_on(guide: Guide, trail: Trail, hopes: u32, left: u32, place: I
   claim guide.keeps_stage(trail, left, place + 1)
     and is_hoped(trail, left | guide.let_off, place + 1)
 
-  unfold guide.suits(trail, place)
-  unfold is_hoped(trail, hopes, place)
-  unfold is_hoped(trail, left, place)
-  unfold is_hoped(trail, left | guide.let_off, place + 1)
-  counts_combine(left, guide.let_off)
   next_stage_is_kept(guide, trail, left, place)
 }

@@ -16,9 +16,6 @@ proof fn room_for_one_more(count: u32) {
     room_for(count) == count and room_for(u32(count + 1)) == 1 << count.bit_width()
   } else {
     room_for(u32(count + 1)) == room_for(count)
-  } by {
-    unfold room_for(count)
-    unfold room_for(u32(count + 1))
   }
 
   claim if count.is_power_of_two() {
@@ -171,36 +168,6 @@ spec fn is_labeled(all: [Node], ids: [Int], shape: Shape) -> Bool {
     }
 }
 
-proof fn new_load_keeps_layout(nodes: Nodes, earlier: Nodes, id: NodeId) {
-  require earlier.has(id), nodes.all.size == earlier.all.size
-
-  node = nodes.all[id]
-
-  require identical(nodes.all, earlier.all.with_item_at(id, Node {
-    ..earlier.all[id],
-    best: node.best,
-    bucket: node.bucket,
-    bucket_letters: node.bucket_letters,
-  }))
-
-  require identical(nodes, Nodes { ..earlier, all: nodes.all })
-
-  claim nodes.has_new_load(earlier, earlier.name_of(id), node.load())
-
-  unfold earlier.is_valid()
-  prove is_linked(nodes.all, nodes.ids, nodes.shape.parents, nodes.blocks) by {
-    unfold is_linked(nodes.all, nodes.ids, nodes.shape.parents, nodes.blocks)
-    unfold is_linked(earlier.all, earlier.ids, earlier.shape.parents, earlier.blocks)
-  }
-
-  prove is_labeled(nodes.all, nodes.ids, nodes.shape) by {
-    unfold is_labeled(nodes.all, nodes.ids, nodes.shape)
-    unfold is_labeled(earlier.all, earlier.ids, earlier.shape)
-  }
-
-  unfold nodes.is_valid()
-}
-
 // Whether the block `got` was taken, and no other has become free but `given`.
 spec fn is_traded(
   was_free: [List<NodeId>],
@@ -217,53 +184,12 @@ spec fn is_traded(
   }
 }
 
-proof fn taking_is_a_trade(
-  was_free: [List<NodeId>],
-  old_size: Int,
-  free: [List<NodeId>],
-  size: Int,
-  start: Int,
-  class: Int,
-) {
-  require is_tidy(was_free, old_size), 0 <= class < free.size, old_size <= size
-  require every other in 0..free.size {
-    every at in 0..free[other].size {
-      other < was_free.size and at < was_free[other].size and free[other][at] == was_free[other][at]
-    }
-  }
-
-  require (start == old_size and size == start + class_size(class))
-    or (class < was_free.size
-      and free[class].size < was_free[class].size
-      and start == was_free[class][free[class].size])
-  claim is_traded(was_free, old_size, free, size, Block { start: 0, size: 0 }, spare(start, class))
-
-  unfold is_tidy(was_free, old_size)
-  prove is_tidy(free, size) by { unfold is_tidy(free, size) }
-  prove is_taken(free, size, spare(start, class)) by {
-    unfold is_taken(free, size, spare(start, class))
-  }
-
-  prove every block: Block {
-    if is_taken(was_free, old_size, block) {
-      block.is_apart_from(spare(start, class)) and is_taken(free, size, block)
-    }
-  } by {
-    unfold is_taken(was_free, old_size, block)
-    unfold is_taken(free, size, block)
-  }
-}
-
 proof fn block_of(nodes: Nodes, id: NodeId) {
   require nodes.has(id)
   claim are_apart(nodes.blocks, nodes.free, nodes.all.size) and is_tidy(nodes.free, nodes.all.size)
   claim nodes.blocks.size == nodes.ids.size
     and nodes.blocks[nodes.name_of(id)] == nodes.all[id].block()
   claim is_taken(nodes.free, nodes.all.size, nodes.all[id].block())
-
-  unfold nodes.is_valid()
-  unfold are_apart(nodes.blocks, nodes.free, nodes.all.size)
-  unfold is_linked(nodes.all, nodes.ids, nodes.shape.parents, nodes.blocks)
 }
 
 proof fn moved_block_is_apart(
@@ -282,27 +208,6 @@ proof fn moved_block_is_apart(
     is_traded(was_free, old_size, free, size, blocks[name], got)
   claim are_apart(blocks.with_item_at(name, got), free, size)
   claim got.is_apart_from(blocks[name])
-
-  unfold are_apart(blocks, was_free, old_size)
-  unfold are_apart(blocks.with_item_at(name, got), free, size)
-}
-
-proof fn new_block_is_apart(
-  blocks: [Block],
-  was_free: [List<NodeId>],
-  old_size: Int,
-  free: [List<NodeId>],
-  size: Int,
-  got: Block,
-) {
-  require are_apart(blocks, was_free, old_size),
-    got.start >= 0,
-    got.size > 0,
-    is_traded(was_free, old_size, free, size, Block { start: 0, size: 0 }, got)
-  claim are_apart(blocks + [got], free, size)
-
-  unfold are_apart(blocks, was_free, old_size)
-  unfold are_apart(blocks + [got], free, size)
 }
 
 spec fn is_copied(all: [Node], was: [Node], start: Int, to: Int, size: Int) -> Bool {
@@ -419,10 +324,6 @@ proof fn in_parents_block(nodes: Nodes) {
       and parent != name
       and 0 <= nodes.ids[name] - nodes.blocks[parent].start < nodes.blocks[parent].size
   }
-
-  unfold nodes.is_valid()
-  unfold nodes.shape.is_valid()
-  unfold is_linked(nodes.all, nodes.ids, nodes.shape.parents, nodes.blocks)
 }
 
 proof fn inserting_moves(
@@ -441,7 +342,6 @@ proof fn inserting_moves(
   claim is_moved(nodes, earlier, parent, start, before, child)
 
   room_is_empty(roomy, nodes.blocks, nodes.free, earlier, parent, start)
-  prove identical(roomy[parent], earlier.all[parent])
 }
 
 proof fn room_is_empty(
@@ -463,14 +363,6 @@ proof fn room_is_empty(
   }
 
   in_parents_block(earlier)
-  same_children(earlier, parent)
-  prove earlier.name_of(root) == 0
-  prove dont_overlap(blocks, roomy.size) by { unfold are_apart(blocks, free, roomy.size) }
-  prove blocks[earlier.name_of(parent)].start == start
-    and blocks[earlier.name_of(parent)].size > node.child_count
-  prove every name in 0..blocks.size {
-    name == earlier.name_of(parent) or blocks[name] == earlier.blocks[name]
-  }
 }
 
 proof fn moving_keeps_links(
@@ -610,14 +502,6 @@ proof fn new_child_is_indexed(
   stays_indexed(node.child_letters, node.firsts, letter, before)
 }
 
-proof fn no_block_is_apart(blocks: [Block], free: [List<NodeId>], size: Int) {
-  require are_apart(blocks, free, size)
-  claim are_apart(blocks + [Block { start: 0, size: 0 }], free, size)
-
-  unfold are_apart(blocks, free, size)
-  unfold are_apart(blocks + [Block { start: 0, size: 0 }], free, size)
-}
-
 // Whether a node has become two, and the others are as they were.
 spec fn is_split(nodes: Nodes, earlier: Nodes, id: NodeId, kept: Int, below: NodeId) -> Bool {
   name = earlier.name_of(id)
@@ -652,7 +536,6 @@ proof fn split_keeps_links(nodes: Nodes, earlier: Nodes, id: NodeId, kept: Int, 
 
   prove room_for(1) == 1
   unfold earlier.is_valid()
-  unfold is_linked(earlier.all, earlier.ids, earlier.shape.parents, earlier.blocks)
   prove every name in 0..ids.size {
     0 <= ids[name] < all.size and 0 <= parents[name] < ids.size and all[ids[name]].name == name
   }
@@ -669,8 +552,6 @@ proof fn split_keeps_links(nodes: Nodes, earlier: Nodes, id: NodeId, kept: Int, 
     above = all[ids[parents[name]]]
     0 <= ids[name] - above.first_child < above.firsts.size
       and above.firsts[ids[name] - above.first_child] == all[ids[name]].letter
-  } by {
-    cases name == earlier.ids.size, name == earlier.name_of(id)
   }
 
   prove every name in 0..earlier.ids.size {
@@ -684,8 +565,6 @@ proof fn split_keeps_links(nodes: Nodes, earlier: Nodes, id: NodeId, kept: Int, 
       }
     }
   }
-
-  unfold is_linked(nodes.all, nodes.ids, nodes.shape.parents, nodes.blocks)
 }
 
 proof fn label_splits(node: Node, kept: Int, path: [Letter], start: Int) {
@@ -696,23 +575,6 @@ proof fn label_splits(node: Node, kept: Int, path: [Letter], start: Int) {
   claim is_label(node.label, node.letter, kept, path[..start + kept], start)
   claim is_label(lower.label, lower.letter, lower.label_size, path, start + kept)
   claim lower.load() == node.load()
-
-  unfold is_label(node.label, node.letter, node.label_size, path, start)
-  prove every at in 0..8 {
-    at + kept >= 8 or byte_of(lower.label, at) == byte_of(node.label, at + kept)
-  } by {
-    shifted_bytes(node.label, kept)
-  }
-
-  unfold is_label(lower.label, lower.letter, lower.label_size, path, start + kept)
-  unfold is_label(node.label, node.letter, kept, path[..start + kept], start)
-}
-
-proof fn shifted_bytes(word: u64, count: Int) {
-  require 0 <= count < 8
-  claim every at in 0..8 {
-    at + count >= 8 or byte_of(word >> (8 * count), at) == byte_of(word, at + count)
-  }
 }
 
 proof fn split_is_valid(nodes: Nodes, earlier: Nodes, id: NodeId, kept: Int, below: NodeId) {
@@ -735,15 +597,7 @@ proof fn split_is_valid(nodes: Nodes, earlier: Nodes, id: NodeId, kept: Int, bel
   label_splits(earlier.node(name), kept, earlier.shape.path(name), start)
   fork_is_valid(earlier.shape, name, start + kept)
   in_parents_block(earlier)
-  prove every other in 1..earlier.ids.size {
-    other == name
-      or (identical(nodes.node(other), earlier.node(other))
-        and nodes.shape.depth(nodes.shape.parent(other))
-          == earlier.shape.depth(earlier.shape.parent(other)))
-  }
 
-  prove nodes.shape.depth(nodes.shape.parent(name)) == start + kept
-    and nodes.shape.depth(nodes.shape.parent(earlier.ids.size)) == start
   prove is_labeled(nodes.all, nodes.ids, nodes.shape) by {
     unfold is_labeled(nodes.all, nodes.ids, nodes.shape)
   }
@@ -757,11 +611,6 @@ proof fn new_block_is_empty(nodes: Nodes, free: [List<NodeId>], size: Int, start
   require nodes.is_valid(), are_apart(blocks, free, size)
 
   claim every name in 0..nodes.ids.size { nodes.ids[name] != start }
-
-  in_parents_block(nodes)
-  unfold are_apart(blocks, free, size)
-  prove blocks[nodes.ids.size].start == start
-  prove every name in 0..nodes.ids.size { blocks[name] == nodes.blocks[name] }
 }
 
 spec fn Nodes.next_name(self) -> Int { min(@ids.size, Int.max_value()) }

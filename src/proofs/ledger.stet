@@ -129,10 +129,6 @@ pub spec fn Buckets.has_basics(self) -> Bool {
 pub proof fn contents<V: Owned>(buckets: Buckets<V>, id: Int) {
   require buckets.is_valid(), Int.min_value() <= id <= Int.max_value()
   claim buckets.is_in_order(id)
-
-  unfold buckets.is_valid()
-  prove buckets.is_right(id)
-  unfold buckets.is_right(id)
 }
 
 pub proof fn spots_are_open<V: Owned>(buckets: Buckets<V>) {
@@ -203,24 +199,6 @@ pub spec fn Buckets.has_new_weight(self, earlier: Buckets<V>, serial: Int, weigh
     }
 }
 
-proof fn stays_right<V: Owned>(buckets: Buckets<V>, earlier: Buckets<V>, id: Int) {
-  require earlier.is_right(id), identical(buckets.entries(id), earlier.entries(id))
-  require buckets.count(id) == 0
-    or (identical(buckets.all.get(id), earlier.all.get(id))
-      and identical(buckets.marks.get(id), earlier.marks.get(id))
-      and buckets.owners.get(id) == earlier.owners.get(id))
-  require id != waiting or buckets.is_settling == earlier.is_settling
-  require every serial: Int {
-    identical(buckets.spots.get(serial), earlier.spots.get(serial))
-      or not (buckets.is_in(serial, id) or earlier.is_in(serial, id))
-  }
-
-  claim buckets.is_right(id)
-
-  unfold earlier.is_right(id)
-  unfold buckets.is_right(id)
-}
-
 pub spec fn Buckets.is_in(self, serial: Int, id: Int) -> Bool {
   @spots.get(serial) is some(spot) and spot.bucket == id
 }
@@ -250,14 +228,6 @@ proof fn one_changed<V: Owned>(buckets: Buckets<V>, earlier: Buckets<V>, id: Buc
   claim buckets.is_valid()
 
   unfold earlier.is_valid()
-  prove buckets.is_right(id) by { unfold buckets.is_right(id) }
-  prove every other: Int {
-    if other != id { buckets.is_right(other) }
-  } by {
-    stays_right(buckets, earlier, other)
-  }
-
-  unfold buckets.is_valid()
 }
 
 proof fn pushed_is_accounted<V: Owned>(
@@ -267,66 +237,6 @@ proof fn pushed_is_accounted<V: Owned>(
 ) {
   require is_accounted(was, spots, spot.bucket), not spots.has(spot.serial())
   claim is_accounted(was + [spot.entry], spots.with_entry(spot.serial(), spot), spot.bucket)
-
-  inserted_is_accounted(was + [spot.entry], was, spots, spot, was.size)
-}
-
-spec fn is_inserted<V: Owned>(
-  entries: [Entry<V>],
-  was: [Entry<V>],
-  entry: Entry<V>,
-  at: Int,
-) -> Bool {
-  0 <= at <= was.size
-    and entries.size == was.size + 1
-    and identical(entries[at], entry)
-    and (every other in 0..entries.size {
-      other == at or identical(entries[other], was[if other < at { other } else { other - 1 }])
-    })
-}
-
-proof fn inserted_is_accounted<V: Owned>(
-  entries: [Entry<V>],
-  was: [Entry<V>],
-  spots: SpecMap<Int, Spot<V>>,
-  spot: Spot<V>,
-  at: Int,
-) {
-  require is_accounted(was, spots, spot.bucket),
-    not spots.has(spot.serial()),
-    is_inserted(entries, was, spot.entry, at)
-  claim is_accounted(entries, spots.with_entry(spot.serial(), spot), spot.bucket)
-
-  prove every other in 0..was.size {
-    identical(was[other], entries[if other < at { other } else { other + 1 }])
-  }
-}
-
-proof fn inserted_is_in_order<V: Owned>(
-  entries: [Entry<V>],
-  was: [Entry<V>],
-  entry: Entry<V>,
-  at: Int,
-) {
-  require is_best_first(was), is_inserted(entries, was, entry, at)
-  require at == 0 or was[at - 1].standing.beats(entry.standing),
-    at == was.size or not was[at].standing.beats(entry.standing)
-  claim is_best_first(entries)
-}
-
-proof fn others_are_accounted<V: Owned>(
-  entries: [Entry<V>],
-  was: [Entry<V>],
-  spots: SpecMap<Int, Spot<V>>,
-  id: BucketId,
-  at: Int,
-) {
-  require is_accounted(was, spots, id), 0 <= at < was.size, is_inserted(was, entries, was[at], at)
-  claim is_accounted(entries, spots.without(was[at].standing.serial), id)
-
-  prove every other in 0..entries.size {
-    identical(entries[other], was[if other < at { other } else { other + 1 }])
-  }
 }
 
 proof fn rest_is_accounted<V: Owned>(
@@ -342,10 +252,6 @@ proof fn rest_is_accounted<V: Owned>(
   }
 
   claim is_accounted(entries, spots.without(was[lane].standing.serial), id)
-
-  prove every at in 0..was.size {
-    at == lane or identical(was[at], entries[if at == entries.size { lane } else { at }])
-  }
 }
 
 // Whether these are the entries of the buckets before `end`, each of them once.
@@ -361,11 +267,4 @@ pub spec fn Buckets.is_listed(self, entries: [Entry<V>], end: Int) -> Bool {
         any entry in entries { entry.standing.serial == serial }
       }
     }
-}
-
-proof fn one_more_is_listed<V: Owned>(buckets: Buckets<V>, entries: [Entry<V>], id: Size) {
-  require buckets.is_valid(), buckets.is_listed(entries, id)
-  claim buckets.is_listed(entries + buckets.entries(id), id + 1)
-
-  contents(buckets, id)
 }

@@ -69,42 +69,7 @@ proof fn still_covered<V: Owned + Equal>(list: Shortlist<V>, earlier: Shortlist<
   require list.improves_on(earlier)
   claim every serial: Int, typos: Size {
     if is_covered(earlier, tree, serial, typos) { is_covered(list, tree, serial, typos) }
-  } by {
-    unfold is_covered(earlier, tree, serial, typos)
-    unfold is_covered(list, tree, serial, typos)
   }
-}
-
-proof fn full_list_covers<V: Owned + Equal>(
-  list: Shortlist<V>,
-  tree: Tree<V>,
-  typed: [Char],
-  done: Int,
-  most: Int,
-) {
-  require list.is_full(),
-    has_stored_picks(list, tree, done),
-    covers_matches(list, tree, typed, done)
-  claim covers_matches(list, tree, typed, most)
-
-  prove every serial: Int, typos: Size {
-    if typos > done { is_covered(list, tree, serial, typos) }
-  } by {
-    unfold is_covered(list, tree, serial, typos)
-  }
-}
-
-proof fn one_more_pass<V: Owned + Equal>(search: Search<V>, earlier: Search<V>, typed: [Char]) {
-  require search.follows(earlier),
-    covers_matches(earlier.shortlist, search.tree, typed, search.typos - 1)
-  require every serial: Int {
-    if is_match(search.tree, serial, typed, search.typos) { search.covers(serial) }
-  }
-
-  claim covers_matches(search.shortlist, search.tree, typed, search.typos)
-  claim has_stored_picks(search.shortlist, search.tree, search.typos)
-
-  unfold search.is_valid()
 }
 
 spec fn standing_of<V: Owned + Equal>(tree: Tree<V>, serial: Int) -> Standing {
@@ -115,8 +80,6 @@ pub proof fn in_catalog<V: Owned + Equal>(tree: Tree<V>, entry: Entry<V>) {
   require tree.is_valid(), is_stored(tree.buckets, entry)
   claim identical(tree.catalog.entries.get(entry.standing.serial), some(entry))
     and tree.phrases.has(entry.standing.serial)
-
-  is_somewhere(tree.filing(), entry.standing.serial)
 }
 
 // Even an entry with the least weight beats `no_standing`, so only a full list turns one away.
@@ -126,9 +89,6 @@ proof fn bar_is_fair<V: Owned + Equal>(search: Search<V>, serial: Int) {
   standing = standing_of(search.tree, serial)
   claim search.covers(serial) or (standing.beats(search.bar) and standing.beats(no_standing))
 
-  unfold search.is_valid()
-  unfold is_covered(search.shortlist, search.tree, serial, search.typos)
-  is_somewhere(search.tree.filing(), serial)
   spots_are_open(search.tree.buckets)
 }
 
@@ -139,9 +99,6 @@ proof fn below_the_bar<V: Owned + Equal>(search: Search<V>, entry: Entry<V>) {
   claim identical(search.tree.catalog.entries.get(serial), some(entry))
     and search.tree.phrases.has(serial)
   claim search.covers(serial) or entry.standing.beats(search.bar)
-
-  in_catalog(search.tree, entry)
-  bar_is_fair(search, serial)
 }
 
 proof fn best_rises(nodes: Nodes, upper: Int, lower: Int, key: PackedKey) {
@@ -154,11 +111,7 @@ proof fn best_rises(nodes: Nodes, upper: Int, lower: Int, key: PackedKey) {
   claim not nodes.load(lower).best.beats(nodes.load(upper).best)
 
   one_way(nodes.shape, upper, lower, key)
-  if upper != lower {
-    parent_leads(nodes.shape, lower, key)
-    best_rises(nodes, upper, nodes.shape.parent(lower), key)
-    unfold nodes.is_heap()
-  }
+  if upper != lower { best_rises(nodes, upper, nodes.shape.parent(lower), key) }
 }
 
 // No entry beats the best of a node above it. This is why a branch can be skipped for its weight.
@@ -168,7 +121,6 @@ proof fn best_is_a_bound<V: Owned + Equal>(tree: Tree<V>, id: NodeId) {
     if is_under(tree, serial, id) { not standing_of(tree, serial).beats(tree.nodes.all[id].best) }
   } by {
     (home, key) = (tree.filing().holder(serial), tree.phrases.key_at(serial))
-    is_somewhere(tree.filing(), serial)
     home_is_deepest(tree.nodes.shape, home, tree.nodes.name_of(id), key)
     best_rises(tree.nodes, tree.nodes.name_of(id), home, key)
   }
@@ -195,7 +147,6 @@ proof fn held_or_deeper<V: Owned + Equal>(tree: Tree<V>, id: NodeId) {
     if name != home {
       child = tree.nodes.ids[tree.nodes.shape.toward(name, home, key)]
       child_has_place(tree.nodes, id, child)
-      prove is_under(tree, serial, child)
     }
   }
 }
@@ -238,8 +189,6 @@ proof fn in_bucket<V: Owned + Equal>(tree: Tree<V>, id: BucketId) {
         and (not tree.buckets.is_pile(id)
           or every at in 0..lane { not standing.beats(entries[at].standing) })
     }
-  } by {
-    in_lane(tree.filing(), id, lane_of(tree.buckets, serial))
   }
 
   contents(tree.buckets, id)
@@ -285,9 +234,6 @@ proof fn live_column(matcher: Matcher, trail: Trail) {
     and (not stage.is_swapping or matcher.spares(stage.count - 1, stage.spare))
 
   stage_of(trail, depth)
-  unfold are_alike(matcher.path, trail.word, depth)
-  unfold cell(trail.typed, trail.word, stage.count, depth)
-  unfold cell(trail.typed, trail.word, stage.count - 1, depth)
 }
 
 // Whether a trail can't leave a span, once that has moved on by `row` letters.
@@ -313,9 +259,6 @@ proof fn a_stray_is_a_typo(span: Span, trail: Trail, depth: Int, row: Int) {
   claim span.holds(trail, depth, row + 1)
   claim trail.at(depth + row + 1).spare + Int(not span.is_near(trail, depth, row))
     <= trail.at(depth + row).spare
-
-  stage_of(trail, depth + row)
-  stage_of(trail, depth + row + 1)
 }
 
 // Whether a stop is the next on the way to a match, and the matcher can go back to it.
@@ -353,11 +296,7 @@ proof fn at_stop(stop: Stop, quest: Quest) {
       }
   }
 
-  unfold stop.is_next(quest)
-  root_is_on_way(quest.nodes, quest.trail.key)
-  root_has_no_label(quest.nodes)
   if quest.enters(stop.id, stop.depth) { next_label(quest, stop.id, stop.depth) }
-  stage_of(quest.trail, stop.depth)
 }
 
 spec fn has_more_stops(stops: [Stop], earlier: [Stop], depth: Int) -> Bool {
@@ -370,18 +309,6 @@ spec fn keeps_path(matcher: Matcher, earlier: Matcher) -> Bool {
   keeps_start(matcher, earlier, earlier.path.size)
 }
 
-proof fn same_start(matcher: Matcher, earlier: Matcher, depth: Int) {
-  require 0 <= depth <= min(matcher.path.size, earlier.path.size),
-    matcher.path[..depth] == earlier.path[..depth]
-  require matcher.typed == earlier.typed, matcher.allowed == earlier.allowed
-  claim every trail: Trail, size: Int {
-    if size <= depth and has_start(earlier, trail, size) { has_start(matcher, trail, size) }
-  } by {
-    unfold are_alike(earlier.path, trail.word, size)
-    unfold are_alike(matcher.path, trail.word, size)
-  }
-}
-
 proof fn goes_on(matcher: Matcher, trail: Trail) {
   depth = matcher.path.size
 
@@ -392,7 +319,6 @@ proof fn goes_on(matcher: Matcher, trail: Trail) {
   claim are_alike(matcher.path + [trail.word[depth]], trail.word, depth + 1)
 
   stage_of(trail, depth)
-  unfold are_alike(matcher.path, trail.word, depth)
   if is_dead_end(trail.typed, trail.word[..depth], trail.word[depth], trail.typos) {
     dead_end_is_final(trail.typed, trail.word, depth, trail.typos)
   }

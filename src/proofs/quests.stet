@@ -125,20 +125,11 @@ pub proof fn next_label(quest: Quest, id: Int, depth: Int) {
   }
 
   label_of(quest.nodes, quest.nodes.name_of(id))
-  unfold starts(quest.nodes.shape.path(quest.nodes.name_of(id)), quest.trail.key)
 }
 
 pub proof fn pile_is_past_the_end(nodes: Nodes, name: Int, key: PackedKey) {
   require nodes.is_valid(), key.is_valid(), nodes.shape.leads_to(name, key)
   claim if nodes.load(name).is_pile { nodes.shape.depth(name) > key.size() }
-
-  unfold nodes.load(name)
-  root_has_no_label(nodes)
-  if name > 0 {
-    label_of(nodes, name)
-    parent_leads(nodes.shape, name, key)
-    ends_once(key, nodes.shape.depth(nodes.shape.parent(name)))
-  }
 }
 
 // Whether a stored entry is within so many typos of what was typed.

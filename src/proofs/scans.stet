@@ -22,7 +22,6 @@ proof fn sets_have_letters(window: Window, counts: u32) {
       has_letter(window.low_sets[counts & 7] | window.high_sets[(counts >> 3) & 3], letters[j])
     }
   } by {
-    unfold are_sets(letters, window.low_sets, window.high_sets)
     set_of_letter(letters[j])
     picked_sets(
       window.low_sets[1],
@@ -53,7 +52,6 @@ proof fn bytes_follow_band(band: Band, same: Counts, spare: BandTypos) {
   claim BandBytes.new(band).after(same, spare) == BandBytes.new(band.after(same))
   claim spares_at_most(band.after(same), spare) by bits
 
-  unfold band.is_narrow()
   (bytes, next) = (BandBytes.new(band).after(same, spare), band.after(same))
   prove bytes.two == next.counts(2) by bits
   prove bytes.one == next.counts(1) by bits
@@ -118,11 +116,6 @@ pub spec fn Pattern.lives(
   @band_in(rows, start, depth, lane, count).counts(0) != 0
 }
 
-proof fn stays_in_view(band: Band, same: Counts) {
-  require band.is_narrow(), band.after(same).is_alive()
-  claim band.after(same).counts(0) != 0 by bits
-}
-
 // Past its end, a trail stays at its last stage.
 proof fn one_row(pattern: Pattern, trail: Trail, band: Band, depth: Int) {
   require pattern.is_for(trail),
@@ -133,15 +126,12 @@ proof fn one_row(pattern: Pattern, trail: Trail, band: Band, depth: Int) {
   claim trail.is_in(next_band(band, same), min(depth + 1, trail.size()))
     and next_band(band, same).counts(0) != 0
 
-  prove pattern.windows[depth].has_marks(pattern.typed, depth, 5) by { unfold pattern.is_valid() }
-  unfold next_band(band, same)
+  prove pattern.windows[depth].has_marks(pattern.typed, depth, 5)
   if depth < trail.size() {
     in_next_band(trail, band, depth, same)
   } else {
     with_extras(band, same, trail.at(trail.size()).spare, trail.j(trail.size()))
   }
-
-  stays_in_view(band, same)
 }
 
 pub proof fn lane_lives(
@@ -165,7 +155,6 @@ pub proof fn lane_lives(
   )
   claim count == 0 or pattern.lives(rows, band, depth, lane, count)
 
-  unfold pattern.band_in(rows, band, depth, lane, count)
   if count > 0 {
     lane_lives(pattern, trail, rows, band, depth, lane, count - 1)
     one_row(pattern, trail, pattern.band_in(rows, band, depth, lane, count - 1), depth + count - 1)

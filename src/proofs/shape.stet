@@ -110,16 +110,6 @@ pub proof fn leaf_is_valid(shape: Shape, parent: Int, path: [Letter]) {
 
   claim shape.with_leaf(parent, path).is_valid()
   claim shape.with_leaf(parent, path).grew_from(shape, parent)
-
-  grown = shape.with_leaf(parent, path)
-  unfold shape.is_valid()
-  prove every name in 0..shape.size() {
-    grown.path(name) == shape.path(name) and grown.parent(name) == shape.parent(name)
-  }
-
-  prove every name in 1..shape.size() { grown.first_letter(name) == shape.first_letter(name) }
-  prove grown.first_letter(shape.size()) == path[shape.depth(parent)]
-  unfold grown.is_valid()
 }
 
 pub proof fn fork_is_valid(shape: Shape, name: Int, depth: Int) {
@@ -128,26 +118,6 @@ pub proof fn fork_is_valid(shape: Shape, name: Int, depth: Int) {
     shape.depth(shape.parent(name)) < depth < shape.depth(name)
   claim shape.with_fork(name, depth).is_valid()
   claim shape.with_fork(name, depth).grew_from(shape, shape.parent(name))
-
-  grown = shape.with_fork(name, depth)
-  unfold shape.is_valid()
-  prove every other in 0..shape.size() {
-    grown.path(other) == shape.path(other)
-      and (other == name or grown.parent(other) == shape.parent(other))
-  }
-
-  prove grown.parent(name) == shape.size() and grown.parent(shape.size()) == shape.parent(name)
-  prove every other in 1..shape.size() {
-    other == name or grown.first_letter(other) == shape.first_letter(other)
-  }
-
-  prove grown.first_letter(shape.size()) == shape.first_letter(name)
-  prove extends(shape.path(name), grown.path(shape.size()))
-  prove extends(grown.path(shape.size()), shape.path(shape.parent(name))) by {
-    unfold extends(shape.path(name), shape.path(shape.parent(name)))
-  }
-
-  unfold grown.is_valid()
 }
 
 pub proof fn parent_leads(shape: Shape, name: Int, key: PackedKey) {
@@ -155,10 +125,6 @@ pub proof fn parent_leads(shape: Shape, name: Int, key: PackedKey) {
   claim shape.leads_to(shape.parent(name), key)
     and shape.depth(shape.parent(name)) < shape.depth(name)
   claim shape.first_letter(name) == key.letter(shape.depth(shape.parent(name)))
-
-  unfold shape.is_valid()
-  unfold extends(shape.path(name), shape.path(shape.parent(name)))
-  unfold starts(shape.path(name), key)
 }
 
 // No node on the way to a key is deeper than another one's parent, without being as deep as that
@@ -172,13 +138,10 @@ pub proof fn one_way(shape: Shape, a: Int, b: Int, key: PackedKey) {
 
   claim if shape.depth(a) == shape.depth(b) { a == b }
 
-  if a != 0 { parent_leads(shape, a, key) }
-  if b != 0 { parent_leads(shape, b, key) }
   if a != 0 and b != 0 {
     one_way(shape, shape.parent(a), b, key)
     one_way(shape, shape.parent(b), a, key)
     one_way(shape, shape.parent(a), shape.parent(b), key)
-    prove if shape.parent(a) == shape.parent(b) { a == b } by { unfold shape.is_valid() }
   }
 }
 
@@ -205,7 +168,6 @@ pub proof fn home_is_deepest(shape: Shape, home: Int, name: Int, key: PackedKey)
 
   if shape.is_home(home, key) and shape.leads_to(name, key) {
     one_way(shape, home, name, key)
-    unfold shape.is_home(home, key)
     if shape.depth(home) < shape.depth(name) {
       prove shape.is_child(shape.toward(home, name, key), home)
     }
@@ -235,11 +197,6 @@ pub proof fn home_after_growth(
   } else {
     shape.is_home(home, key)
   }
-
-  unfold earlier.is_valid()
-  unfold earlier.is_home(home, key)
-  unfold shape.is_home(home, key)
-  unfold shape.is_home(earlier.size(), key)
 }
 
 // Says where each other node on the way to a key is, compared with this one.
@@ -256,7 +213,6 @@ pub proof fn whole_way(shape: Shape, name: Int, key: PackedKey) {
   } by {
     one_way(shape, other, name, key)
     home_is_deepest(shape, name, other, key)
-    if name != 0 { parent_leads(shape, name, key) }
   }
 }
 
@@ -265,8 +221,6 @@ pub proof fn parents_exist(shape: Shape) {
   claim every name in 1..shape.size() {
     0 <= shape.parent(name) < shape.size() and shape.parent(name) != name
   }
-
-  unfold shape.is_valid()
 }
 
 pub proof fn deeper_home(shape: Shape, earlier: Shape, home: Int, next: Int, key: PackedKey) {

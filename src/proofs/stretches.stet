@@ -66,8 +66,6 @@ proof fn noted_once(slots: [Hint], key: PackedKey, stretch: u64, size: StretchSi
   } by {
     same_first_marks(marks, stretch, size)
   }
-
-  unfold is_noted(slots, key, size)
 }
 
 proof fn combining_marks(a: Hint, b: Hint, place: Int, mark: u8) {

@@ -33,8 +33,6 @@ pub proof fn next_cell(typed: [Char], word: [Char], count: Int, depth: Int) {
         fewest
       }
     }
-
-  unfold distance(typed[..count], word[..depth])
 }
 
 pub spec fn ends_in_swap(typed: [Char], word: [Char], count: Int, depth: Int) -> Bool {
@@ -116,27 +114,16 @@ proof fn in_row(
   require is_row(band, typed, word, typos, depth)
   claim is_right_reach(band, typed, word, typos, depth, spare, j)
     and is_right_swap(band, typed, word, typos, depth, spare, j)
-
-  unfold is_row(band, typed, word, typos, depth)
 }
 
 pub proof fn end_of_row(band: Band, typed: [Char], word: [Char], typos: Int, depth: Int) {
   require is_row(band, typed, word, typos, depth), 0 <= depth <= word.size
   claim band.reaches(0, typed.size + 2 - depth) == (distance(typed, word[..depth]) <= typos)
-
-  in_row(band, typed, word, typos, depth, 0, typed.size + 2 - depth)
-  unfold cell(typed, word, typed.size, depth)
 }
 
 pub proof fn first_row(typed: [Char], word: [Char], typos: Int) {
   require 0 <= typos <= 2
   claim is_row(Band.start(typos), typed, word, typos, 0)
-
-  prove every count in 0..=typed.size { cell(typed, word, count, 0) == count } by {
-    next_cell(typed, word, count, 0)
-  }
-
-  unfold is_row(Band.start(typos), typed, word, typos, 0)
 }
 
 proof fn next_in_row(
@@ -162,9 +149,6 @@ proof fn next_in_row(
   if j >= 0 {
     next_in_row(band, same, typed, word, typos, depth, spare + 1, j - 1)
   }
-
-  next_cell(typed, word, 0, depth)
-  if 0 <= depth + j - 1 <= typed.size { next_cell(typed, word, depth + j - 1, depth + 1) }
 }
 
 pub proof fn next_row(band: Band, same: u32, typed: [Char], word: [Char], typos: Int, depth: Int) {
@@ -179,8 +163,6 @@ pub proof fn next_row(band: Band, same: u32, typed: [Char], word: [Char], typos:
   } by {
     next_in_row(band, same, typed, word, typos, depth, spare, j)
   }
-
-  unfold is_row(band.after(same), typed, word, typos, depth + 1)
 }
 
 proof fn shared_cell(typed: [Char], word: [Char], count: Int, depth: Int) {
@@ -188,7 +170,6 @@ proof fn shared_cell(typed: [Char], word: [Char], count: Int, depth: Int) {
   decreases count + depth
   claim cell(typed, word, count, depth) == max(count - depth, depth - count)
 
-  next_cell(typed, word, count, depth)
   if count > 0 { shared_cell(typed, word, count - 1, depth) }
   if depth > 0 { shared_cell(typed, word, count, depth - 1) }
   if count > 0 and depth > 0 { shared_cell(typed, word, count - 1, depth - 1) }
@@ -201,9 +182,6 @@ pub spec fn start_alike(typed: [Char], word: [Char], size: Int) -> Bool {
 pub proof fn no_typos(typed: [Char], word: [Char]) {
   require start_alike(typed, word, typed.size)
   claim distance(typed, word[..typed.size]) == 0
-
-  shared_cell(typed, word, typed.size, typed.size)
-  unfold cell(typed, word, typed.size, typed.size)
 }
 
 // The letters that were typed correctly can be skipped, apart from the last.
@@ -222,14 +200,7 @@ pub proof fn row_midway(same: u32, typed: [Char], word: [Char], typos: Int, dept
     shared_cell(typed, word, count, depth)
   }
 
-  prove every count in 0..=typed.size {
-    cell(typed, word, count, depth + 1) == max(count - depth - 1, depth + 1 - count)
-  } by {
-    shared_cell(typed, word, count, depth + 1)
-  }
-
   stays_midway(same, typos)
-  unfold is_row(band, typed, word, typos, depth + 1)
 }
 
 proof fn stays_midway(same: u32, typos: Int) {

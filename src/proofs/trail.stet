@@ -129,9 +129,6 @@ proof fn one_more_stage(
   require settled(typed, word, typos, count, depth).leads_to(last, typed, Int(word[depth]))
 
   claim are_stages(stages + [last], typed, word, typos, next, depth + 1)
-
-  unfold are_stages(stages, typed, word, typos, count, depth)
-  unfold are_stages(stages + [last], typed, word, typos, next, depth + 1)
 }
 
 proof fn one_extra_letter(
@@ -152,10 +149,6 @@ proof fn one_extra_letter(
 
   claim depth < stages.size
     and are_stages(stages.with_item_at(depth, last), typed, word, typos, count, depth)
-
-  unfold are_stages(stages, typed, word, typos, count - 1, depth)
-  prove stages[depth - 1].leads_to(last, typed, Int(word[depth - 1]))
-  unfold are_stages(stages.with_item_at(depth, last), typed, word, typos, count, depth)
 }
 
 proof fn one_swap(
@@ -175,15 +168,6 @@ proof fn one_swap(
   require cell(typed, word, count, depth) == cell(typed, word, count - 2, depth - 2) + 1
 
   claim are_stages(stages + [half] + [last], typed, word, typos, count, depth)
-
-  prove half.is_affordable(typed, word, typos, depth - 1) by {
-    next_cell(typed, word, count - 1, depth - 1)
-    next_cell(typed, word, count - 2, depth - 1)
-    next_cell(typed, word, 0, depth - 2)
-  }
-
-  unfold are_stages(stages, typed, word, typos, count - 2, depth - 2)
-  unfold are_stages(stages + [half] + [last], typed, word, typos, count, depth)
 }
 
 pub spec fn Trail.size(self) -> Int { @word.size }
@@ -266,18 +250,6 @@ pub proof fn stage_of(trail: Trail, depth: Int) {
     Int(trail.word[depth]) == trail.key.letter(depth)
       and stage.leads_to(trail.at(depth + 1), trail.typed, trail.key.letter(depth))
   }
-
-  unfold trail.is_valid()
-  unfold are_stages(
-    trail.stages,
-    trail.typed,
-    trail.word,
-    trail.typos,
-    trail.typed.size,
-    trail.size(),
-  )
-  unfold trail.at(depth)
-  unfold trail.at(depth + 1)
 }
 
 // Whether a band has the stage that a trail is at after `depth` letters.
@@ -291,8 +263,6 @@ pub spec fn Trail.is_in(self, band: Band, depth: Int) -> Bool {
 pub proof fn in_first_band(trail: Trail) {
   require trail.is_valid(), 0 <= trail.typos <= 2
   claim trail.is_in(Band.start(trail.typos), 0)
-
-  stage_of(trail, 0)
 }
 
 pub proof fn in_next_band(trail: Trail, band: Band, depth: Int, same: u32) {
@@ -306,11 +276,8 @@ pub proof fn in_next_band(trail: Trail, band: Band, depth: Int, same: u32) {
   stage_of(trail, depth)
   stage_of(trail, depth + 1)
   (spare, j) = (trail.at(depth).spare, trail.j(depth))
-  prove is_typed(trail.typed, trail.at(depth).count - 1, trail.key.letter(depth))
-    == is_typed(trail.typed, depth + (j - 1) - 2, trail.key.letter(depth))
   with_extras(band, same, spare, j)
   with_extras(band, same, spare - 1, j)
-  with_extras(band, same, spare - 1, j - 1)
 }
 
 pub proof fn with_extras(band: Band, same: u32, spare: Int, j: Int) {
