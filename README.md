@@ -71,17 +71,22 @@ Some uses cost more:
 - An occasional change takes time in proportion to the whole vocabulary. `put` remakes two tables each time the vocabulary doubles. `remove` stores everything again once over half of the stored text is of removed entries, and that's when their memory is given back.
 
 ## What's proved
-- Completions are within the limit, no value appears twice, and they're in order of the typos and then the weights that they report.
-- A completion's `typed` and `rest` make up its whole phrase.
-- A session suggests what `complete` gives for its text, and typing a character and deleting it restores the same suggestions.
-- Nothing can be looked up in a new vocabulary.
+The claims in completion.stet describe a vocabulary as a plain list of entries, oldest first.
 
-The proofs cover calls that return. They're checked for values of Int and, apart from the rule about a backspace, for a record with a float in it. Indexes and sums that aren't proved safe are checked at run time.
+- **Storing.** A new vocabulary is empty. `put` gives the entry that it names the new weight and leaves it in its place, or else adds it as the newest. `remove` takes out the entry that it names, and says whether it was there. Neither changes any other entry, and both always end. `weight` and `size` agree with the list.
+- **The tree stays valid.** It holds each entry once, where its phrase leads, and no branch forgets how good its entries are.
+- **Completions are real.** Each is a stored entry with its current weight and its true number of typos, which is within what the options forgive.
+- **Skipping loses nothing.** A match is only left out if its value is listed ahead of where it would be, or the list is full of completions that are. That holds for every weight and any number of typos.
+- **The order.** Fewer typos come first, then heavier entries, then older ones. No value appears twice, and there are no more than the limit.
+- **The mark.** `typed` and `rest` make up the phrase. `typed` is the longest start of the phrase that has that few typos, with the rest of any character that it would divide.
+- **Sessions.** A session suggests what `complete` gives for its text, and typing a character and deleting it restores the same suggestions.
 
-They don't say that the right entries are found. These are only tested:
-- Every completion is a stored entry with its current weight and its true number of typos, which is within what the options forgive.
-- Skipping loses nothing. A match is only left out if its value is listed with a rank that's as good, or the list is full of ones that are.
-- `put` and `remove` change the one entry that they name, and no other.
-- How case and accents are folded, where the mark ends, that a tie goes to the older entry, `size`, and that branches really are skipped.
+One part of that is checked on every call instead. As `complete` marks a phrase, it tests that the phrase has no more typos than it reports, and panics if it has.
 
-The first three are `tested` claims in completion.stet, which are too slow to check on most calls. So they rest mainly on the tests that compare whole results with an independent full scan, as a vocabulary grows and shrinks.
+Where the proofs stop:
+- They cover calls that return. That no call panics, and that `complete` ends, are only tested. Indexes and sums that aren't proved safe are checked at run time.
+- They take a text's letters and characters from src/letters.stet. So how case and accents are folded, where a character ends, and how many letters it has are only tested.
+- They're checked for values of Int and, apart from the rule about a backspace, for a record with a float in it. If your type has its own `equals`, they need it to be symmetric and transitive. They don't say who wins a tie when one of the values holds a NaN.
+- They say nothing of time or memory. That branches really are skipped, that a branch's best is no higher than it should be, and that room is given back are only tested.
+
+The tests also compare whole results with an independent full scan, as a vocabulary grows and shrinks. They use up to ten thousand entries, and weights from the least Int to the greatest.

@@ -41,6 +41,7 @@ pub data Completion<V: Owned> {
 // under several phrases, and a phrase can have several values. `size` counts the entries.
 pub type Vocabulary<V: Owned + Equal> { tree: Tree<V>, pub readonly size: Size }
   claim @tree.is_valid() and @size == @tree.catalog.rows.size
+  // This asks more: that no best is too high, and that no room is lost.
   tested claim @tree.is_exact(@size)
 
 pub fn Vocabulary.new() -> Vocabulary<V> {

@@ -49,7 +49,7 @@ test "nothing typed gives the heaviest phrases, up to the limit" {
   expect vocabulary_of([]).complete(each("", "abc")) == []
 }
 
-// This is small enough for the tested claims on `complete` to be checked in full.
+// This is small enough for a test to run the claim about what `complete` leaves out.
 test "a match is left out of a list that's full of better ones" {
   set_max_claim_steps(200_000_000)
   words = vocabulary_of([("", 1), ("a", 2)])

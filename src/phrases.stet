@@ -7,7 +7,8 @@
 import leb128
 import ./keys { PackedKey }
 
-// `unused` counts the bytes in the records of entries that were removed.
+// `unused` counts the bytes in the records of entries that were removed. `records` has what was
+// written at each serial number, for proofs.
 pub type Phrases {
   bytes: List<u8> = [],
   unused: Size = 0,

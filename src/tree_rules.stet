@@ -1,4 +1,5 @@
-// What has to be true of a tree between calls. Only claims and tests use this.
+// A stricter check of a tree than proofs/filing.stet proves. It adds what only speed and memory
+// depend on, and that every best is a real entry's. Only tests run this.
 part of tree
 
 // A node, and the letters that lead to it.
