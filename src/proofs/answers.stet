@@ -79,7 +79,6 @@ proof fn reports_are_true<V: Owned + Equal>(
 
     // The pass for its true typos covered it, so it couldn't be listed with more.
     prove is_covered(list, words.tree, pick.entry.standing.serial, typos)
-    prove is_covered(list, words.tree, pick.entry.standing.serial, typos)
   }
 }
 
