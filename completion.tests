@@ -86,6 +86,12 @@ test "the mark is on the phrase as it was stored" {
   expect shown(words.complete("하")) == ["[한]국"]
 }
 
+test "case is ignored in less common alphabets too" {
+  // These are in Coptic, in Cherokee, and in Latin alphabets of Africa.
+  (phrase, typed) = each(("Ⲭⲏⲙⲓ", "ⲭⲏ"), ("ᏣᎳᎩ", "ꮳꮃ"), ("Ɑ́bɑ", "ɑb"), ("Ɪkɪ", "ɪk"))
+  expect vocabulary_of([(phrase, 1)]).complete(typed).map(found => found.typos) == [0]
+}
+
 // Each start is completed in turn, so a long phrase would take quadratic time.
 type ShortText = Text where it.size <= 64
 
