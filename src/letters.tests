@@ -7,6 +7,23 @@ test "case and accents are dropped, however they're spelled" {
   expect letters_of("й") == letters_of("и\u{306}") and letters_of("й") != letters_of("и")
 }
 
+// Unicode capitalizes a Greek iota subscript as a whole iota, but it's an accent here.
+const iota_subscript = '\u{345}'
+
+test "every character has the same letters in each of its cases" {
+  var unlike = List<Char>()
+  for code in 0..=0x10_ffff {
+    character = Char.of(u32(code)) else continue
+    for other in [unicode.lower_char(character), unicode.upper_char(character)] {
+      if other != character and letters_of("{other}") != letters_of("{character}") {
+        unlike.push_unique(character)
+      }
+    }
+  }
+
+  expect unlike == [iota_subscript]
+}
+
 test "a half-typed Korean syllable starts the whole one" {
   expect letters_of("하") == letters_of("한")[..2]
 }
