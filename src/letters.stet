@@ -103,7 +103,13 @@ fn only_letter(code: Int) -> Char? {
 
 // Decomposing first makes both spellings of an accented letter agree. It also splits a Korean
 // syllable into its letters, so that one that's half typed is a prefix of the whole.
-fn folded(grapheme: Str) -> List<Char> { text_search.fold(unicode.nfd(grapheme)).char_list() }
+fn folded(grapheme: Str) -> List<Char> {
+  plain = text_search.fold(unicode.nfd(grapheme))
+
+  // That doesn't know the rarer capitals, though it may know their small letters.
+  caseless = unicode.fold_full(plain)
+  if caseless == plain { plain.char_list() } else { text_search.fold(caseless).char_list() }
+}
 
 // A text's letters, for claims. ASCII is spelled out, since keys are made of it without a call.
 pub spec fn key_of(text: Str) -> [Char] {

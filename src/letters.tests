@@ -24,6 +24,11 @@ test "every character has the same letters in each of its cases" {
   expect unlike == [iota_subscript]
 }
 
+test "a ligature has the letters of its capitals" {
+  (ligature, capitals) = each(("ß", "SS"), ("ﬁ", "FI"), ("ﬆ", "ST"), ("և", "ԵՎ"), ("ﬓ", "ՄՆ"))
+  expect letters_of(ligature) == letters_of(capitals)
+}
+
 test "a half-typed Korean syllable starts the whole one" {
   expect letters_of("하") == letters_of("한")[..2]
 }

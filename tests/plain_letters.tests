@@ -5,7 +5,8 @@ import unicode
 pub fn plain_letters(text: Str) -> List<Char> {
   var letters = List<Char>()
   for grapheme in unicode.graphemes(text) {
-    letters.append(text_search.fold(unicode.nfd(grapheme)).char_list())
+    unaccented = text_search.fold(unicode.nfd(grapheme))
+    letters.append(text_search.fold(unicode.fold_full(unaccented)).char_list())
   }
 
   letters
