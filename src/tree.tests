@@ -57,6 +57,14 @@ test "a tree that's emptied gives its room back" {
   expect tree.nodes.all.size == 1 and tree.buckets.all.size == 2 and tree.is_exact(0)
 }
 
+test "a pile that's emptied gives its bucket back" {
+  var tree = Tree<Int>.new()
+  tree.put_text("z".repeat(1000), 0, weight: 1)  // It's so long that the tree isn't rebuilt.
+  for value in 0..2 * lane_count { tree.put_text("a", value, weight: 1) }
+  for value in 0..2 * lane_count { expect tree.remove_text("a", value) }
+  expect tree.is_exact(1)
+}
+
 test "an entry can be changed, found and removed whether or not it's still waiting" {
   count = each(1, lane_count - 1, lane_count, lane_count + 1)
   var tree = Tree<Int>.new()
