@@ -43,6 +43,33 @@ test "each node knows its exact best, as a tree grows and shrinks" {
   }
 }
 
+// A step changes a run of values under one phrase, so that buckets fill, divide and empty.
+type Pieces = List<u8> where it.size <= 2
+type Count = Int where 0 <= it <= 70
+data Run { pieces: Pieces, count: Count, weight: i8, is_removal: Bool }
+type Runs = List<Run> where it.size <= 8
+
+test "a tree is exact after any runs of changes, and as each phrase is then removed" (runs: Runs) {
+  var tree = Tree<Int>.new(), size = 1
+
+  // A rebuild would hide any room that was lost, and a long phrase puts that off.
+  tree.put_text("z".repeat(30_000), 0, weight: 0)
+  for run in runs + runs.map(run => Run { ..run, count: 70, is_removal: true }) {
+    phrase = run.pieces.map(piece => pieces[Int(piece) % pieces.size]).join("")
+    for value in 0..run.count {
+      if run.is_removal {
+        size -= Int(tree.remove_text(phrase, value))
+      } else {
+        size += Int(tree.put_text(phrase, value, run.weight))
+      }
+    }
+
+    expect tree.is_exact(size)
+  }
+
+  expect size == 1
+}
+
 test "letters that share a mark get children of their own" {
   expect mark_of(u32(Int('б'))) == mark_of(u32(Int('ұ')))
   var tree = Tree<Int>.new()
