@@ -96,7 +96,10 @@ pub simd fn Tree.remove(edit self, phrase: [u8], key: PackedKey, value: V) -> Bo
   place = @locate_at_home(phrase, key, value) else return false
   node = @nodes.all[place.id]
   standing = @take_out(place, phrase, value)
-  if not node.is_pile() { @refresh_bucket(place.id) }
+  if not node.is_pile() or @buckets.all[place.bucket].entries.is_empty() {
+    @refresh_bucket(place.id)
+  }
+
   prove if is_sound { @is_valid() }
   if standing == node.best { @refresh_bests(key) }
   if @phrases.is_mostly_unused() { @rebuild() }
@@ -446,10 +449,11 @@ inline fn Tree.raise_bests(edit self, standing: Standing) {
   proof if is_sound { only_bests_changed(@filing(), was, nobody) }
 }
 
-// Brings what's remembered about a node's bucket up to date, after entries have left it.
+// Brings what's remembered about a node's bucket up to date, after entries have left it, and gives
+// it up if it's empty. A pile only needs this once it is.
 fn Tree.refresh_bucket(edit self, id: NodeId) {
   spec was = (old self).filing()
-  spec is_sound = was.is_valid() and was.has_lanes(id)
+  spec is_sound = was.is_valid() and (was.has_lanes(id) or was.is_emptied(id))
 
   claim if is_sound {
     @nodes.has_layout_of(was.nodes)

@@ -431,6 +431,11 @@ spec fn Filing.has_lanes(self, id: NodeId) -> Bool {
   @nodes.has(id) and @bucket_at(id) != no_bucket and not @nodes.load(@nodes.name_of(id)).is_pile
 }
 
+// Whether a node still has a bucket, with nothing in it.
+spec fn Filing.is_emptied(self, id: NodeId) -> Bool {
+  @nodes.has(id) and @bucket_at(id) != no_bucket and @buckets.count(@bucket_at(id)) == 0
+}
+
 spec fn Filing.is_full(self, home: Home) -> Bool {
   @has_lanes(home.id)
     and @nodes.shape.depth(@nodes.name_of(home.id)) == home.depth
