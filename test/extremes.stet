@@ -3,7 +3,7 @@ import completion { Options, Vocabulary }
 
 fn check(what: Str, run: fn() -> Bool) {
   start = Clock.monotonic()
-  if not run() { panic("wrong answer") }
+  if not run() { panic("wrong, or too slow") }
   Console.print("{what}: {(Clock.monotonic() - start).ms()} ms")
 }
 
@@ -31,6 +31,15 @@ fn handles_many_values_under_one_phrase() -> Bool {
   words.complete("jhon")[0].value == 19_999
 }
 
+// This takes a few hundredths of a second, so the limit leaves room for a slow machine.
+fn handles_many_values_under_a_long_phrase() -> Bool {
+  var words = Vocabulary<Int>.new()
+  phrase = "ж".repeat(40_000)
+  start = Clock.monotonic()
+  for id in 0..64 { words.put(phrase, id, weight: id) }
+  Clock.monotonic() - start < 5s and words.complete(phrase)[0].value == 63
+}
+
 fn handles_one_value_under_many_phrases() -> Bool {
   var words = Vocabulary<Int>.new()
   for id in 0..200_000 { words.put("alias {id}", 7, weight: id) }
@@ -48,6 +57,7 @@ fn main() {
   check("a phrase of a million letters", handles_a_long_phrase)
   check("5,000 nested phrases", handles_a_deep_tree)
   check("20,000 values under one phrase", handles_many_values_under_one_phrase)
+  check("64 values under a phrase of 40,000 letters", handles_many_values_under_a_long_phrase)
   check("one value under 200,000 phrases", handles_one_value_under_many_phrases)
   check("no limit on typos or results", handles_the_largest_options)
 }
