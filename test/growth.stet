@@ -1,0 +1,59 @@
+// Checks that the optimized package takes time in proportion to the length of the phrases,
+// whatever they have in common. Tests can't count steps, so this compares times.
+import completion { Vocabulary }
+
+type Shape = same | same_start | same_end | nested
+
+// This is enough to fill a bucket twice.
+const phrase_count = 80
+
+const short = 500
+const factor = 32
+
+// Time that grew with the square of the length would be `factor` times too much.
+const leeway = 8
+
+fn Shape.phrase(self, piece: Str, length: Int, id: Int) -> Text {
+  match self {
+    :same => piece.repeat(length)
+    :same_start => "{piece.repeat(length)}{id}"
+    :same_end => "{id}{piece.repeat(length)}"
+    :nested => piece.repeat(length * (id + 1) / phrase_count)
+  }
+}
+
+// Stores the phrases, finds one with a typo, and removes them.
+fn time_to_use(shape: Shape, piece: Str, length: Int) -> Duration {
+  phrases = List.filled_by(phrase_count, id => shape.phrase(piece, length, id))
+  last = phrase_count - 1
+  start = Clock.monotonic()
+
+  var words = Vocabulary<Int>.new()
+  for id, phrase in phrases { words.put(phrase, id, weight: id) }
+  if words.complete("#{phrases[last]}")[0].value != last { panic("the wrong completion") }
+  for id, phrase in phrases {
+    if not words.remove(phrase, id) { panic("an entry was lost") }
+  }
+
+  Clock.monotonic() - start
+}
+
+// A busy machine can slow any one run, so it takes three slow ones to fail.
+fn grows_in_proportion(shape: Shape, piece: Str) -> Bool {
+  for _ in 0..3 {
+    before = time_to_use(shape, piece, short)
+    after = time_to_use(shape, piece, factor * short)
+    Console.print("{shape.name}, of {piece}: {before.micros()} µs, then {after.micros()} µs")
+    if after <= before * (factor * leeway) { return true }
+  }
+
+  false
+}
+
+fn main() {
+  for shape in Shape.all {
+    for piece in ["a", "Ab", "ж", "aж", "中"] {
+      if not grows_in_proportion(shape, piece) { panic("the time grows faster than the phrases") }
+    }
+  }
+}
