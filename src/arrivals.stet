@@ -286,6 +286,8 @@ inline fn Tree.move_in(edit self, lane: Int, home: Home, marks: u64) {
   if standing.beats(@nodes.all[home.id].best) { @raise_bests(standing) }
 }
 
+// Makes room until an entry's home has some. Keys that share a long start move down a node at a
+// time, so each search for the home goes on from the last one.
 inline fn Tree.home_with_room(edit self, serial: Int) -> Home {
   spec key = (old @phrases).key_at(serial)
   spec is_sound = (old self).filing().is_valid() and (old @phrases).has(serial) and key.is_valid()
@@ -297,8 +299,9 @@ inline fn Tree.home_with_room(edit self, serial: Int) -> Home {
       and result.is_for(@nodes, key)
   }
 
-  var passed = -1
+  var home = Home { id: root, depth: 0 }, passed = -1
   loop {
+    invariant if is_sound { @nodes.is_on_way(home.id, key, home.depth) }
     invariant every next: Home {
       if is_sound and next.is_for(@nodes, key) and @filing().is_full(next) { next.depth > passed }
     }
@@ -309,7 +312,7 @@ inline fn Tree.home_with_room(edit self, serial: Int) -> Home {
 
     decreases Int.max_value() - passed
 
-    home = @home(@phrases.key(serial))
+    home = @home_from(home, @phrases.key(serial))
     if not @is_full(home.id) { return home }
 
     proof if is_sound { bucket_of(@filing(), @nodes.name_of(home.id)) }

@@ -23,6 +23,10 @@ simd fn Tree.move_down(edit self, home: Home) {
     )
   }
 
+  claim every key: PackedKey {
+    if is_sound and home.is_for(was.nodes, key) { @nodes.is_on_way(home.id, key, home.depth) }
+  }
+
   claim @is_rearranged(old self)
   claim if is_sound { @filing().is_valid() and @filing().has_waiting_of(was) }
 

@@ -140,7 +140,14 @@ inline fn Tree.take_out(edit self, place: Place, _phrase: [u8], _value: V) -> St
 inline fn Tree.home(self, key: PackedKey) -> Home {
   claim if @nodes.is_valid() and key.is_valid() { result.is_for(@nodes, key) }
 
-  var id = root, depth = 0
+  @home_from(Home { id: root, depth: 0 }, key)
+}
+
+// The same, setting out from a node that's on the way there.
+inline fn Tree.home_from(self, start: Home, key: PackedKey) -> Home {
+  claim if @nodes.is_on_way(start.id, key, start.depth) { result.is_for(@nodes, key) }
+
+  var id = start.id, depth = start.depth
   while @nodes.next(id, key, depth) is some(child) {
     decreases Int.max_value() - depth
 

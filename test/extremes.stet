@@ -31,7 +31,7 @@ fn handles_many_values_under_one_phrase() -> Bool {
   words.complete("jhon")[0].value == 19_999
 }
 
-// This takes a few hundredths of a second, so the limit leaves room for a slow machine.
+// This takes about a tenth of a second, so the limit leaves room for a slow machine.
 fn handles_many_values_under_a_long_phrase() -> Bool {
   var words = Vocabulary<Int>.new()
   phrase = "ж".repeat(40_000)
