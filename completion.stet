@@ -233,7 +233,11 @@ inline fn match_size(key: PackedKey, letters: [Char], pattern: Pattern, typos: S
 // two keystrokes, and any number of sessions can share one.
 pub type Session { pub readonly typed: Text, pub readonly options: Options }
 
-pub fn Session.new(options: Options = Options {}) -> Session { Session { typed: "", options } }
+pub fn Session.new(options: Options = Options {}) -> Session {
+  claim result.typed == "" and result.options == options
+
+  Session { typed: "", options }
+}
 
 // Types one character at the end.
 pub fn Session.press(edit self, key: Char) {
@@ -244,10 +248,23 @@ pub fn Session.press(edit self, key: Char) {
 
 // Deletes the last character, if there is one. That undoes exactly one `press`, so an accent that
 // was typed after its letter is deleted without it.
-pub fn Session.backspace(edit self) { _ = @typed.pop() }
+pub fn Session.backspace(edit self) {
+  claim @options == old @options
+  claim if (old @typed).is_empty() {
+    @typed.is_empty()
+  } else {
+    any key: Char { @typed + "{key}" == old @typed }
+  }
+
+  _ = @typed.pop()
+}
 
 // Replaces all that was typed, for a paste, an edit in the middle or a box that was cleared.
-pub fn Session.set_typed(edit self, typed: Str) { @typed = typed }
+pub fn Session.set_typed(edit self, typed: Str) {
+  claim @typed == typed and @options == old @options
+
+  @typed = typed
+}
 
 // Returns the best completions of what has been typed, from the vocabulary as it is now.
 pub fn Session.suggestions<V: Owned + Equal + Copy>(
