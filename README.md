@@ -49,7 +49,7 @@ A completion has `phrase`, which is `typed` followed by `rest`, and `typos`, `we
 | `max_typos` | 2 | The most typos to forgive |
 | `letters_per_typo` | 3 | One typo is forgiven for each this many letters typed |
 
-Values are compared with `==`, and copied into completions. For a type that can't be, or a large one, store a record that holds a `Frozen` of it and has its own `equals`, as completion.tests does. A value that holds a NaN equals nothing, so it can't be updated or removed.
+Values are compared with `==`, and copied into completions. For a type that can't be, or a large one, store a record that holds a `Frozen` of it and has its own `equals`, as completion.tests does. A value that holds a NaN equals nothing, so it can't be updated or removed, and it appears once for each time that it was stored.
 
 ## Speed
 Each node of the prefix tree remembers the best weight under it, so the search skips branches that are too light or too far from what was typed. A node holds up to 32 entries, which vector instructions compare all at once.
@@ -65,9 +65,10 @@ bench/main.stet times a busy search box, with a million made-up phrases. On one 
 A program that holds those phrases, with Ints as values, peaks at about 92 MB. bench/unusual.stet times other loads.
 
 Some uses cost more:
-- `put` and `remove` look through all the values of that phrase, and a search may look through all the matching phrases of one value.
+- `put` and `remove` look through all the values of that phrase, so storing 40,000 under one takes a second. A search may look through all the matching phrases of one value, so it takes half a second if a million matches have only three values.
 - The time grows with the square of `limit`, so 20,000 results take over half a second.
-- A search that has to forgive three or more typos is several times slower.
+- A search that has to forgive three typos is several times slower, and each further typo can add a pass over the whole vocabulary. So keep `max_typos` small if anyone may type. With no limit on it, 60 letters that match none of 100,000 phrases take 2 s, and 240 take 27 s.
+- Large alphabets are slower, since a search tries every branch that starts with a letter outside ASCII. With 500,000 phrases in 5,000 Chinese characters, a keystroke takes 2 to 3 ms.
 - An occasional change takes time in proportion to the whole vocabulary. `put` remakes two tables each time the vocabulary doubles. `remove` stores everything again once over half of the stored text is of removed entries, and that's when their memory is given back.
 
 ## What's proved
@@ -79,14 +80,14 @@ The claims in completion.stet describe a vocabulary as a plain list of entries, 
 - **Skipping loses nothing.** A match is only left out if its value is listed ahead of where it would be, or the list is full of completions that are. That holds for every weight and any number of typos.
 - **The order.** Fewer typos come first, then heavier entries, then older ones. No value appears twice, and there are no more than the limit.
 - **The mark.** `typed` and `rest` make up the phrase. `typed` is the longest start of the phrase that has that few typos, with the rest of any character that it would divide.
-- **Sessions.** A session suggests what `complete` gives for its text, and typing a character and deleting it restores the same suggestions.
+- **Sessions.** A session starts empty and keeps its options. A key adds one character, a backspace deletes one if there is any, and `set_typed` replaces them all. It suggests what `complete` gives for that text, and typing a character and deleting it restores the same suggestions.
 
 One part of that is checked on every call instead. As `complete` marks a phrase, it tests that the phrase has no more typos than it reports, and panics if it has.
 
 Where the proofs stop:
 - They cover calls that return. That no call panics, and that `complete` ends, are only tested. Indexes and sums that aren't proved safe are checked at run time.
 - They take a text's letters and characters from src/letters.stet. So how case and accents are folded, where a character ends, and how many letters it has are only tested.
-- They're checked for values of Int and, apart from the rule about a backspace, for a record with a float in it. If your type has its own `equals`, they need it to be symmetric and transitive. They don't say who wins a tie when one of the values holds a NaN.
-- They say nothing of time or memory. That branches really are skipped, that a branch's best is no higher than it should be, and that room is given back are only tested.
+- They're checked for values of Int and, apart from the rule about a backspace, for a record with a float in it. If your type has its own `equals`, they need it to be symmetric and transitive. If a value holds a NaN, they don't say who wins a tie with it, and that each of its entries appears at most once is only tested.
+- They say nothing of time or memory. That branches really are skipped, that a branch's best is no higher than it should be, that room is given back, and that time grows in proportion to the phrases' length are only tested.
 
 The tests also compare whole results with an independent full scan, as a vocabulary grows and shrinks. They use up to ten thousand entries, and weights from the least Int to the greatest.
