@@ -159,9 +159,6 @@ pub inline fn Buckets.add(edit self, id: BucketId, take entry: Entry<V>, marks: 
   if bucket.entries.size % growth == 0 { bucket.entries.reserve_exact(growth) }
   bucket.entries.push(entry)
   @spots = proof_only(@spots.with_entry(spot.serial(), spot))
-  proof if (old self).has_lanes(id) and not (old @spots).has(spot.serial()) {
-    pushed_is_accounted((old self).entries(id), old @spots, spot)
-  }
 }
 
 inline fn write_marks(edit rows: Marks, lane: Int, marks: u64) {

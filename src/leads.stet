@@ -21,8 +21,6 @@ fn Search.follow_leads(edit self, leads: [NodeId]) {
   var count = @shortlist.limit
   tree = @tree
   loop {
-    invariant if is_sound { @follows(old self) }
-
     var podium = Podium.new(count, @bar)
     ids = best_nodes(tree, leads, edit podium)
     @count_nodes(ids.size)

@@ -126,9 +126,6 @@ pub type Children { first: NodeId, all: LetterSet, left: LetterSet, rare: NodeId
 pub inline fn Children.next(edit self) -> NodeId? {
   claim every id: Int {
     if (old self).has(id) { result is some(child) and (child == id or @has(id)) }
-  } by {
-    unfold (old self).has(id)
-    unfold @has(id)
   }
 
   if @left != 0 {

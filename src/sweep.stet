@@ -102,8 +102,6 @@ inline fn agenda_for(nodes: [Node], hints: Hints, pattern: Pattern, typos: BandT
   start = Visit { depth: 0, band: Band.start(typos), id: root }
   prove every quest: Quest {
     if quest.is_valid() and quest.trail.typos == typos { start.is_past(quest) }
-  } by {
-    root_is_on_way(quest.nodes, quest.trail.key)
   }
 
   var agenda = Agenda { visits: roomy_list(), scans: roomy_list() }

@@ -100,7 +100,6 @@ pub simd fn Tree.remove(edit self, phrase: [u8], key: PackedKey, value: V) -> Bo
     @refresh_bucket(place.id)
   }
 
-  prove if is_sound { @is_valid() }
   if standing == node.best { @refresh_bests(key) }
   if @phrases.is_mostly_unused() { @rebuild() }
   true

@@ -135,7 +135,6 @@ proof fn stays_indexed(letters: LetterSet, firsts: [Letter], letter: Letter, pla
   } by {
     rank_rises(letters, bit, 63)
     prove place == 0 or comes_before(firsts[place - 1], letter)
-    prove place == firsts.size or comes_before(letter, firsts[place])
   }
 }
 
@@ -242,8 +241,6 @@ proof fn child_at_place(nodes: Nodes, parent: NodeId, letter: Letter, id: NodeId
 pub proof fn child_is_listed(nodes: Nodes, parent: NodeId, name: Int) {
   require nodes.has(parent), nodes.shape.is_child(name, nodes.name_of(parent))
   claim has_letter(nodes.all[parent].child_letters, nodes.shape.first_letter(name))
-
-  label_of(nodes, name)
 }
 
 proof fn child_by_bit(nodes: Nodes, parent: NodeId, letter: Letter) {

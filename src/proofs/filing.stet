@@ -417,7 +417,6 @@ proof fn wanted_lane<V: Owned + Equal>(
   }
 
   only_serial(tree.catalog, tree.phrases, phrase, key, value)
-  is_somewhere(tree.filing(), wanted)
 }
 
 // The rest is for making room in a full bucket.

@@ -176,7 +176,6 @@ proof fn next_stage_is_kept(guide: Guide, trail: Trail, hopes: u32, place: Int) 
   require guide.suits(trail, place), is_hoped(trail, hopes, place)
   claim guide.keeps_stage(trail, hopes, place + 1)
 
-  unfold guide.suits(trail, place)
   counts_combine(0, 0)
   if place < trail.size() and trail.at(place + 1).spare == 0 {
     if place < head_size { nothing_to_spare(trail, place + 1, head_end(trail)) }

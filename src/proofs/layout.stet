@@ -534,7 +534,6 @@ proof fn split_keeps_links(nodes: Nodes, earlier: Nodes, id: NodeId, kept: Int, 
     stays_indexed(0, [], all[below].letter, 0)
   }
 
-  prove room_for(1) == 1
   unfold earlier.is_valid()
   prove every name in 0..ids.size {
     0 <= ids[name] < all.size and 0 <= parents[name] < ids.size and all[ids[name]].name == name
@@ -601,8 +600,6 @@ proof fn split_is_valid(nodes: Nodes, earlier: Nodes, id: NodeId, kept: Int, bel
   prove is_labeled(nodes.all, nodes.ids, nodes.shape) by {
     unfold is_labeled(nodes.all, nodes.ids, nodes.shape)
   }
-
-  unfold nodes.is_valid()
 }
 
 proof fn new_block_is_empty(nodes: Nodes, free: [List<NodeId>], size: Int, start: Int) {

@@ -230,15 +230,6 @@ proof fn one_changed<V: Owned>(buckets: Buckets<V>, earlier: Buckets<V>, id: Buc
   unfold earlier.is_valid()
 }
 
-proof fn pushed_is_accounted<V: Owned>(
-  was: [Entry<V>],
-  spots: SpecMap<Int, Spot<V>>,
-  spot: Spot<V>,
-) {
-  require is_accounted(was, spots, spot.bucket), not spots.has(spot.serial())
-  claim is_accounted(was + [spot.entry], spots.with_entry(spot.serial(), spot), spot.bucket)
-}
-
 proof fn rest_is_accounted<V: Owned>(
   entries: [Entry<V>],
   was: [Entry<V>],

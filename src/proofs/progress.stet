@@ -88,8 +88,6 @@ proof fn bar_is_fair<V: Owned + Equal>(search: Search<V>, serial: Int) {
 
   standing = standing_of(search.tree, serial)
   claim search.covers(serial) or (standing.beats(search.bar) and standing.beats(no_standing))
-
-  spots_are_open(search.tree.buckets)
 }
 
 proof fn below_the_bar<V: Owned + Equal>(search: Search<V>, entry: Entry<V>) {

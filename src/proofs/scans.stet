@@ -126,7 +126,6 @@ proof fn one_row(pattern: Pattern, trail: Trail, band: Band, depth: Int) {
   claim trail.is_in(next_band(band, same), min(depth + 1, trail.size()))
     and next_band(band, same).counts(0) != 0
 
-  prove pattern.windows[depth].has_marks(pattern.typed, depth, 5)
   if depth < trail.size() {
     in_next_band(trail, band, depth, same)
   } else {

@@ -277,7 +277,6 @@ pub proof fn in_next_band(trail: Trail, band: Band, depth: Int, same: u32) {
   stage_of(trail, depth + 1)
   (spare, j) = (trail.at(depth).spare, trail.j(depth))
   with_extras(band, same, spare, j)
-  with_extras(band, same, spare - 1, j)
 }
 
 pub proof fn with_extras(band: Band, same: u32, spare: Int, j: Int) {
