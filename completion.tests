@@ -142,15 +142,25 @@ test "a session follows keystrokes and backspaces" {
   expect shown(session.suggestions(words)) == ["[toast]"]
 }
 
+fn is_undone_by_a_backspace(key: Char) -> Bool {
+  words = vocabulary_of([("café", 3), ("cage", 2), ("cat", 1)])
+  ["", "ca", "cafe", "cafe\u{301}"].all(typed => {
+    var session = Session.new()
+    session.set_typed(typed)
+    before = session.suggestions(words)
+    session.press(key)
+    session.backspace()
+    session.suggestions(words) == before
+  })
+}
+
 test "typing any character and deleting it restores the suggestions" (key: Char) {
   set_time_limit(120s)
-  words = vocabulary_of([("café", 3), ("cage", 2), ("cat", 1)])
-  var session = Session.new()
-  session.set_typed(each("", "ca", "cafe", "cafe\u{301}"))
-  before = session.suggestions(words)
-  session.press(each(key, '\u{301}', 'ß', '😀'))
-  session.backspace()
-  expect session.suggestions(words) == before
+  expect is_undone_by_a_backspace(key)
+}
+
+test "that holds for characters with no letters, two letters or four bytes" {
+  expect is_undone_by_a_backspace(each('\u{301}', 'ß', '😀'))
 }
 
 test "open sessions see each change to the vocabulary" {
