@@ -1,3 +1,4 @@
+import /tests/keyboard { firsts, keys_for, lasts, shown_after, vowels }
 import /tests/plain_letters { plain_cut, plain_letters }
 
 test "case and accents are dropped, however they're spelled" {
@@ -31,6 +32,22 @@ test "a ligature has the letters of its capitals" {
 
 test "a half-typed Korean syllable starts the whole one" {
   expect letters_of("하") == letters_of("한")[..2]
+}
+
+test "every Korean syllable has the keys that type it, composed or not" {
+  first = firsts[each(0..firsts.size)]
+  for vowel in vowels {
+    for last in [[]] + lasts.map(letter => keys_for(letter)) {
+      keys = [first] + keys_for(vowel) + last
+      syllable = shown_after(keys)
+      expect syllable.char_count() == 1
+      expect letters_of(syllable) == keys and letters_of(unicode.nfd(syllable)) == keys
+    }
+  }
+}
+
+test "so does every Korean letter that stands alone" {
+  for letter in firsts + vowels + lasts { expect letters_of("{letter}") == keys_for(letter) }
 }
 
 test "the shortcut for ASCII gives the same letters as the long way" {

@@ -136,6 +136,7 @@ const alphabets: List<Text> = [
   "aAéß\u{301}\r\n",
   "a\0_[~\u{7f}",
   "aжЖй中한😀",
+  "고과괅가까ㄱㄺㅏ\u{1100}\u{1169}\u{11af}",
 ]
 
 fn random_text(edit rng: random.Rng, alphabet: [Char], size: Int) -> Text {

@@ -1,5 +1,8 @@
 // Korean is matched by the keys of the standard two-set keyboard.
 import completion { Session, Vocabulary }
+import unicode
+import ./keyboard { consonant_keys, shown_after, vowel_keys }
+import ./plain_typos { typos_by_prefix }
 
 // Stores each phrase as its own value.
 fn vocabulary_of(entries: [(Str, Int)]) -> Vocabulary<Text> {
@@ -39,4 +42,30 @@ test "a double consonant or a vowel that takes one key is a letter of its own" {
   expect suggested(words, "ㄱ") == ["[개]미 0", "[가]방 0"]
   expect suggested(words, "ㄲ") == ["[까]치 0"]
   expect suggested(words, "가") == ["[가]방 0"]
+}
+
+// Any keys make some text, even those that make no word.
+type Key = Int where 0 <= it < all_keys.size
+type Keys = List<Key> where it.size <= 16
+
+const all_keys = consonant_keys + vowel_keys + [' ', '1']
+
+fn pressed(keys: [Key]) -> List<Char> { keys.map(key => all_keys[key]) }
+
+test "a phrase that's typed without a slip has no typos after any key" (numbers: Keys) {
+  keys = pressed(numbers)
+  phrase = shown_after(keys)
+  words = vocabulary_of([(each(phrase, unicode.nfd(phrase)), 1)])
+  for count in 0..=keys.size {
+    expect words.complete(shown_after(keys[..count])).map(found => found.typos) == [0]
+  }
+}
+
+type Slip = List<Key> where it.size <= 3
+
+test "typos are counted and forgiven in keys" (before: Keys, meant: Slip, slip: Slip, after: Keys) {
+  (keys, typed) = (pressed(before + meant + after), pressed(before + slip + after))
+  typos = typos_by_prefix(typed, keys).min() else panic("the empty start is always there")
+  found = vocabulary_of([(shown_after(keys), 1)]).complete(shown_after(typed))
+  expect found.map(one => one.typos) == if typos <= min(typed.size / 3, 2) { [typos] } else { [] }
 }

@@ -1,15 +1,24 @@
 // Folds and cuts text the slow and obvious way, for tests to compare with.
 import text_search
 import unicode
+import ./keyboard { firsts, keys_for, lasts, vowels }
 
 pub fn plain_letters(text: Str) -> List<Char> {
   var letters = List<Char>()
   for grapheme in unicode.graphemes(text) {
     unaccented = text_search.fold(unicode.nfd(grapheme))
-    letters.append(text_search.fold(unicode.fold_full(unaccented)).char_list())
+    for letter in text_search.fold(unicode.fold_full(unaccented)).chars {
+      letters.append(keys_for(standing_alone(letter)))
+    }
   }
 
   letters
+}
+
+// Returns the Korean letter that a part of a syllable stands for. Any other letter is its own.
+fn standing_alone(letter: Char) -> Char {
+  code = Int(letter)
+  firsts.get(code - 0x1100) else vowels.get(code - 0x1161) else lasts.get(code - 0x11a8) else letter
 }
 
 // Returns the size in bytes of the fewest whole characters that have `count` letters.
