@@ -6,7 +6,6 @@
 - **Can a value really be of any type?** Showing a value once means comparing values, so its type needs `==`. A type without it can be wrapped in a record that says when two are equal.
 - **Is a value with a NaN in it the same as itself?** Not today, since `==` says that it isn't. That's an exception to rules 3 and 5: stored under two phrases it appears twice, and it can't be removed. The alternative is for `put` to refuse it. A caller can avoid it with an `equals` that compares ids.
 - **Should `put` replace a value with an equal one?** It only changes the weight, so if a type's `equals` compares ids, completions keep the other fields that were stored first. The alternative is to store the new value too, which would still leave the old one under its other phrases.
-- **Should Korean match at every key of an input method?** "하" finds "하나", but the first key, "ㅎ", finds nothing, and the "한" that's shown on the way counts as a typo. The alternative is to fold each consonant alike wherever it stands.
 - **Can one phrase have several values?** Yes, since two towns can both be called Springfield.
 
 ## Rules that must always hold
@@ -15,11 +14,12 @@
 3. I never see a value twice, however many phrases it's stored under.
 4. The marked part of a completion is the part that I typed, and it never cuts a character in two.
 5. What I store is found, with the weight that I last gave it, until I remove it. After that it's never suggested, even in a session that's already open.
+6. While I type a stored Korean phrase without a slip, it matches with no typos after every key.
 
 ## Other rules
 - Case and accents are ignored, and are never typos. Spaces, digits and punctuation are letters like any other.
 - The accents are the usual ones of Latin, Greek and Cyrillic, and the vowel marks of Hebrew and Arabic. Other marks count, so й isn't и, が isn't か, and an emoji's variation selector is a letter.
-- Letters are counted after that folding, so ß is two, and a Korean syllable is two or three.
+- Letters are counted after that folding, so ß is two, and a Korean syllable is two to five, one for each key.
 - An entry is named by its exact phrase and its value, so "Polish" and "polish" are two entries, though they match alike.
 - A new weight keeps an entry's place in a tie. Removing it and storing it again makes it the newest.
 - A weight is any Int, even zero or negative, and a phrase may be empty.

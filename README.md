@@ -28,6 +28,8 @@ fn main() {
 
 Fewer typos come first, then heavier phrases, then those stored first. A value appears once, under its best phrase. A typo is a wrong, missing or extra letter, or two neighbors swapped. Case and accents are ignored.
 
+Korean letters are the keys of the standard two-set keyboard, so 하나 matches with no typos at each of "ㅎ", "하", "한" and "하나". Pass each text that the box shows to `set_typed`. A consonant or a vowel is the same letter alone or anywhere in a syllable, composed or decomposed. One that takes two keys, such as ㅘ or ㄺ, is those two letters, and one that takes one key, such as ㄲ or ㅐ, is a letter of its own. The mark takes in all of a syllable that the match reaches into. Archaic and half-width letters only match themselves, and other keyboards and searching by first consonants alone aren't supported.
+
 demo/main.stet is a longer example. Build it with `stet build demo/main.stet -o tmp/demo`, and try `tmp/demo 'nwe y' 'sao<<'`, where < is a backspace.
 
 ## Calls
@@ -86,8 +88,8 @@ One part of that is checked on every call instead. As `complete` marks a phrase,
 
 Where the proofs stop:
 - They cover calls that return. That no call panics, and that `complete` ends, are only tested. Indexes and sums that aren't proved safe are checked at run time.
-- They take a text's letters and characters from src/letters.stet. So how case and accents are folded, where a character ends, and how many letters it has are only tested.
+- They take a text's letters and characters from src/letters.stet. So how case and accents are folded, which keys a Korean letter stands for, where a character ends, and how many letters it has are only tested.
 - They're checked for values of Int and, apart from the rule about a backspace, for a record with a float in it. If your type has its own `equals`, they need it to be symmetric and transitive. If a value holds a NaN, they don't say who wins a tie with it, and that each of its entries appears at most once is only tested.
 - They say nothing of time or memory. That branches really are skipped, that a branch's best is no higher than it should be, that room is given back, and that time grows in proportion to the phrases' length are only tested.
 
-The tests also compare whole results with an independent full scan, as a vocabulary grows and shrinks. They use up to ten thousand entries, and weights from the least Int to the greatest.
+The tests also compare whole results with an independent full scan, as a vocabulary grows and shrinks. They use up to ten thousand entries, and weights from the least Int to the greatest. Korean is typed on a model of the keyboard, for every syllable and for drawn runs of keys.

@@ -1,6 +1,7 @@
 // Turns text into the letters that are compared, so that "cafe" completes to "Café" with no typo.
 import text_search
 import unicode
+import ./korean { korean_keys }
 
 // Whether a byte starts a character that never joins another of these into a grapheme, apart from a
 // CR and its LF. They cover the Latin alphabets, Greek and most of Cyrillic.
@@ -29,7 +30,7 @@ pub fn letters_of(text: Str) -> List<Char> {
       at += size
     } else {
       grapheme = grapheme_at(text, at)
-      letters.append(folded(grapheme))
+      push_folded(edit letters, grapheme)
       at += grapheme.size
     }
   }
@@ -101,14 +102,24 @@ fn only_letter(code: Int) -> Char? {
   if character == '\r' { none } else { letter }
 }
 
-// Decomposing first makes both spellings of an accented letter agree. It also splits a Korean
-// syllable into its letters, so that one that's half typed is a prefix of the whole.
 fn folded(grapheme: Str) -> List<Char> {
-  plain = text_search.fold(unicode.nfd(grapheme))
+  var letters = List<Char>()
+  push_folded(edit letters, grapheme)
+  letters
+}
+
+// Decomposing first makes both spellings of an accented letter agree. It also splits a Korean
+// syllable into its letters, which then become the keys that type them.
+fn push_folded(edit letters: List<Char>, grapheme: Str) {
+  var plain = text_search.fold(unicode.nfd(grapheme))
 
   // That doesn't know the rarer capitals, though it may know their small letters.
   caseless = unicode.fold_full(plain)
-  if caseless == plain { plain.char_list() } else { text_search.fold(caseless).char_list() }
+  if caseless != plain { plain = text_search.fold(caseless) }
+
+  for letter in plain.chars {
+    if korean_keys(letter) is some(keys) { letters.extend(keys) } else { letters.push(letter) }
+  }
 }
 
 // A text's letters, for claims. ASCII is spelled out, since keys are made of it without a call.

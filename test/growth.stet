@@ -52,7 +52,7 @@ fn grows_in_proportion(shape: Shape, piece: Str) -> Bool {
 
 fn main() {
   for shape in Shape.all {
-    for piece in ["a", "Ab", "ж", "aж", "中"] {
+    for piece in ["a", "Ab", "ж", "aж", "中", "괅"] {
       if not grows_in_proportion(shape, piece) { panic("the time grows faster than the phrases") }
     }
   }
