@@ -126,6 +126,43 @@ test "a value can be of any type" {
   expect players.complete("ro").map(completion => completion.value.player.id) == [7]
 }
 
+type Product { id: Int, price: Int }
+
+Product is Equal {
+  fn equals(self, other: Product) -> Bool { @id == other.id }
+}
+
+// Returns each completion's id, price and weight.
+fn offers(shop: Vocabulary<Product>, typed: Str) -> List<(Int, Int, Int)> {
+  shop.complete(typed).map(found => (found.value.id, found.value.price, found.weight))
+}
+
+test "an entry takes an equal value that's stored again, and keeps its place in a tie" {
+  var shop = Vocabulary<Product>.new()
+  shop.put("kettle", Product { id: 1, price: 30 }, weight: 5)
+  shop.put("ketchup", Product { id: 2, price: 3 }, weight: 5)
+  shop.put("kettle", Product { id: 1, price: 25 }, weight: 5)
+  expect shop.size == 2 and shown(shop.complete("ket")) == ["[ket]tle", "[ket]chup"]
+  expect shop.complete("ket").map(found => found.typos) == [0, 0]
+  expect offers(shop, "ket") == [(1, 25, 5), (2, 3, 5)]
+}
+
+test "entries under other phrases keep the values that they were given" {
+  var shop = Vocabulary<Product>.new()
+  for phrase in ["kettle", "jug"] { shop.put(phrase, Product { id: 1, price: 30 }, weight: 5) }
+  shop.put("kettle", Product { id: 1, price: 25 }, weight: 6)
+  expect shown(shop.complete("k")) == ["[k]ettle"] and offers(shop, "k") == [(1, 25, 6)]
+  expect shown(shop.complete("j")) == ["[j]ug"] and offers(shop, "j") == [(1, 30, 5)]
+}
+
+test "one of a phrase's many values is replaced in its place" {
+  var shop = Vocabulary<Product>.new()
+  for id in 1..=100 { shop.put("mug", Product { id, price: 30 }, weight: 1) }
+  shop.put("mug", Product { id: 2, price: 25 }, weight: 1)
+  expect shop.size == 100
+  expect offers(shop, "mug") == [(1, 30, 1), (2, 25, 1), (3, 30, 1), (4, 30, 1), (5, 30, 1)]
+}
+
 test "a session follows keystrokes and backspaces" {
   words = vocabulary_of([("tea", 3), ("team", 2), ("toast", 1)])
   var session = Session.new(Options { limit: 2 })
