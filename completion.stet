@@ -56,6 +56,10 @@ pub fn Vocabulary.put(edit self, phrase: Str, take value: V, weight: Int) {
   claim terminates
   claim identical(@rows(), rows_with((old self).rows(), phrase.bytes, value, weight))
   claim if equals_itself(value) and @weight(phrase, value) returns now { now == some(weight) }
+  claim every row in @rows() {
+    if row.is_for(phrase.bytes, value) { identical(row.value, value) and row.weight == weight }
+  }
+
   claim every other_phrase: Text, other_value: V {
     if @weight(other_phrase, other_value) returns now
         and (old self).weight(other_phrase, other_value) returns before {

@@ -10,6 +10,31 @@ pub fn type_and_delete(edit session: Session, key: Char, words: Vocabulary<Int>)
   session.backspace()
 }
 
+// Products are equal when their ids are, whatever their prices.
+pub type Product { id: Int, price: Int }
+
+pub Product is Equal {
+  fn equals(self, other: Product) -> Bool { @id == other.id }
+}
+
+// Once a product is stored, its entry is never suggested with an earlier price or weight.
+pub fn store_and_suggest(
+  edit shop: Vocabulary<Product>,
+  phrase: Str,
+  product: Product,
+  weight: Int,
+  session: Session,
+) -> List<Completion<Product>> {
+  claim every found in result {
+    if found.phrase == phrase and found.value.id == product.id {
+      found.value.price == product.price and found.weight == weight
+    }
+  }
+
+  shop.put(phrase, product, weight)
+  session.suggestions(shop)
+}
+
 pub data Place { name: Text, latitude: F64 }
 
 // A generic function is only proved for the types that it's given. This gives them all a type with

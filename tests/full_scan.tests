@@ -4,7 +4,14 @@ import random
 import ./plain_letters { plain_cut, plain_letters }
 import ./plain_typos { typos_by_prefix }
 
-data Row { phrase: Text, letters: List<Char>, value: Int, weight: Int }
+// Each put stores a new version, which `==` can't tell from the earlier ones.
+type Value { id: Int, version: Int }
+
+Value is Equal {
+  fn equals(self, other: Value) -> Bool { @id == other.id }
+}
+
+data Row { phrase: Text, letters: List<Char>, value: Value, weight: Int }
 
 // `end` is the number of letters in the longest start of the phrase that has this few typos.
 data Score { row: read Row, typos: Size, end: Size }
@@ -12,17 +19,17 @@ data Score { row: read Row, typos: Size, end: Size }
 // Rows are in the order that they were first stored.
 type Model { rows: List<Row> = [] }
 
-fn Model.find(self, phrase: Str, value: Int) -> Int? {
-  @rows.find_where(row => row.value == value and row.phrase == phrase)
+fn Model.find(self, phrase: Str, id: Int) -> Int? {
+  @rows.find_where(row => row.value.id == id and row.phrase == phrase)
 }
 
-fn Model.complete(self, typed: Str, options: Options) -> List<Completion<Int>> {
+fn Model.complete(self, typed: Str, options: Options) -> List<Completion<Value>> {
   letters = plain_letters(typed)
   var found = @rows.map(row => scored(row, letters)), seen = Set<Int>()
   found.retain(score => score.typos <= options.max_typos)
   found.retain(score => score.typos * options.letters_per_typo <= letters.size)
   found.sort_by(score => (score.typos, -i128(score.row.weight)))
-  found.retain(score => seen.add(score.row.value))
+  found.retain(score => seen.add(score.row.value.id))
   found.first_items(options.limit).map(score => marked(score))
 }
 
@@ -38,7 +45,7 @@ fn scored(row: Row, typed: [Char]) -> Score {
   Score { row, typos: counts[end], end }
 }
 
-fn marked(score: Score) -> Completion<Int> {
+fn marked(score: Score) -> Completion<Value> {
   Row { phrase, value, weight, .. } = score.row
   cut = plain_cut(phrase, score.end)
   Completion {
@@ -52,27 +59,36 @@ fn marked(score: Score) -> Completion<Int> {
 }
 
 // Makes each change to both, and checks that they agree.
-type Pair { vocabulary: Vocabulary<Int> = Vocabulary.new(), model: Model = Model {} }
+type Pair {
+  vocabulary: Vocabulary<Value> = Vocabulary.new(),
+  model: Model = Model {},
+  version: Int = 0,
+}
 
-fn Pair.put(edit self, phrase: Str, value: Int, weight: Int) {
+fn Pair.put(edit self, phrase: Str, id: Int, weight: Int) {
+  @version += 1
+  value = Value { id, version: @version }
   @vocabulary.put(phrase, value, weight)
-  match @model.find(phrase, value) {
-    some(at) => @model.rows[at].weight = weight
+  match @model.find(phrase, id) {
+    some(at) => @model.rows[at] = Row { ..@model.rows[at], value, weight }
     none => @model.rows.push(Row { phrase, letters: plain_letters(phrase), value, weight })
   }
 
   expect @vocabulary.size == @model.rows.size and @vocabulary.weight(phrase, value) == weight
 }
 
-fn Pair.remove(edit self, phrase: Str, value: Int) {
-  found = @model.find(phrase, value)
+fn Pair.remove(edit self, phrase: Str, id: Int) {
+  value = Value { id, version: 0 }
+  found = @model.find(phrase, id)
   if found is some(at) { _ = @model.rows.remove(at) }
   expect @vocabulary.remove(phrase, value) == (found is not none)
   expect @vocabulary.size == @model.rows.size and @vocabulary.weight(phrase, value) is none
 }
 
 fn Pair.compare(self, typed: Str, options: Options) {
-  expect @vocabulary.complete(typed, options) == @model.complete(typed, options)
+  (found, scanned) = (@vocabulary.complete(typed, options), @model.complete(typed, options))
+  expect found == scanned
+  expect found.map(one => one.value.version) == scanned.map(one => one.value.version)
 }
 
 // With so few letters, values and weights, there are many near misses, repeats and ties.
@@ -115,9 +131,9 @@ test "so does a vocabulary that grows to hundreds of entries and shrinks again" 
 
       row = rng.choice(pair.model.rows) else continue
       if round >= 70 or rng.below(5) == 0 {
-        pair.remove(row.phrase, row.value)
+        pair.remove(row.phrase, row.value.id)
       } else {
-        pair.put(row.phrase, row.value, rng.below(20))
+        pair.put(row.phrase, row.value.id, rng.below(20))
       }
     }
 
@@ -178,9 +194,9 @@ test "so do long phrases that share their words, in any alphabet" {
 
       row = rng.choice(pair.model.rows) else continue
       if round >= 25 or rng.below(4) == 0 {
-        pair.remove(row.phrase, row.value)
+        pair.remove(row.phrase, row.value.id)
       } else {
-        pair.put(row.phrase, row.value, rng.below(9))
+        pair.put(row.phrase, row.value.id, rng.below(9))
       }
     }
 
@@ -210,9 +226,9 @@ test "so do the least and the greatest weights, even if every entry has the leas
 
       row = rng.choice(pair.model.rows) else continue
       if round >= 50 or rng.below(5) == 0 {
-        pair.remove(row.phrase, row.value)
+        pair.remove(row.phrase, row.value.id)
       } else {
-        pair.put(row.phrase, row.value, weight)
+        pair.put(row.phrase, row.value.id, weight)
       }
     }
 
@@ -239,12 +255,12 @@ test "so do ten thousand entries with any weights, and what's left once most are
   for round in 0..60 {
     for _ in 0..if round < 40 { 0 } else { 400 } {
       row = rng.choice(pair.model.rows) else continue
-      pair.remove(row.phrase, row.value)
+      pair.remove(row.phrase, row.value.id)
     }
 
     wanted = rng.choice(pair.model.rows) else continue
     typed = mistyped(edit rng, wanted.phrase, alphabet)
-    pair.put(wanted.phrase, wanted.value, any_weight(edit rng))
+    pair.put(wanted.phrase, wanted.value.id, any_weight(edit rng))
     pair.compare(typed, Options { limit: 1 + rng.below(100), max_typos: 2 + rng.below(5) / 4 })
   }
 }
