@@ -4,8 +4,6 @@
 - **What is a typo, and how many are forgiven?** The spec doesn't say. A typo is a wrong, missing or extra letter, or two neighbors swapped. By default one is forgiven for every three letters typed, up to two. The caller can change both numbers.
 - **What breaks a tie in typos and weight?** The entry that was stored first wins, as in a stable sort of a full scan.
 - **Can a value really be of any type?** Showing a value once means comparing values, so its type needs `==`. A type without it can be wrapped in a record that says when two are equal.
-- **Is a value with a NaN in it the same as itself?** Not today, since `==` says that it isn't. That's an exception to rules 3 and 5: stored under two phrases it appears twice, and it can't be removed. The alternative is for `put` to refuse it. A caller can avoid it with an `equals` that compares ids.
-- **Should `put` replace a value with an equal one?** It only changes the weight, so if a type's `equals` compares ids, completions keep the other fields that were stored first. The alternative is to store the new value too, which would still leave the old one under its other phrases.
 - **Can one phrase have several values?** Yes, since two towns can both be called Springfield.
 
 ## Rules that must always hold
@@ -15,16 +13,17 @@
 4. The marked part of a completion is the part that I typed, and it never cuts a character in two.
 5. What I store is found, with the weight that I last gave it, until I remove it. After that it's never suggested, even in a session that's already open.
 6. While I type a stored Korean phrase without a slip, it matches with no typos after every key.
+7. A completion carries the value and the weight that I last stored for its entry.
 
 ## Other rules
 - Case and accents are ignored, and are never typos. Spaces, digits and punctuation are letters like any other.
 - The accents are the usual ones of Latin, Greek and Cyrillic, and the vowel marks of Hebrew and Arabic. Other marks count, so й isn't и, が isn't か, and an emoji's variation selector is a letter.
 - Letters are counted after that folding, so ß is two, and a Korean syllable is two to five, one for each key.
 - An entry is named by its exact phrase and its value, so "Polish" and "polish" are two entries, though they match alike.
-- A new weight keeps an entry's place in a tie. Removing it and storing it again makes it the newest.
+- A new weight or value keeps an entry's place in a tie. Removing it and storing it again makes it the newest.
 - A weight is any Int, even zero or negative, and a phrase may be empty.
 - Only the start of a phrase is matched. To have "york" find "New York", store the value under both.
 - Where several starts of a phrase have equally few typos, the longest is marked.
 - Two swapped letters are one typo only if nothing else is changed between or within them.
 - A backspace deletes one Unicode code point, and does nothing in an empty box.
-- A value that doesn't equal itself, such as a NaN, counts as a new value each time it's stored. Each such entry is suggested at most once, and can't be looked up or removed.
+- A value that doesn't equal itself, such as a NaN, counts as a new value each time it's stored. Each such entry is suggested at most once, and can't be looked up or removed. That's an exception to rules 3 and 5, and `put` doesn't refuse it.

@@ -35,7 +35,7 @@ demo/main.stet is a longer example. Build it with `stet build demo/main.stet -o 
 ## Calls
 | Call | What it does |
 |-|-|
-| `vocabulary.put(phrase, value, weight)` | Stores a value under a phrase, or changes its weight there. A phrase can have several values. |
+| `vocabulary.put(phrase, value, weight)` | Stores a value under a phrase. If an equal value is under that exact phrase, its entry takes the new value and weight, and keeps its place in a tie. A phrase can have several values. |
 | `vocabulary.remove(phrase, value)` | Removes that entry, and returns whether it was there. |
 | `vocabulary.weight(phrase, value)` | Returns that entry's weight, or none. `vocabulary.size` counts the entries. |
 | `vocabulary.complete(typed, options)` | Returns completions without a session. |
@@ -51,7 +51,7 @@ A completion has `phrase`, which is `typed` followed by `rest`, and `typos`, `we
 | `max_typos` | 2 | The most typos to forgive |
 | `letters_per_typo` | 3 | One typo is forgiven for each this many letters typed |
 
-Values are compared with `==`, and copied into completions. For a type that can't be, or a large one, store a record that holds a `Frozen` of it and has its own `equals`, as completion.tests does. A value that holds a NaN equals nothing, so it can't be updated or removed, and it appears once for each time that it was stored.
+Values are compared with `==`, and copied into completions. For a type that can't be, or a large one, store a record that holds a `Frozen` of it and has its own `equals`, as completion.tests does. Equal values may then differ, as two records with one id and different prices do. Each entry keeps the value that was last stored for it, and a completion carries the value of the entry that it shows. So to change a price everywhere, `put` the record under each of its phrases. A value that holds a NaN equals nothing, so it can't be updated or removed, and it appears once for each time that it was stored.
 
 ## Speed
 Each node of the prefix tree remembers the best weight under it, so the search skips branches that are too light or too far from what was typed. A node holds up to 32 entries, which vector instructions compare all at once.
@@ -76,9 +76,9 @@ Some uses cost more:
 ## What's proved
 The claims in completion.stet describe a vocabulary as a plain list of entries, oldest first.
 
-- **Storing.** A new vocabulary is empty. `put` gives the entry that it names the new weight and leaves it in its place, or else adds it as the newest. `remove` takes out the entry that it names, and says whether it was there. Neither changes any other entry, and both always end. `weight` and `size` agree with the list.
+- **Storing.** A new vocabulary is empty. `put` gives the entry that it names the new value and weight and leaves it in its place, or else adds it as the newest. `remove` takes out the entry that it names, and says whether it was there. Neither changes any other entry, and both always end. `weight` and `size` agree with the list.
 - **The tree stays valid.** It holds each entry once, where its phrase leads, and no branch forgets how good its entries are.
-- **Completions are real.** Each is a stored entry with its current weight and its true number of typos, which is within what the options forgive.
+- **Completions are real.** Each is a stored entry with the value and weight that were last stored for it, and its true number of typos, which is within what the options forgive.
 - **Skipping loses nothing.** A match is only left out if its value is listed ahead of where it would be, or the list is full of completions that are. That holds for every weight and any number of typos.
 - **The order.** Fewer typos come first, then heavier entries, then older ones. No value appears twice, and there are no more than the limit.
 - **The mark.** `typed` and `rest` make up the phrase. `typed` is the longest start of the phrase that has that few typos, with the rest of any character that it would divide.
@@ -89,7 +89,7 @@ One part of that is checked on every call instead. As `complete` marks a phrase,
 Where the proofs stop:
 - They cover calls that return. That no call panics, and that `complete` ends, are only tested. Indexes and sums that aren't proved safe are checked at run time.
 - They take a text's letters and characters from src/letters.stet. So how case and accents are folded, which keys a Korean letter stands for, where a character ends, and how many letters it has are only tested.
-- They're checked for values of Int and, apart from the rule about a backspace, for a record with a float in it. If your type has its own `equals`, they need it to be symmetric and transitive. If a value holds a NaN, they don't say who wins a tie with it, and that each of its entries appears at most once is only tested.
+- They're checked for values of Int and, apart from the rule about a backspace, for a record with a float in it. Those on `put` and on completions are also checked for a record that's equal by its id. If your type has its own `equals`, they need it to be symmetric and transitive. If a value holds a NaN, they don't say who wins a tie with it, and that each of its entries appears at most once is only tested.
 - They say nothing of time or memory. That branches really are skipped, that a branch's best is no higher than it should be, that room is given back, and that time grows in proportion to the phrases' length are only tested.
 
 The tests also compare whole results with an independent full scan, as a vocabulary grows and shrinks. They use up to ten thousand entries, and weights from the least Int to the greatest. Korean is typed on a model of the keyboard, for every syllable and for drawn runs of keys.

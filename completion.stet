@@ -51,7 +51,8 @@ pub fn Vocabulary.new() -> Vocabulary<V> {
   Vocabulary { tree: Tree.new(), size: 0 }
 }
 
-// Stores a value under a phrase. If it's already under that exact phrase, it gets the new weight.
+// Stores a value under a phrase. If an equal one is under that exact phrase, its entry takes the
+// new value and weight, and keeps its place in a tie. Entries under other phrases don't change.
 pub fn Vocabulary.put(edit self, phrase: Str, take value: V, weight: Int) {
   claim terminates
   claim identical(@rows(), rows_with((old self).rows(), phrase.bytes, value, weight))

@@ -216,16 +216,18 @@ pub inline fn Buckets.leave_waiting(edit self, lane: Int) -> Entry<V> {
   entry
 }
 
-pub fn Buckets.set_weight(edit self, id: BucketId, lane: Int, weight: Int) {
+// Gives an entry a new value and weight. It keeps its serial number.
+pub fn Buckets.update(edit self, id: BucketId, lane: Int, take value: V, weight: Int) {
   claim if (old self).has_lanes(id) {
-    @has_new_weight(old self, (old self).serial(id, lane), weight)
+    @has_updated(old self, (old self).serial(id, lane), value, weight)
   }
 
+  @spots = proof_only(updated(@spots, @serial(id, lane), value, weight))
   edit bucket = @all[id]
   was_best = bucket.entries[lane].standing == bucket.best
+  bucket.entries[lane].value = value
   bucket.entries[lane].standing.weight = weight
   bucket.best = bucket.best.or_better(bucket.entries[lane].standing)
-  @spots = proof_only(reweighed(@spots, @serial(id, lane), weight))
   proof if (old self).has_lanes(id) {
     contents(old self, id)
     one_changed(self, old self, id)
@@ -286,13 +288,14 @@ pub fn Buckets.remove_from_pile(edit self, id: BucketId, at: Int) -> Entry<V> {
   entry
 }
 
-pub fn Buckets.set_weight_in_pile(edit self, id: BucketId, at: Int, weight: Int) {
-  claim if (old self).has_pile(id) { @has_new_weight(old self, (old self).serial(id, at), weight) }
+pub fn Buckets.update_in_pile(edit self, id: BucketId, at: Int, take value: V, weight: Int) {
+  claim if (old self).has_pile(id) {
+    @has_updated(old self, (old self).serial(id, at), value, weight)
+  }
 
   proof if @is_valid() { contents(self, id) }
-  var entry = @remove_from_pile(id, at)
-  entry.standing.weight = weight
-  @add_to_pile(id, entry)
+  before = @remove_from_pile(id, at).standing
+  @add_to_pile(id, Entry { standing: Standing { ..before, weight }, value })
 }
 
 // Whether the buckets that aren't `open` are empty, and all but bucket 0 are free to be used again.

@@ -22,7 +22,7 @@ import ./nodes {
 import ./phrases { Phrases }
 import ./proofs/catalog {
   Catalog, Row, adding_is_valid, are_distinct, find_row, next_row, only_serial, removing_is_valid,
-  reweighing_is_valid, rows_with, rows_without, sorted_are_listed, weight_in,
+  rows_with, rows_without, sorted_are_listed, updating_is_valid, weight_in,
 }
 import ./proofs/shape { deeper_home, home_after_growth, one_home, parents_exist }
 import ./ranking { Standing, no_standing }
@@ -65,7 +65,7 @@ pub simd fn Tree.weight(self, phrase: [u8], key: PackedKey, value: V) -> Int? {
   @buckets.all[bucket].entries[at].standing.weight
 }
 
-// Adds an entry or changes its weight, and returns whether it's new.
+// Adds an entry or gives it a new value and weight, and returns whether it's new.
 pub simd fn Tree.put(edit self, phrase: [u8], key: PackedKey, take value: V, weight: Int) -> Bool {
   claim if (old self).is_valid() and key.is_for(phrase) {
     @is_valid()
@@ -77,7 +77,11 @@ pub simd fn Tree.put(edit self, phrase: [u8], key: PackedKey, take value: V, wei
     only_serial(@catalog, @phrases, phrase, key, value)
   }
 
-  if @seen.may_have(key) and @set_weight(phrase, key, value, weight) { return false }
+  if @seen.may_have(key) and @locate(phrase, key, value) is some(place) {
+    @update(place, phrase, key, value, weight)
+    return false
+  }
+
   @arrive(phrase, key, value, weight)
   true
 }
@@ -390,54 +394,57 @@ inline fn Tree.add_to_bucket(edit self, id: NodeId, take entry: Entry<V>, marks:
   }
 }
 
-// Changes the weight of the entry with this phrase and value, and returns whether there is one.
-simd fn Tree.set_weight(edit self, phrase: [u8], key: PackedKey, value: V, weight: Int) -> Bool {
-  spec is_sound = (old self).is_valid() and key.is_for(phrase)
+// Gives the entry in a place a new weight, and a value that's equal to the one that it has.
+inline fn Tree.update(
+  edit self,
+  place: Place,
+  _phrase: [u8],
+  key: PackedKey,
+  take value: V,
+  weight: Int,
+) {
+  spec is_sound = (old self).is_valid()
+    and key.is_for(_phrase)
+    and (old self).is_place(place, (old @catalog).serial_for(_phrase, old value))
 
-  claim result or identical(self, old self)
   claim if is_sound {
-    @is_valid() and result == (find_row((old @catalog).rows, phrase, value) is not none)
+    @is_valid() and identical(@catalog.rows, rows_with((old @catalog).rows, _phrase, value, weight))
   }
 
-  claim if is_sound and result {
-    identical(@catalog.rows, rows_with((old @catalog).rows, phrase, value, weight))
-  }
-
-  proof if is_sound { only_serial(@catalog, @phrases, phrase, key, value) }
-  Place { id, bucket, at } = @locate(phrase, key, value) else return false
+  proof if is_sound { only_serial(@catalog, @phrases, _phrase, key, value) }
+  Place { id, bucket, at } = place
   node = @nodes.all[id]
   before = @buckets.all[bucket].entries[at].standing
   after = Standing { ..before, weight }
   proof if is_sound {
     in_lane(@filing(), bucket, at)
     if bucket != waiting { bucket_of(@filing(), @nodes.name_of(id)) }
-    reweighing_is_valid(@catalog, @phrases, phrase, value, weight)
+    updating_is_valid(@catalog, @phrases, _phrase, value, weight)
   }
 
+  spec given = value
+  @catalog = proof_only(@catalog.updated(_phrase, value, weight))
   if bucket != waiting and node.is_pile() {
-    @buckets.set_weight_in_pile(bucket, at, weight)
+    @buckets.update_in_pile(bucket, at, value, weight)
   } else {
-    @buckets.set_weight(bucket, at, weight)
+    @buckets.update(bucket, at, value, weight)
   }
 
-  @catalog = proof_only(@catalog.with_weight(phrase, value, weight))
   proof if is_sound {
-    reweighing(@filing(), (old self).filing(), after.serial, weight)
+    updating(@filing(), (old self).filing(), after.serial, given, weight)
     prove @is_known()
     prove @filing().holder(after.serial)
       == if bucket == waiting { nobody } else { @nodes.name_of(id) }
     prove @filing().is_bounded(nobody) or (bucket != waiting and after.beats(node.best))
   }
 
-  if bucket == waiting { return true }
+  if bucket == waiting { return }
 
   if after.beats(node.best) {
     @raise_bests(after)
   } else if before == node.best {
     @refresh_bests(key)
   }
-
-  true
 }
 
 inline fn Tree.raise_bests(edit self, standing: Standing) {

@@ -44,7 +44,7 @@ pub spec fn are_distinct<V: Owned + Equal>(rows: [Row<V>]) -> Bool {
   }
 }
 
-// The rows after a put. A new weight keeps a row's place, and a new row goes last.
+// The rows after a put. A row that's stored again keeps its place, and a new one goes last.
 pub spec fn rows_with<V: Owned + Equal>(
   rows: [Row<V>],
   phrase: [u8],
@@ -52,7 +52,7 @@ pub spec fn rows_with<V: Owned + Equal>(
   weight: Int,
 ) -> [Row<V>] {
   at = find_row(rows, phrase, value) else return rows + [Row { phrase, value, weight }]
-  rows.with_item_at(at, Row { ..rows[at], weight })
+  rows.with_item_at(at, Row { phrase, value, weight })
 }
 
 pub spec fn rows_without<V: Owned + Equal>(rows: [Row<V>], phrase: [u8], value: V) -> [Row<V>] {
@@ -168,13 +168,13 @@ pub spec fn Catalog.with_entry(self, phrase: [u8], entry: Entry<V>) -> Catalog<V
   }
 }
 
-pub spec fn Catalog.with_weight(self, phrase: [u8], value: V, weight: Int) -> Catalog<V> {
+pub spec fn Catalog.updated(self, phrase: [u8], value: V, weight: Int) -> Catalog<V> {
   serial = @serial_for(phrase, value)
   entry = @entries.get(serial) else return self
   Catalog {
     ..self,
     rows: rows_with(@rows, phrase, value, weight),
-    entries: @entries.with_entry(serial, entry.with_weight(weight)),
+    entries: @entries.with_entry(serial, entry.updated(value, weight)),
   }
 }
 
@@ -205,7 +205,7 @@ pub proof fn adding_is_valid<V: Owned + Equal>(
   claim catalog.with_entry(phrase, entry).is_valid(phrases)
 }
 
-pub proof fn reweighing_is_valid<V: Owned + Equal>(
+pub proof fn updating_is_valid<V: Owned + Equal>(
   catalog: Catalog<V>,
   phrases: Phrases,
   phrase: [u8],
@@ -213,7 +213,7 @@ pub proof fn reweighing_is_valid<V: Owned + Equal>(
   weight: Int,
 ) {
   require catalog.is_valid(phrases), find_row(catalog.rows, phrase, value) is not none
-  claim catalog.with_weight(phrase, value, weight).is_valid(phrases)
+  claim catalog.updated(phrase, value, weight).is_valid(phrases)
 }
 
 pub proof fn removing_is_valid<V: Owned + Equal>(

@@ -324,14 +324,20 @@ proof fn forgetting<V: Owned>(filing: Filing<V>, earlier: Filing<V>, serial: Int
   claim filing.is_kept(nobody)
 }
 
-proof fn reweighing<V: Owned>(filing: Filing<V>, earlier: Filing<V>, serial: Int, weight: Int) {
+proof fn updating<V: Owned>(
+  filing: Filing<V>,
+  earlier: Filing<V>,
+  serial: Int,
+  value: V,
+  weight: Int,
+) {
   require earlier.is_valid(),
-    filing.buckets.has_new_weight(earlier.buckets, serial, weight),
+    filing.buckets.has_updated(earlier.buckets, serial, value, weight),
     earlier.entries.has(serial)
   require identical(filing, Filing {
     ..earlier,
     buckets: filing.buckets,
-    entries: earlier.entries.with_entry(serial, earlier.entries[serial].with_weight(weight)),
+    entries: earlier.entries.with_entry(serial, earlier.entries[serial].updated(value, weight)),
   })
 
   claim every other: Int {

@@ -11,8 +11,8 @@ pub data Spot<V: Owned> { entry: Entry<V>, bucket: BucketId, marks: u64 }
 
 pub spec fn Spot.serial(self) -> Int { @entry.standing.serial }
 
-pub spec fn Entry.with_weight(self, weight: Int) -> Entry<V> {
-  Entry { standing: Standing { ..@standing, weight }, value: @value }
+pub spec fn Entry.updated(self, value: V, weight: Int) -> Entry<V> {
+  Entry { standing: Standing { ..@standing, weight }, value }
 }
 
 pub spec fn Buckets.entries(self, id: Int) -> [Entry<V>] {
@@ -179,23 +179,30 @@ pub spec fn Buckets.fills_gap(self, earlier: Buckets<V>, id: Int, lane: Int) -> 
   }
 }
 
-pub spec fn reweighed<V: Owned>(
+pub spec fn updated<V: Owned>(
   spots: SpecMap<Int, Spot<V>>,
   serial: Int,
+  value: V,
   weight: Int,
 ) -> SpecMap<Int, Spot<V>> {
   spot = spots.get(serial) else return spots
-  spots.with_entry(serial, Spot { ..spot, entry: spot.entry.with_weight(weight) })
+  spots.with_entry(serial, Spot { ..spot, entry: spot.entry.updated(value, weight) })
 }
 
-pub spec fn Buckets.has_new_weight(self, earlier: Buckets<V>, serial: Int, weight: Int) -> Bool {
+pub spec fn Buckets.has_updated(
+  self,
+  earlier: Buckets<V>,
+  serial: Int,
+  value: V,
+  weight: Int,
+) -> Bool {
   @is_valid()
     and identical(@owners, earlier.owners)
     and @is_settling == earlier.is_settling
     and @count(waiting) == earlier.count(waiting)
     and earlier.spots.has(serial)
     and every other: Int {
-      identical(@spots.get(other), reweighed(earlier.spots, serial, weight).get(other))
+      identical(@spots.get(other), updated(earlier.spots, serial, value, weight).get(other))
     }
 }
 
