@@ -15,6 +15,15 @@ fn handles_a_long_phrase() -> Bool {
   found.typos == 2 and found.typed == phrase
 }
 
+// The last key is shown at the end of a syllable, though it starts one in the phrase.
+fn handles_a_long_korean_phrase() -> Bool {
+  var words = Vocabulary<Int>.new()
+  start = "괅".repeat(200_000)
+  words.put("{start}하나", 1, weight: 1)
+  [found] = words.complete("{start}한") else return false
+  found.typos == 0 and found.rest == ""
+}
+
 // Each phrase is a prefix of the next, which makes the deepest tree for its size.
 fn handles_a_deep_tree() -> Bool {
   var words = Vocabulary<Int>.new()
@@ -29,6 +38,22 @@ fn handles_many_values_under_one_phrase() -> Bool {
   var words = Vocabulary<Int>.new()
   for id in 0..20_000 { words.put("John Smith", id, weight: id) }
   words.complete("jhon")[0].value == 19_999
+}
+
+type Product { id: Int, price: Int }
+
+Product is Equal {
+  fn equals(self, other: Product) -> Bool { @id == other.id }
+}
+
+fn handles_many_values_stored_again() -> Bool {
+  var shop = Vocabulary<Product>.new()
+  for price in [30, 25] {
+    for id in 0..20_000 { shop.put("mug", Product { id, price }, weight: 1) }
+  }
+
+  found = shop.complete("mug", Options { limit: 20_000 })
+  found.map(one => (one.value.id, one.value.price)) == List.filled_by(20_000, id => (id, 25))
 }
 
 // This takes about a tenth of a second, so the limit leaves room for a slow machine.
@@ -55,8 +80,10 @@ fn handles_the_largest_options() -> Bool {
 
 fn main() {
   check("a phrase of a million letters", handles_a_long_phrase)
+  check("a Korean phrase of a million keys", handles_a_long_korean_phrase)
   check("5,000 nested phrases", handles_a_deep_tree)
   check("20,000 values under one phrase", handles_many_values_under_one_phrase)
+  check("20,000 values that are each stored again", handles_many_values_stored_again)
   check("64 values under a phrase of 40,000 letters", handles_many_values_under_a_long_phrase)
   check("one value under 200,000 phrases", handles_one_value_under_many_phrases)
   check("no limit on typos or results", handles_the_largest_options)
