@@ -7,13 +7,14 @@
 - **Can one phrase have several values?** Yes, since two towns can both be called Springfield.
 
 ## Rules that must always hold
-1. I get exactly the completions that a full scan would give me: fewer typos first, then heavier ones. Skipping a branch never costs me one.
+1. I get exactly the completions that a full scan of every start of every phrase would give me: fewer typos first, then heavier ones. Skipping a branch never costs me one.
 2. If I type a letter and delete it, I see the same suggestions as before.
 3. I never see a value twice, however many phrases it's stored under.
-4. The marked part of a completion is the part that I typed, and it never cuts a character in two.
-5. What I store is found, with the weight that I last gave it, until I remove it. After that it's never suggested, even in a session that's already open.
+4. The marked part of a completion is the part that I typed, and it never cuts a character in two. The part before the mark, the mark and the rest always make up the phrase that I stored.
+5. What I store is found, with the weight that I last gave it, until I remove it. After that it's never suggested, by any of its words, even in a session that's already open.
 6. While I type a stored Korean phrase without a slip, it matches with no typos after every key.
 7. A completion carries the value and the weight that I last stored for its entry.
+8. In a vocabulary that matches at any word, if I type a stored phrase without a slip, from any of its first 64 words on, it matches with no typos after every key.
 
 ## Other rules
 - Case and accents are ignored, and are never typos. Spaces, digits and punctuation are letters like any other.
@@ -22,8 +23,11 @@
 - An entry is named by its exact phrase and its value, so "Polish" and "polish" are two entries, though they match alike.
 - A new weight or value keeps an entry's place in a tie. Removing it and storing it again makes it the newest.
 - A weight is any Int, even zero or negative, and a phrase may be empty.
-- Only the start of a phrase is matched. To have "york" find "New York", store the value under both.
-- Where several starts of a phrase have equally few typos, the longest is marked.
+- A match starts at the start of a phrase. If the vocabulary was made to match at any word, it may also start at any of the first 64 words.
+- An entry's typos are the fewest at any of its starts. Where a match starts plays no part in the order, and an entry is listed only once.
+- Of the starts with the fewest typos, the earliest is marked. From there the mark is the longest with that few typos.
+- A separator takes with it every mark that Unicode joins to it, so no word starts inside a character, and the keycap #️⃣ is a separator. It also takes an accent that follows a tab or a line break, though Unicode doesn't join those.
+- Only the listed separators divide words, so ’, …, and the Chinese comma and full stop don't.
 - Two swapped letters are one typo only if nothing else is changed between or within them.
 - A backspace deletes one Unicode code point, and does nothing in an empty box.
 - A value that doesn't equal itself, such as a NaN, counts as a new value each time it's stored. Each such entry is suggested at most once, and can't be looked up or removed. That's an exception to rules 3 and 5, and `put` doesn't refuse it.
