@@ -64,7 +64,7 @@ pub fn cut_after_letters(text: Str, count: Int) -> (Str, Str) {
 pub inline fn is_plain_ascii(bytes: [u8]) -> Bool { bytes.is_ascii() and not bytes.has('\r') }
 
 // Returns the number of letters in the grapheme that starts at `at`, and its size in bytes.
-inline fn character_at(text: Str, at: Int) -> (Size, Size)? {
+pub inline fn character_at(text: Str, at: Int) -> (Size, Size)? {
   claim if result is some((_, size)) { 0 <= at < text.size and size > 0 }
 
   if at >= text.size { return none }

@@ -1,0 +1,47 @@
+import /tests/plain_words { is_plain_separator, plain_starts }
+import ./letters { letters_of }
+
+test "a match may start at the start of a phrase, or at a word" {
+  expect tails_of("New York") == ["New York", "York"]
+  expect tails_of("(Orly) - Paris ") == ["(Orly) - Paris ", "Orly) - Paris ", "Paris "]
+  expect tails_of("«a»b・c") == ["«a»b・c", "a»b・c", "b・c", "c"]
+  phrase = each("", " ", "&&", "O'Hare", "O’Hare", "東京都")
+  expect tails_of(phrase) == [phrase]
+}
+
+test "an accent on a separator belongs to that separator" {
+  separator = each(" ", "-", "—", "\t", "\n", "\r\n")
+  expect tails_of("a{separator}\u{301}b")[1..] == ["b"]
+  expect tails_of("a{separator}\u{301}\u{302} b")[1..] == ["b"]
+}
+
+test "a word starts after a separator that a sign has joined" {
+  expect tails_of("a \u{600} b")[1..] == ["\u{600} b", "b"]
+}
+
+test "only the first 64 words count, whether or not one begins the phrase" {
+  lead = each("", "(")
+  tails = tails_of("{lead}{"a, ".repeat(63)}yes zoo")
+  expect tails.size == 64 + lead.size and tails.last() == "yes zoo"
+}
+
+test "the separators are just those that are listed" {
+  for number in 0..=0x10_ffff {
+    code = Char.of(u32(number)) else continue
+    expect is_separator(code) == is_plain_separator(code)
+  }
+}
+
+// Most of these change how the characters around them are divided.
+const awkward = "aÉ' -\t\r\n\u{301}\u{600}\u{200d}\u{fe0f}\u{a0}・ㅎ\u{1112}\u{1161}🇳😀".char_list()
+
+type Awkward = Int where 0 <= it < awkward.size
+type ShortText = Text where it.size <= 64
+
+test "any text has the words that the slow way finds" (text: ShortText, picks: List<Awkward>) {
+  phrase = each(text, Text.from_chars(picks.map(pick => awkward[pick])))
+  expect tails_of(phrase) == plain_starts(phrase).map(start => phrase[start..])
+  for tail in tails_of(phrase) {
+    expect letters_of(phrase[..phrase.size - tail.size]) + letters_of(tail) == letters_of(phrase)
+  }
+}

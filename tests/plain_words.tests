@@ -1,0 +1,28 @@
+// Finds words the slow and obvious way, for tests to compare with.
+import unicode
+import ./plain_letters { plain_letters }
+
+const listed = "!\"#$%&()*+,-./:;<=>?@[\\]^_`\{|}~–—“”«»・".char_list()
+
+pub fn is_plain_separator(code: Char) -> Bool { code.is_space() or listed.has(code) }
+
+// Returns the bytes at which a match may start, in a vocabulary that matches at any word.
+pub fn plain_starts(phrase: Str) -> List<Int> {
+  // An accent that stands alone counts as part of whatever is before it.
+  var characters = List<(Int, List<Char>)>(), at = 0
+  for grapheme in unicode.graphemes(phrase) {
+    if at == 0 or not plain_letters(grapheme).is_empty() {
+      characters.push((at, grapheme.char_list()))
+    }
+
+    at += grapheme.size
+  }
+
+  var words = List<Int>()
+  for number, (start, codes) in characters {
+    follows_separator = number > 0 and characters[number - 1].1.any(is_plain_separator)
+    if not is_plain_separator(codes[0]) and (number == 0 or follows_separator) { words.push(start) }
+  }
+
+  [0] + words.first_items(64).filter(start => start > 0)
+}
