@@ -1,5 +1,6 @@
 // A key is the letters of a phrase, packed so that most phrases are their own key.
 import ./letters { key_of, letters_of }
+import ./tags { parts_of }
 
 // A code point, or `end_of_key`.
 pub type Letter = u32
@@ -124,6 +125,23 @@ pub inline fn Folded.new(phrase: Str) -> Folded {
   if is_own_key(phrase) { return Folded { phrase } }
   (bytes, is_wide) = packed(phrase)
   Folded { phrase, bytes, is_wide }
+}
+
+// The same for a name, whose key is that of its text and then the letters of any tag.
+pub fn Folded.named(name: [u8]) -> Folded {
+  (text, tag) = parts_of(name)
+  folded = Folded(text)
+  if tag.is_empty() { return folded }
+  Folded { phrase: text, bytes: folded.key().followed_by(tag), is_wide: folded.is_wide }
+}
+
+// Returns the bytes of a key that has these ASCII letters too.
+fn PackedKey.followed_by(self, letters: [u8]) -> List<u8> {
+  if not @is_wide { return concat([@bytes, letters]) }
+
+  var bytes = copy @bytes
+  bytes.put_le32s(letters, letter => u32(letter))
+  bytes
 }
 
 pub inline fn Folded.key(self) -> PackedKey {

@@ -1,7 +1,15 @@
+import ./tags { tagged_name }
+
 test "a key has the letters of its phrase, and then ends" (phrase: Text) {
   folded = Folded(phrase)
   key = folded.key()
   expect key.letters() == letters_of(phrase) and key.at(key.size()) == end_of_key
+}
+
+test "a name's key has the letters of its text, and then its tag" (phrase: Text) {
+  text = each(phrase[..], "york", "York", "Москва")
+  expect Folded.named(text.bytes).key() == Folded(text).key()
+  expect Folded.named(tagged_name(text, 10)).key().letters() == letters_of(text) + "ZCB".char_list()
 }
 
 test "only a key that isn't ASCII is wide" {

@@ -77,7 +77,7 @@ fn Tree.is_at_home(self, id: NodeId, path: [Letter], at: Int) -> Bool {
   key = @phrases.key(standing.serial)
   home = Home { id, depth: path.size }
 
-  key == Folded(phrase.utf8() else return false).key()
+  key == Folded.named(phrase).key()
     and path == List.filled_by(path.size, depth => key.at(depth))
     and @home(key) == home
     and @hints.has(key)
@@ -92,7 +92,7 @@ fn Tree.is_waiting_in(self, lane: Int) -> Bool {
   phrase = @phrases.phrase(standing.serial)
   key = @phrases.key(standing.serial)
 
-  key == Folded(phrase.utf8() else return false).key()
+  key == Folded.named(phrase).key()
     and @seen.may_have(key)
     and (value != value or @find_lane(waiting, 0, phrase, key, value) == lane)
     and @find(@home(key), phrase, key, value) is none
