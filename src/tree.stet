@@ -65,6 +65,32 @@ pub simd fn Tree.weight(self, phrase: [u8], key: PackedKey, value: V) -> Int? {
   @buckets.all[bucket].entries[at].standing.weight
 }
 
+// Returns an entry with this phrase and a value that's wanted. It's for a caller that has no value
+// of this type to compare with.
+pub simd fn Tree.entry_where(
+  self,
+  phrase: [u8],
+  key: PackedKey,
+  is_wanted: pure fn(V) -> Bool,
+) -> read Entry<V>? {
+  from self
+
+  if not @seen.may_have(key) { return none }
+  home = @home(key)
+  node = @nodes.all[home.id]
+  for (id, depth, is_pile) in [(waiting, 0, false), (node.bucket, home.depth, node.is_pile())] {
+    lanes = if is_pile { 0 } else { @buckets.lanes_like(id, lane_marks(key, depth)) }
+    for at, entry in @buckets.all[id].entries {
+      if not is_pile and not is_in(lanes, at) { continue }
+      if is_wanted(entry.value) and @phrases.phrase(entry.standing.serial) == phrase {
+        return entry
+      }
+    }
+  }
+
+  none
+}
+
 // Adds an entry or gives it a new value and weight, and returns whether it's new.
 pub simd fn Tree.put(edit self, phrase: [u8], key: PackedKey, take value: V, weight: Int) -> Bool {
   claim if (old self).is_valid() and key.is_for(phrase) {
