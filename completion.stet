@@ -17,8 +17,11 @@ import ./src/proofs/catalog {
 import ./src/proofs/quests { is_match }
 import ./src/search { Search, covers_matches, has_stored_picks, in_catalog, is_covered }
 import ./src/shortlist { Pick, Shortlist, is_repeat }
+import ./src/tags { is_tag_letter, parts_of }
 import ./src/tree { Tree }
 import ./src/typos { fewest_typos, is_longest_match }
+import ./src/word_tree { Whole, WordTree }
+import ./src/words { tails_of }
 
 // `limit` is the most completions to return. One typo is forgiven for every `letters_per_typo`
 // letters typed, up to `max_typos`, since a typo in the first letter or two would match anything.
@@ -26,10 +29,15 @@ pub data Options { limit: Size = 5, max_typos: Size = 2, letters_per_typo: Lette
 
 pub type LetterCount = Size where it >= 1
 
-// `phrase` is as it was stored, and is `typed` followed by `rest`. `typed` is the part to
-// highlight: the start of the phrase that stands for what was typed, give or take `typos`.
+// Where a match may start: only at the start of a phrase, or also at any of its first 64 words.
+pub type Matching = phrase_start | any_word
+
+// `phrase` is as it was stored, and is `before`, `typed` and `rest` in that order. `typed` is the
+// part to highlight, which stands for what was typed, give or take `typos`. `before` is empty for a
+// match at the start of the phrase.
 pub data Completion<V: Owned> {
   phrase: Text,
+  before: Text = "",
   typed: Text,
   rest: Text,
   typos: Size,
@@ -39,22 +47,37 @@ pub data Completion<V: Owned> {
 
 // A set of entries, each of which is a phrase and a value, with a weight. A value can be stored
 // under several phrases, and a phrase can have several values. `size` counts the entries.
-pub type Vocabulary<V: Owned + Equal> { tree: Tree<V>, pub readonly size: Size }
-  claim @tree.is_valid() and @size == @tree.catalog.rows.size
+pub type Vocabulary<V: Owned + Equal> { store: Store<V>, pub readonly size: Size }
+  claim @store.is_valid() and @size == @store.rows().size
   // This asks more: that no best is too high, and that no room is lost.
-  tested claim @tree.is_exact(@size)
+  tested claim @store.is_exact(@size)
 
-pub fn Vocabulary.new() -> Vocabulary<V> {
-  claim result.rows().size == 0
+type Store<V: Owned + Equal> = phrase_start(Tree<V>) | any_word(WordTree<V>)
+
+fn Store.is_exact(self, size: Int) -> Bool {
+  match self {
+    :phrase_start(tree) => tree.is_exact(size)
+    :any_word(words) => words.is_exact(size)
+  }
+}
+
+pub fn Vocabulary.new(matching: Matching = :phrase_start) -> Vocabulary<V> {
+  claim result.rows().size == 0 and result.matching() == matching
   claim every phrase: Text, value: V { result.weight(phrase, value) is none }
 
-  Vocabulary { tree: Tree.new(), size: 0 }
+  store: Store<V> = match matching {
+    :phrase_start => :phrase_start(Tree.new())
+    :any_word => :any_word(WordTree.new())
+  }
+
+  Vocabulary { store, size: 0 }
 }
 
 // Stores a value under a phrase. If an equal one is under that exact phrase, its entry takes the
 // new value and weight, and keeps its place in a tie. Entries under other phrases don't change.
 pub fn Vocabulary.put(edit self, phrase: Str, take value: V, weight: Int) {
   claim terminates
+  claim @matching() == (old self).matching()
   claim identical(@rows(), rows_with((old self).rows(), phrase.bytes, value, weight))
   claim if equals_itself(value) and @weight(phrase, value) returns now { now == some(weight) }
   claim every row in @rows() {
@@ -70,12 +93,18 @@ pub fn Vocabulary.put(edit self, phrase: Str, take value: V, weight: Int) {
 
   proof folded_is_for(phrase)
 
-  if @tree.put(phrase.bytes, Folded(phrase).key(), value, weight) { @size += 1 }
+  is_new = match edit @store {
+    :phrase_start(tree) => tree.put(phrase.bytes, Folded(phrase).key(), value, weight)
+    :any_word(words) => words.put(phrase, value, weight)
+  }
+
+  if is_new { @size += 1 }
 }
 
 // Removes a value from one phrase, and returns whether it was there.
 pub fn Vocabulary.remove(edit self, phrase: Str, value: V) -> Bool {
   claim terminates
+  claim @matching() == (old self).matching()
   claim identical(@rows(), rows_without((old self).rows(), phrase.bytes, value))
   claim if (old self).weight(phrase, value) returns before { result == (before is not none) }
   claim if @weight(phrase, value) returns now { now is none }
@@ -89,16 +118,23 @@ pub fn Vocabulary.remove(edit self, phrase: Str, value: V) -> Bool {
   proof folded_is_for(phrase)
   proof weight_after_remove(@rows(), phrase.bytes, value, phrase.bytes, value)
 
-  if not @tree.remove(phrase.bytes, Folded(phrase).key(), value) { return false }
-  @size -= 1
-  true
+  was_there = match edit @store {
+    :phrase_start(tree) => tree.remove(phrase.bytes, Folded(phrase).key(), value)
+    :any_word(words) => words.remove(phrase, value)
+  }
+
+  if was_there { @size -= 1 }
+  was_there
 }
 
 // Returns the weight that a value has under a phrase, or none if it isn't stored there.
 pub fn Vocabulary.weight(self, phrase: Str, value: V) -> Int? {
   claim result == weight_in(@rows(), phrase.bytes, value)
 
-  @tree.weight(phrase.bytes, Folded(phrase).key(), value)
+  match @store {
+    :phrase_start(tree) => tree.weight(phrase.bytes, Folded(phrase).key(), value)
+    :any_word(words) => words.weight(phrase, value)
+  }
 }
 
 // Returns the best completions of `typed`: those with fewer typos first, then heavier ones, then
@@ -112,7 +148,7 @@ pub fn Vocabulary.complete<V: Owned + Equal + Copy>(
 
   claim result.size <= options.limit
   claim every found in result {
-    found.typed + found.rest == found.phrase and found.is_marked_for(key_of(typed))
+    found.before + found.typed + found.rest == found.phrase and @is_marked(found, key_of(typed))
   }
 
   // Each completion is a stored entry, with its current weight and its true count of typos.
@@ -127,7 +163,7 @@ pub fn Vocabulary.complete<V: Owned + Equal + Copy>(
   }
 
   claim every found in result {
-    found.typos == typos_between(typed, found.phrase) and found.typos <= forgiven
+    found.typos == @typos_to(typed, found.phrase) and found.typos <= forgiven
   }
 
   // They're in order, with no value twice, and a tie goes to the older entry.
@@ -148,7 +184,7 @@ pub fn Vocabulary.complete<V: Owned + Equal + Copy>(
 
   // A match is only left out for one with its value that's ahead, or for a full list of others.
   claim every phrase: Text, place: Size {
-    typos = typos_between(typed, phrase)
+    typos = @typos_to(typed, phrase)
     if @rows().get(place) is some(row) and row.phrase == phrase.bytes and typos <= forgiven {
       @is_served(place, typos, result, options.limit)
     }
@@ -156,7 +192,7 @@ pub fn Vocabulary.complete<V: Owned + Equal + Copy>(
 
   // The same, of whatever `weight` finds.
   claim every phrase: Text, value: V {
-    typos = typos_between(typed, phrase)
+    typos = @typos_to(typed, phrase)
     if @weight(phrase, value) is some(weight) and typos <= forgiven {
       (any found in result { found.value == value and found.is_as_good_as(typos, weight) })
         or (result.size == options.limit
@@ -166,14 +202,24 @@ pub fn Vocabulary.complete<V: Owned + Equal + Copy>(
 
   letters = letters_of(typed)
   pattern = Pattern.new(letters)
-  search = Search.run(@tree, letters, pattern, options.typos_forgiven(letters.size), options.limit)
-  completions = all_marked(search.shortlist.picks, @tree.phrases, letters, pattern)
-  proof {
-    reports_are_true(self, completions, search.shortlist, key_of(typed), forgiven)
-    none_is_missed(self, completions, search.shortlist, key_of(typed), forgiven)
-  }
+  max_typos = options.typos_forgiven(letters.size)
+  match @store {
+    :phrase_start(tree) => {
+      search = Search.run(tree, letters, pattern, max_typos, options.limit)
+      completions = all_marked(search.shortlist.picks, tree.phrases, letters, pattern)
+      proof {
+        reports_are_true(self, tree, completions, search.shortlist, key_of(typed), forgiven)
+        none_is_missed(self, tree, completions, search.shortlist, key_of(typed), forgiven)
+      }
 
-  completions
+      completions
+    }
+    :any_word(words) => {
+      if letters.any(is_tag_letter) { panic("folding leaves no capitals") }
+      search = Search.run(words.tails, letters, pattern, max_typos, options.limit)
+      all_marked_at_words(search.shortlist.picks, words.tails.phrases, letters, pattern)
+    }
+  }
 }
 
 fn all_marked<V: Owned + Copy>(
@@ -220,6 +266,38 @@ fn marked<V: Owned + Copy>(
 
   (typed, rest) = cut_after_letters(phrase, size)
   Completion { phrase, typed, rest, typos: pick.typos, weight: standing.weight, value }
+}
+
+fn all_marked_at_words<V: Owned + Equal + Copy>(
+  picks: [Pick<Frozen<Whole<V>>>],
+  phrases: Phrases,
+  letters: [Char],
+  pattern: Pattern,
+) -> List<Completion<V>> {
+  picks.map(pick => marked_at_word(pick, phrases, letters, pattern))
+}
+
+// The same for a pick that's one of an entry's tails.
+fn marked_at_word<V: Owned + Equal + Copy>(
+  pick: Pick<Frozen<Whole<V>>>,
+  phrases: Phrases,
+  letters: [Char],
+  pattern: Pattern,
+) -> Completion<V> {
+  Entry { standing, value: whole } = pick.entry
+  (tail, tag) = parts_of(phrases.phrase(standing.serial))
+  key = phrases.key(standing.serial).without_last(tag.size)
+  size = match_size(key, letters, pattern, pick.typos) else panic("the search only picks matches")
+  (typed, rest) = cut_after_letters(tail, size)
+  Completion {
+    phrase: whole.phrase,
+    before: whole.phrase[..whole.phrase.size - tail.size],
+    typed,
+    rest,
+    typos: pick.typos,
+    weight: standing.weight,
+    value: whole.item,
+  }
 }
 
 inline fn match_size(key: PackedKey, letters: [Char], pattern: Pattern, typos: Size) -> Size? {
@@ -287,11 +365,33 @@ pub fn Session.suggestions<V: Owned + Equal + Copy>(
 pub type Row<V: Owned + Equal> = catalog.Row<V>
 
 // The entries, as a plain list in the order that they were stored.
-pub spec fn Vocabulary.rows(self) -> [Row<V>] { @tree.catalog.rows }
+pub spec fn Vocabulary.rows(self) -> [Row<V>] { @store.rows() }
+
+// The choice that the vocabulary was made with.
+pub spec fn Vocabulary.matching(self) -> Matching {
+  if @store is :any_word(_) { :any_word } else { :phrase_start }
+}
 
 // The typos between what was typed and the start of a phrase.
 pub spec fn typos_between(typed: Str, phrase: Str) -> Int {
   fewest_typos(key_of(typed), key_of(phrase))
+}
+
+// The fewest typos at any place in a phrase where this vocabulary lets a match start.
+pub spec fn Vocabulary.typos_to(self, typed: Str, phrase: Str) -> Int {
+  match @matching() {
+    :phrase_start => typos_between(typed, phrase)
+    :any_word => fewest_at_any(key_of(typed), tails_of(phrase))
+  }
+}
+
+pub spec fn fewest_at_any(letters: [Char], tails: [Str]) -> Int {
+  opaque
+
+  claim every tail in tails { result <= fewest_typos(letters, key_of(tail)) }
+  claim tails.size == 0 or any tail in tails { result == fewest_typos(letters, key_of(tail)) }
+
+  tails.map(tail => fewest_typos(letters, key_of(tail))).min() else letters.size
 }
 
 // Whether a completion can come before one with these typos and this weight.
@@ -333,16 +433,30 @@ pub spec fn Vocabulary.is_served(
   }) or (list.size == limit and every found in list { @is_ahead(found, typos, place) })
 }
 
-// Whether the mark is the longest start of the phrase that's within `typos` of the typed letters,
-// and the rest of any character that this would divide.
-pub spec fn Completion.is_marked_for(self, letters: [Char]) -> Bool {
+// Whether a completion is marked from the earliest start that has as few typos as it reports.
+pub spec fn Vocabulary.is_marked(self, found: Completion<V>, letters: [Char]) -> Bool {
+  match @matching() {
+    :phrase_start => found.is_marked_from(found.phrase, letters)
+    :any_word => any tail in tails_of(found.phrase) {
+      found.is_marked_from(tail, letters) and every other in tails_of(found.phrase) {
+        other.size <= tail.size or fewest_typos(letters, key_of(other)) > found.typos
+      }
+    }
+  }
+}
+
+// Whether the mark is the longest start of this tail of the phrase that's within `typos` of the
+// typed letters, and the rest of any character that this would divide.
+pub spec fn Completion.is_marked_from(self, tail: Str, letters: [Char]) -> Bool {
   opaque
 
-  claim if result { fewest_typos(letters, key_of(@phrase)) <= @typos }
+  claim if result {
+    @before.size == @phrase.size - tail.size and fewest_typos(letters, key_of(tail)) <= @typos
+  }
 
-  any size in 0..=key_of(@phrase).size {
-    is_longest_match(letters, key_of(@phrase), @typos, size)
-      and @typed.size == end_of_letters(@phrase, 0, size)
+  @before.size == @phrase.size - tail.size and any size in 0..=key_of(tail).size {
+    is_longest_match(letters, key_of(tail), @typos, size)
+      and @typed.size == end_of_letters(tail, 0, size)
   }
 }
 

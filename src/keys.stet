@@ -27,6 +27,11 @@ pub fn PackedKey.size(self) -> Size {
   if @is_wide { @bytes.size / 4 } else { @bytes.size }
 }
 
+pub fn PackedKey.without_last(self, count: Size) -> PackedKey {
+  size = @size() - count
+  PackedKey { ..self, bytes: @bytes[..if @is_wide { 4 * size } else { size }] }
+}
+
 pub inline fn PackedKey.at(self, depth: Int) -> Letter {
   claim result == @letter(depth)
 

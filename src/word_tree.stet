@@ -6,6 +6,7 @@
 // value is of that value's best entry, and is the earliest of those with the fewest typos.
 import ./buckets { Entry }
 import ./keys { Folded }
+import ./proofs/catalog { Row, rows_with, rows_without }
 import ./tags { parts_of, tagged_name }
 import ./tree { Tree }
 import ./words { tails_of }
@@ -21,9 +22,14 @@ pub Whole<V> is Equal {
   }
 }
 
-pub type WordTree<V: Owned + Equal> { pub readonly tails: Tree<Frozen<Whole<V>>>, next_id: Size }
+// `rows` has the entries, oldest first, for proofs.
+pub type WordTree<V: Owned + Equal> {
+  pub readonly tails: Tree<Frozen<Whole<V>>>,
+  next_id: Size = 0,
+  pub readonly rows: ProofOnly<List<Row<V>>> = proof_only([]),
+}
 
-pub fn WordTree.new() -> WordTree<V> { WordTree { tails: Tree.new(), next_id: 0 } }
+pub fn WordTree.new() -> WordTree<V> { WordTree { tails: Tree.new() } }
 
 // Returns the weight of the entry with this phrase and value.
 pub fn WordTree.weight(self, phrase: Str, value: V) -> Int? {
@@ -33,6 +39,7 @@ pub fn WordTree.weight(self, phrase: Str, value: V) -> Int? {
 // Adds an entry or gives it a new value and weight, and returns whether it's new.
 pub fn WordTree.put(edit self, phrase: Str, take value: V, weight: Int) -> Bool {
   id = @find(phrase, value)?.value.id else @next_id
+  @rows = proof_only(rows_with(@rows, phrase.bytes, value, weight))
   whole = Frozen.of(Whole { id, phrase, item: value })
   for name in names_of(phrase, id) {
     _ = @tails.put(name, Folded.named(name).key(), whole, weight)
@@ -46,6 +53,7 @@ pub fn WordTree.put(edit self, phrase: Str, take value: V, weight: Int) -> Bool 
 // Removes the entry with this phrase and value, and returns whether it was there.
 pub fn WordTree.remove(edit self, phrase: Str, value: V) -> Bool {
   whole = @find(phrase, value)?.value else return false
+  @rows = proof_only(rows_without(@rows, phrase.bytes, value))
   for name in names_of(phrase, whole.id) {
     _ = @tails.remove(name, Folded.named(name).key(), whole)
   }

@@ -1,8 +1,9 @@
 // Compares the package with a list that's scanned in full, which shares none of its code.
-import completion { Completion, Options, Vocabulary }
+import completion { Completion, Matching, Options, Vocabulary }
 import random
 import ./plain_letters { plain_cut, plain_letters }
 import ./plain_typos { typos_by_prefix }
+import ./plain_words { plain_starts }
 
 // Each put stores a new version, which `==` can't tell from the earlier ones.
 type Value { id: Int, version: Int }
@@ -11,13 +12,21 @@ Value is Equal {
   fn equals(self, other: Value) -> Bool { @id == other.id }
 }
 
-data Row { phrase: Text, letters: List<Char>, value: Value, weight: Int }
+// A byte of a phrase at which a match may start, and the letters from there on.
+data Start { at: Int, letters: List<Char> }
 
-// `end` is the number of letters in the longest start of the phrase that has this few typos.
-data Score { row: read Row, typos: Size, end: Size }
+data Row { phrase: Text, starts: List<Start>, value: Value, weight: Int }
+
+// `end` is the number of letters in the longest match from `start` that has this few typos.
+data Score { row: read Row, typos: Size, start: Int, end: Size }
 
 // Rows are in the order that they were first stored.
-type Model { rows: List<Row> = [] }
+type Model { matching: Matching, rows: List<Row> = [] }
+
+fn Model.starts(self, phrase: Str) -> List<Start> {
+  places: List<Int> = if @matching == :any_word { plain_starts(phrase) } else { [0] }
+  places.map(at => Start { at, letters: plain_letters(phrase[at..]) })
+}
 
 fn Model.find(self, phrase: Str, id: Int) -> Int? {
   @rows.find_where(row => row.value.id == id and row.phrase == phrase)
@@ -36,21 +45,29 @@ fn Model.complete(self, typed: Str, options: Options) -> List<Completion<Value>>
 fn scored(row: Row, typed: [Char]) -> Score {
   from row
 
-  counts = typos_by_prefix(typed, row.letters)
+  scores = row.starts.map(start => scored_from(row, start, typed))
+  scores.min_by(score => (score.typos, score.start)) else panic("a phrase has its own start")
+}
+
+fn scored_from(row: Row, start: Start, typed: [Char]) -> Score {
+  from row
+
+  counts = typos_by_prefix(typed, start.letters)
   var end = 0
   for size, count in counts {
     if count <= counts[end] { end = size }
   }
 
-  Score { row, typos: counts[end], end }
+  Score { row, typos: counts[end], start: start.at, end }
 }
 
 fn marked(score: Score) -> Completion<Value> {
   Row { phrase, value, weight, .. } = score.row
-  cut = plain_cut(phrase, score.end)
+  cut = score.start + plain_cut(phrase[score.start..], score.end)
   Completion {
     phrase,
-    typed: phrase[..cut],
+    before: phrase[..score.start],
+    typed: phrase[score.start..cut],
     rest: phrase[cut..],
     typos: score.typos,
     weight,
@@ -59,10 +76,10 @@ fn marked(score: Score) -> Completion<Value> {
 }
 
 // Makes each change to both, and checks that they agree.
-type Pair {
-  vocabulary: Vocabulary<Value> = Vocabulary.new(),
-  model: Model = Model {},
-  version: Int = 0,
+type Pair { vocabulary: Vocabulary<Value>, model: Model, version: Int = 0 }
+
+fn Pair.new(matching: Matching) -> Pair {
+  Pair { vocabulary: Vocabulary.new(matching), model: Model { matching } }
 }
 
 fn Pair.put(edit self, phrase: Str, id: Int, weight: Int) {
@@ -71,7 +88,7 @@ fn Pair.put(edit self, phrase: Str, id: Int, weight: Int) {
   @vocabulary.put(phrase, value, weight)
   match @model.find(phrase, id) {
     some(at) => @model.rows[at] = Row { ..@model.rows[at], value, weight }
-    none => @model.rows.push(Row { phrase, letters: plain_letters(phrase), value, weight })
+    none => @model.rows.push(Row { phrase, starts: @model.starts(phrase), value, weight })
   }
 
   expect @vocabulary.size == @model.rows.size and @vocabulary.weight(phrase, value) == weight
@@ -92,7 +109,7 @@ fn Pair.compare(self, typed: Str, options: Options) {
 }
 
 // With so few letters, values and weights, there are many near misses, repeats and ties.
-type Letter = Char where it is 'a'..='c' | 'A'
+type Letter = Char where it is 'a'..='c' | 'A' | ' '
 type Few = Int where 0 <= it <= 4
 type Step = put(List<Letter>, Few, Few) | remove(List<Letter>, Few) | complete(List<Letter>)
 
@@ -104,7 +121,7 @@ test "any changes and options give what a full scan gives" (
   max_typos: Few,
   spacing: Few,
 ) {
-  var pair = Pair {}
+  var pair = Pair.new(each(Matching.all))
   for step in steps {
     match step {
       :put(letters, value, weight) => pair.put(spelled(letters), value, weight - 2)
@@ -117,12 +134,12 @@ test "any changes and options give what a full scan gives" (
 }
 
 fn random_word(edit rng: random.Rng) -> Text {
-  List.filled_by(rng.below(9), _ => ["a", "b", "c", "d", "A"][rng.below(5)]).join("")
+  List.filled_by(rng.below(9), _ => ["a", "b", "c", "d", "A", " "][rng.below(6)]).join("")
 }
 
 // Generated lists are short, and seldom give the search much to skip.
 test "so does a vocabulary that grows to hundreds of entries and shrinks again" {
-  var rng = random.new(u64(each(0..4))), pair = Pair {}
+  var rng = random.new(u64(each(0..4))), pair = Pair.new(each(Matching.all))
   for round in 0..120 {
     for _ in 0..5 {
       if round < 70 {
@@ -153,6 +170,7 @@ const alphabets: List<Text> = [
   "a\0_[~\u{7f}",
   "aжЖй中한😀",
   "고과괅가까ㄱㄺㅏ\u{1100}\u{1169}\u{11af}",
+  "azZB' -\t—\u{301}",
 ]
 
 fn random_text(edit rng: random.Rng, alphabet: [Char], size: Int) -> Text {
@@ -184,7 +202,7 @@ fn mistyped(edit rng: random.Rng, phrase: Str, alphabet: [Char]) -> Text {
 
 test "so do long phrases that share their words, in any alphabet" {
   alphabet = alphabets[each(0..alphabets.size)].char_list()
-  var rng = random.new(u64(each(0..8))), pair = Pair {}
+  var rng = random.new(u64(each(0..8))), pair = Pair.new(each(Matching.all))
   words = List.filled_by(1 + rng.below(60), _ => random_text(edit rng, alphabet, rng.below(12)))
   for round in 0..40 {
     for _ in 0..30 {
@@ -218,7 +236,7 @@ const extreme_weights: List<Int> = [
 
 test "so do the least and the greatest weights, even if every entry has the least" {
   weights = extreme_weights[..each(1, 2, 3, extreme_weights.size)]
-  var rng = random.new(u64(weights.size)), pair = Pair {}
+  var rng = random.new(u64(weights.size)), pair = Pair.new(each(Matching.all))
   for round in 0..80 {
     for _ in 0..8 {
       weight = weights[rng.below(weights.size)]
@@ -246,7 +264,7 @@ fn any_weight(edit rng: random.Rng) -> Int {
 test "so do ten thousand entries with any weights, and what's left once most are removed" {
   set_time_limit(120s)
   alphabet = "abcdefgh1_жé".char_list()
-  var rng = random.new(1), pair = Pair {}
+  var rng = random.new(1), pair = Pair.new(each(Matching.all))
   words = List.filled_by(2000, _ => random_text(edit rng, alphabet, 2 + rng.below(8)))
   for _ in 0..10_000 {
     pair.put(random_phrase(edit rng, words), rng.below(5000), any_weight(edit rng))
