@@ -1,6 +1,6 @@
 // Times a busy search box: phrases are stored, and then typed while the vocabulary changes.
 // Standard output has a digest of every answer, so that two builds can be compared.
-import completion { Completion, Options, Session, Vocabulary }
+import completion { Completion, Matching, Options, Session, Vocabulary }
 import random
 import ./phrases { Language, Spelling, random_letter, zipf }
 
@@ -69,8 +69,20 @@ fn some_keys(edit rng: random.Rng, phrase: Str) -> List<Key> {
   keys
 }
 
+// Returns as much of a phrase as a visitor types. Where any word matches, they start at any.
+fn typed_part(edit rng: random.Rng, phrase: Str, matching: Matching) -> Text {
+  if matching == :phrase_start { return phrase }
+  words = phrase.words().list()
+  words[rng.below(words.size)..].join(" ")
+}
+
 // Half of the visitors look for a heavy phrase, and half for any phrase.
-fn some_visits(edit rng: random.Rng, language: Language, rows: [Row]) -> List<Visit> {
+fn some_visits(
+  edit rng: random.Rng,
+  language: Language,
+  rows: [Row],
+  matching: Matching,
+) -> List<Visit> {
   popular = rows.filter(row => row.weight >= 100).sorted_by(row => -row.weight)
   count = max(rows.size * 3 / 1000, 100)
   List.filled_by(count, number => {
@@ -85,7 +97,7 @@ fn some_visits(edit rng: random.Rng, language: Language, rows: [Row]) -> List<Vi
       changes: List.filled_by((rows.size / 5).ceil_div(count), _ => {
         some_change(edit rng, language, rows)
       }),
-      keys: some_keys(edit rng, row.phrase),
+      keys: some_keys(edit rng, typed_part(edit rng, row.phrase, matching)),
     }
   })
 }
@@ -111,9 +123,9 @@ fn mixed_with_answer(digest: u64, found: [Completion<Int>]) -> u64 {
   result
 }
 
-fn run(rows: [Row], visits: [Visit]) {
+fn run(rows: [Row], visits: [Visit], matching: Matching) {
   start = Clock.monotonic()
-  var words = Vocabulary<Int>.new()
+  var words = Vocabulary<Int>.new(matching)
   for row in rows { words.put(row.phrase, row.value, row.weight) }
   stored = Clock.monotonic()
 
@@ -153,7 +165,9 @@ fn run(rows: [Row], visits: [Visit]) {
 }
 
 fn usage() -> u8 {
-  Log.line("usage: bench [PHRASES [WORDS [clustered|syllables|uniform]]]")
+  Log.line(
+    "usage: bench [PHRASES [WORDS [clustered|syllables|uniform [phrase_start|any_word [MOST_WORDS]]]]]"
+  )
   2
 }
 
@@ -162,11 +176,13 @@ fn main() -> u8 {
   phrase_count = (args.get(0) else "1000000").to_int() else return usage()
   word_count = (args.get(1) else "50000").to_int() else return usage()
   spelling = Spelling.from_name(args.get(2) else "clustered") else return usage()
-  if phrase_count < 1 or word_count < 100 { return usage() }
+  matching = Matching.from_name(args.get(3) else "phrase_start") else return usage()
+  most_words = (args.get(4) else "4").to_int() else return usage()
+  if phrase_count < 1 or word_count < 100 or most_words < 1 { return usage() }
 
   var rng = random.new(1)
-  language = Language.new(edit rng, spelling, word_count)
+  language = Language.new(edit rng, spelling, word_count, most_words)
   rows = some_rows(edit rng, language, phrase_count)
-  run(rows, some_visits(edit rng, language, rows))
+  run(rows, some_visits(edit rng, language, rows, matching), matching)
   0
 }

@@ -9,17 +9,22 @@ const onsets = "t s r n l c m d p b h f g w v k st tr ch sh pr br j th cr gr pl 
 const vowels = "e a o i u e a o i y ea ou ee ai oo"
 const codas = "n r s l t m d ng nt st ck x"
 
-pub type Language { words: List<Text> }
+pub type Language { words: List<Text>, most_words: Int }
 
-pub fn Language.new(edit rng: random.Rng, spelling: Spelling, word_count: Int) -> Language {
+pub fn Language.new(
+  edit rng: random.Rng,
+  spelling: Spelling,
+  word_count: Int,
+  most_words: Int = 4,
+) -> Language {
   var words = Set<Text>()
   while words.size < word_count { _ = words.add(made_up_word(edit rng, spelling)) }
-  Language { words: words.keys() }
+  Language { words: words.keys(), most_words }
 }
 
-// Returns one to four words. One phrase in ten has a capital or an accent.
+// Returns one to `most_words` words. One phrase in ten has a capital or an accent.
 pub fn Language.phrase(self, edit rng: random.Rng) -> Text {
-  count = 1 + rng.below(4)
+  count = 1 + rng.below(@most_words)
   phrase = List.filled_by(count, _ => @words[zipf(edit rng, @words.size)]).join(" ")
   match rng.below(20) {
     0 => phrase[..1].upper_ascii() + phrase[1..]
