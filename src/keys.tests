@@ -9,7 +9,7 @@ test "a key has the letters of its phrase, and then ends" (phrase: Text) {
 test "a name's key has the letters of its text, and then its tag" (phrase: Text) {
   text = each(phrase[..], "york", "York", "Москва")
   expect Folded.named(text.bytes).key() == Folded(text).key()
-  expect Folded.named(tagged_name(text, 10)).key().letters() == letters_of(text) + "ZCB".char_list()
+  expect Folded.named(tagged_name(text, 9)).key().letters() == letters_of(text) + "ZBC".char_list()
 }
 
 test "only a key that isn't ASCII is wide" {

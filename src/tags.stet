@@ -10,7 +10,8 @@
 // This byte is never in a text.
 const divider: u8 = 0xff
 
-const radix = 8
+// With more, the buckets under a common tail would be emptier, and slower to change.
+const radix = 4
 
 pub fn is_tag_letter(letter: Char) -> Bool { letter is 'A'..='Z' }
 

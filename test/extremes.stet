@@ -78,6 +78,53 @@ fn handles_the_largest_options() -> Bool {
   words.complete("12345", options).size == 20_000
 }
 
+// All 64 of its tails start alike, for nearly their whole length.
+fn handles_a_long_phrase_at_any_word() -> Bool {
+  var words = Vocabulary<Int>.new(:any_word)
+  ending = "{"a ".repeat(500_000)}end"
+  words.put("{"a ".repeat(63)}{ending}", 1, weight: 1)
+  [found] = words.complete("{ending}x") else return false
+  found.typos == 1
+    and found.typed == ending
+    and words.remove(found.phrase, 1)
+    and words.complete("") == []
+}
+
+fn handles_many_values_at_any_word() -> Bool {
+  var words = Vocabulary<Int>.new(:any_word)
+  for id in 0..20_000 { words.put("John Smith", id, weight: id) }
+  words.complete("simth")[0].value == 19_999
+}
+
+fn handles_one_value_at_any_word() -> Bool {
+  var words = Vocabulary<Int>.new(:any_word)
+  for id in 0..200_000 { words.put("{id} alias", 7, weight: id) }
+  words.complete("alias").map(found => found.phrase) == ["199999 alias"]
+}
+
+fn handles_the_largest_options_at_any_word() -> Bool {
+  var words = Vocabulary<Int>.new(:any_word)
+  for id in 0..10_000 { words.put("no {id}", id, weight: id) }
+  options = Options { limit: 1 << 56, max_typos: 1 << 56, letters_per_typo: 1 }
+  words.complete("1234", options).size == 10_000
+}
+
+// Searches that looked at each address would take seconds. These take a few milliseconds.
+fn skips_most_of_a_common_ending() -> Bool {
+  var words = Vocabulary<Int>.new(:any_word)
+  for id in 0..200_000 { words.put("{id} Main Street", id, weight: id / 2) }
+  start = Clock.monotonic()
+  for _ in 0..1000 {
+    for typed in ["s", "main street", "mian stret", "streetxx"] {
+      if words.complete(typed)[0].value != 199_998 { return false }
+    }
+
+    if words.complete("main street north") != [] { return false }
+  }
+
+  Clock.monotonic() - start < 2s
+}
+
 fn main() {
   check("a phrase of a million letters", handles_a_long_phrase)
   check("a Korean phrase of a million keys", handles_a_long_korean_phrase)
@@ -87,4 +134,9 @@ fn main() {
   check("64 values under a phrase of 40,000 letters", handles_many_values_under_a_long_phrase)
   check("one value under 200,000 phrases", handles_one_value_under_many_phrases)
   check("no limit on typos or results", handles_the_largest_options)
+  check("any word of a phrase of a million letters", handles_a_long_phrase_at_any_word)
+  check("any word, with 20,000 values under one phrase", handles_many_values_at_any_word)
+  check("any word, with one value under 200,000 phrases", handles_one_value_at_any_word)
+  check("any word, with no limit on typos or results", handles_the_largest_options_at_any_word)
+  check("5,000 searches of 200,000 phrases that end alike", skips_most_of_a_common_ending)
 }

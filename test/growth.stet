@@ -1,13 +1,12 @@
 // Checks that the optimized package takes time in proportion to the length of the phrases,
 // whatever they have in common. Tests can't count steps, so this compares times.
-import completion { Vocabulary }
+import completion { Matching, Vocabulary }
 
 type Shape = same | same_start | same_end | nested
 
 // This is enough to fill a bucket twice.
 const phrase_count = 80
 
-const short = 500
 const factor = 32
 
 // Time that grew with the square of the length would be `factor` times too much.
@@ -23,12 +22,12 @@ fn Shape.phrase(self, piece: Str, length: Int, id: Int) -> Text {
 }
 
 // Stores the phrases, finds one with a typo, and removes them.
-fn time_to_use(shape: Shape, piece: Str, length: Int) -> Duration {
+fn time_to_use(matching: Matching, shape: Shape, piece: Str, length: Int) -> Duration {
   phrases = List.filled_by(phrase_count, id => shape.phrase(piece, length, id))
   last = phrase_count - 1
   start = Clock.monotonic()
 
-  var words = Vocabulary<Int>.new()
+  var words = Vocabulary<Int>.new(matching)
   for id, phrase in phrases { words.put(phrase, id, weight: id) }
   if words.complete("#{phrases[last]}")[0].value != last { panic("the wrong completion") }
   for id, phrase in phrases {
@@ -39,10 +38,12 @@ fn time_to_use(shape: Shape, piece: Str, length: Int) -> Duration {
 }
 
 // A busy machine can slow any one run, so it takes three slow ones to fail.
-fn grows_in_proportion(shape: Shape, piece: Str) -> Bool {
+fn grows_in_proportion(matching: Matching, shape: Shape, piece: Str) -> Bool {
+  // Each of 64 words costs about what a whole phrase does, so those phrases are shorter.
+  short = if matching == :any_word { 100 } else { 500 }
   for _ in 0..3 {
-    before = time_to_use(shape, piece, short)
-    after = time_to_use(shape, piece, factor * short)
+    before = time_to_use(matching, shape, piece, short)
+    after = time_to_use(matching, shape, piece, factor * short)
     Console.print("{shape.name}, of {piece}: {before.micros()} µs, then {after.micros()} µs")
     if after <= before * (factor * leeway) { return true }
   }
@@ -50,10 +51,16 @@ fn grows_in_proportion(shape: Shape, piece: Str) -> Bool {
   false
 }
 
+const too_slow = "the time grows faster than the phrases"
+
 fn main() {
   for shape in Shape.all {
     for piece in ["a", "Ab", "ж", "aж", "中", "괅"] {
-      if not grows_in_proportion(shape, piece) { panic("the time grows faster than the phrases") }
+      if not grows_in_proportion(:phrase_start, shape, piece) { panic(too_slow) }
+    }
+
+    for piece in ["a ", "ж "] {
+      if not grows_in_proportion(:any_word, shape, piece) { panic(too_slow) }
     }
   }
 }
