@@ -2,11 +2,11 @@
 
 pub module
 
-part src/proofs/answers
+part src/proofs/answers, src/proofs/word_answers
 
 import ./src/band { max_band_typos }
 import ./src/buckets { Entry }
-import ./src/keys { Folded, PackedKey, folded_is_for, spelling_of }
+import ./src/keys { Folded, PackedKey, folded_is_for, letters_in, spelling_of, spelling_of_name }
 import ./src/letters { cut_after_letters, end_of_letters, key_of, letters_of }
 import ./src/matcher { longest_match }
 import ./src/pattern { Pattern }
@@ -17,10 +17,12 @@ import ./src/proofs/catalog {
 import ./src/proofs/quests { is_match }
 import ./src/search { Search, covers_matches, has_stored_picks, in_catalog, is_covered }
 import ./src/shortlist { Pick, Shortlist, is_repeat }
-import ./src/tags { is_tag_letter, parts_of }
+import ./src/tags { is_tag, is_tag_letter, parts_of, tag_in, text_in }
 import ./src/tree { Tree }
-import ./src/typos { fewest_typos, is_longest_match }
-import ./src/word_tree { Whole, WordTree }
+import ./src/typos { fewest_typos, is_longest_match, strays_change_nothing }
+import ./src/word_tree {
+  Whole, WordTree, row_has_whole_phrase, stored_is_a_tail, tail_is_stored, tails_in_order,
+}
 import ./src/words { tails_of }
 
 // `limit` is the most completions to return. One typo is forgiven for every `letters_per_typo`
@@ -217,7 +219,15 @@ pub fn Vocabulary.complete<V: Owned + Equal + Copy>(
     :any_word(words) => {
       if letters.any(is_tag_letter) { panic("folding leaves no capitals") }
       search = Search.run(words.tails, letters, pattern, max_typos, options.limit)
-      all_marked_at_words(search.shortlist.picks, words.tails.phrases, letters, pattern)
+      completions =
+        all_marked_at_words(search.shortlist.picks, words.tails.phrases, letters, pattern)
+      proof {
+        tails_are_true(self, words, completions, search.shortlist, key_of(typed), forgiven)
+        tails_are_in_order(self, words, completions, search.shortlist, key_of(typed), forgiven)
+        no_tail_is_missed(self, words, completions, search.shortlist, key_of(typed), forgiven)
+      }
+
+      completions
     }
   }
 }
@@ -274,6 +284,13 @@ fn all_marked_at_words<V: Owned + Equal + Copy>(
   letters: [Char],
   pattern: Pattern,
 ) -> List<Completion<V>> {
+  claim result.size == picks.size
+  claim every at in 0..picks.size {
+    if pattern.is_valid() and pattern.typed == letters {
+      result[at].reports_tail(picks[at], phrases, letters)
+    }
+  }
+
   picks.map(pick => marked_at_word(pick, phrases, letters, pattern))
 }
 
@@ -284,10 +301,19 @@ fn marked_at_word<V: Owned + Equal + Copy>(
   letters: [Char],
   pattern: Pattern,
 ) -> Completion<V> {
+  claim if pattern.is_valid() and pattern.typed == letters {
+    result.reports_tail(pick, phrases, letters)
+  }
+
   Entry { standing, value: whole } = pick.entry
   (tail, tag) = parts_of(phrases.phrase(standing.serial))
   key = phrases.key(standing.serial).without_last(tag.size)
   size = match_size(key, letters, pattern, pick.typos) else panic("the search only picks matches")
+  proof if has_phrase(phrases, standing.serial) {
+    spelling_of_name(phrases.phrase_at(standing.serial), phrases.key_at(standing.serial))
+    prove key.spelling() == key_of(tail)
+  }
+
   (typed, rest) = cut_after_letters(tail, size)
   Completion {
     phrase: whole.phrase,
@@ -391,7 +417,9 @@ pub spec fn fewest_at_any(letters: [Char], tails: [Str]) -> Int {
   claim every tail in tails { result <= fewest_typos(letters, key_of(tail)) }
   claim tails.size == 0 or any tail in tails { result == fewest_typos(letters, key_of(tail)) }
 
-  tails.map(tail => fewest_typos(letters, key_of(tail))).min() else letters.size
+  last = tails.last() else return letters.size
+  typos = fewest_typos(letters, key_of(last))
+  if tails.size == 1 { typos } else { min(typos, fewest_at_any(letters, tails[..tails.size - 1])) }
 }
 
 // Whether a completion can come before one with these typos and this weight.

@@ -1,6 +1,6 @@
 // A key is the letters of a phrase, packed so that most phrases are their own key.
 import ./letters { key_of, letters_of }
-import ./tags { parts_of }
+import ./tags { is_tag, parts_of, parts_of_text, tag_in, text_in }
 
 // A code point, or `end_of_key`.
 pub type Letter = u32
@@ -28,6 +28,10 @@ pub fn PackedKey.size(self) -> Size {
 }
 
 pub fn PackedKey.without_last(self, count: Size) -> PackedKey {
+  claim result.size() == @size() - count
+  claim every depth in 0..result.size() { result.letter(depth) == @letter(depth) }
+  claim if @is_valid() { result.is_valid() }
+
   size = @size() - count
   PackedKey { ..self, bytes: @bytes[..if @is_wide { 4 * size } else { size }] }
 }
@@ -125,7 +129,7 @@ pub fn PackedKey.letters(self) -> List<Char> {
 pub type Folded { phrase: Str, bytes: List<u8>? = none, is_wide: Bool = false }
 
 pub inline fn Folded.new(phrase: Str) -> Folded {
-  claim result.key().spells(key_of(phrase))
+  claim result.key().spells(key_of(phrase)) and result.key().is_whole()
 
   if is_own_key(phrase) { return Folded { phrase } }
   (bytes, is_wide) = packed(phrase)
@@ -134,6 +138,11 @@ pub inline fn Folded.new(phrase: Str) -> Folded {
 
 // The same for a name, whose key is that of its text and then the letters of any tag.
 pub fn Folded.named(name: [u8]) -> Folded {
+  claim is_utf8(text_in(name))
+  claim if is_tag(tag_in(name)) { result.key().spells(letters_in(name)) }
+  claim if name.utf8() is some(phrase) { result.key() == Folded(phrase).key() }
+
+  proof if name.utf8() is some(phrase) { parts_of_text(phrase) }
   (text, tag) = parts_of(name)
   folded = Folded(text)
   if tag.is_empty() { return folded }
@@ -142,6 +151,12 @@ pub fn Folded.named(name: [u8]) -> Folded {
 
 // Returns the bytes of a key that has these ASCII letters too.
 fn PackedKey.followed_by(self, letters: [u8]) -> List<u8> {
+  claim every start: [Char] {
+    if @spells(start) and is_tag(letters) and @is_whole() {
+      PackedKey { bytes: result, is_wide: @is_wide }.spells(start + letters.map(byte => Char(byte)))
+    }
+  }
+
   if not @is_wide { return concat([@bytes, letters]) }
 
   var bytes = copy @bytes
@@ -197,6 +212,7 @@ fn odd_bytes(word: u64) -> u64 {
 // Returns the bytes of a phrase's key, and whether it's wide.
 fn packed(phrase: Str) -> (List<u8>, Bool) {
   claim PackedKey { bytes: result.0, is_wide: result.1 }.spells(key_of(phrase))
+  claim PackedKey { bytes: result.0, is_wide: result.1 }.is_whole()
 
   if phrase.bytes.is_ascii() { return (phrase.bytes.lower_ascii(), false) }
 
@@ -241,6 +257,9 @@ pub spec fn PackedKey.is_valid(self) -> Bool {
   }
 }
 
+// Whether it has no bytes beyond its letters.
+pub spec fn PackedKey.is_whole(self) -> Bool { not @is_wide or @bytes.size % 4 == 0 }
+
 pub spec fn PackedKey.spells(self, letters: [Char]) -> Bool {
   @is_valid()
     and @size() == letters.size
@@ -259,13 +278,19 @@ pub spec fn PackedKey.spelling(self) -> [Char] {
 
 spec fn is_plain(byte: u8) -> Bool { byte < 0x80 and byte is not 'A'..='Z' }
 
-// Whether this is the key of a phrase, which only has one.
+// The letters of a name's text, and then those of its tag.
+pub spec fn letters_in(name: [u8]) -> [Char] {
+  key_of(text_in(name).utf8() else "") + tag_in(name).map(byte => Char(byte))
+}
+
+// Whether this is the key of a phrase or a tagged tail, which only has one.
 pub spec fn PackedKey.is_for(self, phrase: [u8]) -> Bool {
   opaque
 
   claim if result { @is_valid() }
 
-  phrase.utf8() is some(text) and @spells(key_of(text)) and self == Folded(text).key()
+  if phrase.utf8() is some(text) { return @spells(key_of(text)) and self == Folded(text).key() }
+  is_utf8(text_in(phrase)) and @spells(letters_in(phrase)) and self == Folded.named(phrase).key()
 }
 
 pub proof fn one_key(phrase: [u8], a: PackedKey, b: PackedKey) {
@@ -289,4 +314,17 @@ pub proof fn folded_is_for(phrase: Str) {
 pub proof fn spelling_of(phrase: Str, key: PackedKey) {
   require key.is_for(phrase.bytes)
   claim key.spelling() == key_of(phrase)
+}
+
+pub proof fn named_is_for(name: [u8]) {
+  require is_tag(tag_in(name))
+  claim if Folded.named(name) returns folded { folded.key().is_for(name) }
+}
+
+pub proof fn spelling_of_name(name: [u8], key: PackedKey) {
+  require key.is_for(name)
+  claim key.spelling() == letters_in(name)
+
+  unfold key.is_for(name)
+  if name.utf8() is some(text) { parts_of_text(text) }
 }

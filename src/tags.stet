@@ -17,8 +17,13 @@ pub fn is_tag_letter(letter: Char) -> Bool { letter is 'A'..='Z' }
 
 // The first letter is always the same, so that a search can pass all of a tail's tags in one step.
 fn tag_for(id: Size) -> List<u8> {
+  claim result == tag_of(id)
+
   var tag: List<u8> = ['Z'], left = id
   while left > 0 {
+    invariant tag + digits_of(left) == tag_of(id)
+    decreases left
+
     tag.push(u8('A' + left % radix))
     left /= radix
   }
@@ -26,10 +31,85 @@ fn tag_for(id: Size) -> List<u8> {
   tag
 }
 
-pub fn tagged_name(tail: Str, id: Size) -> List<u8> { concat([tail, [divider], tag_for(id)]) }
+pub fn tagged_name(tail: Str, id: Size) -> List<u8> {
+  claim result == name_for(tail, id)
+
+  concat([tail, [divider], tag_for(id)])
+}
 
 // Returns a name's text and its tag. A whole phrase is its own name, and its tag is empty.
 pub fn parts_of(name: [u8]) -> (Str, [u8]) {
+  claim result.0.bytes == text_in(name) and result.1 == tag_in(name)
+
   (text, tag) = name.cut(divider)
   (text.utf8() else panic("a name starts with text"), tag else [])
+}
+
+// The rest is only for claims.
+
+spec fn digits_of(id: Int) -> [u8] {
+  claim is_tag(result)
+
+  if id <= 0 { [] } else { [u8('A' + id % radix)] + digits_of(id / radix) }
+}
+
+pub spec fn tag_of(id: Int) -> [u8] {
+  claim is_tag(result) and result.size > 0
+
+  ['Z'] + digits_of(id)
+}
+
+pub spec fn is_tag(bytes: [u8]) -> Bool {
+  every byte in bytes { byte is 'A'..='Z' }
+}
+
+pub spec fn name_for(tail: Str, id: Int) -> [u8] {
+  opaque
+
+  tail.bytes + [divider] + tag_of(id)
+}
+
+pub spec fn text_in(name: [u8]) -> [u8] {
+  opaque
+
+  name[..name.find_where(byte => byte == divider) else name.size]
+}
+
+pub spec fn tag_in(name: [u8]) -> [u8] {
+  opaque
+
+  if name.find_where(byte => byte == divider) is some(at) { name[at + 1..] } else { [] }
+}
+
+pub proof fn parts_of_text(text: Str) {
+  claim text_in(text.bytes) == text.bytes and tag_in(text.bytes) == []
+
+  prove is_utf8(text.bytes)
+  prove every byte in text.bytes { byte != divider }
+}
+
+pub proof fn parts_of_tail(tail: Str, id: Int) {
+  name = name_for(tail, id)
+  claim text_in(name) == tail.bytes and tag_in(name) == tag_of(id)
+
+  unfold name_for(tail, id)
+  prove is_utf8(tail.bytes)
+  prove every byte in tail.bytes { byte != divider }
+  prove name[tail.size] == divider
+  prove name.find_where(byte => byte == divider) == tail.size
+}
+
+// No two ids have the same tag.
+pub proof fn one_id(a: Size, b: Size) {
+  require tag_of(a) == tag_of(b)
+  decreases a
+  claim a == b
+
+  prove digits_of(a) == tag_of(a)[1..] and digits_of(b) == tag_of(b)[1..]
+
+  if a > 0 and b > 0 {
+    prove digits_of(a / radix) == digits_of(a)[1..] and digits_of(b / radix) == digits_of(b)[1..]
+    prove digits_of(a)[0] == digits_of(b)[0]
+    one_id(a / radix, b / radix)
+  }
 }

@@ -10,7 +10,7 @@ import ./buckets {
   waiting,
 }
 import ./hints { Hints }
-import ./keys { Folded, Letter, PackedKey, byte_of, end_of_key, ends_once, mark_of }
+import ./keys { Folded, Letter, PackedKey, byte_of, end_of_key, ends_once, mark_of, one_key }
 import ./lanes {
   Lanes, first_lane, has_lane, is_in, lane_count, with_lane_if, without_first, without_lane,
 }
@@ -75,17 +75,89 @@ pub simd fn Tree.entry_where(
 ) -> read Entry<V>? {
   from self
 
+  spec is_sound = @is_valid() and key.is_for(phrase)
+
+  claim if is_sound and result is some(entry) {
+    @has_named(entry, phrase) and is_wanted(entry.value)
+  }
+
+  claim every serial: Int {
+    if is_sound
+        and result is none
+        and @catalog.entries.get(serial) is some(entry)
+        and @phrases.phrase_at(serial) == phrase {
+      not is_wanted(entry.value)
+    }
+  }
+
+  proof if is_sound { same_name_same_key(self, phrase, key) }
   if not @seen.may_have(key) { return none }
+  if @entry_in(waiting, 0, false, phrase, key, is_wanted) is some(entry) { return entry }
+
   home = @home(key)
   node = @nodes.all[home.id]
-  for (id, depth, is_pile) in [(waiting, 0, false), (node.bucket, home.depth, node.is_pile())] {
-    lanes = if is_pile { 0 } else { @buckets.lanes_like(id, lane_marks(key, depth)) }
-    for at, entry in @buckets.all[id].entries {
-      if not is_pile and not is_in(lanes, at) { continue }
-      if is_wanted(entry.value) and @phrases.phrase(entry.standing.serial) == phrase {
-        return entry
+  proof if is_sound {
+    bucket_of(@filing(), @nodes.name_of(home.id))
+    prove every serial: Int {
+      if @catalog.entries.has(serial) and @phrases.phrase_at(serial) == phrase {
+        @buckets.is_in(serial, waiting) or @buckets.is_in(serial, node.bucket)
+      }
+    } by {
+      is_somewhere(@filing(), serial)
+      one_home(@nodes.shape, @nodes.name_of(home.id), @filing().holder(serial), key)
+    }
+  }
+
+  @entry_in(node.bucket, home.depth, node.is_pile(), phrase, key, is_wanted)
+}
+
+// The same in one bucket, whose marks start at `depth` unless it's a pile.
+inline fn Tree.entry_in(
+  self,
+  id: BucketId,
+  depth: Int,
+  is_pile: Bool,
+  phrase: [u8],
+  key: PackedKey,
+  is_wanted: pure fn(V) -> Bool,
+) -> read Entry<V>? {
+  from self
+
+  spec is_sound = @is_valid()
+    and key.is_for(phrase)
+    and (id == no_bucket or (is_pile == @buckets.is_pile(id) and depth == @filing().depth_of(id)))
+
+  claim if is_sound and result is some(entry) {
+    @has_named(entry, phrase) and is_wanted(entry.value)
+  }
+
+  claim every serial: Int {
+    if is_sound
+        and result is none
+        and @buckets.is_in(serial, id)
+        and @catalog.entries.get(serial) is some(entry)
+        and @phrases.phrase_at(serial) == phrase {
+      not is_wanted(entry.value)
+    }
+  } by {
+    same_name_same_key(self, phrase, key)
+    in_lane(@filing(), id, lane_of(@buckets, serial))
+    if not is_pile { marks_of_lane(@filing(), id, lane_of(@buckets, serial)) }
+  }
+
+  lanes = if is_pile { 0 } else { @buckets.lanes_like(id, lane_marks(key, depth)) }
+  for at, entry in @buckets.all[id].entries {
+    invariant every done in 0..at {
+      if is_sound
+          and (is_pile or has_lane(lanes, done))
+          and @phrases.phrase_at(@buckets.serial(id, done)) == phrase {
+        not is_wanted(@buckets.entries(id)[done].value)
       }
     }
+
+    proof if is_sound { in_lane(@filing(), id, at) }
+    if not is_pile and not is_in(lanes, at) { continue }
+    if is_wanted(entry.value) and @phrases.phrase(entry.standing.serial) == phrase { return entry }
   }
 
   none

@@ -64,3 +64,26 @@ pub proof fn dead_end_is_final(typed: [Char], key: [Char], depth: Int, allowed: 
 
   if depth + 1 < key.size { dead_end_is_final(typed, key, depth + 1, allowed) }
 }
+
+// A letter that wasn't typed never brings a word closer to what was.
+proof fn stray_is_no_help(typed: [Char], word: [Char]) {
+  require word.size > 0, not typed.has(word[word.size - 1])
+  decreases typed.size
+  claim distance(typed, word) >= distance(typed, word[..word.size - 1])
+
+  if typed.size > 0 { stray_is_no_help(typed[..typed.size - 1], word) }
+}
+
+// So such letters at the end of a key don't change its typos. This is why a tag is harmless.
+pub proof fn strays_change_nothing(typed: [Char], key: [Char], strays: [Char]) {
+  require every stray in strays { not typed.has(stray) }
+  decreases strays.size
+  claim fewest_typos(typed, key + strays) == fewest_typos(typed, key)
+
+  if strays.size > 0 {
+    (whole, shorter) = (key + strays, key + strays[..strays.size - 1])
+    prove whole[..whole.size - 1] == shorter and shorter[..shorter.size] == shorter
+    strays_change_nothing(typed, key, strays[..strays.size - 1])
+    stray_is_no_help(typed, whole)
+  }
+}

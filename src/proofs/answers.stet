@@ -4,7 +4,7 @@ part of completion
 spec fn Store.is_valid(self) -> Bool {
   match self {
     :phrase_start(tree) => tree.is_valid()
-    :any_word(words) => words.tails.is_valid()
+    :any_word(words) => words.is_valid()
   }
 }
 

@@ -268,3 +268,24 @@ pub proof fn next_row<V: Owned + Equal>(catalog: Catalog<V>, phrases: Phrases, a
     and find_row(rows[..at], rows[at].phrase, rows[at].value) is none
   claim identical(rows[..at] + [rows[at]], rows[..at + 1])
 }
+
+// Where the entry with a serial number is among the rows.
+pub spec fn Catalog.place_of(self, serial: Int) -> Int {
+  @serials.find_where(other => other == serial) else -1
+}
+
+pub proof fn row_of_serial<V: Owned + Equal>(catalog: Catalog<V>, phrases: Phrases, serial: Int) {
+  require catalog.is_valid(phrases), catalog.entries.has(serial)
+
+  at = catalog.place_of(serial)
+  claim catalog.has_row(phrases, at) and catalog.serials[at] == serial
+
+  unfold catalog.is_valid(phrases)
+}
+
+pub proof fn serials_rise<V: Owned + Equal>(catalog: Catalog<V>, phrases: Phrases, a: Int, b: Int) {
+  require catalog.is_valid(phrases), 0 <= a < catalog.rows.size, 0 <= b < catalog.rows.size
+  claim (catalog.serials[a] < catalog.serials[b]) == (a < b)
+
+  unfold catalog.is_valid(phrases)
+}

@@ -425,6 +425,24 @@ proof fn wanted_lane<V: Owned + Equal>(
   only_serial(tree.catalog, tree.phrases, phrase, key, value)
 }
 
+// Whether this is one of the tree's entries, and has this phrase.
+pub spec fn Tree.has_named(self, entry: Entry<V>, phrase: [u8]) -> Bool {
+  identical(@catalog.entries.get(entry.standing.serial), some(entry))
+    and @phrases.phrase_at(entry.standing.serial) == phrase
+}
+
+proof fn same_name_same_key<V: Owned + Equal>(tree: Tree<V>, phrase: [u8], key: PackedKey) {
+  require tree.is_valid(), key.is_for(phrase)
+  claim every serial: Int {
+    if tree.catalog.entries.has(serial) and tree.phrases.phrase_at(serial) == phrase {
+      tree.phrases.key_at(serial) == key
+    }
+  } by {
+    unfold tree.catalog.is_valid(tree.phrases)
+    one_key(phrase, key, tree.phrases.key_at(serial))
+  }
+}
+
 // The rest is for making room in a full bucket.
 
 pub spec fn Filing.bucket_at(self, id: NodeId) -> BucketId {
