@@ -65,6 +65,15 @@ pub proof fn dead_end_is_final(typed: [Char], key: [Char], depth: Int, allowed: 
   if depth + 1 < key.size { dead_end_is_final(typed, key, depth + 1, allowed) }
 }
 
+pub proof fn starts_have_no_typos(typed: [Char], key: [Char]) {
+  require typed.is_prefix_of(key)
+  decreases typed.size
+  claim distance(typed, typed) == 0 and fewest_typos(typed, key) == 0
+
+  if typed.size > 0 { starts_have_no_typos(typed[..typed.size - 1], key) }
+  prove key[..typed.size] == typed
+}
+
 // A letter that wasn't typed never brings a word closer to what was.
 proof fn stray_is_no_help(typed: [Char], word: [Char]) {
   require word.size > 0, not typed.has(word[word.size - 1])
