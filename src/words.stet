@@ -1,4 +1,5 @@
 // Finds where the words of a phrase start.
+import unicode
 import ./letters { character_at }
 
 const max_words = 64
@@ -25,11 +26,12 @@ pub fn tails_of(phrase: Str) -> List<Str> {
     decreases phrase.size - at
 
     character = phrase[at..at + size]
+    first = character.chars.first() else panic("a character is never empty")
 
     // Unicode doesn't join an accent to a tab or a line break, but it belongs to one all the same.
-    is_loose_accent = letter_count == 0 and at > 0
+    is_loose_accent = at > 0 and letter_count == 0 and unicode.category(first) is :nonspacing_mark
     if not is_loose_accent {
-      if is_between_words and not starts_with_separator(character) {
+      if is_between_words and not is_separator(first) {
         word_count += 1
         if at > 0 { tails.push(phrase[at..]) }
       }
@@ -42,10 +44,6 @@ pub fn tails_of(phrase: Str) -> List<Str> {
   }
 
   tails
-}
-
-fn starts_with_separator(character: Str) -> Bool {
-  character.chars.first() is some(first) and is_separator(first)
 }
 
 fn is_separator(code: Char) -> Bool {

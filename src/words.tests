@@ -15,6 +15,12 @@ test "an accent on a separator belongs to that separator" {
   expect tails_of("a{separator}\u{301}\u{302} b")[1..] == ["b"]
 }
 
+test "a character with no letters starts a word, unless it's an accent" {
+  character = each("\u{ad}", "\u{640}", "\u{200f}")
+  expect letters_of(character) == []
+  expect tails_of("a {character} b")[1..] == ["{character} b", "b"]
+}
+
 test "a word starts after a separator that a sign has joined" {
   expect tails_of("a \u{600} b")[1..] == ["\u{600} b", "b"]
 }
@@ -25,6 +31,16 @@ test "only the first 64 words count, whether or not one begins the phrase" {
   expect tails.size == 64 + lead.size and tails.last() == "yes zoo"
 }
 
+test "so it is for each code point that has no letters, after a tab" {
+  set_time_limit(120s)
+  for number in 0..=0x1_ffff {
+    code = Char.of(u32(number)) else continue
+    if letters_of("{code}") != [] { continue }
+    phrase = "a\t{code}b"
+    expect tails_of(phrase) == plain_starts(phrase).map(start => phrase[start..])
+  }
+}
+
 test "the separators are just those that are listed" {
   for number in 0..=0x10_ffff {
     code = Char.of(u32(number)) else continue
@@ -33,7 +49,8 @@ test "the separators are just those that are listed" {
 }
 
 // Most of these change how the characters around them are divided.
-const awkward = "aÉ' -\t\r\n\u{301}\u{600}\u{200d}\u{fe0f}\u{a0}・ㅎ\u{1112}\u{1161}🇳😀".char_list()
+const awkward =
+  "aÉ' -\t\r\n\u{301}\u{600}\u{200d}\u{fe0f}\u{a0}\u{ad}・ㅎ\u{1112}\u{1161}🇳😀".char_list()
 
 type Awkward = Int where 0 <= it < awkward.size
 type ShortText = Text where it.size <= 64

@@ -11,7 +11,8 @@ pub fn plain_starts(phrase: Str) -> List<Int> {
   // An accent that stands alone counts as part of whatever is before it.
   var characters = List<(Int, List<Char>)>(), at = 0
   for grapheme in unicode.graphemes(phrase) {
-    if at == 0 or not plain_letters(grapheme).is_empty() {
+    is_accent = unicode.grapheme_count("a{grapheme}") == 1 and plain_letters(grapheme).is_empty()
+    if at == 0 or not is_accent {
       characters.push((at, grapheme.char_list()))
     }
 
