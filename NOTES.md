@@ -27,6 +27,7 @@
 - An entry's typos are the fewest at any of its starts. Where a match starts plays no part in the order, and an entry is listed only once.
 - Of the starts with the fewest typos, the earliest is marked. From there the mark is the longest with that few typos.
 - A separator takes with it every mark that Unicode joins to it, so no word starts inside a character, and the keycap #️⃣ is a separator. It also takes an accent that follows a tab or a line break, though Unicode doesn't join those.
+- A character that's ignored but isn't an accent, such as a soft hyphen or a direction mark, can start a word, and counts toward the 64.
 - Only the listed separators divide words, so ’, …, and the Chinese comma and full stop don't.
 - Two swapped letters are one typo only if nothing else is changed between or within them.
 - A backspace deletes one Unicode code point, and does nothing in an empty box.

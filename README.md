@@ -32,9 +32,39 @@ Korean letters are the keys of the standard two-set keyboard, so 하나 matches 
 
 demo/main.stet is a longer example. Build it with `stet build demo/main.stet -o tmp/demo`, and try `tmp/demo 'nwe y' 'sao<<'`, where < is a backspace.
 
+## Matching at any word
+A match starts at the start of a phrase, unless you make the vocabulary with `:any_word`. Searches with and without a session both follow that choice.
+
+```stet
+import search/completion { Vocabulary }
+
+fn main() {
+  var places = Vocabulary<Text>.new(:any_word)
+  places.put("New York", "NYC", weight: 9)
+  places.put("Yorkton", "YQV", weight: 2)
+  places.put("Cork", "ORK", weight: 7)
+
+  for place in places.complete("york") {
+    Console.print("{place.before}[{place.typed}]{place.rest}, typos: {place.typos}")
+  }
+}
+```
+```text
+New [York], typos: 0
+[York]ton, typos: 0
+[Cork], typos: 1
+```
+
+A match may then also start at any of a phrase's first 64 words, and runs on through the words that follow, even past the 64th. A word starts at a character that isn't a separator, and that begins the phrase or follows a separator. The separators are Unicode's white space, all ASCII punctuation and symbols but the apostrophe, and – — “ ” « » ・. An accent on a separator belongs to it. Within a match, separators are letters like any other.
+
+An entry has the fewest typos of any of its starts, and the earliest start with that few is marked. Where a match starts plays no part in the order. An entry is still named by its whole phrase and its value, counts once in the size, and is listed once.
+
+Words in another order aren't matched, so "kettle steel" doesn't find "Stainless steel kettle". Nor are skipped words, as in "stainless kettle", or words inside text that has no separators, such as Chinese.
+
 ## Calls
 | Call | What it does |
 |-|-|
+| `Vocabulary<V>.new(matching)` | Makes an empty vocabulary. `matching` is `:phrase_start`, which is the default, or `:any_word`. |
 | `vocabulary.put(phrase, value, weight)` | Stores a value under a phrase. If an equal value is under that exact phrase, its entry takes the new value and weight, and keeps its place in a tie. A phrase can have several values. |
 | `vocabulary.remove(phrase, value)` | Removes that entry, and returns whether it was there. |
 | `vocabulary.weight(phrase, value)` | Returns that entry's weight, or none. `vocabulary.size` counts the entries. |
@@ -43,7 +73,7 @@ demo/main.stet is a longer example. Build it with `stet build demo/main.stet -o 
 | `session.set_typed(text)` | Replaces the text, as after a paste. |
 | `session.suggestions(vocabulary)` | Returns completions from the vocabulary as it is now, so it may change between keys. |
 
-A completion has `phrase`, which is `typed` followed by `rest`, and `typos`, `weight` and `value`.
+A completion has `phrase`, which is `before`, `typed` and `rest` in that order, and `typos`, `weight` and `value`. `typed` is the part to mark, and `before` is empty for a match at the start of the phrase.
 
 | Option | Default | Meaning |
 |-|-|-|
@@ -73,23 +103,39 @@ Some uses cost more:
 - Large alphabets are slower, since a search tries every branch that starts with a letter outside ASCII. With 500,000 phrases in 5,000 Chinese characters, a keystroke takes 2 to 3 ms.
 - An occasional change takes time in proportion to the whole vocabulary. `put` remakes two tables each time the vocabulary doubles. `remove` stores everything again once over half of the stored text is of removed entries, and that's when their memory is given back.
 
-## What's proved
-The claims in completion.stet describe a vocabulary as a plain list of entries, oldest first.
+### The cost of matching at any word
+The tree then holds each phrase from each of its starts on, and those tails share one copy of the value. A search skips branches just as it does otherwise. These are for a million phrases of one to five words, from bench/main.stet with the arguments `1000000 50000 clustered any_word 5`, and the same with `phrase_start`:
 
-- **Storing.** A new vocabulary is empty. `put` gives the entry that it names the new value and weight and leaves it in its place, or else adds it as the newest. `remove` takes out the entry that it names, and says whether it was there. Neither changes any other entry, and both always end. `weight` and `size` agree with the list.
-- **The tree stays valid.** It holds each entry once, where its phrase leads, and no branch forgets how good its entries are.
-- **Completions are real.** Each is a stored entry with the value and weight that were last stored for it, and its true number of typos, which is within what the options forgive.
+| Job | `:phrase_start` | `:any_word` |
+|-|-|-|
+| Storing the phrases | 0.4 s | 3 s |
+| A keystroke with ten suggestions, on average | 13 µs | 15 to 19 µs |
+| A change | 1 µs | 5 µs |
+| Peak memory of a program that holds such phrases | 88 MB | 387 MB |
+
+Phrases that end alike cost about the same as others. In test/endings.stet, 200,000 addresses take about 0.3 s to store, 0.5 s to update and 0.8 s to remove, whether they're all on Main Street or each on its own street.
+
+Each tail has its own copy of the text, so time and memory grow with a phrase's length times its number of words, up to 64. 10,000 phrases of 64 words and 480 letters take 357 MB, where `:phrase_start` takes 15 MB.
+
+## What's proved
+The claims in completion.stet describe a vocabulary as a plain list of entries, oldest first. They cover both kinds of vocabulary.
+
+- **Storing.** A new vocabulary is empty. `put` gives the entry that it names the new value and weight and leaves it in its place, or else adds it as the newest. `remove` takes out the entry that it names, and says whether it was there. Neither changes any other entry, and both always end. `weight` and `size` agree with the list, and a vocabulary keeps the kind that it was made with.
+- **The tree stays valid.** It holds each entry once for each of its starts, where the phrase leads from there, and holds nothing else. No branch forgets how good its entries are.
+- **Completions are real.** Each is a stored entry with the value and weight that were last stored for it, and its true number of typos, which is the fewest at any of its starts and is within what the options forgive. So a removed entry is never suggested, by any of its words.
 - **Skipping loses nothing.** A match is only left out if its value is listed ahead of where it would be, or the list is full of completions that are. That holds for every weight and any number of typos.
 - **The order.** Fewer typos come first, then heavier entries, then older ones. No value appears twice, and there are no more than the limit.
-- **The mark.** `typed` and `rest` make up the phrase. `typed` is the longest start of the phrase that has that few typos, with the rest of any character that it would divide.
+- **The mark.** `before`, `typed` and `rest` make up the phrase. The mark begins at the earliest start that has that few typos, so with `:phrase_start`, `before` is empty. From there it's the longest with that few typos, with the rest of any character that it would divide.
+- **Any word finds its phrase.** With `:any_word` and one phrase stored, typing the first letters from any of its starts finds it with no typos. Among other phrases, it's only left out as above.
 - **Sessions.** A session starts empty and keeps its options. A key adds one character, a backspace deletes one if there is any, and `set_typed` replaces them all. It suggests what `complete` gives for that text, and typing a character and deleting it restores the same suggestions.
 
-One part of that is checked on every call instead. As `complete` marks a phrase, it tests that the phrase has no more typos than it reports, and panics if it has.
+Two parts of that are checked on every call instead. As `complete` marks a phrase, it tests that the phrase has no more typos than it reports, and panics if it has. With `:any_word`, it also tests that folding has left none of the capitals A to Z in what was typed, since the tree uses those to tell like tails apart.
 
 Where the proofs stop:
 - They cover calls that return. That no call panics, and that `complete` ends, are only tested. Indexes and sums that aren't proved safe are checked at run time.
 - They take a text's letters and characters from src/letters.stet. So how case and accents are folded, which keys a Korean letter stands for, where a character ends, and how many letters it has are only tested.
+- They take a phrase's starts from src/words.stet. It's proved that those are in order and that the first is the phrase's own. Which characters are separators, where words start and the limit of 64 are only tested. So is that each key, as you type a phrase from one of its words, leaves you with its first letters from there.
 - They're checked for values of Int and, apart from the rule about a backspace, for a record with a float in it. Those on `put` and on completions are also checked for a record that's equal by its id. If your type has its own `equals`, they need it to be symmetric and transitive. If a value holds a NaN, they don't say who wins a tie with it, and that each of its entries appears at most once is only tested.
-- They say nothing of time or memory. That branches really are skipped, that a branch's best is no higher than it should be, that room is given back, and that time grows in proportion to the phrases' length are only tested.
+- They say nothing of time or memory. That branches really are skipped, that a branch's best is no higher than it should be, that room is given back, that phrases which end alike cost no more, and that time grows in proportion to the phrases' length are only tested.
 
-The tests also compare whole results with an independent full scan, as a vocabulary grows and shrinks. They use up to ten thousand entries, and weights from the least Int to the greatest. Korean is typed on a model of the keyboard, for every syllable and for drawn runs of keys.
+The tests also compare whole results with an independent full scan of every start of every phrase, for both kinds, as a vocabulary grows and shrinks. They use up to ten thousand entries, and weights from the least Int to the greatest. Korean is typed on a model of the keyboard, for every syllable and for drawn runs of keys.
