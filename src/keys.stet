@@ -324,7 +324,4 @@ pub proof fn named_is_for(name: [u8]) {
 pub proof fn spelling_of_name(name: [u8], key: PackedKey) {
   require key.is_for(name)
   claim key.spelling() == letters_in(name)
-
-  unfold key.is_for(name)
-  if name.utf8() is some(text) { parts_of_text(text) }
 }

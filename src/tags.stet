@@ -85,18 +85,13 @@ pub proof fn parts_of_text(text: Str) {
   claim text_in(text.bytes) == text.bytes and tag_in(text.bytes) == []
 
   prove is_utf8(text.bytes)
-  prove every byte in text.bytes { byte != divider }
 }
 
 pub proof fn parts_of_tail(tail: Str, id: Int) {
   name = name_for(tail, id)
   claim text_in(name) == tail.bytes and tag_in(name) == tag_of(id)
 
-  unfold name_for(tail, id)
   prove is_utf8(tail.bytes)
-  prove every byte in tail.bytes { byte != divider }
-  prove name[tail.size] == divider
-  prove name.find_where(byte => byte == divider) == tail.size
 }
 
 // No two ids have the same tag.
@@ -105,11 +100,5 @@ pub proof fn one_id(a: Size, b: Size) {
   decreases a
   claim a == b
 
-  prove digits_of(a) == tag_of(a)[1..] and digits_of(b) == tag_of(b)[1..]
-
-  if a > 0 and b > 0 {
-    prove digits_of(a / radix) == digits_of(a)[1..] and digits_of(b / radix) == digits_of(b)[1..]
-    prove digits_of(a)[0] == digits_of(b)[0]
-    one_id(a / radix, b / radix)
-  }
+  if a > 0 and b > 0 { one_id(a / radix, b / radix) }
 }

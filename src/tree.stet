@@ -103,7 +103,6 @@ pub simd fn Tree.entry_where(
         @buckets.is_in(serial, waiting) or @buckets.is_in(serial, node.bucket)
       }
     } by {
-      is_somewhere(@filing(), serial)
       one_home(@nodes.shape, @nodes.name_of(home.id), @filing().holder(serial), key)
     }
   }

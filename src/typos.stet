@@ -71,7 +71,6 @@ pub proof fn starts_have_no_typos(typed: [Char], key: [Char]) {
   claim distance(typed, typed) == 0 and fewest_typos(typed, key) == 0
 
   if typed.size > 0 { starts_have_no_typos(typed[..typed.size - 1], key) }
-  prove key[..typed.size] == typed
 }
 
 // A letter that wasn't typed never brings a word closer to what was.
@@ -90,9 +89,7 @@ pub proof fn strays_change_nothing(typed: [Char], key: [Char], strays: [Char]) {
   claim fewest_typos(typed, key + strays) == fewest_typos(typed, key)
 
   if strays.size > 0 {
-    (whole, shorter) = (key + strays, key + strays[..strays.size - 1])
-    prove whole[..whole.size - 1] == shorter and shorter[..shorter.size] == shorter
     strays_change_nothing(typed, key, strays[..strays.size - 1])
-    stray_is_no_help(typed, whole)
+    stray_is_no_help(typed, key + strays)
   }
 }

@@ -127,12 +127,7 @@ fn remove_all<T: Owned + Equal>(edit tails: Tree<T>, names: [List<u8>], value: T
       and identical(tails.catalog.rows, without_all((old tails).catalog.rows, names, value))
   }
 
-  for at, name in names {
-    invariant if is_sound {
-      tails.is_valid()
-        and identical(tails.catalog.rows, without_all((old tails).catalog.rows, names[..at], value))
-    }
-
+  for name in names {
     proof if is_sound { named_is_for(name) }
     _ = tails.remove(name, Folded.named(name).key(), value)
   }

@@ -15,13 +15,8 @@ pub fn tails_of(phrase: Str) -> List<Str> {
 
   var tails: List<Str> = [phrase], at = 0, word_count = 0, is_between_words = true
   while word_count < max_words and character_at(phrase, at) is some((letter_count, size)) {
-    invariant tails.size > 0 and tails[0] == phrase
-    invariant every tail in tails { phrase.bytes.ends_with(tail.bytes) }
     invariant every tail in tails { at == 0 or tail.size > phrase.size - at }
     invariant at > 0 or tails.size == 1
-    invariant every later in 0..tails.size {
-      every earlier in 0..later { tails[later].size < tails[earlier].size }
-    }
 
     decreases phrase.size - at
 

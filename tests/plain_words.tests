@@ -12,9 +12,7 @@ pub fn plain_starts(phrase: Str) -> List<Int> {
   var characters = List<(Int, List<Char>)>(), at = 0
   for grapheme in unicode.graphemes(phrase) {
     is_accent = unicode.grapheme_count("a{grapheme}") == 1 and plain_letters(grapheme).is_empty()
-    if at == 0 or not is_accent {
-      characters.push((at, grapheme.char_list()))
-    }
+    if at == 0 or not is_accent { characters.push((at, grapheme.char_list())) }
 
     at += grapheme.size
   }

@@ -279,13 +279,9 @@ pub proof fn row_of_serial<V: Owned + Equal>(catalog: Catalog<V>, phrases: Phras
 
   at = catalog.place_of(serial)
   claim catalog.has_row(phrases, at) and catalog.serials[at] == serial
-
-  unfold catalog.is_valid(phrases)
 }
 
 pub proof fn serials_rise<V: Owned + Equal>(catalog: Catalog<V>, phrases: Phrases, a: Int, b: Int) {
   require catalog.is_valid(phrases), 0 <= a < catalog.rows.size, 0 <= b < catalog.rows.size
   claim (catalog.serials[a] < catalog.serials[b]) == (a < b)
-
-  unfold catalog.is_valid(phrases)
 }

@@ -439,7 +439,6 @@ proof fn same_name_same_key<V: Owned + Equal>(tree: Tree<V>, phrase: [u8], key: 
     }
   } by {
     unfold tree.catalog.is_valid(tree.phrases)
-    one_key(phrase, key, tree.phrases.key_at(serial))
   }
 }
 

@@ -70,9 +70,7 @@ proof fn parts_of_name(names: [List<u8>], phrase: Str, id: Int, at: Int) {
   claim names.size == tails.size and text_in(names[at]) == tails[at].bytes
   claim if at == 0 { tag_in(names[at]) == [] } else { tag_in(names[at]) == tag_of(id) }
 
-  unfold are_names(names, phrase, id)
   parts_of_text(phrase)
-  parts_of_tail(tails[at], id)
 }
 
 proof fn names_are_unlike(names: [List<u8>], phrase: Str, id: Int) {
@@ -81,16 +79,12 @@ proof fn names_are_unlike(names: [List<u8>], phrase: Str, id: Int) {
     every at in 0..later { names[at] != names[later] }
   } by {
     parts_of_name(names, phrase, id, at)
-    parts_of_name(names, phrase, id, later)
   }
 }
 
 proof fn same_names(a: [List<u8>], b: [List<u8>], phrase: Str, id: Int) {
   require are_names(a, phrase, id), are_names(b, phrase, id)
   claim a == b
-
-  unfold are_names(a, phrase, id)
-  unfold are_names(b, phrase, id)
 }
 
 spec fn rows_for<T: Owned + Equal>(names: [List<u8>], value: T, weight: Int) -> [Row<T>] {
@@ -108,10 +102,7 @@ proof fn joining<V: Owned + Equal>(a: [Group<V>], b: [Group<V>]) {
   decreases b.size
   claim identical(joined(a + b), joined(a) + joined(b))
 
-  if b.size > 0 {
-    prove identical((a + b)[..a.size + b.size - 1], a + b[..b.size - 1])
-    joining(a, b[..b.size - 1])
-  }
+  if b.size > 0 { joining(a, b[..b.size - 1]) }
 }
 
 proof fn around<V: Owned + Equal>(groups: [Group<V>], at: Int) {
@@ -120,11 +111,6 @@ proof fn around<V: Owned + Equal>(groups: [Group<V>], at: Int) {
     joined(groups),
     joined(groups[..at]) + groups[at].rows() + joined(groups[at + 1..]),
   )
-
-  prove identical(groups, groups[..at + 1] + groups[at + 1..])
-    and identical(groups[..at + 1][..at], groups[..at])
-
-  joining(groups[..at + 1], groups[at + 1..])
 }
 
 // Where a group's tails start among the tree's rows.
@@ -149,22 +135,12 @@ proof fn in_group<V: Owned + Equal>(groups: [Group<V>], place: Int) {
   claim 0 <= at < groups.size and 0 <= place - first_of(groups, at) < groups[at].names.size
 
   earlier = groups[..groups.size - 1]
-  unfold first_of(groups, at)
-  if place < joined(earlier).size {
-    in_group(earlier, place)
-    unfold first_of(earlier, at)
-    prove identical(earlier[..at], groups[..at])
-  }
+  if place < joined(earlier).size { in_group(earlier, place) }
 }
 
 pub proof fn groups_in_order<V: Owned + Equal>(groups: [Group<V>], at: Int, later: Int) {
   require 0 <= at < later < groups.size
   claim first_of(groups, at) + groups[at].names.size <= first_of(groups, later)
-
-  around(groups[..later], at)
-  prove identical(groups[..later][..at], groups[..at])
-  unfold first_of(groups, at)
-  unfold first_of(groups, later)
 }
 
 // The serial number of one of an entry's tails.
@@ -197,8 +173,6 @@ proof fn row_of_tail<V: Owned + Equal>(words: WordTree<V>, at: Int, tail: Int) {
     weight: group.weight,
   })
 
-  unfold words.is_valid()
-  unfold first_of(words.groups, at)
   around(words.groups, at)
 }
 
@@ -231,10 +205,7 @@ pub proof fn stored_is_a_tail<V: Owned + Equal>(words: WordTree<V>, serial: Int)
   (at, tail) = (words.tail_for(serial).0, words.tail_for(serial).1)
   claim words.has_tail(at, tail) and words.serial(at, tail) == serial
 
-  row_of_serial(words.tails.catalog, words.tails.phrases, serial)
-  prove identical(words.tails.catalog.rows, joined(words.groups)) by { unfold words.is_valid() }
   in_group(words.groups, words.tails.catalog.place_of(serial))
-  unfold words.tail_for(serial)
 }
 
 // Tails are in the order of their entries, and then of their starts.
@@ -248,22 +219,13 @@ pub proof fn tails_in_order<V: Owned + Equal>(
   require words.is_valid(), words.has_tail(at, tail), words.has_tail(other, other_tail)
   claim (words.serial(at, tail) < words.serial(other, other_tail))
     == (at < other or (at == other and tail < other_tail))
-  claim (words.groups[at].whole.id == words.groups[other].whole.id) == (at == other) by {
-    unfold words.is_valid()
-  }
+  claim (words.groups[at].whole.id == words.groups[other].whole.id) == (at == other)
 
   row_of_tail(words, at, tail)
   row_of_tail(words, other, other_tail)
   if at != other {
     groups_in_order(words.groups, min(at, other), max(at, other))
   }
-
-  serials_rise(
-    words.tails.catalog,
-    words.tails.phrases,
-    first_of(words.groups, at) + tail,
-    first_of(words.groups, other) + other_tail,
-  )
 }
 
 // A tail is never taken for the entry with that phrase, since it has a tag.
@@ -285,9 +247,6 @@ proof fn whole_phrase_is_a_row<V: Owned + Equal>(
   tail_is_stored(words, own, tail)
   parts_of_name(words.groups[own].names, entry.value.phrase, entry.value.id, tail)
   parts_of_text(phrase)
-  prove tail == 0
-  prove words.rows[own].is_for(phrase.bytes, value)
-  only_row(words.rows, phrase.bytes, value)
 }
 
 pub proof fn row_has_whole_phrase<V: Owned + Equal>(words: WordTree<V>, at: Int) {
@@ -299,7 +258,6 @@ pub proof fn row_has_whole_phrase<V: Owned + Equal>(words: WordTree<V>, at: Int)
     and identical(entry.value.item, words.rows[at].value)
     and words.tails.phrases.phrase_at(serial) == words.rows[at].phrase
 
-  prove words.groups[at].is_for(words.rows[at]) by { unfold words.is_valid() }
   tail_is_stored(words, at, 0)
 }
 
@@ -347,11 +305,7 @@ proof fn adding_all<T: Owned + Equal>(rows: [Row<T>], names: [List<u8>], value: 
   decreases names.size
   claim identical(with_all(rows, names, value, weight), rows + rows_for(names, value, weight))
 
-  if names.last() is some(last) {
-    earlier = names[..names.size - 1]
-    adding_all(rows, earlier, value, weight)
-    prove find_row(rows + rows_for(earlier, value, weight), last, value) is none
-  }
+  if names.size > 0 { adding_all(rows, names[..names.size - 1], value, weight) }
 }
 
 proof fn replacing_all<T: Owned + Equal>(
@@ -368,18 +322,8 @@ proof fn replacing_all<T: Owned + Equal>(
     rows[..first] + rows_for(names, value, weight) + rows[first + names.size..],
   )
 
-  if names.last() is some(last) {
-    (earlier, at) = (names[..names.size - 1], first + names.size - 1)
-    replacing_all(rows, first, earlier, value, weight)
-    before = rows[..first] + rows_for(earlier, value, weight) + rows[at..]
-    prove find_row(rows, last, value) == at
-    prove identical(before[at], rows[at])
-    prove every name in earlier { name != last }
-    prove find_row(before, last, value) == at
-    prove identical(
-      before.with_item_at(at, Row { phrase: last, value, weight }),
-      rows[..first] + rows_for(names, value, weight) + rows[at + 1..],
-    )
+  if names.size > 0 {
+    replacing_all(rows, first, names[..names.size - 1], value, weight)
   }
 }
 
@@ -388,15 +332,7 @@ proof fn removing_all<T: Owned + Equal>(rows: [Row<T>], first: Int, names: [List
   decreases names.size
   claim identical(without_all(rows, names, value), rows[..first] + rows[first + names.size..])
 
-  if names.last() is some(last) {
-    at = first + names.size - 1
-    removing_all(rows, first, names[..names.size - 1], value)
-    before = rows[..first] + rows[at..]
-    prove find_row(rows, last, value) == at
-    prove identical(before[first], rows[at])
-    prove find_row(before, last, value) == first
-    prove identical(before.without(first), rows[..first] + rows[at + 1..])
-  }
+  if names.size > 0 { removing_all(rows, first, names[..names.size - 1], value) }
 }
 
 proof fn group_is_at<V: Owned + Equal>(words: WordTree<V>, at: Int, whole: Frozen<Whole<V>>) {
@@ -406,12 +342,9 @@ proof fn group_is_at<V: Owned + Equal>(words: WordTree<V>, at: Int, whole: Froze
     (words.tails.catalog.rows, first_of(words.groups, at), words.groups[at].names)
   claim are_at(rows, first, names, whole)
 
-  row_has_whole_phrase(words, at)
-  row_of_tail(words, at, 0)
   row_of_tail(words, at, names.size - 1)
   prove every tail in 0..names.size { find_row(rows, names[tail], whole) == first + tail } by {
     row_of_tail(words, at, tail)
-    only_row(rows, names[tail], whole)
   }
 }
 
@@ -427,19 +360,13 @@ proof fn name_is_new<V: Owned + Equal>(words: WordTree<V>, group: Group<V>, tail
   claim find_row(words.tails.catalog.rows, group.names[tail], whole) is none
 
   if find_row(words.tails.catalog.rows, group.names[tail], whole) is some(place) {
-    prove identical(words.tails.catalog.rows, joined(words.groups)) by { unfold words.is_valid() }
     in_group(words.groups, place)
     at = group_of(words.groups, place)
     (other, other_tail) = (words.groups[at], place - first_of(words.groups, at))
     row_of_tail(words, at, other_tail)
     parts_of_name(group.names, whole.phrase, whole.id, tail)
     parts_of_name(other.names, other.whole.phrase, other.whole.id, other_tail)
-    if tail > 0 {
-      one_id(whole.id, other.whole.id)
-    } else {
-      prove other_tail == 0
-      prove words.rows[at].is_for(whole.phrase.bytes, whole.item)
-    }
+    if tail > 0 { one_id(whole.id, other.whole.id) }
   }
 }
 
@@ -470,11 +397,6 @@ proof fn adding_group<V: Owned + Equal>(words: WordTree<V>, earlier: WordTree<V>
 
   names_are_unlike(names, whole.phrase, whole.id)
   adding_all(earlier.tails.catalog.rows, names, whole, weight)
-  stay_distinct(earlier.rows, whole.phrase.bytes, whole.item, weight)
-  unfold earlier.is_valid()
-  prove identical(words.groups[..earlier.groups.size], earlier.groups)
-  prove identical(words.tails.catalog.rows, joined(words.groups))
-  unfold words.is_valid()
 }
 
 proof fn replacing_group<V: Owned + Equal>(
@@ -497,17 +419,10 @@ proof fn replacing_group<V: Owned + Equal>(
   same_names(names, earlier.groups[at].names, whole.phrase, whole.id)
   group_is_at(earlier, at, whole)
   replacing_all(earlier.tails.catalog.rows, first_of(earlier.groups, at), names, whole, weight)
-  stay_distinct(earlier.rows, whole.phrase.bytes, whole.item, weight)
-  unfold earlier.is_valid()
   prove identical(words.tails.catalog.rows, joined(words.groups)) by {
     around(earlier.groups, at)
     around(words.groups, at)
-    unfold first_of(earlier.groups, at)
-    prove identical(words.groups[..at], earlier.groups[..at])
-      and identical(words.groups[at + 1..], earlier.groups[at + 1..])
   }
-
-  unfold words.is_valid()
 }
 
 proof fn removing_group<V: Owned + Equal>(
@@ -531,26 +446,12 @@ proof fn removing_group<V: Owned + Equal>(
   claim words.is_valid()
 
   row_has_whole_phrase(earlier, at)
-  same_names(names, earlier.groups[at].names, whole.phrase, whole.id)
   group_is_at(earlier, at, whole)
   removing_all(earlier.tails.catalog.rows, first_of(earlier.groups, at), names, whole)
-  prove are_distinct(words.rows) by {
-    unfold are_distinct(earlier.rows)
-    unfold are_distinct(words.rows)
-  }
+  prove are_distinct(words.rows)
 
-  unfold earlier.is_valid()
   prove identical(words.tails.catalog.rows, joined(words.groups)) by {
     around(earlier.groups, at)
     joining(earlier.groups[..at], earlier.groups[at + 1..])
-    unfold first_of(earlier.groups, at)
-    prove identical(words.groups, earlier.groups[..at] + earlier.groups[at + 1..])
   }
-
-  unfold words.is_valid()
-}
-
-proof fn stay_distinct<V: Owned + Equal>(rows: [Row<V>], phrase: [u8], value: V, weight: Int) {
-  require are_distinct(rows)
-  claim are_distinct(rows_with(rows, phrase, value, weight))
 }

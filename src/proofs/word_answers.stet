@@ -82,11 +82,7 @@ proof fn tail_is_covered<V: Owned + Equal>(
   strays_change_nothing(letters, key_of(tails[tail]), tag_in(name).map(byte => Char(byte)))
   typos = fewest_typos(letters, key_of(tails[tail]))
   prove is_match(words.tails, serial, letters, typos)
-  prove covers_matches(list, words.tails, letters, forgiven) by {
-    unfold vocabulary.has_word_answer(words, found, list, letters, forgiven)
-  }
-
-  if typos <= forgiven { prove is_covered(list, words.tails, serial, typos) }
+  prove covers_matches(list, words.tails, letters, forgiven)
 }
 
 // Whether a completion is of the entry at a place, and is marked from this tail of it.
@@ -165,10 +161,13 @@ proof fn pick_is_the_best_tail<V: Owned + Equal>(
   tail_is_covered(vocabulary, words, found, list, letters, forgiven, place, other)
   tail_is_stored(words, place, other)
   tails_in_order(words, place, other, place, tail)
+
+  // The list has a value only once, so it's this very pick that covers the other tail.
   if typos <= forgiven {
-    entry = words.tails.catalog.entries[words.serial(place, other)]
-    prove list.picks[at].entry.value == entry.value
-    prove list.picks[at].is_as_good_as(entry, typos)
+    prove list.picks[at].is_as_good_as(
+      words.tails.catalog.entries[words.serial(place, other)],
+      typos,
+    )
   }
 }
 
@@ -255,7 +254,6 @@ proof fn tails_are_in_order<V: Owned + Equal>(
     }
   } by {
     (place, tail) = words.tail_for(list.picks[later].entry.standing.serial)
-    pick_is_a_tail(vocabulary, words, found, list, letters, forgiven, earlier)
     pick_is_a_tail(vocabulary, words, found, list, letters, forgiven, later)
     tail_is_stored(words, place, tail)
     pick_is_ahead(
