@@ -5,16 +5,20 @@
 - **What breaks a tie in typos and weight?** The entry that was stored first wins, as in a stable sort of a full scan.
 - **Can a value really be of any type?** Showing a value once means comparing values, so its type needs `==`. A type without it can be wrapped in a record that says when two are equal.
 - **Can one phrase have several values?** Yes, since two towns can both be called Springfield.
+- **Which list is kept after a backspace?** "nw" keeps the list for "n", and "nwe" matches again. The ticket's "last list that did match" would have a backspace keep the list for "nwe", which breaks rule 2. The rule wins, so the kept list is always that of the longest start of the text that matches.
+- **Is a kept list "as it was" once the vocabulary changes?** No. That would break rules 5 and 7, and would depend on when suggestions were asked for. It's the list that typing the same text would keep in the vocabulary as it is now.
 
 ## Rules that must always hold
-1. I get exactly the completions that a full scan of every start of every phrase would give me: fewer typos first, then heavier ones. Skipping a branch never costs me one.
+1. I get exactly the completions that a full scan of every start of every phrase would give me: fewer typos first, then heavier ones. Skipping a branch never costs me one. The only exception is a kept list, which is what that scan gives for a start of what I typed.
 2. If I type a letter and delete it, I see the same suggestions as before.
 3. I never see a value twice, however many phrases it's stored under.
-4. The marked part of a completion is the part that I typed, and it never cuts a character in two. The part before the mark, the mark and the rest always make up the phrase that I stored.
+4. The marked part of a completion is the part that I typed, or in a kept list the part that I'd typed by then, and it never cuts a character in two. The part before the mark, the mark and the rest always make up the phrase that I stored.
 5. What I store is found, with the weight that I last gave it, until I remove it. After that it's never suggested, by any of its words, even in a session that's already open.
 6. While I type a stored Korean phrase without a slip, it matches with no typos after every key.
 7. A completion carries the value and the weight that I last stored for its entry.
 8. In a vocabulary that matches at any word, if I type a stored phrase without a slip, from any of its first 64 words on, it matches with no typos after every key.
+9. Whenever something matches what I've typed, I get the same suggestions whether or not my session keeps its last ones, and they aren't called kept.
+10. What a session suggests depends only on its text, how it was started and the vocabulary as it is now. So a paste gives what typing it would, and it doesn't matter when I asked before.
 
 ## Other rules
 - Case and accents are ignored, and are never typos. Spaces, digits and punctuation are letters like any other.
@@ -31,4 +35,7 @@
 - Only the listed separators divide words, so ’, …, and the Chinese comma and full stop don't.
 - Two swapped letters are one typo only if nothing else is changed between or within them.
 - A backspace deletes one Unicode code point, and does nothing in an empty box.
+- The list for an empty box is never kept, and nor is the list for a text with no letters, such as a lone accent. So a first letter that matches nothing always gives nothing.
+- An empty list is never called kept, even when it's empty because the limit is 0.
+- A replaced text counts as typed one code point at a time. So a composed Korean syllable is one step, and no list is kept from the forms that it had while it was being typed.
 - A value that doesn't equal itself, such as a NaN, counts as a new value each time it's stored. Each such entry is suggested at most once, and can't be looked up or removed. That's an exception to rules 3 and 5, and `put` doesn't refuse it.
