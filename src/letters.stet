@@ -38,6 +38,25 @@ pub fn letters_of(text: Str) -> List<Char> {
   letters
 }
 
+// Returns letters that `text[..size]` starts with, and that no later character of the text changes.
+// A new character usually just adds letters, but Unicode may sort a mark in front of earlier ones.
+pub fn lasting_letters(text: Str, size: Int) -> List<Char> {
+  var lasting = shared_letters(letters_of(text[..size]), text)
+
+  // A breve turns и into й, and a mark that's sorted between them turns it back.
+  if text.bytes[size..].find_bytes(breve) is some(at) {
+    lasting = shared_letters(lasting, text[..size + at + breve.size])
+  }
+
+  lasting
+}
+
+const breve = "\u{306}"
+
+fn shared_letters(letters: [Char], text: Str) -> List<Char> {
+  letters.common_prefix(letters_of(text))
+}
+
 // Cuts a text after its first `count` letters. A character can have several letters, as ß has, and
 // one that the cut would divide goes in the first part.
 pub fn cut_after_letters(text: Str, count: Int) -> (Str, Str) {
