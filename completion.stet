@@ -2,12 +2,12 @@
 
 pub module
 
-part src/proofs/answers, src/proofs/word_answers
+part src/last_match, src/proofs/answers, src/proofs/word_answers
 
 import ./src/band { max_band_typos }
 import ./src/buckets { Entry }
 import ./src/keys { Folded, PackedKey, folded_is_for, letters_in, spelling_of, spelling_of_name }
-import ./src/letters { cut_after_letters, end_of_letters, key_of, letters_of }
+import ./src/letters { cut_after_letters, end_of_letters, key_of, lasting_letters, letters_of }
 import ./src/matcher { longest_match }
 import ./src/pattern { Pattern }
 import ./src/phrases { Phrases }
@@ -338,19 +338,26 @@ inline fn match_size(key: PackedKey, letters: [Char], pattern: Pattern, typos: S
   longest_match(letters, key.letters(), typos)
 }
 
+// What a session suggests when nothing matches: nothing, or the last list that did match.
+pub type NoMatch = show_nothing | keep_last
+
 // One search box. It remembers nothing about a vocabulary, which can therefore change between any
 // two keystrokes, and any number of sessions can share one.
-pub type Session { pub readonly typed: Text, pub readonly options: Options }
+pub type Session {
+  pub readonly typed: Text,
+  pub readonly options: Options,
+  pub readonly no_match: NoMatch,
+}
 
-pub fn Session.new(options: Options = Options {}) -> Session {
-  claim result.typed == "" and result.options == options
+pub fn Session.new(options: Options = Options {}, no_match: NoMatch = :show_nothing) -> Session {
+  claim result.typed == "" and result.options == options and result.no_match == no_match
 
-  Session { typed: "", options }
+  Session { typed: "", options, no_match }
 }
 
 // Types one character at the end.
 pub fn Session.press(edit self, key: Char) {
-  claim @typed == old @typed + "{key}" and @options == old @options
+  claim @typed == old @typed + "{key}" and @options == old @options and @no_match == old @no_match
 
   @typed.push_char(key)
 }
@@ -358,7 +365,7 @@ pub fn Session.press(edit self, key: Char) {
 // Deletes the last character, if there is one. That undoes exactly one `press`, so an accent that
 // was typed after its letter is deleted without it.
 pub fn Session.backspace(edit self) {
-  claim @options == old @options
+  claim @options == old @options and @no_match == old @no_match
   claim if (old @typed).is_empty() {
     @typed.is_empty()
   } else {
@@ -370,19 +377,32 @@ pub fn Session.backspace(edit self) {
 
 // Replaces all that was typed, for a paste, an edit in the middle or a box that was cleared.
 pub fn Session.set_typed(edit self, typed: Str) {
-  claim @typed == typed and @options == old @options
+  claim @typed == typed and @options == old @options and @no_match == old @no_match
 
   @typed = typed
 }
 
-// Returns the best completions of what has been typed, from the vocabulary as it is now.
+// Returns the best completions of what has been typed, from the vocabulary as it is now. If there
+// are none, a session that keeps its last suggestions returns those of the last text that had any.
 pub fn Session.suggestions<V: Owned + Equal + Copy>(
   self,
   vocabulary: Vocabulary<V>,
 ) -> List<Completion<V>> {
-  claim identical(result, vocabulary.complete(@typed, @options))
+  claim if @no_match == :show_nothing { identical(result, vocabulary.complete(@typed, @options)) }
 
-  vocabulary.complete(@typed, @options)
+  vocabulary.complete(@typed[..@answered_size(vocabulary)], @options)
+}
+
+// Whether `suggestions` gives a list that was kept, since nothing matches what has been typed.
+pub fn Session.is_kept<V: Owned + Equal + Copy>(self, vocabulary: Vocabulary<V>) -> Bool {
+  @answered_size(vocabulary) < @typed.size
+}
+
+// How many bytes of the text the suggestions are for. A kept list is worked out again each time, so
+// it's never stale, and doesn't depend on how the text came about.
+fn Session.answered_size<V: Owned + Equal + Copy>(self, vocabulary: Vocabulary<V>) -> Size {
+  if @no_match == :show_nothing or @options.limit == 0 { return @typed.size }
+  vocabulary.last_match(@typed, @options) else @typed.size
 }
 
 // The claims above are written in terms of these definitions, which are never compiled.
