@@ -1,5 +1,5 @@
 // Compares the package with a list that's scanned in full, which shares none of its code.
-import completion { Completion, Matching, Options, Vocabulary }
+import completion { Completion, Matching, Options, Session, Vocabulary }
 import random
 import ./plain_letters { plain_cut, plain_letters }
 import ./plain_typos { typos_by_prefix }
@@ -280,5 +280,73 @@ test "so do ten thousand entries with any weights, and what's left once most are
     typed = mistyped(edit rng, wanted.phrase, alphabet)
     pair.put(wanted.phrase, wanted.value.id, any_weight(edit rng))
     pair.compare(typed, Options { limit: 1 + rng.below(100), max_typos: 2 + rng.below(5) / 4 })
+  }
+}
+
+data Shown { list: List<Completion<Value>>, is_kept: Bool }
+
+// Types a text into an empty box, with a scan after each character, and remembers the last list.
+fn Model.shown_after(self, typed: Str, options: Options) -> Shown {
+  var text = "", list = @complete("", options), last = List<Completion<Value>>()
+  for key in typed.chars {
+    if not list.is_empty() and not plain_letters(text).is_empty() { last = list }
+    text.push_char(key)
+    list = @complete(text, options)
+  }
+
+  is_kept = list.is_empty() and not last.is_empty()
+  Shown { list: if is_kept { last } else { list }, is_kept }
+}
+
+fn Pair.compare_session(self, session: Session) {
+  found = session.suggestions(@vocabulary)
+  Shown { list, is_kept } = @model.shown_after(session.typed, session.options)
+  expect found == list and session.is_kept(@vocabulary) == is_kept
+  expect found.map(one => one.value.version) == list.map(one => one.value.version)
+}
+
+type Word = List<Letter> where it.size <= 12
+type Action = put(Word, Few, Few) | remove(Few) | press(Letter) | backspace | paste(Word)
+
+test "a session that keeps its last list gives what a scan after every key would" (
+  actions: List<Action>,
+  limit: Few,
+  max_typos: Few,
+  spacing: Few,
+) {
+  options = Options { limit, max_typos, letters_per_typo: spacing + 1 }
+  var pair = Pair.new(each(Matching.all)), session = Session.new(options, :keep_last)
+  for action in actions {
+    match action {
+      :put(letters, value, weight) => pair.put(spelled(letters), value, weight)
+      :remove(at) => if pair.model.rows.get(at) is some(row) {
+        pair.remove(row.phrase, row.value.id)
+      }
+      :press(key) => session.press(key)
+      :backspace => session.backspace()
+      :paste(letters) => session.set_typed(spelled(letters))
+    }
+
+    pair.compare_session(session)
+  }
+}
+
+// In these, a later character can change the letters before it.
+const shifting_alphabets: List<Text> = ["ий\u{306}\u{323}\u{35c}", "ก\u{e38}\u{e48}\u{34f}\u{301} "]
+
+test "so does one that's given a mistyped phrase with more after it, in any alphabet" {
+  choices = alphabets + shifting_alphabets
+  alphabet = choices[each(0..choices.size)].char_list()
+  var rng = random.new(u64(each(0..2))), pair = Pair.new(each(Matching.all))
+  words = List.filled_by(20, _ => random_text(edit rng, alphabet, rng.below(6)))
+  for _ in 0..25 {
+    phrase = random_phrase(edit rng, words)
+    pair.put(phrase, rng.below(20), rng.below(9))
+    var session = Session.new(
+      Options { limit: 3, max_typos: rng.below(4), letters_per_typo: 1 + rng.below(5) },
+      :keep_last,
+    )
+    session.set_typed(mistyped(edit rng, phrase, alphabet) + random_text(edit rng, alphabet, 8))
+    pair.compare_session(session)
   }
 }
