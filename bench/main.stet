@@ -1,6 +1,6 @@
 // Times a busy search box: phrases are stored, and then typed while the vocabulary changes.
 // Standard output has a digest of every answer, so that two builds can be compared.
-import completion { Completion, Matching, Options, Session, Vocabulary }
+import completion { Completion, Matching, NoMatch, Options, Session, Vocabulary }
 import random
 import ./phrases { Language, Spelling, random_letter, zipf }
 
@@ -123,7 +123,7 @@ fn mixed_with_answer(digest: u64, found: [Completion<Int>]) -> u64 {
   result
 }
 
-fn run(rows: [Row], visits: [Visit], matching: Matching) {
+fn run(rows: [Row], visits: [Visit], matching: Matching, no_match: NoMatch) {
   start = Clock.monotonic()
   var words = Vocabulary<Int>.new(matching)
   for row in rows { words.put(row.phrase, row.value, row.weight) }
@@ -140,7 +140,7 @@ fn run(rows: [Row], visits: [Visit], matching: Matching) {
     }
 
     changing += Clock.monotonic() - before
-    var session = Session.new(Options { limit: 10 })
+    var session = Session.new(Options { limit: 10 }, no_match)
     for key in visit.keys {
       match key {
         :press(letter) => session.press(letter)
@@ -166,7 +166,7 @@ fn run(rows: [Row], visits: [Visit], matching: Matching) {
 
 fn usage() -> u8 {
   Log.line(
-    "usage: bench [PHRASES [WORDS [clustered|syllables|uniform [phrase_start|any_word [MOST_WORDS]]]]]"
+    "usage: bench [PHRASES [WORDS [clustered|syllables|uniform [phrase_start|any_word [MOST_WORDS [show_nothing|keep_last]]]]]]"
   )
   2
 }
@@ -178,11 +178,12 @@ fn main() -> u8 {
   spelling = Spelling.from_name(args.get(2) else "clustered") else return usage()
   matching = Matching.from_name(args.get(3) else "phrase_start") else return usage()
   most_words = (args.get(4) else "4").to_int() else return usage()
+  no_match = NoMatch.from_name(args.get(5) else "show_nothing") else return usage()
   if phrase_count < 1 or word_count < 100 or most_words < 1 { return usage() }
 
   var rng = random.new(1)
   language = Language.new(edit rng, spelling, word_count, most_words)
   rows = some_rows(edit rng, language, phrase_count)
-  run(rows, some_visits(edit rng, language, rows, matching), matching)
+  run(rows, some_visits(edit rng, language, rows, matching), matching, no_match)
   0
 }
