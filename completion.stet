@@ -2,12 +2,15 @@
 
 pub module
 
-part src/last_match, src/proofs/answers, src/proofs/word_answers
+part src/last_match, src/proofs/answers, src/proofs/matches, src/proofs/word_answers
 
 import ./src/band { max_band_typos }
 import ./src/buckets { Entry }
 import ./src/keys { Folded, PackedKey, folded_is_for, letters_in, spelling_of, spelling_of_name }
-import ./src/letters { cut_after_letters, end_of_letters, key_of, lasting_letters, letters_of }
+import ./src/letters {
+  cut_after_letters, end_of_letters, is_steady, key_of, lasting_letters, letters_of,
+  start_is_steady,
+}
 import ./src/matcher { longest_match }
 import ./src/pattern { Pattern }
 import ./src/phrases { Phrases }
@@ -19,7 +22,7 @@ import ./src/search { Search, covers_matches, has_stored_picks, in_catalog, is_c
 import ./src/shortlist { Pick, Shortlist, is_repeat }
 import ./src/tags { is_tag, is_tag_letter, parts_of, tag_in, text_in }
 import ./src/tree { Tree }
-import ./src/typos { fewest_typos, is_longest_match, strays_change_nothing }
+import ./src/typos { fewest_typos, is_longest_match, strays_change_nothing, typos_only_grow }
 import ./src/word_tree {
   Whole, WordTree, row_has_whole_phrase, stored_is_a_tail, tail_is_stored, tails_in_order,
 }
@@ -388,13 +391,34 @@ pub fn Session.suggestions<V: Owned + Equal + Copy>(
   self,
   vocabulary: Vocabulary<V>,
 ) -> List<Completion<V>> {
-  claim if @no_match == :show_nothing { identical(result, vocabulary.complete(@typed, @options)) }
+  claim if @no_match == :show_nothing or vocabulary.has_match(@typed, @options) {
+    identical(result, vocabulary.complete(@typed, @options))
+  }
 
-  vocabulary.complete(@typed[..@answered_size(vocabulary)], @options)
+  claim if @is_kept(vocabulary) {
+    result.size > 0 and any size in 0..@typed.size {
+      vocabulary.is_last_match(@typed, size, @options)
+        and identical(result, vocabulary.complete(@typed[..size], @options))
+    }
+  } else {
+    identical(result, vocabulary.complete(@typed, @options))
+  }
+
+  text = @typed[..@answered_size(vocabulary)]
+  proof match_is_listed(vocabulary, text, @options)
+  vocabulary.complete(text, @options)
 }
 
 // Whether `suggestions` gives a list that was kept, since nothing matches what has been typed.
 pub fn Session.is_kept<V: Owned + Equal + Copy>(self, vocabulary: Vocabulary<V>) -> Bool {
+  spec has_list_to_keep = @no_match == :keep_last
+    and @options.limit > 0
+    and not vocabulary.has_match(@typed, @options)
+    and any size in 0..@typed.size { vocabulary.can_keep(@typed, size, @options) }
+
+  claim has_list_to_keep or not result
+  claim if is_steady(@typed) { result == has_list_to_keep }
+
   @answered_size(vocabulary) < @typed.size
 }
 
@@ -429,6 +453,30 @@ pub spec fn Vocabulary.typos_to(self, typed: Str, phrase: Str) -> Int {
     :phrase_start => typos_between(typed, phrase)
     :any_word => fewest_at_any(key_of(typed), tails_of(phrase))
   }
+}
+
+// Whether any entry is within the typos that are forgiven for this text.
+pub spec fn Vocabulary.has_match(self, typed: Str, options: Options) -> Bool {
+  opaque
+
+  forgiven = min(options.max_typos, key_of(typed).size / options.letters_per_typo)
+  any phrase: Text, place: Size {
+    @rows().get(place) is some(row)
+      and row.phrase == phrase.bytes
+      and @typos_to(typed, phrase) <= forgiven
+  }
+}
+
+// Whether the first `size` bytes of a text are whole characters, with a letter and a match.
+pub spec fn Vocabulary.can_keep(self, typed: Str, size: Int, options: Options) -> Bool {
+  typed.is_boundary(size) and key_of(typed[..size]).size > 0 and @has_match(typed[..size], options)
+}
+
+// Whether that's true of `size` and, for a text whose letters are steady, of no greater size.
+pub spec fn Vocabulary.is_last_match(self, typed: Str, size: Int, options: Options) -> Bool {
+  @can_keep(typed, size, options)
+    and (not is_steady(typed)
+      or every longer in size + 1..=typed.size { not @can_keep(typed, longer, options) })
 }
 
 pub spec fn fewest_at_any(letters: [Char], tails: [Str]) -> Int {

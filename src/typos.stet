@@ -73,6 +73,30 @@ pub proof fn starts_have_no_typos(typed: [Char], key: [Char]) {
   if typed.size > 0 { starts_have_no_typos(typed[..typed.size - 1], key) }
 }
 
+proof fn last_letter_is_no_help(typed: [Char], key: [Char], size: Int) {
+  require typed.size > 0, 0 <= size <= key.size
+  decreases size
+  claim fewest_typos(typed[..typed.size - 1], key) <= distance(typed, key[..size])
+
+  if size > 0 { last_letter_is_no_help(typed, key, size - 1) }
+}
+
+// Typing on never takes a typo away. This is why a binary search can find where matching stops.
+pub proof fn typos_only_grow(start: [Char], typed: [Char], key: [Char]) {
+  require start.is_prefix_of(typed)
+  decreases typed.size
+  claim fewest_typos(start, key) <= fewest_typos(typed, key)
+
+  if start.size < typed.size {
+    typos_only_grow(start, typed[..typed.size - 1], key)
+    prove every size in 0..=key.size {
+      fewest_typos(typed[..typed.size - 1], key) <= distance(typed, key[..size])
+    } by {
+      last_letter_is_no_help(typed, key, size)
+    }
+  }
+}
+
 // A letter that wasn't typed never brings a word closer to what was.
 proof fn stray_is_no_help(typed: [Char], word: [Char]) {
   require word.size > 0, not typed.has(word[word.size - 1])
