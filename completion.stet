@@ -402,6 +402,7 @@ pub fn Session.suggestions<V: Owned + Equal + Copy>(
     }
   } else {
     identical(result, vocabulary.complete(@typed, @options))
+      and (result.size > 0) == (@options.limit > 0 and vocabulary.has_match(@typed, @options))
   }
 
   text = @typed[..@answered_size(vocabulary)]

@@ -1,6 +1,6 @@
 // Laws about several calls. This file is only here for its proofs, and users can't import it.
 import ./completion { Completion, Session, Vocabulary }
-import ./src/letters { key_of }
+import ./src/letters { ascii_is_steady, is_steady, key_of, start_is_steady }
 import ./src/typos { starts_have_no_typos }
 import ./src/words { tails_of }
 
@@ -8,9 +8,56 @@ import ./src/words { tails_of }
 pub fn type_and_delete(edit session: Session, key: Char, words: Vocabulary<Int>) {
   claim session.typed == old session.typed
   claim session.suggestions(words) == (old session).suggestions(words)
+  claim session.is_kept(words) == (old session).is_kept(words)
 
   session.press(key)
   session.backspace()
+}
+
+pub data Screen { list: List<Completion<Int>>, is_kept: Bool }
+
+// A key that leaves nothing matching doesn't change the list, once the box has a letter in it.
+// This returns what's shown before and after the key.
+pub fn type_a_miss(edit session: Session, key: Char, words: Vocabulary<Int>) -> (Screen, Screen) {
+  claim if session.no_match == :keep_last
+      and (session.typed.bytes.is_ascii() or is_steady(session.typed))
+      and key_of(old session.typed).size > 0
+      and not words.has_match(session.typed, session.options) {
+    identical(result.1.list, result.0.list) and result.1.is_kept == (result.0.list.size > 0)
+  }
+
+  spec (start, options) = (session.typed, session.options)
+  before = Screen { list: session.suggestions(words), is_kept: session.is_kept(words) }
+  session.press(key)
+  after = Screen { list: session.suggestions(words), is_kept: session.is_kept(words) }
+
+  proof if session.typed.bytes.is_ascii() { ascii_is_steady(session.typed) }
+  prove session.typed.is_boundary(start.size) and session.typed[..start.size] == start
+  proof if is_steady(session.typed) { start_is_steady(session.typed, start.size) }
+  prove every size in start.size + 1..session.typed.size { not session.typed.is_boundary(size) }
+  prove every size in 0..=start.size {
+    words.can_keep(session.typed, size, options) == words.can_keep(start, size, options)
+  }
+
+  prove words.can_keep(session.typed, start.size, options)
+    == (key_of(start).size > 0 and words.has_match(start, options))
+  (before, after)
+}
+
+// A paste leaves the very session that typing its text into an empty box would.
+pub fn paste_or_type(edit session: Session, text: Str) -> Session {
+  claim identical(result, session)
+
+  var typist = Session.new(session.options, session.no_match)
+  for key in text.chars {
+    invariant typist.typed + _rest == text
+    invariant typist.options == session.options and typist.no_match == session.no_match
+
+    typist.press(key)
+  }
+
+  session.set_typed(text)
+  typist
 }
 
 // Typing the first letters of a stored phrase, from any of its words on, finds it with no typos.
