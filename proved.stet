@@ -32,7 +32,6 @@ pub fn type_a_miss(edit session: Session, key: Char, words: Vocabulary<Int>) -> 
   after = Screen { list: session.suggestions(words), is_kept: session.is_kept(words) }
 
   proof if session.typed.bytes.is_ascii() { ascii_is_steady(session.typed) }
-  prove session.typed.is_boundary(start.size) and session.typed[..start.size] == start
   proof if is_steady(session.typed) { start_is_steady(session.typed, start.size) }
   prove every size in start.size + 1..session.typed.size { not session.typed.is_boundary(size) }
   prove every size in 0..=start.size {
@@ -51,7 +50,6 @@ pub fn paste_or_type(edit session: Session, text: Str) -> Session {
   var typist = Session.new(session.options, session.no_match)
   for key in text.chars {
     invariant typist.typed + _rest == text
-    invariant typist.options == session.options and typist.no_match == session.no_match
 
     typist.press(key)
   }

@@ -16,7 +16,6 @@ fn Vocabulary.last_match<V: Owned + Equal + Copy>(self, typed: Str, options: Opt
 
   var size = typed.size
   loop {
-    invariant typed.is_boundary(size)
     invariant size == typed.size
       or (key_of(typed).size > 0 and not @can_keep(typed, typed.size, options))
     invariant if is_steady(typed) {
@@ -46,10 +45,6 @@ fn Vocabulary.is_matched<V: Owned + Equal + Copy>(self, typed: Str, options: Opt
   claim result == @has_match(typed, options)
 
   proof match_is_listed(self, typed, Options { ..options, limit: 1 })
-  prove @has_match(typed, options) == @has_match(typed, Options { ..options, limit: 1 }) by {
-    unfold @has_match(typed, options)
-    unfold @has_match(typed, Options { ..options, limit: 1 })
-  }
 
   not @complete(typed, Options { ..options, limit: 1 }).is_empty()
 }
@@ -75,7 +70,6 @@ fn Vocabulary.next_to_try(self, text: Str, typos: Size) -> Size {
           not @has_entry_within(key_of(text[..size]), typos)
         }
       } by {
-        prove letters.is_prefix_of(key_of(text[..size])) by { unfold is_steady(text) }
         no_match_is_final(self, letters, key_of(text[..size]), typos)
       }
 

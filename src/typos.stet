@@ -73,6 +73,7 @@ pub proof fn starts_have_no_typos(typed: [Char], key: [Char]) {
   if typed.size > 0 { starts_have_no_typos(typed[..typed.size - 1], key) }
 }
 
+// However the last letter is lined up with the key, the letters before it have no more typos.
 proof fn last_letter_is_no_help(typed: [Char], key: [Char], size: Int) {
   require typed.size > 0, 0 <= size <= key.size
   decreases size

@@ -36,11 +36,6 @@ proof fn typos_from_only_grow<V: Owned + Equal>(
   claim words.typos_from(start, phrase) <= words.typos_from(letters, phrase)
 
   typos_only_grow(start, letters, key_of(phrase))
-  prove every tail in tails_of(phrase) {
-    fewest_typos(start, key_of(tail)) <= fewest_typos(letters, key_of(tail))
-  } by {
-    typos_only_grow(start, letters, key_of(tail))
-  }
 }
 
 proof fn no_match_is_final<V: Owned + Equal>(
@@ -92,7 +87,4 @@ proof fn match_is_within<V: Owned + Equal>(
 ) {
   require min(options.max_typos, key_of(typed).size / options.letters_per_typo) <= typos
   claim if words.has_match(typed, options) { words.has_entry_within(key_of(typed), typos) }
-
-  unfold words.has_match(typed, options)
-  unfold words.has_entry_within(key_of(typed), typos)
 }
