@@ -61,6 +61,35 @@ An entry has the fewest typos of any of its starts, and the earliest start with 
 
 Words in another order aren't matched, so "kettle steel" doesn't find "Stainless steel kettle". Nor are skipped words, as in "stainless kettle", or words inside text that has no separators, such as Chinese.
 
+## Keeping the last suggestions
+A session gives an empty list when nothing matches, unless you start it with `:keep_last`. It then gives the last list that did match, and `is_kept` says so. That works with both kinds of vocabulary.
+
+```stet
+import search/completion { Session, Vocabulary }
+
+fn main() {
+  var shop = Vocabulary<Text>.new(:any_word)
+  shop.put("Stainless steel kettle", "K1", weight: 4)
+
+  var session = Session.new(no_match: :keep_last)
+  for typed in ["steel kettle", "steel kettle 2 litre"] {
+    session.set_typed(typed)
+    shade = if session.is_kept(shop) { "grey" } else { "black" }
+    for item in session.suggestions(shop) {
+      Console.print("{item.before}[{item.typed}]{item.rest} in {shade}, typos: {item.typos}")
+    }
+  }
+}
+```
+```text
+Stainless [steel kettle] in black, typos: 0
+Stainless [steel kettle] in grey, typos: 2
+```
+
+The kept list is that of the longest start of the text that matches, here "steel kettle 2", with the marks and typos that it had there. So a paste gives what typing it would, a backspace restores what was shown before the deleted key, and it doesn't matter when you ask. The list for an empty box is never kept, so a first letter that matches nothing gives nothing.
+
+A kept list comes from the vocabulary as it is now, like any other. If you remove an entry, or change its weight or value, the kept list changes too.
+
 ## Calls
 | Call | What it does |
 |-|-|
@@ -69,9 +98,11 @@ Words in another order aren't matched, so "kettle steel" doesn't find "Stainless
 | `vocabulary.remove(phrase, value)` | Removes that entry, and returns whether it was there. |
 | `vocabulary.weight(phrase, value)` | Returns that entry's weight, or none. `vocabulary.size` counts the entries. |
 | `vocabulary.complete(typed, options)` | Returns completions without a session. |
+| `Session.new(options, no_match)` | Starts an empty session. `no_match` is `:show_nothing`, which is the default, or `:keep_last`. |
 | `session.press(key)`, `session.backspace()` | Types or deletes one character. `session.typed` is the text so far. |
 | `session.set_typed(text)` | Replaces the text, as after a paste. |
 | `session.suggestions(vocabulary)` | Returns completions from the vocabulary as it is now, so it may change between keys. |
+| `session.is_kept(vocabulary)` | Returns whether those are a kept list, since nothing matches the whole text. |
 
 A completion has `phrase`, which is `before`, `typed` and `rest` in that order, and `typos`, `weight` and `value`. `typed` is the part to mark, and `before` is empty for a match at the start of the phrase.
 
@@ -117,6 +148,11 @@ Phrases that end alike cost about the same as others. In test/endings.stet, 200,
 
 Each tail has its own copy of the text, so time and memory grow with a phrase's length times its number of words, up to 64. 10,000 phrases of 64 words and 480 letters take 357 MB, where `:phrase_start` takes 15 MB.
 
+### The cost of keeping the last suggestions
+Such a session makes one more search when something matches, and a binary search for the last start that did when nothing does. `is_kept` repeats that work. With a million phrases, a keystroke takes up to about one and a half times as long on average, which bench/main.stet shows with `keep_last` as its sixth argument. A list that's kept after two words too many takes under 0.1 ms.
+
+In test/pastes.stet, a paste of 10,000 letters that stops matching early takes a few milliseconds, or about 30 in Korean, and one of a million letters takes half a second. A larger `max_typos` slows each step of the binary search, so such a paste takes 40 ms with three typos, 0.3 s with four and 9 s with eight.
+
 ## What's proved
 The claims in completion.stet describe a vocabulary as a plain list of entries, oldest first. They cover both kinds of vocabulary.
 
@@ -127,15 +163,18 @@ The claims in completion.stet describe a vocabulary as a plain list of entries, 
 - **The order.** Fewer typos come first, then heavier entries, then older ones. No value appears twice, and there are no more than the limit.
 - **The mark.** `before`, `typed` and `rest` make up the phrase. The mark begins at the earliest start that has that few typos, so with `:phrase_start`, `before` is empty. From there it's the longest with that few typos, with the rest of any character that it would divide.
 - **Any word finds its phrase.** With `:any_word` and one phrase stored, typing the first letters from any of its starts finds it with no typos. Among other phrases, it's only left out as above.
-- **Sessions.** A session starts empty and keeps its options. A key adds one character, a backspace deletes one if there is any, and `set_typed` replaces them all. It suggests what `complete` gives for that text, and typing a character and deleting it restores the same suggestions.
+- **Sessions.** A session starts empty and keeps its options and its choice of `no_match`. A key adds one character, a backspace deletes one if there is any, and `set_typed` replaces them all, which leaves the same session as typing them into an empty one. Typing a character and deleting it restores the same suggestions, and whether they're kept. With `:show_nothing`, or whenever something matches, a session suggests what `complete` gives for its text, and that isn't called kept.
+- **Kept lists.** A kept list is never empty. It's what `complete` gives for a shorter start of the text that has a letter in it, so it has no removed entry and no old value or weight. Any other list is what `complete` gives for the whole text.
+- **The last list is the one that's kept, for ASCII text.** With `:keep_last` and a limit above 0, if nothing matches and some start with a letter in it does, the list of the longest such start is kept. So once the box has a letter, a key that leaves nothing matching doesn't change the list.
 
-Two parts of that are checked on every call instead. As `complete` marks a phrase, it tests that the phrase has no more typos than it reports, and panics if it has. With `:any_word`, it also tests that folding has left none of the capitals A to Z in what was typed, since the tree uses those to tell like tails apart.
+Two parts of that are checked on every call instead. As `complete` marks a phrase, it tests that the phrase has no more typos than it reports, and panics if it has. With `:any_word`, each search also tests that folding has left none of the capitals A to Z in what was typed, since the tree uses those to tell like tails apart.
 
 Where the proofs stop:
-- They cover calls that return. That no call panics, and that `complete` ends, are only tested. Indexes and sums that aren't proved safe are checked at run time.
+- They cover calls that return. That no call panics, and that `complete`, `suggestions` and `is_kept` end, are only tested. Indexes and sums that aren't proved safe are checked at run time.
 - They take a text's letters and characters from src/letters.stet. So how case and accents are folded, which keys a Korean letter stands for, where a character ends, and how many letters it has are only tested.
+- Outside ASCII, that the last list is the one that's kept rests on a fact about folding that's only tested: typing on never leaves fewer letters, and only changes earlier ones in the ways that `lasting_letters` in src/letters.stet allows for.
 - They take a phrase's starts from src/words.stet. It's proved that those are in order and that the first is the phrase's own. Which characters are separators, where words start and the limit of 64 are only tested. So is that each key, as you type a phrase from one of its words, leaves you with its first letters from there.
-- They're checked for values of Int and, apart from the rule about a backspace, for a record with a float in it. Those on `put` and on completions are also checked for a record that's equal by its id. If your type has its own `equals`, they need it to be symmetric and transitive. If a value holds a NaN, they don't say who wins a tie with it, and that each of its entries appears at most once is only tested.
-- They say nothing of time or memory. That branches really are skipped, that a branch's best is no higher than it should be, that room is given back, that phrases which end alike cost no more, and that time grows in proportion to the phrases' length are only tested.
+- They're checked for values of Int and, apart from the rules about a backspace and about a key that leaves nothing matching, for a record with a float in it. Those on `put` and on completions are also checked for a record that's equal by its id. If your type has its own `equals`, they need it to be symmetric and transitive. If a value holds a NaN, they don't say who wins a tie with it, and that each of its entries appears at most once is only tested.
+- They say nothing of time or memory. That branches really are skipped, that a branch's best is no higher than it should be, that room is given back, that phrases which end alike cost no more, that a long paste is quick, and that time grows in proportion to the phrases' length are only tested.
 
-The tests also compare whole results with an independent full scan of every start of every phrase, for both kinds, as a vocabulary grows and shrinks. They use up to ten thousand entries, and weights from the least Int to the greatest. Korean is typed on a model of the keyboard, for every syllable and for drawn runs of keys.
+The tests also compare whole results with an independent full scan of every start of every phrase, for both kinds, as a vocabulary grows and shrinks. They use up to ten thousand entries, and weights from the least Int to the greatest. A session that keeps its last suggestions is compared with one that scans after every key and remembers its last list. Korean is typed on a model of the keyboard, for every syllable and for drawn runs of keys.
