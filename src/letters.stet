@@ -41,6 +41,7 @@ pub fn letters_of(text: Str) -> List<Char> {
 // Returns letters that `text[..size]` starts with, and that no later character of the text changes.
 // A new character usually just adds letters, but Unicode may sort a mark in front of earlier ones.
 pub fn lasting_letters(text: Str, size: Int) -> List<Char> {
+  require text.is_boundary(size)
   claim result.is_prefix_of(key_of(text[..size]))
 
   var lasting = shared_letters(letters_of(text[..size]), text)
