@@ -154,27 +154,28 @@ Such a session makes one more search when something matches, and a binary search
 In test/pastes.stet, a paste of 10,000 letters that stops matching early takes a few milliseconds, or about 30 in Korean, and one of a million letters takes half a second. A larger `max_typos` slows each step of the binary search, so such a paste takes 40 ms with three typos, 0.3 s with four and 9 s with eight.
 
 ## What's proved
-The claims in completion.stet describe a vocabulary as a plain list of entries, oldest first. They cover both kinds of vocabulary.
+These rules are proved for both kinds of vocabulary, by the claims in completion.stet and proved.stet. A phrase's *starts* are the places where a match may begin: its own start and, with `:any_word`, its words.
 
-- **Storing.** A new vocabulary is empty. `put` gives the entry that it names the new value and weight and leaves it in its place, or else adds it as the newest. `remove` takes out the entry that it names, and says whether it was there. Neither changes any other entry, and both always end. `weight` and `size` agree with the list, and a vocabulary keeps the kind that it was made with.
-- **The tree stays valid.** It holds each entry once for each of its starts, where the phrase leads from there, and holds nothing else. No branch forgets how good its entries are.
-- **Completions are real.** Each is a stored entry with the value and weight that were last stored for it, and its true number of typos, which is the fewest at any of its starts and is within what the options forgive. So a removed entry is never suggested, by any of its words.
-- **Skipping loses nothing.** A match is only left out if its value is listed ahead of where it would be, or the list is full of completions that are. That holds for every weight and any number of typos.
+- **Storing.** A new vocabulary is empty. `put` gives the entry that it names the new value and weight and keeps its place in a tie, or else adds it as the newest. `remove` takes out the entry that it names, and says whether it was there. Neither changes any other entry, and both always end. `weight` and `size` report what's stored, and a vocabulary keeps the kind that it was made with.
+- **Completions are real.** Each is a stored entry, with the value and weight that were last stored for it. So a removed entry is never suggested, by any of its words. Its typos are the fewest at any of its starts, and no more than the options forgive.
+- **Skipping loses nothing.** The tree holds every entry from each of its starts, and no branch forgets how good its entries are. A match is only left out if its value is listed under a better match, or the list is full of better matches. That holds for every weight and any number of typos.
 - **The order.** Fewer typos come first, then heavier entries, then older ones. No value appears twice, and there are no more than the limit.
-- **The mark.** `before`, `typed` and `rest` make up the phrase. The mark begins at the earliest start that has that few typos, so with `:phrase_start`, `before` is empty. From there it's the longest with that few typos, with the rest of any character that it would divide.
-- **Any word finds its phrase.** With `:any_word` and one phrase stored, typing the first letters from any of its starts finds it with no typos. Among other phrases, it's only left out as above.
-- **Sessions.** A session starts empty and keeps its options and its choice of `no_match`. A key adds one character, a backspace deletes one if there is any, and `set_typed` replaces them all, which leaves the same session as typing them into an empty one. Typing a character and deleting it restores the same suggestions, and whether they're kept. With `:show_nothing`, or whenever something matches, a session suggests what `complete` gives for its text, and that isn't called kept.
-- **Kept lists.** A kept list is never empty. It's what `complete` gives for a shorter start of the text that has a letter in it, so it has no removed entry and no old value or weight. Any other list is what `complete` gives for the whole text.
-- **The last list is the one that's kept, for ASCII text.** With `:keep_last` and a limit above 0, if nothing matches and some start with a letter in it does, the list of the longest such start is kept. So once the box has a letter, a key that leaves nothing matching doesn't change the list.
+- **The mark.** `before`, `typed` and `rest` make up the phrase. The mark begins at the earliest start with the fewest typos, so with `:phrase_start`, `before` is empty. It runs as far as it can without another typo, and on to the end of that character.
+- **Any word finds its phrase.** With `:any_word`, a phrase matches with no typos if what you've typed is its first letters from any of its starts. That typing without a slip gives those letters after every key is only tested, and it's false where a later mark changes an earlier letter, as in some Burmese words (REVIEWS.md).
+- **Sessions.** A session starts empty, and keeps its options and its choice of `no_match`. `press` adds one character, and `backspace` deletes one if there is any. `set_typed` leaves the same session as pressing each character of its text in an empty one. Pressing a key and deleting it restores the same suggestions, and whether they're kept.
+- **A list that isn't kept** is what `complete` gives for the session's text. No list is kept with `:show_nothing`, or when something matches.
+- **A kept list** is never empty. It's what `complete` gives for a shorter piece from the front of the text, with at least one letter. So it has no removed entry, and no old value or weight.
+- **Which list is kept, if you've typed only ASCII.** With `:keep_last` and a limit above 0, a text that doesn't match keeps the list of the longest such piece that does, if there is one. So once the box has a letter, a `press` that leaves nothing matching doesn't change the list. For other text, that a list is kept, and which one, are only tested.
 
-Two parts of that are checked on every call instead. As `complete` marks a phrase, it tests that the phrase has no more typos than it reports, and panics if it has. With `:any_word`, each search also tests that folding has left none of the capitals A to Z in what was typed, since the tree uses those to tell like tails apart.
+After `backspace` or `set_typed`, the kept list may not be the one that was last shown. A Korean key often replaces the last character, so with only 하나 stored, "ㅎ" finds it and then "호" gives nothing.
+
+Two things are checked on every call, which panics if they're false. One is that a completion has no more typos than it reports. The other, with `:any_word`, is that ignoring case has left none of the capitals A to Z in what was typed.
 
 Where the proofs stop:
-- They cover calls that return. That no call panics, and that `complete`, `suggestions` and `is_kept` end, are only tested. Indexes and sums that aren't proved safe are checked at run time.
-- They take a text's letters and characters from src/letters.stet. So how case and accents are folded, which keys a Korean letter stands for, where a character ends, and how many letters it has are only tested.
-- Outside ASCII, that the last list is the one that's kept rests on a fact about folding that's only tested: typing on never leaves fewer letters, and only changes earlier ones in the ways that `lasting_letters` in src/letters.stet allows for.
-- They take a phrase's starts from src/words.stet. It's proved that those are in order and that the first is the phrase's own. Which characters are separators, where words start and the limit of 64 are only tested. So is that each key, as you type a phrase from one of its words, leaves you with its first letters from there.
-- They're checked for values of Int and, apart from the rules about a backspace and about a key that leaves nothing matching, for a record with a float in it. Those on `put` and on completions are also checked for a record that's equal by its id. If your type has its own `equals`, they need it to be symmetric and transitive. If a value holds a NaN, they don't say who wins a tie with it, and that each of its entries appears at most once is only tested.
-- They say nothing of time or memory. That branches really are skipped, that a branch's best is no higher than it should be, that room is given back, that phrases which end alike cost no more, that a long paste is quick, and that time grows in proportion to the phrases' length are only tested.
+- **Panics.** The rules are about calls that return. That no call panics, and that `complete`, `suggestions` and `is_kept` end, are only tested. Indexes and sums that aren't proved safe are checked at run time.
+- **Letters.** The rules take a text's letters and characters as given. How case and accents are ignored, which keys a Korean letter stands for, where a character ends and how many letters it has are only tested.
+- **Words.** They take a phrase's words as given too. Which characters are separators, where words start and the limit of 64 are only tested.
+- **Your type of value.** The proofs are run for values of Int. Most are also run for a record with a float in it, and those on `put` and on completions for a record that's equal by its id. Other types, such as Text, use the same code but have no proof of their own. If yours has its own `equals`, that must be symmetric and transitive. If a value holds a NaN, nothing says who wins a tie with it, and that each of its entries appears at most once is only tested.
+- **Time and memory.** Nothing is proved of these. Tests check that branches really are skipped, that room is given back, that phrases which end alike cost no more, that time grows in proportion to the phrases' length, and that some long pastes are quick. REVIEWS.md has pastes that aren't.
 
 The tests also compare whole results with an independent full scan of every start of every phrase, for both kinds, as a vocabulary grows and shrinks. They use up to ten thousand entries, and weights from the least Int to the greatest. A session that keeps its last suggestions is compared with one that scans after every key and remembers its last list. Korean is typed on a model of the keyboard, for every syllable and for drawn runs of keys.
