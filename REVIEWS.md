@@ -31,3 +31,37 @@ All of it went through optimized callers that aren't committed.
 - 731,000 keystrokes of real phrases in about 180 languages, typed from each word on.
 - Times for a million real phrases and a million made-up Chinese ones: storing, typing, pasting and removing. Real pastes in German, Russian, Chinese, Korean and Japanese took under 10 ms.
 - A new project that adds the package. It ran README.md's three examples, stored NaNs and both zeros, and passed its own `stet test` and `stet prove`.
+
+## 2027-01-07, of 1ee68b0
+This second review looked at the programs that import the package, and at loads of an unusual shape. I found one bug, and no wrong answer, lost entry or panic. The code hasn't changed since the review above, so its two bugs stand.
+
+### Bugs
+**1. A web page can't keep a vocabulary in a `var`, and a server can't keep one in `shared_state`.**
+- Input: run `stet new page web`, add this package to it as README.md says, put this in site/src/app.stet, and run `stet check`:
+  ```stet
+  import search/completion { Vocabulary }
+  var words = Vocabulary<Int>.new()
+  view Page() { <h1>"{@words.size}"</h1> }
+  ```
+- Right answer: it builds. SPEC.md offers a changing vocabulary to "anyone building a search box", and a `var` is where a page keeps what changes. A vocabulary borrows nothing from its caller, and README.md names no such limit. That page passes with the package as it was just before e3d1c9b, and fails at that commit.
+- What it did: "A var can't hold a borrowed value (a `Str`, a `[T]` or a `read T`), or one that's `unique` or has a `cleanup`." Putting the vocabulary in a record, a `Box` or a `Frozen` doesn't help.
+- With `type State { words: Vocabulary<Int> }`, the line `locked port Shop = SharedState<State>` is refused too: "`current_state` can't be an operation, because an `edit` parameter contains a borrow or a check". A `Map` or a `Session` is accepted in both places.
+- A page can make a vocabulary in a `live` value, but can't then `put` or `remove`. A server can use a `locked port` of its own, where a panic in `put` would end the whole process.
+
+### For the owner to decide
+README.md names the cost or the rule behind the first three, so I don't count them as bugs. The times are for optimized builds, with made-up phrases.
+- **A large `limit` can take minutes with `:any_word`.** With a million phrases of one to five words and Ints as values, 20,000 completions of an empty text took 17 s. README.md says "over half a second", which fits only `:phrase_start` (0.6 s). Asking for all the matches of "a", with a limit of a million, took 215 s for 150,000 results. A limit of 1,000 took 28 ms.
+- **So can many values under one phrase.** Storing 200,000 Texts under "index.html" took 108 s, and I stopped it after 200 s with `:any_word`. README.md gives a second for 40,000, which fits Ints with `:phrase_start`. Those took 4 s with `:any_word`, and Texts took 9 s.
+- **A word can't be found with the sign that it starts with.** With `:any_word`, "#r" doesn't find "I love #rust", nor "@b" "mail @bob", nor "$5" "Only $5 each". ".net" finds "Microsoft .NET" with a typo, so it ranks below every exact match.
+- **Storing is much slower outside ASCII, and README.md doesn't say so.** With `:any_word`, a million phrases took 4 s in ASCII, 9 s in Russian, 13 s in Vietnamese, 22 s in Hindi and 24 s in Korean. 10,000 phrases of 64 words took 0.9 s in ASCII, and 23 s and 1.2 GB in Korean. Keystrokes stayed under 0.1 ms on average.
+- **An `:any_word` vocabulary can't be a `const`,** though a `:phrase_start` one can. The error is "A constant can't hold a Frozen".
+
+### What I tried
+All of it went through projects that add the package, and aren't committed.
+- Eleven types of value, in both kinds of vocabulary: Text, Bool, u8, F64, an optional, a tuple, a list, a variant, an empty record, one of 4 KB and one with a Map. Each was stored, copied, updated, removed and suggested.
+- Keeping a vocabulary in a record, a List, a Map, a constant, a port and a page, and returning one from another task. An importer's tests with 20,000 entries, and its `stet release`, passed in seconds.
+- 600,000 drawn changes and searches, with five alphabets and weights at the ends of Int and around 2^53. Native, JavaScript and WebAssembly builds gave the same answers.
+- Eight tasks on four cores that changed and searched one vocabulary through a `locked port`, and 100,000 parallel searches, which agreed with the same ones in order.
+- Times for 200,000 URLs that start and end alike, a million barcodes, a million phrases with four values, and two million entries that passed through a window of 1,000.
+- Storing, pasting and removing texts of 300,000 to a million marks, flag letters, joined emoji, Korean consonants, Hindi conjuncts and soft hyphens.
+- About 50 pairs of spellings, for case and accents in several scripts.
