@@ -1,5 +1,5 @@
 // A server can keep a vocabulary in its shared state.
-import completion { Matching, Vocabulary }
+import completion { Completion, Matching, Session, Vocabulary }
 import shared_state { SharedState }
 import tasks
 
@@ -31,5 +31,22 @@ test "tasks that change it at the same time lose nothing" {
     })
 
     expect shown("town") == ["[town] 3 0", "[town] 2 0", "[town] 1 0"]
+  }
+}
+
+// The compiler refuses this port if any part of these types borrows, even a field that's only for
+// proofs. A bound such as `T: Owned` doesn't look at those.
+type Everything { words: Vocabulary<Text>, session: Session, list: List<Completion<Text>> = [] }
+
+locked port Keeper = SharedState<Everything>
+
+test "each of the package's types can be kept there" {
+  with Keeper = shared_state.new(Everything { words: Vocabulary.new(), session: Session.new() }) {
+    shared_state.change(Keeper, (state, _) => {
+      state.words.put("tea", "green", weight: 1)
+      state.list = state.session.suggestions(state.words)
+    })
+
+    expect shared_state.read(Keeper, state => state.list.map(one => one.value)) == ["green"]
   }
 }
