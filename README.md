@@ -30,6 +30,8 @@ Fewer typos come first, then heavier phrases, then those stored first. A value a
 
 Korean letters are the keys of the standard two-set keyboard, so 하나 matches with no typos at each of "ㅎ", "하", "한" and "하나". Pass each text that the box shows to `set_typed`. A consonant or a vowel is the same letter alone or anywhere in a syllable, composed or decomposed. One that takes two keys, such as ㅘ or ㄺ, is those two letters, and one that takes one key, such as ㄲ or ㅐ, is a letter of its own. The mark takes in all of a syllable that the match reaches into. Archaic and half-width letters only match themselves, and other keyboards and searching by first consonants alone aren't supported.
 
+A web page can keep a vocabulary in a `var`, and a server can keep one in `shared_state`. That library copies its state for each change, so with a large vocabulary, make many `put`s in one change.
+
 demo/main.stet is a longer example. Build it with `stet build demo/main.stet -o tmp/demo`, and try `tmp/demo 'nwe y' 'sao<<'`, where < is a backspace.
 
 ## Matching at any word

@@ -12,7 +12,7 @@ import ./keys { PackedKey }
 pub type Phrases {
   bytes: List<u8> = [],
   unused: Size = 0,
-  records: ProofOnly<SpecMap<Int, Record>> = proof_only(SpecMap<Int, Record>()),
+  records: ProofOnly<SpecMap<Int, OwnedRecord>> = proof_only(SpecMap<Int, OwnedRecord>()),
 }
   claim every serial, record in @records { is_written(@bytes, serial, record) }
   // The records fill the list, and don't overlap.
@@ -27,6 +27,9 @@ pub type Phrases {
 
 data Record { phrase: [u8], key: PackedKey, size: Int }
 
+// A borrow here, even for proofs, would stop a page or a server from keeping a vocabulary.
+data OwnedRecord { phrase: List<u8>, key_bytes: List<u8>, is_wide: Bool, size: Int }
+
 pub fn Phrases.new() -> Phrases { Phrases {} }
 
 // Returns the new record's serial number.
@@ -36,8 +39,9 @@ pub fn Phrases.add(edit self, phrase: [u8], key: PackedKey) -> Int {
   serial = @bytes.size
   write(edit @bytes, phrase, key)
 
-  @records =
-    proof_only(@records.with_entry(serial, Record { phrase, key, size: @bytes.size - serial }))
+  spec record =
+    OwnedRecord { phrase, key_bytes: key.bytes, is_wide: key.is_wide, size: @bytes.size - serial }
+  @records = proof_only(@records.with_entry(serial, record))
   serial
 }
 
@@ -106,7 +110,9 @@ pub fn Phrases.forget(edit self, serial: Int) {
 pub fn Phrases.is_mostly_unused(self) -> Bool { @unused > @bytes.size - @unused }
 
 inline fn Phrases.record(self, serial: Int) -> Record {
-  claim if @records.get(serial) is some(record) { result == record }
+  claim if @records.get(serial) is some(record) {
+    result.phrase == record.phrase and result.key == record.key() and result.size == record.size
+  }
 
   var at = serial
   header = @number(edit at)
@@ -136,6 +142,8 @@ inline fn Phrases.number(self, edit at: Int) -> Size {
 
 // The rest is only for claims.
 
+spec fn OwnedRecord.key(self) -> PackedKey { PackedKey { bytes: @key_bytes, is_wide: @is_wide } }
+
 pub spec fn Phrases.has(self, serial: Int) -> Bool {
   claim if result { 0 <= serial < Int.max_value() }
 
@@ -148,7 +156,7 @@ pub spec fn Phrases.phrase_at(self, serial: Int) -> [u8] {
 
 pub spec fn Phrases.key_at(self, serial: Int) -> PackedKey {
   if @records.get(serial) is some(record) {
-    record.key
+    record.key()
   } else {
     PackedKey { bytes: [], is_wide: false }
   }
@@ -182,9 +190,9 @@ spec fn has_number(bytes: [u8], at: Int, number: Int) -> Bool {
   number >= 0 and appears_at(bytes, leb128.encoding(number), at)
 }
 
-spec fn is_written(bytes: [u8], serial: Int, record: Record) -> Bool {
+spec fn is_written(bytes: [u8], serial: Int, record: OwnedRecord) -> Bool {
   opaque
 
-  record.size == encoded(record.phrase, record.key).size
-    and appears_at(bytes, encoded(record.phrase, record.key), serial)
+  record.size == encoded(record.phrase, record.key()).size
+    and appears_at(bytes, encoded(record.phrase, record.key()), serial)
 }
