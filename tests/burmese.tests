@@ -1,0 +1,29 @@
+// Burmese is written with its asat and its dot below in either order.
+import completion { Matching, Session, Vocabulary }
+
+const asat = "\u{103a}"
+const dot = "\u{1037}"
+
+// Stores one phrase, and returns its mark and its typos after each key.
+fn shown_while_typing(phrase: Str, keys: Str) -> List<Text> {
+  var words = Vocabulary<Int>.new(each(Matching.all)), session = Session.new()
+  words.put(phrase, 1, weight: 1)
+  keys.char_list().map(key => {
+    session.press(key)
+    session.suggestions(words)
+      .map(one => "{one.before}[{one.typed}]{one.rest} {one.typos}")
+      .join("")
+  })
+}
+
+test "a short word is found after each key, in either order" {
+  phrase = "\u{1004}" + each(asat + dot, dot + asat)
+  keys = "\u{1004}" + each(asat + dot, dot + asat)
+  expect shown_while_typing(phrase, keys) == List.filled(3, "[{phrase}] 0")
+}
+
+test "a longer one has no typo after any key" {
+  (first, second) = ("\u{1016}\u{103c}", "\u{100a}{asat}{dot}")
+  expect shown_while_typing(first + second, first + second)
+    == List.filled(2, "[{first}]{second} 0") + List.filled(3, "[{first}{second}] 0")
+}
