@@ -34,6 +34,16 @@ test "a half-typed Korean syllable starts the whole one" {
   expect letters_of("하") == letters_of("한")[..2]
 }
 
+test "no Burmese character changes the letters before it" {
+  codes = List.filled_by(0x50, at => Char.of(u32(0x1000 + at)) else panic("these are characters"))
+  for first in codes {
+    typed = "\u{1000}{first}"
+    for next in codes {
+      expect letters_of("{typed}{next}").starts_with(letters_of(typed))
+    }
+  }
+}
+
 test "every Korean syllable has the keys that type it, composed or not" {
   first = firsts[each(0..firsts.size)]
   for vowel in vowels {

@@ -27,3 +27,28 @@ test "a longer one has no typo after any key" {
   expect shown_while_typing(first + second, first + second)
     == List.filled(2, "[{first}]{second} 0") + List.filled(3, "[{first}{second}] 0")
 }
+
+// These are all of Burmese's letters, marks, digits and punctuation.
+type Code = Char where it is '\u{1000}'..='\u{104f}'
+type Order = asat_first | dot_first
+type Piece = one(Code) | both(Order, Order)
+type Pieces = List<Piece> where it.size <= 8
+
+fn Order.spelled(self) -> Text {
+  if self == :asat_first { asat + dot } else { dot + asat }
+}
+
+test "nor has any phrase, whichever order each pair is stored and typed in" (pieces: Pieces) {
+  var phrase = "", keys = ""
+  for piece in pieces {
+    (stored, typed) = match piece {
+      :one(code) => ("{code}", "{code}")
+      :both(stored, typed) => (stored.spelled(), typed.spelled())
+    }
+
+    phrase.add(stored)
+    keys.add(typed)
+  }
+
+  expect shown_while_typing(phrase, keys).all(shown => shown.ends_with(" 0"))
+}

@@ -3,10 +3,13 @@ import text_search
 import unicode
 import ./keyboard { firsts, keys_for, lasts, vowels }
 
+// This Burmese mark is an accent too.
+const dot_below = "\u{1037}"
+
 pub fn plain_letters(text: Str) -> List<Char> {
   var letters = List<Char>()
   for grapheme in unicode.graphemes(text) {
-    unaccented = text_search.fold(unicode.nfd(grapheme))
+    unaccented = text_search.fold(unicode.nfd(grapheme)).replace(dot_below, "")
     for letter in text_search.fold(unicode.fold_full(unaccented)).chars {
       letters.append(keys_for(standing_alone(letter)))
     }
