@@ -16,13 +16,14 @@
 5. What I store is found, with the weight that I last gave it, until I remove it. After that it's never suggested, by any of its words, even in a session that's already open.
 6. While I type a stored Korean phrase without a slip, it matches with no typos after every key.
 7. A completion carries the value and the weight that I last stored for its entry.
-8. In a vocabulary that matches at any word, if I type a stored phrase without a slip, from any of its first 64 words on, it matches with no typos after every key.
+8. In a vocabulary that matches at any word, if I type a stored phrase without a slip, from any of its first 64 words on, it matches with no typos after every key. There are two exceptions: й typed as two code points, and other marks that count but are stored out of Unicode's order.
 9. Whenever something matches what I've typed, I get the same suggestions whether or not my session keeps its last ones, and they aren't called kept.
 10. What a session suggests depends only on its text, how it was started and the vocabulary as it is now. So a paste gives what typing it would, and it doesn't matter when I asked before.
+11. While I type a stored Burmese phrase without a slip, it matches with no typos after every key, in whichever order U+103A and U+1037 were stored or typed.
 
 ## Other rules
 - Case and accents are ignored, and are never typos. Spaces, digits and punctuation are letters like any other.
-- The accents are the usual ones of Latin, Greek and Cyrillic, and the vowel marks of Hebrew and Arabic. Other marks count, so й isn't и, が isn't か, and an emoji's variation selector is a letter.
+- The accents are the usual ones of Latin, Greek and Cyrillic, the vowel marks of Hebrew and Arabic, and Burmese's dot below, U+1037. Other marks count, so й isn't и, が isn't か, and Burmese's U+103A is a letter, as is an emoji's variation selector.
 - Letters are counted after that folding, so ß is two, and a Korean syllable is two to five, one for each key.
 - An entry is named by its exact phrase and its value, so "Polish" and "polish" are two entries, though they match alike.
 - A new weight or value keeps an entry's place in a tie. Removing it and storing it again makes it the newest.

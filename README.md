@@ -26,7 +26,9 @@ fn main() {
 [Mum]bai is BOM, typos: 1
 ```
 
-Fewer typos come first, then heavier phrases, then those stored first. A value appears once, under its best phrase. A typo is a wrong, missing or extra letter, or two neighbors swapped. Case and accents are ignored.
+Fewer typos come first, then heavier phrases, then those stored first. A value appears once, under its best phrase. A typo is a wrong, missing or extra letter, or two neighbors swapped. Case and accents are ignored. Burmese's dot below, U+1037, is an accent, so it doesn't matter whether it comes before or after U+103A.
+
+A phrase that's typed without a slip has no typos after any key, with two exceptions. One is й typed as two code points, which is и until the second arrives. The other is any other mark that counts but is stored out of Unicode's order, such as a Thai tone mark before the vowel below it.
 
 Korean letters are the keys of the standard two-set keyboard, so 하나 matches with no typos at each of "ㅎ", "하", "한" and "하나". Pass each text that the box shows to `set_typed`. A consonant or a vowel is the same letter alone or anywhere in a syllable, composed or decomposed. One that takes two keys, such as ㅘ or ㄺ, is those two letters, and one that takes one key, such as ㄲ or ㅐ, is a letter of its own. The mark takes in all of a syllable that the match reaches into. Archaic and half-width letters only match themselves, and other keyboards and searching by first consonants alone aren't supported.
 
@@ -163,7 +165,7 @@ These rules are proved for both kinds of vocabulary, by the claims in completion
 - **Skipping loses nothing.** The tree holds every entry from each of its starts, and no branch forgets how good its entries are. A match is only left out if its value is listed under a better match, or the list is full of better matches. That holds for every weight and any number of typos.
 - **The order.** Fewer typos come first, then heavier entries, then older ones. No value appears twice, and there are no more than the limit.
 - **The mark.** `before`, `typed` and `rest` make up the phrase. The mark begins at the earliest start with the fewest typos, so with `:phrase_start`, `before` is empty. It runs as far as it can without another typo, and on to the end of that character.
-- **Any word finds its phrase.** With `:any_word`, a phrase matches with no typos if what you've typed is its first letters from any of its starts. That typing without a slip gives those letters after every key is only tested, and it's false where a later mark changes an earlier letter, as in some Burmese words (REVIEWS.md).
+- **Any word finds its phrase.** With `:any_word`, a phrase matches with no typos if what you've typed is its first letters from any of its starts. That typing without a slip gives those letters after every key is only tested, and it has the two exceptions that are given above.
 - **Sessions.** A session starts empty, and keeps its options and its choice of `no_match`. `press` adds one character, and `backspace` deletes one if there is any. `set_typed` leaves the same session as pressing each character of its text in an empty one. Pressing a key and deleting it restores the same suggestions, and whether they're kept.
 - **A list that isn't kept** is what `complete` gives for the session's text. No list is kept with `:show_nothing`, or when something matches.
 - **A kept list** is never empty. It's what `complete` gives for a shorter piece from the front of the text, with at least one letter. So it has no removed entry, and no old value or weight.

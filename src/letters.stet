@@ -130,6 +130,10 @@ fn folded(grapheme: Str) -> List<Char> {
   letters
 }
 
+// This Burmese mark is an accent here, though `text_search.fold` keeps it. It's often typed after
+// the asat, and Unicode sorts it in front.
+const dot_below = '\u{1037}'
+
 // Decomposing first makes both spellings of an accented letter agree. It also splits a Korean
 // syllable into its letters, which then become the keys that type them.
 fn push_folded(edit letters: List<Char>, grapheme: Str) {
@@ -140,6 +144,7 @@ fn push_folded(edit letters: List<Char>, grapheme: Str) {
   if caseless != plain { plain = text_search.fold(caseless) }
 
   for letter in plain.chars {
+    if letter == dot_below { continue }
     if korean_keys(letter) is some(keys) { letters.extend(keys) } else { letters.push(letter) }
   }
 }

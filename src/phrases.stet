@@ -39,8 +39,13 @@ pub fn Phrases.add(edit self, phrase: [u8], key: PackedKey) -> Int {
   serial = @bytes.size
   write(edit @bytes, phrase, key)
 
-  spec record =
-    OwnedRecord { phrase, key_bytes: key.bytes, is_wide: key.is_wide, size: @bytes.size - serial }
+  spec record = OwnedRecord {
+    phrase,
+    key_bytes: key.bytes,
+    is_wide: key.is_wide,
+    size: @bytes.size - serial,
+  }
+
   @records = proof_only(@records.with_entry(serial, record))
   serial
 }

@@ -332,7 +332,11 @@ test "a session that keeps its last list gives what a scan after every key would
 }
 
 // In these, a later character can change the letters before it.
-const shifting_alphabets: List<Text> = ["ий\u{306}\u{323}\u{35c}", "ก\u{e38}\u{e48}\u{34f}\u{301} ", "င\u{1037}\u{1039}\u{103a}\u{108d}"]
+const shifting_alphabets: List<Text> = [
+  "ий\u{306}\u{323}\u{35c}",
+  "ก\u{e38}\u{e48}\u{34f}\u{301} ",
+  "င\u{1037}\u{1039}\u{103a}\u{108d}",
+]
 
 test "so does one that's given a mistyped phrase with more after it, in any alphabet" {
   choices = alphabets + shifting_alphabets
