@@ -63,6 +63,25 @@ test "punctuation divides words, apart from the apostrophe" {
   expect suggested(words, each("ha", "&")) == []
 }
 
+const punctuated = [
+  ("Jean\u{2011}Paul", 7),
+  ("¿Qué pasa?", 6),
+  ("„Faust“", 5),
+  ("東京、大阪", 4),
+  ("l’Étoile", 3),
+  ("Only €5", 2),
+]
+
+test "so does punctuation outside ASCII, but a symbol there doesn't" {
+  words = vocabulary_of(punctuated)
+  expect suggested(words, "paul") == ["Jean\u{2011}[Paul] 0"]
+  expect suggested(words, "qu") == ["¿[Qu]é pasa? 0"]
+  expect suggested(words, "fa") == ["„[Fa]ust“ 0"]
+  expect suggested(words, "大") == ["東京、[大]阪 0"]
+  expect suggested(words, "€5") == ["Only [€5] 0"]
+  expect suggested(words, each("et", "5")) == []
+}
+
 fn with_values(found: [Completion<Text>]) -> List<Text> {
   found.map(one => "{shown(one)} {one.value}")
 }
