@@ -41,16 +41,20 @@ test "so it is for each code point that has no letters, after a tab" {
   }
 }
 
-test "the separators are just those that are listed" {
+test "the separators are white space, punctuation but for apostrophes, and ASCII's symbols" {
   for number in 0..=0x10_ffff {
     code = Char.of(u32(number)) else continue
     expect is_separator(code) == is_plain_separator(code)
   }
 }
 
+test "those include the usual quotes and dashes, and all of ASCII's signs but one" {
+  for code in "!\"#$%&()*+,-./:;<=>?@[\\]^_`\{|}~–—“”«»・".chars { expect is_separator(code) }
+}
+
 // Most of these change how the characters around them are divided.
 const awkward =
-  "aÉ' -\t\r\n\u{301}\u{600}\u{200d}\u{fe0f}\u{a0}\u{ad}・ㅎ\u{1112}\u{1161}🇳😀".char_list()
+  "aÉ' -\t\r\n\u{301}\u{600}\u{200d}\u{fe0f}\u{a0}\u{ad}・¿’€ㅎ\u{1112}\u{1161}🇳😀".char_list()
 
 type Awkward = Int where 0 <= it < awkward.size
 type ShortText = Text where it.size <= 64

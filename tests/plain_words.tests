@@ -2,9 +2,13 @@
 import unicode
 import ./plain_letters { plain_letters }
 
-const listed = "!\"#$%&()*+,-./:;<=>?@[\\]^_`\{|}~–—“”«»・".char_list()
+const ascii_symbols = "$+<=>^`|~".char_list()
+const apostrophes = "'’".char_list()
 
-pub fn is_plain_separator(code: Char) -> Bool { code.is_space() or listed.has(code) }
+pub fn is_plain_separator(code: Char) -> Bool {
+  is_punctuation = unicode.category(code).label.starts_with("P")
+  code.is_space() or ascii_symbols.has(code) or (is_punctuation and not apostrophes.has(code))
+}
 
 // Returns the bytes at which a match may start, in a vocabulary that matches at any word.
 pub fn plain_starts(phrase: Str) -> List<Int> {
