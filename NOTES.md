@@ -33,7 +33,7 @@
 - Of the starts with the fewest typos, the earliest is marked. From there the mark is the longest with that few typos.
 - A separator takes with it every mark that Unicode joins to it, so no word starts inside a character, and the keycap #️⃣ is a separator. It also takes an accent that follows a tab or a line break, though Unicode doesn't join those.
 - A character that's ignored but isn't an accent, such as a soft hyphen or a direction mark, can start a word, and counts toward the 64.
-- Only the listed separators divide words, so ’, …, and the Chinese comma and full stop don't.
+- Punctuation divides words even where a language uses it inside one, as with Catalan's middle dot, Hebrew's geresh, or ‘ for an apostrophe.
 - Two swapped letters are one typo only if nothing else is changed between or within them.
 - A backspace deletes one Unicode code point, and does nothing in an empty box.
 - The list for an empty box is never kept, and nor is the list for a text with no letters, such as a lone accent. So a first letter that matches nothing always gives nothing.

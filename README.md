@@ -59,11 +59,11 @@ New [York], typos: 0
 [Cork], typos: 1
 ```
 
-A match may then also start at any of a phrase's first 64 words, and runs on through the words that follow, even past the 64th. A word starts at a character that isn't a separator, and that begins the phrase or follows a separator. The separators are Unicode's white space, all ASCII punctuation and symbols but the apostrophe, and – — “ ” « » ・. An accent on a separator belongs to it. Within a match, separators are letters like any other.
+A match may then also start at any of a phrase's first 64 words, and runs on through the words that follow, even past the 64th. A word starts at a character that isn't a separator, and that begins the phrase or follows a separator. The separators are Unicode's white space, all of its punctuation but the apostrophes ' and ’, and ASCII's symbols. Other symbols, such as €, aren't separators. An accent on a separator belongs to it. Within a match, separators are letters like any other.
 
 An entry has the fewest typos of any of its starts, and the earliest start with that few is marked. Where a match starts plays no part in the order. An entry is still named by its whole phrase and its value, counts once in the size, and is listed once.
 
-Words in another order aren't matched, so "kettle steel" doesn't find "Stainless steel kettle". Nor are skipped words, as in "stainless kettle", or words inside text that has no separators, such as Chinese.
+Words in another order aren't matched, so "kettle steel" doesn't find "Stainless steel kettle". Nor are skipped words, as in "stainless kettle", or words inside text that has no separators, such as a run of Chinese characters.
 
 ## Keeping the last suggestions
 A session gives an empty list when nothing matches, unless you start it with `:keep_last`. It then gives the last list that did match, and `is_kept` says so. That works with both kinds of vocabulary.

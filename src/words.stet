@@ -43,9 +43,17 @@ pub fn tails_of(phrase: Str) -> List<Str> {
 
 fn is_separator(code: Char) -> Bool {
   match code {
-    '\'' => false
+    '\'' | '’' => false
     '!'..='/' | ':'..='@' | '['..='`' | '{'..='~' => true
-    '–' | '—' | '“' | '”' | '«' | '»' | '・' => true
-    else => code.is_space()
+    '\0'..='\u{7f}' => code.is_space()
+    else => code.is_space() or is_punctuation(code)
+  }
+}
+
+fn is_punctuation(code: Char) -> Bool {
+  match unicode.category(code) {
+    :open_punctuation | :close_punctuation | :initial_punctuation | :final_punctuation => true
+    :connector_punctuation | :dash_punctuation | :other_punctuation => true
+    else => false
   }
 }
