@@ -82,6 +82,44 @@ test "so does punctuation outside ASCII, but a symbol there doesn't" {
   expect suggested(words, each("et", "5")) == []
 }
 
+const signed = [
+  ("I love #rust", 1),
+  ("Rust belt", 9),
+  ("Only $5 each", 3),
+  ("Microsoft .NET", 2),
+  ("Hola ¿qué tal?", 4),
+]
+
+test "a word is found with its sign or without it, until it's removed" {
+  var words = vocabulary_of(signed)
+  expect suggested(words, "#r") == ["I love [#r]ust 0"]
+  expect suggested(words, "#rust") == ["I love [#rust] 0", "[Rust] belt 1"]
+  expect suggested(words, "rust") == ["[Rust] belt 0", "I love #[rust] 0"]
+  expect suggested(words, "$5") == ["Only [$5] each 0"]
+  expect suggested(words, ".net") == ["Microsoft [.NET] 0"]
+  expect suggested(words, "¿q") == ["Hola [¿q]ué tal? 0"]
+  expect words.remove("I love #rust", "I love #rust") and suggested(words, "#r") == []
+}
+
+test "a sign is the one separator before a word, if it follows another and isn't a space" {
+  words = vocabulary_of([("Jean-Paul", 3), ("see (#tag)", 2), ("a - b", 1)])
+  expect suggested(words, "#t") == ["see ([#t]ag) 0"]
+  expect suggested(words, each("-p", "(#", "- ")) == []
+}
+
+test "only the first 64 words have signs, which don't count as words" {
+  start = each("w ", "#w ").repeat(63)
+  words = vocabulary_of([("{start}#yes #no", 1)])
+  expect suggested(words, "#y") == ["{start}[#y]es #no 0"]
+  expect suggested(words, "#n") == []
+}
+
+test "neither punctuation nor a sign starts a match where only a phrase's start does" {
+  words = vocabulary_of(punctuated[..] + signed, :phrase_start)
+  expect suggested(words, each("paul", "qu", "#r", "$5")) == []
+  expect suggested(words, "¿q") == ["[¿Q]ué pasa? 0"]
+}
+
 fn with_values(found: [Completion<Text>]) -> List<Text> {
   found.map(one => "{shown(one)} {one.value}")
 }
