@@ -21,6 +21,13 @@ test "a character with no letters starts a word, unless it's an accent" {
   expect tails_of("a {character} b")[1..] == ["{character} b", "b"]
 }
 
+test "a sign keeps its marks, and doesn't reach across white space" {
+  keycap = "#\u{fe0f}\u{20e3}"
+  expect tails_of("a {keycap}b")[1..] == ["{keycap}b", "b"]
+  expect tails_of("a\t\u{301}#\u{301}b")[1..] == ["#\u{301}b", "b"]
+  expect tails_of("a #{each(" ", "\u{a0}", "\t\u{301}")}b")[1..] == ["b"]
+}
+
 test "a word starts after a separator that a sign has joined" {
   expect tails_of("a \u{600} b")[1..] == ["\u{600} b", "b"]
 }
@@ -29,6 +36,12 @@ test "only the first 64 words count, whether or not one begins the phrase" {
   lead = each("", "(")
   tails = tails_of("{lead}{"a, ".repeat(63)}yes zoo")
   expect tails.size == 64 + lead.size and tails.last() == "yes zoo"
+}
+
+test "each of the 64 may have a sign" {
+  phrase = " #a".repeat(65)
+  expect tails_of(phrase).size == 1 + 2 * 64
+  expect tails_of(phrase) == plain_starts(phrase).map(start => phrase[start..])
 }
 
 test "so it is for each code point that has no letters, after a tab" {

@@ -109,7 +109,7 @@ fn Pair.compare(self, typed: Str, options: Options) {
 }
 
 // With so few letters, values and weights, there are many near misses, repeats and ties.
-type Letter = Char where it is 'a'..='c' | 'A' | ' '
+type Letter = Char where it is 'a'..='c' | 'A' | ' ' | '#'
 type Few = Int where 0 <= it <= 4
 type Step = put(List<Letter>, Few, Few) | remove(List<Letter>, Few) | complete(List<Letter>)
 
@@ -171,6 +171,7 @@ const alphabets: List<Text> = [
   "aжЖй中한😀",
   "고과괅가까ㄱㄺㅏ\u{1100}\u{1169}\u{11af}",
   "azZB' -\t—\u{301}",
+  "ab #¿’€",
 ]
 
 fn random_text(edit rng: random.Rng, alphabet: [Char], size: Int) -> Text {

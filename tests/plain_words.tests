@@ -21,11 +21,21 @@ pub fn plain_starts(phrase: Str) -> List<Int> {
     at += grapheme.size
   }
 
+  is_divider = characters.map(((_, codes)) => codes.any(is_plain_separator))
   var words = List<Int>()
-  for number, (start, codes) in characters {
-    follows_separator = number > 0 and characters[number - 1].1.any(is_plain_separator)
-    if not is_plain_separator(codes[0]) and (number == 0 or follows_separator) { words.push(start) }
+  for number, (_, codes) in characters {
+    if not is_plain_separator(codes[0]) and (number == 0 or is_divider[number - 1]) {
+      words.push(number)
+    }
   }
 
-  [0] + words.first_items(64).filter(start => start > 0)
+  var starts = Set.of([0])
+  for number in words.first_items(64) {
+    _ = starts.add(characters[number].0)
+    if number < 2 { continue }
+    (sign, codes) = characters[number - 1]
+    if is_divider[number - 2] and not codes.any(code => code.is_space()) { _ = starts.add(sign) }
+  }
+
+  starts.keys().sorted()
 }
