@@ -13,10 +13,10 @@
 2. If I type a letter and delete it, I see the same suggestions as before.
 3. I never see a value twice, however many phrases it's stored under.
 4. The marked part of a completion is the part that I typed, or in a kept list the part that I'd typed by then, and it never cuts a character in two. The part before the mark, the mark and the rest always make up the phrase that I stored.
-5. What I store is found, with the weight that I last gave it, until I remove it. After that it's never suggested, by any of its words, even in a session that's already open.
+5. What I store is found, with the weight that I last gave it, until I remove it. After that it's never suggested, from any of its starts, even in a session that's already open.
 6. While I type a stored Korean phrase without a slip, it matches with no typos after every key.
 7. A completion carries the value and the weight that I last stored for its entry.
-8. In a vocabulary that matches at any word, if I type a stored phrase without a slip, from any of its first 64 words on, it matches with no typos after every key. There are two exceptions: й typed as two code points, and other marks that count but are stored out of Unicode's order.
+8. In a vocabulary that matches at any word, if I type a stored phrase without a slip, from any of its first 64 words or their signs on, it matches with no typos after every key. There are two exceptions: й typed as two code points, and other marks that count but are stored out of Unicode's order.
 9. Whenever something matches what I've typed, I get the same suggestions whether or not my session keeps its last ones, and they aren't called kept.
 10. What a session suggests depends only on its text, how it was started and the vocabulary as it is now. So a paste gives what typing it would, and it doesn't matter when I asked before.
 11. While I type a stored Burmese phrase without a slip, it matches with no typos after every key, in whichever order U+103A and U+1037 were stored or typed.
@@ -28,7 +28,7 @@
 - An entry is named by its exact phrase and its value, so "Polish" and "polish" are two entries, though they match alike.
 - A new weight or value keeps an entry's place in a tie. Removing it and storing it again makes it the newest.
 - A weight is any Int, even zero or negative, and a phrase may be empty.
-- A match starts at the start of a phrase. If the vocabulary was made to match at any word, it may also start at any of the first 64 words.
+- A match starts at the start of a phrase. If the vocabulary was made to match at any word, it may also start at any of the first 64 words, or at the sign of one of those.
 - An entry's typos are the fewest at any of its starts. Where a match starts plays no part in the order, and an entry is listed only once.
 - Of the starts with the fewest typos, the earliest is marked. From there the mark is the longest with that few typos.
 - A separator takes with it every mark that Unicode joins to it, so no word starts inside a character, and the keycap #️⃣ is a separator. It also takes an accent that follows a tab or a line break, though Unicode doesn't join those.

@@ -61,6 +61,8 @@ New [York], typos: 0
 
 A match may then also start at any of a phrase's first 64 words, and runs on through the words that follow, even past the 64th. A word starts at a character that isn't a separator, and that begins the phrase or follows a separator. The separators are Unicode's white space, all of its punctuation but the apostrophes ' and ’, and ASCII's symbols. Other symbols, such as €, aren't separators. An accent on a separator belongs to it. Within a match, separators are letters like any other.
 
+A match may also start at the *sign* of any of those words, so "#r" and "r" both find "I love #rust". A sign is the one separator just before a word, if it isn't white space and itself follows a separator. So the hyphen of "Jean-Paul" isn't one, and nor is the bracket of "see (#tag)". A sign doesn't count as another word.
+
 An entry has the fewest typos of any of its starts, and the earliest start with that few is marked. Where a match starts plays no part in the order. An entry is still named by its whole phrase and its value, counts once in the size, and is listed once.
 
 Words in another order aren't matched, so "kettle steel" doesn't find "Stainless steel kettle". Nor are skipped words, as in "stainless kettle", or words inside text that has no separators, such as a run of Chinese characters.
@@ -150,7 +152,7 @@ The tree then holds each phrase from each of its starts on, and those tails shar
 
 Phrases that end alike cost about the same as others. In test/endings.stet, 200,000 addresses take about 0.3 s to store, 0.5 s to update and 0.8 s to remove, whether they're all on Main Street or each on its own street.
 
-Each tail has its own copy of the text, so time and memory grow with a phrase's length times its number of words, up to 64. 10,000 phrases of 64 words and 480 letters take 357 MB, where `:phrase_start` takes 15 MB.
+Each tail has its own copy of the text, so time and memory grow with a phrase's length times its number of starts, which is one for each of up to 64 words and one for each of their signs. 10,000 phrases of 64 words and 480 letters take 357 MB, where `:phrase_start` takes 15 MB.
 
 ### The cost of keeping the last suggestions
 Such a session makes one more search when something matches, and a binary search for the last start that did when nothing does. `is_kept` repeats that work. With a million phrases, a keystroke takes up to about one and a half times as long on average, which bench/main.stet shows with `keep_last` as its sixth argument. A list that's kept after two words too many takes under 0.1 ms.
@@ -158,7 +160,7 @@ Such a session makes one more search when something matches, and a binary search
 In test/pastes.stet, a paste of 10,000 letters that stops matching early takes a few milliseconds, or about 30 in Korean, and one of a million letters takes half a second. A larger `max_typos` slows each step of the binary search, so such a paste takes 40 ms with three typos, 0.3 s with four and 9 s with eight.
 
 ## What's proved
-These rules are proved for both kinds of vocabulary, by the claims in completion.stet and proved.stet. A phrase's *starts* are the places where a match may begin: its own start and, with `:any_word`, its words.
+These rules are proved for both kinds of vocabulary, by the claims in completion.stet and proved.stet. A phrase's *starts* are the places where a match may begin: its own start and, with `:any_word`, its words and their signs.
 
 - **Storing.** A new vocabulary is empty. `put` gives the entry that it names the new value and weight and keeps its place in a tie, or else adds it as the newest. `remove` takes out the entry that it names, and says whether it was there. Neither changes any other entry, and both always end. `weight` and `size` report what's stored, and a vocabulary keeps the kind that it was made with.
 - **Completions are real.** Each is a stored entry, with the value and weight that were last stored for it. So a removed entry is never suggested, by any of its words. Its typos are the fewest at any of its starts, and no more than the options forgive.
@@ -178,7 +180,7 @@ Two things are checked on every call, which panics if they're false. One is that
 Where the proofs stop:
 - **Panics.** The rules are about calls that return. That no call panics, and that `complete`, `suggestions` and `is_kept` end, are only tested. Indexes and sums that aren't proved safe are checked at run time.
 - **Letters.** The rules take a text's letters and characters as given. How case and accents are ignored, which keys a Korean letter stands for, where a character ends and how many letters it has are only tested.
-- **Words.** They take a phrase's words as given too. Which characters are separators, where words start and the limit of 64 are only tested.
+- **Words.** They take a phrase's starts as given too. Which characters are separators, where words and signs start and the limit of 64 are only tested.
 - **Your type of value.** The proofs are run for values of Int. Most are also run for a record with a float in it, and those on `put` and on completions for a record that's equal by its id. Other types, such as Text, use the same code but have no proof of their own. If yours has its own `equals`, that must be symmetric and transitive. If a value holds a NaN, nothing says who wins a tie with it, and that each of its entries appears at most once is only tested.
 - **Time and memory.** Nothing is proved of these. Tests check that branches really are skipped, that room is given back, that phrases which end alike cost no more, that time grows in proportion to the phrases' length, and that some long pastes are quick. REVIEWS.md has pastes that aren't.
 
