@@ -1,6 +1,7 @@
-// Times long pastes into a session that keeps its last suggestions, with a million phrases.
+// Times long pastes into a session that keeps its last suggestions, mostly with a million phrases.
 import completion { Matching, Session, Vocabulary }
 import random
+import unicode
 import /bench/phrases { Language }
 
 // Checks that a paste keeps the list for `last_match` in less than `limit`.
@@ -38,6 +39,49 @@ fn check_falling_marks(matching: Matching) {
   if found != ["[steel kettl]e 2"] { panic("the wrong list") }
 }
 
+// Returns every code point that Unicode sorts, whether it's an accent or not.
+fn sorted_marks() -> List<Char> {
+  characters = List.filled_by(0x2_0000, code => Char.of(u32(code)) else ' ')
+  characters.filter(mark => not unicode.nfd("\u{345}{mark}").starts_with("\u{345}"))
+}
+
+// Returns a run of a few kinds of mark or of many, as they were drawn or in either order.
+fn drawn_run(edit rng: random.Rng, marks: [Char]) -> Text {
+  kinds = List.filled_by(2 << rng.below(11), _ => marks[rng.below(marks.size)]) + ['\u{306}']
+  run = Text.from_chars(List.filled_by(10_000, _ => kinds[rng.below(kinds.size)]))
+  match rng.below(4) {
+    0 => run
+    1 => unicode.nfd(run)
+    else => Text.from_chars(unicode.nfd(run).char_list().reversed())
+  }
+}
+
+// Checks that a session gives some list for each of these pastes in less than `limit`.
+fn check_times(what: Str, words: Vocabulary<Int>, pastes: [Text], limit: Duration = 1s) {
+  var session = Session.new(no_match: :keep_last), slowest = 0s
+  for pasted in pastes {
+    session.set_typed(pasted)
+    start = Clock.monotonic()
+    if session.suggestions(words) == [] { panic("no list was kept") }
+    slowest = max(slowest, Clock.monotonic() - start)
+  }
+
+  Console.print("{what}: at most {slowest}")
+  if slowest > limit { panic("too slow") }
+}
+
+fn check_drawn_marks(matching: Matching, marks: [Char]) {
+  var rng = random.new(1), words = Vocabulary<Int>.new(matching)
+  leads = ["s", "steel ket", "steel kettle", "чаи"]
+  pastes = List.filled_by(24, number => leads[number % leads.size] + drawn_run(edit rng, marks))
+  words.put("steel kettle", 1, weight: 1)
+  words.put("чайник", 2, weight: 1)
+  check_times("drawn runs of marks", words, pastes)
+
+  words.put("x" + Text.from_chars(marks).repeat(10), 3, weight: 1)
+  check_times("the same, with every mark in a long phrase", words, pastes)
+}
+
 fn chinese(edit rng: random.Rng, size: Int) -> Text {
   List.filled_by(size, _ => character(0x4e00 + rng.below(5000))).join("")
 }
@@ -55,7 +99,7 @@ fn scanned(words: Vocabulary<Int>, pasted: Str, count: Int) -> Text {
   panic("nothing matches")
 }
 
-fn check_chinese() {
+fn check_chinese(marks: [Char]) {
   var rng = random.new(1), words = Vocabulary<Int>.new(:any_word)
   for id in 0..1_000_000 {
     words.put(chinese_phrase(edit rng), id, weight: id * 7919 % 1009)
@@ -68,6 +112,15 @@ fn check_chinese() {
 
   pasted = chinese(edit rng, 10_000)
   check("10,000 Chinese characters", words, pasted, scanned(words, pasted, 30), limit: search * 6)
+
+  // These match for a few letters or for many, with or without typos.
+  long = chinese(edit rng, 200)
+  words.put(long, -1, weight: 1)
+  leads = [2, 3, 4, 5, 6, 7, 12, 200].map(size => copy long.first_chars(size))
+  slips = leads[2..].map(lead => long.first_chars(2) + "x" + lead[long.first_chars(3).size..])
+  check_times("a phrase and more", words, (leads + slips).map(lead => lead + pasted), search * 6)
+  runs = leads.flat_map(lead => [lead + falling_run(), lead + drawn_run(edit rng, marks)])
+  check_times("a phrase and a run of marks", words, runs, search * 6)
 }
 
 fn check_all(phrases: [Text], matching: Matching) {
@@ -94,10 +147,12 @@ fn main() {
   var rng = random.new(1)
   language = Language.new(edit rng, :clustered, 50_000)
   phrases = List.filled_by(1_000_000, _ => language.phrase(edit rng))
+  marks = sorted_marks()
   for matching in Matching.all {
     check_all(phrases, matching)
     check_falling_marks(matching)
+    check_drawn_marks(matching, marks)
   }
 
-  check_chinese()
+  check_chinese(marks)
 }
