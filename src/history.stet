@@ -1,0 +1,85 @@
+// Gives the letters of any start of a text, without folding that start.
+//
+// A new character usually just adds letters at the end. But Unicode sorts the marks on a letter, so
+// a later one may go in front of earlier ones, and a breve can turn и into й.
+import unicode
+import ./letters { letters_of }
+
+// A letter that a start has if it's at least `since` bytes long. An и is й in the starts whose
+// sizes are in `short_from..short_until`.
+data Arrival { letter: Char, since: Size, short_from: Size = 0, short_until: Size = 0 }
+
+fn Arrival.letter_at(self, size: Int) -> Char {
+  if @letter == 'и' and @short_from <= size < @short_until { 'й' } else { @letter }
+}
+
+// Returns the size at which the letter took the form that it has at this one.
+fn Arrival.last_change(self, size: Int) -> Size {
+  if size < @short_from { return @since }
+  max(@since, if size < @short_until { @short_from } else { @short_until })
+}
+
+// `arrivals` has all the letters of the text, in order.
+pub type History { arrivals: List<Arrival> }
+
+pub fn History.new(text: Str) -> History {
+  if text.bytes.is_ascii() {
+    letters = letters_of(text)
+    arrivals = List.filled_by(letters.size, at => Arrival { letter: letters[at], since: at + 1 })
+    return History { arrivals }
+  }
+
+  // `bare` is the last и, until it meets a breve. That only counts while nothing is between them.
+  var arrivals = List<Arrival>(), bare: Size? = none, parted_at = 0
+  for (code, since) in sorted_codes(text) {
+    if code == '\u{306}' and bare.take() is some(at) and since < parted_at {
+      (arrivals[at].short_from, arrivals[at].short_until) = (since, parted_at)
+    }
+
+    parted_at = min(parted_at, since)
+    if code is 'и' | 'И' { (bare, parted_at) = (arrivals.size, text.size + 1) }
+    for letter in letters_of("{code}") { arrivals.push(Arrival { letter, since }) }
+  }
+
+  History { arrivals }
+}
+
+// Returns the decomposed text, and for each code point, the end of the character that it came from.
+// Sorting keeps equal code points in their order, so the nth of them came from the nth.
+fn sorted_codes(text: Str) -> List<(Char, Size)> {
+  var ends = Map<Char, Deque<Size>>(), end = 0
+  for character in text.chars {
+    end += character.utf8_size()
+    for code in unicode.nfd("{character}").chars {
+      ends.get_or_insert(code, Deque()).push_back(end)
+    }
+  }
+
+  unicode.nfd(text).char_list().map(code => {
+    (code, ends.get_or_insert(code, Deque()).pop_front() else panic("sorting adds no code point"))
+  })
+}
+
+// Returns the letters of the whole characters in the text's first `size` bytes.
+pub fn History.letters(self, size: Int) -> List<Char> {
+  var letters = List<Char>()
+  for arrival in @arrivals {
+    if arrival.since <= size { letters.push(arrival.letter_at(size)) }
+  }
+
+  letters
+}
+
+// Returns the size from which on the first `count` letters have been as they are at `size`.
+pub fn History.settled_at(self, size: Size, count: Size) -> Size {
+  var settled: Size = 0, passed = 0
+  for arrival in @arrivals {
+    if passed == count { break }
+    if arrival.since <= size {
+      settled = max(settled, arrival.last_change(size))
+      passed += 1
+    }
+  }
+
+  settled
+}
