@@ -1,6 +1,7 @@
 // Laws about several calls. This file is only here for its proofs, and users can't import it.
 import ./completion { Completion, Session, Vocabulary }
-import ./src/letters { ascii_is_steady, is_steady, key_of, start_is_steady }
+import ./src/history { ascii_is_steady, is_steady, start_is_steady }
+import ./src/letters { key_of }
 import ./src/typos { starts_have_no_typos }
 import ./src/words { tails_of }
 

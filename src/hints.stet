@@ -17,6 +17,9 @@ pub const head_size = 4
 const short_stretch = 4
 const long_stretch = 8
 
+// The hints say nothing about a text with fewer letters than this.
+pub const hinted_size = head_size + short_stretch
+
 type StretchSize = Int where it == short_stretch or it == long_stretch
 
 // The letters that may be in a head. Each place has 16 bits, which are chosen by the low bits of a
@@ -47,7 +50,7 @@ pub inline fn Hints.add(edit self, key: PackedKey) {
   }
 
   @added += 1
-  if key.size() < head_size + short_stretch { return }
+  if key.size() < hinted_size { return }
 
   (hint, stretch) = (hint_for(key), key.marks_at(head_size))
   note(edit @slots, stretch, short_stretch, hint)

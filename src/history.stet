@@ -3,7 +3,7 @@
 // A new character usually just adds letters at the end. But Unicode sorts the marks on a letter, so
 // a later one may go in front of earlier ones, and a breve can turn и into й.
 import unicode
-import ./letters { letters_of }
+import ./letters { key_of, letters_of }
 
 // A letter that a start has if it's at least `since` bytes long. An и is й in the starts whose
 // sizes are in `short_from..short_until`.
@@ -23,6 +23,10 @@ fn Arrival.last_change(self, size: Int) -> Size {
 pub type History { arrivals: List<Arrival> }
 
 pub fn History.new(text: Str) -> History {
+  claim if text.bytes.is_ascii() {
+    every size in 0..=text.size { result.spelling(size) == key_of(text[..size]) }
+  }
+
   if text.bytes.is_ascii() {
     letters = letters_of(text)
     arrivals = List.filled_by(letters.size, at => Arrival { letter: letters[at], since: at + 1 })
@@ -62,8 +66,12 @@ fn sorted_codes(text: Str) -> List<(Char, Size)> {
 
 // Returns the letters of the whole characters in the text's first `size` bytes.
 pub fn History.letters(self, size: Int) -> List<Char> {
+  claim result == @spelling(size)
+
   var letters = List<Char>()
-  for arrival in @arrivals {
+  for at, arrival in @arrivals {
+    invariant letters == letters_at(@arrivals[..at], size)
+
     if arrival.since <= size { letters.push(arrival.letter_at(size)) }
   }
 
@@ -72,8 +80,18 @@ pub fn History.letters(self, size: Int) -> List<Char> {
 
 // Returns the size from which on the first `count` letters have been as they are at `size`.
 pub fn History.settled_at(self, size: Size, count: Size) -> Size {
+  claim result <= size
+  claim every earlier in result..=size {
+    count > @spelling(size).size or @spelling(size)[..count].is_prefix_of(@spelling(earlier))
+  }
+
   var settled: Size = 0, passed = 0
-  for arrival in @arrivals {
+  for at, arrival in @arrivals {
+    invariant settled <= size and passed == letters_at(@arrivals[..at], size).size <= count
+    invariant every earlier in settled..=size {
+      letters_at(@arrivals[..at], earlier) == letters_at(@arrivals[..at], size)
+    }
+
     if passed == count { break }
     if arrival.since <= size {
       settled = max(settled, arrival.last_change(size))
@@ -82,4 +100,42 @@ pub fn History.settled_at(self, size: Size, count: Size) -> Size {
   }
 
   settled
+}
+
+// The rest is only for claims.
+
+pub spec fn History.spelling(self, size: Int) -> [Char] { letters_at(@arrivals, size) }
+
+spec fn letters_at(arrivals: [Arrival], size: Int) -> [Char] {
+  last = arrivals.last() else return []
+  before = letters_at(arrivals[..arrivals.size - 1], size)
+  if last.since <= size { before + [last.letter_at(size)] } else { before }
+}
+
+// Whether the history of each start of a text is right, and a longer start has no fewer letters.
+// It's meant to be true of every text. That's proved for ASCII, and otherwise only tested.
+pub spec fn is_steady(text: Str) -> Bool {
+  opaque
+
+  every size: Size, end: Size {
+    if size <= end and text.is_boundary(size) and text.is_boundary(end) {
+      key_of(text[..size]).size <= key_of(text[..end]).size
+        and if History.new(text[..end]) returns history {
+          history.spelling(size) == key_of(text[..size])
+        }
+    }
+  }
+}
+
+pub proof fn ascii_is_steady(text: Str) {
+  require text.bytes.is_ascii()
+  claim is_steady(text)
+}
+
+pub proof fn start_is_steady(text: Str, size: Int) {
+  require is_steady(text), text.is_boundary(size)
+  claim is_steady(text[..size])
+  claim every start in 0..=size {
+    if text.is_boundary(start) { key_of(text[..start]).size <= key_of(text[..size]).size }
+  }
 }

@@ -1,8 +1,8 @@
 // Finds the longest start of a text that still has a match, without trying each start in turn.
 //
 // Matching can stop and start again, since more typos are forgiven as more is typed. But a further
-// letter never takes a typo away. So for one number of typos, a binary search finds where matching
-// stops for good. If fewer are forgiven at that length, the search is repeated with those.
+// letter never takes a typo away. So once some first letters have too many typos, no start that
+// begins with them matches, unless it's longer and is forgiven more.
 part of completion
 
 // Returns the size in bytes of that start, or none if only those with no letters match.
@@ -13,6 +13,8 @@ fn Vocabulary.last_match<V: Owned + Equal + Copy>(self, typed: Str, options: Opt
   claim if result is none and is_steady(typed) {
     every size in 0..=typed.size { not @can_keep(typed, size, options) }
   }
+
+  if @size == 0 { return none }
 
   var size = typed.size
   loop {
@@ -29,15 +31,7 @@ fn Vocabulary.last_match<V: Owned + Equal + Copy>(self, typed: Str, options: Opt
     if letter_count == 0 { return none }
     if @is_matched(text, options) { return size }
 
-    typos = options.typos_forgiven(letter_count)
-    next = @next_to_try(text, typos)
-    prove every longer in next + 1..size {
-      if is_steady(typed) and typed.is_boundary(longer) { not @has_match(typed[..longer], options) }
-    } by {
-      match_is_within(self, typed[..longer], options, typos)
-    }
-
-    size = next
+    size = boundary_at(text, @next_to_try(History(text), size - 1, options))
   }
 }
 
@@ -49,35 +43,52 @@ fn Vocabulary.is_matched<V: Owned + Equal + Copy>(self, typed: Str, options: Opt
   not @complete(typed, Options { ..options, limit: 1 }).is_empty()
 }
 
-// For a text that isn't within `typos` of any entry, returns the size of a shorter start that may
-// be. No start between the two is.
-fn Vocabulary.next_to_try(self, text: Str, typos: Size) -> Size {
-  claim text.is_boundary(result)
-  claim if is_steady(text) { @has_none_in(text, result + 1, text.size, typos) }
+// Returns the size of a start that may match. No longer one does, up to `most`.
+fn Vocabulary.next_to_try(self, history: History, most: Size, options: Options) -> Size {
+  claim result <= most and @has_none_in(history, result + 1, most + 1, options)
 
-  var low = 0, high = text.size
+  var size = most, letters = history.letters(most), exact: Size = 0
+  loop {
+    // A search that forgives nothing is quick, and each typo is worth at least one more letter.
+    typos = options.typos_forgiven(letters.size)
+    exact = @reach(letters, 0, exact)
+    count = @reach(letters, typos, max(exact + typos, options.not_worth_trying(typos)))
+    if count >= letters.size { return size }
+
+    size = history.settled_at(size, count + 1) - 1
+    earlier = history.letters(size)
+    shared = earlier.common_prefix(letters).size
+
+    // This only goes around again in a run of marks that were sorted.
+    if shared == earlier.size { return size }
+    (letters, exact) = (earlier, min(exact, shared))
+  }
+}
+
+// In a large alphabet, the slowest searches are those that are too short for the hints to help. So
+// none of those is made with more typos than its letters are forgiven.
+fn Options.not_worth_trying(self, typos: Size) -> Int {
+  min(typos * @letters_per_typo, hinted_size) - 1
+}
+
+// Returns how many of the first letters are within `typos` of an entry, taking `least` on trust. It
+// tries longer and longer strides, since matching usually stops soon after that.
+fn Vocabulary.reach(self, letters: [Char], typos: Size, least: Size) -> Size {
+  claim result >= letters.size or not @has_entry_within(letters[..result + 1], typos)
+
+  var low = least, high = letters.size + 1, stride = 1
   while high - low > 1 {
-    invariant 0 <= low <= high <= text.size
-    invariant if is_steady(text) { @has_none_in(text, high, text.size, typos) }
+    invariant high > letters.size or not @has_entry_within(letters[..high], typos)
 
-    middle = low + (high - low) / 2
-    letters = lasting_letters(text[..boundary_at(text, high)], boundary_at(text, middle))
-    if @may_match(letters, typos) {
-      low = middle
+    count = low + min(stride, (high - low) / 2)
+    if @may_match(letters[..count], typos) {
+      (low, stride) = (count, 2 * (count - low))
     } else {
-      prove every size in middle..high {
-        if is_steady(text) and text.is_boundary(size) {
-          not @has_entry_within(key_of(text[..size]), typos)
-        }
-      } by {
-        no_match_is_final(self, letters, key_of(text[..size]), typos)
-      }
-
-      high = middle
+      high = count
     }
   }
 
-  boundary_at(text, low)
+  low
 }
 
 // Returns the start of the character that a byte is in.

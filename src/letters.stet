@@ -38,28 +38,6 @@ pub fn letters_of(text: Str) -> List<Char> {
   letters
 }
 
-// Returns letters that `text[..size]` starts with, and that no later character of the text changes.
-// A new character usually just adds letters, but Unicode may sort a mark in front of earlier ones.
-pub fn lasting_letters(text: Str, size: Int) -> List<Char> {
-  require text.is_boundary(size)
-  claim result.is_prefix_of(key_of(text[..size]))
-
-  var lasting = shared_letters(letters_of(text[..size]), text)
-
-  // A breve turns и into й, and a mark that's sorted between them turns it back.
-  if text.bytes[size..].find_bytes(breve) is some(at) {
-    lasting = shared_letters(lasting, text[..size + at + breve.size])
-  }
-
-  lasting
-}
-
-const breve = "\u{306}"
-
-fn shared_letters(letters: [Char], text: Str) -> List<Char> {
-  letters.common_prefix(letters_of(text))
-}
-
 // Cuts a text after its first `count` letters. A character can have several letters, as ß has, and
 // one that the cut would divide goes in the first part.
 pub fn cut_after_letters(text: Str, count: Int) -> (Str, Str) {
@@ -157,37 +135,6 @@ pub spec fn key_of(text: Str) -> [Char] {
     text.bytes.map(byte => Char(byte.lower_ascii()))
   } else {
     letters_of(text)
-  }
-}
-
-// Whether each start of a text has the lasting letters of the shorter ones, and no fewer letters.
-// It's meant to be true of every text. That's proved for ASCII, and otherwise only tested.
-pub spec fn is_steady(text: Str) -> Bool {
-  opaque
-
-  every start: Size, later: Size, end: Size {
-    if start <= later <= end
-        and text.is_boundary(start)
-        and text.is_boundary(later)
-        and text.is_boundary(end) {
-      key_of(text[..start]).size <= key_of(text[..later]).size
-        and if lasting_letters(text[..end], start) returns lasting {
-          lasting.is_prefix_of(key_of(text[..later]))
-        }
-    }
-  }
-}
-
-pub proof fn ascii_is_steady(text: Str) {
-  require text.bytes.is_ascii()
-  claim is_steady(text)
-}
-
-pub proof fn start_is_steady(text: Str, size: Int) {
-  require is_steady(text), text.is_boundary(size)
-  claim is_steady(text[..size])
-  claim every start in 0..=size {
-    if text.is_boundary(start) { key_of(text[..start]).size <= key_of(text[..size]).size }
   }
 }
 

@@ -97,49 +97,3 @@ test "the table of letters agrees with the long way, whatever is beside them" {
 type ShortText = Text where it.size <= 64
 
 test "so does any text" (text: ShortText) { expect agrees_with_the_long_way(text) }
-
-test "letters last unless a later character changes them" {
-  expect lasting_letters("Café noir", 5) == "cafe".char_list()
-  expect lasting_letters("하나", 3) == "ㅎㅏ".char_list()
-
-  // This Thai vowel is sorted in front of the tone mark.
-  expect lasting_letters("ก\u{e48}\u{e38}", 6) == ['ก']
-  expect lasting_letters("ми\u{306}", 4) == ['м']
-  expect lasting_letters("ми\u{306}\u{323}", 4) == ['м']
-  expect lasting_letters("ми ми\u{306}", 4) == ['м', 'и']
-}
-
-// Whether each start of a text has the lasting letters of the shorter ones, and no fewer letters.
-fn keeps_its_lasting_letters(text: Str) -> Bool {
-  starts = List.filled_by(text.char_count() + 1, count => copy text.first_chars(count))
-  letters = starts.map(start => plain_letters(start))
-  for at, start in starts {
-    lasting = lasting_letters(text, start.size)
-    for later in letters[at..] {
-      if later.size < letters[at].size or later[..lasting.size] != lasting { return false }
-    }
-  }
-
-  true
-}
-
-// Most are marks, both accents and letters, that Unicode sorts into different places.
-const awkward = "иß한\u{306}\u{301}\u{323}\u{34f}\u{35c}\u{e38}\u{e48}".char_list()
-
-test "lasting letters are kept through any four awkward characters" {
-  start = Text.from_chars([awkward[each(0..awkward.size)], awkward[each(0..awkward.size)]])
-  for third in awkward {
-    for fourth in awkward { expect keeps_its_lasting_letters("{start}{third}{fourth}") }
-  }
-}
-
-// This would find another letter like й, if folding gained one.
-test "and through the parts of any character, with a mark that's sorted among them" {
-  for code in 0..=0x2_ffff {
-    character = Char.of(u32(code)) else continue
-    parts = unicode.nfd("{character}")
-    if parts.char_count() > 1 { expect keeps_its_lasting_letters("{parts}\u{334}") }
-  }
-}
-
-test "and through any text" (text: ShortText) { expect keeps_its_lasting_letters(text) }

@@ -19,10 +19,17 @@ spec fn Vocabulary.has_entry_within(self, letters: [Char], typos: Int) -> Bool {
   }
 }
 
-// Whether no start of a text whose size is in `low..high` is within `typos` of an entry.
-spec fn Vocabulary.has_none_in(self, text: Str, low: Int, high: Int, typos: Int) -> Bool {
+// Whether no start of a text whose size is in `low..high` has a match.
+spec fn Vocabulary.has_none_in(
+  self,
+  history: History,
+  low: Int,
+  high: Int,
+  options: Options,
+) -> Bool {
   every size in low..high {
-    not (text.is_boundary(size) and @has_entry_within(key_of(text[..size]), typos))
+    letters = history.spelling(size)
+    not @has_entry_within(letters, min(options.max_typos, letters.size / options.letters_per_typo))
   }
 }
 
