@@ -6,6 +6,7 @@ part src/last_match, src/proofs/answers, src/proofs/matches, src/proofs/word_ans
 
 import ./src/band { max_band_typos }
 import ./src/buckets { Entry }
+import ./src/combining { Combining }
 import ./src/hints { hinted_size }
 import ./src/history { History, is_steady, start_is_steady }
 import ./src/keys { Folded, PackedKey, folded_is_for, letters_in, spelling_of, spelling_of_name }

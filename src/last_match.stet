@@ -31,7 +31,9 @@ fn Vocabulary.last_match<V: Owned + Equal + Copy>(self, typed: Str, options: Opt
     if letter_count == 0 { return none }
     if @is_matched(text, options) { return size }
 
-    size = boundary_at(text, @next_to_try(History(text), size - 1, options))
+    history = History(text)
+    most = @before_unknown_marks(history, size - 1, options)
+    size = boundary_at(text, @next_to_try(history, most, options))
   }
 }
 
@@ -41,6 +43,36 @@ fn Vocabulary.is_matched<V: Owned + Equal + Copy>(self, typed: Str, options: Opt
   proof match_is_listed(self, typed, Options { ..options, limit: 1 })
 
   not @complete(typed, Options { ..options, limit: 1 }).is_empty()
+}
+
+// Returns the size of the longest start, up to `most`, that hasn't too many marks that no key has.
+fn Vocabulary.before_unknown_marks(self, history: History, most: Size, options: Options) -> Size {
+  claim result <= most and @has_none_in(history, result + 1, most + 1, options)
+
+  combining = @store.combining()
+  if combining.count_unknown(history.letters(most)) <= options.max_typos { return most }
+
+  var low = 0, high = most
+  while high - low > 1 {
+    invariant 0 <= low <= high <= most
+    invariant combining.unknown_in(history.spelling(high)) > options.max_typos
+
+    middle = low + (high - low) / 2
+    if combining.count_unknown(history.letters(middle)) <= options.max_typos {
+      low = middle
+    } else {
+      high = middle
+    }
+  }
+
+  low
+}
+
+fn Store.combining(self) -> read Combining {
+  match self {
+    :phrase_start(tree) => tree.phrases.combining
+    :any_word(words) => words.tails.phrases.combining
+  }
 }
 
 // Returns the size of a start that may match. No longer one does, up to `most`.

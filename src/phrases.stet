@@ -5,6 +5,7 @@
 // that case, twice the size of the key comes next, plus 1 if it's wide. Then come the phrase and
 // any key.
 import leb128
+import ./combining { Combining }
 import ./keys { PackedKey }
 
 // `unused` counts the bytes in the records of entries that were removed. `records` has what was
@@ -12,9 +13,11 @@ import ./keys { PackedKey }
 pub type Phrases {
   bytes: List<u8> = [],
   unused: Size = 0,
+  pub readonly combining: Combining = Combining.new(),
   records: ProofOnly<SpecMap<Int, OwnedRecord>> = proof_only(SpecMap<Int, OwnedRecord>()),
 }
   claim every serial, record in @records { is_written(@bytes, serial, record) }
+  claim every _, record in @records { @combining.covers(record.key()) }
   // The records fill the list, and don't overlap.
   claim @bytes.size == 0 or @records.has(0)
   claim every serial, record in @records {
@@ -38,6 +41,7 @@ pub fn Phrases.add(edit self, phrase: [u8], key: PackedKey) -> Int {
 
   serial = @bytes.size
   write(edit @bytes, phrase, key)
+  @combining.add(key)
 
   spec record = OwnedRecord {
     phrase,

@@ -339,6 +339,24 @@ const shifting_alphabets: List<Text> = [
   "င\u{1037}\u{1039}\u{103a}\u{108d}",
 ]
 
+// The first few of these are the ones that phrases have.
+const sorted_marks = "\u{e48}\u{306}\u{e38}\u{323}\u{1dcd}\u{94d}\u{1cd4}".char_list()
+
+test "so does one that's given a run of marks, whether or not the phrases have them" {
+  known = sorted_marks[..each(1, 3, sorted_marks.size)]
+  var rng = random.new(u64(each(0..4))), pair = Pair.new(each(Matching.all))
+  for _ in 0..25 {
+    lead = ["и", "aи", "ab a"][rng.below(3)]
+    pair.put(lead + random_text(edit rng, known, rng.below(8)), rng.below(20), rng.below(9))
+    var session = Session.new(
+      Options { limit: 3, max_typos: rng.below(4), letters_per_typo: 1 + rng.below(5) },
+      :keep_last,
+    )
+    session.set_typed(lead + random_text(edit rng, sorted_marks, 20))
+    pair.compare_session(session)
+  }
+}
+
 test "so does one that's given a mistyped phrase with more after it, in any alphabet" {
   choices = alphabets + shifting_alphabets
   alphabet = choices[each(0..choices.size)].char_list()

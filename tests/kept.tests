@@ -127,6 +127,18 @@ test "kept lists follow each change to the vocabulary" {
   expect shown(ann, words) == "[NW] Passage 0"
 }
 
+test "a run of marks is a run of typos, unless a phrase has them" {
+  var words = vocabulary_of([("steel kettle", 1)], each(Matching.all))
+  (tone, vowel) = ("\u{e48}", "\u{e38}")
+  session = after_typing("steel ket{tone.repeat(4)}{vowel.repeat(4)}")
+  expect shown(session, words) == "[steel kettl]e 2, kept"
+
+  phrase = "steel ket{tone.repeat(4)}"
+  words.put(phrase, phrase, weight: 1)
+  expect shown(session, words) == "[{phrase}] 2, kept"
+  expect words.remove(phrase, phrase) and shown(session, words) == "[steel kettl]e 2, kept"
+}
+
 test "a list is kept from partway through a character, whose marks change its letters" {
   (phrase, typed) = each(
     ("й", "и\u{306}\u{323}"),
