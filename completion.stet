@@ -6,9 +6,9 @@ part src/last_match, src/proofs/answers, src/proofs/matches, src/proofs/word_ans
 
 import ./src/band { max_band_typos }
 import ./src/buckets { Entry }
-import ./src/combining { Combining }
+import ./src/combining { Combining, unknown_are_typos }
 import ./src/hints { hinted_size }
-import ./src/history { History, is_steady, start_is_steady }
+import ./src/history { History, is_steady, letters_stay, start_is_steady }
 import ./src/keys { Folded, PackedKey, folded_is_for, letters_in, spelling_of, spelling_of_name }
 import ./src/letters { cut_after_letters, end_of_letters, key_of, letters_of }
 import ./src/matcher { longest_match }

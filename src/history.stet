@@ -3,6 +3,7 @@
 // A new character usually just adds letters at the end. But Unicode sorts the marks on a letter, so
 // a later one may go in front of earlier ones, and a breve can turn и into й.
 import unicode
+import ./combining { Combining }
 import ./letters { key_of, letters_of }
 
 // A letter that a start has if it's at least `since` bytes long. An и is й in the starts whose
@@ -30,6 +31,11 @@ pub fn History.new(text: Str) -> History {
   if text.bytes.is_ascii() {
     letters = letters_of(text)
     arrivals = List.filled_by(letters.size, at => Arrival { letter: letters[at], since: at + 1 })
+    prove every size in 0..=text.size { letters_at(arrivals, size) == key_of(text[..size]) } by {
+      one_per_byte(arrivals, size)
+      unfold key_of(text[..size])
+    }
+
     return History { arrivals }
   }
 
@@ -92,7 +98,16 @@ pub fn History.settled_at(self, size: Size, count: Size) -> Size {
       letters_at(@arrivals[..at], earlier) == letters_at(@arrivals[..at], size)
     }
 
-    if passed == count { break }
+    if passed == count {
+      prove every earlier in settled..=size {
+        letters_at(@arrivals[..at], earlier).is_prefix_of(@spelling(earlier))
+      } by {
+        first_arrivals_lead(@arrivals, at, earlier)
+      }
+
+      break
+    }
+
     if arrival.since <= size {
       settled = max(settled, arrival.last_change(size))
       passed += 1
@@ -110,6 +125,51 @@ spec fn letters_at(arrivals: [Arrival], size: Int) -> [Char] {
   last = arrivals.last() else return []
   before = letters_at(arrivals[..arrivals.size - 1], size)
   if last.since <= size { before + [last.letter_at(size)] } else { before }
+}
+
+proof fn arrivals_stay(arrivals: [Arrival], combining: Combining, size: Int, later: Int) {
+  require size <= later
+  decreases arrivals.size
+
+  (before, after) = (letters_at(arrivals, size), letters_at(arrivals, later))
+  claim before.size <= after.size and combining.unknown_in(before) <= combining.unknown_in(after)
+
+  if arrivals.size > 0 {
+    arrivals_stay(arrivals[..arrivals.size - 1], combining, size, later)
+  }
+}
+
+// A longer start has no fewer letters, and no fewer unknown marks.
+pub proof fn letters_stay(history: History, combining: Combining, size: Int, later: Int) {
+  require size <= later
+
+  (before, after) = (history.spelling(size), history.spelling(later))
+  claim before.size <= after.size and combining.unknown_in(before) <= combining.unknown_in(after)
+
+  arrivals_stay(history.arrivals, combining, size, later)
+}
+
+proof fn first_arrivals_lead(arrivals: [Arrival], count: Int, size: Int) {
+  require 0 <= count <= arrivals.size
+  decreases arrivals.size
+  claim letters_at(arrivals[..count], size).is_prefix_of(letters_at(arrivals, size))
+
+  if count < arrivals.size {
+    first_arrivals_lead(arrivals[..arrivals.size - 1], count, size)
+  }
+}
+
+proof fn one_per_byte(arrivals: [Arrival], size: Int) {
+  require size >= 0
+  require every at in 0..arrivals.size {
+    arrivals[at].since == at + 1 and arrivals[at].short_until == 0
+  }
+
+  decreases arrivals.size
+  claim letters_at(arrivals, size)
+    == arrivals[..min(size, arrivals.size)].map(arrival => arrival.letter)
+
+  if arrivals.size > 0 { one_per_byte(arrivals[..arrivals.size - 1], size) }
 }
 
 // Whether the history of each start of a text is right, and a longer start has no fewer letters.

@@ -33,7 +33,15 @@ fn Vocabulary.last_match<V: Owned + Equal + Copy>(self, typed: Str, options: Opt
 
     history = History(text)
     most = @before_unknown_marks(history, size - 1, options)
-    size = boundary_at(text, @next_to_try(history, most, options))
+    next = boundary_at(text, @next_to_try(history, most, options))
+    prove every longer in next + 1..size {
+      if is_steady(typed) and typed.is_boundary(longer) { not @has_match(typed[..longer], options) }
+    } by {
+      prove history.spelling(longer) == key_of(typed[..longer]) by { unfold is_steady(typed) }
+      match_is_within(self, typed[..longer], options)
+    }
+
+    size = next
   }
 }
 
@@ -65,6 +73,7 @@ fn Vocabulary.before_unknown_marks(self, history: History, most: Size, options: 
     }
   }
 
+  proof marks_are_final(self, history, high, most, options)
   low
 }
 
@@ -81,13 +90,18 @@ fn Vocabulary.next_to_try(self, history: History, most: Size, options: Options) 
 
   var size = most, letters = history.letters(most), exact: Size = 0
   loop {
+    invariant size <= most and letters == history.spelling(size)
+    invariant @has_none_in(history, size + 1, most + 1, options)
+
     // A search that forgives nothing is quick, and each typo is worth at least one more letter.
     typos = options.typos_forgiven(letters.size)
     exact = @reach(letters, 0, exact)
     count = @reach(letters, typos, max(exact + typos, options.not_worth_trying(typos)))
     if count >= letters.size { return size }
 
-    size = history.settled_at(size, count + 1) - 1
+    settled = history.settled_at(size, count + 1)
+    proof miss_is_final(self, history, letters[..count + 1], settled, size, options)
+    size = settled - 1
     earlier = history.letters(size)
     shared = earlier.common_prefix(letters).size
 

@@ -27,10 +27,12 @@ spec fn Vocabulary.has_none_in(
   high: Int,
   options: Options,
 ) -> Bool {
-  every size in low..high {
-    letters = history.spelling(size)
-    not @has_entry_within(letters, min(options.max_typos, letters.size / options.letters_per_typo))
-  }
+  every size in low..high { not @forgives(history.spelling(size), options) }
+}
+
+// The same as `has_match`, for any letters.
+spec fn Vocabulary.forgives(self, letters: [Char], options: Options) -> Bool {
+  @has_entry_within(letters, min(options.max_typos, letters.size / options.letters_per_typo))
 }
 
 proof fn typos_from_only_grow<V: Owned + Equal>(
@@ -86,12 +88,100 @@ proof fn match_is_listed<V: Owned + Equal + Copy>(
   }
 }
 
-proof fn match_is_within<V: Owned + Equal>(
+proof fn match_is_within<V: Owned + Equal>(words: Vocabulary<V>, typed: Str, options: Options) {
+  claim if words.has_match(typed, options) { words.forgives(key_of(typed), options) }
+}
+
+proof fn fewer_are_no_help<V: Owned + Equal>(
   words: Vocabulary<V>,
-  typed: Str,
-  options: Options,
+  letters: [Char],
   typos: Int,
+  options: Options,
 ) {
-  require min(options.max_typos, key_of(typed).size / options.letters_per_typo) <= typos
-  claim if words.has_match(typed, options) { words.has_entry_within(key_of(typed), typos) }
+  require not words.has_entry_within(letters, typos),
+    min(options.max_typos, letters.size / options.letters_per_typo) <= typos
+  claim not words.forgives(letters, options)
+}
+
+// If these first letters have too many typos for the start of size `high`, they do for shorter
+// ones.
+proof fn miss_is_final<V: Owned + Equal>(
+  words: Vocabulary<V>,
+  history: History,
+  first: [Char],
+  low: Int,
+  high: Int,
+  options: Options,
+) {
+  typos = min(options.max_typos, history.spelling(high).size / options.letters_per_typo)
+
+  require not words.has_entry_within(first, typos)
+  require every size in low..=high { first.is_prefix_of(history.spelling(size)) }
+
+  claim every size in low..=high { not words.forgives(history.spelling(size), options) } by {
+    letters_stay(history, words.store.combining(), size, high)
+    no_match_is_final(words, first, history.spelling(size), typos)
+    fewer_are_no_help(words, history.spelling(size), typos, options)
+  }
+}
+
+// Each mark that no key has is a typo.
+proof fn unknown_marks_are_typos<V: Owned + Equal>(
+  words: Vocabulary<V>,
+  letters: [Char],
+  phrase: Str,
+  place: Int,
+) {
+  require 0 <= place < words.rows().size, words.rows()[place].phrase == phrase.bytes
+  claim words.typos_from(letters, phrase) >= words.store.combining().unknown_in(letters)
+
+  combining = words.store.combining()
+  match words.store {
+    :phrase_start(tree) => {
+      prove tree.catalog.has_row(tree.phrases, place) by {
+        unfold tree.catalog.is_valid(tree.phrases)
+      }
+
+      key = tree.phrases.key_at(serial_at(tree, place))
+      spelling_of(phrase, key)
+      unknown_are_typos(combining, letters, key, key.size())
+    }
+    :any_word(tree) => {
+      tails = tails_of(phrase)
+      row_has_whole_phrase(tree, place)
+      prove tree.groups[place].whole.phrase == phrase
+      prove every tail in 0..tails.size {
+        fewest_typos(letters, key_of(tails[tail])) >= combining.unknown_in(letters)
+      } by {
+        tail_is_stored(tree, place, tail)
+        key = tree.tails.phrases.key_at(tree.serial(place, tail))
+        spelling_of_name(tree.groups[place].names[tail], key)
+        unknown_are_typos(combining, letters, key, key_of(tails[tail]).size)
+      }
+    }
+  }
+}
+
+proof fn marks_are_final<V: Owned + Equal>(
+  words: Vocabulary<V>,
+  history: History,
+  low: Int,
+  high: Int,
+  options: Options,
+) {
+  combining = words.store.combining()
+
+  require combining.unknown_in(history.spelling(low)) > options.max_typos
+
+  claim every size in low..=high { not words.forgives(history.spelling(size), options) } by {
+    letters = history.spelling(size)
+    letters_stay(history, combining, low, size)
+    prove every phrase: Text, place: Size {
+      if words.rows().get(place) is some(row) and row.phrase == phrase.bytes {
+        words.typos_from(letters, phrase) > options.max_typos
+      }
+    } by {
+      unknown_marks_are_typos(words, letters, phrase, place)
+    }
+  }
 }
