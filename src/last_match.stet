@@ -14,6 +14,7 @@ fn Vocabulary.last_match<V: Owned + Equal + Copy>(self, typed: Str, options: Opt
     every size in 0..=typed.size { not @can_keep(typed, size, options) }
   }
 
+  // `reach` takes it that a few letters always match, which needs an entry.
   if @size == 0 { return none }
 
   var size = typed.size

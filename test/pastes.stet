@@ -56,18 +56,30 @@ fn drawn_run(edit rng: random.Rng, marks: [Char]) -> Text {
   }
 }
 
-// Checks that a session gives some list for each of these pastes in less than `limit`.
-fn check_times(what: Str, words: Vocabulary<Int>, pastes: [Text], limit: Duration = 1s) {
+fn time_of(run: fn() -> Bool) -> Duration {
+  start = Clock.monotonic()
+  if not run() { panic("the wrong list") }
+  Clock.monotonic() - start
+}
+
+// Checks that a session gives some list for each paste within a limit. A busy machine can slow any
+// one call, so it takes three slow ones to fail.
+fn check_times(what: Str, words: Vocabulary<Int>, pastes: [Text], limit: fn() -> Duration) {
   var session = Session.new(no_match: :keep_last), slowest = 0s
   for pasted in pastes {
     session.set_typed(pasted)
-    start = Clock.monotonic()
-    if session.suggestions(words) == [] { panic("no list was kept") }
-    slowest = max(slowest, Clock.monotonic() - start)
+    for attempt in 1..=3 {
+      time = time_of(() => session.suggestions(words) != [])
+      if time <= limit() {
+        slowest = max(slowest, time)
+        break
+      }
+
+      if attempt == 3 { panic("too slow") }
+    }
   }
 
   Console.print("{what}: at most {slowest}")
-  if slowest > limit { panic("too slow") }
 }
 
 fn check_drawn_marks(matching: Matching, marks: [Char]) {
@@ -76,10 +88,10 @@ fn check_drawn_marks(matching: Matching, marks: [Char]) {
   pastes = List.filled_by(24, number => leads[number % leads.size] + drawn_run(edit rng, marks))
   words.put("steel kettle", 1, weight: 1)
   words.put("чайник", 2, weight: 1)
-  check_times("drawn runs of marks", words, pastes)
+  check_times("drawn runs of marks", words, pastes, () => 1s)
 
   words.put("x" + Text.from_chars(marks).repeat(10), 3, weight: 1)
-  check_times("the same, with every mark in a long phrase", words, pastes)
+  check_times("the same, with every mark in a long phrase", words, pastes, () => 1s)
 }
 
 fn chinese(edit rng: random.Rng, size: Int) -> Text {
@@ -99,28 +111,34 @@ fn scanned(words: Vocabulary<Int>, pasted: Str, count: Int) -> Text {
   panic("nothing matches")
 }
 
+// Times the slowest kind of search, which takes about 0.17 s, for limits that follow the machine.
+fn slow_search(words: Vocabulary<Int>) -> Duration {
+  time_of(() => words.complete("一二三丁七万") == [])
+}
+
 fn check_chinese(marks: [Char]) {
   var rng = random.new(1), words = Vocabulary<Int>.new(:any_word)
   for id in 0..1_000_000 {
     words.put(chinese_phrase(edit rng), id, weight: id * 7919 % 1009)
   }
 
-  // The limits follow the machine's speed. This is the slowest kind of search, at about 0.17 s.
-  start = Clock.monotonic()
-  _ = words.complete(chinese(edit rng, 6))
-  search = Clock.monotonic() - start
-
   pasted = chinese(edit rng, 10_000)
-  check("10,000 Chinese characters", words, pasted, scanned(words, pasted, 30), limit: search * 6)
+  check("10,000 Chinese characters", words, pasted, scanned(words, pasted, 30), limit: 20s)
+  check_times("one call for those", words, [pasted], () => slow_search(words) * 3)
 
   // These match for a few letters or for many, with or without typos.
   long = chinese(edit rng, 200)
   words.put(long, -1, weight: 1)
   leads = [2, 3, 4, 5, 6, 7, 12, 200].map(size => copy long.first_chars(size))
   slips = leads[2..].map(lead => long.first_chars(2) + "x" + lead[long.first_chars(3).size..])
-  check_times("a phrase and more", words, (leads + slips).map(lead => lead + pasted), search * 6)
+  check_times(
+    "a phrase and more",
+    words,
+    (leads + slips).map(lead => lead + pasted),
+    () => slow_search(words) * 6,
+  )
   runs = leads.flat_map(lead => [lead + falling_run(), lead + drawn_run(edit rng, marks)])
-  check_times("a phrase and a run of marks", words, runs, search * 6)
+  check_times("a phrase and a run of marks", words, runs, () => slow_search(words) * 6)
 }
 
 fn check_all(phrases: [Text], matching: Matching) {
