@@ -155,9 +155,11 @@ Phrases that end alike cost about the same as others. In test/endings.stet, 200,
 Each tail has its own copy of the text, so time and memory grow with a phrase's length times its number of starts, which is one for each of up to 64 words and one for each of their signs. 10,000 phrases of 64 words and 480 letters take 357 MB, where `:phrase_start` takes 15 MB.
 
 ### The cost of keeping the last suggestions
-Such a session makes one more search when something matches, and a binary search for the last start that did when nothing does. `is_kept` repeats that work. With a million phrases, a keystroke takes up to about one and a half times as long on average, which bench/main.stet shows with `keep_last` as its sixth argument. A list that's kept after two words too many takes under 0.1 ms.
+Such a session makes one more search when something matches, and a few more to find the last start that did when nothing does. `is_kept` repeats that work. With a million phrases, a keystroke takes up to about one and a half times as long on average, which bench/main.stet shows with `keep_last` as its sixth argument. A list that's kept after two words too many takes under 0.1 ms.
 
-In test/pastes.stet, a paste of 10,000 letters that stops matching early takes a few milliseconds, or about 30 in Korean, and one of a million letters takes half a second. A larger `max_typos` slows each step of the binary search, so such a paste takes 40 ms with three typos, 0.3 s with four and 9 s with eight.
+In test/pastes.stet, one call for a paste of 10,000 letters takes about 10 ms or less, even if they're marks that Unicode sorts, and one for a million letters takes under half a second. A larger `max_typos` slows each search, so the 10,000 take 16 ms with three typos, 60 ms with four and 2 s with eight.
+
+Large alphabets are slower. With `:any_word` and a million phrases in 5,000 Chinese characters, a paste takes 0.3 s, or up to 0.85 s if its last match has six or seven letters, since one search of that length takes 0.17 s. A long run of marks adds nothing if no phrase has had them. If phrases have, and the run is out of Unicode's order, it takes a few searches for each combining class in it. That's milliseconds in a small alphabet, but 15 to 40 s in that Chinese vocabulary for a run of 35 classes.
 
 ## What's proved
 These rules are proved for both kinds of vocabulary, by the claims in completion.stet and proved.stet. A phrase's *starts* are the places where a match may begin: its own start and, with `:any_word`, its words and their signs.
@@ -182,6 +184,6 @@ Where the proofs stop:
 - **Letters.** The rules take a text's letters and characters as given. How case and accents are ignored, which keys a Korean letter stands for, where a character ends and how many letters it has are only tested.
 - **Words.** They take a phrase's starts as given too. Which characters are separators, where words and signs start and the limit of 64 are only tested.
 - **Your type of value.** The proofs are run for values of Int. Most are also run for a record with a float in it, and those on `put` and on completions for a record that's equal by its id. Other types, such as Text, use the same code but have no proof of their own. If yours has its own `equals`, that must be symmetric and transitive. If a value holds a NaN, nothing says who wins a tie with it, and that each of its entries appears at most once is only tested.
-- **Time and memory.** Nothing is proved of these. Tests check that branches really are skipped, that room is given back, that phrases which end alike cost no more, that time grows in proportion to the phrases' length, and that some long pastes are quick. REVIEWS.md has pastes that aren't.
+- **Time and memory.** Nothing is proved of these. Tests check that branches really are skipped, that room is given back, that phrases which end alike cost no more, that time grows in proportion to the phrases' length, and that long pastes of many kinds are quick.
 
-The tests also compare whole results with an independent full scan of every start of every phrase, for both kinds, as a vocabulary grows and shrinks. They use up to ten thousand entries, and weights from the least Int to the greatest. A session that keeps its last suggestions is compared with one that scans after every key and remembers its last list. Korean is typed on a model of the keyboard, for every syllable and for drawn runs of keys.
+The tests also compare whole results with an independent full scan of every start of every phrase, for both kinds, as a vocabulary grows and shrinks. They use up to ten thousand entries, and weights from the least Int to the greatest. A session that keeps its last suggestions is compared with one that scans after every key and remembers its last list. Korean is typed on a model of the keyboard, for every syllable and for drawn runs of keys. Drawn Burmese phrases are typed with their marks in either order. test/page.sh builds a web page that keeps both kinds of vocabulary.
