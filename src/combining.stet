@@ -4,7 +4,7 @@
 // a mark that's in no key is always a typo, so a few of those rule out the rest of the run.
 import unicode
 import ./keys { Letter, PackedKey }
-import ./typos { distance, fewest_typos }
+import ./typos { fewest_typos }
 
 // Nothing is removed, so it may have too many, but never too few.
 pub type Combining { known: Set<Letter> = Set() }
@@ -20,7 +20,6 @@ pub fn Combining.add(edit self, key: PackedKey) {
   if not key.is_wide { return }
   for depth in 0..key.size() {
     invariant every done in 0..depth { not @lacks(key.letter(done)) }
-    invariant every letter: Letter { (old self).lacks(letter) or not @lacks(letter) }
 
     letter = key.at(depth)
     if is_combining(letter) { _ = @known.add(letter) }
@@ -57,30 +56,10 @@ pub spec fn Combining.unknown_in(self, letters: [Char]) -> Int {
   letters.count(letter => @lacks(u32(Int(letter))))
 }
 
-proof fn unknown_add_distance(combining: Combining, typed: [Char], word: [Char]) {
-  require every letter in word { not combining.lacks(u32(Int(letter))) }
-  decreases typed.size + word.size
-  claim distance(typed, word) >= combining.unknown_in(typed)
-
-  (t, w) = (typed.size, word.size)
-  if t > 0 and w > 0 {
-    unknown_add_distance(combining, typed[..t - 1], word[..w - 1])
-    unknown_add_distance(combining, typed, word[..w - 1])
-    unknown_add_distance(combining, typed[..t - 1], word)
-    if t > 1 and w > 1 {
-      unknown_add_distance(combining, typed[..t - 2], word[..w - 2])
-    }
-  }
-}
-
 // Each unknown mark is a typo in any start of a key that was added.
 pub proof fn unknown_are_typos(combining: Combining, typed: [Char], key: PackedKey, size: Int) {
   require key.is_valid(), combining.covers(key), 0 <= size <= key.size()
 
   word = key.spelling()[..size]
   claim fewest_typos(typed, word) >= combining.unknown_in(typed)
-
-  prove every end in 0..=size { distance(typed, word[..end]) >= combining.unknown_in(typed) } by {
-    unknown_add_distance(combining, typed, word[..end])
-  }
 }

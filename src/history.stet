@@ -33,7 +33,6 @@ pub fn History.new(text: Str) -> History {
     arrivals = List.filled_by(letters.size, at => Arrival { letter: letters[at], since: at + 1 })
     prove every size in 0..=text.size { letters_at(arrivals, size) == key_of(text[..size]) } by {
       one_per_byte(arrivals, size)
-      unfold key_of(text[..size])
     }
 
     return History { arrivals }
@@ -75,9 +74,7 @@ pub fn History.letters(self, size: Int) -> List<Char> {
   claim result == @spelling(size)
 
   var letters = List<Char>()
-  for at, arrival in @arrivals {
-    invariant letters == letters_at(@arrivals[..at], size)
-
+  for arrival in @arrivals {
     if arrival.since <= size { letters.push(arrival.letter_at(size)) }
   }
 
@@ -101,8 +98,6 @@ pub fn History.settled_at(self, size: Size, count: Size) -> Size {
     if passed == count {
       prove every earlier in settled..=size {
         letters_at(@arrivals[..at], earlier).is_prefix_of(@spelling(earlier))
-      } by {
-        first_arrivals_lead(@arrivals, at, earlier)
       }
 
       break
@@ -147,16 +142,6 @@ pub proof fn letters_stay(history: History, combining: Combining, size: Int, lat
   claim before.size <= after.size and combining.unknown_in(before) <= combining.unknown_in(after)
 
   arrivals_stay(history.arrivals, combining, size, later)
-}
-
-proof fn first_arrivals_lead(arrivals: [Arrival], count: Int, size: Int) {
-  require 0 <= count <= arrivals.size
-  decreases arrivals.size
-  claim letters_at(arrivals[..count], size).is_prefix_of(letters_at(arrivals, size))
-
-  if count < arrivals.size {
-    first_arrivals_lead(arrivals[..arrivals.size - 1], count, size)
-  }
 }
 
 proof fn one_per_byte(arrivals: [Arrival], size: Int) {

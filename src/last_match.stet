@@ -27,7 +27,7 @@ fn Vocabulary.last_match<V: Owned + Equal + Copy>(self, typed: Str, options: Opt
 
     text = typed[..size]
     letter_count = letters_of(text).size
-    prove letter_count == key_of(text).size by { unfold key_of(text) }
+    prove letter_count == key_of(text).size
     proof if is_steady(typed) { start_is_steady(typed, size) }
     if letter_count == 0 { return none }
     if @is_matched(text, options) { return size }
@@ -38,7 +38,7 @@ fn Vocabulary.last_match<V: Owned + Equal + Copy>(self, typed: Str, options: Opt
     prove every longer in next + 1..size {
       if is_steady(typed) and typed.is_boundary(longer) { not @has_match(typed[..longer], options) }
     } by {
-      prove history.spelling(longer) == key_of(typed[..longer]) by { unfold is_steady(typed) }
+      prove history.spelling(longer) == key_of(typed[..longer])
       match_is_within(self, typed[..longer], options)
     }
 
@@ -64,7 +64,6 @@ fn Vocabulary.before_unknown_marks(self, history: History, most: Size, options: 
   var low = 0, high = most
   while high - low > 1 {
     invariant 0 <= low <= high <= most
-    invariant combining.unknown_in(history.spelling(high)) > options.max_typos
 
     middle = low + (high - low) / 2
     if combining.count_unknown(history.letters(middle)) <= options.max_typos {
@@ -92,6 +91,8 @@ fn Vocabulary.next_to_try(self, history: History, most: Size, options: Options) 
   var size = most, letters = history.letters(most), exact: Size = 0
   loop {
     invariant size <= most and letters == history.spelling(size)
+
+    // The starts that have been passed over have no match.
     invariant @has_none_in(history, size + 1, most + 1, options)
 
     // A search that forgives nothing is quick, and each typo is worth at least one more letter.

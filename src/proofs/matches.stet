@@ -92,17 +92,6 @@ proof fn match_is_within<V: Owned + Equal>(words: Vocabulary<V>, typed: Str, opt
   claim if words.has_match(typed, options) { words.forgives(key_of(typed), options) }
 }
 
-proof fn fewer_are_no_help<V: Owned + Equal>(
-  words: Vocabulary<V>,
-  letters: [Char],
-  typos: Int,
-  options: Options,
-) {
-  require not words.has_entry_within(letters, typos),
-    min(options.max_typos, letters.size / options.letters_per_typo) <= typos
-  claim not words.forgives(letters, options)
-}
-
 // If these first letters have too many typos for the start of size `high`, they do for shorter
 // ones.
 proof fn miss_is_final<V: Owned + Equal>(
@@ -121,7 +110,6 @@ proof fn miss_is_final<V: Owned + Equal>(
   claim every size in low..=high { not words.forgives(history.spelling(size), options) } by {
     letters_stay(history, words.store.combining(), size, high)
     no_match_is_final(words, first, history.spelling(size), typos)
-    fewer_are_no_help(words, history.spelling(size), typos, options)
   }
 }
 
