@@ -1,4 +1,5 @@
 import unicode
+import /tests/helpers { shown, vocabulary_of }
 
 test "an entry keeps its latest weight until it's removed" {
   var words = Vocabulary<Int>.new()
@@ -24,49 +25,41 @@ test "an entry is named by its exact phrase and its value" {
   expect words.size == 3
 }
 
-// Stores each phrase as its own value.
-fn vocabulary_of(entries: [(Str, Int)]) -> Vocabulary<Text> {
-  var words = Vocabulary<Text>.new()
-  for (phrase, weight) in entries { words.put(phrase, phrase, weight) }
-  words
-}
-
-fn shown<V: Owned>(completions: [Completion<V>]) -> List<Text> {
-  completions.map(completion => "[{completion.typed}]{completion.rest}")
-}
-
 test "fewer typos come first, then heavier phrases, then older ones" {
-  words = vocabulary_of([("cart", 1), ("cash", 99), ("card", 1), ("carbon", 5), ("dog", 999)])
-  expect shown(words.complete("car")) == ["[car]bon", "[car]t", "[car]d", "[cas]h"]
-  expect words.complete("car").map(completion => completion.typos) == [0, 0, 0, 1]
+  words = vocabulary_of(
+    [("cart", 1), ("cash", 99), ("card", 1), ("carbon", 5), ("dog", 999)],
+    :phrase_start,
+  )
+  expect shown(words.complete("car")) == ["[car]bon 0", "[car]t 0", "[car]d 0", "[cas]h 1"]
 }
 
 test "nothing typed gives the heaviest phrases, up to the limit" {
-  words = vocabulary_of([("a", Int.min_value()), ("b", Int.max_value()), ("", 0)])
-  expect shown(words.complete("")) == ["[]b", "[]", "[]a"]
-  expect shown(words.complete("", Options { limit: 1 })) == ["[]b"]
+  words = vocabulary_of([("a", Int.min_value()), ("b", Int.max_value()), ("", 0)], :phrase_start)
+  expect shown(words.complete("")) == ["[]b 0", "[] 0", "[]a 0"]
+  expect shown(words.complete("", Options { limit: 1 })) == ["[]b 0"]
   expect words.complete("", Options { limit: 0 }) == []
-  expect vocabulary_of([]).complete(each("", "abc")) == []
+  expect vocabulary_of([], :phrase_start).complete(each("", "abc")) == []
 }
 
 // This is small enough for a test to run the claim about what `complete` leaves out.
 test "a match is left out of a list that's full of better ones" {
   set_max_claim_steps(200_000_000)
-  words = vocabulary_of([("", 1), ("a", 2)])
-  expect shown(words.complete("", Options { limit: 1 })) == ["[]a"]
+  words = vocabulary_of([("", 1), ("a", 2)], :phrase_start)
+  expect shown(words.complete("", Options { limit: 1 })) == ["[]a 0"]
 }
 
 test "more typos are forgiven as more is typed" {
-  words = vocabulary_of([("necessary", 1)])
+  words = vocabulary_of([("necessary", 1)], :phrase_start)
   expect shown(words.complete("m")) == [] and shown(words.complete("me")) == []
-  expect shown(words.complete("mec")) == ["[nec]essary"]
-  expect shown(words.complete("meces")) == ["[neces]sary"] and shown(words.complete("meses")) == []
-  expect shown(words.complete("mesess")) == ["[necess]ary"]
+  expect shown(words.complete("mec")) == ["[nec]essary 1"]
+  expect shown(words.complete("meces")) == ["[neces]sary 1"]
+    and shown(words.complete("meses")) == []
+  expect shown(words.complete("mesess")) == ["[necess]ary 2"]
   expect shown(words.complete("mesessery")) == []
 
-  expect shown(words.complete("mesessery", Options { max_typos: 3 })) == ["[necessary]"]
+  expect shown(words.complete("mesessery", Options { max_typos: 3 })) == ["[necessary] 3"]
   expect shown(words.complete("mec", Options { max_typos: 0 })) == []
-  expect shown(words.complete("me", Options { letters_per_typo: 2 })) == ["[ne]cessary"]
+  expect shown(words.complete("me", Options { letters_per_typo: 2 })) == ["[ne]cessary 1"]
 }
 
 test "a value appears once, under its best phrase, and leaves room for others" {
@@ -75,21 +68,25 @@ test "a value appears once, under its best phrase, and leaves room for others" {
   cities.put("New York City", 1, weight: 90)
   cities.put("Nev York", 1, weight: 100)
   cities.put("Newark", 2, weight: 3)
-  expect shown(cities.complete("new", Options { limit: 2 })) == ["[New] York City", "[New]ark"]
+  expect shown(cities.complete("new", Options { limit: 2 })) == ["[New] York City 0", "[New]ark 0"]
 }
 
 test "the mark is on the phrase as it was stored" {
-  words = vocabulary_of([("São Paulo", 1), ("Straße", 1), ("Cafe\u{301} Noir", 1), ("한국", 1)])
-  expect shown(words.complete("SAO p")) == ["[São P]aulo"]
-  expect shown(words.complete("strass")) == ["[Straß]e"]
-  expect shown(words.complete("café")) == ["[Cafe\u{301}] Noir"]
-  expect shown(words.complete("하")) == ["[한]국"]
+  words = vocabulary_of(
+    [("São Paulo", 1), ("Straße", 1), ("Cafe\u{301} Noir", 1), ("한국", 1)],
+    :phrase_start,
+  )
+  expect shown(words.complete("SAO p")) == ["[São P]aulo 0"]
+  expect shown(words.complete("strass")) == ["[Straß]e 0"]
+  expect shown(words.complete("café")) == ["[Cafe\u{301}] Noir 0"]
+  expect shown(words.complete("하")) == ["[한]국 0"]
 }
 
 test "case is ignored in less common alphabets too" {
   // These are in Coptic, in Cherokee, and in Latin alphabets of Africa.
   (phrase, typed) = each(("Ⲭⲏⲙⲓ", "ⲭⲏ"), ("ᏣᎳᎩ", "ꮳꮃ"), ("Ɑ́bɑ", "ɑb"), ("Ɪkɪ", "ɪk"))
-  expect vocabulary_of([(phrase, 1)]).complete(typed).map(found => found.typos) == [0]
+  expect vocabulary_of([(phrase, 1)], :phrase_start).complete(typed).map(found => found.typos)
+    == [0]
 }
 
 // Each start is completed in turn, so a long phrase would take quadratic time.
@@ -142,8 +139,7 @@ test "an entry takes an equal value that's stored again, and keeps its place in 
   shop.put("kettle", Product { id: 1, price: 30 }, weight: 5)
   shop.put("ketchup", Product { id: 2, price: 3 }, weight: 5)
   shop.put("kettle", Product { id: 1, price: 25 }, weight: 5)
-  expect shop.size == 2 and shown(shop.complete("ket")) == ["[ket]tle", "[ket]chup"]
-  expect shop.complete("ket").map(found => found.typos) == [0, 0]
+  expect shop.size == 2 and shown(shop.complete("ket")) == ["[ket]tle 0", "[ket]chup 0"]
   expect offers(shop, "ket") == [(1, 25, 5), (2, 3, 5)]
 }
 
@@ -151,8 +147,8 @@ test "entries under other phrases keep the values that they were given" {
   var shop = Vocabulary<Product>.new()
   for phrase in ["kettle", "jug"] { shop.put(phrase, Product { id: 1, price: 30 }, weight: 5) }
   shop.put("kettle", Product { id: 1, price: 25 }, weight: 6)
-  expect shown(shop.complete("k")) == ["[k]ettle"] and offers(shop, "k") == [(1, 25, 6)]
-  expect shown(shop.complete("j")) == ["[j]ug"] and offers(shop, "j") == [(1, 30, 5)]
+  expect shown(shop.complete("k")) == ["[k]ettle 0"] and offers(shop, "k") == [(1, 25, 6)]
+  expect shown(shop.complete("j")) == ["[j]ug 0"] and offers(shop, "j") == [(1, 30, 5)]
 }
 
 test "one of a phrase's many values is replaced in its place" {
@@ -164,23 +160,23 @@ test "one of a phrase's many values is replaced in its place" {
 }
 
 test "a session follows keystrokes and backspaces" {
-  words = vocabulary_of([("tea", 3), ("team", 2), ("toast", 1)])
+  words = vocabulary_of([("tea", 3), ("team", 2), ("toast", 1)], :phrase_start)
   var session = Session.new(Options { limit: 2 })
   session.backspace()
-  expect shown(session.suggestions(words)) == ["[]tea", "[]team"]
+  expect shown(session.suggestions(words)) == ["[]tea 0", "[]team 0"]
 
   for key in "to".chars { session.press(key) }
-  expect shown(session.suggestions(words)) == ["[to]ast"]
+  expect shown(session.suggestions(words)) == ["[to]ast 0"]
 
   session.backspace()
-  expect session.typed == "t" and shown(session.suggestions(words)) == ["[t]ea", "[t]eam"]
+  expect session.typed == "t" and shown(session.suggestions(words)) == ["[t]ea 0", "[t]eam 0"]
 
   session.set_typed("taost")
-  expect shown(session.suggestions(words)) == ["[toast]"]
+  expect shown(session.suggestions(words)) == ["[toast] 1"]
 }
 
 fn is_undone_by_a_backspace(key: Char) -> Bool {
-  words = vocabulary_of([("café", 3), ("cage", 2), ("cat", 1)])
+  words = vocabulary_of([("café", 3), ("cage", 2), ("cat", 1)], :phrase_start)
   ["", "ca", "cafe", "cafe\u{301}"].all(typed => {
     var session = Session.new()
     session.set_typed(typed)
@@ -201,16 +197,19 @@ test "that holds for characters with no letters, two letters or four bytes" {
 }
 
 test "open sessions see each change to the vocabulary" {
-  var words = vocabulary_of([("tea", 3), ("team", 2)]), ann = Session.new(), bo = Session.new()
+  var words = vocabulary_of([("tea", 3), ("team", 2)], :phrase_start)
+  var ann = Session.new()
+  var bo = Session.new()
   ann.set_typed("te")
   bo.set_typed("tea")
   chosen = bo.suggestions(words)[1]
   words.put(chosen.phrase, chosen.value, chosen.weight + 5)
-  expect shown(ann.suggestions(words)) == ["[te]am", "[te]a"]
+  expect shown(ann.suggestions(words)) == ["[te]am 0", "[te]a 0"]
 
   expect words.remove("team", "team")
   bo.backspace()
-  expect shown(ann.suggestions(words)) == ["[te]a"] and shown(bo.suggestions(words)) == ["[te]a"]
+  expect shown(ann.suggestions(words)) == ["[te]a 0"]
+    and shown(bo.suggestions(words)) == ["[te]a 0"]
 }
 
 test "an entry whose value doesn't equal itself still appears once" {

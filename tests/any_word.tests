@@ -1,31 +1,13 @@
 // A vocabulary can be made to match at any word.
-import completion { Completion, Matching, Options, Session, Vocabulary }
+import completion { Completion, Options, Session, Vocabulary }
 import unicode
+import ./helpers { shown, suggested, vocabulary_of }
 import ./keyboard { consonant_keys, shown_after, vowel_keys }
 import ./plain_words { plain_starts }
 
-// Stores each phrase as its own value.
-fn vocabulary_of(entries: [(Str, Int)], matching: Matching = :any_word) -> Vocabulary<Text> {
-  var words = Vocabulary<Text>.new(matching)
-  for (phrase, weight) in entries { words.put(phrase, phrase, weight) }
-  words
-}
-
-fn shown<V: Owned>(found: Completion<V>) -> Text {
-  "{found.before}[{found.typed}]{found.rest} {found.typos}"
-}
-
-// Returns each suggestion with its mark and its typos, which are the same without a session.
-fn suggested(words: Vocabulary<Text>, typed: Str) -> List<Text> {
-  var session = Session.new()
-  for key in typed.chars { session.press(key) }
-  expect session.suggestions(words) == words.complete(typed)
-  session.suggestions(words).map(found => shown(found))
-}
-
 test "where a match starts plays no part in the order" {
   entries = [("New York", 9), ("Yorkton", 2), ("North Yorkshire", 5), ("Cork", 7)]
-  words = vocabulary_of(entries)
+  words = vocabulary_of(entries, :any_word)
   expect suggested(words, "york")
     == ["New [York] 0", "North [York]shire 0", "[York]ton 0", "[Cork] 1"]
   expect suggested(words, "ork")
@@ -35,27 +17,30 @@ test "where a match starts plays no part in the order" {
 }
 
 test "a match runs on through the following words, in their order" {
-  words = vocabulary_of([("Stainless steel kettle", 5), ("Steel pan", 8)])
+  words = vocabulary_of([("Stainless steel kettle", 5), ("Steel pan", 8)], :any_word)
   expect suggested(words, "steel k") == ["Stainless [steel k]ettle 0", "[Steel p]an 1"]
   expect suggested(words, "stel ket") == ["Stainless [steel ket]tle 1"]
   expect suggested(words, "kettle steel") == []
 }
 
 test "the earliest of the starts with the fewest typos is marked" {
-  words = vocabulary_of([("Walla Walla", 2), ("Bart's Barn", 1)])
+  words = vocabulary_of([("Walla Walla", 2), ("Bart's Barn", 1)], :any_word)
   expect suggested(words, "wal") == ["[Wal]la Walla 0"]
   expect suggested(words, "bar") == ["[Bar]t's Barn 0"]
   expect suggested(words, "barn") == ["Bart's [Barn] 0"]
 }
 
 test "punctuation divides words, apart from the apostrophe" {
-  words = vocabulary_of([
-    ("Saint-Étienne", 4),
-    ("Paris (Orly)", 3),
-    ("Chicago O'Hare", 2),
-    ("AC/DC", 1),
-    ("Rock & Roll", 5),
-  ])
+  words = vocabulary_of(
+    [
+      ("Saint-Étienne", 4),
+      ("Paris (Orly)", 3),
+      ("Chicago O'Hare", 2),
+      ("AC/DC", 1),
+      ("Rock & Roll", 5),
+    ],
+    :any_word,
+  )
   expect suggested(words, "et") == ["Saint-[Ét]ienne 0"]
   expect suggested(words, "or") == ["Paris ([Or]ly) 0"]
   expect suggested(words, "dc") == ["AC/[DC] 0"]
@@ -73,7 +58,7 @@ const punctuated = [
 ]
 
 test "so does punctuation outside ASCII, but a symbol there doesn't" {
-  words = vocabulary_of(punctuated)
+  words = vocabulary_of(punctuated, :any_word)
   expect suggested(words, "paul") == ["Jean\u{2011}[Paul] 0"]
   expect suggested(words, "qu") == ["¿[Qu]é pasa? 0"]
   expect suggested(words, "fa") == ["„[Fa]ust“ 0"]
@@ -91,7 +76,7 @@ const signed = [
 ]
 
 test "a word is found with its sign or without it, until it's removed" {
-  var words = vocabulary_of(signed)
+  var words = vocabulary_of(signed, :any_word)
   expect suggested(words, "#r") == ["I love [#r]ust 0"]
   expect suggested(words, "#rust") == ["I love [#rust] 0", "[Rust] belt 1"]
   expect suggested(words, "rust") == ["[Rust] belt 0", "I love #[rust] 0"]
@@ -102,14 +87,14 @@ test "a word is found with its sign or without it, until it's removed" {
 }
 
 test "a sign is the one separator before a word, if it follows another and isn't a space" {
-  words = vocabulary_of([("Jean-Paul", 3), ("see (#tag)", 2), ("a - b", 1)])
+  words = vocabulary_of([("Jean-Paul", 3), ("see (#tag)", 2), ("a - b", 1)], :any_word)
   expect suggested(words, "#t") == ["see ([#t]ag) 0"]
   expect suggested(words, each("-p", "(#", "- ")) == []
 }
 
 test "only the first 64 words have signs, which don't count as words" {
   start = each("w ", "#w ").repeat(63)
-  words = vocabulary_of([("{start}#yes #no", 1)])
+  words = vocabulary_of([("{start}#yes #no", 1)], :any_word)
   expect suggested(words, "#y") == ["{start}[#y]es #no 0"]
   expect suggested(words, "#n") == []
 }
@@ -120,8 +105,9 @@ test "neither punctuation nor a sign starts a match where only a phrase's start 
   expect suggested(words, "¿q") == ["[¿Q]ué pasa? 0"]
 }
 
-fn with_values(found: [Completion<Text>]) -> List<Text> {
-  found.map(one => "{shown(one)} {one.value}")
+fn with_values(list: [Completion<Text>]) -> List<Text> {
+  lines = shown(list)
+  List.filled_by(list.size, at => "{lines[at]} {list[at].value}")
 }
 
 test "a phrase and its tail are separate entries, even with the same value" {
@@ -144,12 +130,13 @@ test "a phrase and its tail are separate entries, even with the same value" {
 }
 
 test "an entry that's stored again keeps its place in a tie, at each of its words" {
-  words = vocabulary_of([("Old Town", 4), ("Town Hall", 4), ("Cape Town", 4), ("Old Town", 4)])
+  words =
+    vocabulary_of([("Old Town", 4), ("Town Hall", 4), ("Cape Town", 4), ("Old Town", 4)], :any_word)
   expect suggested(words, "to") == ["Old [To]wn 0", "[To]wn Hall 0", "Cape [To]wn 0"]
 }
 
 test "words are folded and marked as whole phrases are" {
-  words = vocabulary_of([("서울 한국어 학교", 2), ("Große Straße", 1), ("東京都", 1)])
+  words = vocabulary_of([("서울 한국어 학교", 2), ("Große Straße", 1), ("東京都", 1)], :any_word)
   expect suggested(words, "ㅎ") == ["서울 [한]국어 학교 0"]
   expect suggested(words, "학") == ["서울 한국어 [학]교 0"]
   expect suggested(words, "stras") == ["Große [Straß]e 0"]
@@ -158,14 +145,14 @@ test "words are folded and marked as whole phrases are" {
 
 test "a match starts at one of the first 64 words, and may run on past them" {
   start = "a ".repeat(63)
-  words = vocabulary_of([("{start}yes zoo", 1)])
+  words = vocabulary_of([("{start}yes zoo", 1)], :any_word)
   expect suggested(words, "ye") == ["{start}[ye]s zoo 0"]
   expect suggested(words, "zo") == []
   expect suggested(words, "yes zoo") == ["{start}[yes zoo] 0"]
 }
 
 test "what's typed past the end of a phrase is a typo, whatever it is" {
-  words = vocabulary_of([("first", 1), ("New York", 1)])
+  words = vocabulary_of([("first", 1), ("New York", 1)], :any_word)
   expect suggested(words, each("yorkz", "yorkZ")) == ["New [York] 1"]
   expect suggested(words, "yorkZB") == ["New [York] 2"]
 }
@@ -199,7 +186,7 @@ type Parts = List<ShortText> where it.size <= 4
 
 test "a phrase that's typed from any of its words has no typos after any key" (parts: Parts) {
   phrase = parts.join(each(" ", "—"))
-  words = vocabulary_of([(phrase, 1)])
+  words = vocabulary_of([(phrase, 1)], :any_word)
   for start in plain_starts(phrase) {
     var session = Session.new()
     for key in phrase[start..].chars {
@@ -220,7 +207,7 @@ fn pressed(keys: [Key]) -> List<Char> { keys.map(key => korean_keys[key]) }
 test "nor has a Korean one, as the keyboard redraws it" (first: Keys, second: Keys, third: Keys) {
   (before, keys, after) = (pressed(first), pressed(second), pressed(third))
   phrase = shown_after(before + [' '] + keys + [' '] + after)
-  words = vocabulary_of([(each(phrase, unicode.nfd(phrase)), 1)])
+  words = vocabulary_of([(each(phrase, unicode.nfd(phrase)), 1)], :any_word)
   tail = if keys.is_empty() { after } else { keys + [' '] + after }
   for count in 0..=tail.size {
     expect words.complete(shown_after(tail[..count])).map(found => found.typos) == [0]

@@ -1,18 +1,17 @@
 // Burmese is written with its asat and its dot below in either order.
-import completion { Matching, Session, Vocabulary }
+import completion { Matching, Session }
+import ./helpers { screen, vocabulary_of }
 
 const asat = "\u{103a}"
 const dot = "\u{1037}"
 
 // Stores one phrase, and returns its mark and its typos after each key.
 fn shown_while_typing(phrase: Str, keys: Str) -> List<Text> {
-  var words = Vocabulary<Int>.new(each(Matching.all)), session = Session.new()
-  words.put(phrase, 1, weight: 1)
+  words = vocabulary_of([(phrase, 1)], each(Matching.all))
+  var session = Session.new()
   keys.char_list().map(key => {
     session.press(key)
-    session.suggestions(words)
-      .map(one => "{one.before}[{one.typed}]{one.rest} {one.typos}")
-      .join("")
+    screen(session, words)
   })
 }
 
@@ -50,5 +49,5 @@ test "nor has any phrase, whichever order each pair is stored and typed in" (pie
     keys.add(typed)
   }
 
-  expect shown_while_typing(phrase, keys).all(shown => shown.ends_with(" 0"))
+  expect shown_while_typing(phrase, keys).all(line => line.ends_with(" 0"))
 }

@@ -2,22 +2,22 @@
 import completion { Completion, Matching, Session, Vocabulary }
 import shared_state { SharedState }
 import tasks
+import ./helpers { shown }
 
 type State { words: Vocabulary<Int> }
 
 locked port Shop = SharedState<State>
 
-fn shown(typed: Str) -> List<Text> {
-  found = shared_state.read(Shop, state => state.words.complete(typed))
-  found.map(one => "[{one.typed}]{one.rest} {one.typos}")
+fn completed(typed: Str) -> List<Text> {
+  shown(shared_state.read(Shop, state => state.words.complete(typed)))
 }
 
 test "one change stores a phrase, and another removes it" {
   with Shop = shared_state.new(State { words: Vocabulary.new(each(Matching.all)) }) {
     shared_state.change(Shop, (state, _) => state.words.put("New York", 1, weight: 9))
-    expect shown("new") == ["[New] York 0"]
+    expect completed("new") == ["[New] York 0"]
     expect shared_state.change(Shop, (state, _) => state.words.remove("New York", 1))
-    expect shown("new") == []
+    expect completed("new") == []
   }
 }
 
@@ -26,11 +26,11 @@ test "tasks that change it at the same time lose nothing" {
     simulate(() => {
       _ = tasks.map([1, 2, 3], id => {
         shared_state.change(Shop, (state, _) => state.words.put("town {id}", id, weight: id))
-        expect shown("town {id}")[0] == "[town {id}] 0"
+        expect completed("town {id}")[0] == "[town {id}] 0"
       })
     })
 
-    expect shown("town") == ["[town] 3 0", "[town] 2 0", "[town] 1 0"]
+    expect completed("town") == ["[town] 3 0", "[town] 2 0", "[town] 1 0"]
   }
 }
 
