@@ -137,29 +137,67 @@ fn random_word(edit rng: random.Rng) -> Text {
   List.filled_by(rng.below(9), _ => ["a", "b", "c", "d", "A", " "][rng.below(6)]).join("")
 }
 
-// Generated lists are short, and seldom give the search much to skip.
-test "so does a vocabulary that grows to hundreds of entries and shrinks again" {
-  var rng = random.new(u64(each(0..4))), pair = Pair.new(each(Matching.all))
-  for round in 0..120 {
-    for _ in 0..5 {
-      if round < 70 {
-        pair.put(random_word(edit rng), rng.below(60), rng.below(20))
+// A run of `rounds` rounds, each with `changes` changes. While it's growing, a change stores a new
+// phrase and then updates an entry or, one time in `removal_odds`, removes it. Later ones only
+// remove.
+data Plan {
+  rounds: Int,
+  growing_rounds: Int,
+  changes: Int,
+  removal_odds: Int,
+  value_count: Int,
+  weights: List<Int>,
+}
+
+fn Plan.some_weight(self, edit rng: random.Rng) -> Int { @weights[rng.below(@weights.size)] }
+
+fn weights_below(end: Int) -> List<Int> { List.filled_by(end, weight => weight) }
+
+// Follows a plan with each kind of vocabulary, and compares one search after each round.
+fn grow_and_shrink(
+  plan: Plan,
+  edit rng: random.Rng,
+  some_phrase: fn(edit random.Rng) -> Text,
+  some_search: fn(edit random.Rng) -> (Text, Options),
+) {
+  var pair = Pair.new(each(Matching.all))
+  for round in 0..plan.rounds {
+    is_growing = round < plan.growing_rounds
+    for _ in 0..plan.changes {
+      if is_growing {
+        pair.put(some_phrase(edit rng), rng.below(plan.value_count), plan.some_weight(edit rng))
       }
 
       row = rng.choice(pair.model.rows) else continue
-      if round >= 70 or rng.below(5) == 0 {
+      if not is_growing or rng.below(plan.removal_odds) == 0 {
         pair.remove(row.phrase, row.value.id)
       } else {
-        pair.put(row.phrase, row.value.id, rng.below(20))
+        pair.put(row.phrase, row.value.id, plan.some_weight(edit rng))
       }
     }
 
-    pair.compare(random_word(edit rng), Options {
-      limit: 1 + rng.below(12),
-      max_typos: rng.below(4),
-      letters_per_typo: 1 + rng.below(3),
-    })
+    (typed, options) = some_search(edit rng)
+    pair.compare(typed, options)
   }
+}
+
+// Generated lists are short, and seldom give the search much to skip.
+test "so does a vocabulary that grows to hundreds of entries and shrinks again" {
+  plan = Plan {
+    rounds: 120,
+    growing_rounds: 70,
+    changes: 5,
+    removal_odds: 5,
+    value_count: 60,
+    weights: weights_below(20),
+  }
+
+  var seeded = random.new(u64(each(0..4)))
+  grow_and_shrink(plan, edit seeded, random_word, rng => {
+    typed = random_word(edit rng)
+    (limit, max_typos) = (1 + rng.below(12), rng.below(4))
+    (typed, Options { limit, max_typos, letters_per_typo: 1 + rng.below(3) })
+  })
 }
 
 // Each of these is spelled with a few characters, which are chosen to be awkward in their own way.
@@ -203,25 +241,27 @@ fn mistyped(edit rng: random.Rng, phrase: Str, alphabet: [Char]) -> Text {
 
 test "so do long phrases that share their words, in any alphabet" {
   alphabet = alphabets[each(0..alphabets.size)].char_list()
-  var rng = random.new(u64(each(0..8))), pair = Pair.new(each(Matching.all))
-  words = List.filled_by(1 + rng.below(60), _ => random_text(edit rng, alphabet, rng.below(12)))
-  for round in 0..40 {
-    for _ in 0..30 {
-      if round < 25 {
-        pair.put(random_phrase(edit rng, words), rng.below(400), rng.below(9))
-      }
-
-      row = rng.choice(pair.model.rows) else continue
-      if round >= 25 or rng.below(4) == 0 {
-        pair.remove(row.phrase, row.value.id)
-      } else {
-        pair.put(row.phrase, row.value.id, rng.below(9))
-      }
-    }
-
-    typed = mistyped(edit rng, random_phrase(edit rng, words), alphabet)
-    pair.compare(typed, Options { limit: 1 + rng.below(30), max_typos: 2 + rng.below(5) / 4 })
+  plan = Plan {
+    rounds: 40,
+    growing_rounds: 25,
+    changes: 30,
+    removal_odds: 4,
+    value_count: 400,
+    weights: weights_below(9),
   }
+
+  var seeded = random.new(u64(each(0..8)))
+  words =
+    List.filled_by(1 + seeded.below(60), _ => random_text(edit seeded, alphabet, seeded.below(12)))
+  grow_and_shrink(
+    plan,
+    edit seeded,
+    rng => random_phrase(edit rng, words),
+    rng => {
+      typed = mistyped(edit rng, random_phrase(edit rng, words), alphabet)
+      (typed, Options { limit: 1 + rng.below(30), max_typos: 2 + rng.below(5) / 4 })
+    },
+  )
 }
 
 // The least Int is also the weight of `no_standing`, which stands for an empty branch.
@@ -237,23 +277,20 @@ const extreme_weights: List<Int> = [
 
 test "so do the least and the greatest weights, even if every entry has the least" {
   weights = extreme_weights[..each(1, 2, 3, extreme_weights.size)]
-  var rng = random.new(u64(weights.size)), pair = Pair.new(each(Matching.all))
-  for round in 0..80 {
-    for _ in 0..8 {
-      weight = weights[rng.below(weights.size)]
-      if round < 50 { pair.put(random_word(edit rng), rng.below(60), weight) }
-
-      row = rng.choice(pair.model.rows) else continue
-      if round >= 50 or rng.below(5) == 0 {
-        pair.remove(row.phrase, row.value.id)
-      } else {
-        pair.put(row.phrase, row.value.id, weight)
-      }
-    }
-
-    options = Options { limit: 1 + rng.below(70), max_typos: rng.below(4), letters_per_typo: 1 }
-    pair.compare(random_word(edit rng), options)
+  plan = Plan {
+    rounds: 80,
+    growing_rounds: 50,
+    changes: 8,
+    removal_odds: 5,
+    value_count: 60,
+    weights,
   }
+
+  var seeded = random.new(u64(weights.size))
+  grow_and_shrink(plan, edit seeded, random_word, rng => {
+    options = Options { limit: 1 + rng.below(70), max_typos: rng.below(4), letters_per_typo: 1 }
+    (random_word(edit rng), options)
+  })
 }
 
 fn any_weight(edit rng: random.Rng) -> Int {
