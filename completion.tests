@@ -92,7 +92,7 @@ test "case is ignored in less common alphabets too" {
 // Each start is completed in turn, so a long phrase would take quadratic time.
 type ShortText = Text where it.size <= 64
 
-test "any phrase is found from each of its starts, which is marked" (
+test "any phrase is found from each of its prefixes, which is marked" (
   phrase: ShortText,
   others: [ShortText],
 ) {
@@ -192,7 +192,7 @@ test "typing any character and deleting it restores the suggestions" (key: Char)
   expect is_undone_by_a_backspace(key)
 }
 
-test "that holds for characters with no letters, two letters or four bytes" {
+test "a backspace undoes a character with no letters, two letters or four bytes" {
   expect is_undone_by_a_backspace(each('\u{301}', 'ß', '😀'))
 }
 

@@ -38,7 +38,7 @@ fn agrees_with_folding(text: Str) -> Bool {
 // Most are marks, both accents and letters, that Unicode sorts into different places.
 const awkward = "иЙß한\u{306}\u{301}\u{323}\u{34f}\u{35c}\u{e38}\u{e48}".char_list()
 
-test "the history agrees with folding each start of any four awkward characters" {
+test "the history agrees with folding each prefix of any four awkward characters" {
   start = Text.from_chars([awkward[each(0..awkward.size)], awkward[each(0..awkward.size)]])
   for third in awkward {
     for fourth in awkward { expect agrees_with_folding("{start}{third}{fourth}") }
@@ -46,7 +46,7 @@ test "the history agrees with folding each start of any four awkward characters"
 }
 
 // This would find another letter like й, if folding gained one.
-test "and of any character or its parts, with a mark that's sorted among them" {
+test "the history agrees with folding any character or its parts, with another sorted among them" {
   set_time_limit(120s)
   for code in 0..=0x2_ffff {
     character = Char.of(u32(code)) else continue
@@ -58,4 +58,6 @@ test "and of any character or its parts, with a mark that's sorted among them" {
 
 type ShortText = Text where it.size <= 64
 
-test "and of any text" (text: ShortText) { expect agrees_with_folding(text) }
+test "the history agrees with folding each prefix of any text" (text: ShortText) {
+  expect agrees_with_folding(text)
+}

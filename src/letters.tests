@@ -56,7 +56,7 @@ test "every Korean syllable has the keys that type it, composed or not" {
   }
 }
 
-test "so does every Korean letter that stands alone" {
+test "every Korean letter that stands alone has the keys that type it" {
   for letter in firsts + vowels + lasts { expect letters_of("{letter}") == keys_for(letter) }
 }
 
@@ -96,4 +96,6 @@ test "the table of letters agrees with the long way, whatever is beside them" {
 
 type ShortText = Text where it.size <= 64
 
-test "so does any text" (text: ShortText) { expect agrees_with_the_long_way(text) }
+test "any text is folded and cut as the long way does it" (text: ShortText) {
+  expect agrees_with_the_long_way(text)
+}

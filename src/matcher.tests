@@ -17,7 +17,7 @@ test "the longest prefix that matches is chosen" {
   expect matched_part("", "hello", 0) == ""
 }
 
-test "every short pair of words agrees with the whole table" {
+test "a matcher agrees with the whole table for every short pair of words" {
   keys = all_words(4).map(word => word.char_list())
   typed = keys[each(0..keys.size)]
   for key in keys {

@@ -13,7 +13,7 @@ fn expect_the_whole_table(typed: Str, phrase: Str) {
   }
 }
 
-test "every short pair of words agrees with the whole table" {
+test "a pattern agrees with the whole table for every short pair of words" {
   words = all_words(5)
   typed = words[each(0..words.size)]
   for phrase in words { expect_the_whole_table(typed, phrase) }
@@ -21,7 +21,11 @@ test "every short pair of words agrees with the whole table" {
 
 type FewLetters = Char where it is 'a' | 'b' | 'ж'
 
-test "so do longer ones" (start: List<FewLetters>, a: List<FewLetters>, b: List<FewLetters>) {
+test "a pattern agrees with the whole table for long words that start and end alike" (
+  start: List<FewLetters>,
+  a: List<FewLetters>,
+  b: List<FewLetters>,
+) {
   typed = Text.from_chars((start + a + start).map(letter => letter))
   expect_the_whole_table(typed, Text.from_chars((start + b + start).map(letter => letter)))
 }

@@ -14,7 +14,7 @@ test "each phrase and its key are found by a rising serial number" (texts: List<
   }
 }
 
-test "it knows when most of its bytes are unused" {
+test "the list of records knows when most of its bytes are unused" {
   var phrases = Phrases.new()
   serials = ["one", "two", "six"].map(text => phrases.add_text(text))
   phrases.forget(serials[0])

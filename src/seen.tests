@@ -6,7 +6,7 @@ test "every key that was added is seen, however full the filter is" (phrases: Li
   for phrase in phrases + [""] { expect seen.may_have(Folded(phrase).key()) }
 }
 
-test "few others are" {
+test "few keys that weren't added are seen" {
   (before, after) =
     each(("", ""), ("a long start ", ""), ("", " and a long end"), ("in the ", " middle"))
   var seen = Seen.new(1000)

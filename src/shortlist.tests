@@ -3,7 +3,10 @@ import ./ranking { Standing }
 type Few = Int where 0 <= it <= 4
 data Offer { value: Few, typos: Few, weight: Few }
 
-test "it ends with the best offer for each of the best values" (offers: List<Offer>, limit: Few) {
+test "a shortlist has the best offer for each of the best values" (
+  offers: List<Offer>,
+  limit: Few,
+) {
   entries = List.filled_by(offers.size, serial => Entry<Int> {
     value: offers[serial].value,
     standing: Standing { weight: offers[serial].weight, serial },

@@ -21,6 +21,16 @@ test "a character with no letters starts a word, unless it's an accent" {
   expect tails_of("a {character} b")[1..] == ["{character} b", "b"]
 }
 
+test "a code point with no letters starts a word after a tab, unless it's an accent" {
+  set_time_limit(120s)
+  for number in 0..=0x1_ffff {
+    code = Char.of(u32(number)) else continue
+    if letters_of("{code}") != [] { continue }
+    phrase = "a\t{code}b"
+    expect tails_of(phrase) == plain_starts(phrase).map(start => phrase[start..])
+  }
+}
+
 test "a sign keeps its marks, and doesn't reach across white space" {
   keycap = "#\u{fe0f}\u{20e3}"
   expect tails_of("a {keycap}b")[1..] == ["{keycap}b", "b"]
@@ -38,20 +48,10 @@ test "only the first 64 words count, whether or not one begins the phrase" {
   expect tails.size == 64 + lead.size and tails.last() == "yes zoo"
 }
 
-test "each of the 64 may have a sign" {
+test "each of the first 64 words may have a sign" {
   phrase = " #a".repeat(65)
   expect tails_of(phrase).size == 1 + 2 * 64
   expect tails_of(phrase) == plain_starts(phrase).map(start => phrase[start..])
-}
-
-test "so it is for each code point that has no letters, after a tab" {
-  set_time_limit(120s)
-  for number in 0..=0x1_ffff {
-    code = Char.of(u32(number)) else continue
-    if letters_of("{code}") != [] { continue }
-    phrase = "a\t{code}b"
-    expect tails_of(phrase) == plain_starts(phrase).map(start => phrase[start..])
-  }
 }
 
 test "the separators are white space, punctuation but for apostrophes, and ASCII's symbols" {
@@ -61,7 +61,7 @@ test "the separators are white space, punctuation but for apostrophes, and ASCII
   }
 }
 
-test "those include the usual quotes and dashes, and all of ASCII's signs but one" {
+test "the usual quotes and dashes are separators, as are all of ASCII's signs but one" {
   for code in "!\"#$%&()*+,-./:;<=>?@[\\]^_`\{|}~–—“”«»・".chars { expect is_separator(code) }
 }
 

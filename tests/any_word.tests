@@ -57,7 +57,7 @@ const punctuated = [
   ("Only €5", 2),
 ]
 
-test "so does punctuation outside ASCII, but a symbol there doesn't" {
+test "punctuation outside ASCII divides words, but a symbol there doesn't" {
   words = vocabulary_of(punctuated, :any_word)
   expect suggested(words, "paul") == ["Jean\u{2011}[Paul] 0"]
   expect suggested(words, "qu") == ["¿[Qu]é pasa? 0"]
@@ -204,7 +204,11 @@ type Keys = List<Key> where it.size <= 8
 
 fn pressed(keys: [Key]) -> List<Char> { keys.map(key => korean_keys[key]) }
 
-test "nor has a Korean one, as the keyboard redraws it" (first: Keys, second: Keys, third: Keys) {
+test "a Korean phrase that's typed from a later word has no typos as the keyboard redraws it" (
+  first: Keys,
+  second: Keys,
+  third: Keys,
+) {
   (before, keys, after) = (pressed(first), pressed(second), pressed(third))
   phrase = shown_after(before + [' '] + keys + [' '] + after)
   words = vocabulary_of([(each(phrase, unicode.nfd(phrase)), 1)], :any_word)

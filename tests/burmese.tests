@@ -15,13 +15,13 @@ fn shown_while_typing(phrase: Str, keys: Str) -> List<Text> {
   })
 }
 
-test "a short word is found after each key, in either order" {
+test "a short Burmese word is found after each key, with its asat and dot in either order" {
   phrase = "\u{1004}" + each(asat + dot, dot + asat)
   keys = "\u{1004}" + each(asat + dot, dot + asat)
   expect shown_while_typing(phrase, keys) == List.filled(3, "[{phrase}] 0")
 }
 
-test "a longer one has no typo after any key" {
+test "a Burmese word of two characters has no typo after any key" {
   (first, second) = ("\u{1016}\u{103c}", "\u{100a}{asat}{dot}")
   expect shown_while_typing(first + second, first + second)
     == List.filled(2, "[{first}]{second} 0") + List.filled(3, "[{first}{second}] 0")
@@ -37,7 +37,7 @@ fn Order.spelled(self) -> Text {
   if self == :asat_first { asat + dot } else { dot + asat }
 }
 
-test "nor has any phrase, whichever order each pair is stored and typed in" (pieces: Pieces) {
+test "no Burmese phrase gets a typo from the order of an asat and a dot" (pieces: Pieces) {
   var phrase = "", keys = ""
   for piece in pieces {
     (stored, typed) = match piece {

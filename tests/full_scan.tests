@@ -182,7 +182,7 @@ fn grow_and_shrink(
 }
 
 // Generated lists are short, and seldom give the search much to skip.
-test "so does a vocabulary that grows to hundreds of entries and shrinks again" {
+test "a vocabulary agrees with a full scan as it grows to hundreds of entries and shrinks again" {
   plan = Plan {
     rounds: 120,
     growing_rounds: 70,
@@ -239,7 +239,7 @@ fn mistyped(edit rng: random.Rng, phrase: Str, alphabet: [Char]) -> Text {
   Text.from_chars(keys)
 }
 
-test "so do long phrases that share their words, in any alphabet" {
+test "long phrases that share their words agree with a full scan, in any alphabet" {
   alphabet = alphabets[each(0..alphabets.size)].char_list()
   plan = Plan {
     rounds: 40,
@@ -275,7 +275,7 @@ const extreme_weights: List<Int> = [
   1 << 32,
 ]
 
-test "so do the least and the greatest weights, even if every entry has the least" {
+test "the least and greatest weights agree with a full scan, even if every entry has the least" {
   weights = extreme_weights[..each(1, 2, 3, extreme_weights.size)]
   plan = Plan {
     rounds: 80,
@@ -299,7 +299,7 @@ fn any_weight(edit rng: random.Rng) -> Int {
 }
 
 // It takes this many for a depth to have several batches of nodes, and for hints to rule much out.
-test "so do ten thousand entries with any weights, and what's left once most are removed" {
+test "ten thousand entries of any weights agree with a full scan, until most are removed" {
   set_time_limit(120s)
   alphabet = "abcdefgh1_жé".char_list()
   var rng = random.new(1), pair = Pair.new(each(Matching.all))
@@ -379,7 +379,7 @@ const shifting_alphabets: List<Text> = [
 // The first few of these are the ones that phrases have.
 const sorted_marks = "\u{e48}\u{306}\u{e38}\u{323}\u{1dcd}\u{94d}\u{1cd4}".char_list()
 
-test "so does one that's given a run of marks, whether or not the phrases have them" {
+test "a kept list agrees with a full scan in a run of combining characters, stored or not" {
   known = sorted_marks[..each(1, 3, sorted_marks.size)]
   var rng = random.new(u64(each(0..4))), pair = Pair.new(each(Matching.all))
   for _ in 0..25 {
@@ -394,7 +394,7 @@ test "so does one that's given a run of marks, whether or not the phrases have t
   }
 }
 
-test "so does one that's given a mistyped phrase with more after it, in any alphabet" {
+test "a kept list agrees with a full scan for a mistyped phrase and more, in any alphabet" {
   choices = alphabets + shifting_alphabets
   alphabet = choices[each(0..choices.size)].char_list()
   var rng = random.new(u64(each(0..2))), pair = Pair.new(each(Matching.all))

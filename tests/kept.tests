@@ -46,7 +46,7 @@ test "the list for an empty box is never kept" {
     == "[]New York 0, []Steel pan 0, []Newark 0, []Stainless steel kettle 0, []하나 0"
 }
 
-test "nor is the list for a text with no letters" {
+test "the list for a text with no letters is never kept" {
   start = each("\u{301}", "\u{ad}")
   expect screen(keeping_session(start), sample()) == screen(keeping_session(""), sample())
   expect screen(keeping_session("{start}z"), sample()) == ""

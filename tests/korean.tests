@@ -17,7 +17,7 @@ test "a vowel that takes two keys is two letters" {
   expect suggested(words, "과") == ["[과]일 0", "[고기] 1"]
 }
 
-test "a cluster is two letters" {
+test "a cluster of Korean consonants is two letters" {
   words = vocabulary_of([("닭고기", 2), ("달걀", 1)], :phrase_start)
   expect suggested(words, "달") == ["[닭]고기 0", "[달]걀 0"]
   expect suggested(words, "닭") == ["[닭]고기 0", "[달걀] 0"]
@@ -38,7 +38,7 @@ const all_keys = consonant_keys + vowel_keys + [' ', '1']
 
 fn pressed(keys: [Key]) -> List<Char> { keys.map(key => all_keys[key]) }
 
-test "a phrase that's typed without a slip has no typos after any key" (numbers: Keys) {
+test "a Korean phrase that's typed without a slip has no typos after any key" (numbers: Keys) {
   keys = pressed(numbers)
   phrase = shown_after(keys)
   words = vocabulary_of([(each(phrase, unicode.nfd(phrase)), 1)], :phrase_start)
@@ -49,7 +49,7 @@ test "a phrase that's typed without a slip has no typos after any key" (numbers:
 
 type Slip = List<Key> where it.size <= 3
 
-test "typos are counted and forgiven in keys" (before: Keys, meant: Slip, slip: Slip, after: Keys) {
+test "Korean typos are counted in keys" (before: Keys, meant: Slip, slip: Slip, after: Keys) {
   (keys, typed) = (pressed(before + meant + after), pressed(before + slip + after))
   typos = typos_by_prefix(typed, keys).min() else panic("the empty start is always there")
   found = vocabulary_of([(shown_after(keys), 1)], :phrase_start).complete(shown_after(typed))

@@ -12,7 +12,7 @@ fn completed(typed: Str) -> List<Text> {
   shown(shared_state.read(Shop, state => state.words.complete(typed)))
 }
 
-test "one change stores a phrase, and another removes it" {
+test "one change to shared state stores a phrase, and another removes it" {
   with Shop = shared_state.new(State { words: Vocabulary.new(each(Matching.all)) }) {
     shared_state.change(Shop, (state, _) => state.words.put("New York", 1, weight: 9))
     expect completed("new") == ["[New] York 0"]
@@ -21,7 +21,7 @@ test "one change stores a phrase, and another removes it" {
   }
 }
 
-test "tasks that change it at the same time lose nothing" {
+test "tasks that change a shared vocabulary at the same time lose nothing" {
   with Shop = shared_state.new(State { words: Vocabulary.new(each(Matching.all)) }) {
     simulate(() => {
       _ = tasks.map([1, 2, 3], id => {
@@ -40,7 +40,7 @@ type Everything { words: Vocabulary<Text>, session: Session, list: List<Completi
 
 locked port Keeper = SharedState<Everything>
 
-test "each of the package's types can be kept there" {
+test "each of the package's types can be kept in shared state" {
   with Keeper = shared_state.new(Everything { words: Vocabulary.new(), session: Session.new() }) {
     shared_state.change(Keeper, (state, _) => {
       state.words.put("tea", "green", weight: 1)
