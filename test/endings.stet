@@ -2,17 +2,12 @@
 // as any others. Tests can't count steps, so this compares times.
 import completion { Vocabulary }
 import random
+import ./timing { check_speed, time_of }
 
 const address_count = 200_000
 
 // Time that grew with the square of the count would be hundreds of times too much.
 const leeway = 3
-
-fn timed(run: fn()) -> Duration {
-  start = Clock.monotonic()
-  run()
-  Clock.monotonic() - start
-}
 
 fn some_word(edit rng: random.Rng, size: Int) -> Text {
   Text.from_chars(
@@ -23,12 +18,12 @@ fn some_word(edit rng: random.Rng, size: Int) -> Text {
 // Returns how long it takes to store, update and remove the addresses.
 fn times_for(addresses: [Text]) -> [Duration; 3] {
   var words = Vocabulary<Int>.new(:any_word)
-  storing = timed(() => {
+  storing = time_of(() => {
     for id, address in addresses { words.put(address, id, weight: id * 7919 % 1009) }
   })
 
   // Each in turn becomes the heaviest, and is then removed while it's the heaviest.
-  updating = timed(() => {
+  updating = time_of(() => {
     for id, address in addresses { words.put(address, id, weight: 2000 + id) }
   })
 
@@ -38,7 +33,7 @@ fn times_for(addresses: [Text]) -> [Duration; 3] {
     panic("the wrong completion")
   }
 
-  removing = timed(() => {
+  removing = time_of(() => {
     for id, address in reverse addresses {
       if not words.remove(address, id) { panic("an entry was lost") }
     }
@@ -48,17 +43,14 @@ fn times_for(addresses: [Text]) -> [Duration; 3] {
   [storing, updating, removing]
 }
 
-// A busy machine can slow any one run, so it takes three slow ones to fail.
 fn main() {
   var rng = random.new(1)
   alike = List.filled_by(address_count, id => "{id} Main Street")
   unlike =
     List.filled_by(address_count, id => "{id} {some_word(edit rng, 4)} {some_word(edit rng, 6)}")
-  for _ in 0..3 {
+  check_speed("phrases that end alike", () => {
     (same, others) = (times_for(alike), times_for(unlike))
     Console.print("store, update, remove: {same} on Main Street, and {others} on any street")
-    if [0, 1, 2].all(job => same[job] <= others[job] * leeway) { return }
-  }
-
-  panic("phrases that end alike take much longer")
+    [0, 1, 2].all(job => same[job] <= others[job] * leeway)
+  })
 }

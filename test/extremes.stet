@@ -1,10 +1,13 @@
 // Gives the optimized package the inputs that are too large for an ordinary test.
 import completion { Options, Vocabulary }
+import ./timing { time_of }
 
 fn check(what: Str, run: fn() -> Bool) {
-  start = Clock.monotonic()
-  if not run() { panic("wrong, or too slow") }
-  Console.print("{what}: {(Clock.monotonic() - start).ms()} ms")
+  time = time_of(() => {
+    if not run() { panic("wrong, or too slow") }
+  })
+
+  Console.print("{what}: {time.ms()} ms")
 }
 
 fn handles_a_long_phrase() -> Bool {
@@ -60,9 +63,11 @@ fn handles_many_values_stored_again() -> Bool {
 fn handles_many_values_under_a_long_phrase() -> Bool {
   var words = Vocabulary<Int>.new()
   phrase = "ж".repeat(40_000)
-  start = Clock.monotonic()
-  for id in 0..64 { words.put(phrase, id, weight: id) }
-  Clock.monotonic() - start < 5s and words.complete(phrase)[0].value == 63
+  time = time_of(() => {
+    for id in 0..64 { words.put(phrase, id, weight: id) }
+  })
+
+  time < 5s and words.complete(phrase)[0].value == 63
 }
 
 fn handles_one_value_under_many_phrases() -> Bool {
@@ -113,16 +118,17 @@ fn handles_the_largest_options_at_any_word() -> Bool {
 fn skips_most_of_a_common_ending() -> Bool {
   var words = Vocabulary<Int>.new(:any_word)
   for id in 0..200_000 { words.put("{id} Main Street", id, weight: id / 2) }
-  start = Clock.monotonic()
-  for _ in 0..1000 {
-    for typed in ["s", "main street", "mian stret", "streetxx"] {
-      if words.complete(typed)[0].value != 199_998 { return false }
+  time = time_of(() => {
+    for _ in 0..1000 {
+      for typed in ["s", "main street", "mian stret", "streetxx"] {
+        if words.complete(typed)[0].value != 199_998 { panic("the wrong completion") }
+      }
+
+      if words.complete("main street north") != [] { panic("the wrong completion") }
     }
+  })
 
-    if words.complete("main street north") != [] { return false }
-  }
-
-  Clock.monotonic() - start < 2s
+  time < 2s
 }
 
 fn main() {

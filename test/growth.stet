@@ -1,6 +1,7 @@
 // Checks that the optimized package takes time in proportion to the length of the phrases,
 // whatever they have in common. Tests can't count steps, so this compares times.
 import completion { Matching, Vocabulary }
+import ./timing { check_speed, time_of }
 
 type Shape = same | same_start | same_end | nested
 
@@ -25,42 +26,30 @@ fn Shape.phrase(self, piece: Str, length: Int, id: Int) -> Text {
 fn time_to_use(matching: Matching, shape: Shape, piece: Str, length: Int) -> Duration {
   phrases = List.filled_by(phrase_count, id => shape.phrase(piece, length, id))
   last = phrase_count - 1
-  start = Clock.monotonic()
-
   var words = Vocabulary<Int>.new(matching)
-  for id, phrase in phrases { words.put(phrase, id, weight: id) }
-  if words.complete("#{phrases[last]}")[0].value != last { panic("the wrong completion") }
-  for id, phrase in phrases {
-    if not words.remove(phrase, id) { panic("an entry was lost") }
-  }
-
-  Clock.monotonic() - start
+  time_of(() => {
+    for id, phrase in phrases { words.put(phrase, id, weight: id) }
+    if words.complete("#{phrases[last]}")[0].value != last { panic("the wrong completion") }
+    for id, phrase in phrases {
+      if not words.remove(phrase, id) { panic("an entry was lost") }
+    }
+  })
 }
 
-// A busy machine can slow any one run, so it takes three slow ones to fail.
-fn grows_in_proportion(matching: Matching, shape: Shape, piece: Str) -> Bool {
+fn check_growth(matching: Matching, shape: Shape, piece: Str) {
   // Each of 64 words costs about what a whole phrase does, so those phrases are shorter.
   short = if matching == :any_word { 100 } else { 500 }
-  for _ in 0..3 {
+  check_speed("longer phrases", () => {
     before = time_to_use(matching, shape, piece, short)
     after = time_to_use(matching, shape, piece, factor * short)
     Console.print("{shape.name}, of {piece}: {before.micros()} µs, then {after.micros()} µs")
-    if after <= before * (factor * leeway) { return true }
-  }
-
-  false
+    after <= before * (factor * leeway)
+  })
 }
-
-const too_slow = "the time grows faster than the phrases"
 
 fn main() {
   for shape in Shape.all {
-    for piece in ["a", "Ab", "ж", "aж", "中", "괅"] {
-      if not grows_in_proportion(:phrase_start, shape, piece) { panic(too_slow) }
-    }
-
-    for piece in ["a ", "ж "] {
-      if not grows_in_proportion(:any_word, shape, piece) { panic(too_slow) }
-    }
+    for piece in ["a", "Ab", "ж", "aж", "中", "괅"] { check_growth(:phrase_start, shape, piece) }
+    for piece in ["a ", "ж "] { check_growth(:any_word, shape, piece) }
   }
 }

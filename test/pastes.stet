@@ -1,16 +1,18 @@
 // Times long pastes into a session that keeps its last suggestions, mostly with a million phrases.
-import completion { Matching, Session, Vocabulary }
+import completion { Completion, Matching, Session, Vocabulary }
 import random
 import unicode
 import /bench/phrases { Language }
+import ./timing { check_speed, time_of }
 
 // Checks that a paste keeps the list for `last_match` in less than `limit`.
 fn check(what: Str, words: Vocabulary<Int>, pasted: Str, last_match: Str, limit: Duration = 1s) {
-  start = Clock.monotonic()
-  var session = Session.new(no_match: :keep_last)
-  session.set_typed(pasted)
-  (found, is_kept) = (session.suggestions(words), session.is_kept(words))
-  time = Clock.monotonic() - start
+  var session = Session.new(no_match: :keep_last), found = List<Completion<Int>>(), is_kept = false
+  time = time_of(() => {
+    session.set_typed(pasted)
+    (found, is_kept) = (session.suggestions(words), session.is_kept(words))
+  })
+
   Console.print("{what}: {time}")
   if not is_kept or found != words.complete(last_match) { panic("the wrong list") }
   if session.typed != pasted { panic("some of the text was lost") }
@@ -56,27 +58,20 @@ fn drawn_run(edit rng: random.Rng, marks: [Char]) -> Text {
   }
 }
 
-fn time_of(run: fn() -> Bool) -> Duration {
-  start = Clock.monotonic()
-  if not run() { panic("the wrong list") }
-  Clock.monotonic() - start
-}
-
-// Checks that a session gives some list for each paste within a limit. A busy machine can slow any
-// one call, so it takes three slow ones to fail.
+// Checks that a session gives some list for each paste within a limit.
 fn check_times(what: Str, words: Vocabulary<Int>, pastes: [Text], limit: fn() -> Duration) {
   var session = Session.new(no_match: :keep_last), slowest = 0s
   for pasted in pastes {
     session.set_typed(pasted)
-    for attempt in 1..=3 {
-      time = time_of(() => session.suggestions(words) != [])
-      if time <= limit() {
-        slowest = max(slowest, time)
-        break
-      }
+    check_speed(what, () => {
+      time = time_of(() => {
+        if session.suggestions(words) == [] { panic("the wrong list") }
+      })
 
-      if attempt == 3 { panic("too slow") }
-    }
+      is_quick = time <= limit()
+      if is_quick { slowest = max(slowest, time) }
+      is_quick
+    })
   }
 
   Console.print("{what}: at most {slowest}")
@@ -113,7 +108,9 @@ fn scanned(words: Vocabulary<Int>, pasted: Str, count: Int) -> Text {
 
 // Times the slowest kind of search, which takes about 0.17 s, for limits that follow the machine.
 fn slow_search(words: Vocabulary<Int>) -> Duration {
-  time_of(() => words.complete("一二三丁七万") == [])
+  time_of(() => {
+    if words.complete("一二三丁七万") != [] { panic("the wrong list") }
+  })
 }
 
 fn check_chinese(marks: [Char]) {
