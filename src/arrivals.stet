@@ -14,7 +14,7 @@ inline fn Tree.arrive(edit self, phrase: [u8], key: PackedKey, take value: V, we
   if @buckets.all[waiting].entries.size == lane_count { @settle() }
 }
 
-// The waiting entries' marks are those that they'd have at the root.
+// The waiting entries' stamps are those that they'd have at the root.
 inline fn Tree.add_waiting(edit self, phrase: [u8], key: PackedKey, take value: V, weight: Int) {
   claim if (old self).can_add(phrase, key, value) {
     @is_valid() and identical(@catalog.rows, (old @catalog).rows + [Row { phrase, value, weight }])
@@ -30,10 +30,10 @@ inline fn Tree.add_waiting(edit self, phrase: [u8], key: PackedKey, take value: 
   @catalog = proof_only(@catalog.with_entry(phrase, entry))
   @seen.add(key)
   @hints.prefetch(key)
-  marks = lane_marks(key, 0)
-  spec spot = Spot { entry, bucket: waiting, marks }
+  stamps = lane_stamps(key, 0)
+  spec spot = Spot { entry, bucket: waiting, stamps }
   proof if is_sound { is_somewhere(was, serial) }
-  @buckets.add(waiting, entry, marks)
+  @buckets.add(waiting, entry, stamps)
   proof if is_sound { arriving(@filing(), was, spot) }
 }
 
@@ -67,10 +67,10 @@ simd fn Tree.settle(edit self) {
 
   homes = homes_of(@nodes, keys)
   @prefetch_buckets(homes[..count])
-  marks = marks_at_homes(keys, homes)
+  stamps = stamps_at_homes(keys, homes)
 
   // Making room in a bucket can move nodes, so the entries that need that come last.
-  @settle_where_roomy(homes, marks)
+  @settle_where_roomy(homes, stamps)
   @settle_the_rest()
   proof if is_sound { spots_are_open(@buckets) }
   if @hints.added > @hints.room() { @grow_tables() }
@@ -101,7 +101,7 @@ inline fn add_hints(edit hints: Hints, keys: [PackedKey]) {
   for key in keys { hints.add(key) }
 }
 
-inline fn marks_at_homes(keys: [PackedKey], homes: [Home]) -> List<u64> {
+inline fn stamps_at_homes(keys: [PackedKey], homes: [Home]) -> List<u64> {
   require keys.size <= homes.size
   claim result.size == keys.size
   claim every lane in 0..keys.size {
@@ -110,18 +110,18 @@ inline fn marks_at_homes(keys: [PackedKey], homes: [Home]) -> List<u64> {
     }
   }
 
-  List.filled_by(keys.size, lane => lane_marks(keys[lane], homes[lane].depth))
+  List.filled_by(keys.size, lane => lane_stamps(keys[lane], homes[lane].depth))
 }
 
-inline fn Tree.settle_where_roomy(edit self, homes: [Home], marks: [u64]) {
-  require marks.size <= homes.size
+inline fn Tree.settle_where_roomy(edit self, homes: [Home], stamps: [u64]) {
+  require stamps.size <= homes.size
   spec was = (old self).filing()
-  spec is_sound = was.is_valid() and was.are_homes(homes, marks)
+  spec is_sound = was.is_valid() and was.are_homes(homes, stamps)
 
   claim @is_rearranged(old self)
   claim if is_sound { @filing().is_valid() }
 
-  for lane in reverse 0..marks.size {
+  for lane in reverse 0..stamps.size {
     invariant if is_sound { @filing().is_valid() and @nodes.has_layout_of(was.nodes) }
     invariant if is_sound {
       lane <= @buckets.count(waiting) and every at in 0..lane {
@@ -129,7 +129,7 @@ inline fn Tree.settle_where_roomy(edit self, homes: [Home], marks: [u64]) {
       }
     }
 
-    if not @is_full(homes[lane].id) { @move_in(lane, homes[lane], marks[lane]) }
+    if not @is_full(homes[lane].id) { @move_in(lane, homes[lane], stamps[lane]) }
   }
 }
 
@@ -145,7 +145,7 @@ inline fn Tree.settle_the_rest(edit self) {
     proof if is_sound { in_lane(@filing(), waiting, lane) }
     serial = @buckets.all[waiting].entries[lane].standing.serial
     home = @home_with_room(serial)
-    @move_in(lane, home, lane_marks(@phrases.key(serial), home.depth))
+    @move_in(lane, home, lane_stamps(@phrases.key(serial), home.depth))
   }
 
   @buckets.refresh_best(waiting)
@@ -207,9 +207,9 @@ inline fn homes_of(nodes: Nodes, keys: [PackedKey]) -> [Home; lane_count] {
   homes
 }
 
-// How far a waiting key has got, its next marks, and the child that it goes to if they're its
+// How far a waiting key has got, its next stamps, and the child that it goes to if they're its
 // label.
-data Step { home: Home = Home { id: root, depth: 0 }, marks: u64 = 0, child: NodeId = root }
+data Step { home: Home = Home { id: root, depth: 0 }, stamps: u64 = 0, child: NodeId = root }
 
 // Sets out from a node, and returns whether there's a child to try.
 inline fn Step.aim(edit self, nodes: Nodes, key: PackedKey, home: Home) -> Bool {
@@ -217,12 +217,12 @@ inline fn Step.aim(edit self, nodes: Nodes, key: PackedKey, home: Home) -> Bool 
   claim @is_for(nodes, key, result)
     or (nodes.is_valid() and key.is_valid() and not nodes.is_on_way(home.id, key, home.depth))
 
-  (@home, @marks) = (home, key.marks_at(home.depth))
+  (@home, @stamps) = (home, key.stamps_at(home.depth))
   proof if nodes.is_on_way(home.id, key, home.depth) {
-    children_that_lead(nodes, home.id, key, @marks)
+    children_that_lead(nodes, home.id, key, @stamps)
   }
 
-  @child = nodes.child_toward(home.id, key, home.depth, @marks) else return false
+  @child = nodes.child_toward(home.id, key, home.depth, @stamps) else return false
   nodes.all.prefetch(@child)
   true
 }
@@ -235,10 +235,10 @@ inline fn Step.go_on(edit self, nodes: Nodes, key: PackedKey) -> Bool {
   node = nodes.all[@child]
   proof unfold @is_for(nodes, key, false)
   proof if nodes.is_valid() and key.is_valid() and @is_for(nodes, key, true) {
-    children_that_lead(nodes, @home.id, key, @marks)
+    children_that_lead(nodes, @home.id, key, @stamps)
   }
 
-  node.has_label(@marks)
+  node.has_label(@stamps)
     and @aim(nodes, key, Home { id: @child, depth: @home.depth + node.label_size })
 }
 
@@ -248,24 +248,24 @@ spec fn Step.is_for(self, nodes: Nodes, key: PackedKey, is_going: Bool) -> Bool 
   if not (nodes.is_valid() and key.is_valid()) { return true }
   if not is_going { return @home.is_for(nodes, key) }
   nodes.is_on_way(@home.id, key, @home.depth)
-    and key.has_marks(@home.depth, @marks)
+    and key.has_stamps(@home.depth, @stamps)
     and nodes.is_child_for(@home.id, key.letter(@home.depth), @child)
 }
 
 inline fn Tree.prefetch_buckets(self, homes: [Home]) {
   for home in homes { @buckets.all.prefetch(@nodes.all[home.id].bucket) }
-  for home in homes { @buckets.marks.prefetch(@nodes.all[home.id].bucket) }
+  for home in homes { @buckets.stamps.prefetch(@nodes.all[home.id].bucket) }
   for home in homes {
     entries = @buckets.all[@nodes.all[home.id].bucket].entries
     entries.prefetch(entries.size)
   }
 }
 
-inline fn Tree.move_in(edit self, lane: Int, home: Home, marks: u64) {
+inline fn Tree.move_in(edit self, lane: Int, home: Home, stamps: u64) {
   spec was = (old self).filing()
   spec key = was.key_in(waiting, lane)
   spec is_sound =
-    was.is_valid() and home.is_for(was.nodes, key) and is_lane_for(marks, key, home.depth)
+    was.is_valid() and home.is_for(was.nodes, key) and is_lane_for(stamps, key, home.depth)
 
   claim @is_rearranged(old self)
   claim if is_sound { @filing().is_valid() and @nodes.has_layout_of(was.nodes) }
@@ -277,7 +277,7 @@ inline fn Tree.move_in(edit self, lane: Int, home: Home, marks: u64) {
   entry = @buckets.leave_waiting(lane)
   standing = entry.standing
   proof if is_sound { taking_out(@filing(), was, waiting, lane, entry) }
-  @store(home.id, entry, marks)
+  @store(home.id, entry, stamps)
 
   prove if is_sound {
     @filing().is_at_home() and @filing().is_bounded(standing.serial)

@@ -2,7 +2,7 @@
 import ./band { Band, has_count, is_among, with_count_if }
 import ./guide { Guide, is_hoped, is_wanted, lets }
 import ./hints { head_size }
-import ./keys { Letter, mark_of }
+import ./keys { Letter, stamp_of }
 import ./lanes { Lanes, has_lane, lane_count, with_lane_if }
 import ./nodes {
   LetterSet, Node, NodeId, both, either, ending_is_listed, has_letter, letters_ending_in,
@@ -22,7 +22,7 @@ pub type Batch {
   swaps: Row = [0; lane_count],
   pub readonly hopes: Row = [0; lane_count],
   pub readonly letters: Row = [0; lane_count],
-  pub readonly marks: Row = [0; lane_count],
+  pub readonly stamps: Row = [0; lane_count],
   pub readonly child_letters: [LetterSet; lane_count] = [0; lane_count],
   pub readonly bucket_letters: [LetterSet; lane_count] = [0; lane_count],
   pub readonly long: Lanes = 0,
@@ -59,7 +59,7 @@ pub inline fn Batch.load(edit self, nodes: [Node], size: Size) {
     }
 
     node = nodes[@ids[lane]]
-    (@letters[lane], @marks[lane]) = (node.letter, u8.wrap(node.label))
+    (@letters[lane], @stamps[lane]) = (node.letter, u8.wrap(node.label))
     (@child_letters[lane], @bucket_letters[lane]) = (node.child_letters, node.bucket_letters)
     @long = with_lane_if(@long, lane, node.label_size > 1)
   }
@@ -75,18 +75,18 @@ pub inline fn Batch.advance(edit self, window: Window, guide: Guide) {
       window,
       guide,
       @letters[lane],
-      @marks[lane],
+      @stamps[lane],
     )
   }
 
   for lane in 0..lane_count {
-    Outlook { band, hopes } = @outlook(lane).after(window, guide, @letters[lane], @marks[lane])
+    Outlook { band, hopes } = @outlook(lane).after(window, guide, @letters[lane], @stamps[lane])
     (@reach[lane], @swaps[lane], @hopes[lane]) = (band.reach, band.swaps, hopes)
   }
 }
 
-inline fn Outlook.after(self, window: Window, guide: Guide, letter: Letter, mark: u32) -> Outlook {
-  claim is_advance(self, result, window, guide, letter, mark)
+inline fn Outlook.after(self, window: Window, guide: Guide, letter: Letter, stamp: u32) -> Outlook {
+  claim is_advance(self, result, window, guide, letter, stamp)
 
   same = counts_before(window, letter)
   moved = @band.after(same)
@@ -101,7 +101,7 @@ inline fn Outlook.after(self, window: Window, guide: Guide, letter: Letter, mark
     in_next_band(trail, @band, depth, same)
   }
 
-  (band, hopes) = guide.after(moved, @hopes, mark)
+  (band, hopes) = guide.after(moved, @hopes, stamp)
   Outlook { band, hopes }
 }
 
@@ -159,7 +159,7 @@ inline fn typed_sets(window: Window) -> [LetterSet; 5] {
 
 inline fn letters_for(typed: [LetterSet; 5], counts: u32, endings: u32) -> LetterSet {
   claim every letter: Letter {
-    if lets(endings, mark_of(letter)) { has_letter(result, letter) }
+    if lets(endings, stamp_of(letter)) { has_letter(result, letter) }
   }
 
   claim every letter: Letter, j: Int {
@@ -170,7 +170,7 @@ inline fn letters_for(typed: [LetterSet; 5], counts: u32, endings: u32) -> Lette
 
   for j in 0..5 {
     invariant every letter: Letter {
-      if lets(endings, mark_of(letter)) { has_letter(wanted, letter) }
+      if lets(endings, stamp_of(letter)) { has_letter(wanted, letter) }
     }
 
     invariant every letter: Letter, done: Int {
@@ -199,7 +199,7 @@ pub spec fn Batch.is_loaded(self, nodes: [Node], lane: Int) -> Bool {
   if not (0 <= lane < lane_count and @ids[lane] < nodes.size) { return false }
   node = nodes[@ids[lane]]
   @letters[lane] == node.letter
-    and @marks[lane] == u8.wrap(node.label)
+    and @stamps[lane] == u8.wrap(node.label)
     and @child_letters[lane] == node.child_letters
     and @bucket_letters[lane] == node.bucket_letters
     and has_lane(@long, lane) == (node.label_size > 1)
@@ -212,7 +212,7 @@ pub spec fn is_advance(
   window: Window,
   guide: Guide,
   letter: Letter,
-  mark: u32,
+  stamp: u32,
 ) -> Bool {
   opaque
 
@@ -222,18 +222,18 @@ pub spec fn is_advance(
         and guide.suits(trail, depth)
         and window.has_letters(trail.typed, depth)
         and letter == trail.key.letter(depth)
-        and mark == trail.key.mark(depth) {
+        and stamp == trail.key.stamp(depth) {
       after.has(trail, depth + 1)
     }
   }
 }
 
-spec fn are_wanted(outlook: Outlook, guide: Guide, counts: u32, marks: u32) -> Bool {
+spec fn are_wanted(outlook: Outlook, guide: Guide, counts: u32, stamps: u32) -> Bool {
   opaque
 
   every trail: Trail, depth: Int {
     if outlook.has(trail, depth) and depth < trail.size() and guide.suits(trail, depth) {
-      is_wanted(trail, depth, counts, marks)
+      is_wanted(trail, depth, counts, stamps)
     }
   }
 }

@@ -1,7 +1,8 @@
 // A bucket holds the entries that belong to one node of the tree, in no order.
 //
-// Each entry has a lane in a small table of marks, which has a row for each of the next few letters
-// of its key. One vector instruction can therefore compare a letter with all of the entries.
+// Each entry has a lane in a small table of stamps, which has a row for each of the next few
+// letters of its key. One vector instruction can therefore compare a letter with all of the
+// entries.
 part proofs/ledger
 
 import ./keys { byte_of }
@@ -11,10 +12,10 @@ import ./ranking { Standing, no_standing }
 // The phrase and key are in `Phrases`, under the standing's serial number.
 pub data Entry<V: Owned> { standing: Standing, value: V }
 
-// How many letters of each key have marks. The row after those has a hash of the whole key.
-pub const marked_letters = 7
+// How many letters of each key have stamps. The row after those has a hash of the whole key.
+pub const stamped_letters = 7
 
-pub type Marks = [[u8; lane_count]; marked_letters + 1]
+pub type Stamps = [[u8; lane_count]; stamped_letters + 1]
 
 // Bucket 0 is always empty, and is shared by the nodes that have no entries of their own.
 pub type BucketId = u32
@@ -33,11 +34,11 @@ pub inline fn Bucket.prefetch(self) {
   for lane in 0..min(@entries.size, lane_count) by 2 { @entries.prefetch(lane) }
 }
 
-// Both lists are indexed by BucketId. The marks are apart so that a search reads nothing else.
+// Both lists are indexed by BucketId. The stamps are apart so that a search reads nothing else.
 // The other fields are for proofs, and proofs/ledger.stet says what they mean.
 pub type Buckets<V: Owned> {
   pub readonly all: List<Bucket<V>>,
-  pub readonly marks: List<Marks>,
+  pub readonly stamps: List<Stamps>,
   free: List<BucketId> = [],
   pub readonly owners: ProofOnly<SpecMap<Int, Owner>> =
     proof_only(SpecMap<Int, Owner>().with_entry(waiting, Owner { name: 0, is_pile: false })),
@@ -45,7 +46,7 @@ pub type Buckets<V: Owned> {
   pub readonly is_settling: ProofOnly<Bool> = proof_only(false),
 }
 
-const blank_marks: Marks = [[0; lane_count]; marked_letters + 1]
+const blank_stamps: Stamps = [[0; lane_count]; stamped_letters + 1]
 
 pub fn Buckets.new() -> Buckets<V> {
   claim result.is_valid() and not result.is_settling and result.count(waiting) == 0
@@ -54,7 +55,7 @@ pub fn Buckets.new() -> Buckets<V> {
 
   Buckets {
     all: [Bucket {}, Bucket {}],
-    marks: [blank_marks, blank_marks],
+    stamps: [blank_stamps, blank_stamps],
     spots: proof_only(SpecMap<Int, Spot<V>>()),
   }
 }
@@ -73,7 +74,7 @@ pub fn Buckets.open(edit self, owner: ProofOnly<Owner>) -> BucketId {
 
   id = @free.pop() else {
     @all.push(Bucket {})
-    @marks.push(blank_marks)
+    @stamps.push(blank_stamps)
     u32(@all.size - 1)
   }
 
@@ -110,32 +111,32 @@ pub fn Buckets.used_lanes(self, id: BucketId) -> Lanes {
   first_lanes(@all[id].entries.size)
 }
 
-// Returns the lanes with a mark in a row. Those that aren't used may be among them.
-pub inline fn Buckets.lanes_with(self, id: BucketId, row: Int, mark: u8) -> Lanes {
-  claim every lane in 0..lane_count { has_lane(result, lane) == (@mark(id, row, lane) == mark) }
+// Returns the lanes with a stamp in a row. Those that aren't used may be among them.
+pub inline fn Buckets.lanes_with(self, id: BucketId, row: Int, stamp: u8) -> Lanes {
+  claim every lane in 0..lane_count { has_lane(result, lane) == (@stamp(id, row, lane) == stamp) }
 
-  marks = @marks[id][row]
-  lanes_where(lane => marks[lane] == mark)
+  stamps = @stamps[id][row]
+  lanes_where(lane => stamps[lane] == stamp)
 }
 
-// Returns the lanes that have all of these marks, one in each byte.
-pub inline fn Buckets.lanes_like(self, id: BucketId, marks: u64) -> Lanes {
+// Returns the lanes that have all of these stamps, one in each byte.
+pub inline fn Buckets.lanes_like(self, id: BucketId, stamps: u64) -> Lanes {
   claim every lane in 0..lane_count {
-    if lane < @count(id) and @has_marks(id, lane, marks) { has_lane(result, lane) }
+    if lane < @count(id) and @has_stamps(id, lane, stamps) { has_lane(result, lane) }
   }
 
   var lanes = @used_lanes(id)
-  for row in 0..marked_letters + 1 {
-    lanes = in_both(lanes, @lanes_with(id, row, mark_in(marks, row)))
+  for row in 0..stamped_letters + 1 {
+    lanes = in_both(lanes, @lanes_with(id, row, stamp_in(stamps, row)))
   }
 
   lanes
 }
 
-inline fn mark_in(marks: u64, row: Int) -> u8 {
-  claim result == byte_of(marks, row)
+inline fn stamp_in(stamps: u64, row: Int) -> u8 {
+  claim result == byte_of(stamps, row)
 
-  u8.wrap(marks >> (8 * row))
+  u8.wrap(stamps >> (8 * row))
 }
 
 // A bucket gets room for this many entries at a time. Doubling would leave more of it unused.
@@ -148,33 +149,33 @@ pub fn Buckets.reserve(edit self, id: BucketId, count: Size) {
   @all[id].entries.reserve_exact(count.round_up(growth))
 }
 
-pub inline fn Buckets.add(edit self, id: BucketId, take entry: Entry<V>, marks: u64) {
-  claim @has_added(old self, Spot { entry, bucket: id, marks })
+pub inline fn Buckets.add(edit self, id: BucketId, take entry: Entry<V>, stamps: u64) {
+  claim @has_added(old self, Spot { entry, bucket: id, stamps })
   claim if (old self).has_lanes(id) and not (old @spots).has(entry.standing.serial) { @is_valid() }
 
-  spec spot = Spot { entry, bucket: id, marks }
+  spec spot = Spot { entry, bucket: id, stamps }
   edit bucket = @all[id]
-  write_marks(edit @marks[id], bucket.entries.size, marks)
+  write_stamps(edit @stamps[id], bucket.entries.size, stamps)
   bucket.best = bucket.best.or_better(entry.standing)
   if bucket.entries.size % growth == 0 { bucket.entries.reserve_exact(growth) }
   bucket.entries.push(entry)
   @spots = proof_only(@spots.with_entry(spot.serial(), spot))
 }
 
-inline fn write_marks(edit rows: Marks, lane: Int, marks: u64) {
+inline fn write_stamps(edit rows: Stamps, lane: Int, stamps: u64) {
   claim 0 <= lane < lane_count
-  claim every row in 0..=marked_letters {
+  claim every row in 0..=stamped_letters {
     every at in 0..lane_count {
-      rows[row][at] == if at == lane { byte_of(marks, row) } else { (old rows)[row][at] }
+      rows[row][at] == if at == lane { byte_of(stamps, row) } else { (old rows)[row][at] }
     }
   }
 
-  for row in 0..marked_letters + 1 { rows[row][lane] = mark_in(marks, row) }
+  for row in 0..stamped_letters + 1 { rows[row][lane] = stamp_in(stamps, row) }
 }
 
-inline fn copy_marks(edit rows: Marks, source: Int, lane: Int) {
+inline fn copy_stamps(edit rows: Stamps, source: Int, lane: Int) {
   require 0 <= source < lane_count
-  claim every row in 0..=marked_letters {
+  claim every row in 0..=stamped_letters {
     every at in 0..lane_count {
       rows[row][at] == (old rows)[row][if at == lane { source } else { at }]
     }
@@ -189,7 +190,7 @@ pub fn Buckets.remove(edit self, id: BucketId, lane: Int) -> Entry<V> {
   claim @is_settling == old @is_settling
   claim if (old self).has_lanes(id) and id != waiting { @is_valid() }
 
-  copy_marks(edit @marks[id], @all[id].entries.size - 1, lane)
+  copy_stamps(edit @stamps[id], @all[id].entries.size - 1, lane)
   entry = @all[id].entries.swap_remove(lane)
   @spots = proof_only(@spots.without(entry.standing.serial))
   proof if (old self).has_lanes(id) and id != waiting {
@@ -200,7 +201,7 @@ pub fn Buckets.remove(edit self, id: BucketId, lane: Int) -> Entry<V> {
   entry
 }
 
-// Removes an entry from the waiting bucket and leaves its marks wrong, so the others have to
+// Removes an entry from the waiting bucket and leaves its stamps wrong, so the others have to
 // follow.
 pub inline fn Buckets.leave_waiting(edit self, lane: Int) -> Entry<V> {
   claim @has_removed(old self, waiting, lane, result) and @fills_gap(old self, waiting, lane)
@@ -255,12 +256,12 @@ inline fn best_of<V: Owned>(entries: [Entry<V>]) -> Standing {
 }
 
 // A pile is a bucket whose entries all have the same key, so that nothing could ever divide them.
-// It can be of any size, has no marks, and keeps the best first.
+// It can be of any size, has no stamps, and keeps the best first.
 pub fn Buckets.add_to_pile(edit self, id: BucketId, take entry: Entry<V>) {
-  claim @has_added(old self, Spot { entry, bucket: id, marks: 0 })
+  claim @has_added(old self, Spot { entry, bucket: id, stamps: 0 })
   claim if (old self).has_pile(id) and not (old @spots).has(entry.standing.serial) { @is_valid() }
 
-  spec spot = Spot { entry, bucket: id, marks: 0 }
+  spec spot = Spot { entry, bucket: id, stamps: 0 }
   edit pile = @all[id]
   pile.best = pile.best.or_better(entry.standing)
   at = pile.entries.partition_point(other => other.standing.beats(entry.standing))

@@ -58,7 +58,7 @@ inline fn Tree.commonest_letter(self, home: Home) -> (Letter, Lanes) {
   claim if is_sound { @filing().are_lanes_with(home, result.0, result.1) }
 
   bucket = @nodes.all[home.id].bucket
-  alike = commonest_mark(@buckets, bucket)
+  alike = commonest_stamp(@buckets, bucket)
   var left = alike
   while left != 0 {
     decreases left
@@ -70,16 +70,16 @@ inline fn Tree.commonest_letter(self, home: Home) -> (Letter, Lanes) {
   proof if is_sound {
     bucket_of(@filing(), @nodes.name_of(home.id))
     prove every lane in 0..lane_count {
-      @buckets.mark(bucket, 0, lane) == @filing().key_in(bucket, lane).mark(home.depth)
+      @buckets.stamp(bucket, 0, lane) == @filing().key_in(bucket, lane).stamp(home.depth)
     } by {
-      marks_of_lane(@filing(), bucket, lane)
+      stamps_of_lane(@filing(), bucket, lane)
     }
   }
 
   letter = @key_in_lane(bucket, first_lane(alike)).at(home.depth)
   if letter < 0x80 or letter == end_of_key { return (letter, alike) }
 
-  // Letters that aren't ASCII can differ though their marks are the same.
+  // Letters that aren't ASCII can differ though their stamps are the same.
   var lanes = alike
   for lane in 0..lane_count {
     invariant if is_sound {
@@ -96,22 +96,23 @@ inline fn Tree.commonest_letter(self, home: Home) -> (Letter, Lanes) {
   (letter, lanes)
 }
 
-// Returns the lanes that have the commonest mark in the first row.
-inline fn commonest_mark<V: Owned>(buckets: Buckets<V>, id: BucketId) -> Lanes {
+// Returns the lanes that have the commonest stamp in the first row.
+inline fn commonest_stamp<V: Owned>(buckets: Buckets<V>, id: BucketId) -> Lanes {
   claim result == 0 or every lane in 0..lane_count {
-    has_lane(result, lane) == (buckets.mark(id, 0, lane) == buckets.mark(id, 0, first_lane(result)))
+    has_lane(result, lane)
+      == (buckets.stamp(id, 0, lane) == buckets.stamp(id, 0, first_lane(result)))
   }
 
   var lanes: Lanes = 0
-  for mark in buckets.marks[id][0] {
-    alike = buckets.lanes_with(id, 0, mark)
+  for stamp in buckets.stamps[id][0] {
+    alike = buckets.lanes_with(id, 0, stamp)
     if alike.count_ones() > lanes.count_ones() { lanes = alike }
   }
 
   lanes
 }
 
-// Returns the marks of a key in these lanes, and how many of them can be a label for them all.
+// Returns the stamps of a key in these lanes, and how many of them can be a label for them all.
 inline fn Tree.common_label(
   self,
   home: Home,
@@ -123,7 +124,7 @@ inline fn Tree.common_label(
 
   claim if is_sound {
     is_well_formed(result.0, letter, result.1)
-      and @filing().key_in(id, first_lane(lanes)).has_marks(home.depth, result.0)
+      and @filing().key_in(id, first_lane(lanes)).has_stamps(home.depth, result.0)
       and every lane in 0..lane_count {
         if has_lane(lanes, lane) {
           fits(@filing().key_in(id, lane), home.depth, result.0, result.1)
@@ -133,7 +134,7 @@ inline fn Tree.common_label(
 
   bucket = @nodes.all[home.id].bucket
   first = @key_in_lane(bucket, first_lane(lanes))
-  label = first.marks_at(home.depth)
+  label = first.stamps_at(home.depth)
   var size = longest_label(label), left = lanes
   proof if is_sound {
     ends_once(first, home.depth)
@@ -155,7 +156,7 @@ inline fn Tree.common_label(
     decreases left
 
     size =
-      min(size, shared_marks(label, @key_in_lane(bucket, first_lane(left)).marks_at(home.depth)))
+      min(size, shared_stamps(label, @key_in_lane(bucket, first_lane(left)).stamps_at(home.depth)))
     left = without_first(left)
   }
 
@@ -163,11 +164,11 @@ inline fn Tree.common_label(
 }
 
 // After its first letter, a label stops at one that isn't ASCII, or at the end of a key.
-inline fn longest_label(marks: u64) -> Int {
+inline fn longest_label(stamps: u64) -> Int {
   claim 0 < result <= max_label_size
-    and every at in 1..max_label_size { at >= result or byte_of(marks, at) < 0x80 }
+    and every at in 1..max_label_size { at >= result or byte_of(stamps, at) < 0x80 }
 
-  shared_marks(marks & 0x8080_8080_8080_8000, 0)
+  shared_stamps(stamps & 0x8080_8080_8080_8000, 0)
 }
 
 // Gives a node a new child, which leads to the keys in these lanes.
@@ -210,7 +211,7 @@ inline fn add_branch(
   spec is_sound = home.is_for(old nodes, key)
     and (old nodes).is_heap()
     and key.letter(home.depth) == wanted.letter
-    and key.has_marks(home.depth, wanted.label)
+    and key.has_stamps(home.depth, wanted.label)
     and is_well_formed(wanted.label, wanted.letter, wanted.label_size)
 
   claim if is_sound {
@@ -243,7 +244,7 @@ inline fn add_branch(
     }
 
     id = child
-    nodes.split(id, min(Int(label_size), shared_marks(label, nodes.all[id].label)))
+    nodes.split(id, min(Int(label_size), shared_stamps(label, nodes.all[id].label)))
   } else {
     id = nodes.add_child(home.id, label, letter, label_size)
   }
@@ -335,8 +336,8 @@ inline fn Tree.move_lane(edit self, parent: NodeId, lane: Int, child: Home) {
     prove @nodes.name_of(child.id) == below
   }
 
-  marks = lane_marks(@phrases.key(entry.standing.serial), child.depth)
-  @store(child.id, entry, marks)
+  stamps = lane_stamps(@phrases.key(entry.standing.serial), child.depth)
+  @store(child.id, entry, stamps)
   proof if is_sound {
     prove @nodes.name_of(child.id) == below and @nodes.name_of(parent) == above
     prove every other: Int {

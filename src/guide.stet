@@ -5,13 +5,13 @@ part proofs/guidance
 
 import ./band { Band, BandTypos, all_counts, counts_combine, has_count, is_among, with_count_if }
 import ./hints { Hint, Hints, allowed_at, allows, allows_at, allows_head, follows_head, head_size }
-import ./keys { PackedKey, mark_of }
+import ./keys { PackedKey, stamp_of }
 import ./pattern { Pattern, letter_after }
 import ./proofs/table { is_typed }
 import ./proofs/trail { Trail, stage_of }
 
 // What the hints say about one place in the head. It's all in u32s, to suit the lanes of a vector.
-// - `allowed` has the marks that each count's hint allows there.
+// - `allowed` has the stamps that each count's hint allows there.
 // - Once the last typo is spent, the rest of the head has to be as it was typed. `ahead` has the
 //   counts whose hints allow that, and `swaps_ahead` those that do if a swap has just begun.
 // - No hint can rule out a typo that ends after the head, even a swap that begins in it. So
@@ -94,16 +94,16 @@ inline fn hint_for(hints: Hints, pattern: Pattern, j: Size) -> Hint {
     }
   }
 
-  marks = pattern.marks_after(head_size + j - 2)
+  stamps = pattern.stamps_after(head_size + j - 2)
   prove every trail: Trail {
     if pattern.is_for(trail) and is_hinted(trail) and hinted_j(trail) == j {
-      follows_head(trail.key, marks) and (trail.size() > head_size or marks.size == 0)
+      follows_head(trail.key, stamps) and (trail.size() > head_size or stamps.size == 0)
     }
   } by {
-    rest_follows_head(trail, marks)
+    rest_follows_head(trail, stamps)
   }
 
-  hints.before(marks)
+  hints.before(stamps)
 }
 
 inline fn allowed_by(found: [Hint; 5], place: Int) -> [u32; 5] {
@@ -134,59 +134,59 @@ inline fn Guide.before(self, allowed: [u32; 5], pattern: Pattern, place: Int) ->
     earlier_guide_suits(result, self, trail, place)
   }
 
-  marks = pattern.marks_around(place)
+  stamps = pattern.stamps_around(place)
   var ahead: u32 = 0, swaps_ahead: u32 = 0
   for j in 0..5 {
     invariant every done in 0..j {
-      if has_count(@ahead, done) and lets(@allowed[done], marks[done]) { has_count(ahead, done) }
+      if has_count(@ahead, done) and lets(@allowed[done], stamps[done]) { has_count(ahead, done) }
     }
 
-    ahead = with_hope(ahead, @ahead, j, @allowed[j], marks[j])
+    ahead = with_hope(ahead, @ahead, j, @allowed[j], stamps[j])
   }
 
   for j in 1..5 {
     invariant every done in 1..j {
-      if has_count(@ahead, done) and lets(@allowed[done], marks[done - 1]) {
+      if has_count(@ahead, done) and lets(@allowed[done], stamps[done - 1]) {
         has_count(swaps_ahead, done)
       }
     }
 
-    swaps_ahead = with_hope(swaps_ahead, @ahead, j, @allowed[j], marks[j - 1])
+    swaps_ahead = with_hope(swaps_ahead, @ahead, j, @allowed[j], stamps[j - 1])
   }
 
   Guide { allowed, ahead, swaps_ahead }
 }
 
-// Adds count j to a set, if it's among the hopes and the mark is allowed.
-inline fn with_hope(counts: u32, hopes: u32, j: Int, allowed: u32, mark: u8) -> u32 {
+// Adds count j to a set, if it's among the hopes and the stamp is allowed.
+inline fn with_hope(counts: u32, hopes: u32, j: Int, allowed: u32, stamp: u8) -> u32 {
   require 0 <= j < 5
   claim every other in 0..5 {
     if has_count(counts, other)
-        or (other == j and has_count(hopes, other) and lets(allowed, mark)) {
+        or (other == j and has_count(hopes, other) and lets(allowed, stamp)) {
       has_count(result, other)
     }
   }
 
-  counts | (hopes & (u32(allows(allowed, mark)) << j))
+  counts | (hopes & (u32(allows(allowed, stamp)) << j))
 }
 
-// Returns what's left of a band that has just passed this mark here, and of its hopes.
-pub inline fn Guide.after(self, band: Band, hopes: u32, mark: u32) -> (Band, u32) {
+// Returns what's left of a band that has just passed this stamp here, and of its hopes.
+pub inline fn Guide.after(self, band: Band, hopes: u32, stamp: u32) -> (Band, u32) {
   claim every trail: Trail, place: Int {
     if @suits(trail, place)
         and place < head_size
-        and mark == trail.key.mark(place)
+        and stamp == trail.key.stamp(place)
         and trail.is_in(band, place + 1)
         and is_hoped(trail, hopes, place) {
       trail.is_in(result.0, place + 1) and is_hoped(trail, result.1, place + 1)
     }
   }
 
-  left = @hopes_after(hopes, mark)
+  left = @hopes_after(hopes, stamp)
   prove every trail: Trail, place: Int {
     if @suits(trail, place)
         and place < head_size
-        and mark == trail.key.mark(place)
+        and stamp == trail.key.stamp(place)
         and is_hoped(trail, hopes, place) {
       @keeps_stage(trail, left, place + 1) and is_hoped(trail, left | @let_off, place + 1)
     }
@@ -197,7 +197,7 @@ pub inline fn Guide.after(self, band: Band, hopes: u32, mark: u32) -> (Band, u32
   (@narrowed(band, left), left | @let_off)
 }
 
-// Returns the counts whose next typed letter is wanted here, and the other marks that are.
+// Returns the counts whose next typed letter is wanted here, and the other stamps that are.
 pub inline fn Guide.wanted(self, band: Band, hopes: u32) -> (u32, u32) {
   claim every trail: Trail, place: Int {
     if @suits(trail, place)
@@ -215,15 +215,15 @@ pub inline fn Guide.wanted(self, band: Band, hopes: u32) -> (u32, u32) {
   (@next_counts(band, hopes), @worth_a_typo(band, hopes))
 }
 
-// Returns the hopes that are left once a path has this mark here.
-inline fn Guide.hopes_after(self, hopes: u32, mark: u32) -> u32 {
+// Returns the hopes that are left once a path has this stamp here.
+inline fn Guide.hopes_after(self, hopes: u32, stamp: u32) -> u32 {
   claim every j in 0..5 {
-    if has_count(hopes, j) and lets(@allowed[j], mark) { has_count(result, j) }
+    if has_count(hopes, j) and lets(@allowed[j], stamp) { has_count(result, j) }
   }
 
   var allowing: u32 = 0
   for j in 0..5 {
-    allowing = with_count_if(allowing, j, allows(@allowed[j], mark))
+    allowing = with_count_if(allowing, j, allows(@allowed[j], stamp))
   }
 
   proof counts_combine(hopes, allowing)
@@ -269,25 +269,25 @@ inline fn Guide.next_counts(self, band: Band, hopes: u32) -> u32 {
   band.next_counts() | (((band.reach >> 8) & @swap_hopes(hopes)) << 1)
 }
 
-// Returns the marks that are worth a band's last typo here.
+// Returns the stamps that are worth a band's last typo here.
 inline fn Guide.worth_a_typo(self, band: Band, hopes: u32) -> u32 {
-  claim every mark: u8, j: Int {
+  claim every stamp: u8, j: Int {
     if band.reaches(2, j)
         or (0 <= j < 4
           and (band.reaches(1, j) or band.reaches(1, j + 1))
           and @keeps(hopes, j)
-          and lets(@allowed[j], mark)) {
-      lets(result, mark)
+          and lets(@allowed[j], stamp)) {
+      lets(result, stamp)
     }
   }
 
   counts = @counts_after_a_typo(band, hopes)
   var allowed: u32 = 0
   for j in 0..4 {
-    allowed = with_marks(allowed, if is_among(counts, j) { @allowed[j] } else { 0 })
+    allowed = with_stamps(allowed, if is_among(counts, j) { @allowed[j] } else { 0 })
   }
 
-  with_marks(allowed, if band.can_spare(2) { 0xffff } else { 0 })
+  with_stamps(allowed, if band.can_spare(2) { 0xffff } else { 0 })
 }
 
 inline fn Guide.counts_after_a_typo(self, band: Band, hopes: u32) -> u32 {
@@ -298,9 +298,9 @@ inline fn Guide.counts_after_a_typo(self, band: Band, hopes: u32) -> u32 {
   ((band.reach | (band.reach >> 1)) >> 8) & hopes & @ahead
 }
 
-inline fn with_marks(allowed: u32, more: u32) -> u32 {
-  claim every mark: u8 {
-    if lets(allowed, mark) or lets(more, mark) or more == 0xffff { lets(result, mark) }
+inline fn with_stamps(allowed: u32, more: u32) -> u32 {
+  claim every stamp: u8 {
+    if lets(allowed, stamp) or lets(more, stamp) or more == 0xffff { lets(result, stamp) }
   }
 
   allowed | more

@@ -9,7 +9,7 @@
 // few.
 part proofs/stretches
 
-import ./keys { PackedKey, byte_of, mark_of }
+import ./keys { PackedKey, byte_of, stamp_of }
 
 pub const head_size = 4
 
@@ -23,13 +23,15 @@ pub const hinted_size = head_size + short_stretch
 type StretchSize = Int where it == short_stretch or it == long_stretch
 
 // The letters that may be in a head. Each place has 16 bits, which are chosen by the low bits of a
-// letter's mark.
+// letter's stamp.
 pub type Hint = u64
 
 pub inline fn allowed_at(hint: Hint, place: Int) -> u32 { u32((hint >> (16 * place)) & 0xffff) }
 
-// Whether a place's bits allow a mark.
-pub inline fn allows(allowed: u32, mark: u32) -> Bool { allowed & (u32(1) << Int(mark & 15)) != 0 }
+// Whether a place's bits allow a stamp.
+pub inline fn allows(allowed: u32, stamp: u32) -> Bool {
+  allowed & (u32(1) << Int(stamp & 15)) != 0
+}
 
 // `added` counts the keys.
 pub type Hints { slots: List<Hint>, pub readonly added: Size = 0 }
@@ -52,7 +54,7 @@ pub inline fn Hints.add(edit self, key: PackedKey) {
   @added += 1
   if key.size() < hinted_size { return }
 
-  (hint, stretch) = (hint_for(key), key.marks_at(head_size))
+  (hint, stretch) = (hint_for(key), key.stamps_at(head_size))
   note(edit @slots, stretch, short_stretch, hint)
   if key.size() >= head_size + long_stretch { note(edit @slots, stretch, long_stretch, hint) }
 }
@@ -60,10 +62,10 @@ pub inline fn Hints.add(edit self, key: PackedKey) {
 inline fn hint_for(key: PackedKey) -> Hint {
   claim if key.is_valid() { allows_head(result, key) }
 
-  hint_for_marks(key.marks_at(0))
+  hint_for_stamps(key.stamps_at(0))
 }
 
-inline fn hint_for_marks(head: u64) -> Hint {
+inline fn hint_for_stamps(head: u64) -> Hint {
   claim every place in 0..head_size { allows_at(result, place, byte_of(head, place)) }
 
   var hint: Hint = 0
@@ -87,31 +89,31 @@ inline fn note(edit slots: List<Hint>, stretch: u64, size: StretchSize, hint: Hi
 
   at = slot_of(stretch, size, slots.size)
   slots[at] |= hint
-  proof combining((old slots)[at], hint)
+  proof merging((old slots)[at], hint)
 }
 
 // Starts loading the slots of a key that will be added soon.
 pub inline fn Hints.prefetch(self, key: PackedKey) {
-  stretch = key.marks_at(head_size)
+  stretch = key.stamps_at(head_size)
   @slots.prefetch(slot_of(stretch, short_stretch, @slots.size))
   @slots.prefetch(slot_of(stretch, long_stretch, @slots.size))
 }
 
-// Returns a hint about the keys that have these marks right after their heads.
-pub inline fn Hints.before(self, marks: [u8]) -> Hint {
-  claim if marks.is_empty() { result == u64.max_value() }
+// Returns a hint about the keys that have these stamps right after their heads.
+pub inline fn Hints.before(self, stamps: [u8]) -> Hint {
+  claim if stamps.is_empty() { result == u64.max_value() }
   claim every key: PackedKey {
-    if @covers(key) and follows_head(key, marks) { allows_head(result, key) }
+    if @covers(key) and follows_head(key, stamps) { allows_head(result, key) }
   }
 
-  if marks.size < short_stretch { return u64.max_value() }
-  stretch = marks.first_items(8).load_le64_padded()
-  prove every at in 0..min(marks.size, 8) { byte_of(stretch, at) == marks[at] }
+  if stamps.size < short_stretch { return u64.max_value() }
+  stretch = stamps.first_items(8).load_le64_padded()
+  prove every at in 0..min(stamps.size, 8) { byte_of(stretch, at) == stamps[at] }
   short = look_up(@slots, stretch, short_stretch)
-  if marks.size < long_stretch { return short }
+  if stamps.size < long_stretch { return short }
 
   long = look_up(@slots, stretch, long_stretch)
-  proof combining(short, long)
+  proof merging(short, long)
   short & long
 }
 
@@ -128,21 +130,21 @@ inline fn look_up(slots: [Hint], stretch: u64, size: StretchSize) -> Hint {
 
 // Whether a key's head is allowed, however much of its stretch is looked up. This is for claims.
 pub fn Hints.has(self, key: PackedKey) -> Bool {
-  marks = List.filled_by(key.size(), depth => mark_of(key.at(depth)))
-  for end in head_size..=min(marks.size, head_size + long_stretch) {
-    hint = @before(marks[head_size..end])
+  stamps = List.filled_by(key.size(), depth => stamp_of(key.at(depth)))
+  for end in head_size..=min(stamps.size, head_size + long_stretch) {
+    hint = @before(stamps[head_size..end])
     for place in 0..head_size {
-      if not allows(allowed_at(hint, place), marks[place]) { return false }
+      if not allows(allowed_at(hint, place), stamps[place]) { return false }
     }
   }
 
   true
 }
 
-inline fn slot_of(marks: u64, size: StretchSize, slot_count: Size) -> Int {
-  Int((first_marks(marks, size) *% 0x9e37_79b9_7f4a_7c15).mul_high(u64(slot_count)))
+inline fn slot_of(stamps: u64, size: StretchSize, slot_count: Size) -> Int {
+  Int((first_stamps(stamps, size) *% 0x9e37_79b9_7f4a_7c15).mul_high(u64(slot_count)))
 }
 
-inline fn first_marks(marks: u64, size: StretchSize) -> u64 {
-  marks & (u64.max_value() >> (64 - 8 * size))
+inline fn first_stamps(stamps: u64, size: StretchSize) -> u64 {
+  stamps & (u64.max_value() >> (64 - 8 * size))
 }

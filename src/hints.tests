@@ -16,5 +16,5 @@ test "a stretch rules out the heads that it wasn't stored with" {
   firsts = each(("", "aeio"), (" st", "aeio"), (" str", "aei"), (" stretch", "ae"), (" sun", ""))
   (stretch, allowed) = firsts
   hint = hints.before(stretch.bytes)
-  expect "aeio".bytes.filter(mark => allows(allowed_at(hint, 0), mark)) == allowed.bytes
+  expect "aeio".bytes.filter(stamp => allows(allowed_at(hint, 0), stamp)) == allowed.bytes
 }

@@ -8,16 +8,16 @@ pub type Letter = u32
 // A key is read as if it went on for ever with this letter, which can't be typed.
 pub const end_of_key: Letter = 0x11_0000
 
-pub const end_mark: u8 = 0xff
+pub const end_stamp: u8 = 0xff
 
-// A mark is a byte that stands for a letter. An ASCII letter is its own, and the others share
+// A stamp is a byte that stands for a letter. An ASCII letter is its own, and the others share
 // theirs.
-pub fn mark_of(letter: Letter) -> u8 {
-  if letter == end_of_key { end_mark } else { mark_of_character(letter) }
+pub fn stamp_of(letter: Letter) -> u8 {
+  if letter == end_of_key { end_stamp } else { stamp_of_character(letter) }
 }
 
-inline fn mark_of_character(code: u32) -> u8 {
-  u8(min(code, min(0x80 | (code & 0x7f), end_mark - 1)))
+inline fn stamp_of_character(code: u32) -> u8 {
+  u8(min(code, min(0x80 | (code & 0x7f), end_stamp - 1)))
 }
 
 // A letter takes one byte if they're all ASCII. Otherwise the key is wide, and each takes four.
@@ -43,43 +43,43 @@ pub inline fn PackedKey.at(self, depth: Int) -> Letter {
   if @is_wide { @bytes.load_le32(4 * depth) } else { @bytes[depth] }
 }
 
-// Returns the marks of the eight letters from `depth` on, with the first in the lowest byte.
-pub inline fn PackedKey.marks_at(self, depth: Int) -> u64 {
-  claim if @is_valid() and depth >= 0 { @has_marks(depth, result) }
+// Returns the stamps of the eight letters from `depth` on, with the first in the lowest byte.
+pub inline fn PackedKey.stamps_at(self, depth: Int) -> u64 {
+  claim if @is_valid() and depth >= 0 { @has_stamps(depth, result) }
 
   size = @bytes.size
-  if @is_wide or size < 8 or depth >= size { return @unusual_marks_at(depth) }
+  if @is_wide or size < 8 or depth >= size { return @unusual_stamps_at(depth) }
 
   // Near the end, this loads the last eight bytes.
   start = min(depth, size - 8)
-  without_marks(word_at(@bytes, start), depth - start)
+  without_stamps(word_at(@bytes, start), depth - start)
 }
 
 // The same for a key that's wide or short.
-simd fn PackedKey.unusual_marks_at(self, depth: Int) -> u64 {
+simd fn PackedKey.unusual_stamps_at(self, depth: Int) -> u64 {
   claim if @is_valid() and depth >= 0 and (@is_wide or @bytes.size < 8 or depth >= @bytes.size) {
-    @has_marks(depth, result)
+    @has_stamps(depth, result)
   }
 
   size = @size()
   if depth >= size { return u64.max_value() }
   if size < 8 {
-    var marks = u64.max_value()
-    for at in reverse depth..size { marks = with_first_byte(marks, mark_of(@at(at))) }
+    var stamps = u64.max_value()
+    for at in reverse depth..size { stamps = with_first_byte(stamps, stamp_of(@at(at))) }
 
-    return marks
+    return stamps
   }
 
   start = min(depth, size - 8)
   letters = @bytes[4 * start..][..32]
-  var marks = [u8(0); 8]
-  for at in 0..8 { marks[at] = mark_of_character(letters.load_le32(4 * at)) }
+  var stamps = [u8(0); 8]
+  for at in 0..8 { stamps[at] = stamp_of_character(letters.load_le32(4 * at)) }
 
   prove if @is_wide and @is_valid() {
-    every at in 0..8 { marks[at] == @mark(start + at) }
+    every at in 0..8 { stamps[at] == @stamp(start + at) }
   }
 
-  without_marks(word_at(marks, 0), depth - start)
+  without_stamps(word_at(stamps, 0), depth - start)
 }
 
 inline fn word_at(bytes: [u8], start: Int) -> u64 {
@@ -89,13 +89,13 @@ inline fn word_at(bytes: [u8], start: Int) -> u64 {
   bytes.load_le64(start)
 }
 
-// Drops a word's first marks, and shifts end marks in behind the rest.
-inline fn without_marks(marks: u64, count: Int) -> u64 {
+// Drops a word's first stamps, and shifts end stamps in behind the rest.
+inline fn without_stamps(stamps: u64, count: Int) -> u64 {
   claim every at in 0..8 {
-    byte_of(result, at) == if at + count < 8 { byte_of(marks, at + count) } else { end_mark }
+    byte_of(result, at) == if at + count < 8 { byte_of(stamps, at + count) } else { end_stamp }
   }
 
-  ~(~marks >> (8 * count))
+  ~(~stamps >> (8 * count))
 }
 
 inline fn with_first_byte(word: u64, first: u8) -> u64 {
@@ -235,11 +235,11 @@ pub spec fn PackedKey.letter(self, depth: Int) -> Letter {
   if @is_wide { @bytes.load_le32(4 * depth) } else { @bytes[depth] }
 }
 
-pub spec fn PackedKey.mark(self, depth: Int) -> u8 { mark_of(@letter(depth)) }
+pub spec fn PackedKey.stamp(self, depth: Int) -> u8 { stamp_of(@letter(depth)) }
 
-// Whether a word has the marks of the eight letters from `depth` on.
-pub spec fn PackedKey.has_marks(self, depth: Int, marks: u64) -> Bool {
-  every at in 0..8 { byte_of(marks, at) == @mark(depth + at) }
+// Whether a word has the stamps of the eight letters from `depth` on.
+pub spec fn PackedKey.has_stamps(self, depth: Int, stamps: u64) -> Bool {
+  every at in 0..8 { byte_of(stamps, at) == @stamp(depth + at) }
 }
 
 pub spec fn byte_of(word: u64, at: Int) -> u8 {

@@ -27,12 +27,12 @@ test "a phrase is its own key unless it has a capital or isn't ASCII, wherever t
   }
 }
 
-test "eight marks at a time are those of each letter" (phrase: Text) {
+test "eight stamps at a time are those of each letter" (phrase: Text) {
   folded =
     Folded(each(phrase[..], "short", "just 8 b", "more than eight", "мир", "длинная фраза 😀ӿ"))
   key = folded.key()
   for depth in 0..key.size() + 2 {
-    marks = List.filled_by(8, ahead => mark_of(key.at(depth + ahead)))
-    expect key.marks_at(depth).le_bytes() == marks
+    stamps = List.filled_by(8, ahead => stamp_of(key.at(depth + ahead)))
+    expect key.stamps_at(depth).le_bytes() == stamps
   }
 }

@@ -2,7 +2,7 @@
 part proofs/children, proofs/layout
 
 import ./buckets { BucketId, no_bucket }
-import ./keys { Letter, PackedKey, byte_of, end_of_key, mark_of }
+import ./keys { Letter, PackedKey, byte_of, end_of_key, stamp_of }
 import ./proofs/shape {
   Shape, extends, fork_is_valid, leaf_is_valid, parent_leads, parents_exist, starts, whole_way,
 }
@@ -15,19 +15,19 @@ pub const root: NodeId = 0
 pub type LetterSet = u64
 pub const rare_letters: LetterSet = 1 << 63
 
-table bit_of(mark: u8) -> Int {
-  0x20..=0x3f => Int(mark) - 0x20
-  0x60..=0x7e => Int(mark) - 0x40
+table bit_of(stamp: u8) -> Int {
+  0x20..=0x3f => Int(stamp) - 0x20
+  0x60..=0x7e => Int(stamp) - 0x40
   else        => 63
 }
 
-const letter_sets: List<LetterSet> = List.filled_by(256, mark => u64(1) << bit_of(u8(mark)))
+const letter_sets: List<LetterSet> = List.filled_by(256, stamp => u64(1) << bit_of(u8(stamp)))
 
-// Returns the set with just the letter that has this mark.
-pub fn letter_set(mark: u8) -> LetterSet {
-  claim result == u64(1) << bit_of(mark)
+// Returns the set with just the letter that has this stamp.
+pub fn letter_set(stamp: u8) -> LetterSet {
+  claim result == u64(1) << bit_of(stamp)
 
-  letter_sets[mark]
+  letter_sets[stamp]
 }
 
 pub inline fn either(a: LetterSet, b: LetterSet) -> LetterSet {
@@ -46,16 +46,16 @@ pub inline fn both(a: LetterSet, b: LetterSet) -> LetterSet {
   a & b
 }
 
-// Returns a set with the letter that has this mark too.
-pub inline fn with_mark(letters: LetterSet, mark: u8) -> LetterSet {
+// Returns a set with the letter that has this stamp too.
+pub inline fn with_stamp(letters: LetterSet, stamp: u8) -> LetterSet {
   claim every letter: Letter {
-    if has_letter(letters, letter) or mark_of(letter) == mark { has_letter(result, letter) }
+    if has_letter(letters, letter) or stamp_of(letter) == stamp { has_letter(result, letter) }
   }
 
-  letters | letter_set(mark)
+  letters | letter_set(stamp)
 }
 
-// Returns a set with at least the letters whose marks' low four bits are in a set of those.
+// Returns a set with at least the letters whose stamps' low four bits are in a set of those.
 pub inline fn letters_ending_in(endings: u64) -> LetterSet {
   twice = endings | (endings <<% 16)
   twice | (twice <<% 32) | if endings == 0 { 0 } else { rare_letters }
@@ -64,7 +64,7 @@ pub inline fn letters_ending_in(endings: u64) -> LetterSet {
 pub const max_label_size = 8
 
 // - `best` is the best standing at or below the node.
-// - `label` has the marks of the `label_size` letters that lead here from the parent. The first of
+// - `label` has the stamps of the `label_size` letters that lead here from the parent. The first of
 //   those is `letter`, and the others are ASCII. A longer run takes several nodes.
 // - `child_letters` and `bucket_letters` are the letters that come next, in the children's labels
 //   and in the keys of the node's own entries.
@@ -87,9 +87,9 @@ pub data Node {
 // Whether this node is for the keys that end at its parent. Its bucket is then a pile.
 pub fn Node.is_pile(self) -> Bool { @letter == end_of_key }
 
-// Whether these marks start with those of the label.
-pub inline fn Node.has_label(self, marks: u64) -> Bool {
-  0 < @label_size <= shared_marks(marks, @label)
+// Whether these stamps start with those of the label.
+pub inline fn Node.has_label(self, stamps: u64) -> Bool {
+  0 < @label_size <= shared_stamps(stamps, @label)
 }
 
 pub fn Node.label_letter(self, at: Int) -> Letter {
@@ -154,8 +154,8 @@ inline fn take_lowest(edit letters: LetterSet) -> LetterSet {
   lowest
 }
 
-// Returns how many marks two words start with in common.
-pub inline fn shared_marks(a: u64, b: u64) -> Int {
+// Returns how many stamps two words start with in common.
+pub inline fn shared_stamps(a: u64, b: u64) -> Int {
   claim 0 <= result <= 8 and (result == 8 or byte_of(a, result) != byte_of(b, result))
   claim every at in 0..8 { at >= result or byte_of(a, at) == byte_of(b, at) }
 
@@ -194,28 +194,28 @@ pub inline fn Nodes.next(self, parent: NodeId, key: PackedKey, depth: Int) -> No
       and @shape.is_child(@name_of(id), @name_of(parent))
   }
 
-  marks = key.marks_at(depth)
-  proof if @is_on_way(parent, key, depth) { children_that_lead(self, parent, key, marks) }
-  id = try @child_toward(parent, key, depth, marks)
-  if @all[id].has_label(marks) { id } else { none }
+  stamps = key.stamps_at(depth)
+  proof if @is_on_way(parent, key, depth) { children_that_lead(self, parent, key, stamps) }
+  id = try @child_toward(parent, key, depth, stamps)
+  if @all[id].has_label(stamps) { id } else { none }
 }
 
-// Returns the child whose label starts with a key's letter at `depth`, given its marks from there.
+// Returns the child whose label starts with a key's letter at `depth`, given its stamps from there.
 pub inline fn Nodes.child_toward(
   self,
   parent: NodeId,
   key: PackedKey,
   depth: Int,
-  marks: u64,
+  stamps: u64,
 ) -> NodeId? {
-  claim if @has(parent) and key.has_marks(depth, marks) {
+  claim if @has(parent) and key.has_stamps(depth, stamps) {
     @is_child_for(parent, key.letter(depth), result)
   }
 
-  letter = letter_set(u8.wrap(marks))
+  letter = letter_set(u8.wrap(stamps))
   node = @all[parent]
-  proof if @has(parent) and key.has_marks(depth, marks) {
-    prove byte_of(marks, 0) == u8.wrap(marks)
+  proof if @has(parent) and key.has_stamps(depth, stamps) {
+    prove byte_of(stamps, 0) == u8.wrap(stamps)
     set_of_letter(key.letter(depth))
     child_by_bit(self, parent, key.letter(depth))
   }
@@ -369,7 +369,7 @@ inline fn Node.with_child(self, start: NodeId, before: u32, letter: Letter) -> N
     ..self,
     first_child: start,
     child_count: @child_count + 1,
-    child_letters: @child_letters | letter_set(mark_of(letter)),
+    child_letters: @child_letters | letter_set(stamp_of(letter)),
     firsts: proof_only(
       if before <= @firsts.size {
         @firsts[..before] + [letter] + @firsts[before..]
@@ -470,7 +470,7 @@ fn Nodes.place_for(self, parent: NodeId, letter: Letter) -> NodeId {
   }
 
   node = @all[parent]
-  set = letter_set(mark_of(letter))
+  set = letter_set(stamp_of(letter))
   start = node.child_place(set)
   proof set_of_letter(letter)
   proof if @has(parent) { children_of(self, parent) }

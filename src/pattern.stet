@@ -2,8 +2,8 @@
 part proofs/scans
 
 import ./band { Band, BandTypos, Counts, all_counts, has_count, with_count_if }
-import ./buckets { Marks, marked_letters }
-import ./keys { Letter, PackedKey, end_of_key, ends_once, mark_of }
+import ./buckets { Stamps, stamped_letters }
+import ./keys { Letter, PackedKey, end_of_key, ends_once, stamp_of }
 import ./lanes { Lanes, has_lane, lane_count, lanes_where }
 import ./nodes { LetterSet, either, has_letter, letter_set, set_of_letter }
 import ./proofs/table {
@@ -17,23 +17,23 @@ import ./typos { distance, is_longest_match }
 // - `letters[j]` is the letter that was typed after count j, and the last three are only filling.
 // - `low_sets` and `high_sets` have those letters, for each choice of the three low counts and of
 //   the two high ones.
-// - `by_mark` has the counts after which a mark with these low bits was typed. Past the end, any
-//   mark is right, so that a lane that has matched stays alive.
+// - `by_stamp` has the counts after which a stamp with these low bits was typed. Past the end, any
+//   stamp is right, so that a lane that has matched stays alive.
 // - `whole` is the count of all that was typed, if a band at this depth has it.
 pub type Window {
   pub readonly letters: [Letter; 8],
   low_sets: [LetterSet; 8],
   high_sets: [LetterSet; 4],
-  by_mark: [Counts; 32],
+  by_stamp: [Counts; 32],
   pub readonly whole: CountSet,
 }
 
 pub type CountSet = u32 where it <= all_counts
 
-// `marks` has two of padding before what was typed. There's a window for each depth that a band or
+// `stamps` has two of padding before what was typed. There's a window for each depth that a band or
 // a scan can reach.
 pub type Pattern {
-  marks: List<u8>,
+  stamps: List<u8>,
   pub readonly windows: List<Window>,
   pub readonly size: Size,
   pub readonly typed: ProofOnly<List<Char>>,
@@ -46,57 +46,57 @@ pub simd fn Pattern.new(typed: [Char]) -> Pattern {
   claim result.is_valid() and result.typed == typed
 
   size = typed.size
-  (letters, marks) = padded(typed)
-  var windows = List.filled_by(size + 2 + marked_letters, depth => {
-    Window.new(letters[depth..depth + 8], marks[depth..depth + 5], size + 2 - depth)
+  (letters, stamps) = padded(typed)
+  var windows = List.filled_by(size + 2 + stamped_letters, depth => {
+    Window.new(letters[depth..depth + 8], stamps[depth..depth + 5], size + 2 - depth)
   })
 
   prove every depth in 0..windows.size {
-    windows[depth].has_letters(typed, depth) and windows[depth].has_marks(typed, depth, 0)
+    windows[depth].has_letters(typed, depth) and windows[depth].has_stamps(typed, depth, 0)
   }
 
   for depth in 0..size + 2 {
-    windows[depth].add_marks(marks[depth..depth + 5], proof_only(typed), depth)
+    windows[depth].add_stamps(stamps[depth..depth + 5], proof_only(typed), depth)
   }
 
-  Pattern { marks, windows, size, typed: proof_only(typed) }
+  Pattern { stamps, windows, size, typed: proof_only(typed) }
 }
 
-// Returns the letters and marks of what was typed, with padding around them.
+// Returns the letters and stamps of what was typed, with padding around them.
 inline fn padded(typed: [Char]) -> (List<Letter>, List<u8>) {
   claim result.0.size == result.1.size == typed.size + 16
   claim every at in 0..result.0.size { result.0[at] == letter_after(typed, at - 2) }
-  claim every at in 0..result.1.size { result.1[at] == mark_of(letter_after(typed, at - 2)) }
+  claim every at in 0..result.1.size { result.1[at] == stamp_of(letter_after(typed, at - 2)) }
 
   size = typed.size + 16
-  var letters = List.filled(size, padding), marks = List.filled(size, mark_of(padding))
+  var letters = List.filled(size, padding), stamps = List.filled(size, stamp_of(padding))
   for at, letter in typed {
     letters[at + 2] = u32(Int(letter))
-    marks[at + 2] = mark_of(letters[at + 2])
+    stamps[at + 2] = stamp_of(letters[at + 2])
   }
 
-  (letters, marks)
+  (letters, stamps)
 }
 
-// Returns a window whose `by_mark` has only the counts from `end` on, which are past what was
+// Returns a window whose `by_stamp` has only the counts from `end` on, which are past what was
 // typed.
-inline fn Window.new(next: [Letter], marks: [u8], end: Int) -> Window {
-  require next.size == 8, marks.size == 5
+inline fn Window.new(next: [Letter], stamps: [u8], end: Int) -> Window {
+  require next.size == 8, stamps.size == 5
   claim every j in 0..5 { result.letters[j] == next[j] }
-  claim if every j in 0..5 { marks[j] == mark_of(next[j]) } { result.has_sets() }
+  claim if every j in 0..5 { stamps[j] == stamp_of(next[j]) } { result.has_sets() }
   claim every j in 0..5 { has_count(result.whole, j) == (j == end) }
   claim every j in 0..5 {
-    every low in 0..32 { j < end or has_count(result.by_mark[low], j) }
+    every low in 0..32 { j < end or has_count(result.by_stamp[low], j) }
   }
 
-  (a, b, c) = (letter_set(marks[0]), letter_set(marks[1]), letter_set(marks[2]))
-  (d, e) = (letter_set(marks[3]), letter_set(marks[4]))
+  (a, b, c) = (letter_set(stamps[0]), letter_set(stamps[1]), letter_set(stamps[2]))
+  (d, e) = (letter_set(stamps[3]), letter_set(stamps[4]))
   (whole, past) = counts_from(end.clamp(-1, 8))
   Window {
     letters: [next[0], next[1], next[2], next[3], next[4], next[5], next[6], next[7]],
     low_sets: [0, a, b, a | b, c, a | c, b | c, a | b | c],
     high_sets: [0, d, e, d | e],
-    by_mark: [past; 32],
+    by_stamp: [past; 32],
     whole,
   }
 }
@@ -110,44 +110,44 @@ inline fn counts_from(first: Int) -> (CountSet, Counts) {
   (((u32(1) << (first + 1)) >> 1) & all_counts, u8.wrap(u32(all_counts) << max(first, 0)))
 }
 
-inline fn Window.add_marks(edit self, marks: [u8], typed: ProofOnly<List<Char>>, depth: Size) {
-  require marks.size == 5
-  spec is_sound = (old self).has_marks(typed, depth, 0)
-    and every j in 0..5 { marks[j] == mark_of(letter_after(typed, depth + j - 2)) }
+inline fn Window.add_stamps(edit self, stamps: [u8], typed: ProofOnly<List<Char>>, depth: Size) {
+  require stamps.size == 5
+  spec is_sound = (old self).has_stamps(typed, depth, 0)
+    and every j in 0..5 { stamps[j] == stamp_of(letter_after(typed, depth + j - 2)) }
 
   claim if (old self).has_letters(typed, depth) { @has_letters(typed, depth) }
-  claim if is_sound { @has_marks(typed, depth, 5) }
+  claim if is_sound { @has_stamps(typed, depth, 5) }
 
   for j in max(2 - depth, 0)..5 {
-    low = low_bits(marks[j])
-    @by_mark[low] = u8.wrap(with_count_if(@by_mark[low], j, true))
+    low = low_bits(stamps[j])
+    @by_stamp[low] = u8.wrap(with_count_if(@by_stamp[low], j, true))
   }
 }
 
-inline fn low_bits(mark: u8) -> u8 {
+inline fn low_bits(stamp: u8) -> u8 {
   claim result < 32
 
-  mark & 31
+  stamp & 31
 }
 
-// Returns the marks of what was typed, apart from the first `count` letters.
-pub fn Pattern.marks_after(self, count: Int) -> [u8] {
+// Returns the stamps of what was typed, apart from the first `count` letters.
+pub fn Pattern.stamps_after(self, count: Int) -> [u8] {
   claim if @is_valid() and count >= 0 {
     result.size == max(@size - count, 0)
-      and every at in 0..result.size { result[at] == mark_of(letter_after(@typed, count + at)) }
+      and every at in 0..result.size { result[at] == stamp_of(letter_after(@typed, count + at)) }
   }
 
-  @marks[min(count, @size) + 2..@size + 2]
+  @stamps[min(count, @size) + 2..@size + 2]
 }
 
-// Returns the marks that were typed after each of the counts at a depth.
-pub inline fn Pattern.marks_around(self, depth: Int) -> [u8] {
+// Returns the stamps that were typed after each of the counts at a depth.
+pub inline fn Pattern.stamps_around(self, depth: Int) -> [u8] {
   claim result.size == 5
   claim if @is_valid() {
-    every j in 0..5 { result[j] == mark_of(letter_after(@typed, depth + j - 2)) }
+    every j in 0..5 { result[j] == stamp_of(letter_after(@typed, depth + j - 2)) }
   }
 
-  @marks[depth..depth + 5]
+  @stamps[depth..depth + 5]
 }
 
 // Returns the letters that were typed next, after any of these counts.
@@ -308,30 +308,30 @@ pub inline fn Pattern.same(self, letter: Letter, depth: Int) -> u32 {
   @windows[depth].same(letter)
 }
 
-// Moves a band through a bucket's marks, in all lanes at once, and returns those where it lives.
+// Moves a band through a bucket's stamps, in all lanes at once, and returns those where it lives.
 // The steps are those of `Band.after`, a byte at a time. The band has at most `spare` typos to
 // spare, and a caller that passes a constant gets code without the higher bytes.
 pub inline fn Pattern.lanes_that_may_match(
   self,
-  rows: Marks,
+  rows: Stamps,
   band: Band,
   depth: Int,
   spare: BandTypos,
 ) -> Lanes {
   spec is_sound = @is_valid() and band.is_narrow() and spares_at_most(band, spare)
 
-  claim depth + marked_letters <= @windows.size
+  claim depth + stamped_letters <= @windows.size
   claim every lane in 0..lane_count {
     if is_sound
         and @lives(rows, band, depth, lane, 4)
-        and @lives(rows, band, depth, lane, marked_letters) {
+        and @lives(rows, band, depth, lane, stamped_letters) {
       has_lane(result, lane)
     }
   }
 
   var bands = LaneBands.new(band), lanes: Lanes = 0
-  windows = @windows[depth..depth + marked_letters]
-  for row in 0..marked_letters {
+  windows = @windows[depth..depth + stamped_letters]
+  for row in 0..stamped_letters {
     invariant every lane in 0..lane_count {
       if is_sound {
         bands.at(lane).is_for(@band_in(rows, band, depth, lane, row), spare)
@@ -339,15 +339,15 @@ pub inline fn Pattern.lanes_that_may_match(
     }
 
     invariant every lane in 0..lane_count {
-      if is_sound and row == marked_letters and @lives(rows, band, depth, lane, row) {
+      if is_sound and row == stamped_letters and @lives(rows, band, depth, lane, row) {
         has_lane(lanes, lane)
       }
     }
 
-    bands.advance(windows[row].by_mark, rows[row], spare)
+    bands.advance(windows[row].by_stamp, rows[row], spare)
 
     // With no typo to spare, the first four rows nearly always settle it.
-    if row == marked_letters - 1 or (spare == 0 and row == 3) {
+    if row == stamped_letters - 1 or (spare == 0 and row == 3) {
       lanes = lanes_where(lane => bands.zero[lane] != 0)
       if lanes == 0 { break }
     }
@@ -423,16 +423,16 @@ inline fn LaneBands.at(self, lane: Int) -> BandBytes {
 
 inline fn LaneBands.advance(
   edit self,
-  by_mark: [Counts; 32],
-  marks: [u8; lane_count],
+  by_stamp: [Counts; 32],
+  stamps: [u8; lane_count],
   spare: BandTypos,
 ) {
   claim every lane in 0..lane_count {
-    @at(lane) == stepped((old self).at(lane), by_mark[low_bits(marks[lane])], spare)
+    @at(lane) == stepped((old self).at(lane), by_stamp[low_bits(stamps[lane])], spare)
   }
 
   for lane in 0..lane_count {
-    same = by_mark[low_bits(marks[lane])]
+    same = by_stamp[low_bits(stamps[lane])]
     next = @at(lane).after(same, spare)
     (@zero[lane], @one[lane], @two[lane]) = (next.zero, next.one, next.two)
     (@swap_zero[lane], @swap_one[lane]) = (next.swap_zero, next.swap_one)
@@ -454,14 +454,14 @@ pub spec fn Pattern.is_valid(self) -> Bool {
   opaque
 
   claim if result {
-    @size == @typed.size and @windows.size == @size + 2 + marked_letters
+    @size == @typed.size and @windows.size == @size + 2 + stamped_letters
   }
 
   @size == @typed.size
-    and @windows.size == @size + 2 + marked_letters
-    and (every at in 0..@marks.size { @marks[at] == mark_of(letter_after(@typed, at - 2)) })
+    and @windows.size == @size + 2 + stamped_letters
+    and (every at in 0..@stamps.size { @stamps[at] == stamp_of(letter_after(@typed, at - 2)) })
     and every depth in 0..@windows.size {
-      @windows[depth].has_letters(@typed, depth) and @windows[depth].has_marks(@typed, depth, 5)
+      @windows[depth].has_letters(@typed, depth) and @windows[depth].has_stamps(@typed, depth, 5)
     }
 }
 
@@ -477,22 +477,22 @@ spec fn are_sets(letters: [Letter; 8], low: [LetterSet; 8], high: [LetterSet; 4]
   opaque
 
   (a, b, c) = (
-    letter_set(mark_of(letters[0])),
-    letter_set(mark_of(letters[1])),
-    letter_set(mark_of(letters[2])),
+    letter_set(stamp_of(letters[0])),
+    letter_set(stamp_of(letters[1])),
+    letter_set(stamp_of(letters[2])),
   )
-  (d, e) = (letter_set(mark_of(letters[3])), letter_set(mark_of(letters[4])))
+  (d, e) = (letter_set(stamp_of(letters[3])), letter_set(stamp_of(letters[4])))
   low == [0, a, b, a | b, c, a | c, b | c, a | b | c] and high == [0, d, e, d | e]
 }
 
-// Whether `by_mark` has the counts that are past the end, and the first `done` of the others.
-pub spec fn Window.has_marks(self, typed: [Char], depth: Int, done: Int) -> Bool {
+// Whether `by_stamp` has the counts that are past the end, and the first `done` of the others.
+pub spec fn Window.has_stamps(self, typed: [Char], depth: Int, done: Int) -> Bool {
   every j in 0..5 {
     every low in 0..32 {
       count = depth + j - 2
       if count >= typed.size
-          or (j < done and count >= 0 and low == low_bits(mark_of(letter_after(typed, count)))) {
-        has_count(@by_mark[low], j)
+          or (j < done and count >= 0 and low == low_bits(stamp_of(letter_after(typed, count)))) {
+        has_count(@by_stamp[low], j)
       }
     }
   }

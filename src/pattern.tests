@@ -1,6 +1,6 @@
 import /tests/plain_typos { all_words, typos_by_prefix }
 import ./band { max_band_typos }
-import ./keys { Folded, end_mark }
+import ./keys { Folded, end_stamp }
 
 fn expect_the_whole_table(typed: Str, phrase: Str) {
   pattern = Pattern.new(typed.char_list())
@@ -30,14 +30,14 @@ test "a pattern agrees with the whole table for long words that start and end al
   expect_the_whole_table(typed, Text.from_chars((start + b + start).map(letter => letter)))
 }
 
-test "the lanes that may match are exactly those that do, if the marks have whole keys" {
+test "the lanes that may match are exactly those that do, if the stamps have whole keys" {
   words = all_words(4)
   typed = words[each(0..words.size)]
   pattern = Pattern.new(typed.char_list())
   for keys in words.chunks(lane_count) {
-    var rows: Marks = [[end_mark; lane_count]; marked_letters + 1]
+    var rows: Stamps = [[end_stamp; lane_count]; stamped_letters + 1]
     for lane, key in keys {
-      for row, mark in key.bytes { rows[row][lane] = mark }
+      for row, stamp in key.bytes { rows[row][lane] = stamp }
     }
 
     for typos in 0..=max_band_typos {

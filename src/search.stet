@@ -7,16 +7,16 @@ part leads, proofs/progress, walk
 
 import ./band { BandTypos, max_band_typos }
 import ./buckets {
-  BucketId, Buckets, Entry, Marks, contents, marked_letters, spots_are_open, waiting,
+  BucketId, Buckets, Entry, Stamps, contents, stamped_letters, spots_are_open, waiting,
 }
-import ./keys { PackedKey, mark_of }
+import ./keys { PackedKey, stamp_of }
 import ./lanes {
   Lanes, first_lane, has_lane, in_both, in_either, is_in, lane_count, lanes_where, without_first,
 }
 import ./matcher { Matcher }
 import ./nodes {
   LetterSet, Node, NodeId, Nodes, both, child_has_place, has_letter, letter_set, root,
-  root_has_no_label, root_is_on_way, set_of_letter, with_mark,
+  root_has_no_label, root_is_on_way, set_of_letter, with_stamp,
 }
 import ./pattern { Pattern }
 import ./podium { Podium }

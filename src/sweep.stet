@@ -6,7 +6,7 @@ part heads, proofs/agenda
 
 import ./band { Band, BandTypos, Counts, all_counts }
 import ./batch { Batch, is_advance, is_kept }
-import ./buckets { BucketId, Buckets, Entry, contents, marked_letters, waiting }
+import ./buckets { BucketId, Buckets, Entry, contents, stamped_letters, waiting }
 import ./guide { Guides, guides_for, is_hoped }
 import ./hints { Hints, head_size }
 import ./lanes {
@@ -27,7 +27,7 @@ data Visit { depth: Size, band: Band, id: NodeId, passed: u8 = 0 }
 // A bucket to scan. `band` is for the `depth` letters of its node's path.
 data Scan { depth: Int, band: Band, id: BucketId, lanes: Lanes = 0 }
 
-// An entry whose marks might match. `band` is for the first `depth` letters of its key.
+// An entry whose stamps might match. `band` is for the first `depth` letters of its key.
 pub data Suspect<V: Owned> { entry: read Entry<V>, band: Band, depth: Int }
 
 // Everything under the nodes in `matches` is a match. Any other match is among the suspects.
@@ -272,20 +272,20 @@ inline fn children_to_visit(nodes: [Node], parent: Visit, letters: LetterSet) ->
   nodes[parent.id].children(letters)
 }
 
-// How many scans ahead a bucket's marks are asked for.
+// How many scans ahead a bucket's stamps are asked for.
 const lookahead = 8
 
 // Keeps the scans that have lanes which may match, and notes those lanes.
 simd fn narrow_scans<V: Owned>(buckets: Buckets<V>, pattern: Pattern, edit scans: List<Scan>) {
   claim every quest: Quest {
     if pattern.is_for(quest.trail)
-        and quest.is_marked_in(buckets)
+        and quest.is_stamped_in(buckets)
         and is_scanned(old scans, quest) {
       is_in_lanes(scans, scans.size, quest)
     }
   }
 
-  for scan in scans.first_items(lookahead) { buckets.marks.prefetch(scan.id) }
+  for scan in scans.first_items(lookahead) { buckets.stamps.prefetch(scan.id) }
   var kept = 0
   for at in 0..scans.size {
     invariant 0 <= kept <= at
@@ -294,13 +294,13 @@ simd fn narrow_scans<V: Owned>(buckets: Buckets<V>, pattern: Pattern, edit scans
     invariant every quest: Quest, done: Int {
       if 0 <= done < at
           and pattern.is_for(quest.trail)
-          and quest.is_marked_in(buckets)
+          and quest.is_stamped_in(buckets)
           and (old scans)[done].is_for(quest) {
         is_in_lanes(scans, kept, quest)
       }
     }
 
-    if scans.get(at + lookahead) is some(later) { buckets.marks.prefetch(later.id) }
+    if scans.get(at + lookahead) is some(later) { buckets.stamps.prefetch(later.id) }
     scan = scans[at]
     lanes = scan.lanes_in(buckets, pattern)
     if lanes == 0 { continue }
@@ -314,15 +314,23 @@ simd fn narrow_scans<V: Owned>(buckets: Buckets<V>, pattern: Pattern, edit scans
 
 inline fn Scan.lanes_in<V: Owned>(self, buckets: Buckets<V>, pattern: Pattern) -> Lanes {
   claim every quest: Quest {
-    if pattern.is_for(quest.trail) and quest.is_marked_in(buckets) and @is_for(quest) {
+    if pattern.is_for(quest.trail) and quest.is_stamped_in(buckets) and @is_for(quest) {
       has_lane(result, quest.lane)
     }
   } by {
-    lane_lives(pattern, quest.trail, buckets.marks[@id], @band, @depth, quest.lane, 4)
-    lane_lives(pattern, quest.trail, buckets.marks[@id], @band, @depth, quest.lane, marked_letters)
+    lane_lives(pattern, quest.trail, buckets.stamps[@id], @band, @depth, quest.lane, 4)
+    lane_lives(
+      pattern,
+      quest.trail,
+      buckets.stamps[@id],
+      @band,
+      @depth,
+      quest.lane,
+      stamped_letters,
+    )
   }
 
-  rows = buckets.marks[@id]
+  rows = buckets.stamps[@id]
   if @band.can_spare(2) or @band.swap_counts(1) != 0 {
     pattern.lanes_that_may_match(rows, @band, @depth, 2)
   } else if @band.can_spare(1) {
@@ -340,7 +348,7 @@ simd fn suspects_in<V: Owned>(buckets: Buckets<V>, scans: [Scan]) -> List<Suspec
   }
 
   claim every quest: Quest {
-    if quest.is_marked_in(buckets) and is_in_lanes(scans, scans.size, quest) {
+    if quest.is_stamped_in(buckets) and is_in_lanes(scans, scans.size, quest) {
       has_suspect(result, buckets, quest)
     }
   }
@@ -352,7 +360,7 @@ simd fn suspects_in<V: Owned>(buckets: Buckets<V>, scans: [Scan]) -> List<Suspec
     }
 
     invariant every quest: Quest {
-      if quest.is_marked_in(buckets) and is_in_lanes(scans, at, quest) {
+      if quest.is_stamped_in(buckets) and is_in_lanes(scans, at, quest) {
         has_suspect(suspects, buckets, quest)
       }
     }
@@ -368,7 +376,7 @@ simd fn suspects_in<V: Owned>(buckets: Buckets<V>, scans: [Scan]) -> List<Suspec
 
     while left != 0 {
       invariant every quest: Quest {
-        if quest.is_marked_in(buckets) and is_in_lanes(scans, at + 1, quest) {
+        if quest.is_stamped_in(buckets) and is_in_lanes(scans, at + 1, quest) {
           has_suspect(suspects, buckets, quest)
             or (scan.is_for(quest) and has_lane(left, quest.lane))
         }

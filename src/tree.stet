@@ -6,18 +6,18 @@
 part arrivals, crowding, proofs/filing, tree_rules
 
 import ./buckets {
-  BucketId, Buckets, Entry, Owner, Spot, contents, marked_letters, no_bucket, spots_are_open,
+  BucketId, Buckets, Entry, Owner, Spot, contents, stamped_letters, no_bucket, spots_are_open,
   waiting,
 }
 import ./hints { Hints }
-import ./keys { Folded, Letter, PackedKey, byte_of, end_of_key, ends_once, mark_of, one_key }
+import ./keys { Folded, Letter, PackedKey, byte_of, end_of_key, ends_once, stamp_of, one_key }
 import ./lanes {
   Lanes, first_lane, has_lane, is_in, lane_count, with_lane_if, without_first, without_lane,
 }
 import ./nodes {
   LetterSet, Load, Node, NodeId, Nodes, children_that_lead, has_letter, is_well_formed, label_fits,
   label_leads, label_of, letter_set, max_label_size, root, root_is_on_way, same_children,
-  shared_marks, with_mark,
+  shared_stamps, with_stamp,
 }
 import ./phrases { Phrases }
 import ./proofs/catalog {
@@ -110,7 +110,7 @@ pub simd fn Tree.entry_where(
   @entry_in(node.bucket, home.depth, node.is_pile(), phrase, key, is_wanted)
 }
 
-// The same in one bucket, whose marks start at `depth` unless it's a pile.
+// The same in one bucket, whose stamps start at `depth` unless it's a pile.
 inline fn Tree.entry_in(
   self,
   id: BucketId,
@@ -141,10 +141,10 @@ inline fn Tree.entry_in(
   } by {
     same_name_same_key(self, phrase, key)
     in_lane(@filing(), id, lane_of(@buckets, serial))
-    if not is_pile { marks_of_lane(@filing(), id, lane_of(@buckets, serial)) }
+    if not is_pile { stamps_of_lane(@filing(), id, lane_of(@buckets, serial)) }
   }
 
-  lanes = if is_pile { 0 } else { @buckets.lanes_like(id, lane_marks(key, depth)) }
+  lanes = if is_pile { 0 } else { @buckets.lanes_like(id, lane_stamps(key, depth)) }
   for at, entry in @buckets.all[id].entries {
     invariant every done in 0..at {
       if is_sound
@@ -334,10 +334,10 @@ inline fn Tree.find_lane(
 
   proof if is_sound {
     wanted_lane(self, id, phrase, key, value)
-    if @buckets.is_in(wanted, id) { marks_of_lane(@filing(), id, lane_of(@buckets, wanted)) }
+    if @buckets.is_in(wanted, id) { stamps_of_lane(@filing(), id, lane_of(@buckets, wanted)) }
   }
 
-  var lanes = @buckets.lanes_like(id, lane_marks(key, depth))
+  var lanes = @buckets.lanes_like(id, lane_stamps(key, depth))
   while lanes != 0 {
     invariant if is_sound and @buckets.is_in(wanted, id) {
       has_lane(lanes, lane_of(@buckets, wanted))
@@ -375,19 +375,19 @@ inline fn Tree.is_for(
   entry.value == value and @phrases.phrase(entry.standing.serial) == phrase
 }
 
-// Returns what a key has in its lane: the marks of the letters at `depth`, and a hash.
-inline fn lane_marks(key: PackedKey, depth: Int) -> u64 {
+// Returns what a key has in its lane: the stamps of the letters at `depth`, and a hash.
+inline fn lane_stamps(key: PackedKey, depth: Int) -> u64 {
   claim if key.is_valid() and depth >= 0 { is_lane_for(result, key, depth) }
 
-  with_hash(key.marks_at(depth), key.hash())
+  with_hash(key.stamps_at(depth), key.hash())
 }
 
-inline fn with_hash(marks: u64, hash: u64) -> u64 {
-  claim every row in 0..marked_letters { byte_of(result, row) == byte_of(marks, row) }
-  claim byte_of(result, marked_letters) == byte_of(hash, marked_letters)
+inline fn with_hash(stamps: u64, hash: u64) -> u64 {
+  claim every row in 0..stamped_letters { byte_of(result, row) == byte_of(stamps, row) }
+  claim byte_of(result, stamped_letters) == byte_of(hash, stamped_letters)
 
-  letters = (u64(1) << (8 * marked_letters)) - 1
-  (marks & letters) | (hash & ~letters)
+  letters = (u64(1) << (8 * stamped_letters)) - 1
+  (stamps & letters) | (hash & ~letters)
 }
 
 inline fn Tree.is_full(self, id: NodeId) -> Bool {
@@ -396,14 +396,14 @@ inline fn Tree.is_full(self, id: NodeId) -> Bool {
 }
 
 // Puts an entry in a bucket that has room, and leaves the nodes' bests to the caller.
-inline fn Tree.store(edit self, id: NodeId, take entry: Entry<V>, marks: u64) {
+inline fn Tree.store(edit self, id: NodeId, take entry: Entry<V>, stamps: u64) {
   spec was = (old self).filing()
   spec name = was.nodes.name_of(id)
   spec serial = (old entry).standing.serial
   spec depth = was.nodes.shape.depth(name)
   spec is_sound = was.is_lent(old entry)
     and was.nodes.is_on_way(id, was.key(serial), depth)
-    and is_lane_for(marks, was.key(serial), depth)
+    and is_lane_for(stamps, was.key(serial), depth)
 
   claim @is_rearranged(old self)
   claim if is_sound {
@@ -417,7 +417,7 @@ inline fn Tree.store(edit self, id: NodeId, take entry: Entry<V>, marks: u64) {
   spec (moving, key, can_store) = (serial, was.key(serial), is_sound)
   if @nodes.all[id].bucket == no_bucket { @open_bucket(id, proof_only(moving)) }
 
-  @add_to_bucket(id, entry, marks)
+  @add_to_bucket(id, entry, stamps)
 }
 
 inline fn Tree.open_bucket(edit self, id: NodeId, moving: ProofOnly<Int>) {
@@ -446,14 +446,14 @@ inline fn Tree.open_bucket(edit self, id: NodeId, moving: ProofOnly<Int>) {
   }
 }
 
-inline fn Tree.add_to_bucket(edit self, id: NodeId, take entry: Entry<V>, marks: u64) {
+inline fn Tree.add_to_bucket(edit self, id: NodeId, take entry: Entry<V>, stamps: u64) {
   spec was = (old self).filing()
   spec name = was.nodes.name_of(id)
   spec serial = (old entry).standing.serial
   spec depth = was.nodes.shape.depth(name)
   spec is_sound = was.is_lent(old entry)
     and was.nodes.is_on_way(id, was.key(serial), depth)
-    and is_lane_for(marks, was.key(serial), depth)
+    and is_lane_for(stamps, was.key(serial), depth)
     and was.nodes.load(name).bucket != no_bucket
 
   claim @is_rearranged(old self)
@@ -468,16 +468,16 @@ inline fn Tree.add_to_bucket(edit self, id: NodeId, take entry: Entry<V>, marks:
   spec (moving, key, can_store) = (serial, was.key(serial), is_sound)
   proof if can_store {
     unfold was.is_kept(moving)
-    prove byte_of(marks, 0) == u8.wrap(marks)
-    prove u8.wrap(marks) == key.mark(depth) by { unfold is_lane_for(marks, key, depth) }
+    prove byte_of(stamps, 0) == u8.wrap(stamps)
+    prove u8.wrap(stamps) == key.stamp(depth) by { unfold is_lane_for(stamps, key, depth) }
   }
 
   node = @nodes.all[id]
   if node.is_pile() {
     @buckets.add_to_pile(node.bucket, entry)
   } else {
-    @nodes.set_bucket(id, node.bucket, with_mark(node.bucket_letters, u8.wrap(marks)))
-    @buckets.add(node.bucket, entry, marks)
+    @nodes.set_bucket(id, node.bucket, with_stamp(node.bucket_letters, u8.wrap(stamps)))
+    @buckets.add(node.bucket, entry, stamps)
   }
 
   proof if can_store {
@@ -598,20 +598,20 @@ inline fn Tree.next_letters(self, id: BucketId) -> LetterSet {
       has_letter(result, @phrases.key_at(serial).letter(@filing().depth_of(id)))
     }
   } by {
-    marks_of_lane(@filing(), id, lane_of(@buckets, serial))
-    prove @buckets.mark(id, 0, lane_of(@buckets, serial))
-      == @phrases.key_at(serial).mark(@filing().depth_of(id))
+    stamps_of_lane(@filing(), id, lane_of(@buckets, serial))
+    prove @buckets.stamp(id, 0, lane_of(@buckets, serial))
+      == @phrases.key_at(serial).stamp(@filing().depth_of(id))
   }
 
   var letters: LetterSet = 0
   for lane in 0..@buckets.all[id].entries.size {
     invariant every done in 0..lane {
       every letter: Letter {
-        has_letter(letters, letter) or mark_of(letter) != @buckets.mark(id, 0, done)
+        has_letter(letters, letter) or stamp_of(letter) != @buckets.stamp(id, 0, done)
       }
     }
 
-    letters = with_mark(letters, @buckets.marks[id][0][lane])
+    letters = with_stamp(letters, @buckets.stamps[id][0][lane])
   }
 
   letters

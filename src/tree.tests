@@ -8,7 +8,7 @@ fn Tree.remove_text(edit self, phrase: Str, value: V) -> Bool {
   @remove(phrase.bytes, Folded(phrase).key(), value)
 }
 
-// The marks of б and ұ are the same. The long piece needs a run of several nodes.
+// The stamps of б and ұ are the same. The long piece needs a run of several nodes.
 const pieces: List<Text> = ["a", "b", "A", "_", "б", "ұ", "a long run of letters"]
 
 fn some_phrase(edit rng: random.Rng, piece_count: Int) -> Text {
@@ -70,8 +70,8 @@ test "a tree is exact after any runs of changes, and as each phrase is then remo
   expect size == 1
 }
 
-test "letters that share a mark get children of their own" {
-  expect mark_of(u32(Int('б'))) == mark_of(u32(Int('ұ')))
+test "letters that share a stamp get children of their own" {
+  expect stamp_of(u32(Int('б'))) == stamp_of(u32(Int('ұ')))
   var tree = Tree<Int>.new()
   for value in 0..200 { tree.put_text(["б", "ұ"][value % 2], value, weight: 1) }
   expect tree.is_exact(200) and tree.nodes.all[root].child_count == 2

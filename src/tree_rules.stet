@@ -37,7 +37,7 @@ fn Tree.has_a_start(self) -> Bool {
   @nodes.all.first() is some(top)
     and top.label_size == 0
     and top.letter == 0
-    and @buckets.all.size == @buckets.marks.size > waiting
+    and @buckets.all.size == @buckets.stamps.size > waiting
     and @buckets.all[waiting].entries.size < lane_count
 }
 
@@ -51,7 +51,7 @@ fn Tree.is_valid_node(self, node: Node) -> Bool {
     best = best.or_better(entry.standing)
     if node.is_pile() { continue }
     if lane >= lane_count { return false }
-    bucket_letters |= letter_set(@buckets.marks[node.bucket][0][lane])
+    bucket_letters |= letter_set(@buckets.stamps[node.bucket][0][lane])
   }
 
   if best != bucket.best or bucket.entries.is_empty() != (node.bucket == no_bucket) { return false }
@@ -59,10 +59,10 @@ fn Tree.is_valid_node(self, node: Node) -> Bool {
   for child in children {
     if not 1 <= child.label_size <= max_label_size { return false }
     best = best.or_better(child.best)
-    child_letters |= letter_set(mark_of(child.letter))
+    child_letters |= letter_set(stamp_of(child.letter))
   }
 
-  order = children.map(child => (letter_set(mark_of(child.letter)), child.letter))
+  order = children.map(child => (letter_set(stamp_of(child.letter)), child.letter))
   (best, child_letters, bucket_letters) == (node.best, node.child_letters, node.bucket_letters)
     and order.is_sorted()
     and Set.of(order).size == order.size

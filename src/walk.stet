@@ -202,7 +202,7 @@ fn wanted_letters(matcher: Matcher) -> LetterSet {
     left = matcher.typos_to_spare(column)
     if left > 0 { return u64.max_value() }
     if left == 0 and matcher.typed.get(column) is some(next) {
-      wanted = with_mark(wanted, mark_of(u32(Int(next))))
+      wanted = with_stamp(wanted, stamp_of(u32(Int(next))))
     }
   }
 
@@ -256,7 +256,7 @@ simd fn likely_lanes<V: Owned>(buckets: Buckets<V>, id: BucketId, matcher: Match
 
   // Later rows may be past the end of a match.
   var strays = [u8(0); lane_count]
-  for row in 0..(typed.size - span.last).clamp(0, marked_letters) {
+  for row in 0..(typed.size - span.last).clamp(0, stamped_letters) {
     invariant every quest: Quest {
       if is_at_bucket(matcher, quest, buckets, id) {
         span.holds(quest.trail, depth, row)
@@ -276,14 +276,14 @@ simd fn likely_lanes<V: Owned>(buckets: Buckets<V>, id: BucketId, matcher: Match
     }
   }
 
-  forgiven = u8(min(span.most_spare, marked_letters))
+  forgiven = u8(min(span.most_spare, stamped_letters))
   in_both(
     buckets.used_lanes(id),
-    lanes_where(lane => min(strays[lane], marked_letters) <= forgiven),
+    lanes_where(lane => min(strays[lane], stamped_letters) <= forgiven),
   )
 }
 
-// Returns the lanes whose mark in a row is that of any letter from `start` on.
+// Returns the lanes whose stamp in a row is that of any letter from `start` on.
 inline fn lanes_with_any<V: Owned>(
   buckets: Buckets<V>,
   id: BucketId,
@@ -293,13 +293,13 @@ inline fn lanes_with_any<V: Owned>(
 ) -> Lanes {
   claim every at in start..letters.size {
     every lane in 0..lane_count {
-      if buckets.mark(id, row, lane) == mark_of(u32(Int(letters[at]))) { has_lane(result, lane) }
+      if buckets.stamp(id, row, lane) == stamp_of(u32(Int(letters[at]))) { has_lane(result, lane) }
     }
   }
 
   var lanes: Lanes = 0
   for at in start..letters.size {
-    lanes = in_either(lanes, buckets.lanes_with(id, row, mark_of(u32(Int(letters[at])))))
+    lanes = in_either(lanes, buckets.lanes_with(id, row, stamp_of(u32(Int(letters[at])))))
   }
 
   lanes
@@ -315,7 +315,7 @@ inline fn count_strays(edit strays: [u8; lane_count], near: Lanes) {
   }
 }
 
-// Offers the matches in a bucket whose marks start where the matcher is.
+// Offers the matches in a bucket whose stamps start where the matcher is.
 fn Search.walk_bucket(edit self, id: BucketId, edit matcher: Matcher) {
   from constants
 
@@ -374,7 +374,7 @@ inline fn Search.walk_lane(edit self, id: BucketId, lane: Int, edit matcher: Mat
   }
 
   go_back(edit matcher, depth)
-  var outlook = follow_marks(edit matcher, tree.buckets.marks[id], lane)
+  var outlook = follow_stamps(edit matcher, tree.buckets.stamps[id], lane)
   if outlook is :none_match or not entry.standing.beats(@bar) { return }
 
   if outlook is :some_may_match {
@@ -384,22 +384,22 @@ inline fn Search.walk_lane(edit self, id: BucketId, lane: Int, edit matcher: Mat
   if outlook is :all_match { @offer(entry) }
 }
 
-// The marks are the key's own letters as long as they're ASCII, and usually settle it.
-inline fn follow_marks(edit matcher: Matcher, rows: Marks, lane: Int) -> Outlook {
+// The stamps are the key's own letters as long as they're ASCII, and usually settle it.
+inline fn follow_stamps(edit matcher: Matcher, rows: Stamps, lane: Int) -> Outlook {
   require 0 <= lane < lane_count
   spec depth = old matcher.path.size
 
   claim keeps_path(matcher, old matcher)
   claim every trail: Trail {
-    if is_on(old matcher, trail) and has_marks(rows, lane, trail.key, depth) {
+    if is_on(old matcher, trail) and has_stamps(rows, lane, trail.key, depth) {
       result.keeps(trail, matcher, matcher.path.size)
     }
   }
 
   var outlook = outlook_of(matcher)
-  for row in 0..marked_letters {
+  for row in 0..stamped_letters {
     invariant every trail: Trail {
-      if is_on(old matcher, trail) and has_marks(rows, lane, trail.key, depth) {
+      if is_on(old matcher, trail) and has_stamps(rows, lane, trail.key, depth) {
         outlook.keeps(trail, matcher, depth + row)
       }
     }

@@ -6,7 +6,7 @@ pub spec fn letter_bit(letter: Letter) -> Int {
 
   claim 0 <= result < 64
 
-  bit_of(mark_of(letter))
+  bit_of(stamp_of(letter))
 }
 
 pub spec fn has_letter(letters: LetterSet, letter: Letter) -> Bool {
@@ -16,10 +16,10 @@ pub spec fn has_letter(letters: LetterSet, letter: Letter) -> Bool {
 }
 
 pub proof fn set_of_letter(letter: Letter) {
-  claim letter_set(mark_of(letter)) == u64(1) << letter_bit(letter)
-  claim (letter_set(mark_of(letter)) == rare_letters) == (letter_bit(letter) == 63)
+  claim letter_set(stamp_of(letter)) == u64(1) << letter_bit(letter)
+  claim (letter_set(stamp_of(letter)) == rare_letters) == (letter_bit(letter) == 63)
   claim every letters: LetterSet {
-    (letters & letter_set(mark_of(letter)) != 0) == has_letter(letters, letter)
+    (letters & letter_set(stamp_of(letter)) != 0) == has_letter(letters, letter)
   }
 }
 
@@ -112,11 +112,11 @@ proof fn stays_indexed(letters: LetterSet, firsts: [Letter], letter: Letter, pla
     is_place(firsts, letter, place),
     place == firsts.size or firsts[place] != letter
   claim is_indexed(
-    letters | letter_set(mark_of(letter)),
+    letters | letter_set(stamp_of(letter)),
     firsts[..place] + [letter] + firsts[place..],
   )
 
-  more = letters | letter_set(mark_of(letter))
+  more = letters | letter_set(stamp_of(letter))
   added = letter_bit(letter)
   prove every bit in 0..64 {
     has_bit(more, bit) == (has_bit(letters, bit) or bit == added)
@@ -196,22 +196,22 @@ pub proof fn label_fits(nodes: Nodes, name: Int, key: PackedKey) {
 
   claim nodes.shape.leads_to(name, key)
     == (node.letter == key.letter(depth)
-      and every at in 0..node.label_size { byte_of(node.label, at) == key.mark(depth + at) })
+      and every at in 0..node.label_size { byte_of(node.label, at) == key.stamp(depth + at) })
 
   label_of(nodes, name)
 }
 
-pub proof fn label_leads(nodes: Nodes, name: Int, key: PackedKey, marks: u64) {
+pub proof fn label_leads(nodes: Nodes, name: Int, key: PackedKey, stamps: u64) {
   parent = nodes.shape.parent(name)
   depth = nodes.shape.depth(parent)
 
   require nodes.is_valid(),
     0 < name < nodes.shape.size(),
     nodes.shape.leads_to(parent, key),
-    key.has_marks(depth, marks)
+    key.has_stamps(depth, stamps)
 
   claim nodes.shape.leads_to(name, key)
-    == (nodes.shape.first_letter(name) == key.letter(depth) and nodes.node(name).has_label(marks))
+    == (nodes.shape.first_letter(name) == key.letter(depth) and nodes.node(name).has_label(stamps))
   claim nodes.shape.depth(name) == depth + nodes.node(name).label_size
 
   label_fits(nodes, name, key)
@@ -267,25 +267,25 @@ pub proof fn root_is_on_way(nodes: Nodes, key: PackedKey) {
   }
 }
 
-pub proof fn children_that_lead(nodes: Nodes, parent: NodeId, key: PackedKey, marks: u64) {
+pub proof fn children_that_lead(nodes: Nodes, parent: NodeId, key: PackedKey, stamps: u64) {
   depth = nodes.shape.depth(nodes.name_of(parent))
 
-  require nodes.is_on_way(parent, key, depth), key.has_marks(depth, marks)
+  require nodes.is_on_way(parent, key, depth), key.has_stamps(depth, stamps)
 
   claim every child in 1..nodes.shape.size() {
     if nodes.shape.parent(child) == nodes.name_of(parent) {
       nodes.shape.leads_to(child, key)
           == (nodes.shape.first_letter(child) == key.letter(depth)
-            and nodes.node(child).has_label(marks))
+            and nodes.node(child).has_label(stamps))
         and nodes.shape.depth(child) == depth + nodes.node(child).label_size
     }
   } by {
-    label_leads(nodes, child, key, marks)
+    label_leads(nodes, child, key, stamps)
   }
 }
 
 pub proof fn ending_is_listed(endings: u32, letter: Letter) {
-  require endings & (u32(1) << Int(mark_of(letter) & 15)) != 0
+  require endings & (u32(1) << Int(stamp_of(letter) & 15)) != 0
   claim has_letter(letters_ending_in(endings), letter)
 }
 

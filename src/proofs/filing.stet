@@ -119,19 +119,19 @@ pub spec fn Filing.is_filed(self, serial: Int) -> Bool {
   (load, depth) = (@nodes.load(name), @nodes.shape.depth(name))
   identical(@entries.get(serial), some(spot.entry))
     and if spot.bucket == waiting {
-      is_lane_for(spot.marks, key, 0)
+      is_lane_for(spot.stamps, key, 0)
     } else {
       @nodes.shape.leads_to(name, key)
         and (load.is_pile
-          or (is_lane_for(spot.marks, key, depth) and has_letter(load.letters, key.letter(depth))))
+          or (is_lane_for(spot.stamps, key, depth) and has_letter(load.letters, key.letter(depth))))
     }
 }
 
-pub spec fn is_lane_for(marks: u64, key: PackedKey, depth: Int) -> Bool {
+pub spec fn is_lane_for(stamps: u64, key: PackedKey, depth: Int) -> Bool {
   opaque
 
-  (every row in 0..marked_letters { byte_of(marks, row) == key.mark(depth + row) })
-    and byte_of(marks, marked_letters) == byte_of(key.hash(), marked_letters)
+  (every row in 0..stamped_letters { byte_of(stamps, row) == key.stamp(depth + row) })
+    and byte_of(stamps, stamped_letters) == byte_of(key.hash(), stamped_letters)
 }
 
 pub spec fn Filing.is_at_home(self) -> Bool {
@@ -196,15 +196,15 @@ spec fn Filing.is_lent(self, entry: Entry<V>) -> Bool {
 
 pub spec fn Filing.key_in(self, id: Int, lane: Int) -> PackedKey { @key(@buckets.serial(id, lane)) }
 
-// Whether these are the homes of the waiting entries, and the marks that they'll have there.
-spec fn Filing.are_homes(self, homes: [Home], marks: [u64]) -> Bool {
-  @buckets.count(waiting) == marks.size <= homes.size and every lane in 0..marks.size {
+// Whether these are the homes of the waiting entries, and the stamps that they'll have there.
+spec fn Filing.are_homes(self, homes: [Home], stamps: [u64]) -> Bool {
+  @buckets.count(waiting) == stamps.size <= homes.size and every lane in 0..stamps.size {
     homes[lane].is_for(@nodes, @key_in(waiting, lane))
-      and is_lane_for(marks[lane], @key_in(waiting, lane), homes[lane].depth)
+      and is_lane_for(stamps[lane], @key_in(waiting, lane), homes[lane].depth)
   }
 }
 
-// The depth that a bucket's marks start at.
+// The depth that a bucket's stamps start at.
 pub spec fn Filing.depth_of(self, id: Int) -> Int {
   if @buckets.owners.get(id) is some(owner) { @nodes.shape.depth(owner.name) } else { 0 }
 }
@@ -224,7 +224,7 @@ pub proof fn in_lane<V: Owned>(filing: Filing<V>, id: BucketId, lane: Int) {
   contents(filing.buckets, id)
 }
 
-pub proof fn marks_of_lane<V: Owned>(filing: Filing<V>, id: BucketId, lane: Int) {
+pub proof fn stamps_of_lane<V: Owned>(filing: Filing<V>, id: BucketId, lane: Int) {
   require filing.is_kept(nobody),
     0 <= lane < filing.buckets.count(id),
     not filing.buckets.is_pile(id),
@@ -232,12 +232,12 @@ pub proof fn marks_of_lane<V: Owned>(filing: Filing<V>, id: BucketId, lane: Int)
 
   key = filing.key_in(id, lane)
   claim lane < lane_count
-  claim every row in 0..marked_letters {
-    filing.buckets.mark(id, row, lane) == key.mark(filing.depth_of(id) + row)
+  claim every row in 0..stamped_letters {
+    filing.buckets.stamp(id, row, lane) == key.stamp(filing.depth_of(id) + row)
   }
 
-  claim every marks: u64 {
-    if is_lane_for(marks, key, filing.depth_of(id)) { filing.buckets.has_marks(id, lane, marks) }
+  claim every stamps: u64 {
+    if is_lane_for(stamps, key, filing.depth_of(id)) { filing.buckets.has_stamps(id, lane, stamps) }
   }
 
   in_lane(filing, id, lane)
@@ -361,7 +361,7 @@ proof fn arriving<V: Owned>(filing: Filing<V>, earlier: Filing<V>, spot: Spot<V>
   require filing.buckets.is_valid(),
     filing.buckets.has_added(earlier.buckets, spot),
     spot.bucket == waiting
-  require filing.key(serial).is_valid(), is_lane_for(spot.marks, filing.key(serial), 0)
+  require filing.key(serial).is_valid(), is_lane_for(spot.stamps, filing.key(serial), 0)
   require identical(filing.entries, earlier.entries.with_entry(serial, spot.entry))
 
   claim every other: Int {
@@ -486,9 +486,9 @@ spec fn Filing.are_late(self, home: Home, child: NodeId, lanes: Lanes) -> Bool {
   }
 }
 
-// Whether a key has a label's first `size` marks at `depth`.
+// Whether a key has a label's first `size` stamps at `depth`.
 spec fn fits(key: PackedKey, depth: Int, label: u64, size: Int) -> Bool {
-  every at in 0..size { byte_of(label, at) == key.mark(depth + at) }
+  every at in 0..size { byte_of(label, at) == key.stamp(depth + at) }
 }
 
 proof fn keys_at_home<V: Owned>(filing: Filing<V>, name: Int) {

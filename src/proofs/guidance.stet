@@ -4,12 +4,12 @@
 // that were typed, so its key was stored with the stretch that its hint was looked up by.
 part of guide
 
-pub spec fn lets(allowed: u32, mark: u32) -> Bool {
+pub spec fn lets(allowed: u32, stamp: u32) -> Bool {
   opaque
 
   claim if allowed == 0xffff { result }
 
-  allows(allowed, mark)
+  allows(allowed, stamp)
 }
 
 spec fn head_end(trail: Trail) -> Int { min(head_size, trail.size()) }
@@ -34,10 +34,10 @@ pub spec fn is_hoped(trail: Trail, hopes: u32, depth: Int) -> Bool {
   }
 }
 
-// Whether a trail's next letter was typed after one of these counts, or has one of these marks.
-pub spec fn is_wanted(trail: Trail, depth: Int, counts: u32, marks: u32) -> Bool {
+// Whether a trail's next letter was typed after one of these counts, or has one of these stamps.
+pub spec fn is_wanted(trail: Trail, depth: Int, counts: u32, stamps: u32) -> Bool {
   (j, letter) = (trail.j(depth), trail.key.letter(depth))
-  lets(marks, trail.key.mark(depth))
+  lets(stamps, trail.key.stamp(depth))
     or (has_count(counts, j - 1) and is_typed(trail.typed, depth + j - 3, letter))
     or (has_count(counts, j) and is_typed(trail.typed, depth + j - 2, letter))
     or (has_count(counts, j + 1) and is_typed(trail.typed, depth + j - 1, letter))
@@ -60,16 +60,18 @@ proof fn nothing_to_spare(trail: Trail, start: Int, depth: Int) {
   if start < depth { nothing_to_spare(trail, start, depth - 1) }
 }
 
-proof fn rest_follows_head(trail: Trail, marks: [u8]) {
+proof fn rest_follows_head(trail: Trail, stamps: [u8]) {
   count = head_size + hinted_j(trail) - 2
 
-  require is_hinted(trail), marks.size == max(trail.typed.size - count, 0)
-  require every at in 0..marks.size { marks[at] == mark_of(letter_after(trail.typed, count + at)) }
+  require is_hinted(trail), stamps.size == max(trail.typed.size - count, 0)
+  require every at in 0..stamps.size {
+    stamps[at] == stamp_of(letter_after(trail.typed, count + at))
+  }
 
-  claim follows_head(trail.key, marks) and (trail.size() > head_size or marks.size == 0)
+  claim follows_head(trail.key, stamps) and (trail.size() > head_size or stamps.size == 0)
 
   nothing_to_spare(trail, head_end(trail), trail.size())
-  prove every at in 0..marks.size { marks[at] == trail.key.mark(head_size + at) } by {
+  prove every at in 0..stamps.size { stamps[at] == trail.key.stamp(head_size + at) } by {
     nothing_to_spare(trail, head_size, head_size + at)
   }
 }
@@ -89,7 +91,7 @@ spec fn allow_trail(allowed: [u32; 5], trail: Trail, place: Int) -> Bool {
   j = hinted_j(trail)
   not is_hinted(trail)
     or (0 <= j < 5
-      and lets(allowed[j], trail.key.mark(place))
+      and lets(allowed[j], trail.key.stamp(place))
       and (trail.size() > head_size or allowed[j] == 0xffff))
 }
 
@@ -101,7 +103,7 @@ proof fn hints_allow_trail(found: [Hint; 5], allowed: [u32; 5], trail: Trail, pl
 
   if is_hinted(trail) {
     hint = found[hinted_j(trail)]
-    prove allows_at(hint, place, trail.key.mark(place))
+    prove allows_at(hint, place, trail.key.stamp(place))
   }
 }
 
@@ -132,14 +134,14 @@ proof fn earlier_guide_suits(earlier: Guide, guide: Guide, trail: Trail, place: 
     allow_trail(earlier.allowed, trail, place - 1)
   require every j in 0..5 {
     if has_count(guide.ahead, j)
-        and lets(guide.allowed[j], mark_of(letter_after(trail.typed, place + j - 2))) {
+        and lets(guide.allowed[j], stamp_of(letter_after(trail.typed, place + j - 2))) {
       has_count(earlier.ahead, j)
     }
   }
 
   require every j in 1..5 {
     if has_count(guide.ahead, j)
-        and lets(guide.allowed[j], mark_of(letter_after(trail.typed, place + j - 3))) {
+        and lets(guide.allowed[j], stamp_of(letter_after(trail.typed, place + j - 3))) {
       has_count(earlier.swaps_ahead, j)
     }
   }
@@ -168,7 +170,7 @@ spec fn Guide.keeps_stage(self, trail: Trail, hopes: u32, depth: Int) -> Bool {
     or if stage.is_swapping {
       @keeps_swap(hopes, j)
     } else {
-      @keeps(hopes, j) and lets(@allowed[j], trail.key.mark(depth - 1))
+      @keeps(hopes, j) and lets(@allowed[j], trail.key.stamp(depth - 1))
     }
 }
 
@@ -185,7 +187,7 @@ proof fn next_stage_is_kept(guide: Guide, trail: Trail, hopes: u32, place: Int) 
 proof fn hopes_go_on(guide: Guide, trail: Trail, hopes: u32, left: u32, place: Int) {
   require guide.suits(trail, place), place < head_size, is_hoped(trail, hopes, place)
   require every j in 0..5 {
-    if has_count(hopes, j) and lets(guide.allowed[j], trail.key.mark(place)) { has_count(left, j) }
+    if has_count(hopes, j) and lets(guide.allowed[j], trail.key.stamp(place)) { has_count(left, j) }
   }
 
   claim guide.keeps_stage(trail, left, place + 1)

@@ -147,7 +147,7 @@ spec fn is_label(label: u64, letter: Letter, size: Int, path: [Letter], start: I
 pub spec fn is_well_formed(label: u64, letter: Letter, size: Int) -> Bool {
   0 < size <= max_label_size
     and (size == 1 or letter != end_of_key)
-    and byte_of(label, 0) == mark_of(letter)
+    and byte_of(label, 0) == stamp_of(letter)
     and every at in 1..size { byte_of(label, at) < 0x80 }
 }
 

@@ -2,12 +2,13 @@
 //
 // - `owners` has each open bucket's node.
 // - `spots` says where each entry is, by its serial number.
-// - `is_settling` is true while entries are leaving the waiting bucket, whose marks are then wrong.
+// - `is_settling` is true while entries are leaving the waiting bucket, whose stamps are then
+//   wrong.
 part of buckets
 
 pub data Owner { name: Int, is_pile: Bool }
 
-pub data Spot<V: Owned> { entry: Entry<V>, bucket: BucketId, marks: u64 }
+pub data Spot<V: Owned> { entry: Entry<V>, bucket: BucketId, stamps: u64 }
 
 pub spec fn Spot.serial(self) -> Int { @entry.standing.serial }
 
@@ -25,16 +26,16 @@ pub spec fn Buckets.serial(self, id: Int, lane: Int) -> Int {
   if 0 <= lane < @count(id) { @entries(id)[lane].standing.serial } else { -1 }
 }
 
-pub spec fn Buckets.mark(self, id: Int, row: Int, lane: Int) -> u8 {
-  if 0 <= id < @marks.size and 0 <= row <= marked_letters and 0 <= lane < lane_count {
-    @marks[id][row][lane]
+pub spec fn Buckets.stamp(self, id: Int, row: Int, lane: Int) -> u8 {
+  if 0 <= id < @stamps.size and 0 <= row <= stamped_letters and 0 <= lane < lane_count {
+    @stamps[id][row][lane]
   } else {
     0
   }
 }
 
-pub spec fn Buckets.has_marks(self, id: Int, lane: Int, marks: u64) -> Bool {
-  every row in 0..=marked_letters { @mark(id, row, lane) == byte_of(marks, row) }
+pub spec fn Buckets.has_stamps(self, id: Int, lane: Int, stamps: u64) -> Bool {
+  every row in 0..=stamped_letters { @stamp(id, row, lane) == byte_of(stamps, row) }
 }
 
 pub spec fn Buckets.is_pile(self, id: Int) -> Bool {
@@ -87,13 +88,13 @@ pub spec fn Buckets.is_in_order(self, id: Int) -> Bool {
     and (every entry in entries { not entry.standing.beats(@all[id].best) })
     and if @is_pile(id) {
       is_best_first(entries) and every entry in entries {
-        @spots.get(entry.standing.serial) is some(spot) and spot.marks == 0
+        @spots.get(entry.standing.serial) is some(spot) and spot.stamps == 0
       }
     } else {
       entries.size <= lane_count
         and ((id == waiting and @is_settling) or every lane in 0..entries.size {
           @spots.get(entries[lane].standing.serial) is some(spot)
-            and @has_marks(id, lane, spot.marks)
+            and @has_stamps(id, lane, spot.stamps)
         })
     }
 }
@@ -118,7 +119,7 @@ pub spec fn Buckets.is_valid(self) -> Bool {
 }
 
 pub spec fn Buckets.has_basics(self) -> Bool {
-  waiting < @all.size == @marks.size
+  waiting < @all.size == @stamps.size
     and @owners.get(waiting) == Owner { name: 0, is_pile: false }
     and (not @is_settling or @count(waiting) > 0)
     and (every id: Int {
@@ -212,12 +213,12 @@ pub spec fn Buckets.is_in(self, serial: Int, id: Int) -> Bool {
 
 proof fn one_changed<V: Owned>(buckets: Buckets<V>, earlier: Buckets<V>, id: BucketId) {
   require earlier.is_valid(), buckets.is_in_order(id)
-  require buckets.all.size == earlier.all.size, buckets.marks.size == earlier.marks.size
+  require buckets.all.size == earlier.all.size, buckets.stamps.size == earlier.stamps.size
   require identical(buckets.owners, earlier.owners), identical(buckets.free, earlier.free)
   require every other in 0..buckets.all.size {
     other == id
       or (identical(buckets.all[other], earlier.all[other])
-        and identical(buckets.marks[other], earlier.marks[other]))
+        and identical(buckets.stamps[other], earlier.stamps[other]))
   }
 
   require if id == waiting {

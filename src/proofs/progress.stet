@@ -330,9 +330,9 @@ spec fn Outlook.keeps(self, trail: Trail, matcher: Matcher, depth: Int) -> Bool 
       and matcher.path.size == depth < trail.size())
 }
 
-spec fn has_marks(rows: Marks, lane: Int, key: PackedKey, depth: Int) -> Bool {
+spec fn has_stamps(rows: Stamps, lane: Int, key: PackedKey, depth: Int) -> Bool {
   0 <= lane < lane_count
-    and every row in 0..marked_letters { rows[row][lane] == key.mark(depth + row) }
+    and every row in 0..stamped_letters { rows[row][lane] == key.stamp(depth + row) }
 }
 
 spec fn is_at_bucket<V: Owned>(
@@ -344,5 +344,5 @@ spec fn is_at_bucket<V: Owned>(
   is_on(matcher, quest.trail)
     and quest.bucket == id
     and quest.depth == matcher.path.size
-    and quest.is_marked_in(buckets)
+    and quest.is_stamped_in(buckets)
 }

@@ -1,15 +1,15 @@
 // A match that a search has to find, and where in the tree it is. None of this is compiled.
 import ../band { Band }
-import ../buckets { BucketId, Buckets, Entry, marked_letters, waiting }
+import ../buckets { BucketId, Buckets, Entry, stamped_letters, waiting }
 import ../keys { PackedKey, ends_once }
 import ../lanes { lane_count }
 import ../nodes { Node, NodeId, Nodes, child_is_listed, has_letter, label_of, root_has_no_label }
-import ../tree { Tree, bucket_of, in_lane, is_somewhere, lane_of, marks_of_lane, nobody }
+import ../tree { Tree, bucket_of, in_lane, is_somewhere, lane_of, stamps_of_lane, nobody }
 import ../typos { fewest_typos }
 import ./shape { home_is_deepest, parent_leads, starts }
 import ./trail { Trail, trail_for }
 
-// The match's entry is in this lane of this bucket, whose marks start at `depth`. Unless it's
+// The match's entry is in this lane of this bucket, whose stamps start at `depth`. Unless it's
 // waiting, that's the bucket of the node named `home`.
 pub spec data Quest {
   trail: Trail,
@@ -36,12 +36,12 @@ pub spec fn Quest.is_valid(self) -> Bool {
     and (load.is_pile or has_letter(load.letters, @trail.key.letter(@depth)))
 }
 
-// Whether its lane has its key's marks, unless it has matched before those.
-pub spec fn Quest.is_marked_in<V: Owned>(self, buckets: Buckets<V>) -> Bool {
+// Whether its lane has its key's stamps, unless it has matched before those.
+pub spec fn Quest.is_stamped_in<V: Owned>(self, buckets: Buckets<V>) -> Bool {
   0 <= @lane < buckets.count(@bucket)
     and (@depth > @trail.size()
-      or (@lane < lane_count and every row in 0..marked_letters {
-        buckets.mark(@bucket, row, @lane) == @trail.key.mark(@depth + row)
+      or (@lane < lane_count and every row in 0..stamped_letters {
+        buckets.stamp(@bucket, row, @lane) == @trail.key.stamp(@depth + row)
       }))
 }
 
@@ -53,7 +53,7 @@ pub spec fn Quest.serial<V: Owned>(self, buckets: Buckets<V>) -> Int {
 pub spec fn Quest.is_in<V: Owned + Equal>(self, tree: Tree<V>) -> Bool {
   serial = @serial(tree.buckets)
   identical(@nodes, tree.nodes)
-    and @is_marked_in(tree.buckets)
+    and @is_stamped_in(tree.buckets)
     and @home == tree.filing().holder(serial)
     and @trail.key == tree.phrases.key_at(serial)
 }
@@ -119,7 +119,7 @@ pub proof fn next_label(quest: Quest, id: Int, depth: Int) {
   claim 0 < node.label_size <= 8
     and quest.nodes.shape.depth(quest.nodes.name_of(id)) == depth + node.label_size
   claim node.letter == quest.trail.key.letter(depth)
-    and u8.wrap(node.label) == quest.trail.key.mark(depth)
+    and u8.wrap(node.label) == quest.trail.key.stamp(depth)
   claim every at in 0..min(Int(node.label_size), 8) {
     node.label_letter(at) == quest.trail.key.letter(depth + at)
   }
@@ -166,7 +166,7 @@ pub spec fn quest_for<V: Owned + Equal>(
   claim if is_sound {
     result.trail.is_valid()
       and tree.phrases.has(serial)
-      and result.is_marked_in(tree.buckets)
+      and result.is_stamped_in(tree.buckets)
       and tree.buckets.serial(result.bucket, result.lane) == serial
   }
 
@@ -191,7 +191,7 @@ pub spec fn quest_for<V: Owned + Equal>(
 
   proof if is_sound {
     is_somewhere(filing, serial)
-    if not tree.buckets.is_pile(bucket) { marks_of_lane(filing, bucket, quest.lane) }
+    if not tree.buckets.is_pile(bucket) { stamps_of_lane(filing, bucket, quest.lane) }
     if bucket != waiting {
       bucket_of(filing, quest.home)
       pile_is_past_the_end(tree.nodes, quest.home, key)

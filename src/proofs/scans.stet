@@ -1,4 +1,4 @@
-// Why a scan of a bucket's marks keeps the lane of every match.
+// Why a scan of a bucket's stamps keeps the lane of every match.
 part of pattern
 
 proof fn picked_sets(a: u64, b: u64, c: u64, d: u64, e: u64, counts: u32, j: Int) {
@@ -81,10 +81,10 @@ spec fn next_band(band: Band, same: Counts) -> Band {
   band.after(same)
 }
 
-// A lane's band after some rows of its marks.
+// A lane's band after some rows of its stamps.
 pub spec fn Pattern.band_in(
   self,
-  rows: Marks,
+  rows: Stamps,
   start: Band,
   depth: Int,
   lane: Int,
@@ -93,7 +93,7 @@ pub spec fn Pattern.band_in(
   opaque
 
   row = count - 1
-  if not (0 <= row < marked_letters
+  if not (0 <= row < stamped_letters
       and 0 <= depth + row < @windows.size
       and 0 <= lane < lane_count) {
     return start
@@ -101,13 +101,13 @@ pub spec fn Pattern.band_in(
 
   next_band(
     @band_in(rows, start, depth, lane, row),
-    @windows[depth + row].by_mark[low_bits(rows[row][lane])],
+    @windows[depth + row].by_stamp[low_bits(rows[row][lane])],
   )
 }
 
 pub spec fn Pattern.lives(
   self,
-  rows: Marks,
+  rows: Stamps,
   start: Band,
   depth: Int,
   lane: Int,
@@ -122,7 +122,7 @@ proof fn one_row(pattern: Pattern, trail: Trail, band: Band, depth: Int) {
     0 <= depth < pattern.windows.size,
     trail.is_in(band, min(depth, trail.size()))
 
-  same = pattern.windows[depth].by_mark[low_bits(trail.key.mark(depth))]
+  same = pattern.windows[depth].by_stamp[low_bits(trail.key.stamp(depth))]
   claim trail.is_in(next_band(band, same), min(depth + 1, trail.size()))
     and next_band(band, same).counts(0) != 0
 
@@ -136,7 +136,7 @@ proof fn one_row(pattern: Pattern, trail: Trail, band: Band, depth: Int) {
 pub proof fn lane_lives(
   pattern: Pattern,
   trail: Trail,
-  rows: Marks,
+  rows: Stamps,
   band: Band,
   depth: Int,
   lane: Int,
@@ -144,9 +144,9 @@ pub proof fn lane_lives(
 ) {
   require pattern.is_for(trail),
     trail.is_in(band, depth),
-    depth + marked_letters <= pattern.windows.size
-  require 0 <= lane < lane_count, 0 <= count <= marked_letters
-  require every row in 0..marked_letters { rows[row][lane] == trail.key.mark(depth + row) }
+    depth + stamped_letters <= pattern.windows.size
+  require 0 <= lane < lane_count, 0 <= count <= stamped_letters
+  require every row in 0..stamped_letters { rows[row][lane] == trail.key.stamp(depth + row) }
   decreases count
   claim trail.is_in(
     pattern.band_in(rows, band, depth, lane, count),

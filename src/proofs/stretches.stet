@@ -6,33 +6,33 @@ pub spec fn Hints.covers(self, key: PackedKey) -> Bool {
   is_noted(@slots, key, short_stretch) and is_noted(@slots, key, long_stretch)
 }
 
-pub spec fn allows_at(hint: Hint, place: Int, mark: u8) -> Bool {
+pub spec fn allows_at(hint: Hint, place: Int, stamp: u8) -> Bool {
   opaque
 
-  0 <= place < head_size and allows(allowed_at(hint, place), mark)
+  0 <= place < head_size and allows(allowed_at(hint, place), stamp)
 }
 
 pub spec fn allows_head(hint: Hint, key: PackedKey) -> Bool {
   opaque
 
-  every place in 0..head_size { allows_at(hint, place, key.mark(place)) }
+  every place in 0..head_size { allows_at(hint, place, key.stamp(place)) }
 }
 
-// Whether a key has these marks right after its head.
-pub spec fn follows_head(key: PackedKey, marks: [u8]) -> Bool {
-  (marks.size == 0 or key.size() >= head_size + marks.size)
-    and every at in 0..marks.size { marks[at] == key.mark(head_size + at) }
+// Whether a key has these stamps right after its head.
+pub spec fn follows_head(key: PackedKey, stamps: [u8]) -> Bool {
+  (stamps.size == 0 or key.size() >= head_size + stamps.size)
+    and every at in 0..stamps.size { stamps[at] == key.stamp(head_size + at) }
 }
 
-spec fn has_stretch(key: PackedKey, marks: u64, size: StretchSize) -> Bool {
+spec fn has_stretch(key: PackedKey, stamps: u64, size: StretchSize) -> Bool {
   key.size() >= head_size + size
-    and every at in 0..size { byte_of(marks, at) == key.mark(head_size + at) }
+    and every at in 0..size { byte_of(stamps, at) == key.stamp(head_size + at) }
 }
 
-spec fn slot(marks: u64, size: StretchSize, slot_count: Size) -> Int {
+spec fn slot(stamps: u64, size: StretchSize, slot_count: Size) -> Int {
   opaque
 
-  slot_of(marks, size, slot_count)
+  slot_of(stamps, size, slot_count)
 }
 
 spec fn is_noted(slots: [Hint], key: PackedKey, size: StretchSize) -> Bool {
@@ -40,18 +40,18 @@ spec fn is_noted(slots: [Hint], key: PackedKey, size: StretchSize) -> Bool {
 
   claim result or key.size() >= head_size + size
 
-  every marks: u64 {
-    if has_stretch(key, marks, size) {
+  every stamps: u64 {
+    if has_stretch(key, stamps, size) {
       slots.size <= 1 << 56
-        and slots.get(slot(marks, size, slots.size)) is some(hint)
+        and slots.get(slot(stamps, size, slots.size)) is some(hint)
         and allows_head(hint, key)
     }
   }
 }
 
-proof fn same_first_marks(a: u64, b: u64, size: StretchSize) {
+proof fn same_first_stamps(a: u64, b: u64, size: StretchSize) {
   require every at in 0..8 { at >= size or byte_of(a, at) == byte_of(b, at) }
-  claim first_marks(a, size) == first_marks(b, size) by bits
+  claim first_stamps(a, size) == first_stamps(b, size) by bits
 }
 
 proof fn noted_once(slots: [Hint], key: PackedKey, stretch: u64, size: StretchSize) {
@@ -59,31 +59,32 @@ proof fn noted_once(slots: [Hint], key: PackedKey, stretch: u64, size: StretchSi
   require slots.get(slot(stretch, size, slots.size)) is some(hint) and allows_head(hint, key)
   claim is_noted(slots, key, size)
 
-  prove every marks: u64 {
-    if has_stretch(key, marks, size) {
-      slot(marks, size, slots.size) == slot(stretch, size, slots.size)
+  prove every stamps: u64 {
+    if has_stretch(key, stamps, size) {
+      slot(stamps, size, slots.size) == slot(stretch, size, slots.size)
     }
   } by {
-    same_first_marks(marks, stretch, size)
+    same_first_stamps(stamps, stretch, size)
   }
 }
 
-proof fn combining_marks(a: Hint, b: Hint, place: Int, mark: u8) {
+proof fn merging_at(a: Hint, b: Hint, place: Int, stamp: u8) {
   require 0 <= place < head_size
-  claim allows_at(a | b, place, mark) == (allows_at(a, place, mark) or allows_at(b, place, mark))
-  claim allows_at(a & b, place, mark) == (allows_at(a, place, mark) and allows_at(b, place, mark))
-  claim allows_at(u64.max_value(), place, mark)
+  claim allows_at(a | b, place, stamp) == (allows_at(a, place, stamp) or allows_at(b, place, stamp))
+  claim allows_at(a & b, place, stamp)
+    == (allows_at(a, place, stamp) and allows_at(b, place, stamp))
+  claim allows_at(u64.max_value(), place, stamp)
 }
 
-proof fn combining(a: Hint, b: Hint) {
+proof fn merging(a: Hint, b: Hint) {
   claim every key: PackedKey {
     (allows_head(a | b, key) or not (allows_head(a, key) or allows_head(b, key)))
       and (allows_head(a & b, key) or not (allows_head(a, key) and allows_head(b, key)))
       and allows_head(u64.max_value(), key)
   } by {
-    combining_marks(a, b, 0, key.mark(0))
-    combining_marks(a, b, 1, key.mark(1))
-    combining_marks(a, b, 2, key.mark(2))
-    combining_marks(a, b, 3, key.mark(3))
+    merging_at(a, b, 0, key.stamp(0))
+    merging_at(a, b, 1, key.stamp(1))
+    merging_at(a, b, 2, key.stamp(2))
+    merging_at(a, b, 3, key.stamp(3))
   }
 }
