@@ -8,7 +8,7 @@ import ./src/band { max_band_typos }
 import ./src/buckets { Entry }
 import ./src/combining { Combining, unknown_are_typos }
 import ./src/hints { hinted_size }
-import ./src/history { History, is_steady, letters_stay, start_is_steady }
+import ./src/history { History, is_steady, letters_stay, prefix_is_steady }
 import ./src/keys { Folded, PackedKey, folded_is_for, letters_in, spelling_of, spelling_of_name }
 import ./src/letters { cut_after_letters, end_of_letters, key_of, letters_of }
 import ./src/matcher { longest_match }
@@ -542,7 +542,7 @@ pub spec fn Vocabulary.is_marked(self, found: Completion<V>, letters: [Char]) ->
   }
 }
 
-// Whether the mark is the longest start of this tail of the phrase that's within `typos` of the
+// Whether the mark is the longest prefix of this tail of the phrase that's within `typos` of the
 // typed letters, and the rest of any character that this would divide.
 pub spec fn Completion.is_marked_from(self, tail: Str, letters: [Char]) -> Bool {
   opaque

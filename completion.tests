@@ -89,7 +89,7 @@ test "case is ignored in less common alphabets too" {
     == [0]
 }
 
-// Each start is completed in turn, so a long phrase would take quadratic time.
+// Each prefix is completed in turn, so a long phrase would take quadratic time.
 type ShortText = Text where it.size <= 64
 
 test "any phrase is found from each of its prefixes, which is marked" (

@@ -1,8 +1,8 @@
 // Laws about several calls. This file is only here for its proofs, and users can't import it.
 import ./completion { Completion, Session, Vocabulary }
-import ./src/history { ascii_is_steady, is_steady, start_is_steady }
+import ./src/history { ascii_is_steady, is_steady, prefix_is_steady }
 import ./src/letters { key_of }
-import ./src/typos { starts_have_no_typos }
+import ./src/typos { prefixes_have_no_typos }
 import ./src/words { tails_of }
 
 // Typing any character and deleting it restores the same suggestions.
@@ -27,20 +27,20 @@ pub fn type_a_miss(edit session: Session, key: Char, words: Vocabulary<Int>) -> 
     identical(result.1.list, result.0.list) and result.1.is_kept == (result.0.list.size > 0)
   }
 
-  spec (start, options) = (session.typed, session.options)
+  spec (prefix, options) = (session.typed, session.options)
   before = Screen { list: session.suggestions(words), is_kept: session.is_kept(words) }
   session.press(key)
   after = Screen { list: session.suggestions(words), is_kept: session.is_kept(words) }
 
   proof if session.typed.bytes.is_ascii() { ascii_is_steady(session.typed) }
-  proof if is_steady(session.typed) { start_is_steady(session.typed, start.size) }
-  prove every size in start.size + 1..session.typed.size { not session.typed.is_boundary(size) }
-  prove every size in 0..=start.size {
-    words.can_keep(session.typed, size, options) == words.can_keep(start, size, options)
+  proof if is_steady(session.typed) { prefix_is_steady(session.typed, prefix.size) }
+  prove every size in prefix.size + 1..session.typed.size { not session.typed.is_boundary(size) }
+  prove every size in 0..=prefix.size {
+    words.can_keep(session.typed, size, options) == words.can_keep(prefix, size, options)
   }
 
-  prove words.can_keep(session.typed, start.size, options)
-    == (key_of(start).size > 0 and words.has_match(start, options))
+  prove words.can_keep(session.typed, prefix.size, options)
+    == (key_of(prefix).size > 0 and words.has_match(prefix, options))
   (before, after)
 }
 
@@ -73,7 +73,7 @@ pub fn store_and_type(phrase: Str, typed: Str) -> List<Completion<Int>> {
   prove every tail in tails_of(phrase) {
     if key_of(typed).is_prefix_of(key_of(tail)) { words.typos_to(typed, phrase) == 0 }
   } by {
-    starts_have_no_typos(key_of(typed), key_of(tail))
+    prefixes_have_no_typos(key_of(typed), key_of(tail))
   }
 
   prove words.rows().size == 1 and words.rows()[0].phrase == phrase.bytes

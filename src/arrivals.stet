@@ -286,7 +286,7 @@ inline fn Tree.move_in(edit self, lane: Int, home: Home, stamps: u64) {
   if standing.beats(@nodes.all[home.id].best) { @raise_bests(standing) }
 }
 
-// Makes room until an entry's home has some. Keys that share a long start move down a node at a
+// Makes room until an entry's home has some. Keys that share a long prefix move down a node at a
 // time, so each search for the home goes on from the last one.
 inline fn Tree.home_with_room(edit self, serial: Int) -> Home {
   spec key = (old @phrases).key_at(serial)

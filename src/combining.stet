@@ -1,7 +1,7 @@
-// Remembers the combining marks that keys have had, such as Thai's tone marks.
+// Remembers the combining characters that keys have had, such as Thai's tones.
 //
-// Each start of a run of marks may need a search of its own, which is slow in a large alphabet. But
-// a mark that's in no key is always a typo, so a few of those rule out the rest of the run.
+// Each prefix of a run of them may need a search of its own, which is slow in a large alphabet. But
+// one that's in no key is always a typo, so a few of those rule out the rest of the run.
 import unicode
 import ./keys { Letter, PackedKey }
 import ./typos { fewest_typos }
@@ -26,7 +26,7 @@ pub fn Combining.add(edit self, key: PackedKey) {
   }
 }
 
-// Counts the letters that are combining marks, and that no key has had.
+// Counts the letters that are combining characters, and that no key has had.
 pub fn Combining.count_unknown(self, letters: [Char]) -> Size {
   claim result == @unknown_in(letters)
 
@@ -35,7 +35,7 @@ pub fn Combining.count_unknown(self, letters: [Char]) -> Size {
 
 fn Combining.lacks(self, letter: Letter) -> Bool { is_combining(letter) and not @known.has(letter) }
 
-// The marks before this one are all accents, which aren't letters.
+// The combining characters before this one are all accents, which aren't letters.
 const first_combining = 0x483
 
 inline fn is_combining(letter: Letter) -> Bool {
@@ -56,7 +56,7 @@ pub spec fn Combining.unknown_in(self, letters: [Char]) -> Int {
   letters.count(letter => @lacks(u32(Int(letter))))
 }
 
-// Each unknown mark is a typo in any start of a key that was added.
+// Each unknown combining character is a typo in any prefix of a key that was added.
 pub proof fn unknown_are_typos(combining: Combining, typed: [Char], key: PackedKey, size: Int) {
   require key.is_valid(), combining.covers(key), 0 <= size <= key.size()
 

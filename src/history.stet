@@ -1,12 +1,12 @@
-// Gives the letters of any start of a text, without folding that start.
+// Gives the letters of any prefix of a text, without folding that prefix.
 //
-// A new character usually just adds letters at the end. But Unicode sorts the marks on a letter, so
-// a later one may go in front of earlier ones, and a breve can turn и into й.
+// A new character usually just adds letters at the end. But Unicode sorts the combining characters
+// on a letter, so a later one may go in front of earlier ones, and a breve can turn и into й.
 import unicode
 import ./combining { Combining }
 import ./letters { key_of, letters_of }
 
-// A letter that a start has if it's at least `since` bytes long. An и is й in the starts whose
+// A letter that a prefix has if it's at least `since` bytes long. An и is й in the prefixes whose
 // sizes are in `short_from..short_until`.
 data Arrival { letter: Char, since: Size, short_from: Size = 0, short_until: Size = 0 }
 
@@ -134,7 +134,7 @@ proof fn arrivals_stay(arrivals: [Arrival], combining: Combining, size: Int, lat
   }
 }
 
-// A longer start has no fewer letters, and no fewer unknown marks.
+// A longer prefix has no fewer letters, and no fewer unknown combining characters.
 pub proof fn letters_stay(history: History, combining: Combining, size: Int, later: Int) {
   require size <= later
 
@@ -157,7 +157,7 @@ proof fn one_per_byte(arrivals: [Arrival], size: Int) {
   if arrivals.size > 0 { one_per_byte(arrivals[..arrivals.size - 1], size) }
 }
 
-// Whether the history of each start of a text is right, and a longer start has no fewer letters.
+// Whether the history of each prefix of a text is right, and a longer prefix has no fewer letters.
 // It's meant to be true of every text. That's proved for ASCII, and otherwise only tested.
 pub spec fn is_steady(text: Str) -> Bool {
   opaque
@@ -177,10 +177,10 @@ pub proof fn ascii_is_steady(text: Str) {
   claim is_steady(text)
 }
 
-pub proof fn start_is_steady(text: Str, size: Int) {
+pub proof fn prefix_is_steady(text: Str, size: Int) {
   require is_steady(text), text.is_boundary(size)
   claim is_steady(text[..size])
-  claim every start in 0..=size {
-    if text.is_boundary(start) { key_of(text[..start]).size <= key_of(text[..size]).size }
+  claim every prefix in 0..=size {
+    if text.is_boundary(prefix) { key_of(text[..prefix]).size <= key_of(text[..size]).size }
   }
 }

@@ -4,7 +4,7 @@ test "letters are settled once no later character has changed them" {
   expect History("Café noir").settled_at(10, 4) == 5
   expect History("하나").settled_at(6, each(1, 2)) == 3
 
-  // This Thai vowel is sorted in front of the tone mark.
+  // This Thai vowel is sorted in front of the tone.
   thai = History("ก\u{e48}\u{e38}")
   expect thai.letters(6) == "ก\u{e48}".char_list()
     and thai.letters(9) == "ก\u{e38}\u{e48}".char_list()
@@ -16,7 +16,7 @@ test "letters are settled once no later character has changed them" {
   expect [4, 6, 8, 15].map(size => russian.settled_at(size, 2)) == [4, 6, 8, 8]
 }
 
-// Whether each start has the letters that folding it gives, which are alike since they settled.
+// Whether each prefix has the letters that folding it gives, which are alike since they settled.
 fn agrees_with_folding(text: Str) -> Bool {
   history = History(text)
   sizes = List.filled_by(text.char_count() + 1, count => text.first_chars(count).size)
@@ -35,7 +35,8 @@ fn agrees_with_folding(text: Str) -> Bool {
   true
 }
 
-// Most are marks, both accents and letters, that Unicode sorts into different places.
+// Most are combining characters, both accents and letters, that Unicode sorts into different
+// places.
 const awkward = "иЙß한\u{306}\u{301}\u{323}\u{34f}\u{35c}\u{e38}\u{e48}".char_list()
 
 test "the history agrees with folding each prefix of any four awkward characters" {

@@ -151,9 +151,11 @@ pub fn Folded.named(name: [u8]) -> Folded {
 
 // Returns the bytes of a key that has these ASCII letters too.
 fn PackedKey.followed_by(self, letters: [u8]) -> List<u8> {
-  claim every start: [Char] {
-    if @spells(start) and is_tag(letters) and @is_whole() {
-      PackedKey { bytes: result, is_wide: @is_wide }.spells(start + letters.map(byte => Char(byte)))
+  claim every prefix: [Char] {
+    if @spells(prefix) and is_tag(letters) and @is_whole() {
+      PackedKey { bytes: result, is_wide: @is_wide }.spells(
+        prefix + letters.map(byte => Char(byte))
+      )
     }
   }
 

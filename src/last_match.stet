@@ -1,11 +1,11 @@
-// Finds the longest start of a text that still has a match, without trying each start in turn.
+// Finds the longest prefix of a text that still has a match, without trying each prefix in turn.
 //
-// Matching can stop and start again, since more typos are forgiven as more is typed. But a further
-// letter never takes a typo away. So once some first letters have too many typos, no start that
+// Matching can stop and resume, since more typos are forgiven as more is typed. But a further
+// letter never takes a typo away. So once some first letters have too many typos, no prefix that
 // begins with them matches, unless it's longer and is forgiven more.
 part of completion
 
-// Returns the size in bytes of that start, or none if only those with no letters match.
+// Returns the size in bytes of that prefix, or none if only those with no letters match.
 fn Vocabulary.last_match<V: Owned + Equal + Copy>(self, typed: Str, options: Options) -> Size? {
   claim if result is some(size) { @is_last_match(typed, size, options) }
   claim if @can_keep(typed, typed.size, options) { result == some(typed.size) }
@@ -28,12 +28,12 @@ fn Vocabulary.last_match<V: Owned + Equal + Copy>(self, typed: Str, options: Opt
     text = typed[..size]
     letter_count = letters_of(text).size
     prove letter_count == key_of(text).size
-    proof if is_steady(typed) { start_is_steady(typed, size) }
+    proof if is_steady(typed) { prefix_is_steady(typed, size) }
     if letter_count == 0 { return none }
     if @is_matched(text, options) { return size }
 
     history = History(text)
-    most = @before_unknown_marks(history, size - 1, options)
+    most = @before_unknown_combining(history, size - 1, options)
     next = boundary_at(text, @next_to_try(history, most, options))
     prove every longer in next + 1..size {
       if is_steady(typed) and typed.is_boundary(longer) { not @has_match(typed[..longer], options) }
@@ -54,8 +54,14 @@ fn Vocabulary.is_matched<V: Owned + Equal + Copy>(self, typed: Str, options: Opt
   not @complete(typed, Options { ..options, limit: 1 }).is_empty()
 }
 
-// Returns the size of the longest start, up to `most`, that hasn't too many marks that no key has.
-fn Vocabulary.before_unknown_marks(self, history: History, most: Size, options: Options) -> Size {
+// Returns the size of the longest prefix, up to `most`, that hasn't too many combining characters
+// that no key has.
+fn Vocabulary.before_unknown_combining(
+  self,
+  history: History,
+  most: Size,
+  options: Options,
+) -> Size {
   claim result <= most and @has_none_in(history, result + 1, most + 1, options)
 
   combining = @store.combining()
@@ -73,7 +79,7 @@ fn Vocabulary.before_unknown_marks(self, history: History, most: Size, options: 
     }
   }
 
-  proof marks_are_final(self, history, high, most, options)
+  proof unknown_combining_is_final(self, history, high, most, options)
   low
 }
 
@@ -84,7 +90,7 @@ fn Store.combining(self) -> read Combining {
   }
 }
 
-// Returns the size of a start that may match. No longer one does, up to `most`.
+// Returns the size of a prefix that may match. No longer one does, up to `most`.
 fn Vocabulary.next_to_try(self, history: History, most: Size, options: Options) -> Size {
   claim result <= most and @has_none_in(history, result + 1, most + 1, options)
 
@@ -92,7 +98,7 @@ fn Vocabulary.next_to_try(self, history: History, most: Size, options: Options) 
   loop {
     invariant size <= most and letters == history.spelling(size)
 
-    // The starts that have been passed over have no match.
+    // The prefixes that have been passed over have no match.
     invariant @has_none_in(history, size + 1, most + 1, options)
 
     // A search that forgives nothing is quick, and each typo is worth at least one more letter.
@@ -107,7 +113,7 @@ fn Vocabulary.next_to_try(self, history: History, most: Size, options: Options) 
     earlier = history.letters(size)
     shared = earlier.common_prefix(letters).size
 
-    // This only goes around again in a run of marks that were sorted.
+    // This only goes around again in a run of combining characters that were sorted.
     if shared == earlier.size { return size }
     (letters, exact) = (earlier, min(exact, shared))
   }
@@ -139,7 +145,7 @@ fn Vocabulary.reach(self, letters: [Char], typos: Size, least: Size) -> Size {
   low
 }
 
-// Returns the start of the character that a byte is in.
+// Returns the first byte of the character that a byte is in.
 fn boundary_at(text: Str, byte: Size) -> Size {
   claim result <= byte and text.is_boundary(result)
   claim every later in result + 1..=byte { not text.is_boundary(later) }

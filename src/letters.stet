@@ -108,8 +108,8 @@ fn folded(grapheme: Str) -> List<Char> {
   letters
 }
 
-// This Burmese mark is an accent here, though `text_search.fold` keeps it. It's often typed after
-// the asat, and Unicode sorts it in front.
+// This Burmese character is an accent here, though `text_search.fold` keeps it. It's often typed
+// after the asat, and Unicode sorts it in front.
 const dot_below = '\u{1037}'
 
 // Decomposing first makes both spellings of an accented letter agree. It also splits a Korean

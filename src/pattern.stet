@@ -8,7 +8,7 @@ import ./lanes { Lanes, has_lane, lane_count, lanes_where }
 import ./nodes { LetterSet, either, has_letter, letter_set, set_of_letter }
 import ./proofs/table {
   are_counts_before, end_of_row, first_row, is_row, is_typed, next_row, no_typos, row_midway,
-  start_alike,
+  share_prefix,
 }
 import ./proofs/trail { Trail, in_next_band, stage_of, with_extras }
 import ./typos { distance, is_longest_match }
@@ -286,7 +286,7 @@ pub simd fn Pattern.longest_match(self, key: PackedKey, typos: BandTypos) -> Siz
 inline fn Pattern.shared_size(self, key: PackedKey) -> Size {
   spec is_sound = @is_valid() and key.is_valid()
 
-  claim if is_sound { start_alike(@typed, key.spelling(), result) }
+  claim if is_sound { share_prefix(@typed, key.spelling(), result) }
 
   var size: Size = 0
   while key.at(size) == @windows[size].letters[2] { size += 1 }

@@ -66,7 +66,7 @@ fn slips(text: Str) -> List<Text> {
   all
 }
 
-// Each start of the phrase has a crowd of its own, so that each of its letters is a node.
+// Each prefix of the phrase has a crowd of its own, so that each of its letters is a node.
 fn tree_along(phrase: Str) -> Tree<Int> {
   var tree = Tree<Int>.new()
   for size in reverse 1..=phrase.size {

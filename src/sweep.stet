@@ -112,7 +112,7 @@ inline fn agenda_for(nodes: [Node], hints: Hints, pattern: Pattern, typos: BandT
     agenda.visit_heads(Heads { nodes, windows: pattern.windows, guides }, start.band)
   }
 
-  agenda.visit_tails(nodes, pattern.windows)
+  agenda.finish_visits(nodes, pattern.windows)
   agenda.add_scan(Scan { depth: 0, band: start.band, id: waiting })
   agenda
 }
@@ -153,7 +153,8 @@ fn roomy_list<T: Owned>() -> List<T> {
   items
 }
 
-simd fn Agenda.visit_tails(edit self, nodes: [Node], windows: [Window]) {
+// Makes each visit on the agenda, and those that it adds, until there are none left.
+simd fn Agenda.finish_visits(edit self, nodes: [Node], windows: [Window]) {
   claim every quest: Quest {
     if is_sought(quest, nodes, windows) and (old self).covers(quest, 0) {
       @covers(quest, @visits.size)

@@ -7,7 +7,7 @@ data Reached { id: NodeId, path: List<Letter> }
 
 // Whether each node remembers exactly what's under it, and each of `size` entries is at its home.
 pub fn Tree.is_exact(self, size: Int) -> Bool {
-  if not @has_a_start() { return false }
+  if not @has_a_root() { return false }
 
   var to_check: List<Reached> = [Reached { id: root, path: [] }], seen = Set<NodeId>()
   var open = Set.of([waiting]), serials = Set<Int>()
@@ -33,7 +33,7 @@ pub fn Tree.is_exact(self, size: Int) -> Bool {
   serials.size == size and @buckets.has_open(open) and @nodes.has_blocks_for(seen)
 }
 
-fn Tree.has_a_start(self) -> Bool {
+fn Tree.has_a_root(self) -> Bool {
   @nodes.all.first() is some(top)
     and top.label_size == 0
     and top.letter == 0

@@ -31,7 +31,7 @@ pub spec fn fewest_typos(typed: [Char], key: [Char]) -> Int {
   min(distance(typed, key), fewest_typos(typed, key[..key.size - 1]))
 }
 
-// Whether this is the size of the longest start of a key that has no more typos than are allowed.
+// Whether this is the size of the longest prefix of a key that has no more typos than are allowed.
 pub spec fn is_longest_match(typed: [Char], key: [Char], allowed: Int, size: Int) -> Bool {
   opaque
 
@@ -65,12 +65,12 @@ pub proof fn dead_end_is_final(typed: [Char], key: [Char], depth: Int, allowed: 
   if depth + 1 < key.size { dead_end_is_final(typed, key, depth + 1, allowed) }
 }
 
-pub proof fn starts_have_no_typos(typed: [Char], key: [Char]) {
+pub proof fn prefixes_have_no_typos(typed: [Char], key: [Char]) {
   require typed.is_prefix_of(key)
   decreases typed.size
   claim distance(typed, typed) == 0 and fewest_typos(typed, key) == 0
 
-  if typed.size > 0 { starts_have_no_typos(typed[..typed.size - 1], key) }
+  if typed.size > 0 { prefixes_have_no_typos(typed[..typed.size - 1], key) }
 }
 
 // However the last letter is lined up with the key, the letters before it have no more typos.
@@ -83,13 +83,13 @@ proof fn last_letter_is_no_help(typed: [Char], key: [Char], size: Int) {
 }
 
 // Typing on never takes a typo away. This is why a binary search can find where matching stops.
-pub proof fn typos_only_grow(start: [Char], typed: [Char], key: [Char]) {
-  require start.is_prefix_of(typed)
+pub proof fn typos_only_grow(prefix: [Char], typed: [Char], key: [Char]) {
+  require prefix.is_prefix_of(typed)
   decreases typed.size
-  claim fewest_typos(start, key) <= fewest_typos(typed, key)
+  claim fewest_typos(prefix, key) <= fewest_typos(typed, key)
 
-  if start.size < typed.size {
-    typos_only_grow(start, typed[..typed.size - 1], key)
+  if prefix.size < typed.size {
+    typos_only_grow(prefix, typed[..typed.size - 1], key)
     prove every size in 0..=key.size {
       fewest_typos(typed[..typed.size - 1], key) <= distance(typed, key[..size])
     } by {

@@ -2,7 +2,7 @@
 part of search
 
 // What's known about the keys that start with the matcher's path.
-type Outlook = all_match | some_may_match | none_match
+type Verdict = all_match | some_may_match | none_match
 
 // A node, and the number of letters in its parent's path.
 data Stop { id: NodeId, depth: Size }
@@ -41,7 +41,7 @@ inline fn Search.walk_node(edit self, stop: Stop, edit matcher: Matcher, edit st
   spec is_sound = (old self).is_valid() and (old matcher).is_valid()
   spec is_last = go_deeper(old stops) and every other in old stops { other.depth <= stop.depth }
 
-  claim @has_task_of(old self) and keeps_start(matcher, old matcher, stop.depth)
+  claim @has_task_of(old self) and keeps_prefix(matcher, old matcher, stop.depth)
   claim if is_last { go_deeper(stops) }
   claim if is_last {
     every quest: Quest {
@@ -89,8 +89,8 @@ inline fn Search.walk_node(edit self, stop: Stop, edit matcher: Matcher, edit st
   }
 }
 
-inline fn follow_label(edit matcher: Matcher, stop: Stop, node: Node) -> Outlook {
-  claim keeps_start(matcher, old matcher, stop.depth)
+inline fn follow_label(edit matcher: Matcher, stop: Stop, node: Node) -> Verdict {
+  claim keeps_prefix(matcher, old matcher, stop.depth)
   claim every quest: Quest {
     if (old matcher).is_valid()
         and stop.is_for(quest, old matcher)
@@ -100,9 +100,9 @@ inline fn follow_label(edit matcher: Matcher, stop: Stop, node: Node) -> Outlook
   }
 
   go_back(edit matcher, stop.depth)
-  var outlook = outlook_of(matcher)
+  var verdict = verdict_of(matcher)
   for at in 0..node.label_size {
-    if outlook is not :some_may_match { break }
+    if verdict is not :some_may_match { break }
     letter = node.label_letter(at)
     prove every quest: Quest {
       if stop.is_next(quest) and identical(quest.nodes.all.get(stop.id), some(node)) {
@@ -112,10 +112,10 @@ inline fn follow_label(edit matcher: Matcher, stop: Stop, node: Node) -> Outlook
       at_stop(stop, quest)
     }
 
-    outlook = follow(edit matcher, letter)
+    verdict = follow(edit matcher, letter)
   }
 
-  outlook
+  verdict
 }
 
 // Adds a stop for each child that starts with a wanted letter. `parent.depth` is past its label.
@@ -322,7 +322,7 @@ fn Search.walk_bucket(edit self, id: BucketId, edit matcher: Matcher) {
   spec is_sound = (old self).is_valid()
   spec buckets = (old @tree).buckets
 
-  claim @has_task_of(old self) and keeps_start(matcher, old matcher, old matcher.path.size)
+  claim @has_task_of(old self) and keeps_prefix(matcher, old matcher, old matcher.path.size)
   claim if is_sound { @follows(old self) }
   claim every quest: Quest {
     if is_sound and quest.is_in(@tree) and is_at_bucket(old matcher, quest, buckets, id) {
@@ -333,7 +333,7 @@ fn Search.walk_bucket(edit self, id: BucketId, edit matcher: Matcher) {
   depth = matcher.depth()
   var lanes = likely_lanes(@tree.buckets, id, matcher)
   while lanes != 0 {
-    invariant @has_task_of(old self) and keeps_start(matcher, old matcher, depth)
+    invariant @has_task_of(old self) and keeps_prefix(matcher, old matcher, depth)
     invariant if is_sound { @follows(old self) }
     invariant every quest: Quest {
       if is_sound and quest.is_in(@tree) and is_at_bucket(old matcher, quest, buckets, id) {
@@ -352,12 +352,12 @@ inline fn Search.walk_lane(edit self, id: BucketId, lane: Int, edit matcher: Mat
   spec is_sound = (old self).is_valid()
   spec buckets = (old @tree).buckets
 
-  claim @has_task_of(old self) and keeps_start(matcher, old matcher, depth)
+  claim @has_task_of(old self) and keeps_prefix(matcher, old matcher, depth)
   claim if is_sound { @follows(old self) }
   claim every quest: Quest {
     if is_sound
         and (old matcher).is_valid()
-        and has_start(old matcher, quest.trail, depth)
+        and has_prefix(old matcher, quest.trail, depth)
         and quest.is_in(@tree)
         and quest.bucket == id
         and quest.lane == lane
@@ -374,18 +374,18 @@ inline fn Search.walk_lane(edit self, id: BucketId, lane: Int, edit matcher: Mat
   }
 
   go_back(edit matcher, depth)
-  var outlook = follow_stamps(edit matcher, tree.buckets.stamps[id], lane)
-  if outlook is :none_match or not entry.standing.beats(@bar) { return }
+  var verdict = follow_stamps(edit matcher, tree.buckets.stamps[id], lane)
+  if verdict is :none_match or not entry.standing.beats(@bar) { return }
 
-  if outlook is :some_may_match {
-    outlook = follow_key(edit matcher, tree.phrases.key(entry.standing.serial))
+  if verdict is :some_may_match {
+    verdict = follow_key(edit matcher, tree.phrases.key(entry.standing.serial))
   }
 
-  if outlook is :all_match { @offer(entry) }
+  if verdict is :all_match { @offer(entry) }
 }
 
 // The stamps are the key's own letters as long as they're ASCII, and usually settle it.
-inline fn follow_stamps(edit matcher: Matcher, rows: Stamps, lane: Int) -> Outlook {
+inline fn follow_stamps(edit matcher: Matcher, rows: Stamps, lane: Int) -> Verdict {
   require 0 <= lane < lane_count
   spec depth = old matcher.path.size
 
@@ -396,49 +396,49 @@ inline fn follow_stamps(edit matcher: Matcher, rows: Stamps, lane: Int) -> Outlo
     }
   }
 
-  var outlook = outlook_of(matcher)
+  var verdict = verdict_of(matcher)
   for row in 0..stamped_letters {
     invariant every trail: Trail {
       if is_on(old matcher, trail) and has_stamps(rows, lane, trail.key, depth) {
-        outlook.keeps(trail, matcher, depth + row)
+        verdict.keeps(trail, matcher, depth + row)
       }
     }
 
-    if outlook is not :some_may_match or rows[row][lane] >= 0x80 { break }
-    outlook = follow(edit matcher, rows[row][lane])
+    if verdict is not :some_may_match or rows[row][lane] >= 0x80 { break }
+    verdict = follow(edit matcher, rows[row][lane])
   }
 
-  outlook
+  verdict
 }
 
 // Adds the rest of a key to the matcher's path, and stops as soon as the outcome is known.
-inline fn follow_key(edit matcher: Matcher, key: PackedKey) -> Outlook {
+inline fn follow_key(edit matcher: Matcher, key: PackedKey) -> Verdict {
   claim keeps_path(matcher, old matcher)
   claim every trail: Trail {
     if is_on(old matcher, trail) and trail.key == key { result is :all_match }
   }
 
-  var outlook = outlook_of(matcher), depth = matcher.depth()
-  while outlook is :some_may_match and depth < key.size() {
+  var verdict = verdict_of(matcher), depth = matcher.depth()
+  while verdict is :some_may_match and depth < key.size() {
     invariant every trail: Trail {
-      if is_on(old matcher, trail) and trail.key == key { outlook.keeps(trail, matcher, depth) }
+      if is_on(old matcher, trail) and trail.key == key { verdict.keeps(trail, matcher, depth) }
     }
 
-    outlook = follow(edit matcher, key.at(depth))
+    verdict = follow(edit matcher, key.at(depth))
     depth += 1
   }
 
-  outlook
+  verdict
 }
 
 inline fn go_back(edit matcher: Matcher, depth: Size) {
-  claim keeps_start(matcher, old matcher, depth)
+  claim keeps_prefix(matcher, old matcher, depth)
     and matcher.path.size == min(depth, old matcher.path.size)
 
   matcher.back_to(depth)
 }
 
-inline fn outlook_of(matcher: Matcher) -> Outlook {
+inline fn verdict_of(matcher: Matcher) -> Verdict {
   claim every trail: Trail {
     if is_on(matcher, trail) { result.keeps(trail, matcher, matcher.path.size) }
   }
@@ -447,7 +447,7 @@ inline fn outlook_of(matcher: Matcher) -> Outlook {
 }
 
 // Adds a letter to the matcher's path, unless no match could have it there.
-inline fn follow(edit matcher: Matcher, code: u32) -> Outlook {
+inline fn follow(edit matcher: Matcher, code: u32) -> Verdict {
   spec depth = old matcher.path.size
 
   claim keeps_path(matcher, old matcher)
@@ -462,5 +462,5 @@ inline fn follow(edit matcher: Matcher, code: u32) -> Outlook {
   letter = Char.of(code) else panic("a key is made of characters")
   if not matcher.can_take(letter) { return :none_match }
   matcher.push(letter)
-  outlook_of(matcher)
+  verdict_of(matcher)
 }

@@ -31,7 +31,7 @@ test "a code point with no letters starts a word after a tab, unless it's an acc
   }
 }
 
-test "a sign keeps its marks, and doesn't reach across white space" {
+test "a sign keeps its combining characters, and doesn't reach across white space" {
   keycap = "#\u{fe0f}\u{20e3}"
   expect tails_of("a {keycap}b")[1..] == ["{keycap}b", "b"]
   expect tails_of("a\t\u{301}#\u{301}b")[1..] == ["#\u{301}b", "b"]

@@ -180,7 +180,7 @@ test "storing a value at each word doesn't copy it" {
   expect tickets.remove("front row", Ticket { number: 1 })
 }
 
-// Each start is completed in turn, so a long phrase would take cubic time.
+// Each prefix is completed in turn, so a long phrase would take cubic time.
 type ShortText = Text where it.size <= 12
 type Parts = List<ShortText> where it.size <= 4
 

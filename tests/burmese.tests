@@ -27,7 +27,7 @@ test "a Burmese word of two characters has no typo after any key" {
     == List.filled(2, "[{first}]{second} 0") + List.filled(3, "[{first}{second}] 0")
 }
 
-// These are all of Burmese's letters, marks, digits and punctuation.
+// These are all of Burmese's letters, combining characters, digits and punctuation.
 type Code = Char where it is '\u{1000}'..='\u{104f}'
 type Order = asat_first | dot_first
 type Piece = one(Code) | both(Order, Order)

@@ -221,7 +221,7 @@ fn random_phrase(edit rng: random.Rng, words: [Text]) -> Text {
   List.filled_by(1 + rng.below(3), _ => words[rng.below(1 + rng.below(words.size))]).join(" ")
 }
 
-// Returns a start of a phrase, with up to three typos.
+// Returns a prefix of a phrase, with up to three typos.
 fn mistyped(edit rng: random.Rng, phrase: Str, alphabet: [Char]) -> Text {
   var keys = phrase.char_list()
   keys.truncate(max(rng.below(keys.size + 1), rng.below(keys.size + 4)))
@@ -377,10 +377,10 @@ const shifting_alphabets: List<Text> = [
 ]
 
 // The first few of these are the ones that phrases have.
-const sorted_marks = "\u{e48}\u{306}\u{e38}\u{323}\u{1dcd}\u{94d}\u{1cd4}".char_list()
+const sorted_codes = "\u{e48}\u{306}\u{e38}\u{323}\u{1dcd}\u{94d}\u{1cd4}".char_list()
 
 test "a kept list agrees with a full scan in a run of combining characters, stored or not" {
-  known = sorted_marks[..each(1, 3, sorted_marks.size)]
+  known = sorted_codes[..each(1, 3, sorted_codes.size)]
   var rng = random.new(u64(each(0..4))), pair = Pair.new(each(Matching.all))
   for _ in 0..25 {
     lead = ["и", "aи", "ab a"][rng.below(3)]
@@ -389,7 +389,7 @@ test "a kept list agrees with a full scan in a run of combining characters, stor
       Options { limit: 3, max_typos: rng.below(4), letters_per_typo: 1 + rng.below(5) },
       :keep_last,
     )
-    session.set_typed(lead + random_text(edit rng, sorted_marks, 20))
+    session.set_typed(lead + random_text(edit rng, sorted_codes, 20))
     pair.compare_session(session)
   }
 }

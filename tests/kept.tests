@@ -109,7 +109,7 @@ test "kept lists follow each change to the vocabulary" {
   expect screen(ann, words) == "[NW] Passage 0"
 }
 
-test "a run of marks is a run of typos, unless a phrase has them" {
+test "a run of combining characters is a run of typos, unless a phrase has them" {
   var words = vocabulary_of([("steel kettle", 1)], each(Matching.all))
   (tone, vowel) = ("\u{e48}", "\u{e38}")
   session = keeping_session("steel ket{tone.repeat(4)}{vowel.repeat(4)}")
@@ -121,7 +121,7 @@ test "a run of marks is a run of typos, unless a phrase has them" {
   expect words.remove(phrase, phrase) and screen(session, words) == "[steel kettl]e 2, kept"
 }
 
-test "a list is kept from partway through a character, whose marks change its letters" {
+test "a list is kept from partway through a character, whose later parts change its letters" {
   (phrase, typed) = each(
     ("й", "и\u{306}\u{323}"),
     ("й", "и\u{306}xxxx"),

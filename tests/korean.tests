@@ -51,7 +51,7 @@ type Slip = List<Key> where it.size <= 3
 
 test "Korean typos are counted in keys" (before: Keys, meant: Slip, slip: Slip, after: Keys) {
   (keys, typed) = (pressed(before + meant + after), pressed(before + slip + after))
-  typos = typos_by_prefix(typed, keys).min() else panic("the empty start is always there")
+  typos = typos_by_prefix(typed, keys).min() else panic("the empty prefix is always there")
   found = vocabulary_of([(shown_after(keys), 1)], :phrase_start).complete(shown_after(typed))
   expect found.map(one => one.typos) == if typos <= min(typed.size / 3, 2) { [typos] } else { [] }
 }

@@ -3,7 +3,7 @@ import text_search
 import unicode
 import ./keyboard { firsts, keys_for, lasts, vowels }
 
-// This Burmese mark is an accent too.
+// This Burmese character is an accent too.
 const dot_below = "\u{1037}"
 
 pub fn plain_letters(text: Str) -> List<Char> {

@@ -1,4 +1,5 @@
-// Says why the starts that src/last_match.stet passes over have no match. None of this is compiled.
+// Says why the prefixes that src/last_match.stet passes over have no match. None of this is
+// compiled.
 part of completion
 
 // The same as `typos_to`, for letters that needn't be those of any text.
@@ -19,7 +20,7 @@ spec fn Vocabulary.has_entry_within(self, letters: [Char], typos: Int) -> Bool {
   }
 }
 
-// Whether no start of a text whose size is in `low..high` has a match.
+// Whether no prefix of a text whose size is in `low..high` has a match.
 spec fn Vocabulary.has_none_in(
   self,
   history: History,
@@ -37,29 +38,29 @@ spec fn Vocabulary.forgives(self, letters: [Char], options: Options) -> Bool {
 
 proof fn typos_from_only_grow<V: Owned + Equal>(
   words: Vocabulary<V>,
-  start: [Char],
+  prefix: [Char],
   letters: [Char],
   phrase: Str,
 ) {
-  require start.is_prefix_of(letters)
-  claim words.typos_from(start, phrase) <= words.typos_from(letters, phrase)
+  require prefix.is_prefix_of(letters)
+  claim words.typos_from(prefix, phrase) <= words.typos_from(letters, phrase)
 
-  typos_only_grow(start, letters, key_of(phrase))
+  typos_only_grow(prefix, letters, key_of(phrase))
 }
 
 proof fn no_match_is_final<V: Owned + Equal>(
   words: Vocabulary<V>,
-  start: [Char],
+  prefix: [Char],
   letters: [Char],
   typos: Int,
 ) {
-  require start.is_prefix_of(letters), not words.has_entry_within(start, typos)
+  require prefix.is_prefix_of(letters), not words.has_entry_within(prefix, typos)
   claim not words.has_entry_within(letters, typos)
 
   prove every phrase: Text {
-    words.typos_from(start, phrase) <= words.typos_from(letters, phrase)
+    words.typos_from(prefix, phrase) <= words.typos_from(letters, phrase)
   } by {
-    typos_from_only_grow(words, start, letters, phrase)
+    typos_from_only_grow(words, prefix, letters, phrase)
   }
 }
 
@@ -92,7 +93,7 @@ proof fn match_is_within<V: Owned + Equal>(words: Vocabulary<V>, typed: Str, opt
   claim if words.has_match(typed, options) { words.forgives(key_of(typed), options) }
 }
 
-// If these first letters have too many typos for the start of size `high`, they do for shorter
+// If these first letters have too many typos for the prefix of size `high`, they do for shorter
 // ones.
 proof fn miss_is_final<V: Owned + Equal>(
   words: Vocabulary<V>,
@@ -113,8 +114,8 @@ proof fn miss_is_final<V: Owned + Equal>(
   }
 }
 
-// Each mark that no key has is a typo.
-proof fn unknown_marks_are_typos<V: Owned + Equal>(
+// Each combining character that no key has is a typo.
+proof fn unknown_combining_is_typos<V: Owned + Equal>(
   words: Vocabulary<V>,
   letters: [Char],
   phrase: Str,
@@ -150,7 +151,7 @@ proof fn unknown_marks_are_typos<V: Owned + Equal>(
   }
 }
 
-proof fn marks_are_final<V: Owned + Equal>(
+proof fn unknown_combining_is_final<V: Owned + Equal>(
   words: Vocabulary<V>,
   history: History,
   low: Int,
@@ -169,7 +170,7 @@ proof fn marks_are_final<V: Owned + Equal>(
         words.typos_from(letters, phrase) > options.max_typos
       }
     } by {
-      unknown_marks_are_typos(words, letters, phrase, place)
+      unknown_combining_is_typos(words, letters, phrase, place)
     }
   }
 }

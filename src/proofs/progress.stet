@@ -195,7 +195,7 @@ proof fn in_bucket<V: Owned + Equal>(tree: Tree<V>, id: BucketId) {
 // The rest is for a pass that forgives three or more typos.
 
 // Whether a matcher's path starts with the first `depth` letters of a trail.
-spec fn has_start(matcher: Matcher, trail: Trail, depth: Int) -> Bool {
+spec fn has_prefix(matcher: Matcher, trail: Trail, depth: Int) -> Bool {
   trail.is_valid()
     and matcher.typed == trail.typed
     and matcher.allowed == trail.typos
@@ -212,13 +212,13 @@ spec fn are_alike(a: [Char], b: [Char], size: Int) -> Bool {
 }
 
 spec fn is_on(matcher: Matcher, trail: Trail) -> Bool {
-  matcher.is_valid() and has_start(matcher, trail, matcher.path.size)
+  matcher.is_valid() and has_prefix(matcher, trail, matcher.path.size)
 }
 
 // Whether a matcher has kept its first `depth` letters.
-spec fn keeps_start(matcher: Matcher, earlier: Matcher, depth: Int) -> Bool {
+spec fn keeps_prefix(matcher: Matcher, earlier: Matcher, depth: Int) -> Bool {
   (matcher.is_valid() or not earlier.is_valid()) and every trail: Trail, size: Int {
-    if size <= depth and has_start(earlier, trail, size) { has_start(matcher, trail, size) }
+    if size <= depth and has_prefix(earlier, trail, size) { has_prefix(matcher, trail, size) }
   }
 }
 
@@ -261,7 +261,7 @@ proof fn a_stray_is_a_typo(span: Span, trail: Trail, depth: Int, row: Int) {
 
 // Whether a stop is the next on the way to a match, and the matcher can go back to it.
 spec fn Stop.is_for(self, quest: Quest, matcher: Matcher) -> Bool {
-  @is_next(quest) and has_start(matcher, quest.trail, @depth)
+  @is_next(quest) and has_prefix(matcher, quest.trail, @depth)
 }
 
 spec fn Stop.is_next(self, quest: Quest) -> Bool {
@@ -304,7 +304,7 @@ spec fn has_more_stops(stops: [Stop], earlier: [Stop], depth: Int) -> Bool {
 }
 
 spec fn keeps_path(matcher: Matcher, earlier: Matcher) -> Bool {
-  keeps_start(matcher, earlier, earlier.path.size)
+  keeps_prefix(matcher, earlier, earlier.path.size)
 }
 
 proof fn goes_on(matcher: Matcher, trail: Trail) {
@@ -322,8 +322,8 @@ proof fn goes_on(matcher: Matcher, trail: Trail) {
   }
 }
 
-// Whether an outlook is right for a trail, where the matcher has `depth` letters if it's in doubt.
-spec fn Outlook.keeps(self, trail: Trail, matcher: Matcher, depth: Int) -> Bool {
+// Whether a verdict is right for a trail, where the matcher has `depth` letters if it's in doubt.
+spec fn Verdict.keeps(self, trail: Trail, matcher: Matcher, depth: Int) -> Bool {
   self is :all_match
     or (self is :some_may_match
       and is_on(matcher, trail)

@@ -166,7 +166,7 @@ pub proof fn next_row(band: Band, same: u32, typed: [Char], word: [Char], typos:
 }
 
 proof fn shared_cell(typed: [Char], word: [Char], count: Int, depth: Int) {
-  require 0 <= count <= typed.size, start_alike(typed, word, depth)
+  require 0 <= count <= typed.size, share_prefix(typed, word, depth)
   decreases count + depth
   claim cell(typed, word, count, depth) == max(count - depth, depth - count)
 
@@ -175,12 +175,12 @@ proof fn shared_cell(typed: [Char], word: [Char], count: Int, depth: Int) {
   if count > 0 and depth > 0 { shared_cell(typed, word, count - 1, depth - 1) }
 }
 
-pub spec fn start_alike(typed: [Char], word: [Char], size: Int) -> Bool {
+pub spec fn share_prefix(typed: [Char], word: [Char], size: Int) -> Bool {
   0 <= size <= min(typed.size, word.size) and every at in 0..size { typed[at] == word[at] }
 }
 
 pub proof fn no_typos(typed: [Char], word: [Char]) {
-  require start_alike(typed, word, typed.size)
+  require share_prefix(typed, word, typed.size)
   claim distance(typed, word[..typed.size]) == 0
 }
 
@@ -188,7 +188,7 @@ pub proof fn no_typos(typed: [Char], word: [Char]) {
 pub proof fn row_midway(same: u32, typed: [Char], word: [Char], typos: Int, depth: Int) {
   require 0 <= typos <= 2,
     depth >= 2,
-    start_alike(typed, word, depth + 1),
+    share_prefix(typed, word, depth + 1),
     are_counts_before(same, typed, depth, Int(word[depth]))
 
   band = Band.midway(typos).after(same)

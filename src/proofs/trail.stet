@@ -10,7 +10,7 @@ import ./table { are_counts_before, cell, ends_in_swap, is_typed, next_cell }
 // swapping, the last letter was the first of a swapped pair, which is paid for already.
 pub spec data Stage { count: Int, spare: Int, is_swapping: Bool }
 
-// `word` is the start of `key` that matches, and `stages` has one for each of its starts.
+// `word` is the prefix of `key` that matches, and `stages` has one for each of its prefixes.
 pub spec data Trail {
   typed: List<Char>,
   typos: Int,
