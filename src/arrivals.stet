@@ -315,7 +315,7 @@ inline fn Tree.home_with_room(edit self, serial: Int) -> Home {
     home = @home_from(home, @phrases.key(serial))
     if not @is_full(home.id) { return home }
 
-    proof if is_sound { bucket_of(@filing(), @nodes.name_of(home.id)) }
+    proof if is_sound { bucket_of(@filing(), @nodes.number_of(home.id)) }
 
     // A valid tree never gets to the panic, which is there so that the loop ends on any tree.
     prove not is_sound or home.depth > passed

@@ -41,7 +41,7 @@ pub type Buckets<V: Owned> {
   pub readonly stamps: List<Stamps>,
   free: List<BucketId> = [],
   pub readonly owners: ProofOnly<SpecMap<Int, Owner>> =
-    proof_only(SpecMap<Int, Owner>().with_entry(waiting, Owner { name: 0, is_pile: false })),
+    proof_only(SpecMap<Int, Owner>().with_entry(waiting, Owner { number: 0, is_pile: false })),
   pub readonly spots: ProofOnly<SpecMap<Int, Spot<V>>>,
   pub readonly is_settling: ProofOnly<Bool> = proof_only(false),
 }

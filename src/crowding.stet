@@ -17,8 +17,8 @@ simd fn Tree.move_down(edit self, home: Home) {
     deeper_home(
       @nodes.shape,
       was.nodes.shape,
-      was.nodes.name_of(home.id),
-      @nodes.name_of(next.id),
+      was.nodes.number_of(home.id),
+      @nodes.number_of(next.id),
       key,
     )
   }
@@ -32,20 +32,20 @@ simd fn Tree.move_down(edit self, home: Home) {
 
   (letter, lanes) = @commonest_letter(home)
   id = @branch_out(home, letter, lanes)
-  spec (parent, child) = (@nodes.name_of(home.id), @nodes.name_of(id))
+  spec (parent, child) = (@nodes.number_of(home.id), @nodes.number_of(id))
   @open_bucket(id, proof_only(nobody))
   @buckets.reserve(@nodes.all[id].bucket, lanes.count_ones())
   prove if is_sound {
     @filing().can_move(home.id, id)
-      and @nodes.name_of(id) == child
-      and @nodes.name_of(home.id) == parent
+      and @nodes.number_of(id) == child
+      and @nodes.number_of(home.id) == parent
   }
 
   @move_lanes(home, id, lanes)
   @refresh_bucket(home.id)
   prove if is_sound {
     @nodes.shape.grew_from(was.nodes.shape, parent)
-      and parent == was.nodes.name_of(home.id)
+      and parent == was.nodes.number_of(home.id)
       and (@nodes.load(parent).bucket == no_bucket
         or @buckets.count(@nodes.load(parent).bucket) < lane_count)
   }
@@ -68,7 +68,7 @@ inline fn Tree.commonest_letter(self, home: Home) -> (Letter, Lanes) {
   }
 
   proof if is_sound {
-    bucket_of(@filing(), @nodes.name_of(home.id))
+    bucket_of(@filing(), @nodes.number_of(home.id))
     prove every lane in 0..lane_count {
       @buckets.stamp(bucket, 0, lane) == @filing().key_in(bucket, lane).stamp(home.depth)
     } by {
@@ -178,8 +178,8 @@ inline fn Tree.branch_out(edit self, home: Home, letter: Letter, lanes: Lanes) -
   spec bucket = was.bucket_at(home.id)
 
   claim if is_sound {
-    @nodes.name_of(home.id) == was.nodes.name_of(home.id)
-      and @nodes.shape.grew_from(was.nodes.shape, was.nodes.name_of(home.id))
+    @nodes.number_of(home.id) == was.nodes.number_of(home.id)
+      and @nodes.shape.grew_from(was.nodes.shape, was.nodes.number_of(home.id))
   }
 
   claim identical(self, Tree { ..old self, nodes: @nodes })
@@ -190,7 +190,7 @@ inline fn Tree.branch_out(edit self, home: Home, letter: Letter, lanes: Lanes) -
   }
 
   (label, size) = @common_label(home, proof_only(letter), lanes)
-  proof if is_sound { keys_at_home(was, was.nodes.name_of(home.id)) }
+  proof if is_sound { keys_at_home(was, was.nodes.number_of(home.id)) }
   id = add_branch(
     edit @nodes,
     home,
@@ -223,11 +223,11 @@ inline fn add_branch(
 
   claim if is_sound {
     every other: PackedKey {
-      if (old nodes).shape.leads_to((old nodes).name_of(home.id), other)
+      if (old nodes).shape.leads_to((old nodes).number_of(home.id), other)
           and other.is_valid()
           and (other.letter(home.depth) != wanted.letter
             or fits(other, home.depth, wanted.label, wanted.label_size)) {
-        nodes.shape.leads_to(nodes.name_of(result), other)
+        nodes.shape.leads_to(nodes.number_of(result), other)
           == (other.letter(home.depth) == wanted.letter)
       }
     }
@@ -239,8 +239,8 @@ inline fn add_branch(
   // If there's a child for that letter already, these keys part from its label before the end.
   if nodes.child(home.id, letter) is some(child) {
     proof if is_sound {
-      label_leads(nodes, nodes.name_of(child), key, label)
-      label_of(nodes, nodes.name_of(child))
+      label_leads(nodes, nodes.number_of(child), key, label)
+      label_of(nodes, nodes.number_of(child))
     }
 
     id = child
@@ -272,7 +272,7 @@ inline fn Tree.move_lanes(edit self, home: Home, id: NodeId, lanes: Lanes) {
   }
 
   depth = home.depth + @nodes.all[id].label_size
-  proof if is_sound { label_of(@nodes, @nodes.name_of(id)) }
+  proof if is_sound { label_of(@nodes, @nodes.number_of(id)) }
   for lane in reverse 0..lane_count {
     invariant @is_rearranged(old self)
     invariant if is_sound {
@@ -289,7 +289,7 @@ inline fn Tree.move_lanes(edit self, home: Home, id: NodeId, lanes: Lanes) {
 
     invariant if is_sound {
       lane <= @buckets.count(bucket) and every at in 0..@buckets.count(bucket) {
-        was.nodes.shape.leads_to(was.nodes.name_of(id), was.key(@buckets.serial(bucket, at)))
+        was.nodes.shape.leads_to(was.nodes.number_of(id), was.key(@buckets.serial(bucket, at)))
           == (at < lane and has_lane(lanes, at))
       }
     }
@@ -322,7 +322,7 @@ inline fn Tree.move_lane(edit self, parent: NodeId, lane: Int, child: Home) {
 
   entry = @buckets.remove(@nodes.all[parent].bucket, lane)
   spec (lent, serial) = (@filing(), entry.standing.serial)
-  spec (above, below) = (was.nodes.name_of(parent), was.nodes.name_of(child.id))
+  spec (above, below) = (was.nodes.number_of(parent), was.nodes.number_of(child.id))
   proof if is_sound {
     bucket_of(was, above)
     taking_out(lent, was, bucket, lane, entry)
@@ -333,13 +333,13 @@ inline fn Tree.move_lane(edit self, parent: NodeId, lane: Int, child: Home) {
   proof if is_sound {
     only_bests_changed(@filing(), lent, serial)
     new_best(@nodes, was.nodes, below)
-    prove @nodes.name_of(child.id) == below
+    prove @nodes.number_of(child.id) == below
   }
 
   stamps = lane_stamps(@phrases.key(entry.standing.serial), child.depth)
   @store(child.id, entry, stamps)
   proof if is_sound {
-    prove @nodes.name_of(child.id) == below and @nodes.name_of(parent) == above
+    prove @nodes.number_of(child.id) == below and @nodes.number_of(parent) == above
     prove every other: Int {
       @filing().holder(other) == if other == serial { below } else { was.holder(other) }
     }

@@ -231,7 +231,7 @@ inline fn add_best_entries<V: Owned + Equal>(
   bucket = tree.buckets.all[node.bucket]
   proof if tree.is_valid() {
     in_bucket(tree, node.bucket)
-    if tree.nodes.has(id) { bucket_of(tree.filing(), tree.nodes.name_of(id)) }
+    if tree.nodes.has(id) { bucket_of(tree.filing(), tree.nodes.number_of(id)) }
   }
 
   if not podium.allows(bucket.best) { return }

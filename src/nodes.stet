@@ -69,7 +69,7 @@ pub const max_label_size = 8
 // - `child_letters` and `bucket_letters` are the letters that come next, in the children's labels
 //   and in the keys of the node's own entries.
 // - The children are in the order of their bits in `child_letters`, and rare ones by their letters.
-// - For proofs, `name` is its name in the Shape, and `firsts` has its children's first letters.
+// - For proofs, `number` is its number in the Shape, and `firsts` has its children's first letters.
 pub data Node {
   best: Standing = no_standing,
   child_letters: LetterSet = 0,
@@ -80,7 +80,7 @@ pub data Node {
   child_count: u32 = 0,
   bucket: BucketId = no_bucket,
   label_size: u8 = 0,
-  name: ProofOnly<Int> = proof_only(0),
+  number: ProofOnly<Int> = proof_only(0),
   firsts: ProofOnly<List<Letter>> = proof_only([]),
 }
 
@@ -163,7 +163,7 @@ pub inline fn shared_stamps(a: u64, b: u64) -> Int {
 }
 
 // Children are kept in blocks whose sizes are powers of two. `free[n]` has spare ones of size 2^n.
-// For proofs, `ids` and `blocks` say where each named node and its children are.
+// For proofs, `ids` and `blocks` say where each numbered node and its children are.
 pub type Nodes {
   pub readonly all: List<Node>,
   free: List<List<NodeId>> = [],
@@ -185,13 +185,13 @@ pub fn Nodes.new() -> Nodes {
 pub inline fn Nodes.next(self, parent: NodeId, key: PackedKey, depth: Int) -> NodeId? {
   claim if result is some(id) { id < @all.size and @all[id].label_size > 0 }
   claim if @is_on_way(parent, key, depth) and result is none {
-    @shape.is_home(@name_of(parent), key)
+    @shape.is_home(@number_of(parent), key)
   }
 
   claim if @is_on_way(parent, key, depth) and result is some(id) {
     id < @all.size
       and @is_on_way(id, key, depth + @all[id].label_size)
-      and @shape.is_child(@name_of(id), @name_of(parent))
+      and @shape.is_child(@number_of(id), @number_of(parent))
   }
 
   stamps = key.stamps_at(depth)
@@ -230,17 +230,18 @@ pub simd fn Nodes.raise_bests(edit self, key: PackedKey, standing: Standing) {
 
   claim if is_sound and (old self).is_heap() { @is_heap() } by {
     parents_exist(old @shape)
-    prove every name in 1..@shape.size() {
-      if @shape.leads_to(name, key) { @shape.leads_to(@shape.parent(name), key) }
+    prove every number in 1..@shape.size() {
+      if @shape.leads_to(number, key) { @shape.leads_to(@shape.parent(number), key) }
     } by {
-      parent_leads(@shape, name, key)
+      parent_leads(@shape, number, key)
     }
   }
 
   claim if is_sound {
-    @has_layout_of(old self) and every name in 0..@shape.size() {
-      before = (old self).load(name)
-      @load(name) == if @shape.leads_to(name, key) { before.raised_to(standing) } else { before }
+    @has_layout_of(old self) and every number in 0..@shape.size() {
+      before = (old self).load(number)
+      @load(number)
+        == if @shape.leads_to(number, key) { before.raised_to(standing) } else { before }
     }
   }
 
@@ -248,10 +249,10 @@ pub simd fn Nodes.raise_bests(edit self, key: PackedKey, standing: Standing) {
   loop {
     invariant if is_sound { @has_layout_of(old self) and @is_on_way(id, key, depth) }
     invariant if is_sound {
-      every name in 0..@shape.size() {
-        before = (old self).load(name)
-        @load(name)
-          == if @shape.leads_to(name, key) and @shape.depth(name) < depth {
+      every number in 0..@shape.size() {
+        before = (old self).load(number)
+        @load(number)
+          == if @shape.leads_to(number, key) and @shape.depth(number) < depth {
             before.raised_to(standing)
           } else {
             before
@@ -261,9 +262,9 @@ pub simd fn Nodes.raise_bests(edit self, key: PackedKey, standing: Standing) {
 
     decreases Int.max_value() - depth
 
-    spec here = @name_of(id)
+    spec here = @number_of(id)
     @set_best(id, @all[id].best.or_better(standing))
-    prove if is_sound { @is_on_way(id, key, depth) and @name_of(id) == here }
+    prove if is_sound { @is_on_way(id, key, depth) and @number_of(id) == here }
     proof if is_sound { whole_way(@shape, here, key) }
     id = @next(id, key, depth) else return
     depth += @all[id].label_size
@@ -271,20 +272,20 @@ pub simd fn Nodes.raise_bests(edit self, key: PackedKey, standing: Standing) {
 }
 
 pub inline fn Nodes.set_best(edit self, id: NodeId, best: Standing) {
-  spec name = (old self).name_of(id)
+  spec number = (old self).number_of(id)
 
   claim if (old self).has(id) {
-    @has_new_load(old self, name, Load { ..(old self).load(name), best })
+    @has_new_load(old self, number, Load { ..(old self).load(number), best })
   }
 
   @all[id].best = best
 }
 
 pub inline fn Nodes.set_bucket(edit self, id: NodeId, bucket: BucketId, letters: LetterSet) {
-  spec name = (old self).name_of(id)
+  spec number = (old self).number_of(id)
 
   claim if (old self).has(id) {
-    @has_new_load(old self, name, Load { ..(old self).load(name), bucket, letters })
+    @has_new_load(old self, number, Load { ..(old self).load(number), bucket, letters })
   }
 
   edit node = @all[id]
@@ -318,18 +319,18 @@ pub fn Nodes.add_child(
     @has_new_node(old self, parent, result, Node { label, letter, label_size })
   }
 
-  proof names_fit(self)
+  proof numbers_fit(self)
   before = @place_for(parent, letter) - @all[parent].first_child
   start = @block_with_room(parent)
   id = start + before
   spec roomy = @all
-  child = Node { label, letter, label_size, name: proof_only(@next_name()) }
+  child = Node { label, letter, label_size, number: proof_only(@next_number()) }
   insert_child(edit @all, parent, start, before, child)
   @ids = proof_only(moved_ids(@ids, (old @all)[parent], start, before))
   @shape = proof_only(
     @shape.with_leaf(
-      (old self).name_of(parent),
-      @shape.path((old self).name_of(parent)) + spelled(label, letter, label_size),
+      (old self).number_of(parent),
+      @shape.path((old self).number_of(parent)) + spelled(label, letter, label_size),
     )
   )
   proof if is_sound {
@@ -387,7 +388,7 @@ inline fn Nodes.block_with_room(edit self, parent: NodeId) -> NodeId {
   claim if (old self).has(parent) { is_roomy(@all, @blocks, @free, old self, parent, result) }
 
   Node { first_child, child_count, .. } = @all[parent]
-  spec name = @name_of(parent)
+  spec number = @number_of(parent)
   spec is_sound = @has(parent)
   proof if is_sound {
     room_for_one_more(child_count)
@@ -399,20 +400,24 @@ inline fn Nodes.block_with_room(edit self, parent: NodeId) -> NodeId {
   start = larger_block(edit @all, edit @free, first_child, child_count)
   spec block = spare(start, child_count.bit_width())
   proof if is_sound {
-    moved_block_is_apart(@blocks, old @free, old @all.size, @free, @all.size, name, block)
+    moved_block_is_apart(@blocks, old @free, old @all.size, @free, @all.size, number, block)
   }
 
-  @blocks =
-    proof_only(if 0 <= name < @blocks.size { @blocks.with_item_at(name, block) } else { @blocks })
+  @blocks = proof_only(
+    if 0 <= number < @blocks.size { @blocks.with_item_at(number, block) } else { @blocks }
+  )
   start
 }
 
 // Cuts a node's label after `kept` letters. A new child takes the rest, and all that the node held.
 pub fn Nodes.split(edit self, id: NodeId, kept: Int) {
-  spec name = (old self).name_of(id)
-  spec was = (old self).node(name)
+  spec number = (old self).number_of(id)
+  spec was = (old self).node(number)
 
-  claim if (old self).has(id) and name > 0 and 0 < kept < was.label_size and (old self).is_heap() {
+  claim if (old self).has(id)
+      and number > 0
+      and 0 < kept < was.label_size
+      and (old self).is_heap() {
     @is_heap()
   } by {
     unfold (old self).is_heap()
@@ -423,7 +428,7 @@ pub fn Nodes.split(edit self, id: NodeId, kept: Int) {
   claim every parent: NodeId {
     if (old self).has(id)
         and (old self).has(parent)
-        and (old @shape).is_child(name, (old self).name_of(parent))
+        and (old @shape).is_child(number, (old self).number_of(parent))
         and 0 < kept < was.label_size {
       @has_new_node(old self, parent, id, Node {
         best: was.best,
@@ -434,24 +439,24 @@ pub fn Nodes.split(edit self, id: NodeId, kept: Int) {
     }
   }
 
-  proof names_fit(self)
+  proof numbers_fit(self)
   whole = @all[id]
   below = larger_block(edit @all, edit @free, 0, 0)
   @all[below] = whole.lower_part(kept)
-  @all[id] = whole.upper_part(kept, below, proof_only(@next_name()))
+  @all[id] = whole.upper_part(kept, below, proof_only(@next_number()))
   @ids =
-    proof_only(if 0 <= name < @ids.size { @ids.with_item_at(name, below) + [id] } else { @ids })
+    proof_only(if 0 <= number < @ids.size { @ids.with_item_at(number, below) + [id] } else { @ids })
   @blocks = proof_only(@blocks + [Block { start: below, size: 1 }])
-  @shape = proof_only(@shape.with_fork(name, @shape.depth(@shape.parent(name)) + kept))
-  proof if (old self).has(id) and name > 0 and 0 < kept < was.label_size {
+  @shape = proof_only(@shape.with_fork(number, @shape.depth(@shape.parent(number)) + kept))
+  proof if (old self).has(id) and number > 0 and 0 < kept < was.label_size {
     new_block_is_empty(old self, @free, @all.size, below)
-    label_of(old self, name)
+    label_of(old self, number)
     split_is_valid(self, old self, id, kept, below)
   }
 }
 
-inline fn Node.upper_part(self, kept: Int, below: NodeId, name: ProofOnly<Int>) -> Node {
-  upper = Node { best: @best, label: @label, letter: @letter, label_size: u8(kept), name }
+inline fn Node.upper_part(self, kept: Int, below: NodeId, number: ProofOnly<Int>) -> Node {
+  upper = Node { best: @best, label: @label, letter: @letter, label_size: u8(kept), number }
   upper.with_child(below, 0, @label_letter(kept))
 }
 
@@ -602,16 +607,16 @@ pub spec fn Node.load(self) -> Load {
   Load { best: @best, bucket: @bucket, letters: @bucket_letters, is_pile: @is_pile() }
 }
 
-pub spec fn Nodes.node(self, name: Int) -> Node { node_at(@all, @ids, name) }
+pub spec fn Nodes.node(self, number: Int) -> Node { node_at(@all, @ids, number) }
 
-pub spec fn Nodes.load(self, name: Int) -> Load {
+pub spec fn Nodes.load(self, number: Int) -> Load {
   opaque
 
-  @node(name).load()
+  @node(number).load()
 }
 
-pub spec fn Nodes.name_of(self, id: Int) -> Int {
-  if 0 <= id < @all.size { @all[id].name } else { -1 }
+pub spec fn Nodes.number_of(self, id: Int) -> Int {
+  if 0 <= id < @all.size { @all[id].number } else { -1 }
 }
 
 pub spec fn Nodes.is_valid(self) -> Bool {
@@ -621,8 +626,8 @@ pub spec fn Nodes.is_valid(self) -> Bool {
     @shape.is_valid()
       and @ids.size == @shape.size()
       and @ids[0] == 0
-      and every name in 0..@ids.size {
-        0 <= @ids[name] < @all.size and @all[@ids[name]].name == name
+      and every number in 0..@ids.size {
+        0 <= @ids[number] < @all.size and @all[@ids[number]].number == number
       }
   }
 
@@ -635,29 +640,29 @@ pub spec fn Nodes.is_valid(self) -> Bool {
 // Whether the nodes are valid, and this id is of one that's in the tree.
 pub spec fn Nodes.has(self, id: Int) -> Bool {
   claim if result {
-    0 <= id < @all.size and @load(@name_of(id)) == @all[id].load()
+    0 <= id < @all.size and @load(@number_of(id)) == @all[id].load()
   }
 
-  @is_valid() and 0 <= @name_of(id) < @ids.size and @ids[@name_of(id)] == id
+  @is_valid() and 0 <= @number_of(id) < @ids.size and @ids[@number_of(id)] == id
 }
 
 // Whether a node's path is the first `depth` letters of a key.
 pub spec fn Nodes.is_on_way(self, id: Int, key: PackedKey, depth: Int) -> Bool {
   @has(id)
     and key.is_valid()
-    and @shape.leads_to(@name_of(id), key)
-    and @shape.depth(@name_of(id)) == depth
+    and @shape.leads_to(@number_of(id), key)
+    and @shape.depth(@number_of(id)) == depth
 }
 
 // Whether this is the answer to which child starts with a letter.
 pub spec fn Nodes.is_child_for(self, parent: NodeId, letter: Letter, child: NodeId?) -> Bool {
-  id = child else return every name in 1..@shape.size() {
-    @shape.parent(name) != @name_of(parent) or @shape.first_letter(name) != letter
+  id = child else return every number in 1..@shape.size() {
+    @shape.parent(number) != @number_of(parent) or @shape.first_letter(number) != letter
   }
 
   @has(id)
-    and @shape.is_child(@name_of(id), @name_of(parent))
-    and @shape.first_letter(@name_of(id)) == letter
+    and @shape.is_child(@number_of(id), @number_of(parent))
+    and @shape.first_letter(@number_of(id)) == letter
 }
 
 pub spec fn Nodes.has_layout_of(self, earlier: Nodes) -> Bool {
@@ -665,9 +670,9 @@ pub spec fn Nodes.has_layout_of(self, earlier: Nodes) -> Bool {
 }
 
 pub spec fn Nodes.has_new_load(self, earlier: Nodes, changed: Int, load: Load) -> Bool {
-  @has_layout_of(earlier)
-    and @load(changed) == load
-    and every name in 0..@shape.size() { name == changed or @load(name) == earlier.load(name) }
+  @has_layout_of(earlier) and @load(changed) == load and every number in 0..@shape.size() {
+    number == changed or @load(number) == earlier.load(number)
+  }
 }
 
 // Whether the only change to the tree is a new child of `parent`, with the label and load of
@@ -680,13 +685,13 @@ pub spec fn Nodes.has_new_node(
   like: Node,
 ) -> Bool {
   @has(id)
-    and @name_of(id) == earlier.shape.size()
+    and @number_of(id) == earlier.shape.size()
     and @has(parent)
-    and @name_of(parent) == earlier.name_of(parent)
-    and @shape.grew_from(earlier.shape, earlier.name_of(parent))
+    and @number_of(parent) == earlier.number_of(parent)
+    and @shape.grew_from(earlier.shape, earlier.number_of(parent))
     and @all[id].has_text_of(like)
     and @all[id].load() == like.load()
-    and every name in 0..earlier.shape.size() { @load(name) == earlier.load(name) }
+    and every number in 0..earlier.shape.size() { @load(number) == earlier.load(number) }
 }
 
 pub spec fn Node.has_text_of(self, other: Node) -> Bool {
@@ -697,5 +702,7 @@ pub spec fn Node.has_text_of(self, other: Node) -> Bool {
 pub spec fn Nodes.is_heap(self) -> Bool {
   opaque
 
-  every name in 1..@shape.size() { not @load(name).best.beats(@load(@shape.parent(name)).best) }
+  every number in 1..@shape.size() {
+    not @load(number).best.beats(@load(@shape.parent(number)).best)
+  }
 }

@@ -97,13 +97,13 @@ pub simd fn Tree.entry_where(
   home = @home(key)
   node = @nodes.all[home.id]
   proof if is_sound {
-    bucket_of(@filing(), @nodes.name_of(home.id))
+    bucket_of(@filing(), @nodes.number_of(home.id))
     prove every serial: Int {
       if @catalog.entries.has(serial) and @phrases.phrase_at(serial) == phrase {
         @buckets.is_in(serial, waiting) or @buckets.is_in(serial, node.bucket)
       }
     } by {
-      one_home(@nodes.shape, @nodes.name_of(home.id), @filing().holder(serial), key)
+      one_home(@nodes.shape, @nodes.number_of(home.id), @filing().holder(serial), key)
     }
   }
 
@@ -218,7 +218,7 @@ inline fn Tree.take_out(edit self, place: Place, _phrase: [u8], _value: V) -> St
   }
 
   Place { id, bucket, at } = place
-  proof if is_sound { bucket_of(@filing(), @nodes.name_of(id)) }
+  proof if is_sound { bucket_of(@filing(), @nodes.number_of(id)) }
   entry = if @nodes.all[id].is_pile() {
     @buckets.remove_from_pile(bucket, at)
   } else {
@@ -288,7 +288,7 @@ inline fn Tree.locate_at_home(self, phrase: [u8], key: PackedKey, value: V) -> P
   proof if @is_valid() and key.is_for(phrase) {
     only_serial(@catalog, @phrases, phrase, key, value)
     is_somewhere(@filing(), wanted)
-    one_home(@nodes.shape, @nodes.name_of(home.id), @filing().holder(wanted), key)
+    one_home(@nodes.shape, @nodes.number_of(home.id), @filing().holder(wanted), key)
   }
 
   Place { id: home.id, bucket: @nodes.all[home.id].bucket, at: try @find(home, phrase, key, value) }
@@ -303,7 +303,7 @@ inline fn Tree.find(self, home: Home, phrase: [u8], key: PackedKey, value: V) ->
   }
 
   node = @nodes.all[home.id]
-  proof if is_sound { bucket_of(@filing(), @nodes.name_of(home.id)) }
+  proof if is_sound { bucket_of(@filing(), @nodes.number_of(home.id)) }
   if not node.is_pile() {
     return @find_lane(node.bucket, home.depth, phrase, key, value)
   }
@@ -398,20 +398,20 @@ inline fn Tree.is_full(self, id: NodeId) -> Bool {
 // Puts an entry in a bucket that has room, and leaves the nodes' bests to the caller.
 inline fn Tree.store(edit self, id: NodeId, take entry: Entry<V>, stamps: u64) {
   spec was = (old self).filing()
-  spec name = was.nodes.name_of(id)
+  spec number = was.nodes.number_of(id)
   spec serial = (old entry).standing.serial
-  spec depth = was.nodes.shape.depth(name)
+  spec depth = was.nodes.shape.depth(number)
   spec is_sound = was.is_lent(old entry)
     and was.nodes.is_on_way(id, was.key(serial), depth)
     and is_lane_for(stamps, was.key(serial), depth)
 
   claim @is_rearranged(old self)
   claim if is_sound {
-    @filing().is_kept(nobody) and @filing().holder(serial) == name
+    @filing().is_kept(nobody) and @filing().holder(serial) == number
   }
 
   claim if is_sound {
-    @filing().is_like(was, serial) and @filing().only_touched(was, name)
+    @filing().is_like(was, serial) and @filing().only_touched(was, number)
   }
 
   spec (moving, key, can_store) = (serial, was.key(serial), is_sound)
@@ -422,18 +422,18 @@ inline fn Tree.store(edit self, id: NodeId, take entry: Entry<V>, stamps: u64) {
 
 inline fn Tree.open_bucket(edit self, id: NodeId, moving: ProofOnly<Int>) {
   spec was = (old self).filing()
-  spec name = was.nodes.name_of(id)
+  spec number = was.nodes.number_of(id)
   spec is_sound =
-    was.is_kept(moving) and was.nodes.has(id) and was.nodes.load(name).bucket == no_bucket
+    was.is_kept(moving) and was.nodes.has(id) and was.nodes.load(number).bucket == no_bucket
 
   claim @is_rearranged(old self)
   claim if is_sound {
-    @filing().is_kept(moving) and @nodes.load(name).bucket != no_bucket
+    @filing().is_kept(moving) and @nodes.load(number).bucket != no_bucket
   }
 
   claim if is_sound {
     @filing().is_like(was, nobody)
-      and @filing().only_touched(was, name)
+      and @filing().only_touched(was, number)
       and @filing().holder(nobody) == nobody
   }
 
@@ -441,28 +441,28 @@ inline fn Tree.open_bucket(edit self, id: NodeId, moving: ProofOnly<Int>) {
   proof if is_sound {
     same_bests(@nodes, old @nodes)
     prove every serial: Int {
-      @filing().holder(serial) == was.holder(serial) and was.holder(serial) != name
+      @filing().holder(serial) == was.holder(serial) and was.holder(serial) != number
     }
   }
 }
 
 inline fn Tree.add_to_bucket(edit self, id: NodeId, take entry: Entry<V>, stamps: u64) {
   spec was = (old self).filing()
-  spec name = was.nodes.name_of(id)
+  spec number = was.nodes.number_of(id)
   spec serial = (old entry).standing.serial
-  spec depth = was.nodes.shape.depth(name)
+  spec depth = was.nodes.shape.depth(number)
   spec is_sound = was.is_lent(old entry)
     and was.nodes.is_on_way(id, was.key(serial), depth)
     and is_lane_for(stamps, was.key(serial), depth)
-    and was.nodes.load(name).bucket != no_bucket
+    and was.nodes.load(number).bucket != no_bucket
 
   claim @is_rearranged(old self)
   claim if is_sound {
-    @filing().is_kept(nobody) and @filing().holder(serial) == name
+    @filing().is_kept(nobody) and @filing().holder(serial) == number
   }
 
   claim if is_sound {
-    @filing().is_like(was, serial) and @filing().only_touched(was, name)
+    @filing().is_like(was, serial) and @filing().only_touched(was, number)
   }
 
   spec (moving, key, can_store) = (serial, was.key(serial), is_sound)
@@ -483,7 +483,7 @@ inline fn Tree.add_to_bucket(edit self, id: NodeId, take entry: Entry<V>, stamps
   proof if can_store {
     same_bests(@nodes, old @nodes)
     prove every other: Int {
-      @filing().holder(other) == if other == moving { name } else { was.holder(other) }
+      @filing().holder(other) == if other == moving { number } else { was.holder(other) }
     }
 
     prove @filing().is_filed(moving)
@@ -515,7 +515,7 @@ inline fn Tree.update(
   after = Standing { ..before, weight }
   proof if is_sound {
     in_lane(@filing(), bucket, at)
-    if bucket != waiting { bucket_of(@filing(), @nodes.name_of(id)) }
+    if bucket != waiting { bucket_of(@filing(), @nodes.number_of(id)) }
     updating_is_valid(@catalog, @phrases, _phrase, value, weight)
   }
 
@@ -531,7 +531,7 @@ inline fn Tree.update(
     updating(@filing(), (old self).filing(), after.serial, given, weight)
     prove @is_known()
     prove @filing().holder(after.serial)
-      == if bucket == waiting { nobody } else { @nodes.name_of(id) }
+      == if bucket == waiting { nobody } else { @nodes.number_of(id) }
     prove @filing().is_bounded(nobody) or (bucket != waiting and after.beats(node.best))
   }
 
@@ -577,7 +577,7 @@ fn Tree.refresh_bucket(edit self, id: NodeId) {
   bucket = @nodes.all[id].bucket
   is_empty = @buckets.all[bucket].entries.is_empty()
   letters = @next_letters(bucket)
-  proof if is_sound { bucket_of(was, was.nodes.name_of(id)) }
+  proof if is_sound { bucket_of(was, was.nodes.number_of(id)) }
   @buckets.refresh_best(bucket)
   if is_empty { @buckets.close(bucket) }
   @nodes.set_bucket(id, if is_empty { no_bucket } else { bucket }, letters)
@@ -669,7 +669,7 @@ inline fn Tree.lower_best(edit self, id: NodeId) -> Bool {
   @nodes.set_best(id, best)
   proof if is_sound {
     only_bests_changed(@filing(), was, nobody)
-    new_best(@nodes, was.nodes, was.nodes.name_of(id))
+    new_best(@nodes, was.nodes, was.nodes.number_of(id))
     prove every serial: Int {
       if was.buckets.is_in(serial, node.bucket) and was.entries.get(serial) is some(entry) {
         not entry.standing.beats(best)
@@ -685,7 +685,7 @@ inline fn Tree.lower_best(edit self, id: NodeId) -> Bool {
 inline fn best_of_children(nodes: Nodes, id: NodeId) -> Standing {
   claim if nodes.has(id) {
     every child in 1..nodes.shape.size() {
-      nodes.shape.parent(child) != nodes.name_of(id) or not nodes.load(child).best.beats(result)
+      nodes.shape.parent(child) != nodes.number_of(id) or not nodes.load(child).best.beats(result)
     }
   }
 

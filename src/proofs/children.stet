@@ -163,58 +163,59 @@ pub proof fn same_children(nodes: Nodes, parent: NodeId) {
   require nodes.has(parent)
   claim every id: NodeId {
     if nodes.all[parent].has_child(id) {
-      nodes.has(id) and nodes.shape.is_child(nodes.name_of(id), nodes.name_of(parent))
+      nodes.has(id) and nodes.shape.is_child(nodes.number_of(id), nodes.number_of(parent))
     }
   }
 
-  claim every name in 1..nodes.shape.size() {
-    if nodes.shape.parent(name) == nodes.name_of(parent) {
-      nodes.all[parent].has_child(nodes.ids[name])
+  claim every number in 1..nodes.shape.size() {
+    if nodes.shape.parent(number) == nodes.number_of(parent) {
+      nodes.all[parent].has_child(nodes.ids[number])
     }
   }
 }
 
-pub proof fn label_of(nodes: Nodes, name: Int) {
-  require nodes.is_valid(), 0 < name < nodes.shape.size()
+pub proof fn label_of(nodes: Nodes, number: Int) {
+  require nodes.is_valid(), 0 < number < nodes.shape.size()
 
-  node = nodes.node(name)
-  start = nodes.shape.depth(nodes.shape.parent(name))
+  node = nodes.node(number)
+  start = nodes.shape.depth(nodes.shape.parent(number))
   claim is_well_formed(node.label, node.letter, node.label_size)
-  claim nodes.shape.depth(name) == start + node.label_size
-    and nodes.shape.first_letter(name) == node.letter
+  claim nodes.shape.depth(number) == start + node.label_size
+    and nodes.shape.first_letter(number) == node.letter
   claim every at in 1..node.label_size {
-    nodes.shape.letter(name, start + at) == byte_of(node.label, at)
+    nodes.shape.letter(number, start + at) == byte_of(node.label, at)
   }
 }
 
-pub proof fn label_fits(nodes: Nodes, name: Int, key: PackedKey) {
-  parent = nodes.shape.parent(name)
+pub proof fn label_fits(nodes: Nodes, number: Int, key: PackedKey) {
+  parent = nodes.shape.parent(number)
   depth = nodes.shape.depth(parent)
-  node = nodes.node(name)
+  node = nodes.node(number)
 
-  require nodes.is_valid(), 0 < name < nodes.shape.size(), nodes.shape.leads_to(parent, key)
+  require nodes.is_valid(), 0 < number < nodes.shape.size(), nodes.shape.leads_to(parent, key)
 
-  claim nodes.shape.leads_to(name, key)
+  claim nodes.shape.leads_to(number, key)
     == (node.letter == key.letter(depth)
       and every at in 0..node.label_size { byte_of(node.label, at) == key.stamp(depth + at) })
 
-  label_of(nodes, name)
+  label_of(nodes, number)
 }
 
-pub proof fn label_leads(nodes: Nodes, name: Int, key: PackedKey, stamps: u64) {
-  parent = nodes.shape.parent(name)
+pub proof fn label_leads(nodes: Nodes, number: Int, key: PackedKey, stamps: u64) {
+  parent = nodes.shape.parent(number)
   depth = nodes.shape.depth(parent)
 
   require nodes.is_valid(),
-    0 < name < nodes.shape.size(),
+    0 < number < nodes.shape.size(),
     nodes.shape.leads_to(parent, key),
     key.has_stamps(depth, stamps)
 
-  claim nodes.shape.leads_to(name, key)
-    == (nodes.shape.first_letter(name) == key.letter(depth) and nodes.node(name).has_label(stamps))
-  claim nodes.shape.depth(name) == depth + nodes.node(name).label_size
+  claim nodes.shape.leads_to(number, key)
+    == (nodes.shape.first_letter(number) == key.letter(depth)
+      and nodes.node(number).has_label(stamps))
+  claim nodes.shape.depth(number) == depth + nodes.node(number).label_size
 
-  label_fits(nodes, name, key)
+  label_fits(nodes, number, key)
 }
 
 proof fn child_at_place(nodes: Nodes, parent: NodeId, letter: Letter, id: NodeId) {
@@ -232,15 +233,15 @@ proof fn child_at_place(nodes: Nodes, parent: NodeId, letter: Letter, id: NodeId
 
   children_of(nodes, parent)
   same_children(nodes, parent)
-  prove every name in 1..nodes.shape.size() {
-    nodes.shape.first_letter(name) == nodes.node(name).letter
+  prove every number in 1..nodes.shape.size() {
+    nodes.shape.first_letter(number) == nodes.node(number).letter
   }
 }
 
 // A child's first letter is in its parent's set.
-pub proof fn child_is_listed(nodes: Nodes, parent: NodeId, name: Int) {
-  require nodes.has(parent), nodes.shape.is_child(name, nodes.name_of(parent))
-  claim has_letter(nodes.all[parent].child_letters, nodes.shape.first_letter(name))
+pub proof fn child_is_listed(nodes: Nodes, parent: NodeId, number: Int) {
+  require nodes.has(parent), nodes.shape.is_child(number, nodes.number_of(parent))
+  claim has_letter(nodes.all[parent].child_letters, nodes.shape.first_letter(number))
 }
 
 proof fn child_by_bit(nodes: Nodes, parent: NodeId, letter: Letter) {
@@ -263,17 +264,17 @@ proof fn child_by_bit(nodes: Nodes, parent: NodeId, letter: Letter) {
 
 pub proof fn root_is_on_way(nodes: Nodes, key: PackedKey) {
   claim if nodes.is_valid() and key.is_valid() {
-    nodes.is_on_way(root, key, 0) and nodes.name_of(root) == 0
+    nodes.is_on_way(root, key, 0) and nodes.number_of(root) == 0
   }
 }
 
 pub proof fn children_that_lead(nodes: Nodes, parent: NodeId, key: PackedKey, stamps: u64) {
-  depth = nodes.shape.depth(nodes.name_of(parent))
+  depth = nodes.shape.depth(nodes.number_of(parent))
 
   require nodes.is_on_way(parent, key, depth), key.has_stamps(depth, stamps)
 
   claim every child in 1..nodes.shape.size() {
-    if nodes.shape.parent(child) == nodes.name_of(parent) {
+    if nodes.shape.parent(child) == nodes.number_of(parent) {
       nodes.shape.leads_to(child, key)
           == (nodes.shape.first_letter(child) == key.letter(depth)
             and nodes.node(child).has_label(stamps))
@@ -303,16 +304,16 @@ pub spec fn Node.has_place(self, id: Int, letter: Letter) -> Bool {
 }
 
 pub proof fn child_has_place(nodes: Nodes, parent: NodeId, id: Int) {
-  name = nodes.name_of(id)
+  number = nodes.number_of(id)
 
-  require nodes.has(parent), nodes.has(id), nodes.shape.is_child(name, nodes.name_of(parent))
+  require nodes.has(parent), nodes.has(id), nodes.shape.is_child(number, nodes.number_of(parent))
 
   node = nodes.all[parent]
-  letter = nodes.shape.first_letter(name)
+  letter = nodes.shape.first_letter(number)
   claim node.has_place(id, letter) and node.has_child(id)
 
   children_of(nodes, parent)
-  label_of(nodes, name)
+  label_of(nodes, number)
   if letter_bit(letter) < 63 { usual_place(node.child_letters, node.firsts, letter) }
 }
 

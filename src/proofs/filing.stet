@@ -22,13 +22,13 @@ spec fn Tree.is_rearranged(self, earlier: Tree<V>) -> Bool {
 }
 
 spec fn Home.is_for(self, nodes: Nodes, key: PackedKey) -> Bool {
-  nodes.is_on_way(@id, key, @depth) and nodes.shape.is_home(nodes.name_of(@id), key)
+  nodes.is_on_way(@id, key, @depth) and nodes.shape.is_home(nodes.number_of(@id), key)
 }
 
 spec fn Tree.is_place(self, place: Place, serial: Int) -> Bool {
   @is_lane_of(serial, place.bucket, place.at)
     and (place.bucket == waiting
-      or (@nodes.has(place.id) and @nodes.load(@nodes.name_of(place.id)).bucket == place.bucket))
+      or (@nodes.has(place.id) and @nodes.load(@nodes.number_of(place.id)).bucket == place.bucket))
 }
 
 // Whether this is the answer to where in a bucket an entry is.
@@ -41,7 +41,7 @@ spec fn Tree.is_lane_of(self, serial: Int, id: Int, lane: Int?) -> Bool {
 }
 
 spec fn Tree.owner(self, id: NodeId) -> Owner {
-  Owner { name: @nodes.name_of(id), is_pile: @nodes.load(@nodes.name_of(id)).is_pile }
+  Owner { number: @nodes.number_of(id), is_pile: @nodes.load(@nodes.number_of(id)).is_pile }
 }
 
 // The parts of a tree that say where its entries are.
@@ -56,7 +56,7 @@ pub spec fn Tree.filing(self) -> Filing<V> {
   Filing { nodes: @nodes, buckets: @buckets, phrases: @phrases, entries: @catalog.entries }
 }
 
-// Stands for no serial number, or no node's name.
+// Stands for no entry or no node, in place of its number.
 pub const nobody = -1
 
 pub spec fn Filing.is_valid(self) -> Bool {
@@ -65,11 +65,11 @@ pub spec fn Filing.is_valid(self) -> Bool {
 
 pub spec fn Filing.key(self, serial: Int) -> PackedKey { @phrases.key_at(serial) }
 
-// The name of the node whose bucket has an entry. It's `nobody` while the entry is waiting.
+// The number of the node whose bucket has an entry. It's `nobody` while the entry is waiting.
 pub spec fn Filing.holder(self, serial: Int) -> Int {
   spot = @buckets.spots.get(serial) else return nobody
   if spot.bucket != waiting and @buckets.owners.get(spot.bucket) is some(owner) {
-    owner.name
+    owner.number
   } else {
     nobody
   }
@@ -97,31 +97,31 @@ pub spec fn Filing.is_kept(self, moving: Int) -> Bool {
 
 // Whether the open buckets are those of the nodes, and no two nodes share one.
 pub spec fn Filing.is_wired(self) -> Bool {
-  (every name in 0..@nodes.shape.size() { @owns_its_bucket(name) }) and every id: Int {
+  (every number in 0..@nodes.shape.size() { @owns_its_bucket(number) }) and every id: Int {
     if id != waiting and @buckets.owners.get(id) is some(owner) {
-      0 <= owner.name < @nodes.shape.size() and @nodes.load(owner.name).bucket == id
+      0 <= owner.number < @nodes.shape.size() and @nodes.load(owner.number).bucket == id
     }
   }
 }
 
-pub spec fn Filing.owns_its_bucket(self, name: Int) -> Bool {
-  load = @nodes.load(name)
+pub spec fn Filing.owns_its_bucket(self, number: Int) -> Bool {
+  load = @nodes.load(number)
   load.bucket == no_bucket
     or (load.bucket != waiting
       and @buckets.owners.get(load.bucket) is some(owner)
-      and owner.name == name
+      and owner.number == number
       and owner.is_pile == load.is_pile)
 }
 
 pub spec fn Filing.is_filed(self, serial: Int) -> Bool {
   spot = @buckets.spots.get(serial) else return false
-  (key, name) = (@key(serial), @holder(serial))
-  (load, depth) = (@nodes.load(name), @nodes.shape.depth(name))
+  (key, number) = (@key(serial), @holder(serial))
+  (load, depth) = (@nodes.load(number), @nodes.shape.depth(number))
   identical(@entries.get(serial), some(spot.entry))
     and if spot.bucket == waiting {
       is_lane_for(spot.stamps, key, 0)
     } else {
-      @nodes.shape.leads_to(name, key)
+      @nodes.shape.leads_to(number, key)
         and (load.is_pile
           or (is_lane_for(spot.stamps, key, depth) and has_letter(load.letters, key.letter(depth))))
     }
@@ -167,18 +167,18 @@ spec fn Filing.is_moving(self, parent: Int, child: Int) -> Bool {
 spec fn Filing.is_like(self, earlier: Filing<V>, moved: Int) -> Bool {
   @nodes.has_layout_of(earlier.nodes)
     and (@nodes.is_heap() or not earlier.nodes.is_heap())
-    and (every name in 0..@nodes.shape.size() {
-      @nodes.load(name).best == earlier.nodes.load(name).best
+    and (every number in 0..@nodes.shape.size() {
+      @nodes.load(number).best == earlier.nodes.load(number).best
     })
     and every serial: Int { serial == moved or @holder(serial) == earlier.holder(serial) }
 }
 
 // Whether every node but one has the bucket that it had, and the same entries are waiting.
 spec fn Filing.only_touched(self, earlier: Filing<V>, touched: Int) -> Bool {
-  @has_waiting_of(earlier) and every name in 0..@nodes.shape.size() {
-    load = earlier.nodes.load(name)
-    name == touched
-      or (@nodes.load(name) == load
+  @has_waiting_of(earlier) and every number in 0..@nodes.shape.size() {
+    load = earlier.nodes.load(number)
+    number == touched
+      or (@nodes.load(number) == load
         and (load.bucket == no_bucket
           or identical(@buckets.entries(load.bucket), earlier.buckets.entries(load.bucket))))
   }
@@ -206,7 +206,7 @@ spec fn Filing.are_homes(self, homes: [Home], stamps: [u64]) -> Bool {
 
 // The depth that a bucket's stamps start at.
 pub spec fn Filing.depth_of(self, id: Int) -> Int {
-  if @buckets.owners.get(id) is some(owner) { @nodes.shape.depth(owner.name) } else { 0 }
+  if @buckets.owners.get(id) is some(owner) { @nodes.shape.depth(owner.number) } else { 0 }
 }
 
 pub proof fn in_lane<V: Owned>(filing: Filing<V>, id: BucketId, lane: Int) {
@@ -245,13 +245,13 @@ pub proof fn stamps_of_lane<V: Owned>(filing: Filing<V>, id: BucketId, lane: Int
 }
 
 // The entries that a node holds are those in its bucket.
-pub proof fn bucket_of<V: Owned>(filing: Filing<V>, name: Int) {
-  require filing.is_kept(nobody), 0 <= name < filing.nodes.shape.size()
+pub proof fn bucket_of<V: Owned>(filing: Filing<V>, number: Int) {
+  require filing.is_kept(nobody), 0 <= number < filing.nodes.shape.size()
 
-  id = filing.nodes.load(name).bucket
-  claim filing.owns_its_bucket(name) and (id != no_bucket or filing.buckets.count(id) == 0)
+  id = filing.nodes.load(number).bucket
+  claim filing.owns_its_bucket(number) and (id != no_bucket or filing.buckets.count(id) == 0)
   claim every serial: Int {
-    (filing.holder(serial) == name) == filing.buckets.is_in(serial, id)
+    (filing.holder(serial) == number) == filing.buckets.is_in(serial, id)
   }
 }
 
@@ -278,21 +278,21 @@ pub proof fn is_somewhere<V: Owned>(filing: Filing<V>, serial: Int) {
 
 proof fn same_bests(nodes: Nodes, earlier: Nodes) {
   require nodes.has_layout_of(earlier),
-    every name in 0..nodes.shape.size() { nodes.load(name).best == earlier.load(name).best }
+    every number in 0..nodes.shape.size() { nodes.load(number).best == earlier.load(number).best }
   claim nodes.is_heap() or not earlier.is_heap()
 }
 
 // A node's best can be anything from its children's to its parent's.
-proof fn new_best(nodes: Nodes, earlier: Nodes, name: Int) {
-  best = nodes.load(name).best
+proof fn new_best(nodes: Nodes, earlier: Nodes, number: Int) {
+  best = nodes.load(number).best
 
   require earlier.is_heap(),
-    nodes.has_new_load(earlier, name, nodes.load(name)),
-    0 <= name < nodes.shape.size()
-  require not best.beats(earlier.load(name).best)
-    or not best.beats(earlier.load(nodes.shape.parent(name)).best)
-  require not earlier.load(name).best.beats(best) or every child in 1..nodes.shape.size() {
-    nodes.shape.parent(child) != name or not earlier.load(child).best.beats(best)
+    nodes.has_new_load(earlier, number, nodes.load(number)),
+    0 <= number < nodes.shape.size()
+  require not best.beats(earlier.load(number).best)
+    or not best.beats(earlier.load(nodes.shape.parent(number)).best)
+  require not earlier.load(number).best.beats(best) or every child in 1..nodes.shape.size() {
+    nodes.shape.parent(child) != number or not earlier.load(child).best.beats(best)
   }
 
   claim nodes.is_heap()
@@ -380,12 +380,12 @@ proof fn growing<V: Owned>(filing: Filing<V>, earlier: Filing<V>, parent: NodeId
     id < filing.nodes.all.size
   require filing.nodes.has_new_node(earlier.nodes, parent, id, filing.nodes.all[id]),
     filing.nodes.all[id].bucket == no_bucket
-  claim filing.is_moving(earlier.nodes.name_of(parent), filing.nodes.name_of(id))
+  claim filing.is_moving(earlier.nodes.number_of(parent), filing.nodes.number_of(id))
 
   prove filing.is_kept(nobody)
 
   (shape, above, child) =
-    (filing.nodes.shape, earlier.nodes.name_of(parent), filing.nodes.name_of(id))
+    (filing.nodes.shape, earlier.nodes.number_of(parent), filing.nodes.number_of(id))
   prove every serial: Int {
     is_late = filing.holder(serial) == above and shape.leads_to(child, filing.key(serial))
     filing.holder(serial) == nobody
@@ -399,9 +399,9 @@ proof fn only_bests_changed<V: Owned>(filing: Filing<V>, earlier: Filing<V>, mov
   require earlier.is_kept(moving),
     identical(filing, Filing { ..earlier, nodes: filing.nodes }),
     filing.nodes.has_layout_of(earlier.nodes)
-  require every name in 0..filing.nodes.shape.size() {
-    filing.nodes.load(name)
-      == Load { ..earlier.nodes.load(name), best: filing.nodes.load(name).best }
+  require every number in 0..filing.nodes.shape.size() {
+    filing.nodes.load(number)
+      == Load { ..earlier.nodes.load(number), best: filing.nodes.load(number).best }
   }
 
   claim filing.is_kept(moving)
@@ -445,12 +445,12 @@ proof fn same_name_same_key<V: Owned + Equal>(tree: Tree<V>, phrase: [u8], key: 
 // The rest is for making room in a full bucket.
 
 pub spec fn Filing.bucket_at(self, id: NodeId) -> BucketId {
-  @nodes.load(@nodes.name_of(id)).bucket
+  @nodes.load(@nodes.number_of(id)).bucket
 }
 
 // Whether a node has a bucket that isn't a pile.
 spec fn Filing.has_lanes(self, id: NodeId) -> Bool {
-  @nodes.has(id) and @bucket_at(id) != no_bucket and not @nodes.load(@nodes.name_of(id)).is_pile
+  @nodes.has(id) and @bucket_at(id) != no_bucket and not @nodes.load(@nodes.number_of(id)).is_pile
 }
 
 // Whether a node still has a bucket, with nothing in it.
@@ -460,7 +460,7 @@ spec fn Filing.is_emptied(self, id: NodeId) -> Bool {
 
 spec fn Filing.is_full(self, home: Home) -> Bool {
   @has_lanes(home.id)
-    and @nodes.shape.depth(@nodes.name_of(home.id)) == home.depth
+    and @nodes.shape.depth(@nodes.number_of(home.id)) == home.depth
     and @buckets.count(@bucket_at(home.id)) == lane_count
 }
 
@@ -475,14 +475,14 @@ spec fn Filing.are_lanes_with(self, home: Home, letter: Letter, lanes: Lanes) ->
 spec fn Filing.can_move(self, parent: NodeId, child: NodeId) -> Bool {
   @has_lanes(parent)
     and @nodes.has(child)
-    and @is_moving(@nodes.name_of(parent), @nodes.name_of(child))
+    and @is_moving(@nodes.number_of(parent), @nodes.number_of(child))
 }
 
 // Whether these are the lanes of a full bucket whose keys a child leads to.
 spec fn Filing.are_late(self, home: Home, child: NodeId, lanes: Lanes) -> Bool {
   @is_full(home) and every lane in 0..lane_count {
     has_lane(lanes, lane)
-      == @nodes.shape.leads_to(@nodes.name_of(child), @key_in(@bucket_at(home.id), lane))
+      == @nodes.shape.leads_to(@nodes.number_of(child), @key_in(@bucket_at(home.id), lane))
   }
 }
 
@@ -491,23 +491,24 @@ spec fn fits(key: PackedKey, depth: Int, label: u64, size: Int) -> Bool {
   every at in 0..size { byte_of(label, at) == key.stamp(depth + at) }
 }
 
-proof fn keys_at_home<V: Owned>(filing: Filing<V>, name: Int) {
-  require filing.is_valid(), 0 <= name < filing.nodes.shape.size()
+proof fn keys_at_home<V: Owned>(filing: Filing<V>, number: Int) {
+  require filing.is_valid(), 0 <= number < filing.nodes.shape.size()
 
-  id = filing.nodes.load(name).bucket
+  id = filing.nodes.load(number).bucket
   claim every lane in 0..filing.buckets.count(id) {
-    filing.key_in(id, lane).is_valid() and filing.nodes.shape.is_home(name, filing.key_in(id, lane))
+    filing.key_in(id, lane).is_valid()
+      and filing.nodes.shape.is_home(number, filing.key_in(id, lane))
   } by {
     in_lane(filing, id, lane)
   }
 }
 
 proof fn new_label_leads(nodes: Nodes, id: NodeId, wanted: Node) {
-  name = nodes.name_of(id)
-  depth = nodes.shape.depth(nodes.shape.parent(name))
+  number = nodes.number_of(id)
+  depth = nodes.shape.depth(nodes.shape.parent(number))
 
   require nodes.has(id),
-    name > 0,
+    number > 0,
     depth <= Int.max_value(),
     nodes.all[id].letter == wanted.letter,
     nodes.all[id].label_size <= wanted.label_size
@@ -516,13 +517,13 @@ proof fn new_label_leads(nodes: Nodes, id: NodeId, wanted: Node) {
   }
 
   claim every key: PackedKey {
-    if nodes.shape.leads_to(nodes.shape.parent(name), key)
+    if nodes.shape.leads_to(nodes.shape.parent(number), key)
         and (key.letter(depth) != wanted.letter
           or fits(key, depth, wanted.label, wanted.label_size)) {
-      nodes.shape.leads_to(name, key) == (key.letter(depth) == wanted.letter)
+      nodes.shape.leads_to(number, key) == (key.letter(depth) == wanted.letter)
     }
   } by {
-    label_fits(nodes, name, key)
+    label_fits(nodes, number, key)
   }
 }
 
@@ -531,14 +532,14 @@ proof fn none_are_late<V: Owned>(filing: Filing<V>, parent: NodeId, child: NodeI
 
   require filing.can_move(parent, child)
   require every lane in 0..filing.buckets.count(id) {
-    not filing.nodes.shape.leads_to(filing.nodes.name_of(child), filing.key_in(id, lane))
+    not filing.nodes.shape.leads_to(filing.nodes.number_of(child), filing.key_in(id, lane))
   }
 
   claim filing.is_valid()
 
   prove every serial: Int {
     if filing.buckets.is_in(serial, id) {
-      not filing.nodes.shape.leads_to(filing.nodes.name_of(child), filing.key(serial))
+      not filing.nodes.shape.leads_to(filing.nodes.number_of(child), filing.key(serial))
     }
   } by {
     prove filing.buckets.serial(id, lane_of(filing.buckets, serial)) == serial

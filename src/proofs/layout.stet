@@ -72,8 +72,8 @@ spec fn is_tidy(free: [List<NodeId>], size: Int) -> Bool {
   }
 }
 
-spec fn node_at(all: [Node], ids: [Int], name: Int) -> Node {
-  if 0 <= name < ids.size and 0 <= ids[name] < all.size { all[ids[name]] } else { Node {} }
+spec fn node_at(all: [Node], ids: [Int], number: Int) -> Node {
+  if 0 <= number < ids.size and 0 <= ids[number] < all.size { all[ids[number]] } else { Node {} }
 }
 
 // Whether the root, these blocks and the free ones are all apart.
@@ -82,45 +82,49 @@ spec fn are_apart(blocks: [Block], free: [List<NodeId>], size: Int) -> Bool {
 
   is_tidy(free, size)
     and is_taken(free, size, Block { start: 0, size: 1 })
-    and (every name in 0..blocks.size { is_taken(free, size, blocks[name]) })
+    and (every number in 0..blocks.size { is_taken(free, size, blocks[number]) })
     and dont_overlap(blocks, size)
 }
 
 spec fn dont_overlap(blocks: [Block], size: Int) -> Bool {
-  (every name in 0..blocks.size {
-    blocks[name].start + blocks[name].size <= size
-      and (blocks[name].size == 0 or blocks[name].start > 0)
+  (every number in 0..blocks.size {
+    blocks[number].start + blocks[number].size <= size
+      and (blocks[number].size == 0 or blocks[number].start > 0)
   })
     and every a in 0..blocks.size {
       every b in 0..blocks.size { a == b or blocks[a].is_apart_from(blocks[b]) }
     }
 }
 
-// Whether each name has a node, which is among its parent's children, and there are no others.
+// Whether each number has a node, which is among its parent's children, and there are no others.
 spec fn is_linked(all: [Node], ids: [Int], parents: [Int], blocks: [Block]) -> Bool {
   opaque
 
   ids.size == parents.size == blocks.size
     and ids.size > 0
     and ids[0] == 0
-    and (every name in 0..ids.size { 0 <= ids[name] < all.size and 0 <= parents[name] < ids.size })
-    and (every name in 0..ids.size {
-      node = all[ids[name]]
-      node.name == name
-        and node.block() == blocks[name]
+    and (every number in 0..ids.size {
+      0 <= ids[number] < all.size and 0 <= parents[number] < ids.size
+    })
+    and (every number in 0..ids.size {
+      node = all[ids[number]]
+      node.number == number
+        and node.block() == blocks[number]
         and node.firsts.size == node.child_count
         and node.first_child + node.child_count <= all.size
         and is_indexed(node.child_letters, node.firsts)
     })
-    and (every name in 1..ids.size {
-      parent = all[ids[parents[name]]]
-      0 <= ids[name] - parent.first_child < parent.firsts.size
-        and parent.firsts[ids[name] - parent.first_child] == all[ids[name]].letter
+    and (every number in 1..ids.size {
+      parent = all[ids[parents[number]]]
+      0 <= ids[number] - parent.first_child < parent.firsts.size
+        and parent.firsts[ids[number] - parent.first_child] == all[ids[number]].letter
     })
-    and every name in 0..ids.size {
+    and every number in 0..ids.size {
       every id in 0..all.size {
-        if all[ids[name]].has_child(id) {
-          0 < all[id].name < ids.size and ids[all[id].name] == id and parents[all[id].name] == name
+        if all[ids[number]].has_child(id) {
+          0 < all[id].number < ids.size
+            and ids[all[id].number] == id
+            and parents[all[id].number] == number
         }
       }
     }
@@ -156,14 +160,14 @@ spec fn is_labeled(all: [Node], ids: [Int], shape: Shape) -> Bool {
 
   node_at(all, ids, 0).label_size == 0
     and node_at(all, ids, 0).letter == 0
-    and every name in 1..shape.size() {
-      node = node_at(all, ids, name)
+    and every number in 1..shape.size() {
+      node = node_at(all, ids, number)
       is_label(
         node.label,
         node.letter,
         node.label_size,
-        shape.path(name),
-        shape.depth(shape.parent(name)),
+        shape.path(number),
+        shape.depth(shape.parent(number)),
       )
     }
 }
@@ -188,7 +192,7 @@ proof fn block_of(nodes: Nodes, id: NodeId) {
   require nodes.has(id)
   claim are_apart(nodes.blocks, nodes.free, nodes.all.size) and is_tidy(nodes.free, nodes.all.size)
   claim nodes.blocks.size == nodes.ids.size
-    and nodes.blocks[nodes.name_of(id)] == nodes.all[id].block()
+    and nodes.blocks[nodes.number_of(id)] == nodes.all[id].block()
   claim is_taken(nodes.free, nodes.all.size, nodes.all[id].block())
 }
 
@@ -198,16 +202,16 @@ proof fn moved_block_is_apart(
   old_size: Int,
   free: [List<NodeId>],
   size: Int,
-  name: Int,
+  number: Int,
   got: Block,
 ) {
   require are_apart(blocks, was_free, old_size),
-    0 <= name < blocks.size,
+    0 <= number < blocks.size,
     got.start >= 0,
     got.size > 0,
-    is_traded(was_free, old_size, free, size, blocks[name], got)
-  claim are_apart(blocks.with_item_at(name, got), free, size)
-  claim got.is_apart_from(blocks[name])
+    is_traded(was_free, old_size, free, size, blocks[number], got)
+  claim are_apart(blocks.with_item_at(number, got), free, size)
+  claim got.is_apart_from(blocks[number])
 }
 
 spec fn is_copied(all: [Node], was: [Node], start: Int, to: Int, size: Int) -> Bool {
@@ -229,11 +233,11 @@ spec fn is_roomy(
   parent: NodeId,
   start: Int,
 ) -> Bool {
-  name = earlier.name_of(parent)
-  node = earlier.node(name)
-  0 <= name < earlier.blocks.size
+  number = earlier.number_of(parent)
+  node = earlier.node(number)
+  0 <= number < earlier.blocks.size
     and node.child_count < u32.max_value()
-    and blocks == earlier.blocks.with_item_at(name, Block {
+    and blocks == earlier.blocks.with_item_at(number, Block {
       start,
       size: room_for(u32(node.child_count + 1)),
     })
@@ -275,7 +279,7 @@ spec fn moved_ids(ids: [Int], parent: Node, start: Int, before: Int) -> [Int] {
   opaque
 
   claim result.size == ids.size + 1 and result[ids.size] == start + before
-  claim every name in 0..ids.size { result[name] == moved(ids[name], parent, start, before) }
+  claim every number in 0..ids.size { result[number] == moved(ids[number], parent, start, before) }
 
   ids.map(id => moved(id, parent, start, before)) + [start + before]
 }
@@ -299,7 +303,7 @@ spec fn is_moved(
   before: u32,
   child: Node,
 ) -> Bool {
-  node = earlier.node(earlier.name_of(parent))
+  node = earlier.node(earlier.number_of(parent))
   identical(nodes.ids, moved_ids(earlier.ids, node, start, before))
     and before <= node.child_count < u32.max_value()
     and start + node.child_count < nodes.all.size
@@ -308,21 +312,21 @@ spec fn is_moved(
     and not node.has_child(0)
     and identical(nodes.all[parent], node.with_child(start, before, child.letter))
     and identical(nodes.all[start + before], child)
-    and every name in 0..earlier.ids.size {
-      0 <= nodes.ids[name] < nodes.all.size
-        and (name == earlier.name_of(parent)
-          or identical(nodes.all[nodes.ids[name]], earlier.node(name)))
+    and every number in 0..earlier.ids.size {
+      0 <= nodes.ids[number] < nodes.all.size
+        and (number == earlier.number_of(parent)
+          or identical(nodes.all[nodes.ids[number]], earlier.node(number)))
     }
 }
 
 // Each node but the root is in its parent's block.
 proof fn in_parents_block(nodes: Nodes) {
   require nodes.is_valid()
-  claim nodes.blocks.size == nodes.ids.size and every name in 1..nodes.ids.size {
-    parent = nodes.shape.parents[name]
+  claim nodes.blocks.size == nodes.ids.size and every number in 1..nodes.ids.size {
+    parent = nodes.shape.parents[number]
     0 <= parent < nodes.ids.size
-      and parent != name
-      and 0 <= nodes.ids[name] - nodes.blocks[parent].start < nodes.blocks[parent].size
+      and parent != number
+      and 0 <= nodes.ids[number] - nodes.blocks[parent].start < nodes.blocks[parent].size
   }
 }
 
@@ -358,8 +362,9 @@ proof fn room_is_empty(
   claim start + node.child_count < roomy.size
     and not node.has_child(parent)
     and not node.has_child(0)
-  claim every name in 0..earlier.ids.size {
-    node.has_child(earlier.ids[name]) or not start <= earlier.ids[name] <= start + node.child_count
+  claim every number in 0..earlier.ids.size {
+    node.has_child(earlier.ids[number])
+      or not start <= earlier.ids[number] <= start + node.child_count
   }
 
   in_parents_block(earlier)
@@ -374,7 +379,7 @@ proof fn moving_keeps_links(
   child: Node,
 ) {
   require earlier.has(parent), is_moved(nodes, earlier, parent, start, before, child)
-  require child.name == earlier.ids.size,
+  require child.number == earlier.ids.size,
     child.first_child == 0,
     child.child_count == 0,
     child.child_letters == 0,
@@ -382,47 +387,49 @@ proof fn moving_keeps_links(
   require is_indexed(nodes.all[parent].child_letters, nodes.all[parent].firsts),
     earlier.blocks.size == earlier.ids.size
   require nodes.blocks
-    == earlier.blocks.with_item_at(earlier.name_of(parent), nodes.all[parent].block())
+    == earlier.blocks.with_item_at(earlier.number_of(parent), nodes.all[parent].block())
       + [child.block()]
-  require nodes.shape.parents == earlier.shape.parents + [earlier.name_of(parent)]
+  require nodes.shape.parents == earlier.shape.parents + [earlier.number_of(parent)]
   claim is_linked(nodes.all, nodes.ids, nodes.shape.parents, nodes.blocks)
 
   (all, ids, parents) = (nodes.all, nodes.ids, nodes.shape.parents)
   node = earlier.all[parent]
   unfold earlier.is_valid()
   unfold is_linked(earlier.all, earlier.ids, earlier.shape.parents, earlier.blocks)
-  prove every name in 0..ids.size {
-    0 <= ids[name] < all.size and 0 <= parents[name] < ids.size and all[ids[name]].name == name
+  prove every number in 0..ids.size {
+    0 <= ids[number] < all.size
+      and 0 <= parents[number] < ids.size
+      and all[ids[number]].number == number
   }
 
   prove node.firsts.size == node.child_count
-  prove every name in 1..ids.size {
-    above = all[ids[parents[name]]]
-    0 <= ids[name] - above.first_child < above.firsts.size
-      and above.firsts[ids[name] - above.first_child] == all[ids[name]].letter
+  prove every number in 1..ids.size {
+    above = all[ids[parents[number]]]
+    0 <= ids[number] - above.first_child < above.firsts.size
+      and above.firsts[ids[number] - above.first_child] == all[ids[number]].letter
   } by {
-    cases name == earlier.ids.size, parents[name] == earlier.name_of(parent)
+    cases number == earlier.ids.size, parents[number] == earlier.number_of(parent)
   }
 
   prove every id in 0..all.size {
     if all[parent].has_child(id) {
-      0 < all[id].name < ids.size
-        and ids[all[id].name] == id
-        and parents[all[id].name] == earlier.name_of(parent)
+      0 < all[id].number < ids.size
+        and ids[all[id].number] == id
+        and parents[all[id].number] == earlier.number_of(parent)
     }
   } by {
     was = node.first_child + id - start - Int(id > start + before)
-    prove id == start + before or (node.has_child(was) and ids[earlier.all[was].name] == id)
+    prove id == start + before or (node.has_child(was) and ids[earlier.all[was].number] == id)
   }
 
-  prove every name in 0..earlier.ids.size {
+  prove every number in 0..earlier.ids.size {
     every id in 0..all.size {
-      if name != earlier.name_of(parent) and all[ids[name]].has_child(id) {
+      if number != earlier.number_of(parent) and all[ids[number]].has_child(id) {
         id < earlier.all.size
-          and 0 < earlier.all[id].name < earlier.ids.size
-          and ids[earlier.all[id].name] == id
-          and parents[earlier.all[id].name] == name
-          and all[id].name == earlier.all[id].name
+          and 0 < earlier.all[id].number < earlier.ids.size
+          and ids[earlier.all[id].number] == id
+          and parents[earlier.all[id].number] == number
+          and all[id].number == earlier.all[id].number
       }
     }
   }
@@ -438,8 +445,8 @@ proof fn new_child_is_valid(
   before: u32,
   child: Node,
 ) {
-  name = earlier.name_of(parent)
-  path = earlier.shape.path(name) + spelled(child.label, child.letter, child.label_size)
+  number = earlier.number_of(parent)
+  path = earlier.shape.path(number) + spelled(child.label, child.letter, child.label_size)
 
   require earlier.has(parent),
     is_moved(nodes, earlier, parent, start, before, child),
@@ -448,12 +455,12 @@ proof fn new_child_is_valid(
     is_well_formed(child.label, child.letter, child.label_size)
   require is_linked(nodes.all, nodes.ids, nodes.shape.parents, nodes.blocks),
     are_apart(nodes.blocks, nodes.free, nodes.all.size)
-  require identical(nodes.shape, earlier.shape.with_leaf(name, path))
+  require identical(nodes.shape, earlier.shape.with_leaf(number, path))
 
   claim nodes.has_new_node(earlier, parent, u32(start + before), child)
 
-  prove extends(path, earlier.shape.path(name))
-  leaf_is_valid(earlier.shape, name, path)
+  prove extends(path, earlier.shape.path(number))
+  leaf_is_valid(earlier.shape, number, path)
   prove every other in 0..earlier.ids.size {
     nodes.node(other).has_text_of(earlier.node(other)) and nodes.load(other) == earlier.load(other)
   } by {
@@ -461,7 +468,7 @@ proof fn new_child_is_valid(
     unfold earlier.load(other)
   }
 
-  prove is_label(child.label, child.letter, child.label_size, path, earlier.shape.depth(name))
+  prove is_label(child.label, child.letter, child.label_size, path, earlier.shape.depth(number))
   prove every other in 1..earlier.ids.size {
     nodes.shape.depth(nodes.shape.parent(other)) == earlier.shape.depth(earlier.shape.parent(other))
   } by {
@@ -504,24 +511,25 @@ proof fn new_child_is_indexed(
 
 // Whether a node has become two, and the others are as they were.
 spec fn is_split(nodes: Nodes, earlier: Nodes, id: NodeId, kept: Int, below: NodeId) -> Bool {
-  name = earlier.name_of(id)
+  number = earlier.number_of(id)
   earlier.has(id)
-    and name > 0
+    and number > 0
     and 0 < kept < earlier.all[id].label_size <= 8
     and earlier.ids.size <= Int.max_value()
     and earlier.all.size <= nodes.all.size
     and below < nodes.all.size
-    and nodes.ids == earlier.ids.with_item_at(name, below) + [id]
+    and nodes.ids == earlier.ids.with_item_at(number, below) + [id]
     and nodes.blocks == earlier.blocks + [Block { start: below, size: 1 }]
     and nodes.shape.parents
-      == earlier.shape.parents.with_item_at(name, earlier.ids.size) + [earlier.shape.parent(name)]
+      == earlier.shape.parents.with_item_at(number, earlier.ids.size)
+        + [earlier.shape.parent(number)]
     and identical(
       nodes.all[id],
       earlier.all[id].upper_part(kept, below, proof_only(earlier.ids.size)),
     )
     and identical(nodes.all[below], earlier.all[id].lower_part(kept))
     and every other in 0..earlier.ids.size {
-      other == name or identical(nodes.all[earlier.ids[other]], earlier.all[earlier.ids[other]])
+      other == number or identical(nodes.all[earlier.ids[other]], earlier.all[earlier.ids[other]])
     }
 }
 
@@ -535,32 +543,34 @@ proof fn split_keeps_links(nodes: Nodes, earlier: Nodes, id: NodeId, kept: Int, 
   }
 
   unfold earlier.is_valid()
-  prove every name in 0..ids.size {
-    0 <= ids[name] < all.size and 0 <= parents[name] < ids.size and all[ids[name]].name == name
+  prove every number in 0..ids.size {
+    0 <= ids[number] < all.size
+      and 0 <= parents[number] < ids.size
+      and all[ids[number]].number == number
   }
 
-  prove every name in 0..earlier.ids.size {
-    (node, was) = (all[ids[name]], earlier.all[earlier.ids[name]])
+  prove every number in 0..earlier.ids.size {
+    (node, was) = (all[ids[number]], earlier.all[earlier.ids[number]])
     node.first_child == was.first_child
       and node.child_count == was.child_count
       and node.child_letters == was.child_letters
       and identical(node.firsts, was.firsts)
   }
 
-  prove every name in 1..ids.size {
-    above = all[ids[parents[name]]]
-    0 <= ids[name] - above.first_child < above.firsts.size
-      and above.firsts[ids[name] - above.first_child] == all[ids[name]].letter
+  prove every number in 1..ids.size {
+    above = all[ids[parents[number]]]
+    0 <= ids[number] - above.first_child < above.firsts.size
+      and above.firsts[ids[number] - above.first_child] == all[ids[number]].letter
   }
 
-  prove every name in 0..earlier.ids.size {
+  prove every number in 0..earlier.ids.size {
     every child in 0..all.size {
-      if all[ids[name]].has_child(child) {
+      if all[ids[number]].has_child(child) {
         child < earlier.all.size
-          and (child == id or all[child].name == earlier.all[child].name)
-          and 0 < all[child].name < ids.size
-          and ids[all[child].name] == child
-          and parents[all[child].name] == name
+          and (child == id or all[child].number == earlier.all[child].number)
+          and 0 < all[child].number < ids.size
+          and ids[all[child].number] == child
+          and parents[all[child].number] == number
       }
     }
   }
@@ -577,14 +587,14 @@ proof fn label_splits(node: Node, kept: Int, path: [Letter], start: Int) {
 }
 
 proof fn split_is_valid(nodes: Nodes, earlier: Nodes, id: NodeId, kept: Int, below: NodeId) {
-  name = earlier.name_of(id)
-  start = earlier.shape.depth(earlier.shape.parent(name))
+  number = earlier.number_of(id)
+  start = earlier.shape.depth(earlier.shape.parent(number))
 
   require is_split(nodes, earlier, id, kept, below),
     are_apart(nodes.blocks, nodes.free, nodes.all.size)
-  require identical(nodes.shape, earlier.shape.with_fork(name, start + kept))
+  require identical(nodes.shape, earlier.shape.with_fork(number, start + kept))
 
-  claim nodes.is_valid() and nodes.shape.grew_from(earlier.shape, earlier.shape.parent(name))
+  claim nodes.is_valid() and nodes.shape.grew_from(earlier.shape, earlier.shape.parent(number))
   claim every other in 0..earlier.shape.size() { nodes.load(other) == earlier.load(other) } by {
     unfold nodes.load(other)
     unfold earlier.load(other)
@@ -593,8 +603,8 @@ proof fn split_is_valid(nodes: Nodes, earlier: Nodes, id: NodeId, kept: Int, bel
   split_keeps_links(nodes, earlier, id, kept, below)
   unfold earlier.is_valid()
   unfold is_labeled(earlier.all, earlier.ids, earlier.shape)
-  label_splits(earlier.node(name), kept, earlier.shape.path(name), start)
-  fork_is_valid(earlier.shape, name, start + kept)
+  label_splits(earlier.node(number), kept, earlier.shape.path(number), start)
+  fork_is_valid(earlier.shape, number, start + kept)
   in_parents_block(earlier)
 
   prove is_labeled(nodes.all, nodes.ids, nodes.shape) by {
@@ -607,12 +617,12 @@ proof fn new_block_is_empty(nodes: Nodes, free: [List<NodeId>], size: Int, start
 
   require nodes.is_valid(), are_apart(blocks, free, size)
 
-  claim every name in 0..nodes.ids.size { nodes.ids[name] != start }
+  claim every number in 0..nodes.ids.size { nodes.ids[number] != start }
 }
 
-spec fn Nodes.next_name(self) -> Int { min(@ids.size, Int.max_value()) }
+spec fn Nodes.next_number(self) -> Int { min(@ids.size, Int.max_value()) }
 
-proof fn names_fit(nodes: Nodes) {
+proof fn numbers_fit(nodes: Nodes) {
   claim if nodes.is_valid() { nodes.ids.size <= nodes.all.size }
 
   if nodes.is_valid() { pigeonhole_in_range(nodes.ids, id => id, 0, nodes.all.size) }

@@ -6,7 +6,7 @@
 //   wrong.
 part of buckets
 
-pub data Owner { name: Int, is_pile: Bool }
+pub data Owner { number: Int, is_pile: Bool }
 
 pub data Spot<V: Owned> { entry: Entry<V>, bucket: BucketId, stamps: u64 }
 
@@ -120,7 +120,7 @@ pub spec fn Buckets.is_valid(self) -> Bool {
 
 pub spec fn Buckets.has_basics(self) -> Bool {
   waiting < @all.size == @stamps.size
-    and @owners.get(waiting) == Owner { name: 0, is_pile: false }
+    and @owners.get(waiting) == Owner { number: 0, is_pile: false }
     and (not @is_settling or @count(waiting) > 0)
     and (every id: Int {
       if @owners.has(id) { no_bucket < id < @all.size }

@@ -119,8 +119,8 @@ proof fn best_is_a_bound<V: Owned + Equal>(tree: Tree<V>, id: NodeId) {
     if is_under(tree, serial, id) { not standing_of(tree, serial).beats(tree.nodes.all[id].best) }
   } by {
     (home, key) = (tree.filing().holder(serial), tree.phrases.key_at(serial))
-    home_is_deepest(tree.nodes.shape, home, tree.nodes.name_of(id), key)
-    best_rises(tree.nodes, tree.nodes.name_of(id), home, key)
+    home_is_deepest(tree.nodes.shape, home, tree.nodes.number_of(id), key)
+    best_rises(tree.nodes, tree.nodes.number_of(id), home, key)
   }
 }
 
@@ -138,12 +138,12 @@ proof fn held_or_deeper<V: Owned + Equal>(tree: Tree<V>, id: NodeId) {
       }
     }
   } by {
-    (home, key, name) =
-      (tree.filing().holder(serial), tree.phrases.key_at(serial), tree.nodes.name_of(id))
-    bucket_of(tree.filing(), name)
-    home_is_deepest(tree.nodes.shape, home, name, key)
-    if name != home {
-      child = tree.nodes.ids[tree.nodes.shape.toward(name, home, key)]
+    (home, key, number) =
+      (tree.filing().holder(serial), tree.phrases.key_at(serial), tree.nodes.number_of(id))
+    bucket_of(tree.filing(), number)
+    home_is_deepest(tree.nodes.shape, home, number, key)
+    if number != home {
+      child = tree.nodes.ids[tree.nodes.shape.toward(number, home, key)]
       child_has_place(tree.nodes, id, child)
     }
   }

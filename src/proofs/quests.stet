@@ -10,7 +10,7 @@ import ./shape { home_is_deepest, parent_leads, starts }
 import ./trail { Trail, trail_for }
 
 // The match's entry is in this lane of this bucket, whose stamps start at `depth`. Unless it's
-// waiting, that's the bucket of the node named `home`.
+// waiting, that's the bucket of the node numbered `home`.
 pub spec data Quest {
   trail: Trail,
   nodes: Nodes,
@@ -59,18 +59,18 @@ pub spec fn Quest.is_in<V: Owned + Equal>(self, tree: Tree<V>) -> Bool {
 }
 
 pub spec fn Quest.is_under(self, id: Int) -> Bool {
-  @nodes.has(id) and @nodes.shape.leads_to(@nodes.name_of(id), @trail.key)
+  @nodes.has(id) and @nodes.shape.leads_to(@nodes.number_of(id), @trail.key)
 }
 
 // Whether a node is on the way, and `depth` is that of its parent.
 pub spec fn Quest.enters(self, id: Int, depth: Int) -> Bool {
-  name = @nodes.name_of(id)
-  @is_under(id) and name > 0 and @nodes.shape.depth(@nodes.shape.parent(name)) == depth
+  number = @nodes.number_of(id)
+  @is_under(id) and number > 0 and @nodes.shape.depth(@nodes.shape.parent(number)) == depth
 }
 
 // Whether the node at this depth is on the way, and isn't the last one.
 pub spec fn Quest.passes(self, id: Int, depth: Int) -> Bool {
-  @is_valid() and @nodes.is_on_way(id, @trail.key, depth) and @nodes.name_of(id) != @home
+  @is_valid() and @nodes.is_on_way(id, @trail.key, depth) and @nodes.number_of(id) != @home
 }
 
 // The id of the next node on the way.
@@ -79,13 +79,13 @@ pub spec fn Quest.after(self, id: Int, depth: Int) -> Int {
 
   claim if @passes(id, depth) {
     @enters(result, depth)
-      and @nodes.shape.is_child(@nodes.name_of(result), @nodes.name_of(id))
-      and @nodes.shape.first_letter(@nodes.name_of(result)) == @trail.key.letter(depth)
+      and @nodes.shape.is_child(@nodes.number_of(result), @nodes.number_of(id))
+      and @nodes.shape.first_letter(@nodes.number_of(result)) == @trail.key.letter(depth)
   }
 
   if not @passes(id, depth) { return 0 }
-  proof home_is_deepest(@nodes.shape, @home, @nodes.name_of(id), @trail.key)
-  child = @nodes.shape.toward(@nodes.name_of(id), @home, @trail.key)
+  proof home_is_deepest(@nodes.shape, @home, @nodes.number_of(id), @trail.key)
+  child = @nodes.shape.toward(@nodes.number_of(id), @home, @trail.key)
   proof parent_leads(@nodes.shape, child, @trail.key)
   @nodes.ids[child]
 }
@@ -105,9 +105,9 @@ pub proof fn next_letter(quest: Quest, id: NodeId, depth: Int) {
   }
 
   unfold quest.is_valid()
-  pile_is_past_the_end(quest.nodes, quest.nodes.name_of(id), quest.trail.key)
+  pile_is_past_the_end(quest.nodes, quest.nodes.number_of(id), quest.trail.key)
   if quest.passes(id, depth) {
-    child_is_listed(quest.nodes, id, quest.nodes.name_of(quest.after(id, depth)))
+    child_is_listed(quest.nodes, id, quest.nodes.number_of(quest.after(id, depth)))
   }
 }
 
@@ -117,19 +117,19 @@ pub proof fn next_label(quest: Quest, id: Int, depth: Int) {
 
   node = quest.nodes.all[id]
   claim 0 < node.label_size <= 8
-    and quest.nodes.shape.depth(quest.nodes.name_of(id)) == depth + node.label_size
+    and quest.nodes.shape.depth(quest.nodes.number_of(id)) == depth + node.label_size
   claim node.letter == quest.trail.key.letter(depth)
     and u8.wrap(node.label) == quest.trail.key.stamp(depth)
   claim every at in 0..min(Int(node.label_size), 8) {
     node.label_letter(at) == quest.trail.key.letter(depth + at)
   }
 
-  label_of(quest.nodes, quest.nodes.name_of(id))
+  label_of(quest.nodes, quest.nodes.number_of(id))
 }
 
-pub proof fn pile_is_past_the_end(nodes: Nodes, name: Int, key: PackedKey) {
-  require nodes.is_valid(), key.is_valid(), nodes.shape.leads_to(name, key)
-  claim if nodes.load(name).is_pile { nodes.shape.depth(name) > key.size() }
+pub proof fn pile_is_past_the_end(nodes: Nodes, number: Int, key: PackedKey) {
+  require nodes.is_valid(), key.is_valid(), nodes.shape.leads_to(number, key)
+  claim if nodes.load(number).is_pile { nodes.shape.depth(number) > key.size() }
 }
 
 // Whether a stored entry is within so many typos of what was typed.
@@ -147,7 +147,7 @@ pub spec fn is_match<V: Owned + Equal>(
 pub spec fn is_under<V: Owned + Equal>(tree: Tree<V>, serial: Int, id: Int) -> Bool {
   tree.filing().holder(serial) != nobody
     and tree.nodes.has(id)
-    and tree.nodes.shape.leads_to(tree.nodes.name_of(id), tree.phrases.key_at(serial))
+    and tree.nodes.shape.leads_to(tree.nodes.number_of(id), tree.phrases.key_at(serial))
 }
 
 pub spec fn quest_for<V: Owned + Equal>(

@@ -1,32 +1,34 @@
 // The tree as proofs see it, without its layout in memory. None of this is compiled.
 //
-// A node's id changes when it's moved, so here it has a name, which doesn't. Names count up from
-// the root's, which is 0.
+// A node's id changes when it's moved, so here it has a number, which doesn't. Numbers count up
+// from the root's, which is 0.
 import ../keys { Letter, PackedKey }
 
-// Both lists are indexed by name. A node's path is the letters that lead to it from the root.
+// Both lists are indexed by number. A node's path is the letters that lead to it from the root.
 pub spec data Shape { paths: List<List<Letter>>, parents: List<Int> }
 
 pub spec fn Shape.size(self) -> Int { @paths.size }
 
-pub spec fn Shape.path(self, name: Int) -> [Letter] {
-  if 0 <= name < @paths.size { @paths[name] } else { [] }
+pub spec fn Shape.path(self, number: Int) -> [Letter] {
+  if 0 <= number < @paths.size { @paths[number] } else { [] }
 }
 
-pub spec fn Shape.parent(self, name: Int) -> Int {
-  if 0 <= name < @parents.size { @parents[name] } else { 0 }
+pub spec fn Shape.parent(self, number: Int) -> Int {
+  if 0 <= number < @parents.size { @parents[number] } else { 0 }
 }
 
-pub spec fn Shape.depth(self, name: Int) -> Int { @path(name).size }
+pub spec fn Shape.depth(self, number: Int) -> Int { @path(number).size }
 
-pub spec fn Shape.letter(self, name: Int, depth: Int) -> Letter {
-  if 0 <= depth < @depth(name) { @path(name)[depth] } else { 0 }
+pub spec fn Shape.letter(self, number: Int, depth: Int) -> Letter {
+  if 0 <= depth < @depth(number) { @path(number)[depth] } else { 0 }
 }
 
-pub spec fn Shape.first_letter(self, name: Int) -> Letter { @letter(name, @depth(@parent(name))) }
+pub spec fn Shape.first_letter(self, number: Int) -> Letter {
+  @letter(number, @depth(@parent(number)))
+}
 
-pub spec fn Shape.is_child(self, name: Int, parent: Int) -> Bool {
-  0 < name < @size() and @parent(name) == parent
+pub spec fn Shape.is_child(self, number: Int, parent: Int) -> Bool {
+  0 < number < @size() and @parent(number) == parent
 }
 
 pub spec fn starts(path: [Letter], key: PackedKey) -> Bool {
@@ -44,8 +46,8 @@ pub spec fn extends(longer: [Letter], path: [Letter]) -> Bool {
 }
 
 // Whether a key starts with a node's path.
-pub spec fn Shape.leads_to(self, name: Int, key: PackedKey) -> Bool {
-  0 <= name < @size() and starts(@path(name), key)
+pub spec fn Shape.leads_to(self, number: Int, key: PackedKey) -> Bool {
+  0 <= number < @size() and starts(@path(number), key)
 }
 
 // Each path goes on from its parent's, and no two of those go on with the same letter.
@@ -56,8 +58,8 @@ pub spec fn Shape.is_valid(self) -> Bool {
 
   0 < @size() == @parents.size
     and @depth(0) == 0
-    and (every name in 1..@size() {
-      0 <= @parent(name) < @size() and extends(@path(name), @path(@parent(name)))
+    and (every number in 1..@size() {
+      0 <= @parent(number) < @size() and extends(@path(number), @path(@parent(number)))
     })
     and every a in 1..@size() {
       every b in 1..@size() {
@@ -67,13 +69,13 @@ pub spec fn Shape.is_valid(self) -> Bool {
 }
 
 // Whether a node is the deepest that leads to a key.
-pub spec fn Shape.is_home(self, name: Int, key: PackedKey) -> Bool {
+pub spec fn Shape.is_home(self, number: Int, key: PackedKey) -> Bool {
   opaque
 
-  claim if result { @leads_to(name, key) }
+  claim if result { @leads_to(number, key) }
 
-  @leads_to(name, key)
-    and every child in 1..@size() { @parent(child) != name or not @leads_to(child, key) }
+  @leads_to(number, key)
+    and every child in 1..@size() { @parent(child) != number or not @leads_to(child, key) }
 }
 
 pub spec fn Shape.with_leaf(self, parent: Int, path: [Letter]) -> Shape {
@@ -81,11 +83,11 @@ pub spec fn Shape.with_leaf(self, parent: Int, path: [Letter]) -> Shape {
 }
 
 // Puts a new node above one, at this depth on its path.
-pub spec fn Shape.with_fork(self, name: Int, depth: Int) -> Shape {
-  if not (0 <= name < @parents.size and 0 <= depth <= @depth(name)) { return self }
+pub spec fn Shape.with_fork(self, number: Int, depth: Int) -> Shape {
+  if not (0 <= number < @parents.size and 0 <= depth <= @depth(number)) { return self }
   Shape {
-    paths: @paths + [@path(name)[..depth]],
-    parents: @parents.with_item_at(name, @size()) + [@parent(name)],
+    paths: @paths + [@path(number)[..depth]],
+    parents: @parents.with_item_at(number, @size()) + [@parent(number)],
   }
 }
 
@@ -95,36 +97,36 @@ pub spec fn Shape.grew_from(self, earlier: Shape, parent: Int) -> Bool {
   @size() == added + 1
     and 0 <= parent < added
     and @parent(added) == parent
-    and (every name in 0..added { @path(name) == earlier.path(name) })
-    and every name in 1..added {
-      @parent(name) == earlier.parent(name)
-        or (@parent(name) == added and earlier.parent(name) == parent)
+    and (every number in 0..added { @path(number) == earlier.path(number) })
+    and every number in 1..added {
+      @parent(number) == earlier.parent(number)
+        or (@parent(number) == added and earlier.parent(number) == parent)
     }
 }
 
 pub proof fn leaf_is_valid(shape: Shape, parent: Int, path: [Letter]) {
   require shape.is_valid(), 0 <= parent < shape.size(), extends(path, shape.path(parent))
-  require every name in 1..shape.size() {
-    shape.parent(name) != parent or shape.first_letter(name) != path[shape.depth(parent)]
+  require every number in 1..shape.size() {
+    shape.parent(number) != parent or shape.first_letter(number) != path[shape.depth(parent)]
   }
 
   claim shape.with_leaf(parent, path).is_valid()
   claim shape.with_leaf(parent, path).grew_from(shape, parent)
 }
 
-pub proof fn fork_is_valid(shape: Shape, name: Int, depth: Int) {
+pub proof fn fork_is_valid(shape: Shape, number: Int, depth: Int) {
   require shape.is_valid(),
-    0 < name < shape.size(),
-    shape.depth(shape.parent(name)) < depth < shape.depth(name)
-  claim shape.with_fork(name, depth).is_valid()
-  claim shape.with_fork(name, depth).grew_from(shape, shape.parent(name))
+    0 < number < shape.size(),
+    shape.depth(shape.parent(number)) < depth < shape.depth(number)
+  claim shape.with_fork(number, depth).is_valid()
+  claim shape.with_fork(number, depth).grew_from(shape, shape.parent(number))
 }
 
-pub proof fn parent_leads(shape: Shape, name: Int, key: PackedKey) {
-  require shape.is_valid(), shape.leads_to(name, key), name != 0
-  claim shape.leads_to(shape.parent(name), key)
-    and shape.depth(shape.parent(name)) < shape.depth(name)
-  claim shape.first_letter(name) == key.letter(shape.depth(shape.parent(name)))
+pub proof fn parent_leads(shape: Shape, number: Int, key: PackedKey) {
+  require shape.is_valid(), shape.leads_to(number, key), number != 0
+  claim shape.leads_to(shape.parent(number), key)
+    and shape.depth(shape.parent(number)) < shape.depth(number)
+  claim shape.first_letter(number) == key.letter(shape.depth(shape.parent(number)))
 }
 
 // No node on the way to a key is deeper than another one's parent, without being as deep as that
@@ -145,31 +147,34 @@ pub proof fn one_way(shape: Shape, a: Int, b: Int, key: PackedKey) {
   }
 }
 
-// Returns the child of `name` that's on the way to a deeper node.
-pub spec fn Shape.toward(self, name: Int, deeper: Int, key: PackedKey) -> Int {
+// Returns the child of `number` that's on the way to a deeper node.
+pub spec fn Shape.toward(self, number: Int, deeper: Int, key: PackedKey) -> Int {
   opaque
 
-  require @is_valid(), @leads_to(name, key), @leads_to(deeper, key), @depth(name) < @depth(deeper)
+  require @is_valid(),
+    @leads_to(number, key),
+    @leads_to(deeper, key),
+    @depth(number) < @depth(deeper)
   decreases @depth(deeper)
-  claim @is_child(result, name) and @leads_to(result, key) and @depth(result) <= @depth(deeper)
+  claim @is_child(result, number) and @leads_to(result, key) and @depth(result) <= @depth(deeper)
 
   proof parent_leads(self, deeper, key)
-  proof one_way(self, name, deeper, key)
-  proof one_way(self, name, @parent(deeper), key)
+  proof one_way(self, number, deeper, key)
+  proof one_way(self, number, @parent(deeper), key)
 
-  if @parent(deeper) == name { deeper } else { @toward(name, @parent(deeper), key) }
+  if @parent(deeper) == number { deeper } else { @toward(number, @parent(deeper), key) }
 }
 
-pub proof fn home_is_deepest(shape: Shape, home: Int, name: Int, key: PackedKey) {
+pub proof fn home_is_deepest(shape: Shape, home: Int, number: Int, key: PackedKey) {
   require shape.is_valid()
-  claim if shape.is_home(home, key) and shape.leads_to(name, key) {
-    name == home or shape.depth(name) < shape.depth(home)
+  claim if shape.is_home(home, key) and shape.leads_to(number, key) {
+    number == home or shape.depth(number) < shape.depth(home)
   }
 
-  if shape.is_home(home, key) and shape.leads_to(name, key) {
-    one_way(shape, home, name, key)
-    if shape.depth(home) < shape.depth(name) {
-      prove shape.is_child(shape.toward(home, name, key), home)
+  if shape.is_home(home, key) and shape.leads_to(number, key) {
+    one_way(shape, home, number, key)
+    if shape.depth(home) < shape.depth(number) {
+      prove shape.is_child(shape.toward(home, number, key), home)
     }
   }
 }
@@ -200,26 +205,27 @@ pub proof fn home_after_growth(
 }
 
 // Says where each other node on the way to a key is, compared with this one.
-pub proof fn whole_way(shape: Shape, name: Int, key: PackedKey) {
-  require shape.is_valid(), shape.leads_to(name, key)
+pub proof fn whole_way(shape: Shape, number: Int, key: PackedKey) {
+  require shape.is_valid(), shape.leads_to(number, key)
   claim every other in 0..shape.size() {
-    if shape.leads_to(other, key) and other != name {
-      if shape.depth(other) > shape.depth(name) {
-        not shape.is_home(name, key)
+    if shape.leads_to(other, key) and other != number {
+      if shape.depth(other) > shape.depth(number) {
+        not shape.is_home(number, key)
       } else {
-        name != 0 and shape.depth(other) <= shape.depth(shape.parent(name)) < shape.depth(name)
+        number != 0
+          and shape.depth(other) <= shape.depth(shape.parent(number)) < shape.depth(number)
       }
     }
   } by {
-    one_way(shape, other, name, key)
-    home_is_deepest(shape, name, other, key)
+    one_way(shape, other, number, key)
+    home_is_deepest(shape, number, other, key)
   }
 }
 
 pub proof fn parents_exist(shape: Shape) {
   require shape.is_valid()
-  claim every name in 1..shape.size() {
-    0 <= shape.parent(name) < shape.size() and shape.parent(name) != name
+  claim every number in 1..shape.size() {
+    0 <= shape.parent(number) < shape.size() and shape.parent(number) != number
   }
 }
 
