@@ -13,7 +13,7 @@ import ./src/keys { Folded, PackedKey, folded_is_for, letters_in, spelling_of, s
 import ./src/letters { cut_after_letters, end_of_letters, key_of, letters_of }
 import ./src/matcher { longest_match }
 import ./src/pattern { Pattern }
-import ./src/phrases { Phrases }
+import ./src/names { Names }
 import ./src/proofs/catalog {
   find_row, only_row, rows_with, rows_without, weight_after_put, weight_after_remove, weight_in,
 }
@@ -211,7 +211,7 @@ pub fn Vocabulary.complete<V: Owned + Equal + Copy>(
   match @store {
     :phrase_start(tree) => {
       search = Search.run(tree, letters, pattern, max_typos, options.limit)
-      completions = all_marked(search.shortlist.picks, tree.phrases, letters, pattern)
+      completions = all_marked(search.shortlist.picks, tree.names, letters, pattern)
       proof {
         reports_are_true(self, tree, completions, search.shortlist, key_of(typed), forgiven)
         none_is_missed(self, tree, completions, search.shortlist, key_of(typed), forgiven)
@@ -222,8 +222,7 @@ pub fn Vocabulary.complete<V: Owned + Equal + Copy>(
     :any_word(words) => {
       if letters.any(is_tag_letter) { panic("folding leaves no capitals") }
       search = Search.run(words.tails, letters, pattern, max_typos, options.limit)
-      completions =
-        all_marked_at_words(search.shortlist.picks, words.tails.phrases, letters, pattern)
+      completions = all_marked_at_words(search.shortlist.picks, words.tails.names, letters, pattern)
       proof {
         tails_are_true(self, words, completions, search.shortlist, key_of(typed), forgiven)
         tails_are_in_order(self, words, completions, search.shortlist, key_of(typed), forgiven)
@@ -237,18 +236,18 @@ pub fn Vocabulary.complete<V: Owned + Equal + Copy>(
 
 fn all_marked<V: Owned + Copy>(
   picks: [Pick<V>],
-  phrases: Phrases,
+  names: Names,
   letters: [Char],
   pattern: Pattern,
 ) -> List<Completion<V>> {
   claim result.size == picks.size
   claim every at in 0..picks.size {
     if pattern.is_valid() and pattern.typed == letters {
-      result[at].reports(picks[at], phrases, letters)
+      result[at].reports(picks[at], names, letters)
     }
   }
 
-  picks.map(pick => marked(pick, phrases, letters, pattern))
+  picks.map(pick => marked(pick, names, letters, pattern))
 }
 
 fn Options.typos_forgiven(self, letter_count: Size) -> Size {
@@ -259,21 +258,17 @@ fn Options.typos_forgiven(self, letter_count: Size) -> Size {
 // "hello" and not just "hel".
 fn marked<V: Owned + Copy>(
   pick: Pick<V>,
-  phrases: Phrases,
+  names: Names,
   letters: [Char],
   pattern: Pattern,
 ) -> Completion<V> {
-  claim if pattern.is_valid() and pattern.typed == letters {
-    result.reports(pick, phrases, letters)
-  }
+  claim if pattern.is_valid() and pattern.typed == letters { result.reports(pick, names, letters) }
 
   Entry { standing, value } = pick.entry
-  key = phrases.key(standing.serial)
-  phrase = phrases.phrase(standing.serial).utf8() else panic("a phrase was text when it was stored")
+  key = names.key(standing.serial)
+  phrase = names.name(standing.serial).utf8() else panic("a phrase was text when it was stored")
   size = match_size(key, letters, pattern, pick.typos) else panic("the search only picks matches")
-  proof if has_phrase(phrases, standing.serial)
-      and pattern.is_valid()
-      and pattern.typed == letters {
+  proof if has_name(names, standing.serial) and pattern.is_valid() and pattern.typed == letters {
     spelling_of(phrase, key)
   }
 
@@ -283,37 +278,37 @@ fn marked<V: Owned + Copy>(
 
 fn all_marked_at_words<V: Owned + Equal + Copy>(
   picks: [Pick<Frozen<Whole<V>>>],
-  phrases: Phrases,
+  names: Names,
   letters: [Char],
   pattern: Pattern,
 ) -> List<Completion<V>> {
   claim result.size == picks.size
   claim every at in 0..picks.size {
     if pattern.is_valid() and pattern.typed == letters {
-      result[at].reports_tail(picks[at], phrases, letters)
+      result[at].reports_tail(picks[at], names, letters)
     }
   }
 
-  picks.map(pick => marked_at_word(pick, phrases, letters, pattern))
+  picks.map(pick => marked_at_word(pick, names, letters, pattern))
 }
 
 // The same for a pick that's one of an entry's tails.
 fn marked_at_word<V: Owned + Equal + Copy>(
   pick: Pick<Frozen<Whole<V>>>,
-  phrases: Phrases,
+  names: Names,
   letters: [Char],
   pattern: Pattern,
 ) -> Completion<V> {
   claim if pattern.is_valid() and pattern.typed == letters {
-    result.reports_tail(pick, phrases, letters)
+    result.reports_tail(pick, names, letters)
   }
 
   Entry { standing, value: whole } = pick.entry
-  (tail, tag) = parts_of(phrases.phrase(standing.serial))
-  key = phrases.key(standing.serial).without_last(tag.size)
+  (tail, tag) = parts_of(names.name(standing.serial))
+  key = names.key(standing.serial).without_last(tag.size)
   size = match_size(key, letters, pattern, pick.typos) else panic("the search only picks matches")
-  proof if has_phrase(phrases, standing.serial) {
-    spelling_of_name(phrases.phrase_at(standing.serial), phrases.key_at(standing.serial))
+  proof if has_name(names, standing.serial) {
+    spelling_of_name(names.name_at(standing.serial), names.key_at(standing.serial))
     prove key.spelling() == key_of(tail)
   }
 

@@ -5,29 +5,29 @@
 part of tree
 
 // Stores an entry that's new.
-inline fn Tree.arrive(edit self, phrase: [u8], key: PackedKey, take value: V, weight: Int) {
-  claim if (old self).can_add(phrase, key, value) {
-    @is_valid() and identical(@catalog.rows, (old @catalog).rows + [Row { phrase, value, weight }])
+inline fn Tree.arrive(edit self, name: [u8], key: PackedKey, take value: V, weight: Int) {
+  claim if (old self).can_add(name, key, value) {
+    @is_valid()
+      and identical(@catalog.rows, (old @catalog).rows + [Row { phrase: name, value, weight }])
   }
 
-  @add_waiting(phrase, key, value, weight)
+  @add_waiting(name, key, value, weight)
   if @buckets.all[waiting].entries.size == lane_count { @settle() }
 }
 
 // The waiting entries' stamps are those that they'd have at the root.
-inline fn Tree.add_waiting(edit self, phrase: [u8], key: PackedKey, take value: V, weight: Int) {
-  claim if (old self).can_add(phrase, key, value) {
-    @is_valid() and identical(@catalog.rows, (old @catalog).rows + [Row { phrase, value, weight }])
+inline fn Tree.add_waiting(edit self, name: [u8], key: PackedKey, take value: V, weight: Int) {
+  claim if (old self).can_add(name, key, value) {
+    @is_valid()
+      and identical(@catalog.rows, (old @catalog).rows + [Row { phrase: name, value, weight }])
   }
 
-  spec (was, is_sound) = (@filing(), @can_add(phrase, key, value))
-  serial = @phrases.add(phrase, key)
+  spec (was, is_sound) = (@filing(), @can_add(name, key, value))
+  serial = @names.add(name, key)
   entry = Entry { standing: Standing { weight, serial }, value }
-  proof if is_sound {
-    adding_is_valid(@catalog, was.phrases, @phrases, phrase, entry)
-  }
+  proof if is_sound { adding_is_valid(@catalog, was.names, @names, name, entry) }
 
-  @catalog = proof_only(@catalog.with_entry(phrase, entry))
+  @catalog = proof_only(@catalog.with_entry(name, entry))
   @seen.add(key)
   @hints.prefetch(key)
   stamps = lane_stamps(key, 0)
@@ -46,7 +46,7 @@ simd fn Tree.settle(edit self) {
 
   spec is_sound = @is_valid()
   count = @buckets.all[waiting].entries.size
-  keys = waiting_keys(@buckets, @phrases)
+  keys = waiting_keys(@buckets, @names)
   proof if is_sound {
     prove every lane in 0..count {
       keys[lane] == @filing().key_in(waiting, lane) and keys[lane].is_valid()
@@ -58,10 +58,10 @@ simd fn Tree.settle(edit self) {
   add_hints(edit @hints, keys)
   proof if is_sound {
     prove every serial: Int {
-      if @catalog.entries.has(serial) { @hints.covers(@phrases.key_at(serial)) }
+      if @catalog.entries.has(serial) { @hints.covers(@names.key_at(serial)) }
     } by {
       prove not @buckets.is_in(serial, waiting)
-        or keys[lane_of(@buckets, serial)] == @phrases.key_at(serial)
+        or keys[lane_of(@buckets, serial)] == @names.key_at(serial)
     }
   }
 
@@ -76,17 +76,17 @@ simd fn Tree.settle(edit self) {
   if @hints.added > @hints.room() { @grow_tables() }
 }
 
-inline fn waiting_keys<V: Owned>(buckets: Buckets<V>, phrases: Phrases) -> List<PackedKey> {
-  from phrases
+inline fn waiting_keys<V: Owned>(buckets: Buckets<V>, names: Names) -> List<PackedKey> {
+  from names
 
   claim result.size == buckets.count(waiting)
   claim every lane in 0..result.size {
-    if phrases.has(buckets.serial(waiting, lane)) {
-      result[lane] == phrases.key_at(buckets.serial(waiting, lane))
+    if names.has(buckets.serial(waiting, lane)) {
+      result[lane] == names.key_at(buckets.serial(waiting, lane))
     }
   }
 
-  buckets.all[waiting].entries.map(entry => phrases.key(entry.standing.serial))
+  buckets.all[waiting].entries.map(entry => names.key(entry.standing.serial))
 }
 
 inline fn add_hints(edit hints: Hints, keys: [PackedKey]) {
@@ -145,7 +145,7 @@ inline fn Tree.settle_the_rest(edit self) {
     proof if is_sound { in_lane(@filing(), waiting, lane) }
     serial = @buckets.all[waiting].entries[lane].standing.serial
     home = @home_with_room(serial)
-    @move_in(lane, home, lane_stamps(@phrases.key(serial), home.depth))
+    @move_in(lane, home, lane_stamps(@names.key(serial), home.depth))
   }
 
   @buckets.refresh_best(waiting)
@@ -289,8 +289,8 @@ inline fn Tree.move_in(edit self, lane: Int, home: Home, stamps: u64) {
 // Makes room until an entry's home has some. Keys that share a long prefix move down a node at a
 // time, so each search for the home goes on from the last one.
 inline fn Tree.home_with_room(edit self, serial: Int) -> Home {
-  spec key = (old @phrases).key_at(serial)
-  spec is_sound = (old self).filing().is_valid() and (old @phrases).has(serial) and key.is_valid()
+  spec key = (old @names).key_at(serial)
+  spec is_sound = (old self).filing().is_valid() and (old @names).has(serial) and key.is_valid()
 
   claim @is_rearranged(old self)
   claim if is_sound {
@@ -312,7 +312,7 @@ inline fn Tree.home_with_room(edit self, serial: Int) -> Home {
 
     decreases Int.max_value() - passed
 
-    home = @home_from(home, @phrases.key(serial))
+    home = @home_from(home, @names.key(serial))
     if not @is_full(home.id) { return home }
 
     proof if is_sound { bucket_of(@filing(), @nodes.number_of(home.id)) }
@@ -329,8 +329,8 @@ inline fn Tree.home_with_room(edit self, serial: Int) -> Home {
 simd fn Tree.grow_tables(edit self) {
   claim identical(self, Tree { ..old self, hints: @hints, seen: @seen })
   claim every serial: Int {
-    if @phrases.has(serial) and @phrases.key_at(serial).is_valid() {
-      @seen.has(@phrases.key_at(serial)) and @hints.covers(@phrases.key_at(serial))
+    if @names.has(serial) and @names.key_at(serial).is_valid() {
+      @seen.has(@names.key_at(serial)) and @hints.covers(@names.key_at(serial))
     }
   }
 
@@ -340,17 +340,17 @@ simd fn Tree.grow_tables(edit self) {
   (@hints, @seen) = (Hints.new(0), Seen.new(0))  // So that the old and new aren't both in memory.
   var hints = Hints.new(room), seen = Seen.new(room)
   var serial = 0
-  while serial < @phrases.end() {
-    invariant serial == @phrases.end() or @phrases.has(serial)
+  while serial < @names.end() {
+    invariant serial == @names.end() or @names.has(serial)
     invariant every done: Int {
-      if @phrases.has(done) and done < serial and @phrases.key_at(done).is_valid() {
-        seen.has(@phrases.key_at(done)) and hints.covers(@phrases.key_at(done))
+      if @names.has(done) and done < serial and @names.key_at(done).is_valid() {
+        seen.has(@names.key_at(done)) and hints.covers(@names.key_at(done))
       }
     }
 
-    decreases @phrases.end() - serial
+    decreases @names.end() - serial
 
-    (key, next) = @phrases.key_and_next(serial)
+    (key, next) = @names.key_and_next(serial)
     hints.add(key)
     seen.add(key)
     serial = next

@@ -9,7 +9,7 @@ import ./keys { byte_of }
 import ./lanes { Lanes, first_lanes, has_lane, in_both, lane_count, lanes_where }
 import ./ranking { Standing, no_standing }
 
-// The phrase and key are in `Phrases`, under the standing's serial number.
+// The name and key are in `Names`, under the standing's serial number.
 pub data Entry<V: Owned> { standing: Standing, value: V }
 
 // How many letters of each key have stamps. The row after those has a hash of the whole key.

@@ -63,7 +63,7 @@ inline fn Tree.commonest_letter(self, home: Home) -> (Letter, Lanes) {
   while left != 0 {
     decreases left
 
-    @phrases.prefetch(@buckets.all[bucket].entries[first_lane(left)].standing.serial)
+    @names.prefetch(@buckets.all[bucket].entries[first_lane(left)].standing.serial)
     left = without_first(left)
   }
 
@@ -336,7 +336,7 @@ inline fn Tree.move_lane(edit self, parent: NodeId, lane: Int, child: Home) {
     prove @nodes.number_of(child.id) == below
   }
 
-  stamps = lane_stamps(@phrases.key(entry.standing.serial), child.depth)
+  stamps = lane_stamps(@names.key(entry.standing.serial), child.depth)
   @store(child.id, entry, stamps)
   proof if is_sound {
     prove @nodes.number_of(child.id) == below and @nodes.number_of(parent) == above
@@ -357,5 +357,5 @@ inline fn Tree.key_in_lane(self, id: BucketId, lane: Int) -> PackedKey {
     in_lane(@filing(), id, lane)
   }
 
-  @phrases.key(@buckets.all[id].entries[lane].standing.serial)
+  @names.key(@buckets.all[id].entries[lane].standing.serial)
 }

@@ -285,18 +285,18 @@ pub spec fn letters_in(name: [u8]) -> [Char] {
   key_of(text_in(name).utf8() else "") + tag_in(name).map(byte => Char(byte))
 }
 
-// Whether this is the key of a phrase or a tagged tail, which only has one.
-pub spec fn PackedKey.is_for(self, phrase: [u8]) -> Bool {
+// Whether this is the key of a name, which only has one.
+pub spec fn PackedKey.is_for(self, name: [u8]) -> Bool {
   opaque
 
   claim if result { @is_valid() }
 
-  if phrase.utf8() is some(text) { return @spells(key_of(text)) and self == Folded(text).key() }
-  is_utf8(text_in(phrase)) and @spells(letters_in(phrase)) and self == Folded.named(phrase).key()
+  if name.utf8() is some(text) { return @spells(key_of(text)) and self == Folded(text).key() }
+  is_utf8(text_in(name)) and @spells(letters_in(name)) and self == Folded.named(name).key()
 }
 
-pub proof fn one_key(phrase: [u8], a: PackedKey, b: PackedKey) {
-  claim if a.is_for(phrase) and b.is_for(phrase) { a == b }
+pub proof fn one_key(name: [u8], a: PackedKey, b: PackedKey) {
+  claim if a.is_for(name) and b.is_for(name) { a == b }
 }
 
 // Only the places past a key's end have `end_of_key`.

@@ -85,8 +85,8 @@ fn Vocabulary.before_unknown_combining(
 
 fn Store.combining(self) -> read Combining {
   match self {
-    :phrase_start(tree) => tree.phrases.combining
-    :any_word(words) => words.tails.phrases.combining
+    :phrase_start(tree) => tree.names.combining
+    :any_word(words) => words.tails.names.combining
   }
 }
 

@@ -95,7 +95,7 @@ simd fn Search.sweep(edit self, pattern: Pattern, typos: BandTypos) {
   if not matches.is_empty() { @follow_leads(matches) }
 
   for suspect in suspects {
-    if suspect.entry.standing.beats(@bar) { tree.phrases.prefetch(suspect.entry.standing.serial) }
+    if suspect.entry.standing.beats(@bar) { tree.names.prefetch(suspect.entry.standing.serial) }
   }
 
   spec led = self
@@ -112,7 +112,7 @@ simd fn Search.sweep(edit self, pattern: Pattern, typos: BandTypos) {
     standing = suspect.entry.standing
     proof if is_sound { below_the_bar(self, suspect.entry) }
     if standing.beats(@bar)
-        and pattern.matches_from(tree.phrases.key(standing.serial), suspect.depth, suspect.band) {
+        and pattern.matches_from(tree.names.key(standing.serial), suspect.depth, suspect.band) {
       @offer(suspect.entry)
     }
   }
@@ -133,7 +133,7 @@ fn Search.offer(edit self, entry: Entry<V>) {
   claim @has_task_of(old self)
   claim if is_sound { @follows(old self) and @covers(entry.standing.serial) }
 
-  @tree.phrases.prefetch(entry.standing.serial)
+  @tree.names.prefetch(entry.standing.serial)
   @shortlist.offer(Pick { entry, typos: @typos })
   if @shortlist.is_full() and @shortlist.picks.last() is some(worst) { @bar = worst.entry.standing }
   proof if is_sound {

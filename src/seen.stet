@@ -1,4 +1,4 @@
-// A Bloom filter of the keys that were ever stored. It tells most new phrases from stored ones with
+// A Bloom filter of the keys that were ever stored. It tells most new names from stored ones with
 // one read of memory, where the tree would take several, each waiting for the last.
 import ./keys { PackedKey }
 

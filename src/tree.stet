@@ -3,6 +3,8 @@
 // An entry's home is the deepest node whose path starts its key, and it's kept in that node's
 // bucket. A node only gets a child when its bucket is full, so there are far fewer nodes than
 // entries.
+//
+// An entry is stored under a name, which is a phrase or, in a word tree, may be a tagged tail.
 part arrivals, crowding, proofs/filing, tree_rules
 
 import ./buckets {
@@ -19,7 +21,7 @@ import ./nodes {
   label_leads, label_of, letter_set, max_label_size, root, root_is_on_way, same_children,
   shared_stamps, with_stamp,
 }
-import ./phrases { Phrases }
+import ./names { Names }
 import ./proofs/catalog {
   Catalog, Row, adding_is_valid, are_distinct, find_row, next_row, only_serial, removing_is_valid,
   rows_with, rows_without, sorted_are_listed, updating_is_valid, weight_in,
@@ -31,7 +33,7 @@ import ./seen { Seen }
 pub type Tree<V: Owned + Equal> {
   pub readonly nodes: Nodes,
   pub readonly buckets: Buckets<V>,
-  pub readonly phrases: Phrases,
+  pub readonly names: Names,
   pub readonly hints: Hints,
   seen: Seen,
   pub readonly catalog: ProofOnly<Catalog<V>>,
@@ -49,57 +51,55 @@ pub fn Tree.new() -> Tree<V> {
   Tree {
     nodes: Nodes.new(),
     buckets: Buckets.new(),
-    phrases: Phrases.new(),
+    names: Names.new(),
     hints: Hints.new(lane_count),
     seen: Seen.new(lane_count),
     catalog: proof_only(Catalog<V>.empty()),
   }
 }
 
-// Returns the weight of the entry with this phrase and value.
-pub simd fn Tree.weight(self, phrase: [u8], key: PackedKey, value: V) -> Int? {
-  claim if @is_valid() and key.is_for(phrase) { result == weight_in(@catalog.rows, phrase, value) }
+// Returns the weight of the entry with this name and value.
+pub simd fn Tree.weight(self, name: [u8], key: PackedKey, value: V) -> Int? {
+  claim if @is_valid() and key.is_for(name) { result == weight_in(@catalog.rows, name, value) }
 
-  Place { bucket, at, .. } = try @locate(phrase, key, value)
-  proof if @is_valid() and key.is_for(phrase) { in_lane(@filing(), bucket, at) }
+  Place { bucket, at, .. } = try @locate(name, key, value)
+  proof if @is_valid() and key.is_for(name) { in_lane(@filing(), bucket, at) }
   @buckets.all[bucket].entries[at].standing.weight
 }
 
-// Returns an entry with this phrase and a value that's wanted. It's for a caller that has no value
+// Returns an entry with this name and a value that's wanted. It's for a caller that has no value
 // of this type to compare with.
 pub simd fn Tree.entry_where(
   self,
-  phrase: [u8],
+  name: [u8],
   key: PackedKey,
   is_wanted: pure fn(V) -> Bool,
 ) -> read Entry<V>? {
   from self
 
-  spec is_sound = @is_valid() and key.is_for(phrase)
+  spec is_sound = @is_valid() and key.is_for(name)
 
-  claim if is_sound and result is some(entry) {
-    @has_named(entry, phrase) and is_wanted(entry.value)
-  }
+  claim if is_sound and result is some(entry) { @has_named(entry, name) and is_wanted(entry.value) }
 
   claim every serial: Int {
     if is_sound
         and result is none
         and @catalog.entries.get(serial) is some(entry)
-        and @phrases.phrase_at(serial) == phrase {
+        and @names.name_at(serial) == name {
       not is_wanted(entry.value)
     }
   }
 
-  proof if is_sound { same_name_same_key(self, phrase, key) }
+  proof if is_sound { same_name_same_key(self, name, key) }
   if not @seen.may_have(key) { return none }
-  if @entry_in(waiting, 0, false, phrase, key, is_wanted) is some(entry) { return entry }
+  if @entry_in(waiting, 0, false, name, key, is_wanted) is some(entry) { return entry }
 
   home = @home(key)
   node = @nodes.all[home.id]
   proof if is_sound {
     bucket_of(@filing(), @nodes.number_of(home.id))
     prove every serial: Int {
-      if @catalog.entries.has(serial) and @phrases.phrase_at(serial) == phrase {
+      if @catalog.entries.has(serial) and @names.name_at(serial) == name {
         @buckets.is_in(serial, waiting) or @buckets.is_in(serial, node.bucket)
       }
     } by {
@@ -107,7 +107,7 @@ pub simd fn Tree.entry_where(
     }
   }
 
-  @entry_in(node.bucket, home.depth, node.is_pile(), phrase, key, is_wanted)
+  @entry_in(node.bucket, home.depth, node.is_pile(), name, key, is_wanted)
 }
 
 // The same in one bucket, whose stamps start at `depth` unless it's a pile.
@@ -116,30 +116,28 @@ inline fn Tree.entry_in(
   id: BucketId,
   depth: Int,
   is_pile: Bool,
-  phrase: [u8],
+  name: [u8],
   key: PackedKey,
   is_wanted: pure fn(V) -> Bool,
 ) -> read Entry<V>? {
   from self
 
   spec is_sound = @is_valid()
-    and key.is_for(phrase)
+    and key.is_for(name)
     and (id == no_bucket or (is_pile == @buckets.is_pile(id) and depth == @filing().depth_of(id)))
 
-  claim if is_sound and result is some(entry) {
-    @has_named(entry, phrase) and is_wanted(entry.value)
-  }
+  claim if is_sound and result is some(entry) { @has_named(entry, name) and is_wanted(entry.value) }
 
   claim every serial: Int {
     if is_sound
         and result is none
         and @buckets.is_in(serial, id)
         and @catalog.entries.get(serial) is some(entry)
-        and @phrases.phrase_at(serial) == phrase {
+        and @names.name_at(serial) == name {
       not is_wanted(entry.value)
     }
   } by {
-    same_name_same_key(self, phrase, key)
+    same_name_same_key(self, name, key)
     in_lane(@filing(), id, lane_of(@buckets, serial))
     if not is_pile { stamps_of_lane(@filing(), id, lane_of(@buckets, serial)) }
   }
@@ -149,72 +147,70 @@ inline fn Tree.entry_in(
     invariant every done in 0..at {
       if is_sound
           and (is_pile or has_lane(lanes, done))
-          and @phrases.phrase_at(@buckets.serial(id, done)) == phrase {
+          and @names.name_at(@buckets.serial(id, done)) == name {
         not is_wanted(@buckets.entries(id)[done].value)
       }
     }
 
     proof if is_sound { in_lane(@filing(), id, at) }
     if not is_pile and not is_in(lanes, at) { continue }
-    if is_wanted(entry.value) and @phrases.phrase(entry.standing.serial) == phrase { return entry }
+    if is_wanted(entry.value) and @names.name(entry.standing.serial) == name { return entry }
   }
 
   none
 }
 
 // Adds an entry or gives it a new value and weight, and returns whether it's new.
-pub simd fn Tree.put(edit self, phrase: [u8], key: PackedKey, take value: V, weight: Int) -> Bool {
-  claim if (old self).is_valid() and key.is_for(phrase) {
+pub simd fn Tree.put(edit self, name: [u8], key: PackedKey, take value: V, weight: Int) -> Bool {
+  claim if (old self).is_valid() and key.is_for(name) {
     @is_valid()
-      and identical(@catalog.rows, rows_with((old @catalog).rows, phrase, value, weight))
-      and result == (find_row((old @catalog).rows, phrase, value) is none)
+      and identical(@catalog.rows, rows_with((old @catalog).rows, name, value, weight))
+      and result == (find_row((old @catalog).rows, name, value) is none)
   }
 
-  proof if @is_valid() and key.is_for(phrase) {
-    only_serial(@catalog, @phrases, phrase, key, value)
-  }
+  proof if @is_valid() and key.is_for(name) { only_serial(@catalog, @names, name, key, value) }
 
-  if @seen.may_have(key) and @locate(phrase, key, value) is some(place) {
-    @update(place, phrase, key, value, weight)
+  if @seen.may_have(key) and @locate(name, key, value) is some(place) {
+    @update(place, name, key, value, weight)
     return false
   }
 
-  @arrive(phrase, key, value, weight)
+  @arrive(name, key, value, weight)
   true
 }
 
-// Removes the entry with this phrase and value, and returns whether it was there.
-pub simd fn Tree.remove(edit self, phrase: [u8], key: PackedKey, value: V) -> Bool {
-  spec is_sound = (old self).is_valid() and key.is_for(phrase)
+// Removes the entry with this name and value, and returns whether it was there.
+pub simd fn Tree.remove(edit self, name: [u8], key: PackedKey, value: V) -> Bool {
+  spec is_sound = (old self).is_valid() and key.is_for(name)
 
   claim if is_sound {
     @is_valid()
-      and identical(@catalog.rows, rows_without((old @catalog).rows, phrase, value))
-      and result == (find_row((old @catalog).rows, phrase, value) is not none)
+      and identical(@catalog.rows, rows_without((old @catalog).rows, name, value))
+      and result == (find_row((old @catalog).rows, name, value) is not none)
   }
 
-  if @find_lane(waiting, 0, phrase, key, value) is not none { @settle() }
-  place = @locate_at_home(phrase, key, value) else return false
+  if @find_lane(waiting, 0, name, key, value) is not none { @settle() }
+  place = @locate_at_home(name, key, value) else return false
   node = @nodes.all[place.id]
-  standing = @take_out(place, phrase, value)
+  standing = @take_out(place, name, value)
   if not node.is_pile() or @buckets.all[place.bucket].entries.is_empty() {
     @refresh_bucket(place.id)
   }
 
   if standing == node.best { @refresh_bests(key) }
-  if @phrases.is_mostly_unused() { @rebuild() }
+  if @names.is_mostly_unused() { @rebuild() }
   true
 }
 
-// Drops the entry with this phrase and value from its place, and returns its standing.
-inline fn Tree.take_out(edit self, place: Place, _phrase: [u8], _value: V) -> Standing {
+// Drops the entry with this name and value from its place, and returns its standing.
+inline fn Tree.take_out(edit self, place: Place, _name: [u8], _value: V) -> Standing {
   spec is_sound = (old self).is_valid()
-    and (old self).is_place(place, (old @catalog).serial_for(_phrase, _value))
+    and (old self).is_place(place, (old @catalog).serial_for(_name, _value))
     and place.bucket != waiting
 
   claim identical(@nodes, old @nodes)
   claim if is_sound {
-    @is_valid() and identical(@catalog.rows, rows_without((old @catalog).rows, _phrase, _value))
+    @is_valid() and identical(@catalog.rows, rows_without((old @catalog).rows, _name, _value))
   }
 
   Place { id, bucket, at } = place
@@ -227,10 +223,10 @@ inline fn Tree.take_out(edit self, place: Place, _phrase: [u8], _value: V) -> St
 
   spec lent = @filing()
   proof if is_sound { taking_out(lent, (old self).filing(), bucket, at, entry) }
-  @phrases.forget(entry.standing.serial)
-  @catalog = proof_only(@catalog.without(_phrase, _value))
+  @names.forget(entry.standing.serial)
+  @catalog = proof_only(@catalog.without(_name, _value))
   proof if is_sound {
-    removing_is_valid(old @catalog, old @phrases, @phrases, _phrase, _value)
+    removing_is_valid(old @catalog, old @names, @names, _name, _value)
     forgetting(@filing(), lent, entry.standing.serial)
   }
 
@@ -258,25 +254,25 @@ inline fn Tree.home_from(self, start: Home, key: PackedKey) -> Home {
   Home { id, depth }
 }
 
-// Returns the place of the entry with this phrase and value.
-inline fn Tree.locate(self, phrase: [u8], key: PackedKey, value: V) -> Place? {
-  spec wanted = @catalog.serial_for(phrase, value)
+// Returns the place of the entry with this name and value.
+inline fn Tree.locate(self, name: [u8], key: PackedKey, value: V) -> Place? {
+  spec wanted = @catalog.serial_for(name, value)
 
-  claim if @is_valid() and key.is_for(phrase) {
+  claim if @is_valid() and key.is_for(name) {
     if result is some(place) { @is_place(place, wanted) } else { wanted == nobody }
   }
 
-  if @find_lane(waiting, 0, phrase, key, value) is some(at) {
+  if @find_lane(waiting, 0, name, key, value) is some(at) {
     return Place { id: root, bucket: waiting, at }
   }
 
-  @locate_at_home(phrase, key, value)
+  @locate_at_home(name, key, value)
 }
 
-inline fn Tree.locate_at_home(self, phrase: [u8], key: PackedKey, value: V) -> Place? {
-  spec wanted = @catalog.serial_for(phrase, value)
+inline fn Tree.locate_at_home(self, name: [u8], key: PackedKey, value: V) -> Place? {
+  spec wanted = @catalog.serial_for(name, value)
 
-  claim if @is_valid() and key.is_for(phrase) {
+  claim if @is_valid() and key.is_for(name) {
     if result is some(place) {
       @is_place(place, wanted) and place.bucket != waiting
     } else {
@@ -285,32 +281,30 @@ inline fn Tree.locate_at_home(self, phrase: [u8], key: PackedKey, value: V) -> P
   }
 
   home = @home(key)
-  proof if @is_valid() and key.is_for(phrase) {
-    only_serial(@catalog, @phrases, phrase, key, value)
+  proof if @is_valid() and key.is_for(name) {
+    only_serial(@catalog, @names, name, key, value)
     is_somewhere(@filing(), wanted)
     one_home(@nodes.shape, @nodes.number_of(home.id), @filing().holder(wanted), key)
   }
 
-  Place { id: home.id, bucket: @nodes.all[home.id].bucket, at: try @find(home, phrase, key, value) }
+  Place { id: home.id, bucket: @nodes.all[home.id].bucket, at: try @find(home, name, key, value) }
 }
 
 // Returns the place of an entry in its home's bucket.
-inline fn Tree.find(self, home: Home, phrase: [u8], key: PackedKey, value: V) -> Int? {
-  spec is_sound = @is_valid() and key.is_for(phrase) and home.is_for(@nodes, key)
+inline fn Tree.find(self, home: Home, name: [u8], key: PackedKey, value: V) -> Int? {
+  spec is_sound = @is_valid() and key.is_for(name) and home.is_for(@nodes, key)
 
   claim if is_sound {
-    @is_lane_of(@catalog.serial_for(phrase, value), @nodes.all[home.id].bucket, result)
+    @is_lane_of(@catalog.serial_for(name, value), @nodes.all[home.id].bucket, result)
   }
 
   node = @nodes.all[home.id]
   proof if is_sound { bucket_of(@filing(), @nodes.number_of(home.id)) }
-  if not node.is_pile() {
-    return @find_lane(node.bucket, home.depth, phrase, key, value)
-  }
+  if not node.is_pile() { return @find_lane(node.bucket, home.depth, name, key, value) }
 
-  proof if is_sound { wanted_lane(self, node.bucket, phrase, key, value) }
+  proof if is_sound { wanted_lane(self, node.bucket, name, key, value) }
   for at in 0..@buckets.all[node.bucket].entries.size {
-    if @is_for(node.bucket, at, phrase, proof_only(key), value) { return at }
+    if @is_for(node.bucket, at, name, proof_only(key), value) { return at }
   }
 
   none
@@ -320,20 +314,20 @@ inline fn Tree.find_lane(
   self,
   id: BucketId,
   depth: Int,
-  phrase: [u8],
+  name: [u8],
   key: PackedKey,
   value: V,
 ) -> Int? {
   spec is_sound = @is_valid()
-    and key.is_for(phrase)
+    and key.is_for(name)
     and not @buckets.is_pile(id)
     and (id == no_bucket or depth == @filing().depth_of(id))
-  spec wanted = @catalog.serial_for(phrase, value)
+  spec wanted = @catalog.serial_for(name, value)
 
   claim if is_sound { @is_lane_of(wanted, id, result) }
 
   proof if is_sound {
-    wanted_lane(self, id, phrase, key, value)
+    wanted_lane(self, id, name, key, value)
     if @buckets.is_in(wanted, id) { stamps_of_lane(@filing(), id, lane_of(@buckets, wanted)) }
   }
 
@@ -345,7 +339,7 @@ inline fn Tree.find_lane(
 
     decreases lanes
 
-    if @is_for(id, first_lane(lanes), phrase, proof_only(key), value) { return first_lane(lanes) }
+    if @is_for(id, first_lane(lanes), name, proof_only(key), value) { return first_lane(lanes) }
     lanes = without_first(lanes)
   }
 
@@ -356,23 +350,23 @@ inline fn Tree.is_for(
   self,
   id: BucketId,
   at: Int,
-  phrase: [u8],
+  name: [u8],
   key: ProofOnly<PackedKey>,
   value: V,
 ) -> Bool {
-  spec wanted = @catalog.serial_for(phrase, value)
+  spec wanted = @catalog.serial_for(name, value)
 
-  claim if @is_valid() and key.is_for(phrase) {
+  claim if @is_valid() and key.is_for(name) {
     if result { @is_lane_of(wanted, id, at) } else { @buckets.serial(id, at) != wanted }
   }
 
   entry = @buckets.all[id].entries[at]
-  proof if @is_valid() and key.is_for(phrase) {
-    only_serial(@catalog, @phrases, phrase, key, value)
+  proof if @is_valid() and key.is_for(name) {
+    only_serial(@catalog, @names, name, key, value)
     in_lane(@filing(), id, at)
   }
 
-  entry.value == value and @phrases.phrase(entry.standing.serial) == phrase
+  entry.value == value and @names.name(entry.standing.serial) == name
 }
 
 // Returns what a key has in its lane: the stamps of the letters at `depth`, and a hash.
@@ -495,20 +489,20 @@ inline fn Tree.add_to_bucket(edit self, id: NodeId, take entry: Entry<V>, stamps
 inline fn Tree.update(
   edit self,
   place: Place,
-  _phrase: [u8],
+  _name: [u8],
   key: PackedKey,
   take value: V,
   weight: Int,
 ) {
   spec is_sound = (old self).is_valid()
-    and key.is_for(_phrase)
-    and (old self).is_place(place, (old @catalog).serial_for(_phrase, old value))
+    and key.is_for(_name)
+    and (old self).is_place(place, (old @catalog).serial_for(_name, old value))
 
   claim if is_sound {
-    @is_valid() and identical(@catalog.rows, rows_with((old @catalog).rows, _phrase, value, weight))
+    @is_valid() and identical(@catalog.rows, rows_with((old @catalog).rows, _name, value, weight))
   }
 
-  proof if is_sound { only_serial(@catalog, @phrases, _phrase, key, value) }
+  proof if is_sound { only_serial(@catalog, @names, _name, key, value) }
   Place { id, bucket, at } = place
   node = @nodes.all[id]
   before = @buckets.all[bucket].entries[at].standing
@@ -516,11 +510,11 @@ inline fn Tree.update(
   proof if is_sound {
     in_lane(@filing(), bucket, at)
     if bucket != waiting { bucket_of(@filing(), @nodes.number_of(id)) }
-    updating_is_valid(@catalog, @phrases, _phrase, value, weight)
+    updating_is_valid(@catalog, @names, _name, value, weight)
   }
 
   spec given = value
-  @catalog = proof_only(@catalog.updated(_phrase, value, weight))
+  @catalog = proof_only(@catalog.updated(_name, value, weight))
   if bucket != waiting and node.is_pile() {
     @buckets.update_in_pile(bucket, at, value, weight)
   } else {
@@ -555,7 +549,7 @@ inline fn Tree.raise_bests(edit self, standing: Standing) {
   claim identical(self, Tree { ..old self, nodes: @nodes })
   claim if is_sound { @filing().is_valid() and @nodes.has_layout_of(old @nodes) }
 
-  @nodes.raise_bests(@phrases.key(standing.serial), standing)
+  @nodes.raise_bests(@names.key(standing.serial), standing)
   proof if is_sound { only_bests_changed(@filing(), was, nobody) }
 }
 
@@ -595,12 +589,12 @@ inline fn Tree.next_letters(self, id: BucketId) -> LetterSet {
         and id != waiting
         and not @buckets.is_pile(id)
         and @buckets.is_in(serial, id) {
-      has_letter(result, @phrases.key_at(serial).letter(@filing().depth_of(id)))
+      has_letter(result, @names.key_at(serial).letter(@filing().depth_of(id)))
     }
   } by {
     stamps_of_lane(@filing(), id, lane_of(@buckets, serial))
     prove @buckets.stamp(id, 0, lane_of(@buckets, serial))
-      == @phrases.key_at(serial).stamp(@filing().depth_of(id))
+      == @names.key_at(serial).stamp(@filing().depth_of(id))
   }
 
   var letters: LetterSet = 0
@@ -710,19 +704,19 @@ fn Tree.rebuild(edit self) {
 
   claim if was.is_valid() { @is_valid() and identical(@catalog.rows, rows) }
 
-  Tree { buckets, phrases, .. } = replace(edit self, Tree.new())
+  Tree { buckets, names, .. } = replace(edit self, Tree.new())
   entries = oldest_first(buckets)
   spec listed = entries
   proof if was.is_valid() {
-    prove was.catalog.is_listed(listed) by { sorted_are_listed(was.catalog, phrases, listed) }
+    prove was.catalog.is_listed(listed) by { sorted_are_listed(was.catalog, names, listed) }
   }
 
   for at, entry in take entries {
     invariant if was.is_valid() { @is_valid() and identical(@catalog.rows, rows[..at]) }
 
-    proof if was.is_valid() { next_row(was.catalog, phrases, at) }
+    proof if was.is_valid() { next_row(was.catalog, names, at) }
     Entry { standing, value } = take entry
-    @arrive(phrases.phrase(standing.serial), phrases.key(standing.serial), value, standing.weight)
+    @arrive(names.name(standing.serial), names.key(standing.serial), value, standing.weight)
   }
 }
 

@@ -73,27 +73,27 @@ fn Tree.is_at_home(self, id: NodeId, path: [Letter], at: Int) -> Bool {
   node = @nodes.all[id]
   entries = @buckets.all[node.bucket].entries
   Entry { standing, value } = entries[at]
-  phrase = @phrases.phrase(standing.serial)
-  key = @phrases.key(standing.serial)
+  name = @names.name(standing.serial)
+  key = @names.key(standing.serial)
   home = Home { id, depth: path.size }
 
-  key == Folded.named(phrase).key()
+  key == Folded.named(name).key()
     and path == List.filled_by(path.size, depth => key.at(depth))
     and @home(key) == home
     and @hints.has(key)
     and @seen.may_have(key)
-    and (value != value or @find(home, phrase, key, value) == at)
+    and (value != value or @find(home, name, key, value) == at)
     and (not node.is_pile() or at == 0 or entries[at - 1].standing.beats(standing))
 }
 
 // Whether looking up a waiting entry finds its lane, and nothing at its home.
 fn Tree.is_waiting_in(self, lane: Int) -> Bool {
   Entry { standing, value } = @buckets.all[waiting].entries[lane]
-  phrase = @phrases.phrase(standing.serial)
-  key = @phrases.key(standing.serial)
+  name = @names.name(standing.serial)
+  key = @names.key(standing.serial)
 
-  key == Folded.named(phrase).key()
+  key == Folded.named(name).key()
     and @seen.may_have(key)
-    and (value != value or @find_lane(waiting, 0, phrase, key, value) == lane)
-    and @find(@home(key), phrase, key, value) is none
+    and (value != value or @find_lane(waiting, 0, name, key, value) == lane)
+    and @find(@home(key), name, key, value) is none
 }

@@ -378,7 +378,7 @@ inline fn Search.walk_lane(edit self, id: BucketId, lane: Int, edit matcher: Mat
   if verdict is :none_match or not entry.standing.beats(@bar) { return }
 
   if verdict is :some_may_match {
-    verdict = follow_key(edit matcher, tree.phrases.key(entry.standing.serial))
+    verdict = follow_key(edit matcher, tree.names.key(entry.standing.serial))
   }
 
   if verdict is :all_match { @offer(entry) }

@@ -179,7 +179,7 @@ pub fn WordTree.is_exact(self, size: Int) -> Bool {
   var entry_count = 0, tail_count = 0
   for bucket in @tails.buckets.all {
     for Entry { standing, value: whole } in bucket.entries {
-      if @tails.phrases.phrase(standing.serial) != whole.phrase.bytes { continue }
+      if @tails.names.name(standing.serial) != whole.phrase.bytes { continue }
       entry_count += 1
       for name in names_of(whole.phrase, whole.id) {
         if @tails.weight(name, Folded.named(name).key(), whole) != standing.weight { return false }

@@ -19,18 +19,18 @@ spec fn Vocabulary.has_tree(self, tree: Tree<V>) -> Bool {
   @store is :phrase_start(own) and identical(own, tree)
 }
 
-spec fn has_phrase(phrases: Phrases, serial: Int) -> Bool {
-  phrases.has(serial) and phrases.key_at(serial).is_for(phrases.phrase_at(serial))
+spec fn has_name(names: Names, serial: Int) -> Bool {
+  names.has(serial) and names.key_at(serial).is_for(names.name_at(serial))
 }
 
-spec fn Completion.reports(self, pick: Pick<V>, phrases: Phrases, letters: [Char]) -> Bool {
+spec fn Completion.reports(self, pick: Pick<V>, names: Names, letters: [Char]) -> Bool {
   serial = pick.entry.standing.serial
   @before + @typed + @rest == @phrase
     and @typos == pick.typos
     and @weight == pick.entry.standing.weight
     and identical(@value, pick.entry.value)
-    and (not has_phrase(phrases, serial)
-      or (@phrase.bytes == phrases.phrase_at(serial) and @is_marked_from(@phrase, letters)))
+    and (not has_name(names, serial)
+      or (@phrase.bytes == names.name_at(serial) and @is_marked_from(@phrase, letters)))
 }
 
 spec fn Vocabulary.has_answer(
@@ -44,7 +44,7 @@ spec fn Vocabulary.has_answer(
   @has_tree(tree)
     and found.size == list.picks.size
     and forgiven <= 1 << 56
-    and (every at in 0..found.size { found[at].reports(list.picks[at], tree.phrases, letters) })
+    and (every at in 0..found.size { found[at].reports(list.picks[at], tree.names, letters) })
     and has_stored_picks(list, tree, forgiven)
     and covers_matches(list, tree, letters, forgiven)
 }
@@ -75,14 +75,14 @@ proof fn report_is_a_row<V: Owned + Equal>(
   serial = pick.entry.standing.serial
 
   require words.has_tree(tree),
-    found.reports(pick, tree.phrases, letters),
+    found.reports(pick, tree.names, letters),
     identical(tree.catalog.entries.get(serial), some(pick.entry))
 
   claim words.has_row_for(tree, found, serial) and found.is_marked_from(found.phrase, letters)
-  claim tree.phrases.key_at(serial).spelling() == key_of(found.phrase)
+  claim tree.names.key_at(serial).spelling() == key_of(found.phrase)
 
-  unfold tree.catalog.is_valid(tree.phrases)
-  prove has_phrase(tree.phrases, serial)
+  unfold tree.catalog.is_valid(tree.names)
+  prove has_name(tree.names, serial)
 }
 
 proof fn reports_are_true<V: Owned + Equal>(
@@ -127,9 +127,9 @@ proof fn row_is_served<V: Owned + Equal>(
   claim words.is_served(place, typos, found, list.limit)
 
   serial = serial_at(tree, place)
-  prove tree.catalog.has_row(tree.phrases, place) by { unfold tree.catalog.is_valid(tree.phrases) }
+  prove tree.catalog.has_row(tree.names, place) by { unfold tree.catalog.is_valid(tree.names) }
   (entry, row) = (tree.catalog.entries[serial], words.rows()[place])
-  spelling_of(phrase, tree.phrases.key_at(serial))
+  spelling_of(phrase, tree.names.key_at(serial))
   prove is_covered(list, tree, serial, typos)
   prove every at in 0..found.size {
     pick = list.picks[at]

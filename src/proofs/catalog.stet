@@ -1,8 +1,9 @@
 // What a tree holds, as the plain list that a full scan would read. None of this is compiled.
 import ../buckets { Entry, has_no_repeats }
 import ../keys { PackedKey, one_key }
-import ../phrases { Phrases }
+import ../names { Names }
 
+// Callers know a vocabulary's rows by these fields. In a tree's own catalog, `phrase` has the name.
 pub spec data Row<V: Owned + Equal> { phrase: List<u8>, value: V, weight: Int }
 
 pub spec fn Row.is_for(self, phrase: [u8], value: V) -> Bool {
@@ -98,26 +99,26 @@ pub proof fn weight_after_remove<V: Owned + Equal>(
     }
 }
 
-pub spec fn Catalog.has_row(self, phrases: Phrases, at: Int) -> Bool {
+pub spec fn Catalog.has_row(self, names: Names, at: Int) -> Bool {
   if not (0 <= at < @rows.size and at < @serials.size) { return false }
   (row, serial) = (@rows[at], @serials[at])
   @entries.get(serial) is some(entry)
     and entry.standing.serial == serial
     and entry.standing.weight == row.weight
     and identical(entry.value, row.value)
-    and phrases.has(serial)
-    and phrases.phrase_at(serial) == row.phrase
-    and phrases.key_at(serial).is_for(row.phrase)
+    and names.has(serial)
+    and names.name_at(serial) == row.phrase
+    and names.key_at(serial).is_for(row.phrase)
 }
 
-pub spec fn Catalog.is_valid(self, phrases: Phrases) -> Bool {
+pub spec fn Catalog.is_valid(self, names: Names) -> Bool {
   opaque
 
   claim if result { are_distinct(@rows) and @rows.size == @serials.size }
 
   @rows.size == @serials.size
     and are_distinct(@rows)
-    and (every at in 0..@rows.size { @has_row(phrases, at) })
+    and (every at in 0..@rows.size { @has_row(names, at) })
     and (every later in 0..@serials.size {
       every at in 0..later { @serials[at] < @serials[later] }
     })
@@ -128,58 +129,56 @@ pub spec fn Catalog.is_valid(self, phrases: Phrases) -> Bool {
     }
 }
 
-// Whether the entry with this serial number has this phrase and value.
-pub spec fn Catalog.is_named(self, phrases: Phrases, serial: Int, phrase: [u8], value: V) -> Bool {
-  @entries.get(serial) is some(entry)
-    and entry.value == value
-    and phrases.phrase_at(serial) == phrase
+// Whether the entry with this serial number has this name and value.
+pub spec fn Catalog.is_named(self, names: Names, serial: Int, name: [u8], value: V) -> Bool {
+  @entries.get(serial) is some(entry) and entry.value == value and names.name_at(serial) == name
 }
 
-pub spec fn Catalog.serial_for(self, phrase: [u8], value: V) -> Int {
-  if find_row(@rows, phrase, value) is some(at) and at < @serials.size { @serials[at] } else { -1 }
+pub spec fn Catalog.serial_for(self, name: [u8], value: V) -> Int {
+  if find_row(@rows, name, value) is some(at) and at < @serials.size { @serials[at] } else { -1 }
 }
 
 pub proof fn only_serial<V: Owned + Equal>(
   catalog: Catalog<V>,
-  phrases: Phrases,
-  phrase: [u8],
+  names: Names,
+  name: [u8],
   key: PackedKey,
   value: V,
 ) {
-  require catalog.is_valid(phrases), key.is_for(phrase)
+  require catalog.is_valid(names), key.is_for(name)
 
-  wanted = catalog.serial_for(phrase, value)
+  wanted = catalog.serial_for(name, value)
   claim every serial: Int {
-    if catalog.is_named(phrases, serial, phrase, value) { serial == wanted }
+    if catalog.is_named(names, serial, name, value) { serial == wanted }
   }
 
-  claim (wanted == -1) == (find_row(catalog.rows, phrase, value) is none)
+  claim (wanted == -1) == (find_row(catalog.rows, name, value) is none)
   claim wanted == -1
-    or (catalog.is_named(phrases, wanted, phrase, value)
-      and phrases.key_at(wanted) == key
-      and weight_in(catalog.rows, phrase, value) == catalog.entries[wanted].standing.weight)
+    or (catalog.is_named(names, wanted, name, value)
+      and names.key_at(wanted) == key
+      and weight_in(catalog.rows, name, value) == catalog.entries[wanted].standing.weight)
 }
 
-pub spec fn Catalog.with_entry(self, phrase: [u8], entry: Entry<V>) -> Catalog<V> {
+pub spec fn Catalog.with_entry(self, name: [u8], entry: Entry<V>) -> Catalog<V> {
   Catalog {
-    rows: @rows + [Row { phrase, value: entry.value, weight: entry.standing.weight }],
+    rows: @rows + [Row { phrase: name, value: entry.value, weight: entry.standing.weight }],
     serials: @serials + [entry.standing.serial],
     entries: @entries.with_entry(entry.standing.serial, entry),
   }
 }
 
-pub spec fn Catalog.updated(self, phrase: [u8], value: V, weight: Int) -> Catalog<V> {
-  serial = @serial_for(phrase, value)
+pub spec fn Catalog.updated(self, name: [u8], value: V, weight: Int) -> Catalog<V> {
+  serial = @serial_for(name, value)
   entry = @entries.get(serial) else return self
   Catalog {
     ..self,
-    rows: rows_with(@rows, phrase, value, weight),
+    rows: rows_with(@rows, name, value, weight),
     entries: @entries.with_entry(serial, entry.updated(value, weight)),
   }
 }
 
-pub spec fn Catalog.without(self, phrase: [u8], value: V) -> Catalog<V> {
-  at = find_row(@rows, phrase, value) else return self
+pub spec fn Catalog.without(self, name: [u8], value: V) -> Catalog<V> {
+  at = find_row(@rows, name, value) else return self
   if at >= @serials.size { return self }
   Catalog {
     rows: @rows.without(at),
@@ -190,41 +189,41 @@ pub spec fn Catalog.without(self, phrase: [u8], value: V) -> Catalog<V> {
 
 pub proof fn adding_is_valid<V: Owned + Equal>(
   catalog: Catalog<V>,
-  earlier: Phrases,
-  phrases: Phrases,
-  phrase: [u8],
+  earlier: Names,
+  names: Names,
+  name: [u8],
   entry: Entry<V>,
 ) {
   serial = entry.standing.serial
 
-  require catalog.is_valid(earlier), find_row(catalog.rows, phrase, entry.value) is none
-  require phrases.has_added(earlier, serial),
-    phrases.phrase_at(serial) == phrase,
-    phrases.key_at(serial).is_for(phrase)
+  require catalog.is_valid(earlier), find_row(catalog.rows, name, entry.value) is none
+  require names.has_added(earlier, serial),
+    names.name_at(serial) == name,
+    names.key_at(serial).is_for(name)
 
-  claim catalog.with_entry(phrase, entry).is_valid(phrases)
+  claim catalog.with_entry(name, entry).is_valid(names)
 }
 
 pub proof fn updating_is_valid<V: Owned + Equal>(
   catalog: Catalog<V>,
-  phrases: Phrases,
-  phrase: [u8],
+  names: Names,
+  name: [u8],
   value: V,
   weight: Int,
 ) {
-  require catalog.is_valid(phrases), find_row(catalog.rows, phrase, value) is not none
-  claim catalog.updated(phrase, value, weight).is_valid(phrases)
+  require catalog.is_valid(names), find_row(catalog.rows, name, value) is not none
+  claim catalog.updated(name, value, weight).is_valid(names)
 }
 
 pub proof fn removing_is_valid<V: Owned + Equal>(
   catalog: Catalog<V>,
-  earlier: Phrases,
-  phrases: Phrases,
-  phrase: [u8],
+  earlier: Names,
+  names: Names,
+  name: [u8],
   value: V,
 ) {
-  require catalog.is_valid(earlier), phrases.has_records_of(earlier)
-  claim catalog.without(phrase, value).is_valid(phrases)
+  require catalog.is_valid(earlier), names.has_records_of(earlier)
+  claim catalog.without(name, value).is_valid(names)
 }
 
 // Whether these are all the entries, oldest first.
@@ -235,10 +234,10 @@ pub spec fn Catalog.is_listed(self, entries: [Entry<V>]) -> Bool {
 
 pub proof fn sorted_are_listed<V: Owned + Equal>(
   catalog: Catalog<V>,
-  phrases: Phrases,
+  names: Names,
   entries: [Entry<V>],
 ) {
-  require catalog.is_valid(phrases)
+  require catalog.is_valid(names)
   require every later in 0..entries.size {
     every at in 0..later { entries[at].standing.serial < entries[later].standing.serial }
   }
@@ -259,13 +258,12 @@ pub proof fn sorted_are_listed<V: Owned + Equal>(
   same_members_sorted(serials, catalog.serials, (a, b) => a < b)
 }
 
-pub proof fn next_row<V: Owned + Equal>(catalog: Catalog<V>, phrases: Phrases, at: Int) {
+pub proof fn next_row<V: Owned + Equal>(catalog: Catalog<V>, names: Names, at: Int) {
   rows = catalog.rows
 
-  require catalog.is_valid(phrases), 0 <= at < rows.size
+  require catalog.is_valid(names), 0 <= at < rows.size
 
-  claim catalog.has_row(phrases, at)
-    and find_row(rows[..at], rows[at].phrase, rows[at].value) is none
+  claim catalog.has_row(names, at) and find_row(rows[..at], rows[at].phrase, rows[at].value) is none
   claim identical(rows[..at] + [rows[at]], rows[..at + 1])
 }
 
@@ -274,14 +272,14 @@ pub spec fn Catalog.place_of(self, serial: Int) -> Int {
   @serials.find_where(other => other == serial) else -1
 }
 
-pub proof fn row_of_serial<V: Owned + Equal>(catalog: Catalog<V>, phrases: Phrases, serial: Int) {
-  require catalog.is_valid(phrases), catalog.entries.has(serial)
+pub proof fn row_of_serial<V: Owned + Equal>(catalog: Catalog<V>, names: Names, serial: Int) {
+  require catalog.is_valid(names), catalog.entries.has(serial)
 
   at = catalog.place_of(serial)
-  claim catalog.has_row(phrases, at) and catalog.serials[at] == serial
+  claim catalog.has_row(names, at) and catalog.serials[at] == serial
 }
 
-pub proof fn serials_rise<V: Owned + Equal>(catalog: Catalog<V>, phrases: Phrases, a: Int, b: Int) {
-  require catalog.is_valid(phrases), 0 <= a < catalog.rows.size, 0 <= b < catalog.rows.size
+pub proof fn serials_rise<V: Owned + Equal>(catalog: Catalog<V>, names: Names, a: Int, b: Int) {
+  require catalog.is_valid(names), 0 <= a < catalog.rows.size, 0 <= b < catalog.rows.size
   claim (catalog.serials[a] < catalog.serials[b]) == (a < b)
 }

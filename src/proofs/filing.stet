@@ -3,15 +3,15 @@ part of tree
 
 // Whether the tree holds just the entries of its catalog, and each is where a search will look.
 pub spec fn Tree.is_valid(self) -> Bool {
-  @catalog.is_valid(@phrases) and @filing().is_valid() and not @buckets.is_settling and @is_known()
+  @catalog.is_valid(@names) and @filing().is_valid() and not @buckets.is_settling and @is_known()
 }
 
 // Whether the filter knows every key, and the hints know all that aren't waiting.
 pub spec fn Tree.is_known(self) -> Bool {
   every serial: Int {
     if @catalog.entries.has(serial) {
-      @seen.has(@phrases.key_at(serial))
-        and (@buckets.is_in(serial, waiting) or @hints.covers(@phrases.key_at(serial)))
+      @seen.has(@names.key_at(serial))
+        and (@buckets.is_in(serial, waiting) or @hints.covers(@names.key_at(serial)))
     }
   }
 }
@@ -48,12 +48,12 @@ spec fn Tree.owner(self, id: NodeId) -> Owner {
 pub spec data Filing<V: Owned> {
   nodes: Nodes,
   buckets: Buckets<V>,
-  phrases: Phrases,
+  names: Names,
   entries: SpecMap<Int, Entry<V>>,
 }
 
 pub spec fn Tree.filing(self) -> Filing<V> {
-  Filing { nodes: @nodes, buckets: @buckets, phrases: @phrases, entries: @catalog.entries }
+  Filing { nodes: @nodes, buckets: @buckets, names: @names, entries: @catalog.entries }
 }
 
 // Stands for no entry or no node, in place of its number.
@@ -63,7 +63,7 @@ pub spec fn Filing.is_valid(self) -> Bool {
   @is_kept(nobody) and @is_at_home() and @is_bounded(nobody) and @nodes.is_heap()
 }
 
-pub spec fn Filing.key(self, serial: Int) -> PackedKey { @phrases.key_at(serial) }
+pub spec fn Filing.key(self, serial: Int) -> PackedKey { @names.key_at(serial) }
 
 // The number of the node whose bucket has an entry. It's `nobody` while the entry is waiting.
 pub spec fn Filing.holder(self, serial: Int) -> Int {
@@ -85,7 +85,7 @@ pub spec fn Filing.is_kept(self, moving: Int) -> Bool {
     and @buckets.is_valid()
     and @is_wired()
     and (every serial: Int {
-      if @entries.has(serial) { @phrases.has(serial) and @key(serial).is_valid() }
+      if @entries.has(serial) { @names.has(serial) and @key(serial).is_valid() }
     })
     and (every serial: Int {
       @buckets.spots.has(serial) == (@entries.has(serial) and serial != moving)
@@ -217,7 +217,7 @@ pub proof fn in_lane<V: Owned>(filing: Filing<V>, id: BucketId, lane: Int) {
   claim filing.buckets.is_in(serial, id)
     and filing.buckets.owners.has(id)
     and filing.is_filed(serial)
-    and filing.phrases.has(serial)
+    and filing.names.has(serial)
     and key.is_valid()
   claim identical(filing.entries.get(serial), some(filing.buckets.entries(id)[lane]))
 
@@ -270,7 +270,7 @@ pub spec fn lane_of<V: Owned>(buckets: Buckets<V>, serial: Int) -> Int {
 pub proof fn is_somewhere<V: Owned>(filing: Filing<V>, serial: Int) {
   require filing.is_kept(nobody)
   claim if filing.entries.has(serial) {
-    filing.is_filed(serial) and filing.phrases.has(serial) and filing.key(serial).is_valid()
+    filing.is_filed(serial) and filing.names.has(serial) and filing.key(serial).is_valid()
   } else {
     not filing.buckets.spots.has(serial)
   }
@@ -310,14 +310,14 @@ proof fn taking_out<V: Owned>(
   claim filing.is_lent(entry)
     and filing.is_like(earlier, entry.standing.serial)
     and filing.holder(entry.standing.serial) == nobody
-  claim filing.phrases.has(entry.standing.serial) and filing.key(entry.standing.serial).is_valid()
+  claim filing.names.has(entry.standing.serial) and filing.key(entry.standing.serial).is_valid()
 }
 
 proof fn forgetting<V: Owned>(filing: Filing<V>, earlier: Filing<V>, serial: Int) {
-  require earlier.is_kept(serial), filing.phrases.has_records_of(earlier.phrases)
+  require earlier.is_kept(serial), filing.names.has_records_of(earlier.names)
   require identical(filing, Filing {
     ..earlier,
-    phrases: filing.phrases,
+    names: filing.names,
     entries: earlier.entries.without(serial),
   })
 
@@ -348,8 +348,8 @@ proof fn updating<V: Owned>(
   claim filing.is_kept(nobody) and filing.is_at_home() and filing.is_bounded(serial)
 }
 
-spec fn Tree.can_add(self, phrase: [u8], key: PackedKey, value: V) -> Bool {
-  @is_valid() and key.is_for(phrase) and find_row(@catalog.rows, phrase, value) is none
+spec fn Tree.can_add(self, name: [u8], key: PackedKey, value: V) -> Bool {
+  @is_valid() and key.is_for(name) and find_row(@catalog.rows, name, value) is none
 }
 
 proof fn arriving<V: Owned>(filing: Filing<V>, earlier: Filing<V>, spot: Spot<V>) {
@@ -357,7 +357,7 @@ proof fn arriving<V: Owned>(filing: Filing<V>, earlier: Filing<V>, spot: Spot<V>
 
   require earlier.is_valid(),
     identical(filing.nodes, earlier.nodes),
-    filing.phrases.has_added(earlier.phrases, serial)
+    filing.names.has_added(earlier.names, serial)
   require filing.buckets.is_valid(),
     filing.buckets.has_added(earlier.buckets, spot),
     spot.bucket == waiting
@@ -410,35 +410,34 @@ proof fn only_bests_changed<V: Owned>(filing: Filing<V>, earlier: Filing<V>, mov
 proof fn wanted_lane<V: Owned + Equal>(
   tree: Tree<V>,
   id: BucketId,
-  phrase: [u8],
+  name: [u8],
   key: PackedKey,
   value: V,
 ) {
-  require tree.is_valid(), key.is_for(phrase)
+  require tree.is_valid(), key.is_for(name)
 
-  wanted = tree.catalog.serial_for(phrase, value)
+  wanted = tree.catalog.serial_for(name, value)
   claim if tree.buckets.is_in(wanted, id) {
-    tree.is_lane_of(wanted, id, lane_of(tree.buckets, wanted))
-      and tree.phrases.key_at(wanted) == key
+    tree.is_lane_of(wanted, id, lane_of(tree.buckets, wanted)) and tree.names.key_at(wanted) == key
   }
 
-  only_serial(tree.catalog, tree.phrases, phrase, key, value)
+  only_serial(tree.catalog, tree.names, name, key, value)
 }
 
-// Whether this is one of the tree's entries, and has this phrase.
-pub spec fn Tree.has_named(self, entry: Entry<V>, phrase: [u8]) -> Bool {
+// Whether this is one of the tree's entries, and has this name.
+pub spec fn Tree.has_named(self, entry: Entry<V>, name: [u8]) -> Bool {
   identical(@catalog.entries.get(entry.standing.serial), some(entry))
-    and @phrases.phrase_at(entry.standing.serial) == phrase
+    and @names.name_at(entry.standing.serial) == name
 }
 
-proof fn same_name_same_key<V: Owned + Equal>(tree: Tree<V>, phrase: [u8], key: PackedKey) {
-  require tree.is_valid(), key.is_for(phrase)
+proof fn same_name_same_key<V: Owned + Equal>(tree: Tree<V>, name: [u8], key: PackedKey) {
+  require tree.is_valid(), key.is_for(name)
   claim every serial: Int {
-    if tree.catalog.entries.has(serial) and tree.phrases.phrase_at(serial) == phrase {
-      tree.phrases.key_at(serial) == key
+    if tree.catalog.entries.has(serial) and tree.names.name_at(serial) == name {
+      tree.names.key_at(serial) == key
     }
   } by {
-    unfold tree.catalog.is_valid(tree.phrases)
+    unfold tree.catalog.is_valid(tree.names)
   }
 }
 

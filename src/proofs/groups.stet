@@ -180,22 +180,22 @@ proof fn row_of_tail<V: Owned + Equal>(words: WordTree<V>, at: Int, tail: Int) {
 pub proof fn tail_is_stored<V: Owned + Equal>(words: WordTree<V>, at: Int, tail: Int) {
   require words.is_valid(), words.has_tail(at, tail)
 
-  (group, serial, phrases) = (words.groups[at], words.serial(at, tail), words.tails.phrases)
+  (group, serial, names) = (words.groups[at], words.serial(at, tail), words.tails.names)
   claim group.is_for(words.rows[at]) and group.whole.id < words.next_id
   claim words.tails.catalog.entries.get(serial) is some(entry)
     and entry.standing.serial == serial
     and entry.standing.weight == group.weight
     and identical(entry.value, group.whole)
-  claim phrases.has(serial)
-    and phrases.phrase_at(serial) == group.names[tail]
-    and phrases.key_at(serial).is_for(group.names[tail])
+  claim names.has(serial)
+    and names.name_at(serial) == group.names[tail]
+    and names.key_at(serial).is_for(group.names[tail])
   claim group.names.size == tails_of(group.whole.phrase).size
     and text_in(group.names[tail]) == tails_of(group.whole.phrase)[tail].bytes
     and is_tag(tag_in(group.names[tail]))
 
   row_of_tail(words, at, tail)
   parts_of_name(group.names, group.whole.phrase, group.whole.id, tail)
-  next_row(words.tails.catalog, phrases, first_of(words.groups, at) + tail)
+  next_row(words.tails.catalog, names, first_of(words.groups, at) + tail)
 }
 
 // And the tree has nothing else.
@@ -256,7 +256,7 @@ pub proof fn row_has_whole_phrase<V: Owned + Equal>(words: WordTree<V>, at: Int)
   claim words.has_tail(at, 0) and words.groups[at].is_for(words.rows[at])
   claim words.tails.catalog.entries.get(serial) is some(entry)
     and identical(entry.value.item, words.rows[at].value)
-    and words.tails.phrases.phrase_at(serial) == words.rows[at].phrase
+    and words.tails.names.name_at(serial) == words.rows[at].phrase
 
   tail_is_stored(words, at, 0)
 }

@@ -127,11 +127,9 @@ proof fn unknown_combining_is_typos<V: Owned + Equal>(
   combining = words.store.combining()
   match words.store {
     :phrase_start(tree) => {
-      prove tree.catalog.has_row(tree.phrases, place) by {
-        unfold tree.catalog.is_valid(tree.phrases)
-      }
+      prove tree.catalog.has_row(tree.names, place) by { unfold tree.catalog.is_valid(tree.names) }
 
-      key = tree.phrases.key_at(serial_at(tree, place))
+      key = tree.names.key_at(serial_at(tree, place))
       spelling_of(phrase, key)
       unknown_are_typos(combining, letters, key, key.size())
     }
@@ -143,7 +141,7 @@ proof fn unknown_combining_is_typos<V: Owned + Equal>(
         fewest_typos(letters, key_of(tails[tail])) >= combining.unknown_in(letters)
       } by {
         tail_is_stored(tree, place, tail)
-        key = tree.tails.phrases.key_at(tree.serial(place, tail))
+        key = tree.tails.names.key_at(tree.serial(place, tail))
         spelling_of_name(tree.groups[place].names[tail], key)
         unknown_are_typos(combining, letters, key, key_of(tails[tail]).size)
       }

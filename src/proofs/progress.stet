@@ -79,7 +79,7 @@ spec fn standing_of<V: Owned + Equal>(tree: Tree<V>, serial: Int) -> Standing {
 pub proof fn in_catalog<V: Owned + Equal>(tree: Tree<V>, entry: Entry<V>) {
   require tree.is_valid(), is_stored(tree.buckets, entry)
   claim identical(tree.catalog.entries.get(entry.standing.serial), some(entry))
-    and tree.phrases.has(entry.standing.serial)
+    and tree.names.has(entry.standing.serial)
 }
 
 // Even an entry with the least weight beats `no_standing`, so only a full list turns one away.
@@ -95,7 +95,7 @@ proof fn below_the_bar<V: Owned + Equal>(search: Search<V>, entry: Entry<V>) {
 
   serial = entry.standing.serial
   claim identical(search.tree.catalog.entries.get(serial), some(entry))
-    and search.tree.phrases.has(serial)
+    and search.tree.names.has(serial)
   claim search.covers(serial) or entry.standing.beats(search.bar)
 }
 
@@ -118,7 +118,7 @@ proof fn best_is_a_bound<V: Owned + Equal>(tree: Tree<V>, id: NodeId) {
   claim every serial: Int {
     if is_under(tree, serial, id) { not standing_of(tree, serial).beats(tree.nodes.all[id].best) }
   } by {
-    (home, key) = (tree.filing().holder(serial), tree.phrases.key_at(serial))
+    (home, key) = (tree.filing().holder(serial), tree.names.key_at(serial))
     home_is_deepest(tree.nodes.shape, home, tree.nodes.number_of(id), key)
     best_rises(tree.nodes, tree.nodes.number_of(id), home, key)
   }
@@ -139,7 +139,7 @@ proof fn held_or_deeper<V: Owned + Equal>(tree: Tree<V>, id: NodeId) {
     }
   } by {
     (home, key, number) =
-      (tree.filing().holder(serial), tree.phrases.key_at(serial), tree.nodes.number_of(id))
+      (tree.filing().holder(serial), tree.names.key_at(serial), tree.nodes.number_of(id))
     bucket_of(tree.filing(), number)
     home_is_deepest(tree.nodes.shape, home, number, key)
     if number != home {

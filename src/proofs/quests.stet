@@ -55,7 +55,7 @@ pub spec fn Quest.is_in<V: Owned + Equal>(self, tree: Tree<V>) -> Bool {
   identical(@nodes, tree.nodes)
     and @is_stamped_in(tree.buckets)
     and @home == tree.filing().holder(serial)
-    and @trail.key == tree.phrases.key_at(serial)
+    and @trail.key == tree.names.key_at(serial)
 }
 
 pub spec fn Quest.is_under(self, id: Int) -> Bool {
@@ -140,14 +140,14 @@ pub spec fn is_match<V: Owned + Equal>(
   typos: Int,
 ) -> Bool {
   tree.catalog.entries.has(serial)
-    and fewest_typos(typed, tree.phrases.key_at(serial).spelling()) <= typos
+    and fewest_typos(typed, tree.names.key_at(serial).spelling()) <= typos
 }
 
 // Whether an entry is at or below a node.
 pub spec fn is_under<V: Owned + Equal>(tree: Tree<V>, serial: Int, id: Int) -> Bool {
   tree.filing().holder(serial) != nobody
     and tree.nodes.has(id)
-    and tree.nodes.shape.leads_to(tree.nodes.number_of(id), tree.phrases.key_at(serial))
+    and tree.nodes.shape.leads_to(tree.nodes.number_of(id), tree.names.key_at(serial))
 }
 
 pub spec fn quest_for<V: Owned + Equal>(
@@ -162,10 +162,10 @@ pub spec fn quest_for<V: Owned + Equal>(
   claim identical(result.nodes, tree.nodes) and result.home == tree.filing().holder(serial)
   claim result.trail.typed == typed
     and result.trail.typos == typos
-    and result.trail.key == tree.phrases.key_at(serial)
+    and result.trail.key == tree.names.key_at(serial)
   claim if is_sound {
     result.trail.is_valid()
-      and tree.phrases.has(serial)
+      and tree.names.has(serial)
       and result.is_stamped_in(tree.buckets)
       and tree.buckets.serial(result.bucket, result.lane) == serial
   }
@@ -178,7 +178,7 @@ pub spec fn quest_for<V: Owned + Equal>(
     }
   }
 
-  (filing, key) = (tree.filing(), tree.phrases.key_at(serial))
+  (filing, key) = (tree.filing(), tree.names.key_at(serial))
   bucket = tree.buckets.spots.get(serial)?.bucket else waiting
   quest = Quest {
     trail: trail_for(typed, key, typos),

@@ -4,7 +4,7 @@ part of completion
 spec fn Completion.reports_tail<V: Owned + Equal>(
   self,
   pick: Pick<Frozen<Whole<V>>>,
-  phrases: Phrases,
+  names: Names,
   letters: [Char],
 ) -> Bool {
   Entry { standing, value: whole } = pick.entry
@@ -12,8 +12,8 @@ spec fn Completion.reports_tail<V: Owned + Equal>(
     and @typos == pick.typos
     and @weight == standing.weight
     and identical(@value, whole.item)
-    and (not has_phrase(phrases, standing.serial)
-      or (text_in(phrases.phrase_at(standing.serial)).utf8() is some(tail)
+    and (not has_name(names, standing.serial)
+      or (text_in(names.name_at(standing.serial)).utf8() is some(tail)
         and @is_marked_from(tail, letters)
         and (not @phrase.bytes.ends_with(tail.bytes) or @before + @typed + @rest == @phrase)))
 }
@@ -40,7 +40,7 @@ spec fn Vocabulary.has_word_answer(
     and found.size == list.picks.size
     and forgiven <= 1 << 56
     and (every at in 0..found.size {
-      found[at].reports_tail(list.picks[at], words.tails.phrases, letters)
+      found[at].reports_tail(list.picks[at], words.tails.names, letters)
     })
     and has_stored_picks(list, words.tails, forgiven)
     and covers_matches(list, words.tails, letters, forgiven)
@@ -78,7 +78,7 @@ proof fn tail_is_covered<V: Owned + Equal>(
 
   name = group.names[tail]
   tail_is_stored(words, place, tail)
-  spelling_of_name(name, words.tails.phrases.key_at(serial))
+  spelling_of_name(name, words.tails.names.key_at(serial))
   strays_change_nothing(letters, key_of(tails[tail]), tag_in(name).map(byte => Char(byte)))
   typos = fewest_typos(letters, key_of(tails[tail]))
   prove is_match(words.tails, serial, letters, typos)
@@ -125,7 +125,7 @@ proof fn pick_is_a_tail<V: Owned + Equal>(
     and found[at].typos == pick.typos <= forgiven
   claim vocabulary.is_from(found[at], place, tail, letters)
 
-  prove found[at].reports_tail(pick, words.tails.phrases, letters)
+  prove found[at].reports_tail(pick, words.tails.names, letters)
       and has_stored_picks(list, words.tails, forgiven) by {
     unfold vocabulary.has_word_answer(words, found, list, letters, forgiven)
   }

@@ -1,16 +1,17 @@
-// Keeps the phrases of all entries, with their keys, end to end in one list.
+// Keeps the names of all entries, with their keys, end to end in one list. A name is a phrase, or a
+// tail with a tag (see tags.stet). It also notes which combining characters the keys have had.
 //
 // An entry's serial number is the place where its record starts, so a later entry has a higher one.
-// A record starts with twice the size of its phrase, plus 1 if the phrase isn't its own key. In
-// that case, twice the size of the key comes next, plus 1 if it's wide. Then come the phrase and
-// any key.
+// A record starts with twice the size of its name, plus 1 if the name isn't its own key. In that
+// case, twice the size of the key comes next, plus 1 if it's wide. Then come the name and any key.
 import leb128
 import ./combining { Combining }
 import ./keys { PackedKey }
 
-// `unused` counts the bytes in the records of entries that were removed. `records` has what was
-// written at each serial number, for proofs.
-pub type Phrases {
+// - `unused` counts the bytes in the records of entries that were removed.
+// - `combining` has the combining characters that any of the keys has had.
+// - `records` has what was written at each serial number, for proofs.
+pub type Names {
   bytes: List<u8> = [],
   unused: Size = 0,
   pub readonly combining: Combining = Combining.new(),
@@ -28,23 +29,23 @@ pub type Phrases {
     every other, _ in @records { other <= serial or serial + record.size <= other }
   }
 
-data Record { phrase: [u8], key: PackedKey, size: Int }
+data Record { name: [u8], key: PackedKey, size: Int }
 
 // A borrow here, even for proofs, would stop a page or a server from keeping a vocabulary.
-data OwnedRecord { phrase: List<u8>, key_bytes: List<u8>, is_wide: Bool, size: Int }
+data OwnedRecord { name: List<u8>, key_bytes: List<u8>, is_wide: Bool, size: Int }
 
-pub fn Phrases.new() -> Phrases { Phrases {} }
+pub fn Names.new() -> Names { Names {} }
 
 // Returns the new record's serial number.
-pub fn Phrases.add(edit self, phrase: [u8], key: PackedKey) -> Int {
-  claim @has_added(old self, result) and @phrase_at(result) == phrase and @key_at(result) == key
+pub fn Names.add(edit self, name: [u8], key: PackedKey) -> Int {
+  claim @has_added(old self, result) and @name_at(result) == name and @key_at(result) == key
 
   serial = @bytes.size
-  write(edit @bytes, phrase, key)
+  write(edit @bytes, name, key)
   @combining.add(key)
 
   spec record = OwnedRecord {
-    phrase,
+    name,
     key_bytes: key.bytes,
     is_wide: key.is_wide,
     size: @bytes.size - serial,
@@ -54,34 +55,34 @@ pub fn Phrases.add(edit self, phrase: [u8], key: PackedKey) -> Int {
   serial
 }
 
-inline fn write(edit bytes: List<u8>, phrase: [u8], key: PackedKey) {
-  claim bytes.size > old bytes.size and bytes == old bytes + encoded(phrase, key)
+inline fn write(edit bytes: List<u8>, name: [u8], key: PackedKey) {
+  claim bytes.size > old bytes.size and bytes == old bytes + encoded(name, key)
 
-  if not key.is_wide and key.bytes == phrase {
-    leb128.put(edit bytes, u64(2 * phrase.size))
-    bytes.extend(phrase)
+  if not key.is_wide and key.bytes == name {
+    leb128.put(edit bytes, u64(2 * name.size))
+    bytes.extend(name)
   } else {
-    leb128.put(edit bytes, u64(2 * phrase.size + 1))
+    leb128.put(edit bytes, u64(2 * name.size + 1))
     leb128.put(edit bytes, u64(2 * key.bytes.size + Int(key.is_wide)))
-    bytes.extend(phrase)
+    bytes.extend(name)
     bytes.extend(key.bytes)
   }
 }
 
-pub fn Phrases.phrase(self, serial: Int) -> [u8] {
-  claim if @has(serial) { result == @phrase_at(serial) }
+pub fn Names.name(self, serial: Int) -> [u8] {
+  claim if @has(serial) { result == @name_at(serial) }
 
-  @record(serial).phrase
+  @record(serial).name
 }
 
-pub inline fn Phrases.key(self, serial: Int) -> PackedKey {
+pub inline fn Names.key(self, serial: Int) -> PackedKey {
   claim if @has(serial) { result == @key_at(serial) }
 
   @record(serial).key
 }
 
 // Returns a record's key, and where the next record starts, even if that's unused.
-pub inline fn Phrases.key_and_next(self, serial: Int) -> (PackedKey, Int) {
+pub inline fn Names.key_and_next(self, serial: Int) -> (PackedKey, Int) {
   claim result.1 > serial
   claim if @has(serial) {
     result.0 == @key_at(serial)
@@ -94,7 +95,7 @@ pub inline fn Phrases.key_and_next(self, serial: Int) -> (PackedKey, Int) {
 }
 
 // The records' serial numbers start at 0, and are all below this.
-pub fn Phrases.end(self) -> Size {
+pub fn Names.end(self) -> Size {
   claim result == 0 or @has(0)
   claim every serial: Int {
     if @has(serial) { serial < result }
@@ -104,36 +105,36 @@ pub fn Phrases.end(self) -> Size {
 }
 
 // Starts loading a record that will be read soon. Most are shorter than 32 bytes.
-pub fn Phrases.prefetch(self, serial: Int) {
+pub fn Names.prefetch(self, serial: Int) {
   @bytes.prefetch(serial)
   @bytes.prefetch(serial + 31)
 }
 
 // Notes that a record is no longer needed.
-pub fn Phrases.forget(edit self, serial: Int) {
+pub fn Names.forget(edit self, serial: Int) {
   claim @has_records_of(old self)
 
   @unused += @record(serial).size
 }
 
-pub fn Phrases.is_mostly_unused(self) -> Bool { @unused > @bytes.size - @unused }
+pub fn Names.is_mostly_unused(self) -> Bool { @unused > @bytes.size - @unused }
 
-inline fn Phrases.record(self, serial: Int) -> Record {
+inline fn Names.record(self, serial: Int) -> Record {
   claim if @records.get(serial) is some(record) {
-    result.phrase == record.phrase and result.key == record.key() and result.size == record.size
+    result.name == record.name and result.key == record.key() and result.size == record.size
   }
 
   var at = serial
   header = @number(edit at)
   key_header = if header % 2 == 1 { @number(edit at) } else { 0 }
-  phrase_end = at + header / 2
-  end = phrase_end + key_header / 2
-  phrase = @bytes[at..phrase_end]
-  key = if header % 2 == 1 { @bytes[phrase_end..end] } else { phrase }
-  Record { phrase, key: PackedKey { bytes: key, is_wide: key_header % 2 == 1 }, size: end - serial }
+  name_end = at + header / 2
+  end = name_end + key_header / 2
+  name = @bytes[at..name_end]
+  key = if header % 2 == 1 { @bytes[name_end..end] } else { name }
+  Record { name, key: PackedKey { bytes: key, is_wide: key_header % 2 == 1 }, size: end - serial }
 }
 
-inline fn Phrases.number(self, edit at: Int) -> Size {
+inline fn Names.number(self, edit at: Int) -> Size {
   claim every number: u64 {
     if has_number(@bytes, old at, number) {
       result == number and at == old at + leb128.encoding(number).size
@@ -153,17 +154,17 @@ inline fn Phrases.number(self, edit at: Int) -> Size {
 
 spec fn OwnedRecord.key(self) -> PackedKey { PackedKey { bytes: @key_bytes, is_wide: @is_wide } }
 
-pub spec fn Phrases.has(self, serial: Int) -> Bool {
+pub spec fn Names.has(self, serial: Int) -> Bool {
   claim if result { 0 <= serial < Int.max_value() }
 
   @records.has(serial)
 }
 
-pub spec fn Phrases.phrase_at(self, serial: Int) -> [u8] {
-  if @records.get(serial) is some(record) { record.phrase } else { [] }
+pub spec fn Names.name_at(self, serial: Int) -> [u8] {
+  if @records.get(serial) is some(record) { record.name } else { [] }
 }
 
-pub spec fn Phrases.key_at(self, serial: Int) -> PackedKey {
+pub spec fn Names.key_at(self, serial: Int) -> PackedKey {
   if @records.get(serial) is some(record) {
     record.key()
   } else {
@@ -172,26 +173,24 @@ pub spec fn Phrases.key_at(self, serial: Int) -> PackedKey {
 }
 
 // Whether there's a new record, after all the earlier ones, and those are as they were.
-pub spec fn Phrases.has_added(self, earlier: Phrases, added: Int) -> Bool {
+pub spec fn Names.has_added(self, earlier: Names, added: Int) -> Bool {
   @has(added) and every serial: Int {
     if earlier.has(serial) {
       serial < added
         and @has(serial)
-        and @phrase_at(serial) == earlier.phrase_at(serial)
+        and @name_at(serial) == earlier.name_at(serial)
         and @key_at(serial) == earlier.key_at(serial)
     }
   }
 }
 
-pub spec fn Phrases.has_records_of(self, other: Phrases) -> Bool {
-  identical(@records, other.records)
-}
+pub spec fn Names.has_records_of(self, other: Names) -> Bool { identical(@records, other.records) }
 
-spec fn encoded(phrase: [u8], key: PackedKey) -> [u8] {
-  if not key.is_wide and key.bytes == phrase { return leb128.encoding(2 * phrase.size) + phrase }
-  leb128.encoding(2 * phrase.size + 1)
+spec fn encoded(name: [u8], key: PackedKey) -> [u8] {
+  if not key.is_wide and key.bytes == name { return leb128.encoding(2 * name.size) + name }
+  leb128.encoding(2 * name.size + 1)
     + leb128.encoding(2 * key.bytes.size + Int(key.is_wide))
-    + phrase
+    + name
     + key.bytes
 }
 
@@ -202,6 +201,6 @@ spec fn has_number(bytes: [u8], at: Int, number: Int) -> Bool {
 spec fn is_written(bytes: [u8], serial: Int, record: OwnedRecord) -> Bool {
   opaque
 
-  record.size == encoded(record.phrase, record.key()).size
-    and appears_at(bytes, encoded(record.phrase, record.key()), serial)
+  record.size == encoded(record.name, record.key()).size
+    and appears_at(bytes, encoded(record.name, record.key()), serial)
 }
