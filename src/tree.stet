@@ -62,7 +62,8 @@ pub fn Tree.new() -> Tree<V> {
 pub simd fn Tree.weight(self, name: [u8], key: PackedKey, value: V) -> Int? {
   claim if @is_valid() and key.is_for(name) { result == weight_in(@catalog.rows, name, value) }
 
-  Place { bucket, at, .. } = try @locate(name, key, value)
+  proof if @is_valid() and key.is_for(name) { only_serial(@catalog, @names, name, key, value) }
+  Place { bucket, at, .. } = try @locate(name, key, stored => stored == value)
   proof if @is_valid() and key.is_for(name) { in_lane(@filing(), bucket, at) }
   @buckets.all[bucket].entries[at].standing.weight
 }
@@ -82,82 +83,14 @@ pub simd fn Tree.entry_where(
   claim if is_sound and result is some(entry) { @has_named(entry, name) and is_wanted(entry.value) }
 
   claim every serial: Int {
-    if is_sound
-        and result is none
-        and @catalog.entries.get(serial) is some(entry)
-        and @names.name_at(serial) == name {
-      not is_wanted(entry.value)
-    }
+    if is_sound and result is none { not @is_sought(serial, name, is_wanted) }
   }
 
   proof if is_sound { same_name_same_key(self, name, key) }
   if not @seen.may_have(key) { return none }
-  if @entry_in(waiting, 0, false, name, key, is_wanted) is some(entry) { return entry }
-
-  home = @home(key)
-  node = @nodes.all[home.id]
-  proof if is_sound {
-    bucket_of(@filing(), @nodes.number_of(home.id))
-    prove every serial: Int {
-      if @catalog.entries.has(serial) and @names.name_at(serial) == name {
-        @buckets.is_in(serial, waiting) or @buckets.is_in(serial, node.bucket)
-      }
-    } by {
-      one_home(@nodes.shape, @nodes.number_of(home.id), @filing().holder(serial), key)
-    }
-  }
-
-  @entry_in(node.bucket, home.depth, node.is_pile(), name, key, is_wanted)
-}
-
-// The same in one bucket, whose stamps start at `depth` unless it's a pile.
-inline fn Tree.entry_in(
-  self,
-  id: BucketId,
-  depth: Int,
-  is_pile: Bool,
-  name: [u8],
-  key: PackedKey,
-  is_wanted: pure fn(V) -> Bool,
-) -> read Entry<V>? {
-  from self
-
-  spec is_sound = @is_valid()
-    and key.is_for(name)
-    and (id == no_bucket or (is_pile == @buckets.is_pile(id) and depth == @filing().depth_of(id)))
-
-  claim if is_sound and result is some(entry) { @has_named(entry, name) and is_wanted(entry.value) }
-
-  claim every serial: Int {
-    if is_sound
-        and result is none
-        and @buckets.is_in(serial, id)
-        and @catalog.entries.get(serial) is some(entry)
-        and @names.name_at(serial) == name {
-      not is_wanted(entry.value)
-    }
-  } by {
-    same_name_same_key(self, name, key)
-    in_lane(@filing(), id, lane_of(@buckets, serial))
-    if not is_pile { stamps_of_lane(@filing(), id, lane_of(@buckets, serial)) }
-  }
-
-  lanes = if is_pile { 0 } else { @buckets.lanes_like(id, lane_stamps(key, depth)) }
-  for at, entry in @buckets.all[id].entries {
-    invariant every done in 0..at {
-      if is_sound
-          and (is_pile or has_lane(lanes, done))
-          and @names.name_at(@buckets.serial(id, done)) == name {
-        not is_wanted(@buckets.entries(id)[done].value)
-      }
-    }
-
-    proof if is_sound { in_lane(@filing(), id, at) }
-    if not is_pile and not is_in(lanes, at) { continue }
-    if is_wanted(entry.value) and @names.name(entry.standing.serial) == name { return entry }
-  }
-
-  none
+  Place { bucket, at, .. } = try @locate(name, key, is_wanted)
+  proof if is_sound { in_lane(@filing(), bucket, at) }
+  @buckets.all[bucket].entries[at]
 }
 
 // Adds an entry or gives it a new value and weight, and returns whether it's new.
@@ -170,7 +103,7 @@ pub simd fn Tree.put(edit self, name: [u8], key: PackedKey, take value: V, weigh
 
   proof if @is_valid() and key.is_for(name) { only_serial(@catalog, @names, name, key, value) }
 
-  if @seen.may_have(key) and @locate(name, key, value) is some(place) {
+  if @seen.may_have(key) and @locate(name, key, stored => stored == value) is some(place) {
     @update(place, name, key, value, weight)
     return false
   }
@@ -189,8 +122,10 @@ pub simd fn Tree.remove(edit self, name: [u8], key: PackedKey, value: V) -> Bool
       and result == (find_row((old @catalog).rows, name, value) is not none)
   }
 
-  if @find_lane(waiting, 0, name, key, value) is not none { @settle() }
-  place = @locate_at_home(name, key, value) else return false
+  proof if is_sound { only_serial(@catalog, @names, name, key, value) }
+  if @find_lane(waiting, 0, name, key, stored => stored == value) is not none { @settle() }
+  proof if is_sound { only_serial(@catalog, @names, name, key, value) }
+  place = @locate_at_home(name, key, stored => stored == value) else return false
   node = @nodes.all[place.id]
   standing = @take_out(place, name, value)
   if not node.is_pile() or @buckets.all[place.bucket].entries.is_empty() {
@@ -254,92 +189,134 @@ inline fn Tree.home_from(self, start: Home, key: PackedKey) -> Home {
   Home { id, depth }
 }
 
-// Returns the place of the entry with this name and value.
-inline fn Tree.locate(self, name: [u8], key: PackedKey, value: V) -> Place? {
-  spec wanted = @catalog.serial_for(name, value)
+// Returns the place of an entry with this name and a value that's wanted.
+inline fn Tree.locate(self, name: [u8], key: PackedKey, is_wanted: pure fn(V) -> Bool) -> Place? {
+  spec is_sound = @is_valid() and key.is_for(name)
 
-  claim if @is_valid() and key.is_for(name) {
-    if result is some(place) { @is_place(place, wanted) } else { wanted == nobody }
+  claim if is_sound and result is some(place) { @is_place_for(place, name, is_wanted) }
+  claim every serial: Int {
+    if is_sound and result is none { not @is_sought(serial, name, is_wanted) }
   }
 
-  if @find_lane(waiting, 0, name, key, value) is some(at) {
+  if @find_lane(waiting, 0, name, key, is_wanted) is some(at) {
     return Place { id: root, bucket: waiting, at }
   }
 
-  @locate_at_home(name, key, value)
+  @locate_at_home(name, key, is_wanted)
 }
 
-inline fn Tree.locate_at_home(self, name: [u8], key: PackedKey, value: V) -> Place? {
-  spec wanted = @catalog.serial_for(name, value)
+// The same for an entry that isn't waiting.
+inline fn Tree.locate_at_home(
+  self,
+  name: [u8],
+  key: PackedKey,
+  is_wanted: pure fn(V) -> Bool,
+) -> Place? {
+  spec is_sound = @is_valid() and key.is_for(name)
 
-  claim if @is_valid() and key.is_for(name) {
-    if result is some(place) {
-      @is_place(place, wanted) and place.bucket != waiting
-    } else {
-      wanted == nobody or @buckets.is_in(wanted, waiting)
+  claim if is_sound and result is some(place) {
+    @is_place_for(place, name, is_wanted) and place.bucket != waiting
+  }
+
+  claim every serial: Int {
+    if is_sound and result is none and @is_sought(serial, name, is_wanted) {
+      @buckets.is_in(serial, waiting)
     }
   }
 
   home = @home(key)
-  proof if @is_valid() and key.is_for(name) {
-    only_serial(@catalog, @names, name, key, value)
-    is_somewhere(@filing(), wanted)
-    one_home(@nodes.shape, @nodes.number_of(home.id), @filing().holder(wanted), key)
+  bucket = @nodes.all[home.id].bucket
+  proof if is_sound {
+    same_name_same_key(self, name, key)
+    bucket_of(@filing(), @nodes.number_of(home.id))
+    prove every serial: Int {
+      if @catalog.entries.has(serial) and @names.name_at(serial) == name {
+        @buckets.is_in(serial, waiting) or @buckets.is_in(serial, bucket)
+      }
+    } by {
+      is_somewhere(@filing(), serial)
+      one_home(@nodes.shape, @nodes.number_of(home.id), @filing().holder(serial), key)
+    }
   }
 
-  Place { id: home.id, bucket: @nodes.all[home.id].bucket, at: try @find(home, name, key, value) }
+  Place { id: home.id, bucket, at: try @find(home, name, key, is_wanted) }
 }
 
-// Returns the place of an entry in its home's bucket.
-inline fn Tree.find(self, home: Home, name: [u8], key: PackedKey, value: V) -> Int? {
+// Returns where such an entry is in its home's bucket.
+inline fn Tree.find(
+  self,
+  home: Home,
+  name: [u8],
+  key: PackedKey,
+  is_wanted: pure fn(V) -> Bool,
+) -> Int? {
   spec is_sound = @is_valid() and key.is_for(name) and home.is_for(@nodes, key)
 
   claim if is_sound {
-    @is_lane_of(@catalog.serial_for(name, value), @nodes.all[home.id].bucket, result)
+    @is_lookup_in(@nodes.all[home.id].bucket, result, name, is_wanted)
   }
 
   node = @nodes.all[home.id]
   proof if is_sound { bucket_of(@filing(), @nodes.number_of(home.id)) }
-  if not node.is_pile() { return @find_lane(node.bucket, home.depth, name, key, value) }
+  if not node.is_pile() {
+    return @find_lane(node.bucket, home.depth, name, key, is_wanted)
+  }
 
-  proof if is_sound { wanted_lane(self, node.bucket, name, key, value) }
   for at in 0..@buckets.all[node.bucket].entries.size {
-    if @is_for(node.bucket, at, name, proof_only(key), value) { return at }
+    invariant every done in 0..at {
+      if is_sound {
+        not @is_sought(@buckets.serial(node.bucket, done), name, is_wanted)
+      }
+    }
+
+    if @is_for(node.bucket, at, name, is_wanted) { return at }
+  }
+
+  prove every serial: Int {
+    if is_sound and @buckets.is_in(serial, node.bucket) { not @is_sought(serial, name, is_wanted) }
+  } by {
+    prove @buckets.serial(node.bucket, lane_of(@buckets, serial)) == serial
   }
 
   none
 }
 
+// The same in a bucket that isn't a pile, and whose stamps start at `depth`.
 inline fn Tree.find_lane(
   self,
   id: BucketId,
   depth: Int,
   name: [u8],
   key: PackedKey,
-  value: V,
+  is_wanted: pure fn(V) -> Bool,
 ) -> Int? {
   spec is_sound = @is_valid()
     and key.is_for(name)
     and not @buckets.is_pile(id)
     and (id == no_bucket or depth == @filing().depth_of(id))
-  spec wanted = @catalog.serial_for(name, value)
 
-  claim if is_sound { @is_lane_of(wanted, id, result) }
-
-  proof if is_sound {
-    wanted_lane(self, id, name, key, value)
-    if @buckets.is_in(wanted, id) { stamps_of_lane(@filing(), id, lane_of(@buckets, wanted)) }
-  }
+  claim if is_sound { @is_lookup_in(id, result, name, is_wanted) }
 
   var lanes = @buckets.lanes_like(id, lane_stamps(key, depth))
+  prove every serial: Int {
+    if is_sound and @buckets.is_in(serial, id) and @is_sought(serial, name, is_wanted) {
+      has_lane(lanes, lane_of(@buckets, serial))
+    }
+  } by {
+    same_name_same_key(self, name, key)
+    stamps_of_lane(@filing(), id, lane_of(@buckets, serial))
+  }
+
   while lanes != 0 {
-    invariant if is_sound and @buckets.is_in(wanted, id) {
-      has_lane(lanes, lane_of(@buckets, wanted))
+    invariant every serial: Int {
+      if is_sound and @buckets.is_in(serial, id) and @is_sought(serial, name, is_wanted) {
+        has_lane(lanes, lane_of(@buckets, serial))
+      }
     }
 
     decreases lanes
 
-    if @is_for(id, first_lane(lanes), name, proof_only(key), value) { return first_lane(lanes) }
+    if @is_for(id, first_lane(lanes), name, is_wanted) { return first_lane(lanes) }
     lanes = without_first(lanes)
   }
 
@@ -351,22 +328,17 @@ inline fn Tree.is_for(
   id: BucketId,
   at: Int,
   name: [u8],
-  key: ProofOnly<PackedKey>,
-  value: V,
+  is_wanted: pure fn(V) -> Bool,
 ) -> Bool {
-  spec wanted = @catalog.serial_for(name, value)
+  spec serial = @buckets.serial(id, at)
 
-  claim if @is_valid() and key.is_for(name) {
-    if result { @is_lane_of(wanted, id, at) } else { @buckets.serial(id, at) != wanted }
+  claim if @is_valid() {
+    result == @is_sought(serial, name, is_wanted) and @is_lane_of(serial, id, at)
   }
 
   entry = @buckets.all[id].entries[at]
-  proof if @is_valid() and key.is_for(name) {
-    only_serial(@catalog, @names, name, key, value)
-    in_lane(@filing(), id, at)
-  }
-
-  entry.value == value and @names.name(entry.standing.serial) == name
+  proof if @is_valid() { in_lane(@filing(), id, at) }
+  is_wanted(entry.value) and @names.name(entry.standing.serial) == name
 }
 
 // Returns what a key has in its lane: the stamps of the letters at `depth`, and a hash.
@@ -408,9 +380,7 @@ inline fn Tree.store(edit self, id: NodeId, take entry: Entry<V>, stamps: u64) {
     @filing().is_like(was, serial) and @filing().only_touched(was, number)
   }
 
-  spec (moving, key, can_store) = (serial, was.key(serial), is_sound)
-  if @nodes.all[id].bucket == no_bucket { @open_bucket(id, proof_only(moving)) }
-
+  if @nodes.all[id].bucket == no_bucket { @open_bucket(id, proof_only(serial)) }
   @add_to_bucket(id, entry, stamps)
 }
 
@@ -444,10 +414,11 @@ inline fn Tree.add_to_bucket(edit self, id: NodeId, take entry: Entry<V>, stamps
   spec was = (old self).filing()
   spec number = was.nodes.number_of(id)
   spec serial = (old entry).standing.serial
+  spec key = was.key(serial)
   spec depth = was.nodes.shape.depth(number)
   spec is_sound = was.is_lent(old entry)
-    and was.nodes.is_on_way(id, was.key(serial), depth)
-    and is_lane_for(stamps, was.key(serial), depth)
+    and was.nodes.is_on_way(id, key, depth)
+    and is_lane_for(stamps, key, depth)
     and was.nodes.load(number).bucket != no_bucket
 
   claim @is_rearranged(old self)
@@ -459,9 +430,8 @@ inline fn Tree.add_to_bucket(edit self, id: NodeId, take entry: Entry<V>, stamps
     @filing().is_like(was, serial) and @filing().only_touched(was, number)
   }
 
-  spec (moving, key, can_store) = (serial, was.key(serial), is_sound)
-  proof if can_store {
-    unfold was.is_kept(moving)
+  proof if is_sound {
+    unfold was.is_kept(serial)
     prove byte_of(stamps, 0) == u8.wrap(stamps)
     prove u8.wrap(stamps) == key.stamp(depth) by { unfold is_lane_for(stamps, key, depth) }
   }
@@ -474,13 +444,13 @@ inline fn Tree.add_to_bucket(edit self, id: NodeId, take entry: Entry<V>, stamps
     @buckets.add(node.bucket, entry, stamps)
   }
 
-  proof if can_store {
+  proof if is_sound {
     same_bests(@nodes, old @nodes)
     prove every other: Int {
-      @filing().holder(other) == if other == moving { number } else { was.holder(other) }
+      @filing().holder(other) == if other == serial { number } else { was.holder(other) }
     }
 
-    prove @filing().is_filed(moving)
+    prove @filing().is_filed(serial)
     unfold @filing().is_kept(nobody)
   }
 }

@@ -82,7 +82,7 @@ fn Tree.is_at_home(self, id: NodeId, path: [Letter], at: Int) -> Bool {
     and @home(key) == home
     and @hints.has(key)
     and @seen.may_have(key)
-    and (value != value or @find(home, name, key, value) == at)
+    and (value != value or @find(home, name, key, stored => stored == value) == at)
     and (not node.is_pile() or at == 0 or entries[at - 1].standing.beats(standing))
 }
 
@@ -94,6 +94,6 @@ fn Tree.is_waiting_in(self, lane: Int) -> Bool {
 
   key == Folded.named(name).key()
     and @seen.may_have(key)
-    and (value != value or @find_lane(waiting, 0, name, key, value) == lane)
-    and @find(@home(key), name, key, value) is none
+    and (value != value or @find_lane(waiting, 0, name, key, stored => stored == value) == lane)
+    and @find(@home(key), name, key, stored => stored == value) is none
 }

@@ -31,13 +31,41 @@ spec fn Tree.is_place(self, place: Place, serial: Int) -> Bool {
       or (@nodes.has(place.id) and @nodes.load(@nodes.number_of(place.id)).bucket == place.bucket))
 }
 
-// Whether this is the answer to where in a bucket an entry is.
-spec fn Tree.is_lane_of(self, serial: Int, id: Int, lane: Int?) -> Bool {
-  at = lane else return not @buckets.is_in(serial, id)
+spec fn Tree.is_lane_of(self, serial: Int, id: Int, at: Int) -> Bool {
   0 <= at < @buckets.count(id)
     and @buckets.serial(id, at) == serial
     and serial != nobody
     and id != no_bucket
+}
+
+// Whether an entry has this name and a value that's wanted.
+pub spec fn Tree.is_sought(self, serial: Int, name: [u8], is_wanted: pure fn(V) -> Bool) -> Bool {
+  @catalog.entries.get(serial) is some(entry)
+    and @names.name_at(serial) == name
+    and is_wanted(entry.value)
+}
+
+spec fn Tree.is_place_for(self, place: Place, name: [u8], is_wanted: pure fn(V) -> Bool) -> Bool {
+  serial = @buckets.serial(place.bucket, place.at)
+  @is_place(place, serial) and @is_sought(serial, name, is_wanted)
+}
+
+// Whether this is an answer to where in a bucket such an entry is.
+spec fn Tree.is_lookup_in(
+  self,
+  id: Int,
+  lane: Int?,
+  name: [u8],
+  is_wanted: pure fn(V) -> Bool,
+) -> Bool {
+  if lane is some(at) {
+    serial = @buckets.serial(id, at)
+    @is_lane_of(serial, id, at) and @is_sought(serial, name, is_wanted)
+  } else {
+    every serial: Int {
+      not (@buckets.is_in(serial, id) and @is_sought(serial, name, is_wanted))
+    }
+  }
 }
 
 spec fn Tree.owner(self, id: NodeId) -> Owner {
@@ -405,23 +433,6 @@ proof fn only_bests_changed<V: Owned>(filing: Filing<V>, earlier: Filing<V>, mov
   }
 
   claim filing.is_kept(moving)
-}
-
-proof fn wanted_lane<V: Owned + Equal>(
-  tree: Tree<V>,
-  id: BucketId,
-  name: [u8],
-  key: PackedKey,
-  value: V,
-) {
-  require tree.is_valid(), key.is_for(name)
-
-  wanted = tree.catalog.serial_for(name, value)
-  claim if tree.buckets.is_in(wanted, id) {
-    tree.is_lane_of(wanted, id, lane_of(tree.buckets, wanted)) and tree.names.key_at(wanted) == key
-  }
-
-  only_serial(tree.catalog, tree.names, name, key, value)
 }
 
 // Whether this is one of the tree's entries, and has this name.
