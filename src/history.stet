@@ -5,20 +5,15 @@
 import unicode
 import ./combining { Combining }
 import ./letters { key_of, letters_of }
+import ./short_i { Code, ShortSpan, never_short, short_span }
 
-// A letter that a prefix has if it's at least `since` bytes long. An и is й in the prefixes whose
-// sizes are in `short_from..short_until`.
-data Arrival { letter: Char, since: Size, short_from: Size = 0, short_until: Size = 0 }
+// A letter that a prefix has if it's at least `since` bytes long.
+data Arrival { letter: Char, since: Size, short: ShortSpan = never_short }
 
-fn Arrival.letter_at(self, size: Int) -> Char {
-  if @letter == 'и' and @short_from <= size < @short_until { 'й' } else { @letter }
-}
+fn Arrival.letter_at(self, size: Int) -> Char { @short.letter_at(@letter, size) }
 
 // Returns the size at which the letter took the form that it has at this one.
-fn Arrival.last_change(self, size: Int) -> Size {
-  if size < @short_from { return @since }
-  max(@since, if size < @short_until { @short_from } else { @short_until })
-}
+fn Arrival.last_change(self, size: Int) -> Size { max(@since, @short.last_change(size)) }
 
 // `arrivals` has all the letters of the text, in order.
 pub type History { arrivals: List<Arrival> }
@@ -38,16 +33,13 @@ pub fn History.new(text: Str) -> History {
     return History { arrivals }
   }
 
-  // `bare` is the last и, until it meets a breve. That only counts while nothing is between them.
-  var arrivals = List<Arrival>(), bare: Size? = none, parted_at = 0
-  for (code, since) in sorted_codes(text) {
-    if code == '\u{306}' and bare.take() is some(at) and since < parted_at {
-      (arrivals[at].short_from, arrivals[at].short_until) = (since, parted_at)
+  codes = sorted_codes(text)
+  var arrivals = List<Arrival>()
+  for at, code in codes {
+    short = short_span(codes, at, text.size)
+    for letter in letters_of("{code.point}") {
+      arrivals.push(Arrival { letter, since: code.since, short })
     }
-
-    parted_at = min(parted_at, since)
-    if code is 'и' | 'И' { (bare, parted_at) = (arrivals.size, text.size + 1) }
-    for letter in letters_of("{code}") { arrivals.push(Arrival { letter, since }) }
   }
 
   History { arrivals }
@@ -55,7 +47,7 @@ pub fn History.new(text: Str) -> History {
 
 // Returns the decomposed text, and for each code point, the end of the character that it came from.
 // Sorting keeps equal code points in their order, so the nth of them came from the nth.
-fn sorted_codes(text: Str) -> List<(Char, Size)> {
+fn sorted_codes(text: Str) -> List<Code> {
   var ends = Map<Char, Deque<Size>>(), end = 0
   for character in text.chars {
     end += character.utf8_size()
@@ -65,7 +57,8 @@ fn sorted_codes(text: Str) -> List<(Char, Size)> {
   }
 
   unicode.nfd(text).char_list().map(code => {
-    (code, ends.get_or_insert(code, Deque()).pop_front() else panic("sorting adds no code point"))
+    since = ends.get_or_insert(code, Deque()).pop_front() else panic("sorting adds no code point")
+    Code { point: code, since }
   })
 }
 
@@ -147,7 +140,7 @@ pub proof fn letters_stay(history: History, combining: Combining, size: Int, lat
 proof fn one_per_byte(arrivals: [Arrival], size: Int) {
   require size >= 0
   require every at in 0..arrivals.size {
-    arrivals[at].since == at + 1 and arrivals[at].short_until == 0
+    arrivals[at].since == at + 1 and arrivals[at].short == never_short
   }
 
   decreases arrivals.size
