@@ -34,7 +34,8 @@ pub data Options { limit: Size = 5, max_typos: Size = 2, letters_per_typo: Lette
 
 pub type LetterCount = Size where it >= 1
 
-// Where a match may start: only at the start of a phrase, or also at any of its first 64 words.
+// Where a match may start: only at the start of a phrase, or also at any of its first 64 words
+// and at their signs, such as the # of "I love #rust".
 pub type Matching = phrase_start | any_word
 
 // `phrase` is as it was stored, and is `before`, `typed` and `rest` in that order. `typed` is the

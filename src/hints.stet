@@ -128,7 +128,7 @@ inline fn look_up(slots: [Hint], stretch: u64, size: StretchSize) -> Hint {
   slots[at]
 }
 
-// Whether a key's head is allowed, however much of its stretch is looked up. This is for claims.
+// Whether a key's head is allowed, however much of its stretch is looked up. Only tests run this.
 pub fn Hints.has(self, key: PackedKey) -> Bool {
   stamps = List.filled_by(key.size(), depth => stamp_of(key.at(depth)))
   for end in head_size..=min(stamps.size, head_size + long_stretch) {

@@ -104,7 +104,7 @@ fn Vocabulary.next_to_try(self, history: History, most: Size, options: Options) 
     // A search that forgives nothing is quick, and each typo is worth at least one more letter.
     typos = options.typos_forgiven(letters.size)
     exact = @reach(letters, 0, exact)
-    count = @reach(letters, typos, max(exact + typos, options.not_worth_trying(typos)))
+    count = @reach(letters, typos, max(exact + typos, options.letters_to_skip(typos)))
     if count >= letters.size { return size }
 
     settled = history.settled_at(size, count + 1)
@@ -119,9 +119,10 @@ fn Vocabulary.next_to_try(self, history: History, most: Size, options: Options) 
   }
 }
 
-// In a large alphabet, the slowest searches are those that are too short for the hints to help. So
-// none of those is made with more typos than its letters are forgiven.
-fn Options.not_worth_trying(self, typos: Size) -> Int {
+// Returns how many first letters are taken to match with `typos`, without a search. In a large
+// alphabet, the slowest searches are those that are too short for the hints to help. So none of
+// those is made with more typos than its letters are forgiven.
+fn Options.letters_to_skip(self, typos: Size) -> Int {
   min(typos * @letters_per_typo, hinted_size) - 1
 }
 
