@@ -156,7 +156,7 @@ pub fn Vocabulary.complete<V: Owned + Equal + Copy>(
   typed: Str,
   options: Options = Options {},
 ) -> List<Completion<V>> {
-  spec forgiven = min(options.max_typos, key_of(typed).size / options.letters_per_typo)
+  spec forgiven = options.allowance(key_of(typed).size)
 
   claim result.size <= options.limit
   claim every found in result {

@@ -39,7 +39,7 @@ fn Vocabulary.last_match<V: Owned + Equal + Copy>(self, typed: Str, options: Opt
       if is_steady(typed) and typed.is_boundary(longer) { not @has_match(typed[..longer], options) }
     } by {
       prove history.spelling(longer) == key_of(typed[..longer])
-      match_is_within(self, typed[..longer], options)
+      unfold @has_match(typed[..longer], options)
     }
 
     size = next

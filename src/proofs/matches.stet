@@ -2,24 +2,6 @@
 // compiled.
 part of completion
 
-// The same as `typos_to`, for letters that needn't be those of any text.
-spec fn Vocabulary.typos_from(self, letters: [Char], phrase: Str) -> Int {
-  match @matching() {
-    :phrase_start => fewest_typos(letters, key_of(phrase))
-    :any_word => fewest_at_any(letters, tails_of(phrase))
-  }
-}
-
-spec fn Vocabulary.has_entry_within(self, letters: [Char], typos: Int) -> Bool {
-  opaque
-
-  any phrase: Text, place: Size {
-    @rows().get(place) is some(row)
-      and row.phrase == phrase.bytes
-      and @typos_from(letters, phrase) <= typos
-  }
-}
-
 // Whether no prefix of a text whose size is in `low..high` has a match.
 spec fn Vocabulary.has_none_in(
   self,
@@ -29,11 +11,6 @@ spec fn Vocabulary.has_none_in(
   options: Options,
 ) -> Bool {
   every size in low..high { not @forgives(history.spelling(size), options) }
-}
-
-// The same as `has_match`, for any letters.
-spec fn Vocabulary.forgives(self, letters: [Char], options: Options) -> Bool {
-  @has_entry_within(letters, min(options.max_typos, letters.size / options.letters_per_typo))
 }
 
 proof fn typos_from_only_grow<V: Owned + Equal>(
@@ -89,10 +66,6 @@ proof fn match_is_listed<V: Owned + Equal + Copy>(
   }
 }
 
-proof fn match_is_within<V: Owned + Equal>(words: Vocabulary<V>, typed: Str, options: Options) {
-  claim if words.has_match(typed, options) { words.forgives(key_of(typed), options) }
-}
-
 // If these first letters have too many typos for the prefix of size `high`, they do for shorter
 // ones.
 proof fn miss_is_final<V: Owned + Equal>(
@@ -103,7 +76,7 @@ proof fn miss_is_final<V: Owned + Equal>(
   high: Int,
   options: Options,
 ) {
-  typos = min(options.max_typos, history.spelling(high).size / options.letters_per_typo)
+  typos = options.allowance(history.spelling(high).size)
 
   require not words.has_entry_within(first, typos)
   require every size in low..=high { first.is_prefix_of(history.spelling(size)) }

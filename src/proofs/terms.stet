@@ -18,24 +18,45 @@ pub spec fn typos_between(typed: Str, phrase: Str) -> Int {
   fewest_typos(key_of(typed), key_of(phrase))
 }
 
-// The fewest typos at any place in a phrase where this vocabulary lets a match start.
-pub spec fn Vocabulary.typos_to(self, typed: Str, phrase: Str) -> Int {
+// The number of typos that are forgiven once so many letters have been typed.
+pub spec fn Options.allowance(self, letter_count: Int) -> Int {
+  min(@max_typos, letter_count / @letters_per_typo)
+}
+
+// The fewest typos at any place in a phrase where this vocabulary lets a match start. This and the
+// next two are for any letters, which needn't be those of a text.
+spec fn Vocabulary.typos_from(self, letters: [Char], phrase: Str) -> Int {
   match @matching() {
-    :phrase_start => typos_between(typed, phrase)
-    :any_word => fewest_at_any(key_of(typed), tails_of(phrase))
+    :phrase_start => fewest_typos(letters, key_of(phrase))
+    :any_word => fewest_at_any(letters, tails_of(phrase))
   }
 }
 
-// Whether any entry is within the typos that are forgiven for this text.
-pub spec fn Vocabulary.has_match(self, typed: Str, options: Options) -> Bool {
+spec fn Vocabulary.has_entry_within(self, letters: [Char], typos: Int) -> Bool {
   opaque
 
-  forgiven = min(options.max_typos, key_of(typed).size / options.letters_per_typo)
   any phrase: Text, place: Size {
     @rows().get(place) is some(row)
       and row.phrase == phrase.bytes
-      and @typos_to(typed, phrase) <= forgiven
+      and @typos_from(letters, phrase) <= typos
   }
+}
+
+// Whether any entry is within the typos that are forgiven for these letters.
+spec fn Vocabulary.forgives(self, letters: [Char], options: Options) -> Bool {
+  @has_entry_within(letters, options.allowance(letters.size))
+}
+
+// `typos_from`, for the letters of a text.
+pub spec fn Vocabulary.typos_to(self, typed: Str, phrase: Str) -> Int {
+  @typos_from(key_of(typed), phrase)
+}
+
+// `forgives`, for the letters of a text.
+pub spec fn Vocabulary.has_match(self, typed: Str, options: Options) -> Bool {
+  opaque
+
+  @forgives(key_of(typed), options)
 }
 
 // Whether the first `size` bytes of a text are whole characters, with a letter and a match.
