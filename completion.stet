@@ -4,11 +4,8 @@
 
 pub module
 
-part src/last_match
-part src/proofs/answers
-part src/proofs/matches
-part src/proofs/terms
-part src/proofs/word_answers
+part src/last_match, src/marking, src/store
+part src/proofs/answers, src/proofs/matches, src/proofs/terms, src/proofs/word_answers
 
 import ./src/band { max_band_typos }
 import ./src/buckets { Entry }
@@ -40,6 +37,10 @@ pub data Options { limit: Size = 5, max_typos: Size = 2, letters_per_typo: Lette
 
 pub type LetterCount = Size where it >= 1
 
+fn Options.typos_forgiven(self, letter_count: Size) -> Size {
+  min(@max_typos, letter_count / @letters_per_typo)
+}
+
 // Where a match may start: only at the start of a phrase, or also at any of its first 64 words
 // and at their signs, such as the # of "I love #rust".
 pub type Matching = phrase_start | any_word
@@ -63,15 +64,6 @@ pub type Vocabulary<V: Owned + Equal> { store: Store<V>, pub readonly size: Size
   claim @store.is_valid() and @size == @store.rows().size
   // This asks more: that no best is too high, and that no room is lost.
   tested claim @store.is_exact(@size)
-
-type Store<V: Owned + Equal> = phrase_start(Tree<V>) | any_word(WordTree<V>)
-
-fn Store.is_exact(self, size: Int) -> Bool {
-  match self {
-    :phrase_start(tree) => tree.is_exact(size)
-    :any_word(words) => words.is_exact(size)
-  }
-}
 
 pub fn Vocabulary.new(matching: Matching = :phrase_start) -> Vocabulary<V> {
   claim result.rows().size == 0 and result.matching() == matching
@@ -214,133 +206,24 @@ pub fn Vocabulary.complete<V: Owned + Equal + Copy>(
 
   letters = letters_of(typed)
   pattern = Pattern.new(letters)
-  max_typos = options.typos_forgiven(letters.size)
-  match @store {
-    :phrase_start(tree) => {
-      search = Search.run(tree, letters, pattern, max_typos, options.limit)
-      completions = all_marked(search.shortlist.picks, tree.names, letters, pattern)
-      proof {
-        reports_are_true(self, tree, completions, search.shortlist, key_of(typed), forgiven)
-        none_is_missed(self, tree, completions, search.shortlist, key_of(typed), forgiven)
+  picks = @store.search(letters, pattern, options.typos_forgiven(letters.size), options.limit)
+  completions = picks.completions(@store.names(), letters, pattern)
+  proof {
+    match (@store, picks) {
+      (:phrase_start(tree), :phrases(list)) => {
+        reports_are_true(self, tree, completions, list, key_of(typed), forgiven)
+        none_is_missed(self, tree, completions, list, key_of(typed), forgiven)
       }
-
-      completions
-    }
-    :any_word(words) => {
-      if letters.any(is_tag_letter) { panic("folding leaves no capitals") }
-      search = Search.run(words.tails, letters, pattern, max_typos, options.limit)
-      completions = all_marked_at_words(search.shortlist.picks, words.tails.names, letters, pattern)
-      proof {
-        tails_are_true(self, words, completions, search.shortlist, key_of(typed), forgiven)
-        tails_are_in_order(self, words, completions, search.shortlist, key_of(typed), forgiven)
-        no_tail_is_missed(self, words, completions, search.shortlist, key_of(typed), forgiven)
+      (:any_word(words), :tails(list)) => {
+        tails_are_true(self, words, completions, list, key_of(typed), forgiven)
+        tails_are_in_order(self, words, completions, list, key_of(typed), forgiven)
+        no_tail_is_missed(self, words, completions, list, key_of(typed), forgiven)
       }
-
-      completions
-    }
-  }
-}
-
-fn all_marked<V: Owned + Copy>(
-  picks: [Pick<V>],
-  names: Names,
-  letters: [Char],
-  pattern: Pattern,
-) -> List<Completion<V>> {
-  claim result.size == picks.size
-  claim every at in 0..picks.size {
-    if pattern.is_valid() and pattern.typed == letters {
-      result[at].reports(picks[at], names, letters)
+      else => {}
     }
   }
 
-  picks.map(pick => marked(pick, names, letters, pattern))
-}
-
-fn Options.typos_forgiven(self, letter_count: Size) -> Size {
-  min(@max_typos, letter_count / @letters_per_typo)
-}
-
-// Where several prefixes have equally few typos, the longest is marked, so "helo" marks all of
-// "hello" and not just "hel".
-fn marked<V: Owned + Copy>(
-  pick: Pick<V>,
-  names: Names,
-  letters: [Char],
-  pattern: Pattern,
-) -> Completion<V> {
-  claim if pattern.is_valid() and pattern.typed == letters { result.reports(pick, names, letters) }
-
-  Entry { standing, value } = pick.entry
-  key = names.key(standing.serial)
-  phrase = names.name(standing.serial).utf8() else panic("a phrase was text when it was stored")
-  size = match_size(key, letters, pattern, pick.typos) else panic("the search only picks matches")
-  proof if has_name(names, standing.serial) and pattern.is_valid() and pattern.typed == letters {
-    spelling_of(phrase, key)
-  }
-
-  (typed, rest) = cut_after_letters(phrase, size)
-  Completion { phrase, typed, rest, typos: pick.typos, weight: standing.weight, value }
-}
-
-fn all_marked_at_words<V: Owned + Equal + Copy>(
-  picks: [Pick<Frozen<Whole<V>>>],
-  names: Names,
-  letters: [Char],
-  pattern: Pattern,
-) -> List<Completion<V>> {
-  claim result.size == picks.size
-  claim every at in 0..picks.size {
-    if pattern.is_valid() and pattern.typed == letters {
-      result[at].reports_tail(picks[at], names, letters)
-    }
-  }
-
-  picks.map(pick => marked_at_word(pick, names, letters, pattern))
-}
-
-// The same for a pick that's one of an entry's tails.
-fn marked_at_word<V: Owned + Equal + Copy>(
-  pick: Pick<Frozen<Whole<V>>>,
-  names: Names,
-  letters: [Char],
-  pattern: Pattern,
-) -> Completion<V> {
-  claim if pattern.is_valid() and pattern.typed == letters {
-    result.reports_tail(pick, names, letters)
-  }
-
-  Entry { standing, value: whole } = pick.entry
-  (tail, tag) = parts_of(names.name(standing.serial))
-  key = names.key(standing.serial).without_last(tag.size)
-  size = match_size(key, letters, pattern, pick.typos) else panic("the search only picks matches")
-  proof if has_name(names, standing.serial) {
-    spelling_of_name(names.name_at(standing.serial), names.key_at(standing.serial))
-    prove key.spelling() == key_of(tail)
-  }
-
-  (typed, rest) = cut_after_letters(tail, size)
-  Completion {
-    phrase: whole.phrase,
-    before: whole.phrase[..whole.phrase.size - tail.size],
-    typed,
-    rest,
-    typos: pick.typos,
-    weight: standing.weight,
-    value: whole.item,
-  }
-}
-
-inline fn match_size(key: PackedKey, letters: [Char], pattern: Pattern, typos: Size) -> Size? {
-  claim if key.is_valid()
-      and pattern.is_valid()
-      and pattern.typed == letters
-      and result is some(size) {
-    is_longest_match(letters, key.spelling(), typos, size)
-  }
-
-  if typos <= max_band_typos { return pattern.longest_match(key, typos) }
-  longest_match(letters, key.letters(), typos)
+  completions
 }
 
 // What a session suggests when nothing matches: nothing, or the last list that did match.

@@ -64,7 +64,7 @@ fn Vocabulary.before_unknown_combining(
 ) -> Size {
   claim result <= most and @has_none_in(history, result + 1, most + 1, options)
 
-  combining = @store.combining()
+  combining = @store.names().combining
   if combining.count_unknown(history.letters(most)) <= options.max_typos { return most }
 
   var low = 0, high = most
@@ -81,13 +81,6 @@ fn Vocabulary.before_unknown_combining(
 
   proof unknown_combining_is_final(self, history, high, most, options)
   low
-}
-
-fn Store.combining(self) -> read Combining {
-  match self {
-    :phrase_start(tree) => tree.names.combining
-    :any_word(words) => words.tails.names.combining
-  }
 }
 
 // Returns the size of a prefix that may match. No longer one does, up to `most`.
@@ -157,18 +150,14 @@ fn boundary_at(text: Str, byte: Size) -> Size {
 fn Vocabulary.may_match(self, letters: [Char], typos: Size) -> Bool {
   claim result or not @has_entry_within(letters, typos)
 
-  pattern = Pattern.new(letters)
-  match @store {
-    :phrase_start(tree) => {
-      list = Search.run(tree, letters, pattern, typos, limit: 1).shortlist
-      proof if list.picks.size == 0 { none_is_missed(self, tree, [], list, letters, typos) }
-      list.is_full()
-    }
-    :any_word(words) => {
-      if letters.any(is_tag_letter) { panic("folding leaves no capitals") }
-      list = Search.run(words.tails, letters, pattern, typos, limit: 1).shortlist
-      proof if list.picks.size == 0 { no_tail_is_missed(self, words, [], list, letters, typos) }
-      list.is_full()
+  picks = @store.search(letters, Pattern.new(letters), typos, limit: 1)
+  proof if picks.size() == 0 {
+    match (@store, picks) {
+      (:phrase_start(tree), :phrases(list)) => none_is_missed(self, tree, [], list, letters, typos)
+      (:any_word(words), :tails(list)) => no_tail_is_missed(self, words, [], list, letters, typos)
+      else => {}
     }
   }
+
+  picks.size() > 0
 }

@@ -15,6 +15,36 @@ spec fn Store.rows(self) -> [Row<V>] {
   }
 }
 
+// Whether these are what a search of a store should pick.
+spec fn Picks.are_best(self, store: Store<V>, letters: [Char], typos: Int, limit: Int) -> Bool {
+  match (store, self) {
+    (:phrase_start(tree), :phrases(list)) => list.limit == limit
+      and has_stored_picks(list, tree, typos)
+      and covers_matches(list, tree, letters, typos)
+    (:any_word(words), :tails(list)) => list.limit == limit
+      and has_no_tag(letters)
+      and has_stored_picks(list, words.tails, typos)
+      and covers_matches(list, words.tails, letters, typos)
+    else => false
+  }
+}
+
+// Whether a completion is the one for the pick at a place.
+spec fn Picks.is_reported(
+  self,
+  at: Int,
+  found: Completion<V>,
+  names: Names,
+  letters: [Char],
+) -> Bool {
+  match self {
+    :phrases(list) => list.picks.get(at) is some(pick) and found.reports(pick, names, letters)
+    :tails(list) => list.picks.get(at) is some(pick) and found.reports_tail(pick, names, letters)
+  }
+}
+
+spec fn Hit.has_its_key(self) -> Bool { @key.is_valid() and @key.spelling() == key_of(@tail) }
+
 spec fn Vocabulary.has_tree(self, tree: Tree<V>) -> Bool {
   @store is :phrase_start(own) and identical(own, tree)
 }

@@ -82,7 +82,7 @@ proof fn miss_is_final<V: Owned + Equal>(
   require every size in low..=high { first.is_prefix_of(history.spelling(size)) }
 
   claim every size in low..=high { not words.forgives(history.spelling(size), options) } by {
-    letters_stay(history, words.store.combining(), size, high)
+    letters_stay(history, words.store.names().combining, size, high)
     no_match_is_final(words, first, history.spelling(size), typos)
   }
 }
@@ -95,9 +95,9 @@ proof fn unknown_combining_is_typos<V: Owned + Equal>(
   place: Int,
 ) {
   require 0 <= place < words.rows().size, words.rows()[place].phrase == phrase.bytes
-  claim words.typos_from(letters, phrase) >= words.store.combining().unknown_in(letters)
+  claim words.typos_from(letters, phrase) >= words.store.names().combining.unknown_in(letters)
 
-  combining = words.store.combining()
+  combining = words.store.names().combining
   match words.store {
     :phrase_start(tree) => {
       prove tree.catalog.has_row(tree.names, place) by { unfold tree.catalog.is_valid(tree.names) }
@@ -129,7 +129,7 @@ proof fn unknown_combining_is_final<V: Owned + Equal>(
   high: Int,
   options: Options,
 ) {
-  combining = words.store.combining()
+  combining = words.store.names().combining
 
   require combining.unknown_in(history.spelling(low)) > options.max_typos
 
