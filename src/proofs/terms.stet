@@ -13,7 +13,7 @@ pub spec fn Vocabulary.matching(self) -> Matching {
   if @store is :any_word(_) { :any_word } else { :phrase_start }
 }
 
-// The typos between what was typed and the start of a phrase.
+// The typos between what was typed and the start of a phrase. This is for callers' own claims.
 pub spec fn typos_between(typed: Str, phrase: Str) -> Int {
   fewest_typos(key_of(typed), key_of(phrase))
 }
