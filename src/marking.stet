@@ -39,7 +39,6 @@ inline fn phrase_hit<V: Owned>(pick: Pick<V>, names: Names) -> Hit<V> {
   Entry { standing, value } = pick.entry
   key = names.key(standing.serial)
   phrase = names.name(standing.serial).utf8() else panic("a phrase was text when it was stored")
-  proof if has_name(names, standing.serial) { spelling_of(phrase, key) }
   Hit { phrase, tail: phrase, key, typos: pick.typos, weight: standing.weight, value }
 }
 

@@ -234,7 +234,6 @@ inline fn Tree.locate_at_home(
         @buckets.is_in(serial, waiting) or @buckets.is_in(serial, bucket)
       }
     } by {
-      is_somewhere(@filing(), serial)
       one_home(@nodes.shape, @nodes.number_of(home.id), @filing().holder(serial), key)
     }
   }
@@ -257,18 +256,11 @@ inline fn Tree.find(
   }
 
   node = @nodes.all[home.id]
-  proof if is_sound { bucket_of(@filing(), @nodes.number_of(home.id)) }
   if not node.is_pile() {
     return @find_lane(node.bucket, home.depth, name, key, is_wanted)
   }
 
   for at in 0..@buckets.all[node.bucket].entries.size {
-    invariant every done in 0..at {
-      if is_sound {
-        not @is_sought(@buckets.serial(node.bucket, done), name, is_wanted)
-      }
-    }
-
     if @is_for(node.bucket, at, name, is_wanted) { return at }
   }
 

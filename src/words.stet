@@ -41,7 +41,6 @@ fn next_word(phrase: Str, gap: Int) -> Word? {
 
   var at = gap, sign: Int? = none
   while character_at(phrase, at) is some((letter_count, size)) {
-    invariant gap <= at and if sign is some(start) { 0 < start and gap <= start < at }
     decreases phrase.size - at
 
     first = phrase[at..at + size].chars.first() else panic("a character is never empty")
