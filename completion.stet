@@ -9,14 +9,14 @@ part src/proofs/answers, src/proofs/matches, src/proofs/terms, src/proofs/word_a
 
 import ./src/band { max_band_typos }
 import ./src/buckets { Entry }
-import ./src/combining { Combining, unknown_are_typos }
+import ./src/combining { unknown_are_typos }
 import ./src/hints { hinted_size }
 import ./src/history { History, is_steady, letters_stay, prefix_is_steady }
 import ./src/keys { Folded, PackedKey, folded_is_for, letters_in, spelling_of, spelling_of_name }
 import ./src/letters { cut_after_letters, end_of_letters, key_of, letters_of }
 import ./src/matcher { longest_match }
-import ./src/pattern { Pattern }
 import ./src/names { Names }
+import ./src/pattern { Pattern }
 import ./src/proofs/catalog {
   find_row, only_row, rows_with, rows_without, weight_after_put, weight_after_remove, weight_in,
 }

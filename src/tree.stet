@@ -16,12 +16,12 @@ import ./keys { Folded, Letter, PackedKey, byte_of, end_of_key, ends_once, stamp
 import ./lanes {
   Lanes, first_lane, has_lane, is_in, lane_count, with_lane_if, without_first, without_lane,
 }
+import ./names { Names }
 import ./nodes {
   LetterSet, Load, Node, NodeId, Nodes, children_that_lead, has_letter, is_well_formed, label_fits,
   label_leads, label_of, letter_set, max_label_size, root, root_is_on_way, same_children,
   shared_stamps, with_stamp,
 }
-import ./names { Names }
 import ./proofs/catalog {
   Catalog, Row, adding_is_valid, are_distinct, find_row, next_row, only_serial, removing_is_valid,
   rows_with, rows_without, sorted_are_listed, updating_is_valid, weight_in,
